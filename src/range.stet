@@ -7,6 +7,12 @@ pub type Range { pub readonly low: Integer, pub readonly high: Integer }
 
 pub spec fn Range.has(self, x: Int) -> Bool { @low.value() <= x <= @high.value() }
 
+pub fn is_below_zero(a: Integer) -> Bool {
+  claim result == (a.value() < 0)
+
+  a.negative and not a.is_zero()
+}
+
 pub fn lesser(a: Integer, b: Integer) -> Integer {
   claim result.value() == min(a.value(), b.value())
 
