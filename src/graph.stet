@@ -1,0 +1,89 @@
+// A function as a graph of small steps, and what it means to run one.
+//
+// The spec functions here are the whole of what the proofs assume about a program.
+import big { Integer }
+import ./arithmetic { Operator, can_give }
+import ./comparison { Comparison }
+import ./range { IntegerType }
+
+// A slot holds one variable or one intermediate result. An array's slot holds all its elements.
+pub type Operand = constant(Integer) | slot(Size)
+
+pub type Action =
+  | pass                  // This changes nothing, but its operands' ranges are still recorded.
+  | assign(target: Size)  // The target becomes the left operand.
+  | store(target: Size)   // Some element of the target becomes the left operand.
+  | compute(target: Size, Operator, IntegerType)
+  | assume(Comparison)               // A run only goes on from here if the comparison is true.
+  | start_loop(changed: List<Size>)  // Every cycle has to pass through one of these.
+
+// A run starts at step 0, and may go on from a step to any that's in its `next`.
+pub data Step {
+  action: Action,
+  left: Operand = :constant(Integer.from_int(0)),
+  right: Operand = :constant(Integer.from_int(0)),
+  next: List<Size> = [],
+}
+
+// A running program's memory has one cell for each integer, and one for each element of an array.
+pub data Cell { slot: Size, value: i128 }
+
+// A running program, just before it takes the step `at`.
+pub data Snapshot { at: Size, memory: List<Cell> }
+
+pub spec fn can_read(operand: Operand, memory: [Cell], x: Int) -> Bool {
+  match operand {
+    :constant(constant) => x == constant.value()
+    :slot(slot) => any cell in memory { cell.slot == slot and cell.value == x }
+  }
+}
+
+// Only single integers are compared, and never arrays.
+pub spec fn is_exactly(operand: Operand, memory: [Cell], x: Int) -> Bool {
+  can_read(operand, memory, x) and every cell in memory {
+    if operand is :slot(slot) and cell.slot == slot { cell.value == x }
+  }
+}
+
+// Whether `cell` may be in memory after the step.
+pub spec fn can_leave(step: Step, before: [Cell], cell: Cell) -> Bool {
+  match step.action {
+    :pass | :start_loop(_) | :assume(_) => before.has(cell)
+    :assign(target) => if cell.slot == target {
+      can_read(step.left, before, cell.value)
+    } else {
+      before.has(cell)
+    }
+    :store(target) =>
+      before.has(cell) or (cell.slot == target and can_read(step.left, before, cell.value))
+    :compute(target, operator, type) => if cell.slot == target {
+      any x: i128, y: i128 {
+        can_read(step.left, before, x)
+          and can_read(step.right, before, y)
+          and can_give(operator, type, x, y, cell.value)
+      }
+    } else {
+      before.has(cell)
+    }
+  }
+}
+
+pub spec fn can_take(step: Step, before: [Cell], after: [Cell]) -> Bool {
+  is_open = if step.action is :assume(comparison) {
+    any x: i128, y: i128 {
+      is_exactly(step.left, before, x)
+        and is_exactly(step.right, before, y)
+        and comparison.holds(x, y)
+    }
+  } else {
+    true
+  }
+
+  is_open and every cell in after { can_leave(step, before, cell) }
+}
+
+pub spec fn leads_to(steps: [Step], before: Snapshot, after: Snapshot) -> Bool {
+  before.at < steps.size
+    and steps[before.at].next.has(after.at)
+    and can_take(steps[before.at], before.memory, after.memory)
+}

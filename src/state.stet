@@ -1,0 +1,70 @@
+// What's known at one point in a function: a range for each slot.
+import ./arithmetic { result_range }
+import ./graph { Cell, Operand, Step, can_read, can_take }
+import ./range { Range }
+
+pub data State { ranges: List<Range> }
+
+pub spec fn State.allows(self, memory: [Cell]) -> Bool {
+  every cell in memory {
+    cell.slot < @ranges.size and @ranges[cell.slot].has(cell.value)
+  }
+}
+
+pub fn State.range_of(self, operand: Operand) -> Range {
+  claim every memory: List<Cell>, x: i128 {
+    if @allows(memory) and can_read(operand, memory, x) { result.has(x) }
+  }
+
+  match operand {
+    :constant(constant) => Range.only(constant)
+    :slot(slot) => @ranges[slot]
+  }
+}
+
+pub fn State.includes(self, other: State) -> Bool {
+  require @ranges.size == other.ranges.size
+  claim if result {
+    every memory: List<Cell> {
+      if other.allows(memory) { @allows(memory) }
+    }
+  }
+
+  for slot, range in @ranges {
+    if not range.includes(other.ranges[slot]) { return false }
+  }
+
+  true
+}
+
+pub fn State.include(edit self, other: State) {
+  require @ranges.size == other.ranges.size
+  claim every memory: List<Cell> {
+    if (old self).allows(memory) or other.allows(memory) { @allows(memory) }
+  }
+
+  for slot, range in other.ranges { @ranges[slot].include(range) }
+}
+
+// Moves past a step. Returns false if no run gets past it.
+pub fn State.advance(edit self, step: Step) -> Bool {
+  claim every before: List<Cell>, after: List<Cell> {
+    if (old self).allows(before) and can_take(step, before, after) { result and @allows(after) }
+  }
+
+  left = @range_of(step.left)
+  right = @range_of(step.right)
+  match step.action {
+    :pass | :start_loop(_) => {}
+    :assign(target) => @ranges[target] = left
+    :store(target) => @ranges[target].include(left)
+    :compute(target, operator, type) => @ranges[target] = result_range(operator, type, left, right)
+    :assume(comparison) => {
+      (narrow_left, narrow_right) = comparison.narrow(left, right) else return false
+      if step.left is :slot(slot) { @ranges[slot] = narrow_left }
+      if step.right is :slot(slot) { @ranges[slot] = narrow_right }
+    }
+  }
+
+  true
+}
