@@ -1,0 +1,85 @@
+// Makes loops settle. A loop is followed pass by pass at first, which is exact for a short one.
+// After that, a bound that's still moving jumps outward to the next of a finite set of stops.
+import big { Integer }
+import ./graph { Cell }
+import ./range { Range }
+import ./state { State }
+
+pub type Widening { exact_passes: Size, stops: List<Integer> }
+
+// Bounds stop at and beside each landmark, and at each power of two, which includes the ends of
+// every integer type.
+pub fn Widening.new(exact_passes: Size, landmarks: [Integer]) -> Widening {
+  var stops = landmarks.flat_map(mark => [mark.sub_int(1), mark, mark.add_int(1)])
+  for bits in 0..=64 {
+    power = Integer.from_int(1).shl(bits)
+    stops.push(power.sub_int(1))
+    stops.push(power.neg())
+  }
+
+  stops.sort_with((a, b) => a.compare(b) < 0)
+  stops.dedup()
+  Widening { exact_passes, stops }
+}
+
+// Moves each bound of `range` that has gone past `earlier` on to the next stop.
+fn Widening.widen(self, edit range: Range, earlier: Range) {
+  claim range.low.value() <= (old range).low.value()
+  claim range.high.value() >= (old range).high.value()
+
+  if range.low.compare(earlier.low) < 0 {
+    above = @stops.partition_point(stop => stop.compare(range.low) <= 0)
+    range.include(Range.only(@stops.get(above - 1) else panic("no type goes below the stops")))
+  }
+
+  if range.high.compare(earlier.high) > 0 {
+    below = @stops.partition_point(stop => stop.compare(range.high) < 0)
+    range.include(Range.only(@stops.get(below) else panic("no type goes above the stops")))
+  }
+}
+
+// What has happened so far at the start of one loop.
+pub type Loop {
+  pub readonly latest: State,  // The state with which the latest pass began.
+  passes: Size = 1,
+  arrivals: State? = none,  // What has come here since widening began, before it was widened.
+}
+
+pub fn Loop.new(first: State) -> Loop {
+  claim result.latest == first
+
+  Loop { latest: first }
+}
+
+// Prepares `state` for another pass. Returns false if the latest pass has covered it already.
+pub fn Loop.repeat(edit self, edit state: State, changed: [Size], widening: Widening) -> Bool {
+  claim if result { @latest == state } else { @latest == (old self).latest }
+  claim every memory: List<Cell> {
+    if (old state).allows(memory) { @latest.allows(memory) }
+  }
+
+  is_widening = @passes > widening.exact_passes
+  if is_widening {
+    if edit @arrivals is some(arrivals) { arrivals.include(state) } else { @arrivals = state }
+  }
+
+  if @latest.includes(state) { return false }
+  if is_widening {
+    // A slot that only an outer loop changes is left for that loop to widen.
+    state.include(@latest)
+    for slot in changed {
+      widening.widen(edit state.ranges[slot], @latest.ranges[slot])
+    }
+  }
+
+  @latest = state
+  @passes += 1
+  true
+}
+
+// Returns the bounds that really came to the loop while it was widened. They're often well short of
+// the stops that it jumped to, so they make good landmarks for a second try.
+pub fn Loop.landmarks(self, changed: [Size]) -> List<Integer> {
+  arrivals = @arrivals else return []
+  changed.flat_map(slot => [arrivals.ranges[slot].low, arrivals.ranges[slot].high])
+}

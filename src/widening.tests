@@ -1,0 +1,36 @@
+fn one_slot(low: Int, high: Int) -> State { State { ranges: [Range(low, high)] } }
+
+// Returns the range with which each pass begins, as these ranges arrive after a first of 0.
+fn passes(widening: Widening, arrivals: [(Int, Int)]) -> List<Text> {
+  var started = Loop(one_slot(0, 0))
+  var shown = List<Text>()
+  for (low, high) in arrivals {
+    var state = one_slot(low, high)
+    shown.push(if started.repeat(edit state, [0], widening) { "{state.ranges[0]}" } else { "done" })
+  }
+
+  shown
+}
+
+test "the first passes are exact, and later ones only grow" {
+  expect passes(Widening(2, []), [(10, 10), (20, 20), (40, 40), (21, 64), (30, 99)])
+    == ["10", "20", "20..63", "20..127", "done"]
+}
+
+test "a bound stops beside a landmark" {
+  widening = Widening(0, [Integer.from_int(1000), Integer.from_int(-90)])
+  expect passes(widening, [(0, 600), (-70, 1000), (-92, 1002)])
+    == ["0..999", "-89..1000", "-128..1023"]
+}
+
+test "widening goes no further than the widest types" {
+  var started = Loop(one_slot(0, 0))
+  var state = State { ranges: [Range(-(1 << 62) - 1, (1 << 63) + 1)] }
+  expect started.repeat(edit state, [0], Widening(0, []))
+  expect state.ranges == [Range(-(1 << 63), (1 << 64) - 1)]
+}
+
+test "a slot that the loop doesn't change isn't widened" {
+  var started = Loop(one_slot(0, 0)), state = one_slot(5, 5)
+  expect started.repeat(edit state, [], Widening(0, [])) and state == one_slot(0, 5)
+}
