@@ -1,6 +1,8 @@
 // Carries ranges through a function's steps until nothing changes.
+part analysis_lemmas
+
 import big { Integer }
-import ./graph { Step }
+import ./graph { Cell, Snapshot, Step, can_read, leads_to }
 import ./range { Range }
 import ./state { State }
 import ./widening { Loop, Widening }
@@ -8,8 +10,34 @@ import ./widening { Loop, Widening }
 // The ranges of one step's operands, over all the times that it's taken.
 pub data Operands { left: Range, right: Range }
 
+// Whether `run` is a way that the function can go, from inputs that `start` allows.
+pub spec fn is_run(steps: [Step], start: State, run: [Snapshot]) -> Bool {
+  run.size > 0
+    and run[0].at == 0
+    and start.allows(run[0].memory)
+    and every i in 1..run.size { leads_to(steps, run[i - 1], run[i]) }
+}
+
+// Whether the snapshot's step is marked as reached, with ranges that have what it reads.
+pub spec fn is_recorded(steps: [Step], seen: [Operands?], now: Snapshot) -> Bool {
+  now.at < steps.size and now.at < seen.size and seen[now.at] is some(operands) and every x: i128 {
+    (not can_read(steps[now.at].left, now.memory, x) or operands.left.has(x))
+      and (not can_read(steps[now.at].right, now.memory, x) or operands.right.has(x))
+  }
+}
+
+pub spec fn covers_all_runs(steps: [Step], start: State, seen: [Operands?]) -> Bool {
+  every run: List<Snapshot> {
+    if is_run(steps, start, run) {
+      every now in run { is_recorded(steps, seen, now) }
+    }
+  }
+}
+
 // Returns the ranges of each step's operands, or none for a step that no run reaches.
 pub fn analyze(steps: [Step], start: State, exact_passes: Size) -> List<Operands?> {
+  claim covers_all_runs(steps, start, result)
+
   landmarks = first_landmarks(steps, start)
   first = search(steps, start, Widening(exact_passes, landmarks))
   learned = learned_landmarks(steps, first.loops)
@@ -47,13 +75,38 @@ type Findings { seen: List<Operands?>, loops: List<Loop?> }
 // step that tests for a loop's exit should come before the body, or the passes are merged before it
 // can tell them apart. The order only affects how tight the ranges are.
 fn search(steps: [Step], start: State, widening: Widening) -> Findings {
+  claim covers_all_runs(steps, start, result.seen)
+
   var seen = List<Operands?>.filled(steps.size, none)
   var loops = List<Loop?>.filled(steps.size, none)
   var waiting = List<State?>.filled(steps.size, none)
   waiting[0] = start
 
   var at: Size = 0
+  spec var visits: [Visit] = []
   while at < steps.size {
+    invariant seen.size == steps.size and loops.size == steps.size and waiting.size == steps.size
+    invariant every i in 0..min(at, steps.size) { waiting[i] is none }
+    invariant every now: Snapshot {
+      if now.at == 0 and start.allows(now.memory) {
+        was_visited(visits, now) or is_waiting(waiting, now)
+      }
+    }
+
+    invariant every now: Snapshot, next: Snapshot {
+      if was_visited(visits, now) and leads_to(steps, now, next) {
+        was_visited(visits, next) or is_waiting(waiting, next)
+      }
+    }
+
+    invariant every now: Snapshot {
+      if was_visited(visits, now) { is_recorded(steps, seen, now) }
+    }
+
+    invariant every now: Snapshot {
+      if is_in_latest_pass(loops, now) { was_visited(visits, now) }
+    }
+
     var state = waiting[at].take() else {
       at += 1
       continue
@@ -65,6 +118,7 @@ fn search(steps: [Step], start: State, widening: Widening) -> Findings {
       continue
     }
 
+    spec visits = visits + [Visit { at, state }]
     record(edit seen[at], step, state)
     if state.advance(step) {
       at = min(at, step.next.min() else at)
@@ -72,6 +126,7 @@ fn search(steps: [Step], start: State, widening: Widening) -> Findings {
     }
   }
 
+  proof visits_cover_all_runs(steps, start, seen, visits)
   Findings { seen, loops }
 }
 
@@ -95,8 +150,32 @@ fn record(edit seen: Operands?, step: Step, state: State) {
 
 // The last target gets the state itself, so straight-line code never copies one.
 fn send(edit waiting: [State?], targets: [Size], take state: State) {
+  claim every now: Snapshot {
+    if is_waiting(old waiting, now) or (targets.has(now.at) and (old state).allows(now.memory)) {
+      is_waiting(waiting, now)
+    }
+  }
+
+  claim every i in 0..waiting.size {
+    if not targets.has(i) { waiting[i] == (old waiting)[i] }
+  }
+
   last = targets.last() else return
-  for target in targets[..targets.size - 1] { merge(edit waiting[target], state) }
+  for done, target in targets[..targets.size - 1] {
+    invariant every now: Snapshot {
+      if is_waiting(old waiting, now)
+          or (targets[..done].has(now.at) and state.allows(now.memory)) {
+        is_waiting(waiting, now)
+      }
+    }
+
+    invariant every i in 0..waiting.size {
+      if not targets.has(i) { waiting[i] == (old waiting)[i] }
+    }
+
+    merge(edit waiting[target], state)
+  }
+
   merge(edit waiting[last], state)
 }
 

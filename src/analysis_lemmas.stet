@@ -1,0 +1,57 @@
+// Why the search misses nothing. Whatever follows a snapshot that it has visited is visited too, or
+// is still waiting. So once nothing is waiting, it has visited the whole of every run.
+part of analysis
+
+// One time that the search took a step.
+data Visit { at: Size, state: State }
+
+spec fn was_visited(visits: [Visit], now: Snapshot) -> Bool {
+  any visit in visits { visit.at == now.at and visit.state.allows(now.memory) }
+}
+
+spec fn is_waiting(waiting: [State?], now: Snapshot) -> Bool {
+  now.at < waiting.size and waiting[now.at] is some(state) and state.allows(now.memory)
+}
+
+spec fn is_in_latest_pass(loops: [Loop?], now: Snapshot) -> Bool {
+  now.at < loops.size and loops[now.at] is some(started) and started.latest.allows(now.memory)
+}
+
+proof fn visits_cover_all_runs(steps: [Step], start: State, seen: [Operands?], visits: [Visit]) {
+  require every now: Snapshot {
+    if now.at == 0 and start.allows(now.memory) { was_visited(visits, now) }
+  }
+
+  require every now: Snapshot, next: Snapshot {
+    if was_visited(visits, now) and leads_to(steps, now, next) { was_visited(visits, next) }
+  }
+
+  require every now: Snapshot {
+    if was_visited(visits, now) { is_recorded(steps, seen, now) }
+  }
+
+  claim covers_all_runs(steps, start, seen)
+
+  prove every run: List<Snapshot> {
+    if is_run(steps, start, run) {
+      every i in 0..run.size { was_visited(visits, run[i]) }
+    }
+  } by {
+    run_is_visited(steps, start, visits, run, run.size - 1)
+  }
+}
+
+proof fn run_is_visited(steps: [Step], start: State, visits: [Visit], run: [Snapshot], last: Int) {
+  decreases last
+  require is_run(steps, start, run), 0 <= last < run.size, was_visited(visits, run[0])
+  require every now: Snapshot, next: Snapshot {
+    if was_visited(visits, now) and leads_to(steps, now, next) { was_visited(visits, next) }
+  }
+
+  claim every i in 0..=last { was_visited(visits, run[i]) }
+
+  if last > 0 {
+    run_is_visited(steps, start, visits, run, last - 1)
+    prove leads_to(steps, run[last - 1], run[last])
+  }
+}
