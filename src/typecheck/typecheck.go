@@ -1,0 +1,107 @@
+// Package typecheck parses and type-checks one Go package, without reading anything from disk.
+package typecheck
+
+import (
+	"errors"
+	"go/ast"
+	"go/parser"
+	"go/scanner"
+	"go/token"
+	"go/types"
+)
+
+// Problem is a syntax error or a type error.
+type Problem struct {
+	Pos     token.Pos
+	Message string
+}
+
+// Package is built by New, then Parse for each file, then Check.
+type Package struct {
+	Fset  *token.FileSet
+	Files []*ast.File
+	Info  *types.Info
+	Sizes types.Sizes
+
+	// Broken has the first type error in each function that has one.
+	Broken map[*ast.FuncDecl]Problem
+
+	contents map[*token.File][]byte
+}
+
+// New returns an empty package, for a machine whose int has this many bits.
+func New(intBits int) *Package {
+	word := int64(intBits / 8)
+	return &Package{
+		Fset: token.NewFileSet(),
+		Info: &types.Info{
+			Types: map[ast.Expr]types.TypeAndValue{},
+			Defs:  map[*ast.Ident]types.Object{},
+			Uses:  map[*ast.Ident]types.Object{},
+		},
+		Sizes:    &types.StdSizes{WordSize: word, MaxAlign: word},
+		Broken:   map[*ast.FuncDecl]Problem{},
+		contents: map[*token.File][]byte{},
+	}
+}
+
+// Parse adds a file, or returns a syntax error in it.
+func (p *Package) Parse(name string, contents []byte) *Problem {
+	base := token.Pos(p.Fset.Base())
+	file, err := parser.ParseFile(p.Fset, name, contents, parser.SkipObjectResolution)
+	var list scanner.ErrorList
+	if errors.As(err, &list) {
+		return &Problem{base + token.Pos(list[0].Pos.Offset), list[0].Msg}
+	} else if err != nil {
+		panic(err) // The parser has been given the contents, so it has nothing else to fail on.
+	}
+	p.Files = append(p.Files, file)
+	p.contents[p.Fset.File(base)] = contents
+	return nil
+}
+
+// Check fills in Info and Broken, and returns the first type error that's outside every function.
+func (p *Package) Check() (first *Problem) {
+	config := types.Config{Importer: outlines{p.Sizes}, Sizes: p.Sizes}
+	config.Error = func(err error) {
+		typeError := err.(types.Error)
+		problem := Problem{typeError.Pos, typeError.Msg}
+		switch node := p.enclosing(problem.Pos).(type) {
+		case *ast.ImportSpec: // No import is loaded in full, so each one is reported.
+		case *ast.FuncDecl:
+			if _, isBroken := p.Broken[node]; !isBroken {
+				p.Broken[node] = problem
+			}
+		default:
+			if first == nil {
+				first = &problem
+			}
+		}
+	}
+	config.Check("reviewed", p.Fset, p.Files, p.Info) // Every error has gone to config.Error.
+	return first
+}
+
+// enclosing returns the import or the function that pos is in, or nil.
+func (p *Package) enclosing(pos token.Pos) ast.Node {
+	for _, file := range p.Files {
+		for _, spec := range file.Imports {
+			if spec.Pos() <= pos && pos < spec.End() {
+				return spec
+			}
+		}
+		for _, decl := range file.Decls {
+			if function, ok := decl.(*ast.FuncDecl); ok && decl.Pos() <= pos && pos < decl.End() {
+				return function
+			}
+		}
+	}
+	return nil
+}
+
+// Source returns a node as it's written.
+func (p *Package) Source(node ast.Node) []byte {
+	start := node.Pos()
+	file := p.Fset.File(start)
+	return p.contents[file][file.Offset(start):file.Offset(node.End())]
+}
