@@ -2,9 +2,12 @@
 package main
 
 import (
+	"fmt"
 	"go/ast"
+	"go/constant"
 	"go/token"
 	"go/types"
+	"math/big"
 	"slices"
 	"strings"
 
@@ -28,6 +31,8 @@ func ReadPackage(files []SourceFile, intBits Int) ([]Function, error) {
 			switch decl := decl.(type) {
 			case *ast.FuncDecl:
 				functions = append(functions, r.function(decl))
+			case *ast.GenDecl:
+				functions = append(functions, r.initializers(decl)...)
 			}
 		}
 	}
@@ -68,8 +73,26 @@ func (r reader) function(decl *ast.FuncDecl) Function {
 		receiver, _, _ = strings.Cut(receiver, "[")
 		function.Name = receiver + "." + function.Name
 	}
-	function.Operations = r.operations(r.sites(decl))
+	sites := r.sites(decl)
+	function.Operations = r.operations(sites)
+	function.Body = r.body(decl, sites)
 	return function
+}
+
+// initializers reports the operations that are outside any function, so that none goes unseen.
+func (r reader) initializers(decl *ast.GenDecl) (functions []Function) {
+	if decl.Tok != token.VAR {
+		return nil
+	}
+	for _, spec := range decl.Specs {
+		if sites := r.sites(spec); len(sites) > 0 {
+			name := "var " + spec.(*ast.ValueSpec).Names[0].Name
+			at := r.position(spec.Pos())
+			body := BodyRefused{Refusal{at, "it's outside any declared function"}}
+			functions = append(functions, Function{name, at, r.operations(sites), body})
+		}
+	}
+	return functions
 }
 
 // A site is where an operation is written.
@@ -153,4 +176,402 @@ func mayBeInteger(t types.Type) bool {
 	}
 	_, isParameter := types.Unalias(t).(*types.TypeParam)
 	return isParameter
+}
+
+// A translator turns one function into the types of syntax.stet. It accepts only what it knows, and
+// panics with a Refusal on anything else.
+type translator struct {
+	reader
+	signature   *types.Signature
+	operationAt map[ast.Node]*Int
+	variables   []Variable
+	numbers     map[*types.Var]Int
+}
+
+func (r reader) body(decl *ast.FuncDecl, sites []site) (body Body) {
+	if problem, isBroken := r.Broken[decl]; isBroken {
+		return BodyRefused{Refusal{r.position(problem.Pos), "type error: " + validText(problem.Message)}}
+	}
+	if decl.Body == nil {
+		return BodyRefused{Refusal{r.position(decl.Pos()), "it has no body"}}
+	}
+	defer func() {
+		switch cause := recover().(type) {
+		case nil:
+		case Refusal:
+			body = BodyRefused{cause}
+		default:
+			panic(cause)
+		}
+	}()
+
+	t := &translator{
+		reader:      r,
+		signature:   r.Info.Defs[decl.Name].Type().(*types.Signature),
+		operationAt: map[ast.Node]*Int{},
+		numbers:     map[*types.Var]Int{},
+	}
+	for number, site := range sites {
+		t.operationAt[site.node] = &number
+	}
+	return BodyUnderstood{t.code(decl.Body)}
+}
+
+func (t *translator) refuse(node ast.Node, why string) Refusal {
+	return Refusal{t.position(node.Pos()), fmt.Sprintf("`%s` %s", t.excerpt(node), why)}
+}
+
+func (t *translator) code(body *ast.BlockStmt) Code {
+	var code Code
+	t.addParameter(t.signature.Recv())
+	for i := range t.signature.Params().Len() {
+		t.addParameter(t.signature.Params().At(i))
+	}
+	for i := range t.signature.Results().Len() {
+		result := t.signature.Results().At(i)
+		if _, ok := t.integerType(result.Type()); !ok {
+			continue
+		}
+		code.ResultTypes = append(code.ResultTypes, typeName(result.Type()))
+		if result.Name() != "" {
+			t.addVariable(result, OriginLocal)
+			code.Statements = append(code.Statements, assign(TargetVariable{t.numbers[result]}, number(0)))
+		}
+	}
+	code.Statements = append(code.Statements, t.statements(body.List)...)
+	code.Variables = t.variables
+	return code
+}
+
+// Types and variables
+
+var (
+	signedTypes = map[int64]IntegerType{
+		1: IntegerTypeInt8, 2: IntegerTypeInt16, 4: IntegerTypeInt32, 8: IntegerTypeInt64,
+	}
+	unsignedTypes = map[int64]IntegerType{
+		1: IntegerTypeUint8, 2: IntegerTypeUint16, 4: IntegerTypeUint32, 8: IntegerTypeUint64,
+	}
+)
+
+func (t *translator) integerType(of types.Type) (IntegerType, bool) {
+	basic, ok := underlying(of).(*types.Basic)
+	switch {
+	case !ok:
+		return "", false
+	case basic.Info()&types.IsBoolean != 0:
+		return IntegerTypeBool, true
+	case basic.Info()&types.IsInteger == 0 || basic.Info()&types.IsUntyped != 0:
+		return "", false
+	case basic.Info()&types.IsUnsigned != 0:
+		return unsignedTypes[t.Sizes.Sizeof(basic)], true
+	}
+	return signedTypes[t.Sizes.Sizeof(basic)], true
+}
+
+func (t *translator) typeOf(e ast.Expr) IntegerType {
+	integerType, ok := t.integerType(t.Info.TypeOf(e))
+	if !ok {
+		panic(t.refuse(e, "isn't known to be an integer"))
+	}
+	return integerType
+}
+
+func typeName(of types.Type) string {
+	return types.TypeString(of, func(p *types.Package) string {
+		if p.Path() == typecheck.Path {
+			return ""
+		}
+		return p.Name()
+	})
+}
+
+// A parameter of another type does no harm unless it's used.
+func (t *translator) addParameter(v *types.Var) {
+	if v != nil && v.Name() != "" && v.Name() != "_" {
+		t.addVariable(v, OriginParameter)
+	}
+}
+
+// addVariable returns false if the variable doesn't hold integers.
+func (t *translator) addVariable(v *types.Var, origin Origin) bool {
+	integerType, ok := t.integerType(v.Type())
+	if !ok {
+		return false
+	}
+	t.numbers[v] = len(t.variables)
+	t.variables = append(t.variables, Variable{
+		Name: v.Name(), Line: t.position(v.Pos()).Line, Origin: origin,
+		Type: integerType, TypeName: typeName(v.Type()),
+	})
+	return true
+}
+
+func (t *translator) variable(name *ast.Ident) Int {
+	v, ok := t.Info.ObjectOf(name).(*types.Var)
+	if _, isKnown := t.numbers[v]; ok && !isKnown {
+		origin := OriginLocal
+		if v.Parent() == v.Pkg().Scope() {
+			origin = OriginPackageLevel
+		}
+		ok = t.addVariable(v, origin)
+	}
+	if !ok {
+		panic(t.refuse(name, "isn't known to be an integer"))
+	}
+	return t.numbers[v]
+}
+
+// Expressions
+
+var operators = map[token.Token]Operator{
+	token.ADD: OperatorAdd, token.ADD_ASSIGN: OperatorAdd, token.INC: OperatorAdd,
+	token.SUB: OperatorSubtract, token.SUB_ASSIGN: OperatorSubtract, token.DEC: OperatorSubtract,
+	token.MUL: OperatorMultiply, token.MUL_ASSIGN: OperatorMultiply,
+	token.QUO: OperatorDivide, token.QUO_ASSIGN: OperatorDivide,
+	token.REM: OperatorRemainder, token.REM_ASSIGN: OperatorRemainder,
+	token.SHL: OperatorShiftLeft, token.SHL_ASSIGN: OperatorShiftLeft,
+	token.SHR: OperatorShiftRight, token.SHR_ASSIGN: OperatorShiftRight,
+	token.AND: OperatorBitAnd, token.AND_ASSIGN: OperatorBitAnd,
+	token.OR: OperatorBitOr, token.OR_ASSIGN: OperatorBitOr,
+	token.XOR: OperatorBitXor, token.XOR_ASSIGN: OperatorBitXor,
+	token.AND_NOT: OperatorBitClear, token.AND_NOT_ASSIGN: OperatorBitClear,
+}
+
+func number(n int64) Expression { return ExpressionConstant{big.NewInt(n)} }
+
+func (t *translator) expression(e ast.Expr) Expression {
+	if value := t.Info.Types[e].Value; value != nil {
+		return t.constant(e, value)
+	}
+	switch e := e.(type) {
+	case *ast.ParenExpr:
+		return t.expression(e.X)
+	case *ast.Ident:
+		return ExpressionVariable{t.variable(e)}
+	case *ast.UnaryExpr:
+		return t.unary(e)
+	case *ast.BinaryExpr:
+		return t.binary(e)
+	case *ast.CallExpr:
+		return t.call(e)
+	}
+	panic(t.refuse(e, "isn't supported"))
+}
+
+func (t *translator) constant(e ast.Expr, value constant.Value) Expression {
+	// An untyped constant is left only where it's a shift's count, and may be written as a float.
+	if basic, ok := t.Info.TypeOf(e).(*types.Basic); !ok || basic.Info()&types.IsUntyped == 0 {
+		t.typeOf(e)
+	}
+	if value.Kind() == constant.Bool {
+		if constant.BoolVal(value) {
+			return number(1)
+		}
+		return number(0)
+	}
+	switch exact := constant.Val(constant.ToInt(value)).(type) {
+	case int64:
+		return number(exact)
+	case *big.Int:
+		return ExpressionConstant{exact}
+	}
+	panic(t.refuse(e, "isn't known to be an integer"))
+}
+
+func (t *translator) unary(e *ast.UnaryExpr) Expression {
+	switch e.Op {
+	case token.ADD:
+		return t.expression(e.X)
+	case token.SUB:
+		return ExpressionArithmetic{OperatorSubtract, t.typeOf(e), number(0), t.expression(e.X), t.operationAt[e]}
+	case token.XOR:
+		return ExpressionArithmetic{OperatorSubtract, t.typeOf(e), t.allOnes(e), t.expression(e.X), nil}
+	}
+	panic(t.refuse(e, "isn't supported"))
+}
+
+// allOnes returns the number of e's type that has every bit set.
+func (t *translator) allOnes(e ast.Expr) Expression {
+	basic := t.Info.TypeOf(e).Underlying().(*types.Basic)
+	if basic.Info()&types.IsUnsigned == 0 {
+		return number(-1)
+	}
+	return ExpressionConstant{new(big.Int).SetUint64(^uint64(0) >> (64 - 8*t.Sizes.Sizeof(basic)))}
+}
+
+func (t *translator) binary(e *ast.BinaryExpr) Expression {
+	left, right := t.expression(e.X), t.expression(e.Y)
+	if operator, ok := operators[e.Op]; ok {
+		return ExpressionArithmetic{operator, t.typeOf(e), left, right, t.operationAt[e]}
+	}
+	panic(t.refuse(e, "isn't supported"))
+}
+
+// callee names a built-in function, as in "min", or one from another package, as in "fmt.Errorf".
+func (t *translator) callee(call *ast.CallExpr) string {
+	switch function := ast.Unparen(call.Fun).(type) {
+	case *ast.Ident:
+		if builtin, ok := t.Info.Uses[function].(*types.Builtin); ok {
+			return builtin.Name()
+		}
+	case *ast.SelectorExpr:
+		prefix, _ := function.X.(*ast.Ident)
+		if name, ok := t.Info.Uses[prefix].(*types.PkgName); ok {
+			return name.Imported().Path() + "." + function.Sel.Name
+		}
+	}
+	return ""
+}
+
+func (t *translator) call(e *ast.CallExpr) Expression {
+	if t.Info.Types[e.Fun].IsType() {
+		return ExpressionConversion{t.expression(e.Args[0]), t.typeOf(e.Args[0]), t.typeOf(e), t.operationAt[e]}
+	}
+	switch t.callee(e) {
+	case "min":
+		return t.fold(OperatorMinimum, e)
+	case "max":
+		return t.fold(OperatorMaximum, e)
+	}
+	panic(t.refuse(e, "is a call, so the function isn't self-contained"))
+}
+
+func (t *translator) fold(operator Operator, call *ast.CallExpr) Expression {
+	result := t.expression(call.Args[0])
+	for _, next := range call.Args[1:] {
+		result = ExpressionArithmetic{operator, t.typeOf(call), result, t.expression(next), nil}
+	}
+	return result
+}
+
+// Statements
+
+func assign(target Target, value Expression) Statement {
+	return StatementAssign{[]Assignment{{target, value}}}
+}
+
+func (t *translator) statements(list []ast.Stmt) (statements []Statement) {
+	for _, s := range list {
+		statements = append(statements, t.statement(s)...)
+	}
+	return statements
+}
+
+func (t *translator) statement(s ast.Stmt) []Statement {
+	switch s := s.(type) {
+	case nil, *ast.EmptyStmt:
+		return nil
+	case *ast.BlockStmt:
+		return t.statements(s.List)
+	case *ast.DeclStmt:
+		return t.declaration(s.Decl.(*ast.GenDecl))
+	case *ast.IncDecStmt:
+		return t.update(s, s.X, s.Tok, number(1))
+	case *ast.AssignStmt:
+		if s.Tok == token.ASSIGN || s.Tok == token.DEFINE {
+			return t.assignment(s, s.Lhs, s.Rhs)
+		}
+		return t.update(s, s.Lhs[0], s.Tok, t.expression(s.Rhs[0]))
+	case *ast.ReturnStmt:
+		return t.returning(s)
+	case *ast.ExprStmt:
+		if call, ok := ast.Unparen(s.X).(*ast.CallExpr); ok && t.callee(call) == "panic" {
+			return append(t.message(call.Args[0]), StatementLeave{})
+		}
+		return []Statement{assign(TargetBlank{}, t.expression(s.X))}
+	}
+	panic(t.refuse(s, "isn't supported"))
+}
+
+func (t *translator) declaration(decl *ast.GenDecl) (statements []Statement) {
+	if decl.Tok != token.VAR {
+		return nil
+	}
+	for _, spec := range decl.Specs {
+		spec := spec.(*ast.ValueSpec)
+		var names []ast.Expr
+		for _, name := range spec.Names {
+			names = append(names, name)
+			if len(spec.Values) == 0 {
+				statements = append(statements, assign(t.target(name), number(0)))
+			}
+		}
+		if len(spec.Values) > 0 {
+			statements = append(statements, t.assignment(spec, names, spec.Values)...)
+		}
+	}
+	return statements
+}
+
+func (t *translator) assignment(s ast.Node, targets, values []ast.Expr) []Statement {
+	var assignments []Assignment
+	for i, value := range values {
+		assignments = append(assignments, Assignment{Value: t.expression(value), Target: t.target(targets[i])})
+	}
+	if len(values) != len(targets) {
+		panic(t.refuse(s, "isn't supported"))
+	}
+	return []Statement{StatementAssign{assignments}}
+}
+
+// update is for statements such as `x += 2` and `x++`.
+func (t *translator) update(s ast.Stmt, target ast.Expr, op token.Token, value Expression) []Statement {
+	result := ExpressionArithmetic{operators[op], t.typeOf(target), t.expression(target), value, t.operationAt[s]}
+	return []Statement{assign(t.target(target), result)}
+}
+
+func (t *translator) target(e ast.Expr) Target {
+	name, ok := ast.Unparen(e).(*ast.Ident)
+	if !ok {
+		panic(t.refuse(e, "isn't supported"))
+	}
+	if name.Name == "_" {
+		return TargetBlank{}
+	}
+	variable := t.variable(name)
+	if t.variables[variable].Origin == OriginPackageLevel {
+		panic(t.refuse(e, "is changed, so the function isn't self-contained"))
+	}
+	return TargetVariable{variable}
+}
+
+func (t *translator) returning(s *ast.ReturnStmt) (statements []Statement) {
+	results := t.signature.Results()
+	if len(s.Results) > 0 && len(s.Results) != results.Len() {
+		panic(t.refuse(s.Results[0], "is a call, so the function isn't self-contained"))
+	}
+	var values []Expression
+	for i := range results.Len() {
+		_, isInteger := t.integerType(results.At(i).Type())
+		switch {
+		case len(s.Results) == 0 && isInteger:
+			values = append(values, ExpressionVariable{t.numbers[results.At(i)]})
+		case len(s.Results) == 0:
+		case isInteger:
+			values = append(values, t.expression(s.Results[i]))
+		default:
+			statements = append(statements, t.message(s.Results[i])...)
+		}
+	}
+	return append(statements, StatementLeave{values})
+}
+
+// message accepts the errors and texts with which a function returns or panics. Their values don't
+// matter, but any integer operation inside them does.
+func (t *translator) message(e ast.Expr) (statements []Statement) {
+	e = ast.Unparen(e)
+	if _, isName := e.(*ast.Ident); isName || t.Info.Types[e].Value != nil {
+		return nil
+	}
+	if call, ok := e.(*ast.CallExpr); ok {
+		switch t.callee(call) {
+		case "errors.New", "fmt.Errorf", "fmt.Sprintf":
+			for _, argument := range call.Args {
+				statements = append(statements, t.message(argument)...)
+			}
+			return statements
+		}
+	}
+	return []Statement{assign(TargetBlank{}, t.expression(e))}
 }

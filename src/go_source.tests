@@ -1,3 +1,5 @@
+import big
+
 fn read(source: Str, int_bits: IntBits = 64) -> List<Function> {
   file = SourceFile { name: "a.go", contents: concat(["package p\n", source]) }
   GoSource.read_package([file], int_bits)
@@ -75,3 +77,56 @@ test "the files of a package see each other" {
 }
 
 expect read(`import "example.com/track"; var start = track.Origin()`).is_empty()
+
+fn refusal(source: Str) -> Text {
+  function = read(source).last() else return "no function"
+  if function.body is :refused(found) { found.reason } else { "understood" }
+}
+
+test "widths and constant values come from go/types" {
+  [function] = read(`type M int16; const k = 1 << 3; func f(m M) M { return m * (k + 1) }`) else {
+    panic("there's one function")
+  }
+
+  product: syntax.Expression =
+    :arithmetic(:multiply, :int16, :variable(0), :constant(big.Integer.from_int(9)), 0)
+  expect function.body is :understood(code) and code.statements == [:leave([product])]
+}
+
+test "what the checker can't follow is refused, with the reason" {
+  expect refusal(`func g() int { return 1 }; func f() int { return g() + 1 }`)
+    == "`g()` is a call, so the function isn't self-contained"
+  expect refusal(`var n int; func f() { n++ }`)
+    == "`n` is changed, so the function isn't self-contained"
+  expect refusal(`func f(x float64) int { return int(x) }`) == "`x` isn't known to be an integer"
+  expect refusal(`func f(x int) { p := &x; *p = 1 }`) == "`&x` isn't supported"
+  expect refusal(`func f(x int) { defer func() { x++ }() }`)
+    == "`defer func() \{ x++ }()` isn't supported"
+  expect refusal(`func f[T ~int](x T) T { return x + 1 }`) == "`x` isn't known to be an integer"
+  expect refusal(`func f() int { return y }`) == "type error: undefined: y"
+  expect refusal(`func f(x int) int`).contains("body")
+  expect refusal(`var a = 1; var b = a + 1`) == "it's outside any declared function"
+}
+
+test "a constant from a package that isn't loaded is never guessed" {
+  use = each("track.Limit", "limit", "typed", "len(table)")
+  source = `import "track"; const limit = track.Limit; const typed int = track.Limit; var table [track.Limit]int`
+  expect refusal("{source}; func f(x int) int \{ return x + {use} }") != "understood"
+}
+
+test "a name that hides a built-in function is a call" {
+  expect refusal(`func min(a, b int) int { return 9 }; func f(x int) int { return min(x, 1) }`)
+    == "`min(x, 1)` is a call, so the function isn't self-contained"
+}
+
+test "a function may return an error, panic, and ignore parameters of other types" {
+  source = `
+    import ("errors"; "fmt")
+    var errFast = errors.New("fast")
+    func a(name string, x int) (int, error) { return x, errFast }
+    func b(x int) (int, error) { return 0, fmt.Errorf("%d is too fast", x+1) }
+    func c(x int) (y int, err error) { return }
+    func d(x int) int { panic(fmt.Sprintf("%d", x)) }
+    `
+  expect read(source).all(function => function.body is :understood(_))
+}

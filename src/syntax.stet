@@ -1,4 +1,8 @@
-// Go functions as go_source.go hands them over.
+// Go functions as go_source.go hands them over, with every name resolved, every constant worked out
+// and every operator given its width.
+import big { Integer }
+import ./arithmetic { Operator }
+import ./range { IntegerType }
 
 // The column counts bytes from 1, as Go's tools do.
 pub data Position { file: Text, line: Size, column: Size }
@@ -21,4 +25,38 @@ pub type OperationKind =
 // An operation that needs a verdict. Its position is that of its operator or its opening bracket.
 pub data Operation { position: Position, kind: OperationKind, source: Text }
 
-pub data Function { name: Text, position: Position, operations: List<Operation> }
+pub data Function { name: Text, position: Position, operations: List<Operation>, body: Body }
+
+pub type Body = understood(Code) | refused(Refusal)
+
+// The first thing in a function that the checker can't follow.
+pub data Refusal { position: Position, reason: Text }
+
+// `result_types` has just the integer results.
+pub data Code { variables: List<Variable>, result_types: List<Text>, statements: List<Statement> }
+
+pub type Origin = parameter | package_level | local
+
+pub data Variable { name: Text, line: Size, origin: Origin, type: IntegerType, type_name: Text }
+
+// A variable or an operation is named by its place in the function's list of them. No expression
+// changes anything.
+pub type Expression =
+  | constant(Integer)
+  | variable(Size)
+  | arithmetic(
+    operator: Operator,
+    type: IntegerType,
+    left: Expression,
+    right: Expression,
+    operation: Size?,
+  )
+  | conversion(value: Expression, source: IntegerType, target: IntegerType, operation: Size?)
+
+pub type Target = variable(Size) | blank
+
+pub data Assignment { target: Target, value: Expression }
+
+pub type Statement =
+  | assign(List<Assignment>)          // All the values are worked out before any is assigned.
+  | leave(results: List<Expression>)  // A return, or with no results a panic.

@@ -10,6 +10,9 @@ import (
 	"go/types"
 )
 
+// Path is the import path that the package under review is given.
+const Path = "reviewed"
+
 // Problem is a syntax error or a type error.
 type Problem struct {
 	Pos     token.Pos
@@ -78,7 +81,7 @@ func (p *Package) Check() (first *Problem) {
 			}
 		}
 	}
-	config.Check("reviewed", p.Fset, p.Files, p.Info) // Every error has gone to config.Error.
+	config.Check(Path, p.Fset, p.Files, p.Info) // Every error has gone to config.Error.
 	return first
 }
 
