@@ -1,0 +1,86 @@
+// These follow Go source all the way to its ranges.
+import ./evidence { Evidence }
+import ./go_source { GoSource, SourceFile }
+import ./range { Range }
+import ./state { State }
+
+// The last function's first variables start in these ranges, and the others anywhere in their type.
+fn evidence_for(source: Str, inputs: [(Int, Int)], exact_passes: Size = 100) -> Evidence {
+  file = SourceFile { name: "a.go", contents: concat(["package p\n", source]) }
+  function = GoSource.read_package([file], 64).last() else panic("there's no function")
+  code = match function.body {
+    :understood(code) => code
+    :refused(refusal) => panic("refused: {refusal.reason}")
+  }
+
+  program = lower(code, function.operations.size)
+  var ranges = code.variables.map(variable => variable.type.range())
+  ranges.grow_to(program.slot_count, Range(0, 0))
+  for slot, (low, high) in inputs { ranges[slot] = Range(low, high) }
+  evidence.gather(program, State { ranges }, exact_passes)
+}
+
+fn returned(source: Str, inputs: [(Int, Int)] = [], exact_passes: Size = 100) -> Text {
+  ranges = evidence_for(source, inputs, exact_passes).returned
+  ranges.map(range => range.map(found => "{found}") else "none").join(", ")
+}
+
+fn verdicts(source: Str, inputs: [(Int, Int)] = [], exact_passes: Size = 100) -> Text {
+  found = evidence_for(source, inputs, exact_passes).verdicts.map(verdict => match verdict {
+    :unreached => "unreached"
+    :safe(_, _) => "safe"
+    :unproven(_, _, reason) => reason.name
+  })
+
+  found.join(" ")
+}
+
+test "ranges pass through assignments" {
+  source = `func f(v, t int32) int32 { d := v * t; d += 5; d--; var z int32; return d/2 + z }`
+  expect returned(source, [(0, 90), (1, 10)]) == "2..452"
+  expect verdicts(source, [(0, 90), (1, 10)]) == "safe safe safe safe safe"
+  expect verdicts(source) == "outside_type outside_type outside_type safe safe"
+}
+
+test "a swap reads both values first" {
+  expect returned(`func f(a, b int8) (int8, int) { a, b = b, a; return a, int(b) }`, [
+    (1, 2),
+    (8, 9),
+  ]) == "8..9, 1..2"
+  expect returned(`func f(a int8, b int) int { a, b = 0, int(a); return b }`, [(1, 2)]) == "1..2"
+}
+
+test "a value that may have wrapped around can be anything in its type" {
+  source = `func f(x int) int { return 1000 / (int(uint8(x)) - 1) }`
+  expect verdicts(source, [(2, 255)]) == "safe safe safe safe"
+  expect verdicts(source, [(2, 257)]) == "zero_divisor safe outside_type safe"
+}
+
+test "an inner variable is apart from the one that it hides" {
+  expect returned(`func f(x int) int { { x := 7; x++ }; return x }`, [(1, 2)]) == "1..2"
+}
+
+test "operations after a return are never reached, but those after a doubtful one are judged" {
+  expect verdicts(`func f(x int) int { return 0; return x + 1 }`) == "unreached"
+  expect verdicts(`func f(x int) int { return 1/x + 1 }`, [(0, 0)]) == "zero_divisor outside_type"
+}
+
+expect returned(`func f(x uint8) (y uint8, z int) { y = ^x; return }`, [(1, 5)]) == "250..254, 0"
+expect returned(`func f(x int8) (int8, int8) { return ^x, -x }`, [(1, 5)]) == "-6..-2, -5..-1"
+expect returned(`func f(x int) int { return max(min(x, 80, 90), 3) }`) == "3..80"
+expect returned(`func f(n uint8) int16 { return 1 << n >> 1.0 }`, [(1, 14)]) == "1..8192"
+expect returned(`func f(x int) int { panic(x) }`) == "none"
+expect verdicts(`func f(x int) int8 { panic(x + 1) }`) == "outside_type"
+expect verdicts(`func f(x uint) uint { return -x }`, [(0, 1)]) == "outside_type"
+
+test "the time and math packages give their constants" {
+  source = `
+    import ("math"; "time")
+    func f(s int64) (time.Duration, uint64) { return time.Duration(s) * time.Hour, math.MaxUint64 }
+    `
+  expect returned(source, [(1, 2)]) == "3600000000000..7200000000000, 18446744073709551615"
+}
+
+test "a variable's range has all that's assigned to it" {
+  expect evidence_for(`func f() { x := 5; x = 9; _ = x }`, []).assigned[0] == Range(5, 9)
+}
