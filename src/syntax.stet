@@ -2,7 +2,7 @@
 // and every operator given its width.
 import big { Integer }
 import ./arithmetic { Operator }
-import ./range { IntegerType }
+import ./range { IntegerType, Range }
 
 // The column counts bytes from 1, as Go's tools do.
 pub data Position { file: Text, line: Size, column: Size }
@@ -38,6 +38,11 @@ pub data Code { variables: List<Variable>, result_types: List<Text>, statements:
 pub type Origin = parameter | package_level | local
 
 pub data Variable { name: Text, line: Size, origin: Origin, type: IntegerType, type_name: Text }
+
+pub fn Variable.is_input(self) -> Bool { @origin is not :local }
+
+// Every value that it could hold.
+pub fn Variable.range(self) -> Range { @type.range() }
 
 // A variable or an operation is named by its place in the function's list of them. No expression
 // changes anything.

@@ -1,0 +1,72 @@
+// The ranges that a reviewer declares for inputs, as in `BrakingDistance.speed = 0..320`.
+import big { Integer }
+import ./range { Range }
+import ./syntax { Function, Variable }
+
+// `place` says where it was written, for messages.
+type Declaration { range: Range, place: Text }
+
+// Each is filed under the names of its function and its input.
+pub type Declarations { by_name: Map<(Text, Text), Declaration> }
+
+pub data InvalidDeclaration { place: Text, problem: Text }
+
+pub fn Declarations.new() -> Declarations { Declarations { by_name: Map() } }
+
+pub fn Declarations.add(edit self, text: Str, place: Str) {
+  malformed = InvalidDeclaration { place, problem: "expected FUNCTION.INPUT=LOW..HIGH" }
+  (name, some(bounds)) = text.cut('=') else fail malformed
+  (function, some(input)) = name.trim().cut_last('.') else fail malformed
+  (first, second) = bounds.cut_text("..")
+  low = Integer.parse_decimal(first.trim()) else fail malformed
+  high = Integer.parse_decimal((second else first).trim()) else fail malformed
+  range = Range.of(low, high)
+    else fail InvalidDeclaration { place, problem: "{low} is above {high}" }
+
+  key: (Text, Text) = (function, input)
+  if @by_name.get(key) is some(earlier) {
+    fail InvalidDeclaration {
+      place,
+      problem: "{name.trim()} has a range already, from {earlier.place}",
+    }
+  }
+
+  @by_name[key] = Declaration { range, place }
+}
+
+// A file has a declaration on each line, and `#` starts a comment.
+pub fn Declarations.add_file(edit self, name: Str, contents: [u8]) {
+  text = contents.utf8_lossy()
+  for index, line in text.trim_prefix("\u{feff}").lines() {
+    (declaration, _) = line.cut('#')
+    if not declaration.is_blank() { @add(declaration, "{name}:{index + 1}") }
+  }
+}
+
+// Fails unless each declaration names an input and fits its type. The inputs of a function that was
+// refused aren't known, so any will do there.
+pub fn Declarations.check(self, functions: [Function]) {
+  var positions = Map<Text, List<Size>>()
+  for at, function in functions { positions.get_or_insert(function.name, []).push(at) }
+
+  for (name, input), declaration in @by_name {
+    place = declaration.place
+    named = positions.get(name)
+      else fail InvalidDeclaration { place, problem: "there's no function {name}" }
+    for at in named {
+      :understood(code) = functions[at].body else continue
+      variable = code.variables.first_where(found => found.is_input() and found.name == input)
+        else fail InvalidDeclaration { place, problem: "{name} has no integer input {input}" }
+
+      if not variable.range().includes(declaration.range) {
+        fail InvalidDeclaration { place, problem: "{input} can only be {variable.range()}" }
+      }
+    }
+  }
+}
+
+// A local never has one, even if it hides an input of the same name.
+pub fn Declarations.range_of(self, function: Function, variable: Variable) -> Range? {
+  if not variable.is_input() { return none }
+  @by_name.get((function.name, variable.name))?.range
+}
