@@ -1,0 +1,175 @@
+// Writes the report: the evidence for each function, and then a list of all that's unproven.
+import printf
+import unicode
+import ./analysis { Operands }
+import ./arithmetic { Operator, exact_range }
+import ./evidence { Evidence, Verdict }
+import ./range { IntegerType, Range, is_below_zero }
+import ./review { Review }
+import ./syntax { Code, Operation, OperationKind }
+import ./verdict { Check, Doubt }
+
+pub fn report(reviews: [Review], int_bits: Int) -> Text {
+  var sections = reviews.map(review => function_section(review))
+  open_points = reviews.flat_map(review => open_points_of(review))
+  if not open_points.is_empty() { sections.push("Not shown safe:\n{indented(open_points)}") }
+  sections.push(summary(reviews, int_bits))
+  sections.join("\n")
+}
+
+fn indented(lines: [Text]) -> Text {
+  lines.map(line => "  {printf.replace_control_chars(line)}\n").join("")
+}
+
+fn table_lines(rows: [List<Text>]) -> List<Text> {
+  unicode.format_table(rows, []).lines().map(line => "{line}")
+}
+
+fn function_section(review: Review) -> Text {
+  function = review.function
+  var lines = List<Text>(), rows = List<List<Text>>()
+  match review.outcome {
+    :analyzed(code, declared, found) => {
+      lines = table_lines(range_rows(code, declared, found))
+      for at, operation in function.operations {
+        verdict = found.verdicts[at]
+        word = if verdict is :unproven(_, _, _) { "unproven" } else { "safe" }
+        rows.push(operation_row(operation, word, explanation(operation.kind, verdict)))
+      }
+    }
+    :refused(refusal) => {
+      lines.push("not analyzed, because of line {refusal.position.line}: {refusal.reason}")
+      rows =
+        function.operations.map(operation => operation_row(operation, "unproven", "not analyzed"))
+    }
+  }
+
+  heading = printf.replace_control_chars(
+    "{function.name} ({function.position.file}:{function.position.line})"
+  )
+  "{heading}\n{indented(lines + table_lines(rows))}"
+}
+
+fn range_rows(code: Code, declared: [Range?], found: Evidence) -> List<List<Text>> {
+  var inputs = List<List<Text>>(), others = List<List<Text>>()
+  for slot, variable in code.variables {
+    assigned = found.assigned[slot]
+    if variable.is_input() {
+      range = if declared[slot] is some(given) {
+        "{given}"
+      } else {
+        "{variable.range()} (none declared)"
+      }
+
+      inputs.push(["input", variable.name, variable.type_name, range])
+      if assigned is some(later) {
+        others.push(["assigned", variable.name, variable.type_name, "{later}"])
+      }
+    } else {
+      others.push([
+        "local",
+        "{variable.name} (line {variable.line})",
+        variable.type_name,
+        range_or_never(assigned),
+      ])
+    }
+  }
+
+  for at, type_name in code.result_types {
+    others.push(["result", "{at + 1}", type_name, range_or_never(found.returned[at])])
+  }
+
+  inputs + others
+}
+
+fn range_or_never(range: Range?) -> Text { range.map(found => "{found}") else "never reached" }
+
+fn operation_row(operation: Operation, word: Str, reason: Str) -> List<Text> {
+  place = "{operation.position.line}:{operation.position.column}"
+  [word, place, operation.kind.name, operation.source, reason]
+}
+
+fn explanation(kind: OperationKind, verdict: Verdict) -> Text {
+  match verdict {
+    :unreached => "never reached with these inputs"
+    :safe(check, operands) => "{calculation(kind, check, operands)} {reassurance(check, operands)}"
+    :unproven(check, operands, doubt) =>
+      "{calculation(kind, check, operands)} {warning(check, operands, doubt)}"
+  }
+}
+
+fn calculation(kind: OperationKind, check: Check, operands: Operands) -> Text {
+  :arithmetic(operator, _) = check else return "{operands.left}"
+  if operator is :convert { return "{operands.left}" }
+
+  left = if kind is :negation { "-" } else { "{term(operands.left)} {symbol(operator)} " }
+  result = exact_range(operator, operands.left, operands.right).map(exact => " = {exact}") else ""
+  "{left}{term(operands.right)}{result}"
+}
+
+fn term(range: Range) -> Text {
+  if range.low == range.high and not is_below_zero(range.low) { "{range}" } else { "({range})" }
+}
+
+table symbol(operator: Operator) -> Str {
+  :add         => "+"
+  :subtract    => "-"
+  :multiply    => "*"
+  :divide      => "/"
+  :remainder   => "%"
+  :shift_left  => "<<"
+  :shift_right => ">>"
+  :bit_and     => "&"
+  :bit_or      => "|"
+  :bit_xor     => "^"
+  :bit_clear   => "&^"
+  :minimum     => "min"
+  :maximum     => "max"
+  :convert     => "to"
+}
+
+fn reassurance(check: Check, operands: Operands) -> Text { "fits {room(check, operands)}" }
+
+fn warning(check: Check, operands: Operands, doubt: Doubt) -> Text {
+  match doubt {
+    :zero_divisor => "but the divisor may be 0"
+    :negative_count => "but the count may be negative"
+    :huge_count => "but the count may be above 64"
+    :outside_type | :outside_array => "may not fit {room(check, operands)}"
+  }
+}
+
+fn room(check: Check, operands: Operands) -> Text {
+  match check {
+    :arithmetic(_, type) => type.name
+    :index => "length {operands.right}"
+  }
+}
+
+fn open_points_of(review: Review) -> List<Text> {
+  function = review.function
+  match review.outcome {
+    :refused(refusal) => ["{refusal.position}: {function.name} isn't analyzed: {refusal.reason}"]
+    :analyzed(_, _, found) => {
+      var points = List<Text>()
+      for at, operation in function.operations {
+        if found.verdicts[at] is not :unproven(_, _, _) { continue }
+        reason = explanation(operation.kind, found.verdicts[at])
+        points.push("{operation.position}: {operation.kind} `{operation.source}`: {reason}")
+      }
+
+      points
+    }
+  }
+}
+
+fn summary(reviews: [Review], int_bits: Int) -> Text {
+  refused = reviews.count(review => review.outcome is :refused(_))
+  operations = reviews.sum(review => review.function.operations.size)
+  unproven = reviews.sum(review => review.unproven_count())
+  """
+    Functions: {reviews.size - refused} analyzed, {refused} not analyzed. An int has {int_bits} bits.
+    Operations: {operations - unproven} safe, {unproven} unproven.
+
+    """
+}
