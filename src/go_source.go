@@ -186,6 +186,8 @@ type translator struct {
 	operationAt map[ast.Node]*Int
 	variables   []Variable
 	numbers     map[*types.Var]Int
+	enclosing   []ast.Stmt // The switches around the statement at hand, from the outermost.
+	labeled     map[string]ast.Stmt
 }
 
 func (r reader) body(decl *ast.FuncDecl, sites []site) (body Body) {
@@ -210,6 +212,7 @@ func (r reader) body(decl *ast.FuncDecl, sites []site) (body Body) {
 		signature:   r.Info.Defs[decl.Name].Type().(*types.Signature),
 		operationAt: map[ast.Node]*Int{},
 		numbers:     map[*types.Var]Int{},
+		labeled:     map[string]ast.Stmt{},
 	}
 	for number, site := range sites {
 		t.operationAt[site.node] = &number
@@ -338,6 +341,12 @@ var operators = map[token.Token]Operator{
 	token.AND_NOT: OperatorBitClear, token.AND_NOT_ASSIGN: OperatorBitClear,
 }
 
+var comparisons = map[token.Token]Comparison{
+	token.LSS: ComparisonLess, token.LEQ: ComparisonAtMost,
+	token.EQL: ComparisonEqual, token.NEQ: ComparisonNotEqual,
+	token.GEQ: ComparisonAtLeast, token.GTR: ComparisonGreater,
+}
+
 func number(n int64) Expression { return ExpressionConstant{big.NewInt(n)} }
 
 func (t *translator) expression(e ast.Expr) Expression {
@@ -385,6 +394,8 @@ func (t *translator) unary(e *ast.UnaryExpr) Expression {
 		return t.expression(e.X)
 	case token.SUB:
 		return ExpressionArithmetic{OperatorSubtract, t.typeOf(e), number(0), t.expression(e.X), t.operationAt[e]}
+	case token.NOT:
+		return ExpressionOpposite{t.expression(e.X)}
 	case token.XOR:
 		return ExpressionArithmetic{OperatorSubtract, t.typeOf(e), t.allOnes(e), t.expression(e.X), nil}
 	}
@@ -402,10 +413,16 @@ func (t *translator) allOnes(e ast.Expr) Expression {
 
 func (t *translator) binary(e *ast.BinaryExpr) Expression {
 	left, right := t.expression(e.X), t.expression(e.Y)
-	if operator, ok := operators[e.Op]; ok {
-		return ExpressionArithmetic{operator, t.typeOf(e), left, right, t.operationAt[e]}
+	if comparison, ok := comparisons[e.Op]; ok {
+		return ExpressionCompare{comparison, left, right}
 	}
-	panic(t.refuse(e, "isn't supported"))
+	switch e.Op {
+	case token.LAND:
+		return ExpressionBoth{left, right}
+	case token.LOR:
+		return ExpressionEither{left, right}
+	}
+	return ExpressionArithmetic{operators[e.Op], t.typeOf(e), left, right, t.operationAt[e]}
 }
 
 // callee names a built-in function, as in "min", or one from another package, as in "fmt.Errorf".
@@ -473,6 +490,18 @@ func (t *translator) statement(s ast.Stmt) []Statement {
 			return t.assignment(s, s.Lhs, s.Rhs)
 		}
 		return t.update(s, s.Lhs[0], s.Tok, t.expression(s.Rhs[0]))
+	case *ast.IfStmt:
+		first := t.statement(s.Init)
+		return append(first, StatementBranch{t.expression(s.Cond), t.statement(s.Body), t.statement(s.Else)})
+	case *ast.SwitchStmt:
+		return append(t.statement(s.Init), t.choice(s))
+	case *ast.LabeledStmt:
+		t.labeled[s.Label.Name] = s.Stmt
+		return t.statement(s.Stmt)
+	case *ast.BranchStmt:
+		if s.Tok == token.BREAK {
+			return []Statement{StatementBreakOut{t.depth(s)}}
+		}
 	case *ast.ReturnStmt:
 		return t.returning(s)
 	case *ast.ExprStmt:
@@ -534,6 +563,44 @@ func (t *translator) target(e ast.Expr) Target {
 		panic(t.refuse(e, "is changed, so the function isn't self-contained"))
 	}
 	return TargetVariable{variable}
+}
+
+// inside translates statements that may jump out of s.
+func (t *translator) inside(s ast.Stmt, body []ast.Stmt) []Statement {
+	t.enclosing = append(t.enclosing, s)
+	statements := t.statements(body)
+	t.enclosing = t.enclosing[:len(t.enclosing)-1]
+	return statements
+}
+
+// depth finds the statement that a break refers to.
+func (t *translator) depth(jump *ast.BranchStmt) Int {
+	if jump.Label != nil {
+		return slices.Index(t.enclosing, t.labeled[jump.Label.Name])
+	}
+	return len(t.enclosing) - 1
+}
+
+func (t *translator) choice(s *ast.SwitchStmt) Statement {
+	var choice StatementChoose
+	if s.Tag != nil {
+		choice.Tag = t.expression(s.Tag)
+	}
+	for _, clause := range s.Body.List {
+		var next Case
+		for _, test := range clause.(*ast.CaseClause).List {
+			next.Tests = append(next.Tests, t.expression(test))
+		}
+		body := clause.(*ast.CaseClause).Body
+		if last := len(body) - 1; last >= 0 {
+			if jump, ok := body[last].(*ast.BranchStmt); ok && jump.Tok == token.FALLTHROUGH {
+				body, next.FallsThrough = body[:last], true
+			}
+		}
+		next.Body = t.inside(s, body)
+		choice.Cases = append(choice.Cases, next)
+	}
+	return choice
 }
 
 func (t *translator) returning(s *ast.ReturnStmt) (statements []Statement) {

@@ -1,7 +1,8 @@
 // Turns a function's statements into a graph of steps.
 import big { Integer }
+import ./comparison { Comparison }
 import ./graph { Action, Operand, Step }
-import ./syntax { Assignment, Code, Expression, Statement, Variable }
+import ./syntax { Assignment, Case, Code, Expression, Statement, Variable }
 import ./verdict { Check }
 
 // The step whose two operands decide whether an operation is safe.
@@ -39,13 +40,18 @@ type Builder {
   variables: [Variable],
   steps: List<Step> = [],
   open: List<Size> = [],  // The steps that lead to whichever is emitted next.
+  jumps: List<Jumps> = [],  // One for each switch that's being lowered, from the outermost.
   free_slot: Size,  // Slots past the variables' are used as a stack, for intermediate results.
   slot_count: Size,
   sites: List<Site?>,
   returns: List<List<Size>>,
 }
 
+// The steps that lead to a place that hasn't been emitted yet.
+type Jumps { breaks: List<Size> = [] }
+
 const zero: Operand = :constant(Integer.from_int(0))
+const one: Operand = :constant(Integer.from_int(1))
 
 fn Builder.emit(edit self, take action: Action, left: Operand = zero, right: Operand = zero) {
   for earlier in @open { @steps[earlier].next.push(@steps.size) }
@@ -105,7 +111,60 @@ fn Builder.value(edit self, expression: Expression) -> Operand {
       @emit(:compute(slot, :convert, target), a)
       :slot(slot)
     }
+    :compare(_, _, _) | :opposite(_) | :both(_, _) | :either(_, _) => {
+      slot = @new_slot()
+      if_false = @test(expression)
+      @emit(:assign(slot), one)
+      after_true = replace(edit @open, if_false)
+      @emit(:assign(slot), zero)
+      @open.append(after_true)
+      :slot(slot)
+    }
   }
+}
+
+// Emits the steps that test a condition. Those where it's true are left open, and those where it's
+// false are returned.
+fn Builder.test(edit self, condition: Expression) -> List<Size> {
+  first_free = @free_slot
+  if_false = match condition {
+    :compare(comparison, left, right) => {
+      a = @value(left)
+      b = @value(right)
+      @compare(comparison, a, b)
+    }
+    :opposite(inner) => {
+      inner_false = @test(inner)
+      replace(edit @open, inner_false)
+    }
+    :both(left, right) => {
+      left_false = @test(left)
+      left_false + @test(right)
+    }
+    :either(left, right) => {
+      left_false = @test(left)
+      left_true = replace(edit @open, left_false)
+      both_false = @test(right)
+      @open.append(left_true)
+      both_false
+    }
+    else => {
+      flag = @value(condition)
+      @compare(:not_equal, flag, zero)
+    }
+  }
+
+  @free_slot = first_free
+  if_false
+}
+
+// Both outcomes are emitted at once, so that a loop's exit is tested before its body.
+fn Builder.compare(edit self, comparison: Comparison, a: Operand, b: Operand) -> List<Size> {
+  before = @open
+  @emit(:assume(comparison.negated()), a, b)
+  if_false = replace(edit @open, before)
+  @emit(:assume(comparison), a, b)
+  if_false
 }
 
 fn Builder.statements(edit self, statements: [Statement]) {
@@ -114,6 +173,9 @@ fn Builder.statements(edit self, statements: [Statement]) {
     match statement {
       :assign(assignments) => @assign(assignments)
       :leave(results) => @leave(results)
+      :branch(condition, then, otherwise) => @branch(condition, then, otherwise)
+      :choose(tag, cases) => @choose(tag, cases)
+      :break_out(depth) => @jumps[depth].breaks.append(replace(edit @open, []))
     }
 
     @free_slot = first_free
@@ -145,4 +207,53 @@ fn Builder.leave(edit self, results: [Expression]) {
   }
 
   @open = []
+}
+
+fn Builder.branch(edit self, condition: Expression, then: [Statement], otherwise: [Statement]) {
+  if_false = @test(condition)
+  @statements(then)
+  after_then = replace(edit @open, if_false)
+  @statements(otherwise)
+  @open.append(after_then)
+}
+
+// All the tests come first, since the default may be anywhere among the cases.
+fn Builder.choose(edit self, tag: Expression?, cases: [Case]) {
+  chosen: Operand? = if tag is some(expression) { @value(expression) } else { none }
+  var entries = List<List<Size>>.filled(cases.size, [])
+  for at, case in cases {
+    for expression in case.tests {
+      if_false = if chosen is some(a) {
+        b = @value(expression)
+        @compare(:equal, a, b)
+      } else {
+        @test(expression)
+      }
+
+      entries[at].append(replace(edit @open, if_false))
+    }
+  }
+
+  var jumps = Jumps {}
+  unmatched = replace(edit @open, [])
+  match cases.find_where(case => case.tests.is_empty()) {
+    some(default_at) => entries[default_at] = unmatched
+    none => jumps.breaks = unmatched
+  }
+
+  depth = @jumps.size
+  @jumps.push(jumps)
+  for at, case in cases {
+    @open.append(entries[at])
+    @statements(case.body)
+    if not case.falls_through { @jumps[depth].breaks.append(replace(edit @open, [])) }
+  }
+
+  @land_breaks()
+}
+
+// Ends the innermost switch.
+fn Builder.land_breaks(edit self) {
+  jumps = @jumps.pop() else panic("its jumps were pushed at its start")
+  @open.append(jumps.breaks)
 }

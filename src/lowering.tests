@@ -84,3 +84,53 @@ test "the time and math packages give their constants" {
 test "a variable's range has all that's assigned to it" {
   expect evidence_for(`func f() { x := 5; x = 9; _ = x }`, []).assigned[0] == Range(5, 9)
 }
+
+test "a condition narrows each arm" {
+  source = `func f(x int) (int, int) { if x < 10 { return x, 0 } else if x <= 20 { return 0, x }; panic(x) }`
+  expect returned(source, [(3, 50)]) == "0..9, 0..20"
+  expect returned(`func f(x int) int { if y := -x; x < 0 { return y }; return 0 }`, [(1, 5)]) == "0"
+  expect returned(`func f(x int8) int8 { if int64(x) > 9 { return 9 }; return x }`) == "-128..9"
+}
+
+test "a conversion that may change the value says nothing about the original" {
+  expect returned(`func f(x int) int { if int8(x) < 9 { return x }; return 0 }`, [(0, 300)])
+    == "0..300"
+}
+
+test "the right side of && and || is only judged where it's worked out" {
+  expect verdicts(`func f(x uint) bool { return x != 0 && 9/x > 1 }`) == "safe"
+  expect verdicts(`func f(x uint) bool { return x == 0 || 9/x > 1 }`) == "safe"
+  expect verdicts(`func f(x uint) bool { return !(x == 0) || 9/x > 1 }`) == "zero_divisor"
+  expect returned(`func f(x int) int { if !(x < 1 || x > 5) { return x }; return 3 }`) == "1..5"
+}
+
+test "a bool is 0 or 1" {
+  source = `func f(x int, on bool) (bool, bool) { big := x > 9; return big, on == big && true }`
+  expect returned(source, [(10, 20)]) == "1, 0..1"
+  expect returned(source, [(0, 9), (1, 1)]) == "0, 0"
+}
+
+test "a test of a package's variable says nothing about its next reading" {
+  expect verdicts(`var n uint; func f() uint { if n > 0 { return 9 / n }; return 0 }`)
+    == "zero_divisor"
+  expect verdicts(`var n uint; func f() uint { if m := n; m > 0 { return 9 / m }; return 0 }`)
+    == "safe"
+}
+
+test "a switch takes the first case that matches, or its default" {
+  source = `
+    func f(x int) (y int) {
+      switch x {
+      case 1, 2: y = 10 * x
+      default: y = 500; fallthrough
+      case 3: y++; if x == 3 { break }; y += 7
+      }
+      return
+    }
+    `
+  expect returned(source, [(1, 2)]) == "10..20"
+  expect returned(source, [(3, 3)]) == "1"
+  expect returned(source, [(4, 9)]) == "508"
+  expect returned(`func f(x int) int { switch { case x < 0: x = 0; case x > 9: x = 9 }; return x }`)
+    == "0..9"
+}

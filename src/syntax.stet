@@ -2,6 +2,7 @@
 // and every operator given its width.
 import big { Integer }
 import ./arithmetic { Operator }
+import ./comparison { Comparison }
 import ./range { IntegerType, Range }
 
 // The column counts bytes from 1, as Go's tools do.
@@ -57,11 +58,22 @@ pub type Expression =
     operation: Size?,
   )
   | conversion(value: Expression, source: IntegerType, target: IntegerType, operation: Size?)
+  | compare(comparison: Comparison, left: Expression, right: Expression)
+  | opposite(Expression)
+  | both(left: Expression, right: Expression)
+  | either(left: Expression, right: Expression)
 
 pub type Target = variable(Size) | blank
 
 pub data Assignment { target: Target, value: Expression }
 
+// A case with no tests is the default.
+pub data Case { tests: List<Expression>, body: List<Statement>, falls_through: Bool }
+
+// A `depth` picks one of the switches around a statement, counting from 0 for the outermost.
 pub type Statement =
   | assign(List<Assignment>)          // All the values are worked out before any is assigned.
   | leave(results: List<Expression>)  // A return, or with no results a panic.
+  | branch(condition: Expression, then: List<Statement>, otherwise: List<Statement>)
+  | choose(tag: Expression?, cases: List<Case>)
+  | break_out(depth: Size)
