@@ -186,7 +186,7 @@ type translator struct {
 	operationAt map[ast.Node]*Int
 	variables   []Variable
 	numbers     map[*types.Var]Int
-	enclosing   []ast.Stmt // The switches around the statement at hand, from the outermost.
+	enclosing   []ast.Stmt // The loops and switches around the statement at hand, from the outermost.
 	labeled     map[string]ast.Stmt
 }
 
@@ -495,12 +495,23 @@ func (t *translator) statement(s ast.Stmt) []Statement {
 		return append(first, StatementBranch{t.expression(s.Cond), t.statement(s.Body), t.statement(s.Else)})
 	case *ast.SwitchStmt:
 		return append(t.statement(s.Init), t.choice(s))
+	case *ast.ForStmt:
+		first, condition := t.statement(s.Init), number(1)
+		if s.Cond != nil {
+			condition = t.expression(s.Cond)
+		}
+		return append(first, StatementRepeat{condition, t.inside(s, s.Body.List), t.statement(s.Post)})
+	case *ast.RangeStmt:
+		return []Statement{t.count(s)}
 	case *ast.LabeledStmt:
 		t.labeled[s.Label.Name] = s.Stmt
 		return t.statement(s.Stmt)
 	case *ast.BranchStmt:
-		if s.Tok == token.BREAK {
+		switch s.Tok {
+		case token.BREAK:
 			return []Statement{StatementBreakOut{t.depth(s)}}
+		case token.CONTINUE:
+			return []Statement{StatementNextPass{t.depth(s)}}
 		}
 	case *ast.ReturnStmt:
 		return t.returning(s)
@@ -573,12 +584,32 @@ func (t *translator) inside(s ast.Stmt, body []ast.Stmt) []Statement {
 	return statements
 }
 
-// depth finds the statement that a break refers to.
+// depth finds the statement that a break or a continue refers to.
 func (t *translator) depth(jump *ast.BranchStmt) Int {
 	if jump.Label != nil {
 		return slices.Index(t.enclosing, t.labeled[jump.Label.Name])
 	}
-	return len(t.enclosing) - 1
+	depth := len(t.enclosing) - 1
+	for jump.Tok == token.CONTINUE {
+		if _, isSwitch := t.enclosing[depth].(*ast.SwitchStmt); !isSwitch {
+			break
+		}
+		depth--
+	}
+	return depth
+}
+
+func (t *translator) count(s *ast.RangeStmt) Statement {
+	count := Count{Limit: t.expression(s.X), Key: t.loopVariable(s.Key)}
+	count.Body = t.inside(s, s.Body.List)
+	return StatementCount{count}
+}
+
+func (t *translator) loopVariable(e ast.Expr) Target {
+	if e == nil {
+		return TargetBlank{}
+	}
+	return t.target(e)
 }
 
 func (t *translator) choice(s *ast.SwitchStmt) Statement {

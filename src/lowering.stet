@@ -2,7 +2,7 @@
 import big { Integer }
 import ./comparison { Comparison }
 import ./graph { Action, Operand, Step }
-import ./syntax { Assignment, Case, Code, Expression, Statement, Variable }
+import ./syntax { Assignment, Case, Code, Count, Expression, Statement, Target, Variable }
 import ./verdict { Check }
 
 // The step whose two operands decide whether an operation is safe.
@@ -40,7 +40,7 @@ type Builder {
   variables: [Variable],
   steps: List<Step> = [],
   open: List<Size> = [],  // The steps that lead to whichever is emitted next.
-  jumps: List<Jumps> = [],  // One for each switch that's being lowered, from the outermost.
+  jumps: List<Jumps> = [],  // One for each loop or switch that's being lowered, from the outermost.
   free_slot: Size,  // Slots past the variables' are used as a stack, for intermediate results.
   slot_count: Size,
   sites: List<Site?>,
@@ -48,7 +48,7 @@ type Builder {
 }
 
 // The steps that lead to a place that hasn't been emitted yet.
-type Jumps { breaks: List<Size> = [] }
+type Jumps { breaks: List<Size> = [], continues: List<Size> = [] }
 
 const zero: Operand = :constant(Integer.from_int(0))
 const one: Operand = :constant(Integer.from_int(1))
@@ -175,7 +175,10 @@ fn Builder.statements(edit self, statements: [Statement]) {
       :leave(results) => @leave(results)
       :branch(condition, then, otherwise) => @branch(condition, then, otherwise)
       :choose(tag, cases) => @choose(tag, cases)
+      :repeat(condition, body, post) => @repeat(condition, body, post)
+      :count(count) => @count(count)
       :break_out(depth) => @jumps[depth].breaks.append(replace(edit @open, []))
+      :next_pass(depth) => @jumps[depth].continues.append(replace(edit @open, []))
     }
 
     @free_slot = first_free
@@ -191,11 +194,13 @@ fn Builder.assign(edit self, assignments: [Assignment]) {
     values.push(if assignments.size > 1 { @copied(value) } else { value })
   }
 
-  for i, assignment in assignments {
-    match assignment.target {
-      :variable(slot) => @emit(:assign(slot), values[i])
-      :blank => {}
-    }
+  for i, assignment in assignments { @put(assignment.target, values[i]) }
+}
+
+fn Builder.put(edit self, target: Target, value: Operand) {
+  match target {
+    :variable(slot) => @emit(:assign(slot), value)
+    :blank => {}
   }
 }
 
@@ -252,7 +257,58 @@ fn Builder.choose(edit self, tag: Expression?, cases: [Case]) {
   @land_breaks()
 }
 
-// Ends the innermost switch.
+fn Builder.repeat(edit self, condition: Expression, body: [Statement], post: [Statement]) {
+  start = @start_loop()
+  exits = @test(condition)
+  @loop_body(body, exits)
+  @statements(post)
+  @end_loop(start)
+}
+
+// The counter has a slot of its own, since assigning to the key doesn't affect the next pass.
+fn Builder.count(edit self, count: Count) {
+  first_limit = @value(count.limit)
+  limit = @copied(first_limit)
+  counter = @new_slot()
+  @emit(:assign(counter), zero)
+
+  start = @start_loop()
+  exits = @compare(:less, :slot(counter), limit)
+  @put(count.key, :slot(counter))
+  @loop_body(count.body, exits)
+  @emit(:compute(counter, :add, :uint64), :slot(counter), one)
+  @end_loop(start)
+}
+
+fn Builder.start_loop(edit self) -> Size {
+  @emit(:start_loop([]))
+  @steps.size - 1
+}
+
+fn Builder.loop_body(edit self, body: [Statement], take exits: List<Size>) {
+  depth = @jumps.size
+  @jumps.push(Jumps { breaks: exits })
+  @statements(body)
+  @open.append(@jumps[depth].continues)
+}
+
+// All paths go back through one last step, so that a pass is finished before the next begins.
+fn Builder.end_loop(edit self, start: Size) {
+  @emit(:pass)
+  last = @steps.size - 1
+  @steps[last].next = [start]
+  @open = []
+
+  var changed = Set<Size>()
+  for step in @steps[start..] {
+    if step.action is :assign(slot) | :store(slot) | :compute(slot, _, _) { changed.add(slot) }
+  }
+
+  @steps[start].action = :start_loop(changed.keys())
+  @land_breaks()
+}
+
+// Ends the innermost loop or switch.
 fn Builder.land_breaks(edit self) {
   jumps = @jumps.pop() else panic("its jumps were pushed at its start")
   @open.append(jumps.breaks)

@@ -134,3 +134,76 @@ test "a switch takes the first case that matches, or its default" {
   expect returned(`func f(x int) int { switch { case x < 0: x = 0; case x > 9: x = 9 }; return x }`)
     == "0..9"
 }
+
+test "a short loop gives an exact total" {
+  source = `func f(step int32) (total int32) { for i := 0; i < 100; i++ { total += step }; return }`
+  expect returned(source, [(1, 5000)]) == "100..500000"
+  expect verdicts(source, [(1, 5000)]) == "safe safe"
+
+  // With one pass too few, the total is widened and nothing holds it back.
+  expect verdicts(source, [(1, 5000)], 99) == "safe outside_type"
+}
+
+test "a long loop is held by its condition or by a clamp" {
+  passes = each(0, 100)
+  catch_up = `func f(end, step int32) (x int32) { for x < end { x += step }; return }`
+  expect returned(catch_up, [(500, 1_000_000), (1, 100)], passes) == "500..1000099"
+
+  clamp = `func f(n int, a int16) (v int16) { for range n { v = min(v+a, 300) }; return }`
+  expect returned(clamp, [(0, 1_000_000_000), (0, 2)], passes) == "0..300"
+  expect verdicts(clamp, [(0, 1_000_000_000), (0, 2)], passes) == "safe"
+
+  ring = `func f(n int) (i int) { for range n { i++; if i == 1000 { i = 0 } }; return }`
+  expect returned(ring, [], passes) == "0..999"
+}
+
+test "a counter that can't pass its limit wraps around" {
+  source = `func f(n uint8) { for i := uint8(0); i <= n; i++ {} }`
+  expect verdicts(source, [(0, 254)]) == "safe"
+  expect verdicts(source, [(0, 255)]) == "outside_type"
+}
+
+test "an inner loop doesn't widen the outer counter" {
+  source =
+    `func f(n, m int) (last int) { for i := range n / 3 { for range m { last = i } }; return }`
+  expect returned(source, [(0, 3000)], 0) == "0..999"
+}
+
+test "a range is worked out once, and its key can be changed" {
+  expect returned(
+    `func f(n int) (c int) { for i := range n { n++; i = 50; c++; _ = i }; return }`,
+    [(3, 3)],
+  ) == "3"
+  expect returned(`func f() (i uint8) { i = 9; for i = range 4 {}; return }`) == "3"
+  expect returned(`func f(n int) (c int) { for range n { c++ }; return }`, [(-5, 0)]) == "0"
+}
+
+test "break and continue go where their labels say" {
+  source = `
+    func f() (a, b, c int) {
+    outer:
+      for i := 0; ; i++ {
+        for j := range 5 {
+          switch {
+          case j == 1: continue
+          case j == 2: break
+          case j == 3: continue outer
+          case i == 3: break outer
+          }
+          a++
+        }
+        b++
+      }
+      c++
+      return
+    }
+    `
+  expect returned(source) == "6, 0, 1"
+}
+
+expect returned(`func f() int { for {}; return 1 }`) == "none"
+
+test "loops that are nested deeply settle" {
+  source = "func f(n int) (c int) \{ {"for range n \{ ".repeat(12)} c++ {"}".repeat(12)}; return }"
+  expect verdicts(source) == "outside_type"
+}

@@ -70,10 +70,17 @@ pub data Assignment { target: Target, value: Expression }
 // A case with no tests is the default.
 pub data Case { tests: List<Expression>, body: List<Statement>, falls_through: Bool }
 
-// A `depth` picks one of the switches around a statement, counting from 0 for the outermost.
+// A `for … range`. Its limit is worked out once, before the first pass.
+pub data Count { limit: Expression, key: Target, body: List<Statement> }
+
+// A `depth` picks one of the loops and switches around a statement, counting from 0 for the
+// outermost.
 pub type Statement =
   | assign(List<Assignment>)          // All the values are worked out before any is assigned.
   | leave(results: List<Expression>)  // A return, or with no results a panic.
   | branch(condition: Expression, then: List<Statement>, otherwise: List<Statement>)
   | choose(tag: Expression?, cases: List<Case>)
+  | repeat(condition: Expression, body: List<Statement>, post: List<Statement>)
+  | count(Count)
   | break_out(depth: Size)
+  | next_pass(depth: Size)
