@@ -4,7 +4,7 @@ const source = `
   package p
   var limit uint64
   type M int8
-  func F(x int8, name string) { y := limit; { x := y; _ = x } }
+  func F(x int8, name string, s []int8) { y := limit; { x := y; _ = x } }
   func (m M) G() {}
   func Refused(x int) { F(0, "") }
   `
@@ -48,4 +48,9 @@ test "a range that can't be used is refused" {
   expect outcome("F.y=1") == "r:1: F has no integer input y"
   expect outcome("F.name=1") == "r:1: F has no integer input name"
   expect outcome("F.x=0..128") == "r:1: x can only be -128..127"
+}
+
+test "a slice takes one range for its elements, and one for its length" {
+  expect outcome("F.s=-5..5\nF.len(s)=0..64") == "s -5..5, len(s) 0..64"
+  expect outcome("F.len(s)=-1..64") == "r:1: len(s) can only be 0..9223372036854775807"
 }

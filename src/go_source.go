@@ -232,7 +232,7 @@ func (t *translator) code(body *ast.BlockStmt) Code {
 	}
 	for i := range t.signature.Results().Len() {
 		result := t.signature.Results().At(i)
-		if _, ok := t.integerType(result.Type()); !ok {
+		if _, ok := t.elementType(result.Type()); !ok {
 			continue
 		}
 		code.ResultTypes = append(code.ResultTypes, typeName(result.Type()))
@@ -272,6 +272,19 @@ func (t *translator) integerType(of types.Type) (IntegerType, bool) {
 	return signedTypes[t.Sizes.Sizeof(basic)], true
 }
 
+// elementType takes an integer type, or an array of them with any number of dimensions.
+func (t *translator) elementType(of types.Type) (IntegerType, bool) {
+	if array, ok := underlying(of).(*types.Array); ok && array.Len() >= 0 {
+		return t.elementType(array.Elem())
+	}
+	return t.integerType(of)
+}
+
+func (t *translator) isSlice(e ast.Expr) bool {
+	_, ok := underlying(t.Info.TypeOf(e)).(*types.Slice)
+	return ok
+}
+
 func (t *translator) typeOf(e ast.Expr) IntegerType {
 	integerType, ok := t.integerType(t.Info.TypeOf(e))
 	if !ok {
@@ -296,17 +309,26 @@ func (t *translator) addParameter(v *types.Var) {
 	}
 }
 
-// addVariable returns false if the variable doesn't hold integers.
+// addVariable returns false if the variable doesn't hold integers. Slices may share their elements,
+// so they're accepted only as inputs that are never changed.
 func (t *translator) addVariable(v *types.Var, origin Origin) bool {
-	integerType, ok := t.integerType(v.Type())
+	held := v.Type()
+	slice, isSlice := underlying(held).(*types.Slice)
+	if isSlice && origin != OriginLocal {
+		held = slice.Elem()
+	}
+	integerType, ok := t.elementType(held)
 	if !ok {
 		return false
 	}
+
+	line := t.position(v.Pos()).Line
 	t.numbers[v] = len(t.variables)
-	t.variables = append(t.variables, Variable{
-		Name: v.Name(), Line: t.position(v.Pos()).Line, Origin: origin,
-		Type: integerType, TypeName: typeName(v.Type()),
-	})
+	t.variables = append(t.variables, Variable{v.Name(), line, origin, integerType, typeName(v.Type()), false})
+	if isSlice {
+		intType, _ := t.integerType(types.Typ[types.Int])
+		t.variables = append(t.variables, Variable{"len(" + v.Name() + ")", line, origin, intType, "int", true})
+	}
 	return true
 }
 
@@ -364,6 +386,10 @@ func (t *translator) expression(e ast.Expr) Expression {
 		return t.binary(e)
 	case *ast.CallExpr:
 		return t.call(e)
+	case *ast.IndexExpr:
+		return ExpressionElement{t.expression(e.X), t.expression(e.Index), t.length(e.X), t.operationAt[e]}
+	case *ast.CompositeLit:
+		return t.array(e)
 	}
 	panic(t.refuse(e, "isn't supported"))
 }
@@ -414,6 +440,7 @@ func (t *translator) allOnes(e ast.Expr) Expression {
 func (t *translator) binary(e *ast.BinaryExpr) Expression {
 	left, right := t.expression(e.X), t.expression(e.Y)
 	if comparison, ok := comparisons[e.Op]; ok {
+		t.typeOf(e.X) // This refuses a comparison of whole arrays.
 		return ExpressionCompare{comparison, left, right}
 	}
 	switch e.Op {
@@ -446,6 +473,11 @@ func (t *translator) call(e *ast.CallExpr) Expression {
 		return ExpressionConversion{t.expression(e.Args[0]), t.typeOf(e.Args[0]), t.typeOf(e), t.operationAt[e]}
 	}
 	switch t.callee(e) {
+	case "len":
+		if t.isSlice(e.Args[0]) {
+			return t.length(e.Args[0])
+		}
+		panic(t.refuse(e, "isn't supported"))
 	case "min":
 		return t.fold(OperatorMinimum, e)
 	case "max":
@@ -460,6 +492,33 @@ func (t *translator) fold(operator Operator, call *ast.CallExpr) Expression {
 		result = ExpressionArithmetic{operator, t.typeOf(call), result, t.expression(next), nil}
 	}
 	return result
+}
+
+func (t *translator) length(e ast.Expr) Expression {
+	if array, ok := underlying(t.Info.TypeOf(e)).(*types.Array); ok {
+		return number(array.Len())
+	}
+	if name, ok := ast.Unparen(e).(*ast.Ident); ok && t.isSlice(e) {
+		return ExpressionVariable{t.variable(name) + 1}
+	}
+	panic(t.refuse(e, "isn't an array, or a slice that's an input"))
+}
+
+func (t *translator) array(e *ast.CompositeLit) Expression {
+	if _, ok := t.elementType(t.Info.TypeOf(e)); !ok {
+		panic(t.refuse(e, "isn't an array of integers"))
+	}
+	var items []Expression
+	for _, item := range e.Elts {
+		if keyed, ok := item.(*ast.KeyValueExpr); ok {
+			item = keyed.Value
+		}
+		items = append(items, t.expression(item))
+	}
+	if length := t.Info.TypeOf(e).Underlying().(*types.Array).Len(); length == 0 || int64(len(items)) < length {
+		items = append(items, number(0))
+	}
+	return ExpressionArray{items[0], items[1:]}
 }
 
 // Statements
@@ -547,7 +606,11 @@ func (t *translator) declaration(decl *ast.GenDecl) (statements []Statement) {
 func (t *translator) assignment(s ast.Node, targets, values []ast.Expr) []Statement {
 	var assignments []Assignment
 	for i, value := range values {
-		assignments = append(assignments, Assignment{Value: t.expression(value), Target: t.target(targets[i])})
+		next := Assignment{Value: t.expression(value), Target: t.target(targets[i])}
+		if _, isElement := next.Target.(TargetElementOf); isElement {
+			assignments = append(assignments, Assignment{TargetBlank{}, t.expression(targets[i])})
+		}
+		assignments = append(assignments, next)
 	}
 	if len(values) != len(targets) {
 		panic(t.refuse(s, "isn't supported"))
@@ -562,18 +625,31 @@ func (t *translator) update(s ast.Stmt, target ast.Expr, op token.Token, value E
 }
 
 func (t *translator) target(e ast.Expr) Target {
-	name, ok := ast.Unparen(e).(*ast.Ident)
-	if !ok {
-		panic(t.refuse(e, "isn't supported"))
+	switch e := ast.Unparen(e).(type) {
+	case *ast.Ident:
+		if e.Name == "_" {
+			return TargetBlank{}
+		}
+		return TargetVariable{t.changed(e)}
+	case *ast.IndexExpr:
+		return TargetElementOf{t.changed(e)}
 	}
-	if name.Name == "_" {
-		return TargetBlank{}
+	panic(t.refuse(e, "isn't supported"))
+}
+
+// changed returns the variable that an assignment to e changes.
+func (t *translator) changed(e ast.Expr) Int {
+	switch e := ast.Unparen(e).(type) {
+	case *ast.IndexExpr:
+		return t.changed(e.X)
+	case *ast.Ident:
+		variable := t.variable(e)
+		if t.variables[variable].Origin == OriginPackageLevel || t.isSlice(e) {
+			panic(t.refuse(e, "is changed, so the function isn't self-contained"))
+		}
+		return variable
 	}
-	variable := t.variable(name)
-	if t.variables[variable].Origin == OriginPackageLevel {
-		panic(t.refuse(e, "is changed, so the function isn't self-contained"))
-	}
-	return TargetVariable{variable}
+	panic(t.refuse(e, "isn't supported"))
 }
 
 // inside translates statements that may jump out of s.
@@ -600,7 +676,10 @@ func (t *translator) depth(jump *ast.BranchStmt) Int {
 }
 
 func (t *translator) count(s *ast.RangeStmt) Statement {
-	count := Count{Limit: t.expression(s.X), Key: t.loopVariable(s.Key)}
+	count := Count{Limit: t.expression(s.X), Key: t.loopVariable(s.Key), Value: t.loopVariable(s.Value)}
+	if _, isInteger := t.integerType(t.Info.TypeOf(s.X)); !isInteger {
+		count.Elements, count.Limit = count.Limit, t.length(s.X)
+	}
 	count.Body = t.inside(s, s.Body.List)
 	return StatementCount{count}
 }
@@ -609,6 +688,9 @@ func (t *translator) loopVariable(e ast.Expr) Target {
 	if e == nil {
 		return TargetBlank{}
 	}
+	if _, isName := ast.Unparen(e).(*ast.Ident); !isName {
+		panic(t.refuse(e, "isn't supported as a loop's variable"))
+	}
 	return t.target(e)
 }
 
@@ -616,6 +698,7 @@ func (t *translator) choice(s *ast.SwitchStmt) Statement {
 	var choice StatementChoose
 	if s.Tag != nil {
 		choice.Tag = t.expression(s.Tag)
+		t.typeOf(s.Tag) // This refuses a comparison of whole arrays.
 	}
 	for _, clause := range s.Body.List {
 		var next Case
@@ -641,7 +724,7 @@ func (t *translator) returning(s *ast.ReturnStmt) (statements []Statement) {
 	}
 	var values []Expression
 	for i := range results.Len() {
-		_, isInteger := t.integerType(results.At(i).Type())
+		_, isInteger := t.elementType(results.At(i).Type())
 		switch {
 		case len(s.Results) == 0 && isInteger:
 			values = append(values, ExpressionVariable{t.numbers[results.At(i)]})

@@ -133,3 +133,23 @@ test "a function may return an error, panic, and ignore parameters of other type
     `
   expect read(source).all(function => function.body is :understood(_))
 }
+
+test "whatever could share or compare whole arrays is refused" {
+  body = each(
+    "s[0] = 1",
+    "s = s",
+    "t := s; _ = t",
+    "table[0] = 1",
+    "_ = a[:]",
+    "_ = p[0]",
+    "for range p \{}",
+    "_ = a == a",
+    "switch a \{ case a: }",
+    "for a[0] = range 3 \{}",
+    "_ = []int\{1}[0]",
+    "_ = m[0]",
+  )
+  found =
+    refusal("var table [2]int; func f(s []int, a [2]int, p *[2]int, m map[int]int) \{ {body} }")
+  expect found != "understood" and not found.starts_with("type error")
+}

@@ -79,6 +79,11 @@ fn Builder.copied(edit self, value: Operand) -> Operand {
   :slot(slot)
 }
 
+fn Builder.copied_value(edit self, expression: Expression) -> Operand {
+  value = @value(expression)
+  @copied(value)
+}
+
 // Emits the steps that work out an expression, and returns where its value is.
 fn Builder.value(edit self, expression: Expression) -> Operand {
   first_free = @free_slot
@@ -109,6 +114,29 @@ fn Builder.value(edit self, expression: Expression) -> Operand {
 
       slot = @new_slot()
       @emit(:compute(slot, :convert, target), a)
+      :slot(slot)
+    }
+    :element(array, index, length, operation) => {
+      elements = @value(array)
+      a = @value(index)
+      b = @value(length)
+      @mark(operation, :index)
+      @emit(:pass, a, b)
+
+      // A condition on this element mustn't narrow the others.
+      @free_slot = first_free
+      @copied(elements)
+    }
+    :array(first, rest) => {
+      slot = @new_slot()
+      first_value = @value(first)
+      @emit(:assign(slot), first_value)
+      for item in rest {
+        @free_slot = slot + 1
+        value = @value(item)
+        @emit(:store(slot), value)
+      }
+
       :slot(slot)
     }
     :compare(_, _, _) | :opposite(_) | :both(_, _) | :either(_, _) => {
@@ -186,12 +214,12 @@ fn Builder.statements(edit self, statements: [Statement]) {
 }
 
 fn Builder.assign(edit self, assignments: [Assignment]) {
+  // In `a, b = b, a`, the second value has to be read before the first is assigned.
   var values = List<Operand>()
   for assignment in assignments {
-    value = @value(assignment.value)
-
-    // In `a, b = b, a`, the second value has to be read before the first is assigned.
-    values.push(if assignments.size > 1 { @copied(value) } else { value })
+    values.push(
+      if assignments.size > 1 { @copied_value(assignment.value) } else { @value(assignment.value) }
+    )
   }
 
   for i, assignment in assignments { @put(assignment.target, values[i]) }
@@ -200,6 +228,7 @@ fn Builder.assign(edit self, assignments: [Assignment]) {
 fn Builder.put(edit self, target: Target, value: Operand) {
   match target {
     :variable(slot) => @emit(:assign(slot), value)
+    :element_of(slot) => @emit(:store(slot), value)
     :blank => {}
   }
 }
@@ -267,14 +296,15 @@ fn Builder.repeat(edit self, condition: Expression, body: [Statement], post: [St
 
 // The counter has a slot of its own, since assigning to the key doesn't affect the next pass.
 fn Builder.count(edit self, count: Count) {
-  first_limit = @value(count.limit)
-  limit = @copied(first_limit)
+  limit = @copied_value(count.limit)
+  elements: Operand? = if count.elements is some(array) { @copied_value(array) } else { none }
   counter = @new_slot()
   @emit(:assign(counter), zero)
 
   start = @start_loop()
   exits = @compare(:less, :slot(counter), limit)
   @put(count.key, :slot(counter))
+  if elements is some(element) { @put(count.value, element) }
   @loop_body(count.body, exits)
   @emit(:compute(counter, :add, :uint64), :slot(counter), one)
   @end_loop(start)

@@ -14,7 +14,7 @@ fn evidence_for(source: Str, inputs: [(Int, Int)], exact_passes: Size = 100) -> 
   }
 
   program = lower(code, function.operations.size)
-  var ranges = code.variables.map(variable => variable.type.range())
+  var ranges = code.variables.map(variable => variable.range())
   ranges.grow_to(program.slot_count, Range(0, 0))
   for slot, (low, high) in inputs { ranges[slot] = Range(low, high) }
   evidence.gather(program, State { ranges }, exact_passes)
@@ -206,4 +206,41 @@ expect returned(`func f() int { for {}; return 1 }`) == "none"
 test "loops that are nested deeply settle" {
   source = "func f(n int) (c int) \{ {"for range n \{ ".repeat(12)} c++ {"}".repeat(12)}; return }"
   expect verdicts(source) == "outside_type"
+}
+
+test "an index is checked when it's read, written or updated" {
+  source = `func f(i int, a [8]int8) { _ = a[i]; a[i] = 1; a[i] /= 2 }`
+  expect verdicts(source, [(0, 7)]) == "safe safe safe safe"
+  expect verdicts(source, [(0, 8)]) == "outside_array outside_array outside_array safe"
+  expect verdicts(`func f(i int, a [2][9]int) { a[i][i] = 0 }`, [(0, 5)]) == "outside_array safe"
+}
+
+test "an index on the left is worked out before anything is assigned" {
+  expect verdicts(`func f(i int, a [2]int) { i, a[i] = 0, 1 }`, [(5, 5)]) == "outside_array"
+}
+
+test "an element may be any that was put in its array" {
+  expect returned(`func f(i int) int { return [...]int{30, 60, 160}[i] }`) == "30..160"
+  expect returned(`func f(i int) int { return [...]int{1: 30, 60}[i] }`) == "0..60"
+  expect returned(`func f(i int) int { return [2][2]int{{3, 4}, {5}}[i][i] }`) == "0..5"
+  expect returned(`func f(a [2]int) int { a[0] = 50; return a[1] }`, [(1, 2)]) == "1..50"
+  expect returned(`func f() (a [2]int) { a[0] = 50; return }`) == "0..50"
+}
+
+test "a condition on one element says nothing about another" {
+  expect verdicts(`func f(a [2]uint) uint { if a[0] > 0 { return 9 / a[1] }; return 0 }`)
+    == "safe zero_divisor safe"
+}
+
+test "a range over an array reads a copy of it" {
+  source = `func f(a [4]int) (sum int) { for _, v := range a { a = [4]int{}; sum += v }; return }`
+  expect returned(source, [(10, 20)]) == "40..80"
+}
+
+test "a slice's length is an input of its own" {
+  sum = `func f(s []int16) (sum int32) { for _, v := range s { sum += int32(v) }; return }`
+  expect returned(sum, [(0, 5000), (1, 64)]) == "0..320000"
+
+  first = `func f(s []int) int { if len(s) == 0 { return 0 }; return s[0] + s[1] }`
+  expect verdicts(first, [(0, 9)]) == "safe safe outside_array"
 }

@@ -33,17 +33,28 @@ pub type Body = understood(Code) | refused(Refusal)
 // The first thing in a function that the checker can't follow.
 pub data Refusal { position: Position, reason: Text }
 
-// `result_types` has just the integer results.
+// `result_types` has just the results that hold integers.
 pub data Code { variables: List<Variable>, result_types: List<Text>, statements: List<Statement> }
 
 pub type Origin = parameter | package_level | local
 
-pub data Variable { name: Text, line: Size, origin: Origin, type: IntegerType, type_name: Text }
+// An array or a slice is one variable, whose `type` is that of its elements. A slice's length is
+// another.
+pub data Variable {
+  name: Text,
+  line: Size,
+  origin: Origin,
+  type: IntegerType,
+  type_name: Text,
+  is_length: Bool,
+}
 
 pub fn Variable.is_input(self) -> Bool { @origin is not :local }
 
 // Every value that it could hold.
-pub fn Variable.range(self) -> Range { @type.range() }
+pub fn Variable.range(self) -> Range {
+  if @is_length { Range(0, @type.high) } else { @type.range() }
+}
 
 // A variable or an operation is named by its place in the function's list of them. No expression
 // changes anything.
@@ -62,16 +73,25 @@ pub type Expression =
   | opposite(Expression)
   | both(left: Expression, right: Expression)
   | either(left: Expression, right: Expression)
+  | element(array: Expression, index: Expression, length: Expression, operation: Size?)
+  | array(first: Expression, rest: List<Expression>)  // Its elements, in any order.
 
-pub type Target = variable(Size) | blank
+// An element's index is checked by a separate reading of that element.
+pub type Target = variable(Size) | element_of(Size) | blank
 
 pub data Assignment { target: Target, value: Expression }
 
 // A case with no tests is the default.
 pub data Case { tests: List<Expression>, body: List<Statement>, falls_through: Bool }
 
-// A `for … range`. Its limit is worked out once, before the first pass.
-pub data Count { limit: Expression, key: Target, body: List<Statement> }
+// A `for … range`. Its limit and its elements are worked out once, before the first pass.
+pub data Count {
+  limit: Expression,
+  elements: Expression?,
+  key: Target,
+  value: Target,
+  body: List<Statement>,
+}
 
 // A `depth` picks one of the loops and switches around a statement, counting from 0 for the
 // outermost.
