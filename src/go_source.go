@@ -188,6 +188,24 @@ type translator struct {
 	numbers     map[*types.Var]Int
 	enclosing   []ast.Stmt // The loops and switches around the statement at hand, from the outermost.
 	labeled     map[string]ast.Stmt
+	expressions []Expression
+	blocks      [][]Statement
+}
+
+// These are places in a translator's expressions and blocks.
+type (
+	expressionID = Int
+	blockID      = Int
+)
+
+func (t *translator) add(e Expression) expressionID {
+	t.expressions = append(t.expressions, e)
+	return len(t.expressions) - 1
+}
+
+func (t *translator) block(statements []Statement) blockID {
+	t.blocks = append(t.blocks, statements)
+	return len(t.blocks) - 1
 }
 
 func (r reader) body(decl *ast.FuncDecl, sites []site) (body Body) {
@@ -226,6 +244,7 @@ func (t *translator) refuse(node ast.Node, why string) Refusal {
 
 func (t *translator) code(body *ast.BlockStmt) Code {
 	var code Code
+	var first []Statement
 	t.addParameter(t.signature.Recv())
 	for i := range t.signature.Params().Len() {
 		t.addParameter(t.signature.Params().At(i))
@@ -238,11 +257,11 @@ func (t *translator) code(body *ast.BlockStmt) Code {
 		code.ResultTypes = append(code.ResultTypes, typeName(result.Type()))
 		if result.Name() != "" {
 			t.addVariable(result, OriginLocal)
-			code.Statements = append(code.Statements, assign(TargetVariable{t.numbers[result]}, number(0)))
+			first = append(first, assign(TargetVariable{t.numbers[result]}, t.number(0)))
 		}
 	}
-	code.Statements = append(code.Statements, t.statements(body.List)...)
-	code.Variables = t.variables
+	code.Body = t.block(append(first, t.statements(body.List)...))
+	code.Variables, code.Expressions, code.Blocks = t.variables, t.expressions, t.blocks
 	return code
 }
 
@@ -369,9 +388,9 @@ var comparisons = map[token.Token]Comparison{
 	token.GEQ: ComparisonAtLeast, token.GTR: ComparisonGreater,
 }
 
-func number(n int64) Expression { return ExpressionConstant{big.NewInt(n)} }
+func (t *translator) number(n int64) expressionID { return t.add(ExpressionConstant{big.NewInt(n)}) }
 
-func (t *translator) expression(e ast.Expr) Expression {
+func (t *translator) expression(e ast.Expr) expressionID {
 	if value := t.Info.Types[e].Value; value != nil {
 		return t.constant(e, value)
 	}
@@ -379,7 +398,7 @@ func (t *translator) expression(e ast.Expr) Expression {
 	case *ast.ParenExpr:
 		return t.expression(e.X)
 	case *ast.Ident:
-		return ExpressionVariable{t.variable(e)}
+		return t.add(ExpressionVariable{t.variable(e)})
 	case *ast.UnaryExpr:
 		return t.unary(e)
 	case *ast.BinaryExpr:
@@ -387,69 +406,69 @@ func (t *translator) expression(e ast.Expr) Expression {
 	case *ast.CallExpr:
 		return t.call(e)
 	case *ast.IndexExpr:
-		return ExpressionElement{t.expression(e.X), t.expression(e.Index), t.length(e.X), t.operationAt[e]}
+		return t.add(ExpressionElement{t.expression(e.X), t.expression(e.Index), t.length(e.X), t.operationAt[e]})
 	case *ast.CompositeLit:
 		return t.array(e)
 	}
 	panic(t.refuse(e, "isn't supported"))
 }
 
-func (t *translator) constant(e ast.Expr, value constant.Value) Expression {
+func (t *translator) constant(e ast.Expr, value constant.Value) expressionID {
 	// An untyped constant is left only where it's a shift's count, and may be written as a float.
 	if basic, ok := t.Info.TypeOf(e).(*types.Basic); !ok || basic.Info()&types.IsUntyped == 0 {
 		t.typeOf(e)
 	}
 	if value.Kind() == constant.Bool {
 		if constant.BoolVal(value) {
-			return number(1)
+			return t.number(1)
 		}
-		return number(0)
+		return t.number(0)
 	}
 	switch exact := constant.Val(constant.ToInt(value)).(type) {
 	case int64:
-		return number(exact)
+		return t.number(exact)
 	case *big.Int:
-		return ExpressionConstant{exact}
+		return t.add(ExpressionConstant{exact})
 	}
 	panic(t.refuse(e, "isn't known to be an integer"))
 }
 
-func (t *translator) unary(e *ast.UnaryExpr) Expression {
+func (t *translator) unary(e *ast.UnaryExpr) expressionID {
 	switch e.Op {
 	case token.ADD:
 		return t.expression(e.X)
 	case token.SUB:
-		return ExpressionArithmetic{OperatorSubtract, t.typeOf(e), number(0), t.expression(e.X), t.operationAt[e]}
+		return t.add(ExpressionArithmetic{OperatorSubtract, t.typeOf(e), t.number(0), t.expression(e.X), t.operationAt[e]})
 	case token.NOT:
-		return ExpressionOpposite{t.expression(e.X)}
+		return t.add(ExpressionOpposite{t.expression(e.X)})
 	case token.XOR:
-		return ExpressionArithmetic{OperatorSubtract, t.typeOf(e), t.allOnes(e), t.expression(e.X), nil}
+		return t.add(ExpressionArithmetic{OperatorSubtract, t.typeOf(e), t.allOnes(e), t.expression(e.X), nil})
 	}
 	panic(t.refuse(e, "isn't supported"))
 }
 
 // allOnes returns the number of e's type that has every bit set.
-func (t *translator) allOnes(e ast.Expr) Expression {
+func (t *translator) allOnes(e ast.Expr) expressionID {
 	basic := t.Info.TypeOf(e).Underlying().(*types.Basic)
 	if basic.Info()&types.IsUnsigned == 0 {
-		return number(-1)
+		return t.number(-1)
 	}
-	return ExpressionConstant{new(big.Int).SetUint64(^uint64(0) >> (64 - 8*t.Sizes.Sizeof(basic)))}
+	return t.add(ExpressionConstant{new(big.Int).SetUint64(^uint64(0) >> (64 - 8*t.Sizes.Sizeof(basic)))})
 }
 
-func (t *translator) binary(e *ast.BinaryExpr) Expression {
+func (t *translator) binary(e *ast.BinaryExpr) expressionID {
 	left, right := t.expression(e.X), t.expression(e.Y)
 	if comparison, ok := comparisons[e.Op]; ok {
 		t.typeOf(e.X) // This refuses a comparison of whole arrays.
-		return ExpressionCompare{comparison, left, right}
+		return t.add(ExpressionCompare{comparison, left, right})
 	}
 	switch e.Op {
 	case token.LAND:
-		return ExpressionBoth{left, right}
+		return t.add(ExpressionBoth{left, right})
 	case token.LOR:
-		return ExpressionEither{left, right}
+		return t.add(ExpressionEither{left, right})
 	}
-	return ExpressionArithmetic{operators[e.Op], t.typeOf(e), left, right, t.operationAt[e]}
+	return t.add(ExpressionArithmetic{operators[e.Op], t.typeOf(e), left, right, t.operationAt[e]})
 }
 
 // callee names a built-in function, as in "min", or one from another package, as in "fmt.Errorf".
@@ -468,9 +487,9 @@ func (t *translator) callee(call *ast.CallExpr) string {
 	return ""
 }
 
-func (t *translator) call(e *ast.CallExpr) Expression {
+func (t *translator) call(e *ast.CallExpr) expressionID {
 	if t.Info.Types[e.Fun].IsType() {
-		return ExpressionConversion{t.expression(e.Args[0]), t.typeOf(e.Args[0]), t.typeOf(e), t.operationAt[e]}
+		return t.add(ExpressionConversion{t.expression(e.Args[0]), t.typeOf(e.Args[0]), t.typeOf(e), t.operationAt[e]})
 	}
 	switch t.callee(e) {
 	case "len":
@@ -486,29 +505,29 @@ func (t *translator) call(e *ast.CallExpr) Expression {
 	panic(t.refuse(e, "is a call, so the function isn't self-contained"))
 }
 
-func (t *translator) fold(operator Operator, call *ast.CallExpr) Expression {
+func (t *translator) fold(operator Operator, call *ast.CallExpr) expressionID {
 	result := t.expression(call.Args[0])
 	for _, next := range call.Args[1:] {
-		result = ExpressionArithmetic{operator, t.typeOf(call), result, t.expression(next), nil}
+		result = t.add(ExpressionArithmetic{operator, t.typeOf(call), result, t.expression(next), nil})
 	}
 	return result
 }
 
-func (t *translator) length(e ast.Expr) Expression {
+func (t *translator) length(e ast.Expr) expressionID {
 	if array, ok := underlying(t.Info.TypeOf(e)).(*types.Array); ok {
-		return number(array.Len())
+		return t.number(array.Len())
 	}
 	if name, ok := ast.Unparen(e).(*ast.Ident); ok && t.isSlice(e) {
-		return ExpressionVariable{t.variable(name) + 1}
+		return t.add(ExpressionVariable{t.variable(name) + 1})
 	}
 	panic(t.refuse(e, "isn't an array, or a slice that's an input"))
 }
 
-func (t *translator) array(e *ast.CompositeLit) Expression {
+func (t *translator) array(e *ast.CompositeLit) expressionID {
 	if _, ok := t.elementType(t.Info.TypeOf(e)); !ok {
 		panic(t.refuse(e, "isn't an array of integers"))
 	}
-	var items []Expression
+	var items []expressionID
 	for _, item := range e.Elts {
 		if keyed, ok := item.(*ast.KeyValueExpr); ok {
 			item = keyed.Value
@@ -516,14 +535,14 @@ func (t *translator) array(e *ast.CompositeLit) Expression {
 		items = append(items, t.expression(item))
 	}
 	if length := t.Info.TypeOf(e).Underlying().(*types.Array).Len(); length == 0 || int64(len(items)) < length {
-		items = append(items, number(0))
+		items = append(items, t.number(0))
 	}
-	return ExpressionArray{items[0], items[1:]}
+	return t.add(ExpressionArray{items[0], items[1:]})
 }
 
 // Statements
 
-func assign(target Target, value Expression) Statement {
+func assign(target Target, value expressionID) Statement {
 	return StatementAssign{[]Assignment{{target, value}}}
 }
 
@@ -543,7 +562,7 @@ func (t *translator) statement(s ast.Stmt) []Statement {
 	case *ast.DeclStmt:
 		return t.declaration(s.Decl.(*ast.GenDecl))
 	case *ast.IncDecStmt:
-		return t.update(s, s.X, s.Tok, number(1))
+		return t.update(s, s.X, s.Tok, t.number(1))
 	case *ast.AssignStmt:
 		if s.Tok == token.ASSIGN || s.Tok == token.DEFINE {
 			return t.assignment(s, s.Lhs, s.Rhs)
@@ -551,15 +570,15 @@ func (t *translator) statement(s ast.Stmt) []Statement {
 		return t.update(s, s.Lhs[0], s.Tok, t.expression(s.Rhs[0]))
 	case *ast.IfStmt:
 		first := t.statement(s.Init)
-		return append(first, StatementBranch{t.expression(s.Cond), t.statement(s.Body), t.statement(s.Else)})
+		return append(first, StatementBranch{t.expression(s.Cond), t.block(t.statement(s.Body)), t.block(t.statement(s.Else))})
 	case *ast.SwitchStmt:
 		return append(t.statement(s.Init), t.choice(s))
 	case *ast.ForStmt:
-		first, condition := t.statement(s.Init), number(1)
+		first, condition := t.statement(s.Init), t.number(1)
 		if s.Cond != nil {
 			condition = t.expression(s.Cond)
 		}
-		return append(first, StatementRepeat{condition, t.inside(s, s.Body.List), t.statement(s.Post)})
+		return append(first, StatementRepeat{condition, t.inside(s, s.Body.List), t.block(t.statement(s.Post))})
 	case *ast.RangeStmt:
 		return []Statement{t.count(s)}
 	case *ast.LabeledStmt:
@@ -593,7 +612,7 @@ func (t *translator) declaration(decl *ast.GenDecl) (statements []Statement) {
 		for _, name := range spec.Names {
 			names = append(names, name)
 			if len(spec.Values) == 0 {
-				statements = append(statements, assign(t.target(name), number(0)))
+				statements = append(statements, assign(t.target(name), t.number(0)))
 			}
 		}
 		if len(spec.Values) > 0 {
@@ -619,8 +638,8 @@ func (t *translator) assignment(s ast.Node, targets, values []ast.Expr) []Statem
 }
 
 // update is for statements such as `x += 2` and `x++`.
-func (t *translator) update(s ast.Stmt, target ast.Expr, op token.Token, value Expression) []Statement {
-	result := ExpressionArithmetic{operators[op], t.typeOf(target), t.expression(target), value, t.operationAt[s]}
+func (t *translator) update(s ast.Stmt, target ast.Expr, op token.Token, value expressionID) []Statement {
+	result := t.add(ExpressionArithmetic{operators[op], t.typeOf(target), t.expression(target), value, t.operationAt[s]})
 	return []Statement{assign(t.target(target), result)}
 }
 
@@ -653,11 +672,11 @@ func (t *translator) changed(e ast.Expr) Int {
 }
 
 // inside translates statements that may jump out of s.
-func (t *translator) inside(s ast.Stmt, body []ast.Stmt) []Statement {
+func (t *translator) inside(s ast.Stmt, body []ast.Stmt) blockID {
 	t.enclosing = append(t.enclosing, s)
 	statements := t.statements(body)
 	t.enclosing = t.enclosing[:len(t.enclosing)-1]
-	return statements
+	return t.block(statements)
 }
 
 // depth finds the statement that a break or a continue refers to.
@@ -678,7 +697,8 @@ func (t *translator) depth(jump *ast.BranchStmt) Int {
 func (t *translator) count(s *ast.RangeStmt) Statement {
 	count := Count{Limit: t.expression(s.X), Key: t.loopVariable(s.Key), Value: t.loopVariable(s.Value)}
 	if _, isInteger := t.integerType(t.Info.TypeOf(s.X)); !isInteger {
-		count.Elements, count.Limit = count.Limit, t.length(s.X)
+		elements := count.Limit
+		count.Elements, count.Limit = &elements, t.length(s.X)
 	}
 	count.Body = t.inside(s, s.Body.List)
 	return StatementCount{count}
@@ -697,7 +717,8 @@ func (t *translator) loopVariable(e ast.Expr) Target {
 func (t *translator) choice(s *ast.SwitchStmt) Statement {
 	var choice StatementChoose
 	if s.Tag != nil {
-		choice.Tag = t.expression(s.Tag)
+		tag := t.expression(s.Tag)
+		choice.Tag = &tag
 		t.typeOf(s.Tag) // This refuses a comparison of whole arrays.
 	}
 	for _, clause := range s.Body.List {
@@ -722,12 +743,12 @@ func (t *translator) returning(s *ast.ReturnStmt) (statements []Statement) {
 	if len(s.Results) > 0 && len(s.Results) != results.Len() {
 		panic(t.refuse(s.Results[0], "is a call, so the function isn't self-contained"))
 	}
-	var values []Expression
+	var values []expressionID
 	for i := range results.Len() {
 		_, isInteger := t.elementType(results.At(i).Type())
 		switch {
 		case len(s.Results) == 0 && isInteger:
-			values = append(values, ExpressionVariable{t.numbers[results.At(i)]})
+			values = append(values, t.add(ExpressionVariable{t.numbers[results.At(i)]}))
 		case len(s.Results) == 0:
 		case isInteger:
 			values = append(values, t.expression(s.Results[i]))

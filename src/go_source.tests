@@ -88,9 +88,10 @@ test "widths and constant values come from go/types" {
     panic("there's one function")
   }
 
-  product: syntax.Expression =
-    :arithmetic(:multiply, :int16, :variable(0), :constant(big.Integer.from_int(9)), 0)
-  expect function.body is :understood(code) and code.statements == [:leave([product])]
+  :understood(code) = function.body else panic("it's self-contained")
+  expect code.blocks == [[:leave([2])]]
+  expect code.expressions
+    == [:variable(0), :constant(big.Integer.from_int(9)), :arithmetic(:multiply, :int16, 0, 1, 0)]
 }
 
 test "what the checker can't follow is refused, with the reason" {

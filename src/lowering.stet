@@ -2,7 +2,7 @@
 import big { Integer }
 import ./comparison { Comparison }
 import ./graph { Action, Operand, Step }
-import ./syntax { Assignment, Case, Code, Count, Expression, Statement, Target, Variable }
+import ./syntax { Assignment, BlockId, Case, Code, Count, ExpressionId, Target }
 import ./verdict { Check }
 
 // The step whose two operands decide whether an operation is safe.
@@ -19,7 +19,7 @@ pub data Program {
 
 pub fn lower(code: Code, operation_count: Size) -> Program {
   var builder = Builder {
-    variables: code.variables,
+    code,
     free_slot: code.variables.size,
     slot_count: code.variables.size,
     sites: List.filled(operation_count, none),
@@ -27,7 +27,7 @@ pub fn lower(code: Code, operation_count: Size) -> Program {
   }
 
   builder.emit(:pass)
-  builder.statements(code.statements)
+  builder.statements(code.body)
   Program {
     steps: builder.steps,
     slot_count: builder.slot_count,
@@ -37,7 +37,7 @@ pub fn lower(code: Code, operation_count: Size) -> Program {
 }
 
 type Builder {
-  variables: [Variable],
+  code: read Code,
   steps: List<Step> = [],
   open: List<Size> = [],  // The steps that lead to whichever is emitted next.
   jumps: List<Jumps> = [],  // One for each loop or switch that's being lowered, from the outermost.
@@ -79,19 +79,19 @@ fn Builder.copied(edit self, value: Operand) -> Operand {
   :slot(slot)
 }
 
-fn Builder.copied_value(edit self, expression: Expression) -> Operand {
+fn Builder.copied_value(edit self, expression: ExpressionId) -> Operand {
   value = @value(expression)
   @copied(value)
 }
 
 // Emits the steps that work out an expression, and returns where its value is.
-fn Builder.value(edit self, expression: Expression) -> Operand {
+fn Builder.value(edit self, expression: ExpressionId) -> Operand {
   first_free = @free_slot
-  match expression {
+  match @code.expressions[expression] {
     :constant(value) => :constant(value)
 
     // Other code may change a package's variable at any time, so a test of it says nothing later.
-    :variable(slot) if @variables[slot].origin is :package_level => @copied(:slot(slot))
+    :variable(slot) if @code.variables[slot].origin is :package_level => @copied(:slot(slot))
     :variable(slot) => :slot(slot)
     :arithmetic(operator, type, left, right, operation) => {
       a = @value(left)
@@ -153,9 +153,9 @@ fn Builder.value(edit self, expression: Expression) -> Operand {
 
 // Emits the steps that test a condition. Those where it's true are left open, and those where it's
 // false are returned.
-fn Builder.test(edit self, condition: Expression) -> List<Size> {
+fn Builder.test(edit self, condition: ExpressionId) -> List<Size> {
   first_free = @free_slot
-  if_false = match condition {
+  if_false = match @code.expressions[condition] {
     :compare(comparison, left, right) => {
       a = @value(left)
       b = @value(right)
@@ -195,8 +195,8 @@ fn Builder.compare(edit self, comparison: Comparison, a: Operand, b: Operand) ->
   if_false
 }
 
-fn Builder.statements(edit self, statements: [Statement]) {
-  for statement in statements {
+fn Builder.statements(edit self, block: BlockId) {
+  for statement in @code.blocks[block] {
     first_free = @free_slot
     match statement {
       :assign(assignments) => @assign(assignments)
@@ -233,7 +233,7 @@ fn Builder.put(edit self, target: Target, value: Operand) {
   }
 }
 
-fn Builder.leave(edit self, results: [Expression]) {
+fn Builder.leave(edit self, results: [ExpressionId]) {
   for i, expression in results {
     value = @value(expression)
     @returns[i].push(@steps.size)
@@ -243,7 +243,7 @@ fn Builder.leave(edit self, results: [Expression]) {
   @open = []
 }
 
-fn Builder.branch(edit self, condition: Expression, then: [Statement], otherwise: [Statement]) {
+fn Builder.branch(edit self, condition: ExpressionId, then: BlockId, otherwise: BlockId) {
   if_false = @test(condition)
   @statements(then)
   after_then = replace(edit @open, if_false)
@@ -252,7 +252,7 @@ fn Builder.branch(edit self, condition: Expression, then: [Statement], otherwise
 }
 
 // All the tests come first, since the default may be anywhere among the cases.
-fn Builder.choose(edit self, tag: Expression?, cases: [Case]) {
+fn Builder.choose(edit self, tag: ExpressionId?, cases: [Case]) {
   chosen: Operand? = if tag is some(expression) { @value(expression) } else { none }
   var entries = List<List<Size>>.filled(cases.size, [])
   for at, case in cases {
@@ -286,7 +286,7 @@ fn Builder.choose(edit self, tag: Expression?, cases: [Case]) {
   @land_breaks()
 }
 
-fn Builder.repeat(edit self, condition: Expression, body: [Statement], post: [Statement]) {
+fn Builder.repeat(edit self, condition: ExpressionId, body: BlockId, post: BlockId) {
   start = @start_loop()
   exits = @test(condition)
   @loop_body(body, exits)
@@ -315,7 +315,7 @@ fn Builder.start_loop(edit self) -> Size {
   @steps.size - 1
 }
 
-fn Builder.loop_body(edit self, body: [Statement], take exits: List<Size>) {
+fn Builder.loop_body(edit self, body: BlockId, take exits: List<Size>) {
   depth = @jumps.size
   @jumps.push(Jumps { breaks: exits })
   @statements(body)

@@ -244,3 +244,10 @@ test "a slice's length is an input of its own" {
   first = `func f(s []int) int { if len(s) == 0 { return 0 }; return s[0] + s[1] }`
   expect verdicts(first, [(0, 9)]) == "safe safe outside_array"
 }
+
+test "a long sum and a long chain of else-ifs are followed" {
+  expect returned("func f(x int) int \{ return x{" + x".repeat(999)} }", [(1, 2)]) == "1000..2000"
+
+  arms = List.filled_by(600, i => "if x == {i} \{ return {i + 5} }").join(" else ")
+  expect returned("func f(x int) int \{ {arms}; return 0 }", [(0, 599)]) == "5..604"
+}

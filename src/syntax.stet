@@ -33,8 +33,19 @@ pub type Body = understood(Code) | refused(Refusal)
 // The first thing in a function that the checker can't follow.
 pub data Refusal { position: Position, reason: Text }
 
-// `result_types` has just the results that hold integers.
-pub data Code { variables: List<Variable>, result_types: List<Text>, statements: List<Statement> }
+// `result_types` has just the results that hold integers. Expressions and blocks refer to each
+// other by their places in these lists, because a value that's nested hundreds deep can't cross
+// from Go.
+pub data Code {
+  variables: List<Variable>,
+  result_types: List<Text>,
+  expressions: List<Expression>,
+  blocks: List<List<Statement>>,
+  body: BlockId,
+}
+
+pub type ExpressionId = Size
+pub type BlockId = Size
 
 pub type Origin = parameter | package_level | local
 
@@ -64,43 +75,43 @@ pub type Expression =
   | arithmetic(
     operator: Operator,
     type: IntegerType,
-    left: Expression,
-    right: Expression,
+    left: ExpressionId,
+    right: ExpressionId,
     operation: Size?,
   )
-  | conversion(value: Expression, source: IntegerType, target: IntegerType, operation: Size?)
-  | compare(comparison: Comparison, left: Expression, right: Expression)
-  | opposite(Expression)
-  | both(left: Expression, right: Expression)
-  | either(left: Expression, right: Expression)
-  | element(array: Expression, index: Expression, length: Expression, operation: Size?)
-  | array(first: Expression, rest: List<Expression>)  // Its elements, in any order.
+  | conversion(value: ExpressionId, source: IntegerType, target: IntegerType, operation: Size?)
+  | compare(comparison: Comparison, left: ExpressionId, right: ExpressionId)
+  | opposite(ExpressionId)
+  | both(left: ExpressionId, right: ExpressionId)
+  | either(left: ExpressionId, right: ExpressionId)
+  | element(array: ExpressionId, index: ExpressionId, length: ExpressionId, operation: Size?)
+  | array(first: ExpressionId, rest: List<ExpressionId>)  // Its elements, in any order.
 
 // An element's index is checked by a separate reading of that element.
 pub type Target = variable(Size) | element_of(Size) | blank
 
-pub data Assignment { target: Target, value: Expression }
+pub data Assignment { target: Target, value: ExpressionId }
 
 // A case with no tests is the default.
-pub data Case { tests: List<Expression>, body: List<Statement>, falls_through: Bool }
+pub data Case { tests: List<ExpressionId>, body: BlockId, falls_through: Bool }
 
 // A `for … range`. Its limit and its elements are worked out once, before the first pass.
 pub data Count {
-  limit: Expression,
-  elements: Expression?,
+  limit: ExpressionId,
+  elements: ExpressionId?,
   key: Target,
   value: Target,
-  body: List<Statement>,
+  body: BlockId,
 }
 
 // A `depth` picks one of the loops and switches around a statement, counting from 0 for the
 // outermost.
 pub type Statement =
-  | assign(List<Assignment>)          // All the values are worked out before any is assigned.
-  | leave(results: List<Expression>)  // A return, or with no results a panic.
-  | branch(condition: Expression, then: List<Statement>, otherwise: List<Statement>)
-  | choose(tag: Expression?, cases: List<Case>)
-  | repeat(condition: Expression, body: List<Statement>, post: List<Statement>)
+  | assign(List<Assignment>)            // All the values are worked out before any is assigned.
+  | leave(results: List<ExpressionId>)  // A return, or with no results a panic.
+  | branch(condition: ExpressionId, then: BlockId, otherwise: BlockId)
+  | choose(tag: ExpressionId?, cases: List<Case>)
+  | repeat(condition: ExpressionId, body: BlockId, post: BlockId)
   | count(Count)
   | break_out(depth: Size)
   | next_pass(depth: Size)
