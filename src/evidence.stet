@@ -1,9 +1,10 @@
 // What's known about one function: its operations' verdicts, and the ranges of its integers.
-import ./analysis { Operands, analyze }
+import ./analysis { Operands, analyze, is_run }
+import ./graph { Snapshot, Step, can_read }
 import ./lowering { Program }
 import ./range { Range }
 import ./state { State }
-import ./verdict { Check, Doubt, doubt }
+import ./verdict { Check, Doubt, doubt, goes_right }
 
 pub type Verdict = unreached | safe(Check, Operands) | unproven(Check, Operands, Doubt)
 
@@ -11,21 +12,68 @@ pub type Verdict = unreached | safe(Check, Operands) | unproven(Check, Operands,
 // slot, which leaves out the value that it starts with.
 pub data Evidence { verdicts: List<Verdict>, assigned: List<Range?>, returned: List<Range?> }
 
-pub fn gather(program: Program, start: State, exact_passes: Size) -> Evidence {
-  seen = analyze(program.steps, start, exact_passes)
-  var assigned = List<Range?>.filled(program.slot_count, none)
-  for at, step in program.steps {
-    if step.action is :assign(slot) | :store(slot) { add_left(edit assigned[slot], seen[at]) }
+// Whether the verdict is true of one time that the operation is worked out, on `x` and `y`.
+pub spec fn Verdict.is_true_of(self, check: Check, x: Int, y: Int) -> Bool {
+  match self {
+    :unreached => false
+    :safe(_, operands) => operands.left.has(x) and operands.right.has(y) and goes_right(check, x, y)
+    :unproven(_, operands, _) => operands.left.has(x) and operands.right.has(y)
+  }
+}
+
+// Whether the evidence is true of a step that a run takes, with `x` as its left operand.
+pub spec fn Evidence.is_true_of(self, program: Program, now: Snapshot, x: Int) -> Bool {
+  step = program.steps.get(now.at) else return false
+  has_verdicts = every i, site in program.sites {
+    every y: i128 {
+      if site.step == now.at and can_read(step.right, now.memory, y) {
+        i < @verdicts.size and @verdicts[i].is_true_of(site.check, x, y)
+      }
+    }
   }
 
+  has_results = every i, steps in program.returns {
+    if steps.has(now.at) { has_at(@returned, i, x) }
+  }
+
+  has_variables = if step.action is :assign(slot) | :store(slot) {
+    has_at(@assigned, slot, x)
+  } else {
+    true
+  }
+
+  has_verdicts and has_results and has_variables
+}
+
+pub spec fn has_at(ranges: [Range?], at: Int, x: Int) -> Bool {
+  0 <= at < ranges.size and ranges[at] is some(range) and range.has(x)
+}
+
+pub fn gather(program: Program, start: State, exact_passes: Size) -> Evidence {
+  claim every run: List<Snapshot>, now: Snapshot, x: i128 {
+    if is_run(program.steps, start, run)
+        and run.has(now)
+        and now.at < program.steps.size
+        and can_read(program.steps[now.at].left, now.memory, x) {
+      result.is_true_of(program, now, x)
+    }
+  }
+
+  seen = analyze(program.steps, start, exact_passes)
   Evidence {
     verdicts: program.sites.map(site => judge(site.check, seen[site.step])),
-    assigned,
+    assigned: assigned_ranges(program, seen),
     returned: program.returns.map(steps => left_range(steps, seen)),
   }
 }
 
 fn judge(check: Check, seen: Operands?) -> Verdict {
+  claim every x: i128, y: i128 {
+    if seen is some(operands) and operands.left.has(x) and operands.right.has(y) {
+      result.is_true_of(check, x, y)
+    }
+  }
+
   operands = seen else return :unreached
   match doubt(check, operands.left, operands.right) {
     none => :safe(check, operands)
@@ -33,9 +81,44 @@ fn judge(check: Check, seen: Operands?) -> Verdict {
   }
 }
 
+spec fn has_left(range: Range?, seen: [Operands?], at: Int) -> Bool {
+  some(some(operands)) = seen.get(at) else return true
+  range is some(found)
+    and found.has(operands.left.low.value())
+    and found.has(operands.left.high.value())
+}
+
+spec fn has_assigned(assigned: [Range?], step: Step, seen: [Operands?], at: Int) -> Bool {
+  if step.action is :assign(slot) | :store(slot) {
+    slot < assigned.size and has_left(assigned[slot], seen, at)
+  } else {
+    true
+  }
+}
+
+fn assigned_ranges(program: Program, seen: [Operands?]) -> List<Range?> {
+  claim every at, step in program.steps { has_assigned(result, step, seen, at) }
+
+  var assigned = List<Range?>.filled(program.slot_count, none)
+  for at, step in program.steps {
+    invariant every done in 0..at { has_assigned(assigned, program.steps[done], seen, done) }
+
+    if step.action is :assign(slot) | :store(slot) { add_left(edit assigned[slot], seen[at]) }
+  }
+
+  assigned
+}
+
 fn left_range(steps: [Size], seen: [Operands?]) -> Range? {
+  claim every at in steps { has_left(result, seen, at) }
+
   var range: Range? = none
-  for at in steps { add_left(edit range, seen[at]) }
+  for done, at in steps {
+    invariant every earlier in steps[..done] { has_left(range, seen, earlier) }
+
+    add_left(edit range, seen[at])
+  }
+
   range
 }
 

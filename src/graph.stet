@@ -87,3 +87,22 @@ pub spec fn leads_to(steps: [Step], before: Snapshot, after: Snapshot) -> Bool {
     and steps[before.at].next.has(after.at)
     and can_take(steps[before.at], before.memory, after.memory)
 }
+
+// A definition that ruled out every step would make the other proofs empty. This shows that each
+// kind of step can be taken, and does what it should, on a memory of two integers.
+pub proof fn steps_can_be_taken(step: Step, x: i128, y: i128, sum: i128) {
+  require step.left == :slot(0), step.right == :slot(1)
+
+  spec before = [Cell { slot: 0, value: x }, Cell { slot: 1, value: y }]
+  spec copied = Cell { slot: 1, value: x }
+  spec added = Cell { slot: 1, value: sum }
+  claim if step.action is :pass | :start_loop(_) { can_take(step, before, before) }
+  claim if step.action is :assume(:less) { can_take(step, before, before) == (x < y) }
+  claim if step.action is :assign(1) { can_take(step, before, [before[0], copied]) }
+  claim if step.action is :store(1) { can_take(step, before, before + [copied]) }
+  claim if step.action is :compute(1, :add, :int8) and -128 <= x + y <= 127 {
+    can_take(step, before, [before[0], added]) == (sum == x + y)
+  }
+
+  prove is_exactly(step.left, before, x) and is_exactly(step.right, before, y)
+}

@@ -38,4 +38,10 @@ pub fn Review.unproven_count(self) -> Size {
 }
 
 // A function that was refused doesn't pass, even if no operation was found in it.
-pub fn Review.passes(self) -> Bool { @outcome is not :refused(_) and @unproven_count() == 0 }
+pub fn Review.passes(self) -> Bool {
+  claim result
+    == (@outcome is :analyzed(_, _, found)
+      and every verdict in found.verdicts { verdict is :safe(_, _) | :unreached })
+
+  @outcome is not :refused(_) and @unproven_count() == 0
+}
