@@ -42,7 +42,7 @@ func ReadPackage(files []SourceFile, intBits Int) ([]Function, error) {
 type reader struct{ *typecheck.Package }
 
 func (r reader) invalid(problem typecheck.Problem) InvalidSource {
-	return InvalidSource{r.position(problem.Pos), validText(problem.Message)}
+	return InvalidSource{r.position(problem.Pos), oneLine(problem.Message)}
 }
 
 // position ignores //line comments, so that it's always a place in the files that were given.
@@ -51,19 +51,18 @@ func (r reader) position(pos token.Pos) Position {
 	return Position{at.Filename, at.Line, at.Column}
 }
 
-func validText(text string) string { return strings.ToValidUTF8(text, "") }
+func oneLine(text string) string {
+	return strings.Join(strings.Fields(strings.ToValidUTF8(text, "")), " ")
+}
 
 // excerpt returns a node's source on one line, without its middle if it's long.
 func (r reader) excerpt(node ast.Node) string {
 	const endSize = 28
-	oneLine := func(part []byte) string {
-		return strings.Join(strings.Fields(validText(string(part))), " ")
-	}
 	source := r.Source(node)
 	if len(source) <= 2*endSize+len(" ... ") {
-		return oneLine(source)
+		return oneLine(string(source))
 	}
-	return oneLine(source[:endSize]) + " ... " + oneLine(source[len(source)-endSize:])
+	return oneLine(string(source[:endSize])) + " ... " + oneLine(string(source[len(source)-endSize:]))
 }
 
 func (r reader) function(decl *ast.FuncDecl) Function {
@@ -210,7 +209,7 @@ func (t *translator) block(statements []Statement) blockID {
 
 func (r reader) body(decl *ast.FuncDecl, sites []site) (body Body) {
 	if problem, isBroken := r.Broken[decl]; isBroken {
-		return BodyRefused{Refusal{r.position(problem.Pos), "type error: " + validText(problem.Message)}}
+		return BodyRefused{Refusal{r.position(problem.Pos), "type error: " + oneLine(problem.Message)}}
 	}
 	if decl.Body == nil {
 		return BodyRefused{Refusal{r.position(decl.Pos()), "it has no body"}}

@@ -108,6 +108,8 @@ test "what the checker can't follow is refused, with the reason" {
   expect refusal(`func f(s string) { for range s {} }`) == "`s` isn't known to be an integer"
   expect refusal(`func f() { for range "ab" {} }`) == "`\"ab\"` isn't known to be an integer"
   expect refusal(`func f() int { return y }`) == "type error: undefined: y"
+  expect refusal(`func f() int { return }`)
+    == "type error: not enough return values have () want (int)"
   expect refusal(`func f(x int) int`).contains("body")
   expect refusal(`var a = 1; var b = a + 1`) == "it's outside any declared function"
 }
