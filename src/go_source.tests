@@ -156,3 +156,12 @@ test "whatever could share or compare whole arrays is refused" {
     refusal("var table [2]int; func f(s []int, a [2]int, p *[2]int, m map[int]int) \{ {body} }")
   expect found != "understood" and not found.starts_with("type error")
 }
+
+test "the width of a type from a package that isn't loaded is never guessed" {
+  function = each(
+    "(n uint) track.Metres \{ return 1 << n }",
+    "(m track.Metres) \{ m++ }",
+    "(x int) \{ _ = track.Metres(x) }",
+  )
+  expect refusal("import \"track\"; func f{function}") != "understood"
+}

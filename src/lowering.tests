@@ -1,7 +1,7 @@
 // These follow Go source all the way to its ranges.
 import ./evidence { Evidence }
 import ./go_source { GoSource, SourceFile }
-import ./range { Range }
+import ./range { IntegerType, Range }
 import ./state { State }
 
 // The last function's first variables start in these ranges, and the others anywhere in their type.
@@ -250,4 +250,18 @@ test "a long sum and a long chain of else-ifs are followed" {
 
   arms = List.filled_by(600, i => "if x == {i} \{ return {i + 5} }").join(" else ")
   expect returned("func f(x int) int \{ {arms}; return 0 }", [(0, 599)]) == "5..604"
+}
+
+test "each limit in the math package is the end of its type" {
+  type = each(IntegerType.all[1..])
+  name = type.name.replace("uint", "Uint").replace("int", "Int").replace("UInt", "Uint")
+  low = if type.low < 0 { "math.Min{name}" } else { "0" }
+  source = "import \"math\"; func f() (a, b {type.name}) \{ return {low}, math.Max{name} }"
+  expect returned(source) == "{type.low}, {type.high}"
+}
+
+test "an untyped constant that's shifted takes its width from where it's used" {
+  expect verdicts(`func f(n uint) uint8 { return 1<<n + 1 }`, [(0, 8)])
+    == "outside_type outside_type"
+  expect verdicts(`func f(n uint) uint16 { return 1<<n + 1 }`, [(0, 8)]) == "safe safe"
 }
