@@ -1,0 +1,31 @@
+#!/bin/sh
+# Runs the built program, $PROGRAM, on the example in README.md and on large inputs.
+set -eu
+top=$(cd "$(dirname "$0")/.." && pwd)
+
+# Takes the exit code and the last line to expect, and then the program's arguments.
+expect_report() {
+  expected="$1 $2"
+  shift 2
+  code=0
+  "$PROGRAM" "$@" > report || code=$?
+  found="$code $(tail -n 1 report)"
+  [ "$found" = "$expected" ] || { echo "$*: expected '$expected', but got '$found'"; exit 1; }
+}
+
+cp -R "$top/example" .
+expect_report 1 'Operations: 13 safe, 1 unproven.' example/track.go --ranges example/track.ranges
+grep -qxF '  example/track.go:22:34: division `metres*3600/speed`: (0..180000000) / (0..320) = 0..180000000 but the divisor may be 0' report
+expect_report 0 'Operations: 4 safe, 0 unproven.' \
+  example/track.go -f RunningTime -r RunningTime.metres=0..50000 -r RunningTime.speed=5..320
+
+{
+  echo 'package p'
+  echo "func sum(x int) int { return x $(seq 20000 | sed 's/.*/+ x/' | tr -d '\n') }"
+  echo "func lookup(i uint16) int { return [...]int{$(seq -s , 65536)}[i] }"
+  echo 'func choose(x int) int { switch x {'
+  seq 10000 | sed 's/.*/case &: return x * &/'
+  echo '}; return 0 }'
+  seq 200 | sed 's/.*/func loop&(n int32) (x int32) { for x < n { x++ }; return }/'
+} > large.go
+expect_report 0 'Operations: 30201 safe, 0 unproven.' large.go -r sum.x=-1000..1000
