@@ -11,3 +11,16 @@
 3. An operation is called safe only when its entire range fits: it can't overflow, lose a value, divide by zero or index outside its array.
 4. Nothing passes in silence. Code that the checker can't follow is reported, and so is a range of mine that it can't use.
 5. Every loop settles, so I always get a report.
+
+## Other rules
+- An expression whose operands are all constants isn't listed, since go/types works it out exactly and rejects one that doesn't fit. Nor are `&`, `|`, `^` and `&^`, which can't overflow.
+- Wrapping around is never safe, even for an unsigned type or where it's meant. What follows an operation that may wrap is judged with any value of its type.
+- What follows a doubtful division or index is judged as if the program went on.
+- An operation that can't be reached with the declared inputs counts as safe, and the report says that it's never reached.
+- A variable's range covers all that's ever assigned to it, including the 0 that it may start with.
+- A package's variable is an input of each function that reads it, whatever its initializer says. It may have a new value in its range at each reading.
+- An operation in a package variable's initializer is unproven, under the name `var NAME`.
+- A type error in a function leaves that function not analyzed. A syntax error, or a type error elsewhere, gives no report.
+- No import is read from disk, so a constant or a type from any other package leaves the function that uses it not analyzed. Build constraints and `//line` comments are ignored.
+- A range that's empty, repeated, outside its input's type, or for a function or an input that doesn't exist gives no report. The inputs of a function that isn't analyzed aren't checked.
+- An inner loop's exact passes are counted over all the passes of the loops around it.

@@ -1,2 +1,57 @@
 # Integer Range Evidence
-Calculates the possible range of each integer in Go functions, and lists the operations that can't be shown safe.
+Calculates the possible range of each integer in Go functions, from the ranges that you declare for their inputs. It marks each addition, subtraction, negation, multiplication, division, remainder, shift, conversion and index as safe or unproven, and shows the ranges involved. *Unproven* doesn't mean wrong, only that the ranges don't show it to be safe.
+
+## Running it
+Build it with `stet build`, which needs Go 1.23 or later and a C compiler. That writes tmp/main and the folder tmp/main.foreign, which have to stay together. Then give it all the files of one Go package:
+
+    tmp/main example/track.go --ranges example/track.ranges
+
+The report has a section for each function, and ends with what's left to justify:
+
+    RouteLength (example/track.go:13)
+      input   sections         [16]uint16  50..2800
+      input   count            int         1..16
+      local   total (line 13)  uint32      0..44800
+      local   i (line 14)      int         0..16
+      result  1                uint32      50..44800
+      safe  14:26  addition    i++                           (0..15) + 1 = 1..16 fits int64
+      safe  15:9   addition    total += uint32(sections[i])  (0..42000) + (50..2800) = 50..44800 fits uint32
+      safe  15:18  conversion  uint32(sections[i])           50..2800 fits uint32
+      safe  15:27  index       sections[i]                   0..15 fits length 16
+    ...
+    Not shown safe:
+      example/track.go:22:34: division `metres*3600/speed`: (0..180000000) / (0..320) = 0..180000000 but the divisor may be 0
+
+It exits with 0 if everything is safe, 1 if an operation is unproven or a function couldn't be analyzed, and 2 if there's no report.
+
+Ranges can also go on the command line, and `-f` picks out a function:
+
+    tmp/main example/track.go -f RunningTime -r RunningTime.metres=0..50000 -r RunningTime.speed=5..320
+
+| A range | Is for |
+|-|-|
+| `F.speed = 0..320` | a parameter of F, or a package's variable that F reads. Both ends are included. |
+| `F.laps = 3` | an input with just one value. A bool is 0 or 1. |
+| `Metres.Scale.m = 0..900` | a method's receiver or parameter |
+| `F.sections = 50..2800` | every element of an array or a slice |
+| `F.len(sections) = 1..64` | a slice's length |
+
+An input with no range can be anything in its type. `--int-bits 32` is for code that runs where an int has 32 bits.
+
+## What it follows
+- Integers, bools and arrays of them, and slices that are only read. Assignments, `if`, `switch`, `for`, `range`, `break`, `continue`, `return`, `panic`, `min`, `max` and `len`.
+- `time.Duration` and its units, the integer limits in `math`, and errors that are returned by name or made by `errors.New` or `fmt.Errorf`.
+- A function that uses anything else, such as another call, a float, a struct, a pointer or `goto`, is reported as not analyzed, and all its operations are unproven.
+
+Each loop is followed pass by pass for its first 1,024 passes, and then widened until it settles. If a total in a longer loop is unproven, raise `--exact-passes`. Lowering it is quicker, which matters once a single loop has hundreds of variables and branches.
+
+Ranges don't record how two variables are related. So `a - b` after `if a > b` may be unproven, and so is `s[i]` unless `i` is below the shortest length that `s` can have. All of an array's elements share one range.
+
+## What's proved, and what's tested
+Each function is first translated into a graph of small steps, whose meaning is written out in src/graph.stet and src/arithmetic.stet. For every such graph, and every run of it from inputs in their ranges, it's **proved** that:
+- Each operand, each value that's assigned and each value that's returned is in the range computed for it, however long the loops run and even after an overflow. An operation that's said never to be reached never is.
+- An operation's computed result includes the true whole-number result for all its operands. Bounds are integers of any size, so none overflows.
+- An operation that's called safe never overflows, loses a value, divides by zero, shifts by a negative count or indexes outside its array.
+- An addition, a conversion or an index is called safe whenever its operands' ranges show that it fits.
+
+These are **only tested**: reading Go and finding its operations, the translation into steps, that the steps mean what Go does, reading and applying your ranges, writing the report and the exit code, that loops settle, and how tight the ranges are. test/against_go.py has Go run 250 random functions, and compares every operand, variable and result that it meets with the printed report. go/parser and go/types are trusted.
