@@ -85,8 +85,9 @@ fn search(steps: [Step], start: State, widening: Widening) -> Findings {
   var at: Size = 0
   spec var visits: [Visit] = []
   while at < steps.size {
-    invariant seen.size == steps.size and loops.size == steps.size and waiting.size == steps.size
     invariant every i in 0..min(at, steps.size) { waiting[i] is none }
+
+    // Neither the start nor anything that follows a visit has been dropped.
     invariant every now: Snapshot {
       if now.at == 0 and start.allows(now.memory) {
         was_visited(visits, now) or is_waiting(waiting, now)
@@ -99,10 +100,12 @@ fn search(steps: [Step], start: State, widening: Widening) -> Findings {
       }
     }
 
+    // Every visit has left its operands in `seen`.
     invariant every now: Snapshot {
       if was_visited(visits, now) { is_recorded(steps, seen, now) }
     }
 
+    // This is why a state that a loop's latest pass covers can be dropped.
     invariant every now: Snapshot {
       if is_in_latest_pass(loops, now) { was_visited(visits, now) }
     }
@@ -167,10 +170,6 @@ fn send(edit waiting: [State?], targets: [Size], take state: State) {
           or (targets[..done].has(now.at) and state.allows(now.memory)) {
         is_waiting(waiting, now)
       }
-    }
-
-    invariant every i in 0..waiting.size {
-      if not targets.has(i) { waiting[i] == (old waiting)[i] }
     }
 
     merge(edit waiting[target], state)

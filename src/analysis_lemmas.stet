@@ -50,8 +50,5 @@ proof fn run_is_visited(steps: [Step], start: State, visits: [Visit], run: [Snap
 
   claim every i in 0..=last { was_visited(visits, run[i]) }
 
-  if last > 0 {
-    run_is_visited(steps, start, visits, run, last - 1)
-    prove leads_to(steps, run[last - 1], run[last])
-  }
+  if last > 0 { run_is_visited(steps, start, visits, run, last - 1) }
 }

@@ -155,12 +155,6 @@ fn quotient(x: Integer, y: Integer) -> Integer {
   claim result.value() == x.value() / y.value()
 
   division = x.div_rem_truncated(y) else panic("the divisors have one sign")
-  proof truncated_quotient(
-    x.value(),
-    y.value(),
-    division.quotient.value(),
-    division.remainder.value(),
-  )
   division.quotient
 }
 
@@ -200,7 +194,6 @@ fn left_shifts(a: Range, b: Range) -> Range? {
     if a.has(x) and counts.least <= y <= counts.most { range.has(x * power(2, y)) }
   } by {
     big.power_of_two_is_monotonic(counts.least, y)
-    big.power_of_two_is_monotonic(y, counts.most)
     big.power_of_two_is_shift(y)
     spec factor: i128 = power(2, y)
     prove factors.has(factor) and range.has(x * factor)

@@ -8,11 +8,6 @@ proof fn product_between(x: Int, low: Int, high: Int, factor: Int) {
   claim is_between(x * factor, low * factor, high * factor)
 }
 
-proof fn truncated_quotient(x: Int, y: Int, whole: Int, rest: Int) {
-  require y != 0, whole * y + rest == x, max(rest, -rest) < max(y, -y), rest * x >= 0
-  claim whole == x / y
-}
-
 proof fn dividend_between(x: Int, low: Int, high: Int, y: Int) {
   require low <= x <= high, y != 0
   claim is_between(x / y, low / y, high / y)
@@ -29,13 +24,6 @@ proof fn floor_dividend_between(x: Int, low: Int, high: Int, y: Int) {
   claim is_between(floor_quotient(x, y), x, 0)
 }
 
-proof fn floor_divisor_between(x: Int, y: Int, low: Int, high: Int) {
-  require 0 < low <= y <= high
-  claim is_between(floor_quotient(x, y), floor_quotient(x, low), floor_quotient(x, high))
-
-  divisor_between(max(x, -1 - x), y, low, high)
-}
-
 proof fn shift_between(x: Int, count: Int, least: Int, most: Int) {
   require least <= count <= most
   claim is_between(
@@ -46,7 +34,6 @@ proof fn shift_between(x: Int, count: Int, least: Int, most: Int) {
 
   big.power_of_two_is_monotonic(least, count)
   big.power_of_two_is_monotonic(count, most)
-  floor_divisor_between(x, power(2, count), power(2, least), power(2, most))
 }
 
 proof fn no_higher_bit(x: Int, y: Int, bits: Int) {

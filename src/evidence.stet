@@ -101,8 +101,6 @@ fn assigned_ranges(program: Program, seen: [Operands?]) -> List<Range?> {
 
   var assigned = List<Range?>.filled(program.slot_count, none)
   for at, step in program.steps {
-    invariant every done in 0..at { has_assigned(assigned, program.steps[done], seen, done) }
-
     if step.action is :assign(slot) | :store(slot) { add_left(edit assigned[slot], seen[at]) }
   }
 
@@ -113,11 +111,7 @@ fn left_range(steps: [Size], seen: [Operands?]) -> Range? {
   claim every at in steps { has_left(result, seen, at) }
 
   var range: Range? = none
-  for done, at in steps {
-    invariant every earlier in steps[..done] { has_left(range, seen, earlier) }
-
-    add_left(edit range, seen[at])
-  }
+  for at in steps { add_left(edit range, seen[at]) }
 
   range
 }
