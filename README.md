@@ -2,9 +2,9 @@
 Calculates the possible range of each integer in Go functions, from the ranges that you declare for their inputs. It marks each addition, subtraction, negation, multiplication, division, remainder, shift, conversion and index as safe or unproven, and shows the ranges involved. *Unproven* doesn't mean wrong, only that the ranges don't show it to be safe.
 
 ## Running it
-Build it with `stet build`, which needs Go 1.23 or later and a C compiler. That writes tmp/main and the folder tmp/main.foreign, which have to stay together. Then give it all the files of one Go package:
+Build it with `stet release`, which needs Go 1.23 or later and a C compiler. That writes out/main and the folder out/main.foreign, which have to stay together. Then give it all the files of one Go package:
 
-    tmp/main example/track.go --ranges example/track.ranges
+    out/main example/track.go --ranges example/track.ranges
 
 The report has a section for each function, and ends with what's left to justify:
 
@@ -26,7 +26,7 @@ It exits with 0 if everything is safe, 1 if an operation is unproven or a functi
 
 Ranges can also go on the command line, and `-f` picks out a function:
 
-    tmp/main example/track.go -f RunningTime -r RunningTime.metres=0..50000 -r RunningTime.speed=5..320
+    out/main example/track.go -f RunningTime -r RunningTime.metres=0..50000 -r RunningTime.speed=5..320
 
 | A range | Is for |
 |-|-|
