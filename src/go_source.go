@@ -183,6 +183,7 @@ type translator struct {
 	reader
 	signature   *types.Signature
 	operationAt map[ast.Node]*Int
+	translated  map[ast.Node]bool
 	variables   []Variable
 	numbers     map[*types.Var]Int
 	enclosing   []ast.Stmt // The loops and switches around the statement at hand, from the outermost.
@@ -228,13 +229,29 @@ func (r reader) body(decl *ast.FuncDecl, sites []site) (body Body) {
 		reader:      r,
 		signature:   r.Info.Defs[decl.Name].Type().(*types.Signature),
 		operationAt: map[ast.Node]*Int{},
+		translated:  map[ast.Node]bool{},
 		numbers:     map[*types.Var]Int{},
 		labeled:     map[string]ast.Stmt{},
 	}
 	for number, site := range sites {
 		t.operationAt[site.node] = &number
 	}
-	return BodyUnderstood{t.code(decl.Body)}
+	code := t.code(decl.Body)
+
+	// The translation passes over what has to be constant, such as a key in an array. An operation
+	// is listed there only if go/types couldn't work it out.
+	for _, site := range sites {
+		if !t.translated[site.node] {
+			panic(t.refuse(site.node, "isn't known to be a constant"))
+		}
+	}
+	return BodyUnderstood{code}
+}
+
+// operation returns a node's place in the list of operations, or nil if it needs no verdict.
+func (t *translator) operation(node ast.Node) *Int {
+	t.translated[node] = true
+	return t.operationAt[node]
 }
 
 func (t *translator) refuse(node ast.Node, why string) Refusal {
@@ -405,7 +422,7 @@ func (t *translator) expression(e ast.Expr) expressionID {
 	case *ast.CallExpr:
 		return t.call(e)
 	case *ast.IndexExpr:
-		return t.add(ExpressionElement{t.expression(e.X), t.expression(e.Index), t.length(e.X), t.operationAt[e]})
+		return t.add(ExpressionElement{t.expression(e.X), t.expression(e.Index), t.length(e.X), t.operation(e)})
 	case *ast.CompositeLit:
 		return t.array(e)
 	}
@@ -437,7 +454,7 @@ func (t *translator) unary(e *ast.UnaryExpr) expressionID {
 	case token.ADD:
 		return t.expression(e.X)
 	case token.SUB:
-		return t.add(ExpressionArithmetic{OperatorSubtract, t.typeOf(e), t.number(0), t.expression(e.X), t.operationAt[e]})
+		return t.add(ExpressionArithmetic{OperatorSubtract, t.typeOf(e), t.number(0), t.expression(e.X), t.operation(e)})
 	case token.NOT:
 		return t.add(ExpressionOpposite{t.expression(e.X)})
 	case token.XOR:
@@ -467,7 +484,7 @@ func (t *translator) binary(e *ast.BinaryExpr) expressionID {
 	case token.LOR:
 		return t.add(ExpressionEither{left, right})
 	}
-	return t.add(ExpressionArithmetic{operators[e.Op], t.typeOf(e), left, right, t.operationAt[e]})
+	return t.add(ExpressionArithmetic{operators[e.Op], t.typeOf(e), left, right, t.operation(e)})
 }
 
 // callee names a built-in function, as in "min", or one from another package, as in "fmt.Errorf".
@@ -488,7 +505,7 @@ func (t *translator) callee(call *ast.CallExpr) string {
 
 func (t *translator) call(e *ast.CallExpr) expressionID {
 	if t.Info.Types[e.Fun].IsType() {
-		return t.add(ExpressionConversion{t.expression(e.Args[0]), t.typeOf(e.Args[0]), t.typeOf(e), t.operationAt[e]})
+		return t.add(ExpressionConversion{t.expression(e.Args[0]), t.typeOf(e.Args[0]), t.typeOf(e), t.operation(e)})
 	}
 	switch t.callee(e) {
 	case "len":
@@ -623,7 +640,7 @@ func (t *translator) declaration(decl *ast.GenDecl) (statements []Statement) {
 
 func (t *translator) assignment(s ast.Node, targets, values []ast.Expr) []Statement {
 	var assignments []Assignment
-	for i, value := range values {
+	for i, value := range values[:min(len(values), len(targets))] {
 		next := Assignment{Value: t.expression(value), Target: t.target(targets[i])}
 		if _, isElement := next.Target.(TargetElementOf); isElement {
 			assignments = append(assignments, Assignment{TargetBlank{}, t.expression(targets[i])})
@@ -638,7 +655,7 @@ func (t *translator) assignment(s ast.Node, targets, values []ast.Expr) []Statem
 
 // update is for statements such as `x += 2` and `x++`.
 func (t *translator) update(s ast.Stmt, target ast.Expr, op token.Token, value expressionID) []Statement {
-	result := t.add(ExpressionArithmetic{operators[op], t.typeOf(target), t.expression(target), value, t.operationAt[s]})
+	result := t.add(ExpressionArithmetic{operators[op], t.typeOf(target), t.expression(target), value, t.operation(s)})
 	return []Statement{assign(t.target(target), result)}
 }
 

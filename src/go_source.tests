@@ -165,3 +165,17 @@ test "the width of a type from a package that isn't loaded is never guessed" {
   )
   expect refusal("import \"track\"; func f{function}") != "understood"
 }
+
+test "an operation on a constant that isn't loaded is refused wherever it's written" {
+  body = each(
+    "const c = track.Limit + 1",
+    "const (a, b = 1, track.Limit + 1; c, d)",
+    "_ = [2]int\{track.Limit + 1: 3}",
+  )
+  expect refusal("import \"track\"; func f() \{ {body} }")
+    == "`track.Limit + 1` isn't known to be a constant"
+}
+
+// go/types reports no mismatch when one of the values has a type that it doesn't know.
+expect refusal(`import "track"; func f(x int) { x = 1, 2, track.Limit }`)
+  == "`x = 1, 2, track.Limit` isn't supported"
