@@ -21,6 +21,6 @@
 - A package's variable is an input of each function that reads it, whatever its initializer says. It may have a new value in its range at each reading.
 - An operation in a package variable's initializer is unproven, under the name `var NAME`.
 - A type error in a function leaves that function not analyzed. A syntax error, or a type error elsewhere, gives no report.
-- No import is read from disk, so a constant or a type from any other package leaves the function that uses it not analyzed. Build constraints and `//line` comments are ignored.
+- No import is read from disk, so a constant or a type from any other package leaves the function that depends on it not analyzed. That includes what's worked out from one, such as the length of `[...]int{track.Red: 80}`. Build constraints and `//line` comments are ignored.
 - A range that's empty, repeated, outside its input's type, or for a function or an input that doesn't exist gives no report. The inputs of a function that isn't analyzed aren't checked.
 - An inner loop's exact passes are counted over all the passes of the loops around it.

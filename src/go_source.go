@@ -122,7 +122,7 @@ func (r reader) sites(root ast.Node) []site {
 		}
 	}
 	ast.Inspect(root, func(node ast.Node) bool {
-		if e, ok := node.(ast.Expr); ok && (r.Info.Types[e].Value != nil || r.Info.Types[e].IsType()) {
+		if e, ok := node.(ast.Expr); ok && (r.IsConstant(e) || r.Info.Types[e].IsType()) {
 			return false
 		}
 		switch node := node.(type) {

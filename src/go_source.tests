@@ -179,3 +179,71 @@ test "an operation on a constant that isn't loaded is refused wherever it's writ
 // go/types reports no mismatch when one of the values has a type that it doesn't know.
 expect refusal(`import "track"; func f(x int) { x = 1, 2, track.Limit }`)
   == "`x = 1, 2, track.Limit` isn't supported"
+
+fn is_refused_without_error(source: Str) -> Bool { refusal(source).starts_with("`") }
+
+test "nothing is worked out from a constant that isn't loaded, even if it's given a type" {
+  constants = `
+    const typed int = track.Limit
+    const name string = track.Name
+    const least int = max(1, typed)
+    const isLarge bool = min(9, least) > 3
+    const (first int = track.Limit + iota; second)
+    type Row [typed]int
+    `
+  use = each(
+    "typed > 3",
+    "max(1, typed)",
+    "len(name)",
+    "least == 1",
+    "isLarge == false",
+    "second == 0",
+    "len(Row\{})",
+  )
+  expect is_refused_without_error("import \"track\"\n{constants}\nfunc f() \{ _ = {use} }")
+  expect is_refused_without_error("import \"track\"\nfunc f() \{\n{constants}\n_ = {use} }")
+}
+
+test "the length of an array isn't guessed from a key that isn't loaded" {
+  declarations = `
+    import "track"
+    const typed int = track.Red
+    var speeds = [...]int{track.Red: 0, track.Green: 80}
+    var same = speeds
+    const count = len(speeds)
+    type Row [count]int
+    `
+  use = each(
+    "speeds[0]",
+    "same[0]",
+    "count",
+    "Row\{}[0]",
+    "[...]int\{track.Red: 3}[0]",
+    "len([...]int\{max(1, typed): 3})",
+  )
+  expect is_refused_without_error("{declarations}\nfunc f() int \{ return {use} }")
+}
+
+test "what doesn't depend on a constant that isn't loaded is still followed" {
+  source = `
+    import "track"
+    const small, large int8 = 1, track.Limit
+    var fixed = [2]int{track.Red: 0, track.Green: 80}
+    var listed = [...]int{track.Slow, track.Fast}
+    var start int = track.Origin()
+    var rows = [...][2]int{track.Red: {0, 1}, 1 + 1: {2, 3}}
+    func f() (int8, int) { return small, fixed[0] + listed[1] + start }
+    `
+  expect refusal(source) == "understood"
+  expect read(source)[0].body is :understood(code) and code.variables.size == 3
+}
+
+test "a real mistake is reported where a guess would be hidden" {
+  mistake = each("const c int = missing", "var a = [...]int\{missing: 1}")
+  expect read(mistake) fails InvalidSource { message: "undefined: missing", .. }
+}
+
+test "the operand of len is run if it has a call, even one that isn't loaded" {
+  source = `import "track"; func f(a [2][3]int, x int) int { return len(a[track.Row(x + 1)]) }`
+  expect operations(source).size == 2 and is_refused_without_error(source)
+}

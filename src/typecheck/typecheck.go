@@ -36,14 +36,8 @@ type Package struct {
 func New(intBits int) *Package {
 	word := int64(intBits / 8)
 	return &Package{
-		Fset: token.NewFileSet(),
-		Info: &types.Info{
-			Types: map[ast.Expr]types.TypeAndValue{},
-			Defs:  map[*ast.Ident]types.Object{},
-			Uses:  map[*ast.Ident]types.Object{},
-		},
+		Fset:     token.NewFileSet(),
 		Sizes:    &types.StdSizes{WordSize: word, MaxAlign: word},
-		Broken:   map[*ast.FuncDecl]Problem{},
 		contents: map[*token.File][]byte{},
 	}
 }
@@ -64,7 +58,27 @@ func (p *Package) Parse(name string, contents []byte) *Problem {
 }
 
 // Check fills in Info and Broken, and returns the first type error that's outside every function.
-func (p *Package) Check() (first *Problem) {
+func (p *Package) Check() *Problem {
+	// One guess may rest on another, so hiding those that are in sight can bring more to light.
+	for {
+		first := p.checkOnce()
+		edits := p.hideGuesses()
+		if len(edits) == 0 {
+			return first
+		}
+		for _, undo := range edits {
+			defer undo()
+		}
+	}
+}
+
+func (p *Package) checkOnce() (first *Problem) {
+	p.Broken = map[*ast.FuncDecl]Problem{}
+	p.Info = &types.Info{
+		Types: map[ast.Expr]types.TypeAndValue{},
+		Defs:  map[*ast.Ident]types.Object{},
+		Uses:  map[*ast.Ident]types.Object{},
+	}
 	config := types.Config{Importer: outlines{p.Sizes}, Sizes: p.Sizes}
 	config.Error = func(err error) {
 		typeError := err.(types.Error)

@@ -1,0 +1,88 @@
+package typecheck
+
+import (
+	"go/ast"
+	"go/constant"
+	"go/token"
+)
+
+// hideGuesses edits the syntax where go/types would guess about a package that isn't loaded, so that
+// the next check gives an invalid type there, and to all that depends on it. It returns a function
+// to undo each edit.
+func (p *Package) hideGuesses() (undo []func()) {
+	for _, file := range p.Files {
+		ast.Inspect(file, func(node ast.Node) bool {
+			switch node := node.(type) {
+			case *ast.GenDecl:
+				if node.Tok == token.CONST {
+					for _, spec := range node.Specs {
+						undo = append(undo, p.hideValue(spec.(*ast.ValueSpec))...)
+					}
+				}
+			case *ast.CompositeLit:
+				undo = append(undo, p.hideLength(node)...)
+			}
+			return true
+		})
+	}
+	return undo
+}
+
+// After `const c int = track.Limit`, go/types takes `c > 3` to be false and `max(1, c)` to be 1. It
+// doesn't after `const c = int(track.Limit)`.
+func (p *Package) hideValue(spec *ast.ValueSpec) (undo []func()) {
+	written := *spec
+	if spec.Type == nil || p.areKnown(spec.Values...) {
+		return nil
+	}
+	spec.Type, spec.Values = nil, nil
+	for _, value := range written.Values {
+		conversion := ast.CallExpr{Fun: written.Type, Args: []ast.Expr{value}, Rparen: value.End() - 1}
+		spec.Values = append(spec.Values, &conversion)
+	}
+	return []func(){func() { *spec = written }}
+}
+
+// go/types takes `[...]int{track.Red: 80}` to have one element, as if it had no key.
+func (p *Package) hideLength(literal *ast.CompositeLit) (undo []func()) {
+	array, ok := literal.Type.(*ast.ArrayType)
+	if !ok {
+		return nil
+	}
+	if _, ok := array.Len.(*ast.Ellipsis); !ok {
+		return nil
+	}
+	for _, item := range literal.Elts {
+		if keyed, ok := item.(*ast.KeyValueExpr); ok && !p.areKnown(keyed.Key) {
+			// The items go into a slice, where they're checked just as they were in the array.
+			written, items := *literal, *literal
+			items.Type = &ast.ArrayType{Lbrack: array.Lbrack, Elt: array.Elt}
+			literal.Type, literal.Elts = &ast.BadExpr{From: array.Pos(), To: array.End()}, []ast.Expr{&items}
+			return []func(){func() { *literal = written }}
+		}
+	}
+	return nil
+}
+
+func (p *Package) areKnown(constants ...ast.Expr) bool {
+	for _, e := range constants {
+		if value := p.Info.Types[e].Value; value == nil || value.Kind() == constant.Unknown {
+			return false
+		}
+	}
+	return true
+}
+
+// IsConstant is false for `len(grid[track.Row()])`, which go/types takes for a constant because it
+// can't tell that there's a call in it.
+func (p *Package) IsConstant(e ast.Expr) bool {
+	isConstant := p.Info.Types[e].Value != nil
+	ast.Inspect(e, func(node ast.Node) bool {
+		if call, ok := node.(*ast.CallExpr); ok {
+			callee := p.Info.Types[call.Fun]
+			isConstant = isConstant && (callee.IsType() || callee.IsBuiltin())
+		}
+		return isConstant
+	})
+	return isConstant
+}
