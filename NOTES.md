@@ -22,5 +22,6 @@
 - An operation in a package variable's initializer is unproven, under the name `var NAME`.
 - A type error in a function leaves that function not analyzed. A syntax error, or a type error elsewhere, gives no report.
 - No import is read from disk, so a constant or a type from any other package leaves the function that depends on it not analyzed. That includes what's worked out from one, such as the length of `[...]int{track.Red: 80}`. Build constraints and `//line` comments are ignored.
+- An import is taken to be named after the end of its path, without a `go-` or a version such as `/v2`. One that isn't has to be given its name in the source. A name that comes from a dot import, or a field that comes from embedding an imported struct, is a type error.
 - A range that's empty, repeated, outside its input's type, or for a function or an input that doesn't exist gives no report. The inputs of a function that isn't analyzed aren't checked.
 - An inner loop's exact passes are counted over all the passes of the loops around it.

@@ -247,3 +247,15 @@ test "the operand of len is run if it has a call, even one that isn't loaded" {
   source = `import "track"; func f(a [2][3]int, x int) int { return len(a[track.Row(x + 1)]) }`
   expect operations(source).size == 2 and is_refused_without_error(source)
 }
+
+test "an import's name leaves out its version" {
+  path = each("example.com/track/v2", "gopkg.in/track.v1", "example.com/go-track/v10")
+  expect read("import \"{path}\"; var start = track.Origin()").is_empty()
+  expect read(`import "example.com/track/v1"; var start = v1.Origin()`).is_empty()
+}
+
+test "the items of a type that isn't loaded can leave out their own types" {
+  expect read(`import "track"; var a, b = track.Route{{1, 2}}, [track.Size][1][1]int{0: {{1}}}`)
+    .is_empty()
+  expect read(`var a = [1]int{{1}}`) fails InvalidSource { .. }
+}

@@ -4,6 +4,7 @@ import (
 	"go/ast"
 	"go/constant"
 	"go/token"
+	"go/types"
 )
 
 // hideGuesses edits the syntax where go/types would guess about a package that isn't loaded, so that
@@ -20,6 +21,7 @@ func (p *Package) hideGuesses() (undo []func()) {
 					}
 				}
 			case *ast.CompositeLit:
+				undo = append(undo, p.hideItemTypes(node)...)
 				undo = append(undo, p.hideLength(node)...)
 			}
 			return true
@@ -62,6 +64,23 @@ func (p *Package) hideLength(literal *ast.CompositeLit) (undo []func()) {
 		}
 	}
 	return nil
+}
+
+// In `track.Route{{1, 2}}`, go/types takes it for a mistake that the item has no type.
+func (p *Package) hideItemTypes(literal *ast.CompositeLit) (undo []func()) {
+	if t := p.Info.TypeOf(literal); t != nil && t.Underlying() != types.Typ[types.Invalid] {
+		return nil
+	}
+	for _, item := range literal.Elts {
+		if keyed, ok := item.(*ast.KeyValueExpr); ok {
+			item = keyed.Value
+		}
+		if inner, ok := item.(*ast.CompositeLit); ok && inner.Type == nil {
+			inner.Type = &ast.BadExpr{From: inner.Lbrace, To: inner.Lbrace}
+			undo = append(undo, func() { inner.Type = nil })
+		}
+	}
+	return undo
 }
 
 func (p *Package) areKnown(constants ...ast.Expr) bool {

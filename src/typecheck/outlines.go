@@ -6,6 +6,8 @@ import (
 	"go/parser"
 	"go/token"
 	"go/types"
+	"regexp"
+	"strings"
 )
 
 // The parts of Go's library that integer routines use. With these, a report doesn't depend on
@@ -58,7 +60,7 @@ func (o outlines) Import(path string) (*types.Package, error) {
 	notLoaded := errors.New("imports aren't loaded")
 	source, ok := outlineSources[path]
 	if !ok {
-		return nil, notLoaded
+		return types.NewPackage(path, usualName(path)), notLoaded
 	}
 
 	fset := token.NewFileSet()
@@ -72,4 +74,13 @@ func (o outlines) Import(path string) (*types.Package, error) {
 		panic(err)
 	}
 	return outline, notLoaded
+}
+
+var majorVersion = regexp.MustCompile(`\.v[0-9]+$|/v([2-9]|[1-9][0-9]+)$`)
+
+// usualName returns "track" for "example.com/track/v2" or "example.com/go-track". A package whose
+// path ends in "v1" is usually called that.
+func usualName(path string) string {
+	path = majorVersion.ReplaceAllString(path, "")
+	return strings.TrimPrefix(path[strings.LastIndex(path, "/")+1:], "go-")
 }
