@@ -3,7 +3,8 @@
 
 Each random function is written twice: plainly, for the checker, and with every operation traced,
 for Go. Every value that Go meets has to be in the range reported for it, and an operation that
-ever goes wrong has to be unproven. An argument chooses another seed.
+ever goes wrong has to be unproven. Each verdict also has to follow from the ranges beside it, and
+name the right type or length. An argument chooses another seed.
 """
 import os
 import random
@@ -11,6 +12,8 @@ import re
 import shutil
 import subprocess
 import sys
+
+from checker import remove_marks, review, span, write_file
 
 FUNCTIONS = 250
 CALLS = 30
@@ -20,6 +23,15 @@ TYPES["int"] = TYPES["int64"]
 
 rng = random.Random(int(sys.argv[1]) if len(sys.argv) > 1 else 1)
 counter = iter(range(1, 1 << 30))
+KINDS = {"+": "addition", "-": "subtraction", "*": "multiplication", "/": "division", "%": "remainder", "<<": "shift", ">>": "shift"}
+written = {}
+
+
+def new_operation(kind, room, symbol=None):
+    """Returns its number. `room` is the type that it has to fit, or the range of an array's length."""
+    n = next(counter)
+    written[n] = kind, room, symbol
+    return n
 
 
 def pick_value(kind):
@@ -33,12 +45,12 @@ def both(template, *parts):
     return tuple(template.format(*(p if isinstance(p, str) else p[side] for p in parts)) for side in (0, 1))
 
 
-def operate(op, left, right):
+def operate(op, kind, left, right):
     """In the plain form, @N@ stands just before operation N's operator."""
-    n = next(counter)
-    plain = f"({left[0]} {op} {right[0]})" if op in "&^|" else f"({left[0]} @{n}@{op} {right[0]})"
-    traced = f"({left[1]} {op} {right[1]})" if op in "&^|" else f'op({n}, "{op}", {left[1]}, {right[1]})'
-    return plain, traced
+    if op not in KINDS:
+        return both("({} " + op + " {})", left, right)
+    n = new_operation(KINDS[op], kind, op)
+    return f"({left[0]} @{n}@{op} {right[0]})", f'op({n}, "{op}", {left[1]}, {right[1]})'
 
 
 def noted(name, value):
@@ -60,7 +72,7 @@ class Writer:
         return rng.choice([name for name, its_kind in self.scope if its_kind == kind])
 
     def element(self, depth):
-        n, index = next(counter), self.value(rng.choice(self.kinds), depth)
+        n, index = new_operation("index", (4, 4)), self.value(rng.choice(self.kinds), depth)
         if rng.random() < 0.7:
             index = both("({} & 3)", index)
         return f"{self.array}@{n}@[{index[0]}]", f"{self.array}[index({n}, {index[1]}, 4)]"
@@ -78,16 +90,16 @@ class Writer:
         if form == 4 and kind == self.kinds[0]:
             return self.element(depth - 1)
         if form <= 5:
-            n, inner = next(counter), self.value(rng.choice(self.kinds), depth - 1)
+            n, inner = new_operation("conversion", kind), self.value(rng.choice(self.kinds), depth - 1)
             return f"{kind}@{n}@({inner[0]})", f"convert[{kind}]({n}, {inner[1]})"
         inner = self.value(kind, depth - 1)
         if form == 6:
-            n = next(counter)
+            n = new_operation("negation", kind, "-")
             return rng.choice([(f"(@{n}@-{inner[0]})", f'op({n}, "-", {kind}(0), {inner[1]})'), both("(^{})", inner)])
         if form == 7:
             return both(rng.choice(["min", "max"]) + "({}, {})", inner, self.operand(kind, depth - 1, ""))
         op = rng.choice("+ + + - - * / % << >> & | ^ &^".split())
-        return operate(op, inner, self.operand(kind, depth - 1, op))
+        return operate(op, kind, inner, self.operand(kind, depth - 1, op))
 
     def condition(self, depth=2):
         form = rng.randrange(9) if depth > 0 else 8
@@ -107,15 +119,15 @@ class Writer:
         self.scope = outer
         return both("{}\n" * len(lines), *lines)
 
-    def update(self, name, op, value):
-        n = next(counter)
+    def update(self, name, kind, op, value):
+        n = new_operation(KINDS[op], kind, op)
         return f"{name} @{n}@{op}= {value[0]}", f'{name} = note("{name}", op({n}, "{op}", {name}, {value[1]}))'
 
     def loop(self, depth):
         kind, label, name = rng.choice(self.kinds), f"l{next(counter)}", f"v{next(counter)}"
         form, new = rng.randrange(4), [(name, kind)]
         if form == 0:
-            post = self.update(name, rng.choice("++-"), both(f"{kind}({rng.randint(1, 3)})"))
+            post = self.update(name, kind, rng.choice("++-"), both(f"{kind}({rng.randint(1, 3)})"))
             head = both(f"{name} := {kind}(0); {name} < {{}}; {{}}", self.operand(kind, 1, ""), post)
         elif form == 1:
             head = both(name + " := range {}", self.operand(kind, 1, ""))
@@ -147,7 +159,7 @@ class Writer:
             return both(name + " = {}", noted(name, self.operand(kind, 2, "")))
         if form <= 2:
             op = rng.choice("+ + - * / % << >>".split())
-            return self.update(name, op, self.operand(kind, 1, op))
+            return self.update(name, kind, op, self.operand(kind, 1, op))
         if form == 3:
             name = f"v{next(counter)}"
             value = noted(name, self.value(kind))
@@ -177,7 +189,7 @@ class Writer:
 
 
 def write_files():
-    """Returns each operation's number, by its line and column."""
+    """Returns the plain file's lines, and each operation's number by its line and column."""
     plain, traced, calls, ranges = "package p\n", "package main\n", "", ""
     for n in range(FUNCTIONS):
         writer = Writer(f"f{n}")
@@ -191,55 +203,75 @@ def write_files():
         table = ", ".join("{" + ", ".join(map(str, row)) + "}" for row in rows)
         calls += f"for _, c := range []struct{{{fields}}}{{{table}}} {{ try(func() {{ f{n}(c.p0, c.p1, c.p2, c.p3) }}) }}\n"
 
-    numbers, lines = {}, []
-    for line in plain.split("\n"):
-        while mark := re.search(r"@(\d+)@", line):
-            numbers[f"{len(lines) + 1}:{mark.start() + 1}"] = mark[1]
-            line = line[: mark.start()] + line[mark.end() :]
-        lines.append(line)
-    files = {"plain.go": "\n".join(lines), "traced.go": f"{traced}func callAll() {{\n{calls}}}\n", "ranges": ranges}
-    for name, text in files.items():
-        with open(name, "w") as file:
-            file.write(text)
-    return numbers
+    source, numbers = remove_marks(plain)
+    write_file("plain.go", source)
+    write_file("traced.go", f"{traced}func callAll() {{\n{calls}}}\n")
+    write_file("ranges", ranges)
+    return source.splitlines(), numbers
 
 
-def span(text):
-    low, _, high = text.partition("..")
-    return int(low), int(high or low)
+NUMBERS = r"\(?(-?\d+(?:\.\.-?\d+)?)\)?"
+REASON = re.compile(rf"{NUMBERS}(?: ([-+*/%<>]+) {NUMBERS})?(?: = {NUMBERS})? (fits|may not fit|but) (.+)")
 
 
-def read_report(report, numbers):
+def includes(outer, inner):
+    return outer[0] <= inner[0] and inner[1] <= outer[1]
+
+
+def read_operation(row, kind, room, symbol):
+    """Returns the ranges that a row shows, once its words and its verdict are found to follow from them."""
+    assert row.kind == kind, row
+    if row.reason == "never reached with these inputs":
+        assert row.verdict == "safe", row
+        return {}
+    reason = re.sub("^-", "0 - ", row.reason) if kind == "negation" else row.reason
+    left, shown_symbol, right, exact, verb, rest = REASON.fullmatch(reason).groups()
+    assert shown_symbol == symbol and (row.verdict == "safe") == (verb == "fits"), row
+    if kind == "index":
+        right = rest.removeprefix("length ")
+    shown = {part: span(text) for part, text in [("left", left), ("right", right), ("exact", exact)] if text}
+
+    if symbol in ("/", "%") and includes(shown["right"], (0, 0)):
+        assert (verb, rest) == ("but", "the divisor may be 0"), row
+    elif kind == "shift" and shown["right"][0] < 0:
+        assert (verb, rest) == ("but", "the count may be negative"), row
+    elif symbol == "<<" and shown["right"][1] > 64:
+        assert (verb, rest) == ("but", "the count may be above 64"), row
+    elif kind == "index":
+        fits = includes((0, shown["right"][0] - 1), shown["left"])
+        assert verb == ("fits" if fits else "may not fit") and includes(room, shown["right"]), row
+    else:
+        fits = includes(TYPES[room], shown["exact" if symbol else "left"])
+        assert verb == ("fits" if fits else "may not fit") and rest[-1].isdigit() and TYPES[rest] == TYPES[room], row
+    return shown
+
+
+def read_report(sections):
     """Returns the ranges and the verdicts, under the names that the tracer uses."""
-    ranges, verdicts, number = {}, {}, r"(-?\d+(?:\.\.-?\d+)?)"
-    for line in report.partition("\nNot shown safe:")[0].splitlines():
-        cells = re.split(r"  +", line.strip())
-        if not line.startswith(" "):
-            function = line.partition(" ")[0]
-        elif cells[0] in ("local", "assigned", "result") and cells[3] != "never reached":
-            ranges[function if cells[0] == "result" else cells[1].split()[0]] = span(cells[3])
-        elif cells[0] in ("safe", "unproven"):
-            n, reason = numbers[cells[1]], cells[4]
-            verdicts[n] = cells[0]
-            if cells[2] == "negation" and reason.startswith("-"):
-                reason = "0 - " + reason[1:]
-            if shown := re.match(rf"\(?{number}\)?(?: [-+*/%<>]+ \(?{number}\)?)?(?: = {number})?", reason):
-                ranges |= {f"{n}.{part}": span(text) for part, text in zip(["left", "right", "exact"], shown.groups()) if text}
+    ranges, verdicts = {}, {}
+    assert [section.name for section in sections] == [f"f{n}" for n in range(FUNCTIONS)]
+    for section in sections:
+        assert not section.refusal and lines[section.line - 1].startswith(f"func {section.name}("), section
+        for row in section.variables:
+            if row.role != "input" and row.range != "never reached":
+                ranges[section.name if row.role == "result" else row.name.split()[0]] = span(row.range)
+        for place, row in section.operations.items():
+            n, line = numbers[place], lines[int(place.partition(":")[0]) - 1]
+            assert all(part in line for part in row.source.split(" ... ")), row
+            verdicts[str(n)] = row.verdict
+            ranges |= {f"{n}.{part}": shown for part, shown in read_operation(row, *written[n]).items()}
+    assert len(verdicts) == len(numbers), "an operation has no verdict"
     return ranges, verdicts
 
 
-numbers = write_files()
+lines, numbers = write_files()
 shutil.copy(os.path.join(os.path.dirname(os.path.abspath(__file__)), "tracer", "tracer.go"), ".")
 trace = subprocess.run(["go", "run", "-gcflags=-N -l", "traced.go", "tracer.go"], stdout=subprocess.PIPE, text=True, check=True)
 met = {name: (int(low), int(high)) for name, low, high in map(str.split, trace.stdout.splitlines())}
 went_wrong = {name.removesuffix(".wrong") for name in met if name.endswith(".wrong")}
 
 for passes in ("0", "3", "1024"):
-    command = [os.environ["PROGRAM"], "plain.go", "--ranges", "ranges", "--exact-passes", passes]
-    run = subprocess.run(command, stdout=subprocess.PIPE, text=True)
-    assert run.returncode == 1 and f"{FUNCTIONS} analyzed, 0 not analyzed" in run.stdout, run.stdout[-2000:]
-    ranges, verdicts = read_report(run.stdout, numbers)
-    assert set(verdicts) == set(numbers.values()), "an operation has no verdict"
+    ranges, verdicts = read_report(review("plain.go", "--ranges", "ranges", "--exact-passes", passes))
     for n in went_wrong:
         assert verdicts[n] == "unproven", f"operation {n} went wrong, but is called safe"
     for name, (low, high) in met.items():
@@ -247,7 +279,7 @@ for passes in ("0", "3", "1024"):
         if part == "wrong" or (part == "exact" and name not in ranges and verdicts[n] == "unproven"):
             continue  # A shift by a huge count has no result to show.
         assert name in ranges, f"{name} occurs, but has no range"
-        assert ranges[name][0] <= low and high <= ranges[name][1], f"{name} is {low}..{high}, not {ranges[name]}"
+        assert includes(ranges[name], (low, high)), f"{name} is {low}..{high}, not {ranges[name]}"
 
     # A checker that gave up on everything would pass so far.
     went_right = {name.removesuffix(".left") for name in met if name.endswith(".left")} - went_wrong

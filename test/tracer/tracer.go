@@ -87,9 +87,10 @@ func convert[T, U integer](n int, x U) T {
 	return T(x)
 }
 
-func index[T integer](n int, i T, length T) T {
+func index[T integer](n int, i T, length int) T {
 	meet(n, "left", wide(i))
-	wrongIf(i < 0 || i >= length, n)
+	meet(n, "right", wide(length))
+	wrongIf(i < 0 || uint64(i) >= uint64(length), n)
 	return i
 }
 
