@@ -7,185 +7,16 @@ ever goes wrong has to be unproven. Each verdict also has to follow from the ran
 name the right type or length. An argument chooses another seed.
 """
 import os
-import random
 import re
 import shutil
 import subprocess
 import sys
 
 from checker import remove_marks, review, span, write_file
+from random_go import TYPES, Writer, pick_value, rng, written
 
 FUNCTIONS = 250
 CALLS = 30
-TYPES = {f"int{n}": (-(1 << n - 1), (1 << n - 1) - 1) for n in (8, 16, 32, 64)}
-TYPES |= {f"uint{n}": (0, (1 << n) - 1) for n in (8, 16, 32, 64)}
-TYPES["int"] = TYPES["int64"]
-
-rng = random.Random(int(sys.argv[1]) if len(sys.argv) > 1 else 1)
-counter = iter(range(1, 1 << 30))
-KINDS = {"+": "addition", "-": "subtraction", "*": "multiplication", "/": "division", "%": "remainder", "<<": "shift", ">>": "shift"}
-written = {}
-
-
-def new_operation(kind, room, symbol=None):
-    """Returns its number. `room` is the type that it has to fit, or the range of an array's length."""
-    n = next(counter)
-    written[n] = kind, room, symbol
-    return n
-
-
-def pick_value(kind):
-    low, high = TYPES[kind]
-    near = rng.choice([0] * 12 + [60, 1000, low, high])
-    return max(low, min(high, near + rng.randint(-3, 9)))
-
-
-def both(template, *parts):
-    """Code is a pair of its plain form and its traced form."""
-    return tuple(template.format(*(p if isinstance(p, str) else p[side] for p in parts)) for side in (0, 1))
-
-
-def operate(op, kind, left, right):
-    """In the plain form, @N@ stands just before operation N's operator."""
-    if op not in KINDS:
-        return both("({} " + op + " {})", left, right)
-    n = new_operation(KINDS[op], kind, op)
-    return f"({left[0]} @{n}@{op} {right[0]})", f'op({n}, "{op}", {left[1]}, {right[1]})'
-
-
-def noted(name, value):
-    return value[0], f'note("{name}", {value[1]})'
-
-
-class Writer:
-    """Writes one random function."""
-
-    def __init__(self, name):
-        self.name = name
-        self.kinds = rng.sample(sorted(TYPES), 2)
-        self.scope = [(f"p{i}_{name}", self.kinds[i % 2]) for i in range(4)]
-        self.parameters = list(self.scope)
-        self.array = f"a_{name}"
-        self.labels = []
-
-    def variable(self, kind):
-        return rng.choice([name for name, its_kind in self.scope if its_kind == kind])
-
-    def element(self, depth):
-        n, index = new_operation("index", (4, 4)), self.value(rng.choice(self.kinds), depth)
-        if rng.random() < 0.7:
-            index = both("({} & 3)", index)
-        return f"{self.array}@{n}@[{index[0]}]", f"{self.array}[index({n}, {index[1]}, 4)]"
-
-    def operand(self, kind, depth, op):
-        """A right operand, which may be a constant."""
-        if op in ("<<", ">>"):
-            return both(f"uint({rng.randint(0, 9)})") if rng.random() < 0.6 else self.value(rng.choice(self.kinds), depth)
-        return both(f"{kind}({pick_value(kind) or 1})") if rng.random() < 0.5 else self.value(kind, depth)
-
-    def value(self, kind, depth=2):
-        form = rng.randrange(14) if depth > 0 else 0
-        if form < 4:
-            return both(self.variable(kind))
-        if form == 4 and kind == self.kinds[0]:
-            return self.element(depth - 1)
-        if form <= 5:
-            n, inner = new_operation("conversion", kind), self.value(rng.choice(self.kinds), depth - 1)
-            return f"{kind}@{n}@({inner[0]})", f"convert[{kind}]({n}, {inner[1]})"
-        inner = self.value(kind, depth - 1)
-        if form == 6:
-            n = new_operation("negation", kind, "-")
-            return rng.choice([(f"(@{n}@-{inner[0]})", f'op({n}, "-", {kind}(0), {inner[1]})'), both("(^{})", inner)])
-        if form == 7:
-            return both(rng.choice(["min", "max"]) + "({}, {})", inner, self.operand(kind, depth - 1, ""))
-        op = rng.choice("+ + + - - * / % << >> & | ^ &^".split())
-        return operate(op, kind, inner, self.operand(kind, depth - 1, op))
-
-    def condition(self, depth=2):
-        form = rng.randrange(9) if depth > 0 else 8
-        if form < 3:
-            op = ["&&", "||", "=="][form]
-            return both("({} " + op + " {})", self.condition(depth - 1), self.condition(depth - 1))
-        if form == 3:
-            return both("!{}", self.condition(depth - 1))
-        kind, op = rng.choice(self.kinds), rng.choice("< <= == != >= >".split())
-        return both("({} " + op + " {})", self.value(kind, rng.randrange(2)), self.operand(kind, 1, ""))
-
-    def block(self, depth, new=()):
-        outer = list(self.scope)
-        self.scope += new
-        lines = [(f"_ = {name}", f'note("{name}", {name})') for name, _ in new]
-        lines += [self.statement(depth) for _ in range(rng.randint(1, 3))]
-        self.scope = outer
-        return both("{}\n" * len(lines), *lines)
-
-    def update(self, name, kind, op, value):
-        n = new_operation(KINDS[op], kind, op)
-        return f"{name} @{n}@{op}= {value[0]}", f'{name} = note("{name}", op({n}, "{op}", {name}, {value[1]}))'
-
-    def loop(self, depth):
-        kind, label, name = rng.choice(self.kinds), f"l{next(counter)}", f"v{next(counter)}"
-        form, new = rng.randrange(4), [(name, kind)]
-        if form == 0:
-            post = self.update(name, kind, rng.choice("++-"), both(f"{kind}({rng.randint(1, 3)})"))
-            head = both(f"{name} := {kind}(0); {name} < {{}}; {{}}", self.operand(kind, 1, ""), post)
-        elif form == 1:
-            head = both(name + " := range {}", self.operand(kind, 1, ""))
-        elif form == 2:
-            head, new = both(f"_, {name} := range {self.array}"), [(name, self.kinds[0])]
-        else:
-            head, new = self.condition(), []
-        self.labels.append(label)
-        body = self.block(depth - 1, new)
-        self.labels.pop()
-        prefix = label + ": " if f" {label}\n" in body[0] else ""
-        return both(prefix + "for {} {{\n{}{}}}", head, ("", "tick()\n"), body)
-
-    def switch(self, depth):
-        kind = rng.choice(self.kinds)
-        tag = self.value(kind, 1)
-        heads = [both(f"case {n}, {{}}", self.value(kind, 1)) for n in rng.sample(range(6), 2)]
-        if rng.random() < 0.5:
-            tag, heads = both(""), [both("case {}", self.condition()) for _ in heads]
-        heads.insert(rng.randrange(3), rng.choice([both("default"), both("case {}", both("7") if tag[0] else self.condition())]))
-        endings = [rng.choice(["", "break\n", "fallthrough\n"]) for _ in heads[1:]] + [""]
-        cases = [both("{}:\n{}{}", head, self.block(depth - 1), end) for head, end in zip(heads, endings)]
-        return both("switch {} {{\n{}{}{}}}", tag, *cases)
-
-    def statement(self, depth):
-        kind, form = rng.choice(self.kinds), rng.randrange(13 if depth > 0 else 8)
-        name = self.variable(kind)
-        if form == 0:
-            return both(name + " = {}", noted(name, self.operand(kind, 2, "")))
-        if form <= 2:
-            op = rng.choice("+ + - * / % << >>".split())
-            return self.update(name, kind, op, self.operand(kind, 1, op))
-        if form == 3:
-            name = f"v{next(counter)}"
-            value = noted(name, self.value(kind))
-            self.scope.append((name, kind))
-            return both(f"{name} := {{}}; _ = {name}", value)
-        if form == 4:
-            other = self.variable(kind)
-            return both(f"{name}, {other} = {{}}, {{}}", noted(name, both(other)), noted(other, self.value(kind, 1)))
-        if form == 5:
-            return both("{} = {}", self.element(1), noted(self.array, self.value(self.kinds[0], 1)))
-        if form <= 7:
-            jump = both("return {}", noted(self.name, self.value(self.kinds[0])))
-            if self.labels and rng.random() < 0.8:
-                jump = both(rng.choice(["break", "continue"]) + rng.choice(["", " " + rng.choice(self.labels)]))
-            return both("if {} {{\n{}\n}}", self.condition(), jump)
-        if form <= 9:
-            return both("if {} {{\n{}}} else {{\n{}}}", self.condition(), self.block(depth - 1), self.block(depth - 1))
-        return self.switch(depth) if form == 10 else self.loop(depth)
-
-    def function(self):
-        kind = self.kinds[0]
-        parameters = ", ".join(f"{name} {its_kind}" for name, its_kind in self.parameters)
-        items = [noted(self.array, self.operand(kind, 0, "")) for _ in range(rng.randint(3, 4))]
-        array = both(f"{self.array} := [4]{kind}" + "{{" + "{}, " * len(items) + "}}; _ = " + self.array, *items)
-        body, result = self.block(3), noted(self.name, self.value(kind))
-        return both(f"func {self.name}({parameters}) {kind} " + "{{\n{}\n{}return {}\n}}\n", array, body, result)
 
 
 def write_files():
@@ -264,6 +95,7 @@ def read_report(sections):
     return ranges, verdicts
 
 
+rng.seed(int(sys.argv[1]) if len(sys.argv) > 1 else 1)
 lines, numbers = write_files()
 shutil.copy(os.path.join(os.path.dirname(os.path.abspath(__file__)), "tracer", "tracer.go"), ".")
 trace = subprocess.run(["go", "run", "-gcflags=-N -l", "traced.go", "tracer.go"], stdout=subprocess.PIPE, text=True, check=True)
