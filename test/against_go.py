@@ -13,32 +13,29 @@ import subprocess
 import sys
 
 from checker import remove_marks, review, span, write_file
-from random_go import TYPES, Writer, pick_value, rng, written
+from random_go import TYPES, Writer, rng, written
 
 FUNCTIONS = 250
 CALLS = 30
 
 
 def write_files():
-    """Returns the plain file's lines, and each operation's number by its line and column."""
-    plain, traced, calls, ranges = "package p\n", "package main\n", "", ""
+    """Returns the plain file's lines, each operation's number by its line and column, and each function's inputs."""
+    plain, traced, calls, ranges, inputs = "package p\n", "package main\n", "", "", {}
     for n in range(FUNCTIONS):
         writer = Writer(f"f{n}")
         code = writer.function()
-        plain, traced = plain + code[0], traced + code[1]
-        spans = [sorted([pick_value(kind), pick_value(kind)]) for _, kind in writer.parameters]
-        for (name, _), (low, high) in zip(writer.parameters, spans):
-            ranges += f"f{n}.{name} = {low}..{high}\n"
-        rows = [[rng.choice([low, high, rng.randint(low, high)]) for low, high in spans] for _ in range(CALLS)]
-        fields = "; ".join(f"p{i} {kind}" for i, (_, kind) in enumerate(writer.parameters))
-        table = ", ".join("{" + ", ".join(map(str, row)) + "}" for row in rows)
-        calls += f"for _, c := range []struct{{{fields}}}{{{table}}} {{ try(func() {{ f{n}(c.p0, c.p1, c.p2, c.p3) }}) }}\n"
+        plain, traced, calls = plain + code[0], traced + code[1], calls + writer.calls(CALLS)
+        inputs[writer.name] = {}
+        for name, declared, widest in [row for each in writer.parameters + writer.package for row in each.rows()]:
+            inputs[writer.name][name] = declared or widest, "" if declared else "(none declared)"
+            ranges += f"f{n}.{name} = {declared[0]}..{declared[1]}\n" if declared else ""
 
     source, numbers = remove_marks(plain)
     write_file("plain.go", source)
     write_file("traced.go", f"{traced}func callAll() {{\n{calls}}}\n")
     write_file("ranges", ranges)
-    return source.splitlines(), numbers
+    return source.splitlines(), numbers, inputs
 
 
 NUMBERS = r"\(?(-?\d+(?:\.\.-?\d+)?)\)?"
@@ -83,9 +80,11 @@ def read_report(sections):
     assert [section.name for section in sections] == [f"f{n}" for n in range(FUNCTIONS)]
     for section in sections:
         assert not section.refusal and lines[section.line - 1].startswith(f"func {section.name}("), section
+        given = {row.name: row.range.partition(" ") for row in section.variables if row.role == "input"}
+        assert {name: (span(text), note) for name, (text, _, note) in given.items()} == inputs[section.name], section
         for row in section.variables:
             if row.role != "input" and row.range != "never reached":
-                ranges[section.name if row.role == "result" else row.name.split()[0]] = span(row.range)
+                ranges[f"result{row.name}_{section.name}" if row.role == "result" else row.name.split()[0]] = span(row.range)
         for place, row in section.operations.items():
             n, line = numbers[place], lines[int(place.partition(":")[0]) - 1]
             assert all(part in line for part in row.source.split(" ... ")), row
@@ -96,7 +95,7 @@ def read_report(sections):
 
 
 rng.seed(int(sys.argv[1]) if len(sys.argv) > 1 else 1)
-lines, numbers = write_files()
+lines, numbers, inputs = write_files()
 shutil.copy(os.path.join(os.path.dirname(os.path.abspath(__file__)), "tracer", "tracer.go"), ".")
 trace = subprocess.run(["go", "run", "-gcflags=-N -l", "traced.go", "tracer.go"], stdout=subprocess.PIPE, text=True, check=True)
 met = {name: (int(low), int(high)) for name, low, high in map(str.split, trace.stdout.splitlines())}

@@ -3,7 +3,9 @@ import random
 
 TYPES = {f"int{n}": (-(1 << n - 1), (1 << n - 1) - 1) for n in (8, 16, 32, 64)}
 TYPES |= {f"uint{n}": (0, (1 << n) - 1) for n in (8, 16, 32, 64)}
-TYPES["int"] = TYPES["int64"]
+TYPES |= {"int": TYPES["int64"], "uint": TYPES["uint64"], "uintptr": TYPES["uint64"]}
+INTEGERS = sorted(TYPES)
+TYPES["bool"] = (0, 1)
 
 rng = random.Random()
 counter = iter(range(1, 1 << 30))
@@ -37,8 +39,34 @@ def operate(op, kind, left, right):
     return f"({left[0]} @{n}@{op} {right[0]})", f'op({n}, "{op}", {left[1]}, {right[1]})'
 
 
+def listed(start, items, end=""):
+    return tuple(start + ", ".join(item[side] for item in items) + end for side in (0, 1))
+
+
 def noted(name, value):
     return value[0], f'note("{name}", {value[1]})'
+
+
+class Input:
+    """A parameter or a package's variable. `declared` is none if it's given no range."""
+
+    def __init__(self, name, kind):
+        self.name, self.kind = name, kind
+        self.declared = tuple(sorted([pick_value(kind), pick_value(kind)])) if rng.random() < 0.9 else None
+
+    def sample(self):
+        low, high = self.declared or TYPES[self.kind]
+        value = rng.choice([low, high, rng.randint(low, high), max(low, min(high, pick_value(self.kind)))])
+        return str(bool(value)).lower() if self.kind == "bool" else str(value)
+
+    def rows(self):
+        """Returns the name, the declared range and the widest range of each row that the report has for it."""
+        return [(self.name, self.declared, TYPES[self.kind])]
+
+    def package_variable(self):
+        """The traced form has a list of values, and may get any of them at each reading."""
+        samples = ", ".join(self.sample() for _ in range(8))
+        return f"var {self.name} {self.kind} = {self.sample()}\n", f"var {self.name} = []{self.kind}{{{samples}}}\n"
 
 
 class Writer:
@@ -46,14 +74,24 @@ class Writer:
 
     def __init__(self, name):
         self.name = name
-        self.kinds = rng.sample(sorted(TYPES), 2)
-        self.scope = [(f"p{i}_{name}", self.kinds[i % 2]) for i in range(4)]
-        self.parameters = list(self.scope)
+        self.kinds = rng.sample(INTEGERS, 2)
+        self.parameters = [Input(f"p{i}_{name}", kind) for i, kind in enumerate(self.kinds * 2 + ["bool"])]
+        self.package = [Input(f"g{i}_{name}", kind) for i, kind in enumerate(self.kinds + ["bool"])]
+        self.scope = [(each.name, each.kind) for each in self.parameters]
+        kinds = [self.kinds[0]] + rng.sample(self.kinds + ["bool"], rng.randrange(3))
+        self.results = [(f"r{i}_{name}", kind) for i, kind in enumerate(kinds)]
+        self.has_named_results = rng.random() < 0.5
         self.array = f"a_{name}"
         self.labels = []
 
     def variable(self, kind):
         return rng.choice([name for name, its_kind in self.scope if its_kind == kind])
+
+    def reading(self, kind):
+        shared = [each.name for each in self.package if each.kind == kind]
+        if shared and rng.random() < 0.2:
+            return shared[0], f"anyOf({shared[0]})"
+        return both(self.variable(kind))
 
     def element(self, depth):
         n, index = new_operation("index", (4, 4)), self.value(rng.choice(self.kinds), depth)
@@ -63,6 +101,8 @@ class Writer:
 
     def operand(self, kind, depth, op):
         """A right operand, which may be a constant."""
+        if kind == "bool":
+            return both(rng.choice(["true", "false"])) if rng.random() < 0.3 else self.value(kind, depth)
         if op in ("<<", ">>"):
             return both(f"uint({rng.randint(0, 9)})") if rng.random() < 0.6 else self.value(rng.choice(self.kinds), depth)
         return both(f"{kind}({pick_value(kind) or 1})") if rng.random() < 0.5 else self.value(kind, depth)
@@ -70,7 +110,9 @@ class Writer:
     def value(self, kind, depth=2):
         form = rng.randrange(14) if depth > 0 else 0
         if form < 4:
-            return both(self.variable(kind))
+            return self.reading(kind)
+        if kind == "bool":
+            return both("bool({})", self.condition(depth - 1))
         if form == 4 and kind == self.kinds[0]:
             return self.element(depth - 1)
         if form <= 5:
@@ -86,12 +128,14 @@ class Writer:
         return operate(op, kind, inner, self.operand(kind, depth - 1, op))
 
     def condition(self, depth=2):
-        form = rng.randrange(9) if depth > 0 else 8
+        form = rng.randrange(10) if depth > 0 else rng.randrange(4, 10)
         if form < 3:
-            op = ["&&", "||", "=="][form]
+            op = ["&&", "||", rng.choice(["==", "!="])][form]
             return both("({} " + op + " {})", self.condition(depth - 1), self.condition(depth - 1))
         if form == 3:
             return both("!{}", self.condition(depth - 1))
+        if form == 4:
+            return self.reading("bool")
         kind, op = rng.choice(self.kinds), rng.choice("< <= == != >= >".split())
         return both("({} " + op + " {})", self.value(kind, rng.randrange(2)), self.operand(kind, 1, ""))
 
@@ -104,8 +148,19 @@ class Writer:
         return both("{}\n" * len(lines), *lines)
 
     def update(self, name, kind, op, value):
+        """With no value, it's `++` or `--`."""
+        if op not in KINDS:
+            return f"{name} {op}= {value[0]}", f'{name} = note("{name}", {name} {op} {value[1]})'
         n = new_operation(KINDS[op], kind, op)
-        return f"{name} @{n}@{op}= {value[0]}", f'{name} = note("{name}", op({n}, "{op}", {name}, {value[1]}))'
+        plain = f"{name} @{n}@{op}= {value[0]}" if value else f"{name}@{n}@{op}{op}"
+        return plain, f'{name} = note("{name}", op({n}, "{op}", {name}, {value[1] if value else 1}))'
+
+    def leave(self):
+        is_bare = self.has_named_results and rng.random() < 0.5
+        values = [both(name) if is_bare else self.value(kind) for name, kind in self.results]
+        values = [noted(f"result{i + 1}_{self.name}", value) for i, value in enumerate(values)]
+        plain, traced = listed("return ", values)
+        return "return" if is_bare else plain, traced
 
     def loop(self, depth):
         kind, label, name = rng.choice(self.kinds), f"l{next(counter)}", f"v{next(counter)}"
@@ -138,24 +193,28 @@ class Writer:
 
     def statement(self, depth):
         kind, form = rng.choice(self.kinds), rng.randrange(13 if depth > 0 else 8)
+        if form in (0, 3, 4) and rng.random() < 0.25:
+            kind = "bool"
         name = self.variable(kind)
         if form == 0:
             return both(name + " = {}", noted(name, self.operand(kind, 2, "")))
         if form <= 2:
-            op = rng.choice("+ + - * / % << >>".split())
-            return self.update(name, kind, op, self.operand(kind, 1, op))
+            op = rng.choice("+ + + - - * / % << >> & | ^ &^".split())
+            return self.update(name, kind, op, None if op in "+-" and rng.random() < 0.3 else self.operand(kind, 1, op))
         if form == 3:
             name = f"v{next(counter)}"
             value = noted(name, self.value(kind))
             self.scope.append((name, kind))
-            return both(f"{name} := {{}}; _ = {name}", value)
+            if rng.random() < 0.2:
+                return both(f"var {name} {kind}; _ = {{}}", noted(name, both(name)))
+            return both(rng.choice([f"{name} :=", f"var {name} {kind} ="]) + f" {{}}; _ = {name}", value)
         if form == 4:
             other = self.variable(kind)
             return both(f"{name}, {other} = {{}}, {{}}", noted(name, both(other)), noted(other, self.value(kind, 1)))
         if form == 5:
             return both("{} = {}", self.element(1), noted(self.array, self.value(self.kinds[0], 1)))
         if form <= 7:
-            jump = both("return {}", noted(self.name, self.value(self.kinds[0])))
+            jump = self.leave()
             if self.labels and rng.random() < 0.8:
                 jump = both(rng.choice(["break", "continue"]) + rng.choice(["", " " + rng.choice(self.labels)]))
             return both("if {} {{\n{}\n}}", self.condition(), jump)
@@ -165,8 +224,23 @@ class Writer:
 
     def function(self):
         kind = self.kinds[0]
-        parameters = ", ".join(f"{name} {its_kind}" for name, its_kind in self.parameters)
+        parameters = ", ".join(f"{each.name} {each.kind}" for each in self.parameters)
+        results = ", ".join(f"{name} {its_kind}" if self.has_named_results else its_kind for name, its_kind in self.results)
         items = [noted(self.array, self.operand(kind, 0, "")) for _ in range(rng.randint(3, 4))]
-        array = both(f"{self.array} := [4]{kind}" + "{{" + "{}, " * len(items) + "}}; _ = " + self.array, *items)
-        body, result = self.block(3), noted(self.name, self.value(kind))
-        return both(f"func {self.name}({parameters}) {kind} " + "{{\n{}\n{}return {}\n}}\n", array, body, result)
+        array = listed(f"{self.array} := [4]{kind}{{", items, f"}}; _ = {self.array}")
+        zeros = ""
+        if self.has_named_results:
+            self.scope += self.results
+            zeros = "".join(f'note("{name}", {name})\n' for name, _ in self.results)
+        head = f"func {self.name}({parameters}) ({results})"
+        code = both("{} {{\n{}{}\n{}{}\n}}\n", head, ("", zeros), array, self.block(3), self.leave())
+
+        # A package's variable is an input only if the function reads it.
+        self.package = [each for each in self.package if each.name in code[0]]
+        return both("{}" * (len(self.package) + 1), *[each.package_variable() for each in self.package], code)
+
+    def calls(self, count):
+        fields = "; ".join(f"{each.name} {each.kind}" for each in self.parameters)
+        table = ", ".join("{" + ", ".join(each.sample() for each in self.parameters) + "}" for _ in range(count))
+        arguments = ", ".join(f"c.{each.name}" for each in self.parameters)
+        return f"for _, c := range []struct{{{fields}}}{{{table}}} {{ try(func() {{ {self.name}({arguments}) }}) }}\n"

@@ -7,10 +7,12 @@ package main
 import (
 	"fmt"
 	"math/big"
+	"math/rand"
+	"reflect"
 )
 
 type integer interface {
-	int | int8 | int16 | int32 | int64 | uint | uint8 | uint16 | uint32 | uint64
+	int | int8 | int16 | int32 | int64 | uint | uint8 | uint16 | uint32 | uint64 | uintptr
 }
 
 type key struct {
@@ -21,6 +23,7 @@ type key struct {
 var (
 	met   = map[key]*[2]*big.Int{}
 	ticks int
+	luck  = rand.New(rand.NewSource(1))
 )
 
 func wide[T integer](x T) *big.Int {
@@ -48,10 +51,26 @@ func wrongIf(isWrong bool, operation int) {
 	}
 }
 
-func note[T integer](name string, x T) T {
-	meet(0, name, wide(x))
+func note[T any](name string, x T) T {
+	noteValue(name, reflect.ValueOf(x))
 	return x
 }
+
+func noteValue(name string, x reflect.Value) {
+	switch {
+	case x.CanInt():
+		meet(0, name, wide(x.Int()))
+	case x.CanUint():
+		meet(0, name, wide(x.Uint()))
+	case x.Bool():
+		meet(0, name, wide(1))
+	default:
+		meet(0, name, wide(0))
+	}
+}
+
+// anyOf reads a package's variable, which other code may have changed since the last time.
+func anyOf[T any](values []T) T { return values[luck.Intn(len(values))] }
 
 func op[T, U integer](n int, operator string, x T, y U) T {
 	a, b, exact := wide(x), wide(y), new(big.Int)
