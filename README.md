@@ -54,4 +54,4 @@ Each function is first translated into a graph of small steps, whose meaning is 
 - An operation that's called safe never overflows, loses a value, divides by zero, shifts by a negative count or indexes outside its array.
 - An addition, a conversion or an index is called safe whenever its operands' ranges show that it fits.
 
-These are **only tested**: reading Go and finding its operations, the translation into steps, that the steps mean what Go does, reading and applying your ranges, writing the report and the exit code, that loops settle, and how tight the ranges are. test/against_go.py has Go run 250 random functions, and compares every operand, variable and result that it meets with the printed report. go/parser and go/types are trusted.
+These are **only tested**: reading Go and finding its operations, the translation into steps, that the steps mean what Go does, reading and applying your ranges, writing the report and the exit code, that loops settle, and how tight the ranges are. test/against_go.py has Go run 500 random functions, and compares every operand, variable and result that it meets with the printed report. go/parser and go/types are trusted.

@@ -15,7 +15,7 @@ import sys
 from checker import remove_marks, review, span, write_file
 from random_go import TYPES, Writer, rng, written
 
-FUNCTIONS = 250
+FUNCTIONS = 500
 CALLS = 30
 
 
@@ -33,7 +33,7 @@ def write_files():
 
     source, numbers = remove_marks(plain)
     write_file("plain.go", source)
-    write_file("traced.go", f"{traced}func callAll() {{\n{calls}}}\n")
+    write_file("traced.go", traced + calls)
     write_file("ranges", ranges)
     return source.splitlines(), numbers, inputs
 

@@ -47,21 +47,37 @@ def noted(name, value):
     return value[0], f'note("{name}", {value[1]})'
 
 
+def item_of(kind):
+    """Takes the type of an array or a slice, such as "[2][3]int8", and returns "[3]int8"."""
+    return kind.partition("]")[2]
+
+
+def length_of(kind):
+    return int(kind[1 : kind.index("]")])
+
+
 class Input:
-    """A parameter or a package's variable. `declared` is none if it's given no range."""
+    """A parameter or a package's variable. `declared` and `lengths` are none where it's given no range."""
 
     def __init__(self, name, kind):
         self.name, self.kind = name, kind
-        self.declared = tuple(sorted([pick_value(kind), pick_value(kind)])) if rng.random() < 0.9 else None
+        self.element, self.is_slice = kind.rpartition("]")[2], kind.startswith("[]")
+        self.declared = tuple(sorted(pick_value(self.element) for _ in range(2))) if rng.random() < 0.9 else None
+        self.lengths = tuple(sorted(rng.randint(0, 7) for _ in range(2))) if rng.random() < 0.8 else None
 
-    def sample(self):
-        low, high = self.declared or TYPES[self.kind]
-        value = rng.choice([low, high, rng.randint(low, high), max(low, min(high, pick_value(self.kind)))])
-        return str(bool(value)).lower() if self.kind == "bool" else str(value)
+    def sample(self, kind=None):
+        kind = kind or self.kind
+        if item_of(kind):
+            length = rng.randint(*(self.lengths or (0, 7))) if kind.startswith("[]") else length_of(kind)
+            return kind + "{" + ", ".join(self.sample(item_of(kind)) for _ in range(length)) + "}"
+        low, high = self.declared or TYPES[kind]
+        value = rng.choice([low, high, rng.randint(low, high), max(low, min(high, pick_value(kind)))])
+        return str(bool(value)).lower() if kind == "bool" else str(value)
 
     def rows(self):
         """Returns the name, the declared range and the widest range of each row that the report has for it."""
-        return [(self.name, self.declared, TYPES[self.kind])]
+        length = f"len({self.name})", self.lengths, (0, TYPES["int"][1])
+        return [(self.name, self.declared, TYPES[self.element])] + [length] * self.is_slice
 
     def package_variable(self):
         """The traced form has a list of values, and may get any of them at each reading."""
@@ -75,32 +91,72 @@ class Writer:
     def __init__(self, name):
         self.name = name
         self.kinds = rng.sample(INTEGERS, 2)
-        self.parameters = [Input(f"p{i}_{name}", kind) for i, kind in enumerate(self.kinds * 2 + ["bool"])]
-        self.package = [Input(f"g{i}_{name}", kind) for i, kind in enumerate(self.kinds + ["bool"])]
-        self.scope = [(each.name, each.kind) for each in self.parameters]
-        kinds = [self.kinds[0]] + rng.sample(self.kinds + ["bool"], rng.randrange(3))
+        kind = self.kinds[0]
+        self.arrays = [f"[4]{kind}", f"[2][4]{kind}"]
+        slices = [f"[]{kind}", f"[][4]{kind}"]
+        self.parameters = [Input(f"p{i}_{name}", kind) for i, kind in enumerate(self.kinds * 2 + ["bool"] + self.arrays + slices)]
+        self.package = [Input(f"g{i}_{name}", kind) for i, kind in enumerate(self.kinds + ["bool"] + self.arrays + slices[:1])]
+        self.slices = [each for each in self.parameters + self.package if each.is_slice]
+        self.scope = [(each.name, each.kind) for each in self.parameters if not each.is_slice]
+        kinds = [kind] + rng.sample(self.kinds + ["bool"] + self.arrays, rng.randrange(3))
         self.results = [(f"r{i}_{name}", kind) for i, kind in enumerate(kinds)]
         self.has_named_results = rng.random() < 0.5
-        self.array = f"a_{name}"
         self.labels = []
+
+    def integer_kind(self):
+        """An int can always be had, from the length of a slice."""
+        return rng.choice(self.kinds * 2 + ["int"])
 
     def variable(self, kind):
         return rng.choice([name for name, its_kind in self.scope if its_kind == kind])
 
-    def reading(self, kind):
-        shared = [each.name for each in self.package if each.kind == kind]
-        if shared and rng.random() < 0.2:
-            return shared[0], f"anyOf({shared[0]})"
-        return both(self.variable(kind))
+    def read_input(self, source):
+        return source.name, f"anyOf({source.name})" if source in self.package else source.name
 
-    def element(self, depth):
-        n, index = new_operation("index", (4, 4)), self.value(rng.choice(self.kinds), depth)
-        if rng.random() < 0.7:
-            index = both("({} & 3)", index)
-        return f"{self.array}@{n}@[{index[0]}]", f"{self.array}[index({n}, {index[1]}, 4)]"
+    def reading(self, kind):
+        if kind == "int" and (rng.random() < 0.3 or all(its_kind != kind for _, its_kind in self.scope)):
+            return both("len({})", self.read_input(rng.choice(self.slices)))
+        shared = [each for each in self.package if each.kind == kind]
+        return self.read_input(shared[0]) if shared and rng.random() < 0.2 else both(self.variable(kind))
+
+    def index(self, length, depth):
+        index = self.value(self.integer_kind(), depth)
+        return both("({} & " + str(length - 1) + ")", index) if rng.random() < 0.8 else index
+
+    def indexed(self, array, kind, depth):
+        length = length_of(kind)
+        n, index = new_operation("index", (length, length)), self.index(length, depth)
+        return f"{array[0]}@{n}@[{index[0]}]", f"{array[1]}[index({n}, {index[1]}, {length})]"
+
+    def element(self, kind, depth):
+        if rng.random() < 0.6:
+            array = next(each for each in self.arrays if item_of(each) == kind)
+            return self.indexed(self.value(array, depth), array, depth)
+        source = rng.choice([each for each in self.slices if item_of(each.kind) == kind])
+        n = new_operation("index", source.lengths or (0, TYPES["int"][1]))
+        items, index = self.read_input(source), self.index(rng.choice([1, 2, 4]), depth)
+        return f"{items[0]}@{n}@[{index[0]}]", f"element({n}, {items[1]}, {index[1]})"
+
+    def place(self):
+        """Returns an array's name, an element or a row of it to assign to, and the type of that."""
+        kind = rng.choice(self.arrays)
+        name = self.variable(kind)
+        place, kind = self.indexed(both(name), kind, 1), item_of(kind)
+        if item_of(kind) and rng.random() < 0.7:
+            place, kind = self.indexed(place, kind, 1), item_of(kind)
+        return name, place, kind
+
+    def literal(self, kind, depth):
+        length = length_of(kind)
+        items = [self.operand(item_of(kind), depth, "") for _ in range(rng.choice([0, length - 1, length, length]))]
+        if rng.random() < 0.3:
+            items = [both(f"{key}: {{}}", item) for key, item in zip(rng.sample(range(length), length), items)]
+        return listed(f"({'[...]' + item_of(kind) if len(items) == length else kind}{{", items, "})")
 
     def operand(self, kind, depth, op):
         """A right operand, which may be a constant."""
+        if item_of(kind):
+            return self.value(kind, depth)
         if kind == "bool":
             return both(rng.choice(["true", "false"])) if rng.random() < 0.3 else self.value(kind, depth)
         if op in ("<<", ">>"):
@@ -113,10 +169,12 @@ class Writer:
             return self.reading(kind)
         if kind == "bool":
             return both("bool({})", self.condition(depth - 1))
-        if form == 4 and kind == self.kinds[0]:
-            return self.element(depth - 1)
+        if item_of(kind):
+            return self.element(kind, depth - 1) if kind == self.arrays[0] and form < 10 else self.literal(kind, depth - 1)
+        if kind == self.kinds[0] and rng.random() < 0.25:
+            return self.element(kind, depth - 1)
         if form <= 5:
-            n, inner = new_operation("conversion", kind), self.value(rng.choice(self.kinds), depth - 1)
+            n, inner = new_operation("conversion", kind), self.value(self.integer_kind(), depth - 1)
             return f"{kind}@{n}@({inner[0]})", f"convert[{kind}]({n}, {inner[1]})"
         inner = self.value(kind, depth - 1)
         if form == 6:
@@ -136,7 +194,7 @@ class Writer:
             return both("!{}", self.condition(depth - 1))
         if form == 4:
             return self.reading("bool")
-        kind, op = rng.choice(self.kinds), rng.choice("< <= == != >= >".split())
+        kind, op = self.integer_kind(), rng.choice("< <= == != >= >".split())
         return both("({} " + op + " {})", self.value(kind, rng.randrange(2)), self.operand(kind, 1, ""))
 
     def block(self, depth, new=()):
@@ -164,16 +222,19 @@ class Writer:
 
     def loop(self, depth):
         kind, label, name = rng.choice(self.kinds), f"l{next(counter)}", f"v{next(counter)}"
-        form, new = rng.randrange(4), [(name, kind)]
+        form, new = rng.randrange(5), [(name, kind)]
         if form == 0:
             post = self.update(name, kind, rng.choice("++-"), both(f"{kind}({rng.randint(1, 3)})"))
             head = both(f"{name} := {kind}(0); {name} < {{}}; {{}}", self.operand(kind, 1, ""), post)
         elif form == 1:
             head = both(name + " := range {}", self.operand(kind, 1, ""))
         elif form == 2:
-            head, new = both(f"_, {name} := range {self.array}"), [(name, self.kinds[0])]
-        else:
             head, new = self.condition(), []
+        else:
+            source, array = rng.choice(self.slices), rng.choice(self.arrays)
+            items, kind = (self.read_input(source), source.kind) if form == 3 else (self.value(array, 1), array)
+            new = [(f"k{name}", "int"), (name, item_of(kind))][: rng.choice([1, 2, 2])]
+            head = both(", ".join(each for each, _ in new) + " := range {}", items)
         self.labels.append(label)
         body = self.block(depth - 1, new)
         self.labels.pop()
@@ -193,8 +254,8 @@ class Writer:
 
     def statement(self, depth):
         kind, form = rng.choice(self.kinds), rng.randrange(13 if depth > 0 else 8)
-        if form in (0, 3, 4) and rng.random() < 0.25:
-            kind = "bool"
+        if form in (0, 3, 4) and rng.random() < 0.4:
+            kind = rng.choice(["bool", "bool"] + self.arrays)
         name = self.variable(kind)
         if form == 0:
             return both(name + " = {}", noted(name, self.operand(kind, 2, "")))
@@ -212,7 +273,12 @@ class Writer:
             other = self.variable(kind)
             return both(f"{name}, {other} = {{}}, {{}}", noted(name, both(other)), noted(other, self.value(kind, 1)))
         if form == 5:
-            return both("{} = {}", self.element(1), noted(self.array, self.value(self.kinds[0], 1)))
+            name, place, kind = self.place()
+            if item_of(kind) or rng.random() < 0.6:
+                return both("{} = {}", place, noted(name, self.operand(kind, 1, "")))
+            op = rng.choice("+-*/")
+            n, value = new_operation(KINDS[op], kind, op), self.operand(kind, 1, op)
+            return f"{place[0]} @{n}@{op}= {value[0]}", f'{{ p := &{place[1]}; *p = note("{name}", op({n}, "{op}", *p, {value[1]})) }}'
         if form <= 7:
             jump = self.leave()
             if self.labels and rng.random() < 0.8:
@@ -223,15 +289,15 @@ class Writer:
         return self.switch(depth) if form == 10 else self.loop(depth)
 
     def function(self):
-        kind = self.kinds[0]
         parameters = ", ".join(f"{each.name} {each.kind}" for each in self.parameters)
-        results = ", ".join(f"{name} {its_kind}" if self.has_named_results else its_kind for name, its_kind in self.results)
-        items = [noted(self.array, self.operand(kind, 0, "")) for _ in range(rng.randint(3, 4))]
-        array = listed(f"{self.array} := [4]{kind}{{", items, f"}}; _ = {self.array}")
+        results = ", ".join(f"{name} {kind}" if self.has_named_results else kind for name, kind in self.results)
+        name = f"a_{self.name}"
+        array = both(f"{name} := {{}}; _ = {name}", noted(name, self.literal(self.arrays[0], 0)))
+        self.scope.append((name, self.arrays[0]))
         zeros = ""
         if self.has_named_results:
             self.scope += self.results
-            zeros = "".join(f'note("{name}", {name})\n' for name, _ in self.results)
+            zeros = "".join(f'note("{each}", {each})\n' for each, _ in self.results)
         head = f"func {self.name}({parameters}) ({results})"
         code = both("{} {{\n{}{}\n{}{}\n}}\n", head, ("", zeros), array, self.block(3), self.leave())
 
@@ -243,4 +309,5 @@ class Writer:
         fields = "; ".join(f"{each.name} {each.kind}" for each in self.parameters)
         table = ", ".join("{" + ", ".join(each.sample() for each in self.parameters) + "}" for _ in range(count))
         arguments = ", ".join(f"c.{each.name}" for each in self.parameters)
-        return f"for _, c := range []struct{{{fields}}}{{{table}}} {{ try(func() {{ {self.name}({arguments}) }}) }}\n"
+        loop = f"for _, c := range calls_{self.name} {{ try(func() {{ {self.name}({arguments}) }}) }}"
+        return f"var calls_{self.name} = []struct{{{fields}}}{{{table}}}\nfunc init() {{ {loop} }}\n"

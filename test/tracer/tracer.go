@@ -58,6 +58,10 @@ func note[T any](name string, x T) T {
 
 func noteValue(name string, x reflect.Value) {
 	switch {
+	case x.Kind() == reflect.Array:
+		for i := 0; i < x.Len(); i++ {
+			noteValue(name, x.Index(i))
+		}
 	case x.CanInt():
 		meet(0, name, wide(x.Int()))
 	case x.CanUint():
@@ -113,6 +117,8 @@ func index[T integer](n int, i T, length int) T {
 	return i
 }
 
+func element[E any, T integer](n int, slice []E, i T) E { return slice[index(n, i, len(slice))] }
+
 // tick ends a call that loops for too long. What it met until then still counts.
 func tick() {
 	if ticks++; ticks > 1500 {
@@ -126,8 +132,8 @@ func try(call func()) {
 	call()
 }
 
+// The traced code has run by now, from its init functions.
 func main() {
-	callAll()
 	for key, span := range met {
 		if key.operation == 0 {
 			fmt.Println(key.part, span[0], span[1])
