@@ -4,7 +4,7 @@
 Each random function is written twice: plainly, for the checker, and with every operation traced,
 for Go. Every value that Go meets has to be in the range reported for it, and an operation that
 ever goes wrong has to be unproven. Each verdict also has to follow from the ranges beside it, and
-name the right type or length. An argument chooses another seed.
+name the right type or length. Its arguments are a seed and the width of an int.
 """
 import os
 import re
@@ -13,10 +13,12 @@ import subprocess
 import sys
 
 from checker import remove_marks, review, span, write_file
-from random_go import TYPES, Writer, rng, written
+from random_go import TYPES, Writer, rng, set_int_bits, written
 
 FUNCTIONS = 500
 CALLS = 30
+SEED = int(sys.argv[1]) if len(sys.argv) > 1 else 1
+INT_BITS = int(sys.argv[2]) if len(sys.argv) > 2 else 64
 
 
 def write_files():
@@ -94,15 +96,18 @@ def read_report(sections):
     return ranges, verdicts
 
 
-rng.seed(int(sys.argv[1]) if len(sys.argv) > 1 else 1)
+rng.seed(SEED)
+set_int_bits(INT_BITS)
 lines, numbers, inputs = write_files()
 shutil.copy(os.path.join(os.path.dirname(os.path.abspath(__file__)), "tracer", "tracer.go"), ".")
-trace = subprocess.run(["go", "run", "-gcflags=-N -l", "traced.go", "tracer.go"], stdout=subprocess.PIPE, text=True, check=True)
+environment = os.environ | ({"GOARCH": "386"} if INT_BITS == 32 else {})
+command = ["go", "run", "-gcflags=-N -l", "traced.go", "tracer.go"]
+trace = subprocess.run(command, env=environment, stdout=subprocess.PIPE, text=True, check=True)
 met = {name: (int(low), int(high)) for name, low, high in map(str.split, trace.stdout.splitlines())}
 went_wrong = {name.removesuffix(".wrong") for name in met if name.endswith(".wrong")}
 
 for passes in ("0", "3", "1024"):
-    ranges, verdicts = read_report(review("plain.go", "--ranges", "ranges", "--exact-passes", passes))
+    ranges, verdicts = read_report(review("plain.go", "--ranges", "ranges", "--exact-passes", passes, int_bits=INT_BITS))
     for n in went_wrong:
         assert verdicts[n] == "unproven", f"operation {n} went wrong, but is called safe"
     for name, (low, high) in met.items():

@@ -3,14 +3,17 @@ import random
 
 TYPES = {f"int{n}": (-(1 << n - 1), (1 << n - 1) - 1) for n in (8, 16, 32, 64)}
 TYPES |= {f"uint{n}": (0, (1 << n) - 1) for n in (8, 16, 32, 64)}
-TYPES |= {"int": TYPES["int64"], "uint": TYPES["uint64"], "uintptr": TYPES["uint64"]}
-INTEGERS = sorted(TYPES)
+INTEGERS = sorted(TYPES) + ["int", "uint", "uintptr"]
 TYPES["bool"] = (0, 1)
 
 rng = random.Random()
 counter = iter(range(1, 1 << 30))
 KINDS = {"+": "addition", "-": "subtraction", "*": "multiplication", "/": "division", "%": "remainder", "<<": "shift", ">>": "shift"}
 written = {}
+
+
+def set_int_bits(bits):
+    TYPES.update(int=TYPES[f"int{bits}"], uint=TYPES[f"uint{bits}"], uintptr=TYPES[f"uint{bits}"])
 
 
 def new_operation(kind, room, symbol=None):
