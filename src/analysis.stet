@@ -2,7 +2,7 @@
 part analysis_lemmas
 
 import big { Integer }
-import ./graph { Cell, Snapshot, Step, can_read, leads_to }
+import ./graph { Cell, Snapshot, Step, can_read, is_path, leads_to }
 import ./range { Range }
 import ./state { State }
 import ./widening { Loop, Widening }
@@ -12,10 +12,7 @@ pub data Operands { left: Range, right: Range }
 
 // Whether `run` is a way that the function can go, from inputs that `start` allows.
 pub spec fn is_run(steps: [Step], start: State, run: [Snapshot]) -> Bool {
-  run.size > 0
-    and run[0].at == 0
-    and start.allows(run[0].memory)
-    and every i in 1..run.size { leads_to(steps, run[i - 1], run[i]) }
+  is_path(steps, run) and start.allows(run[0].memory)
 }
 
 // Whether the snapshot's step is marked as reached, with ranges that have what it reads.

@@ -65,8 +65,16 @@ pub fn Declarations.check(self, functions: [Function]) {
   }
 }
 
+// The range that was declared under these names, if any.
+pub spec fn Declarations.given(self, function: Text, input: Text) -> Range? {
+  if @by_name.get((function, input)) is some(declaration) { declaration.range } else { none }
+}
+
 // A local never has one, even if it hides an input of the same name.
 pub fn Declarations.range_of(self, function: Function, variable: Variable) -> Range? {
+  claim result
+    == if variable.origin is :local { none } else { @given(function.name, variable.name) }
+
   if not variable.is_input() { return none }
   @by_name.get((function.name, variable.name))?.range
 }

@@ -16,8 +16,10 @@ pub data Evidence { verdicts: List<Verdict>, assigned: List<Range?>, returned: L
 pub spec fn Verdict.is_true_of(self, check: Check, x: Int, y: Int) -> Bool {
   match self {
     :unreached => false
-    :safe(_, operands) => operands.left.has(x) and operands.right.has(y) and goes_right(check, x, y)
-    :unproven(_, operands, _) => operands.left.has(x) and operands.right.has(y)
+    :safe(judged, operands) =>
+      judged == check and operands.left.has(x) and operands.right.has(y) and goes_right(check, x, y)
+    :unproven(judged, operands, _) =>
+      judged == check and operands.left.has(x) and operands.right.has(y)
   }
 }
 
@@ -45,18 +47,24 @@ pub spec fn Evidence.is_true_of(self, program: Program, now: Snapshot, x: Int) -
   has_verdicts and has_results and has_variables
 }
 
+pub spec fn Evidence.covers(self, program: Program, run: [Snapshot]) -> Bool {
+  every now: Snapshot, x: i128 {
+    if run.has(now)
+        and now.at < program.steps.size
+        and can_read(program.steps[now.at].left, now.memory, x) {
+      @is_true_of(program, now, x)
+    }
+  }
+}
+
 pub spec fn has_at(ranges: [Range?], at: Int, x: Int) -> Bool {
   0 <= at < ranges.size and ranges[at] is some(range) and range.has(x)
 }
 
 pub fn gather(program: Program, start: State, exact_passes: Size) -> Evidence {
-  claim every run: List<Snapshot>, now: Snapshot, x: i128 {
-    if is_run(program.steps, start, run)
-        and run.has(now)
-        and now.at < program.steps.size
-        and can_read(program.steps[now.at].left, now.memory, x) {
-      result.is_true_of(program, now, x)
-    }
+  claim result.verdicts.size == program.sites.size
+  claim every run: List<Snapshot> {
+    if is_run(program.steps, start, run) { result.covers(program, run) }
   }
 
   seen = analyze(program.steps, start, exact_passes)

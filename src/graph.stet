@@ -88,6 +88,11 @@ pub spec fn leads_to(steps: [Step], before: Snapshot, after: Snapshot) -> Bool {
     and can_take(steps[before.at], before.memory, after.memory)
 }
 
+// Whether `run` is a way that the function can go, from whatever memory it starts with.
+pub spec fn is_path(steps: [Step], run: [Snapshot]) -> Bool {
+  run.size > 0 and run[0].at == 0 and every i in 1..run.size { leads_to(steps, run[i - 1], run[i]) }
+}
+
 // A definition that ruled out every step would make the other proofs empty. This shows that each
 // kind of step can be taken, and does what it should, on a memory of two integers.
 pub proof fn steps_can_be_taken(step: Step, x: i128, y: i128, sum: i128) {

@@ -1,7 +1,8 @@
 // Reviews one Go function for the inputs that were declared.
 import ./declarations { Declarations }
 import ./evidence { Evidence }
-import ./lowering
+import ./graph { Cell, Snapshot, is_path }
+import ./lowering { lower }
 import ./range { Range }
 import ./state { State }
 import ./syntax { Code, Function, Refusal }
@@ -11,18 +12,59 @@ pub type Outcome = analyzed(Code, declared: List<Range?>, Evidence) | refused(Re
 
 pub data Review { function: Function, outcome: Outcome }
 
+// Whether the function can be called with this value: it's an input's, and is in the range that was
+// declared for that input or, if none was, in its type.
+pub spec fn is_input(name: Text, code: Code, declarations: Declarations, cell: Cell) -> Bool {
+  variable = code.variables.get(cell.slot) else return false
+  variable.origin is :parameter | :package_level and match declarations.given(name, variable.name) {
+    some(range) => range.has(cell.value)
+    none => variable.type.has(cell.value) and (cell.value >= 0 or not variable.is_length)
+  }
+}
+
 pub fn Review.new(function: Function, declarations: Declarations, exact_passes: Size) -> Review {
+  claim result.function == function
+  claim if function.body is :refused(refusal) { result.outcome == :refused(refusal) }
+
+  // Each input is shown with the range that was declared for it.
+  claim if function.body is :understood(code) {
+    result.outcome is :analyzed(shown, declared, _)
+      and shown == code
+      and declared.size == code.variables.size
+      and every slot, variable in code.variables {
+        variable.origin is :local
+          or declared[slot] == declarations.given(function.name, variable.name)
+      }
+  }
+
+  // The evidence is true of every run from such inputs.
+  claim if function.body is :understood(code) and result.outcome is :analyzed(_, _, found) {
+    program = lower(code, function.operations.size)
+    every run: List<Snapshot> {
+      if is_path(program.steps, run)
+          and every cell in run[0].memory { is_input(function.name, code, declarations, cell) } {
+        found.covers(program, run)
+      }
+    }
+  }
+
   code = match function.body {
     :understood(code) => code
     :refused(refusal) => return Review { function, outcome: :refused(refusal) }
   }
 
-  program = lowering.lower(code, function.operations.size)
+  program = lower(code, function.operations.size)
   declared = code.variables.map(variable => declarations.range_of(function, variable))
 
   // Every slot but an input's is assigned before it's read, so its first range doesn't matter.
   var ranges = List.filled(program.slot_count, Range(0, 0))
   for slot, variable in code.variables {
+    invariant every cell: Cell {
+      if cell.slot < slot and is_input(function.name, code, declarations, cell) {
+        cell.slot < ranges.size and ranges[cell.slot].has(cell.value)
+      }
+    }
+
     if variable.is_input() { ranges[slot] = declared[slot] else variable.range() }
   }
 
