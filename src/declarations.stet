@@ -14,6 +14,10 @@ pub data InvalidDeclaration { place: Text, problem: Text }
 pub fn Declarations.new() -> Declarations { Declarations { by_name: Map() } }
 
 pub fn Declarations.add(edit self, text: Str, place: Str) {
+  // No range is dropped or replaced.
+  claim every key, earlier in old @by_name { @by_name.get(key) == earlier }
+  claim @by_name.size == (old @by_name).size + if succeeds { 1 } else { 0 }
+
   malformed = InvalidDeclaration { place, problem: "expected FUNCTION.INPUT=LOW..HIGH" }
   (name, some(bounds)) = text.cut('=') else fail malformed
   (function, some(input)) = name.trim().cut_last('.') else fail malformed
@@ -43,25 +47,57 @@ pub fn Declarations.add_file(edit self, name: Str, contents: [u8]) {
   }
 }
 
-// Fails unless each declaration names an input and fits its type. The inputs of a function that was
-// refused aren't known, so any will do there.
+// Whether the function has this input, with room for the whole range. The inputs of a function that
+// was refused aren't known, so any will do there.
+pub spec fn can_use(function: Function, input: Text, range: Range) -> Bool {
+  :understood(code) = function.body else return true
+  variable =
+    code.variables.first_where(found => found.is_input() and found.name == input) else return false
+  lowest = if variable.is_length { 0 } else { variable.type.low }
+  lowest <= range.low.value() and range.high.value() <= variable.type.high
+}
+
+pub spec fn can_be_used(functions: [Function], name: Text, input: Text, range: Range) -> Bool {
+  any function in functions { function.name == name }
+    and every function in functions { function.name != name or can_use(function, input, range) }
+}
+
 pub fn Declarations.check(self, functions: [Function]) {
+  claim succeeds == every key, declaration in @by_name {
+    can_be_used(functions, key.0, key.1, declaration.range)
+  }
+
   var positions = Map<Text, List<Size>>()
-  for at, function in functions { positions.get_or_insert(function.name, []).push(at) }
+  for at, function in functions {
+    invariant every name, named in positions {
+      named.size > 0 and every i in named { i < at and functions[i].name == name }
+    }
+
+    invariant every i in 0..at {
+      positions.get(functions[i].name) is some(named) and named.has(i)
+    }
+
+    positions.get_or_insert(function.name, []).push(at)
+  }
 
   for (name, input), declaration in @by_name {
     place = declaration.place
     named = positions.get(name)
       else fail InvalidDeclaration { place, problem: "there's no function {name}" }
-    for at in named {
-      :understood(code) = functions[at].body else continue
-      variable = code.variables.first_where(found => found.is_input() and found.name == input)
-        else fail InvalidDeclaration { place, problem: "{name} has no integer input {input}" }
+    for at in named { check_input(functions[at], input, declaration) }
+  }
+}
 
-      if not variable.range().includes(declaration.range) {
-        fail InvalidDeclaration { place, problem: "{input} can only be {variable.range()}" }
-      }
-    }
+fn check_input(function: Function, input: Text, declaration: Declaration) {
+  claim succeeds == can_use(function, input, declaration.range)
+
+  place = declaration.place
+  :understood(code) = function.body else return
+  variable = code.variables.first_where(found => found.is_input() and found.name == input)
+    else fail InvalidDeclaration { place, problem: "{function.name} has no integer input {input}" }
+
+  if not variable.range().includes(declaration.range) {
+    fail InvalidDeclaration { place, problem: "{input} can only be {variable.range()}" }
   }
 }
 

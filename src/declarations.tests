@@ -54,3 +54,9 @@ test "a slice takes one range for its elements, and one for its length" {
   expect outcome("F.s=-5..5\nF.len(s)=0..64") == "s -5..5, len(s) 0..64"
   expect outcome("F.len(s)=-1..64") == "r:1: len(s) can only be 0..9223372036854775807"
 }
+
+test "a range is read exactly as it's written" (a: i128, b: i128) {
+  var declarations = Declarations()
+  declarations.add("M.G.len(s) = {min(a, b)}..{max(a, b)}", "r")
+  expect declarations.by_name.get(("M.G", "len(s)"))?.range == Range(a, b)
+}
