@@ -15,7 +15,7 @@ pub type Action =
   | store(target: Size)   // Some element of the target becomes the left operand.
   | compute(target: Size, Operator, IntegerType)
   | assume(Comparison)               // A run only goes on from here if the comparison is true.
-  | start_loop(changed: List<Size>)  // Every cycle has to pass through one of these.
+  | start_loop(changed: List<Size>)  // See `loops_are_marked`.
 
 // A run starts at step 0, and may go on from a step to any that's in its `next`.
 pub data Step {
@@ -23,6 +23,30 @@ pub data Step {
   left: Operand = :constant(Integer.from_int(0)),
   right: Operand = :constant(Integer.from_int(0)),
   next: List<Size> = [],
+}
+
+// Whether the step leaves alone every slot but these.
+pub spec fn only_changes(step: Step, slots: [Size]) -> Bool {
+  if step.action is :assign(slot) | :store(slot) | :compute(slot, _, _) {
+    slots.has(slot)
+  } else {
+    true
+  }
+}
+
+// Whether a loop that goes from step `first` to step `last` is marked at its start, with every slot
+// that's changed in it.
+pub spec fn is_marked_loop(steps: [Step], first: Int, last: Int) -> Bool {
+  0 <= first <= last < steps.size
+    and steps[first].action is :start_loop(changed)
+    and every at in first..=last { only_changes(steps[at], changed) }
+}
+
+// A cycle has to go back somewhere, so this makes each one pass through a `start_loop`.
+pub spec fn loops_are_marked(steps: [Step]) -> Bool {
+  every at, step in steps {
+    every target in step.next { target > at or is_marked_loop(steps, target, at) }
+  }
 }
 
 // A running program's memory has one cell for each integer, and one for each element of an array.

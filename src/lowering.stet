@@ -1,7 +1,7 @@
 // Turns a function's statements into a graph of steps.
 import big { Integer }
 import ./comparison { Comparison }
-import ./graph { Action, Operand, Step }
+import ./graph { Action, Operand, Step, loops_are_marked, only_changes }
 import ./syntax { Assignment, BlockId, Case, Code, Count, ExpressionId, Target }
 import ./verdict { Check }
 
@@ -18,6 +18,9 @@ pub data Program {
 }
 
 pub fn lower(code: Code, operation_count: Size) -> Program {
+  claim result.sites.size == operation_count
+  claim loops_are_marked(result.steps)
+
   var builder = Builder {
     code,
     free_slot: code.variables.size,
@@ -46,6 +49,8 @@ type Builder {
   sites: List<Site?>,
   returns: List<List<Size>>,
 }
+  claim loops_are_marked(@steps)
+  claim every method { @sites.size == (old self).sites.size }
 
 // The steps that lead to a place that hasn't been emitted yet.
 type Jumps { breaks: List<Size> = [], continues: List<Size> = [] }
@@ -326,16 +331,21 @@ fn Builder.loop_body(edit self, body: BlockId, take exits: List<Size>) {
 fn Builder.end_loop(edit self, start: Size) {
   @emit(:pass)
   last = @steps.size - 1
+  @steps[start].action = :start_loop(changed_slots(@steps[start..]))
   @steps[last].next = [start]
   @open = []
+  @land_breaks()
+}
+
+fn changed_slots(steps: [Step]) -> List<Size> {
+  claim every step in steps { only_changes(step, result) }
 
   var changed = Set<Size>()
-  for step in @steps[start..] {
+  for step in steps {
     if step.action is :assign(slot) | :store(slot) | :compute(slot, _, _) { changed.add(slot) }
   }
 
-  @steps[start].action = :start_loop(changed.keys())
-  @land_breaks()
+  changed.keys()
 }
 
 // Ends the innermost loop or switch.
