@@ -444,7 +444,9 @@ func (t *translator) constant(e ast.Expr, value constant.Value) expressionID {
 	case int64:
 		return t.number(exact)
 	case *big.Int:
-		return t.add(ExpressionConstant{exact})
+		if exact.IsUint64() || exact.IsInt64() {
+			return t.add(ExpressionConstant{exact})
+		}
 	}
 	panic(t.refuse(e, "isn't known to be an integer"))
 }

@@ -259,3 +259,7 @@ test "the items of a type that isn't loaded can leave out their own types" {
     .is_empty()
   expect read(`var a = [1]int{{1}}`) fails InvalidSource { .. }
 }
+
+// If its type isn't loaded, nothing keeps a constant within 64 bits.
+expect refusal(`import "track"; func f() { var _ track.Ratio = 1 << 64 }`)
+  == "`1 << 64` isn't known to be an integer"

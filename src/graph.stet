@@ -4,10 +4,12 @@
 import big { Integer }
 import ./arithmetic { Operator, can_give }
 import ./comparison { Comparison }
-import ./range { IntegerType }
+import ./range { IntegerType, is_go_integer }
+
+pub type Constant = Integer where is_go_integer(it)
 
 // A slot holds one variable or one intermediate result. An array's slot holds all its elements.
-pub type Operand = constant(Integer) | slot(Size)
+pub type Operand = constant(Constant) | slot(Size)
 
 pub type Action =
   | pass                  // This changes nothing, but its operands' ranges are still recorded.

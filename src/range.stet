@@ -106,6 +106,19 @@ pub table IntegerType | low: i128              | high: i128 {
 
 pub spec fn IntegerType.has(self, x: Int) -> Bool { @low <= x <= @high }
 
+// The ends of the widest types.
+pub const lowest_integer = Integer.from_i128(IntegerType.int64.low)
+pub const highest_integer = Integer.from_i128(IntegerType.uint64.high)
+
+// Whether some type has it. A variable's bounds always do, though an exact result's may not.
+pub fn is_go_integer(x: Integer) -> Bool {
+  claim result == (IntegerType.int64.low <= x.value() <= IntegerType.uint64.high)
+
+  lowest_integer.compare(x) <= 0 and x.compare(highest_integer) <= 0
+}
+
+pub fn Range.has_go_bounds(self) -> Bool { is_go_integer(@low) and is_go_integer(@high) }
+
 pub fn IntegerType.range(self) -> Range {
   claim result.low.value() == @low and result.high.value() == @high
 

@@ -68,7 +68,7 @@ pub fn Review.new(function: Function, declarations: Declarations, exact_passes: 
     if variable.is_input() { ranges[slot] = declared[slot] else variable.range() }
   }
 
-  found = evidence.gather(program, State { ranges }, exact_passes)
+  found = evidence.gather(program, State(ranges), exact_passes)
   Review { function, outcome: :analyzed(code, declared, found) }
 }
 

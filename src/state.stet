@@ -1,9 +1,19 @@
 // What's known at one point in a function: a range for each slot.
+import big { Integer }
 import ./arithmetic { result_range }
 import ./graph { Cell, Operand, Step, can_read, can_take }
-import ./range { Range }
+import ./range { Range, is_go_integer }
 
-pub data State { ranges: List<Range> }
+pub type State { pub readonly ranges: List<Range> }
+  // So a range can't grow forever.
+  claim every range in @ranges { range.has_go_bounds() }
+
+pub fn State.new(take ranges: List<Range>) -> State {
+  require every range in ranges { range.has_go_bounds() }
+  claim result.ranges == ranges
+
+  State { ranges }
+}
 
 pub spec fn State.allows(self, memory: [Cell]) -> Bool {
   every cell in memory {
@@ -44,6 +54,13 @@ pub fn State.include(edit self, other: State) {
   }
 
   for slot, range in other.ranges { @ranges[slot].include(range) }
+}
+
+// Grows one slot's range just enough to include `bound`.
+pub fn State.stretch(edit self, slot: Size, bound: Integer) {
+  proved require is_go_integer(bound)
+
+  @ranges[slot].include(Range.only(bound))
 }
 
 // Moves past a step. Returns false if no run gets past it.

@@ -1,7 +1,5 @@
-import big { Integer }
-
 fn after(step: Step) -> List<Range>? {
-  var state = State { ranges: [Range(0, 9), Range(5, 20)] }
+  var state = State([Range(0, 9), Range(5, 20)])
   if state.advance(step) { state.ranges } else { none }
 }
 

@@ -2,10 +2,12 @@
 // After that, a bound that's still moving jumps outward to the next of a finite set of stops.
 import big { Integer }
 import ./graph { Cell }
-import ./range { Range }
+import ./range { Range, highest_integer, is_go_integer, lowest_integer }
 import ./state { State }
 
 pub type Widening { exact_passes: Size, stops: List<Integer> }
+  claim every stop in @stops { is_go_integer(stop) }
+  claim @stops.first() == lowest_integer and @stops.last() == highest_integer
 
 // Bounds stop at and beside each landmark, and at each power of two, which includes the ends of
 // every integer type.
@@ -17,24 +19,28 @@ pub fn Widening.new(exact_passes: Size, landmarks: [Integer]) -> Widening {
     stops.push(power.neg())
   }
 
+  stops.retain(stop => lowest_integer.compare(stop) < 0 and stop.compare(highest_integer) < 0)
   stops.sort_with((a, b) => a.compare(b) < 0)
   stops.dedup()
-  Widening { exact_passes, stops }
+  Widening { exact_passes, stops: [lowest_integer] + stops + [highest_integer] }
 }
 
-// Moves each bound of `range` that has gone past `earlier` on to the next stop.
-fn Widening.widen(self, edit range: Range, earlier: Range) {
-  claim range.low.value() <= (old range).low.value()
-  claim range.high.value() >= (old range).high.value()
+// Moves each bound of a slot that has gone past `earlier` on to the next stop.
+fn Widening.widen(self, edit state: State, slot: Size, earlier: Range) {
+  if state.ranges[slot].low.compare(earlier.low) < 0 {
+    above = @stops.partition_point(stop => stop.compare(state.ranges[slot].low) <= 0)
 
-  if range.low.compare(earlier.low) < 0 {
-    above = @stops.partition_point(stop => stop.compare(range.low) <= 0)
-    range.include(Range.only(@stops.get(above - 1) else panic("no type goes below the stops")))
+    // There's always such a stop, so this index is in range.
+    prove above > 0
+    state.stretch(slot, @stops[above - 1])
   }
 
-  if range.high.compare(earlier.high) > 0 {
-    below = @stops.partition_point(stop => stop.compare(range.high) < 0)
-    range.include(Range.only(@stops.get(below) else panic("no type goes above the stops")))
+  if state.ranges[slot].high.compare(earlier.high) > 0 {
+    below = @stops.partition_point(stop => stop.compare(state.ranges[slot].high) < 0)
+
+    // So is this one.
+    prove below < @stops.size
+    state.stretch(slot, @stops[below])
   }
 }
 
@@ -67,9 +73,7 @@ pub fn Loop.repeat(edit self, edit state: State, changed: [Size], widening: Wide
   if is_widening {
     // A slot that only an outer loop changes is left for that loop to widen.
     state.include(@latest)
-    for slot in changed {
-      widening.widen(edit state.ranges[slot], @latest.ranges[slot])
-    }
+    for slot in changed { widening.widen(edit state, slot, @latest.ranges[slot]) }
   }
 
   @latest = state

@@ -1,4 +1,4 @@
-fn one_slot(low: Int, high: Int) -> State { State { ranges: [Range(low, high)] } }
+fn one_slot(low: Int, high: Int) -> State { State([Range(low, high)]) }
 
 // Returns the range with which each pass begins, as these ranges arrive after a first of 0.
 fn passes(widening: Widening, arrivals: [(Int, Int)]) -> List<Text> {
@@ -25,7 +25,7 @@ test "a bound stops beside a landmark" {
 
 test "widening goes no further than the widest types" {
   var started = Loop(one_slot(0, 0))
-  var state = State { ranges: [Range(-(1 << 62) - 1, (1 << 63) + 1)] }
+  var state = State([Range(-(1 << 62) - 1, (1 << 63) + 1)])
   expect started.repeat(edit state, [0], Widening(0, []))
   expect state.ranges == [Range(-(1 << 63), (1 << 64) - 1)]
 }
