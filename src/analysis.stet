@@ -2,10 +2,10 @@
 part analysis_lemmas
 
 import big { Integer }
-import ./graph { Cell, Snapshot, Step, can_read, is_path, leads_to }
+import ./graph { Cell, Snapshot, Step, can_read, is_path, leads_to, loops_are_marked }
 import ./range { Range }
 import ./state { State }
-import ./widening { Loop, Widening }
+import ./widening { Loop, Widening, room_in }
 
 // The ranges of one step's operands, over all the times that it's taken.
 pub data Operands { left: Range, right: Range }
@@ -33,6 +33,8 @@ pub spec fn covers_all_runs(steps: [Step], start: State, seen: [Operands?]) -> B
 
 // Returns the ranges of each step's operands, or none for a step that no run reaches.
 pub fn analyze(steps: [Step], start: State, exact_passes: Size) -> List<Operands?> {
+  proved require loops_are_marked(steps)
+  claim terminates
   claim covers_all_runs(steps, start, result)
 
   landmarks = first_landmarks(steps, start)
@@ -72,6 +74,8 @@ type Findings { seen: List<Operands?>, loops: List<Loop?> }
 // step that tests for a loop's exit should come before the body, or the passes are merged before it
 // can tell them apart. The order only affects how tight the ranges are.
 fn search(steps: [Step], start: State, widening: Widening) -> Findings {
+  proved require loops_are_marked(steps)
+  claim terminates
   claim covers_all_runs(steps, start, result.seen)
 
   var seen = List<Operands?>.filled(steps.size, none)
@@ -81,7 +85,19 @@ fn search(steps: [Step], start: State, widening: Widening) -> Findings {
 
   var at: Size = 0
   spec var visits: [Visit] = []
+  spec var swept = 0  // Before this step, states are waiting only at the starts of loops.
   while at < steps.size {
+    // Either a loop begins a pass, or the search moves forward.
+    decreases (
+      loops.count(started => started is none),
+      exact_passes_left(loops, widening),
+      room_left(loops),
+      steps.size - swept,
+      steps.size - at,
+    )
+    invariant 0 <= swept <= steps.size
+      and every i in 0..swept { waiting[i] is none or steps[i].action is :start_loop(_) }
+
     invariant every i in 0..min(at, steps.size) { waiting[i] is none }
 
     // Neither the start nor anything that follows a visit has been dropped.
@@ -115,9 +131,11 @@ fn search(steps: [Step], start: State, widening: Widening) -> Findings {
     step = steps[at]
     if step.action is :start_loop(changed)
         and not begin_pass(edit loops[at], edit state, changed, widening) {
+      at += 1
       continue
     }
 
+    spec swept = if step.action is :start_loop(_) { 0 } else { at + 1 }
     spec visits = visits + [Visit { at, state }]
     record(edit seen[at], step, state)
     if state.advance(step) {

@@ -17,6 +17,18 @@ spec fn is_in_latest_pass(loops: [Loop?], now: Snapshot) -> Bool {
   now.at < loops.size and loops[now.at] is some(started) and started.latest.allows(now.memory)
 }
 
+spec fn exact_passes_left(loops: [Loop?], widening: Widening) -> Int {
+  claim result >= 0
+
+  loops.sum(started => if started is some(found) { found.exact_passes_left(widening) } else { 0 })
+}
+
+spec fn room_left(loops: [Loop?]) -> Int {
+  claim result >= 0
+
+  loops.sum(started => if started is some(found) { room_in(found.latest.ranges) } else { 0 })
+}
+
 proof fn visits_cover_all_runs(steps: [Step], start: State, seen: [Operands?], visits: [Visit]) {
   require every now: Snapshot {
     if now.at == 0 and start.allows(now.memory) { was_visited(visits, now) }

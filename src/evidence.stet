@@ -1,6 +1,6 @@
 // What's known about one function: its operations' verdicts, and the ranges of its integers.
 import ./analysis { Operands, analyze, is_run }
-import ./graph { Snapshot, Step, can_read }
+import ./graph { Snapshot, Step, can_read, loops_are_marked }
 import ./lowering { Program }
 import ./range { Range }
 import ./state { State }
@@ -62,6 +62,8 @@ pub spec fn has_at(ranges: [Range?], at: Int, x: Int) -> Bool {
 }
 
 pub fn gather(program: Program, start: State, exact_passes: Size) -> Evidence {
+  proved require loops_are_marked(program.steps)
+  claim terminates
   claim result.verdicts.size == program.sites.size
   claim every run: List<Snapshot> {
     if is_run(program.steps, start, run) { result.covers(program, run) }

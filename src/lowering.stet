@@ -93,6 +93,7 @@ fn Builder.copied_value(edit self, expression: ExpressionId) -> Operand {
 fn Builder.value(edit self, expression: ExpressionId) -> Operand {
   first_free = @free_slot
   match @code.expressions[expression] {
+    // allow(slow-guard): It tests a constant from Go once, as it comes in.
     :constant(value) => :constant(value)
 
     // Other code may change a package's variable at any time, so a test of it says nothing later.

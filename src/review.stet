@@ -68,6 +68,7 @@ pub fn Review.new(function: Function, declarations: Declarations, exact_passes: 
     if variable.is_input() { ranges[slot] = declared[slot] else variable.range() }
   }
 
+  // allow(slow-guard): It tests the starting ranges once for each function.
   found = evidence.gather(program, State(ranges), exact_passes)
   Review { function, outcome: :analyzed(code, declared, found) }
 }

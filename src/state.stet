@@ -21,6 +21,11 @@ pub spec fn State.allows(self, memory: [Cell]) -> Bool {
   }
 }
 
+pub spec fn State.has_grown_from(self, earlier: State) -> Bool {
+  @ranges.size == earlier.ranges.size
+    and every slot, range in @ranges { range.includes(earlier.ranges[slot]) }
+}
+
 pub fn State.range_of(self, operand: Operand) -> Range {
   claim every memory: List<Cell>, x: i128 {
     if @allows(memory) and can_read(operand, memory, x) { result.has(x) }
@@ -34,6 +39,7 @@ pub fn State.range_of(self, operand: Operand) -> Range {
 
 pub fn State.includes(self, other: State) -> Bool {
   require @ranges.size == other.ranges.size
+  claim result == every slot, range in @ranges { range.includes(other.ranges[slot]) }
   claim if result {
     every memory: List<Cell> {
       if other.allows(memory) { @allows(memory) }
@@ -49,6 +55,7 @@ pub fn State.includes(self, other: State) -> Bool {
 
 pub fn State.include(edit self, other: State) {
   require @ranges.size == other.ranges.size
+  claim @has_grown_from(old self) and @has_grown_from(other)
   claim every memory: List<Cell> {
     if (old self).allows(memory) or other.allows(memory) { @allows(memory) }
   }

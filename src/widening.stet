@@ -1,5 +1,7 @@
 // Makes loops settle. A loop is followed pass by pass at first, which is exact for a short one.
 // After that, a bound that's still moving jumps outward to the next of a finite set of stops.
+part widening_lemmas
+
 import big { Integer }
 import ./graph { Cell }
 import ./range { Range, highest_integer, is_go_integer, lowest_integer }
@@ -27,6 +29,8 @@ pub fn Widening.new(exact_passes: Size, landmarks: [Integer]) -> Widening {
 
 // Moves each bound of a slot that has gone past `earlier` on to the next stop.
 fn Widening.widen(self, edit state: State, slot: Size, earlier: Range) {
+  claim state.has_grown_from(old state)
+
   if state.ranges[slot].low.compare(earlier.low) < 0 {
     above = @stops.partition_point(stop => stop.compare(state.ranges[slot].low) <= 0)
 
@@ -57,11 +61,22 @@ pub fn Loop.new(first: State) -> Loop {
   Loop { latest: first }
 }
 
+pub spec fn Loop.exact_passes_left(self, widening: Widening) -> Int {
+  max(widening.exact_passes + 1 - @passes, 0)
+}
+
 // Prepares `state` for another pass. Returns false if the latest pass has covered it already.
 pub fn Loop.repeat(edit self, edit state: State, changed: [Size], widening: Widening) -> Bool {
   claim if result { @latest == state } else { @latest == (old self).latest }
   claim every memory: List<Cell> {
     if (old state).allows(memory) { @latest.allows(memory) }
+  }
+
+  // Every pass uses up something that can't go below 0, so there can't be endless passes.
+  claim @exact_passes_left(widening) <= (old self).exact_passes_left(widening)
+  claim if result {
+    @exact_passes_left(widening) < (old self).exact_passes_left(widening)
+      or room_in(@latest.ranges) < room_in((old self).latest.ranges)
   }
 
   is_widening = @passes > widening.exact_passes
@@ -73,7 +88,13 @@ pub fn Loop.repeat(edit self, edit state: State, changed: [Size], widening: Wide
   if is_widening {
     // A slot that only an outer loop changes is left for that loop to widen.
     state.include(@latest)
-    for slot in changed { widening.widen(edit state, slot, @latest.ranges[slot]) }
+    for slot in changed {
+      invariant state.has_grown_from(@latest) and state.has_grown_from(old state)
+
+      widening.widen(edit state, slot, @latest.ranges[slot])
+    }
+
+    proof growing_takes_room(@latest.ranges, state.ranges)
   }
 
   @latest = state
