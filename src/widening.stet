@@ -27,9 +27,21 @@ pub fn Widening.new(exact_passes: Size, landmarks: [Integer]) -> Widening {
   Widening { exact_passes, stops: [lowest_integer] + stops + [highest_integer] }
 }
 
+// Whether each bound is either where it was or at a stop.
+pub spec fn Widening.has_jumped(self, range: Range, earlier: Range) -> Bool {
+  (range.low.value() >= earlier.low.value() or @is_stop(range.low))
+    and (range.high.value() <= earlier.high.value() or @is_stop(range.high))
+}
+
+spec fn Widening.is_stop(self, bound: Integer) -> Bool {
+  any stop in @stops { stop.value() == bound.value() }
+}
+
 // Moves each bound of a slot that has gone past `earlier` on to the next stop.
 fn Widening.widen(self, edit state: State, slot: Size, earlier: Range) {
   claim state.has_grown_from(old state)
+  claim slot < state.ranges.size and @has_jumped(state.ranges[slot], earlier)
+  claim every other, range in state.ranges { other == slot or range == (old state).ranges[other] }
 
   if state.ranges[slot].low.compare(earlier.low) < 0 {
     above = @stops.partition_point(stop => stop.compare(state.ranges[slot].low) <= 0)
@@ -79,6 +91,14 @@ pub fn Loop.repeat(edit self, edit state: State, changed: [Size], widening: Wide
       or room_in(@latest.ranges) < room_in((old self).latest.ranges)
   }
 
+  // Creeping up to 2^64 would end too, but not in anyone's lifetime.
+  claim if result and (old self).exact_passes_left(widening) == 0 {
+    @latest.has_grown_from((old self).latest) and every slot in changed {
+      slot < @latest.ranges.size
+        and widening.has_jumped(@latest.ranges[slot], (old self).latest.ranges[slot])
+    }
+  }
+
   is_widening = @passes > widening.exact_passes
   if is_widening {
     if edit @arrivals is some(arrivals) { arrivals.include(state) } else { @arrivals = state }
@@ -88,8 +108,12 @@ pub fn Loop.repeat(edit self, edit state: State, changed: [Size], widening: Wide
   if is_widening {
     // A slot that only an outer loop changes is left for that loop to widen.
     state.include(@latest)
-    for slot in changed {
+    for done, slot in changed {
       invariant state.has_grown_from(@latest) and state.has_grown_from(old state)
+      invariant every widened in changed[..done] {
+        widened < state.ranges.size
+          and widening.has_jumped(state.ranges[widened], @latest.ranges[widened])
+      }
 
       widening.widen(edit state, slot, @latest.ranges[slot])
     }
