@@ -29,6 +29,16 @@ Options is cli.Cli {
 data UnknownFunction { name: Text }
 
 fn review_all(options: Options) -> List<Review> {
+  // There's no report if a range can't be used, and no function that's asked for is left out.
+  claim if succeeds { Declarations.check returned _ }
+  claim if succeeds {
+    any GoSource.read_package returned found {
+      result.map(review => review.function) == found.filter(
+        function => options.function.is_empty() or options.function.has(function.name)
+      )
+    }
+  }
+
   var declarations = Declarations()
   for file in options.ranges { declarations.add_file(file.text(), io.read(file.path())) }
   for text in options.range { declarations.add(text, "--range {text}") }
@@ -56,6 +66,12 @@ fn give_up(message: Str) -> u8 {
 }
 
 fn main() -> u8 {
+  claim if review_all failed _ { result == 2 }
+  claim if io.write_stdout failed _ { result == 2 }
+  claim every review_all returned reviews {
+    result == 2 or result == if every review in reviews { review.passes() } { 0 } else { 1 }
+  }
+
   options = cli.read<Options>("range-evidence") catch e { return cli.report(e) }
   reviews = review_all(options) catch e {
     return give_up(match e {

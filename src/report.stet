@@ -147,12 +147,18 @@ fn room(check: Check, operands: Operands) -> Text {
 }
 
 fn open_points_of(review: Review) -> List<Text> {
+  claim result.is_empty() == review.passes()
+  claim review.outcome is :refused(_) or result.size == review.unproven_count()
+
   function = review.function
   match review.outcome {
     :refused(refusal) => ["{refusal.position}: {function.name} isn't analyzed: {refusal.reason}"]
     :analyzed(_, _, found) => {
       var points = List<Text>()
       for at, operation in function.operations {
+        invariant points.size
+          == found.verdicts[..at].count(verdict => verdict is :unproven(_, _, _))
+
         if found.verdicts[at] is not :unproven(_, _, _) { continue }
         reason = explanation(operation.kind, found.verdicts[at])
         points.push("{operation.position}: {operation.kind} `{operation.source}`: {reason}")

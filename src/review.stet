@@ -10,7 +10,9 @@ import ./syntax { Code, Function, Refusal }
 // `declared` has the range, if any, that was declared for each variable.
 pub type Outcome = analyzed(Code, declared: List<Range?>, Evidence) | refused(Refusal)
 
-pub data Review { function: Function, outcome: Outcome }
+pub type Review { pub readonly function: Function, pub readonly outcome: Outcome }
+  // Every operation has a verdict.
+  claim if @outcome is :analyzed(_, _, found) { found.verdicts.size == @function.operations.size }
 
 // Whether the function can be called with this value: it's an input's, and is in the range that was
 // declared for that input or, if none was, in its type.
