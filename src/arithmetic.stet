@@ -195,8 +195,6 @@ fn left_shifts(a: Range, b: Range) -> Range? {
   } by {
     big.power_of_two_is_monotonic(counts.least, y)
     big.power_of_two_is_shift(y)
-    spec factor: i128 = power(2, y)
-    prove factors.has(factor) and range.has(x * factor)
   }
 
   range

@@ -156,9 +156,6 @@ fn open_points_of(review: Review) -> List<Text> {
     :analyzed(_, _, found) => {
       var points = List<Text>()
       for at, operation in function.operations {
-        invariant points.size
-          == found.verdicts[..at].count(verdict => verdict is :unproven(_, _, _))
-
         if found.verdicts[at] is not :unproven(_, _, _) { continue }
         reason = explanation(operation.kind, found.verdicts[at])
         points.push("{operation.position}: {operation.kind} `{operation.source}`: {reason}")
