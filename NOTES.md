@@ -13,7 +13,7 @@
 5. Every loop settles, so I always get a report.
 
 ## Other rules
-- An expression whose operands are all constants isn't listed, since go/types works it out exactly and rejects one that doesn't fit. Nor are `&`, `|`, `^` and `&^`, which can't overflow.
+- An expression whose operands are all constants isn't listed, since go/types works it out exactly and rejects one that doesn't fit. If it can't, because one comes from another package, the expression is unproven. `&`, `|`, `^` and `&^` aren't listed either, since they can't overflow.
 - Wrapping around is never safe, even for an unsigned type or where it's meant. What follows an operation that may wrap is judged with any value of its type.
 - What follows a doubtful division or index is judged as if the program went on.
 - An operation that can't be reached with the declared inputs counts as safe, and the report says that it's never reached.

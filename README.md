@@ -41,17 +41,31 @@ An input with no range can be anything in its type. `--int-bits 32` is for code 
 ## What it follows
 - Integers, bools and arrays of them, and slices that are only read. Assignments, `if`, `switch`, `for`, `range`, `break`, `continue`, `return`, `panic`, `min`, `max` and `len`.
 - `time.Duration` and its units, the integer limits in `math`, and errors that are returned by name or made by `errors.New` or `fmt.Errorf`.
-- A function that uses anything else, such as another call, a float, a struct, a pointer or `goto`, is reported as not analyzed, and all its operations are unproven.
+- A function that uses anything else, such as another call, a constant from another package, a float, a struct, a pointer or `goto`, is reported as not analyzed, and all its operations are unproven.
 
 Each loop is followed pass by pass for its first 1,024 passes, and then widened until it settles. If a total in a longer loop is unproven, raise `--exact-passes`. Lowering it is quicker, which matters once a single loop has hundreds of variables and branches.
 
 Ranges don't record how two variables are related. So `a - b` after `if a > b` may be unproven, and so is `s[i]` unless `i` is below the shortest length that `s` can have. All of an array's elements share one range.
 
 ## What's proved, and what's tested
-Each function is first translated into a graph of small steps, whose meaning is written out in src/graph.stet and src/arithmetic.stet. For every such graph, and every run of it from inputs in their ranges, it's **proved** that:
+Each function is first translated into a graph of small steps, whose meaning is written out in src/graph.stet and src/arithmetic.stet. The proofs are about that graph, and not about the Go source.
+
+**Proved** for every run of the graph, with each input anywhere in its declared range, or in its type if it has none:
 - Each operand, each value that's assigned and each value that's returned is in the range computed for it, however long the loops run and even after an overflow. An operation that's said never to be reached never is.
 - An operation's computed result includes the true whole-number result for all its operands. Bounds are integers of any size, so none overflows.
 - An operation that's called safe never overflows, loses a value, divides by zero, shifts by a negative count or indexes outside its array.
 - An addition, a conversion or an index is called safe whenever its operands' ranges show that it fits.
 
-These are **only tested**: reading Go and finding its operations, the translation into steps, that the steps mean what Go does, reading and applying your ranges, writing the report and the exit code, that loops settle, and how tight the ranges are. test/against_go.py has Go run 500 random functions, and compares every operand, variable and result that it meets with the printed report. go/parser and go/types are trusted.
+**Proved** of the checker:
+- Every loop settles, so carrying ranges through a graph always comes to an end. After a loop's exact passes, any bound that still moves, of a variable that the loop changes, jumps to one of a fixed list of stops. No limit on the time is proved, and nor is it proved that the checker can't panic.
+- A range that's been read is never dropped or replaced. There's no report if it names a function or an input that doesn't exist, or doesn't fit that input's type. The inputs of a function that isn't analyzed aren't checked.
+- Every function that's found and asked for is reviewed, and every operation that's found in an analyzed one has a verdict.
+- A function has a point to justify if, and only if, it isn't analyzed or has an unproven operation. When a report is written, the exit code is 0 if there's no such function, and 1 if there is.
+
+**Checked on every run:** that the translation has each listed operation exactly once. A function where it would leave one out isn't analyzed. The checker stops with a panic, and no report, if it has one twice or is handed a constant or a starting range that's wider than 64 bits. No Go source is known to cause that.
+
+**Only tested:** reading Go and finding its functions, inputs and operations, the translation into steps, that the steps mean what Go does, reading the text of your ranges, the text of the report with its totals, how tight the ranges are, and how long it takes.
+- test/against_go.py has Go run 500 random functions, and compares every operand, variable and result that it meets with the printed report. It also checks each row's type or length and its verdict, the list under "Not shown safe", the totals and the exit code. test/against_go_32.sh does the same where an int has 32 bits, if the machine can run such a program.
+- test/nothing_guessed.py has Go run 1,500 random functions that use another package's constants, or code that can't be followed. Each has to be refused or have exactly Go's result, with all its operations listed.
+
+go/parser and go/types are trusted, except that go/types makes guesses about packages that aren't loaded. src/typecheck/guesses.go undoes the ones that are known.
