@@ -145,7 +145,10 @@ writers = {f"f{n}": Writer() for n in range(FUNCTIONS)}
 functions = {name: writer.function(name) for name, writer in writers.items()}
 source, numbers = remove_marks(SHARED + "".join(function.text for function in functions.values()))
 calls = "".join(f"fmt.Println({name}(7, []int{{1}}))\n" for name in functions)
-os.makedirs("track/v2", exist_ok=True)
+
+# A script starts in its TMPDIR, and Go ignores a go.mod that's directly in there.
+os.makedirs("module/track/v2", exist_ok=True)
+os.chdir("module")
 write_file("go.mod", "module example\ngo 1.23\n")
 write_file("track/v2/track.go", TRACK)
 write_file("functions.go", source)
