@@ -248,6 +248,17 @@ test "the operand of len is run if it has a call, even one that isn't loaded" {
   expect operations(source).size == 2 and is_refused_without_error(source)
 }
 
+test "the operand of len is run if it has a receive, or a built-in call that isn't constant" {
+  index = each("min(x + 1, track.Limit)", "x / len(track.Items)", "x + <-track.Updates")
+  source = "import \"track\"; func f(a [2][3]int, x int) int \{ return len(a[{index}]) }"
+  expect operations(source).size == 2 and is_refused_without_error(source)
+}
+
+test "a call inside len is a call, even with no operation around it" {
+  body = each("_ = len([2]int\{track.Reset()})", "panic(len([2]int\{track.Reset()}))")
+  expect is_refused_without_error("import \"track\"; func f() \{ {body} }")
+}
+
 test "an import's name leaves out its version" {
   path = each("example.com/track/v2", "gopkg.in/track.v1", "example.com/go-track/v10")
   expect read("import \"{path}\"; var start = track.Origin()").is_empty()
