@@ -16,8 +16,9 @@ from checker import remove_marks, review, write_file
 FUNCTIONS = 1500
 TRACK = """package track
 const (Limit = 5; Typed int = 2; On = true; Name = "Nord")
-type (Metres int32; Route [2][2]int)
-var Offset = 1
+type (Metres int32; Route [2][2]int; Count = int)
+var Offset, Items, Closed = 1, []int{1}, make(chan int)
+func init() { close(Closed) }
 func Row(x int) int { return x & 1 }
 """
 SHARED = """package main
@@ -39,13 +40,24 @@ FOLLOWED = [
 ]
 REFUSED = [
     "_ = same(#)", "_ = track.Row(#)", "_ = track.Metres(#)", "_ = track.Offset & (#)", "shared = #",
-    "_ = len([2][2]int{}@[track.Row(#)])", "func() { _ = # }()", "defer same(#)", "go same(#)",
+    "func() { _ = # }()", "defer same(#)", "go same(#)",
     "_ = func() int { return # }", "{ y := #; p := &y; *p = 1 }", "_ = Point{#}.x", "_ = Point{#}.X()",
     "_ = float64(#)", "_ = map[int]int{}[#]", "_ = []int{#}", "_ = fmt.Sprint(#)", "_ = new([2]int)@[(#) & 1]",
     "s@[0] = #", "_ = s[:(#) & 1]", "_ = append(s, #)", "_ = [1]int{#} == [1]int{}", '_ = "ab"@[(#) & 1]',
     "select { case make(chan int) <- #: default: }", "switch any(#).(type) {}", 'for range "ab" { _ = # }',
     "{ goto LABEL; LABEL: _ = # }", "_ = track.Route{{#}}", "{ var y track.Metres; y@++; _ = # }",
 ]
+
+# Go runs the operand of len or cap if it has a call or a receive anywhere in it. RUN is one of those.
+REFUSED += [
+    "_ = len([2][2]int{}@[(RUN ^ (#)) & 1])", "_ = cap([2]int{RUN, #})", "_ = len([2]int{RUN}); _ = #",
+    "if x < 0 { panic(len([1]int{RUN})) }; _ = #", "_ = [3]int{}@[len([1]int{RUN})]; _ = #",
+]
+RUNS = [
+    "track.Row(x)", "same(track.Limit)", "<-track.Closed", "len(track.Items)", "cap(track.Items)",
+    "min(x, track.Limit)", "max(track.Offset, 1)", "copy(s, track.Items)", "*new(track.Count)",
+]
+
 AROUND = [
     "#", "#", "{ # }", "if x > 0 { # }", "if x > 0 {} else { # }", "for range 2 { # }",
     "switch { case x > 0: fallthrough; default: # }", "LABEL: for { #; break LABEL }",
@@ -64,7 +76,7 @@ def fill(template, *parts):
 
 def put(template, inner=""):
     """Numbers a template's label and its operations, and fills its hole."""
-    pieces = template.replace("LABEL", f"l{next(counter)}").split("@")
+    pieces = template.replace("LABEL", f"l{next(counter)}").replace("RUN", rng.choice(RUNS)).split("@")
     marked = pieces[0] + "".join(f"@{next(counter)}@{piece}" for piece in pieces[1:])
     return marked.replace("#", inner)
 
