@@ -407,8 +407,8 @@ var comparisons = map[token.Token]Comparison{
 func (t *translator) number(n int64) expressionID { return t.add(ExpressionConstant{big.NewInt(n)}) }
 
 func (t *translator) expression(e ast.Expr) expressionID {
-	if value := t.Info.Types[e].Value; value != nil {
-		return t.constant(e, value)
+	if t.IsConstant(e) {
+		return t.constant(e, t.Info.Types[e].Value)
 	}
 	switch e := e.(type) {
 	case *ast.ParenExpr:
@@ -781,7 +781,7 @@ func (t *translator) returning(s *ast.ReturnStmt) (statements []Statement) {
 // matter, but any integer operation inside them does.
 func (t *translator) message(e ast.Expr) (statements []Statement) {
 	e = ast.Unparen(e)
-	if _, isName := e.(*ast.Ident); isName || t.Info.Types[e].Value != nil {
+	if _, isName := e.(*ast.Ident); isName || t.IsConstant(e) {
 		return nil
 	}
 	if call, ok := e.(*ast.CallExpr); ok {

@@ -92,14 +92,16 @@ func (p *Package) areKnown(constants ...ast.Expr) bool {
 	return true
 }
 
-// IsConstant is false for `len(grid[track.Row()])`, which go/types takes for a constant because it
-// can't tell that there's a call in it.
+// IsConstant is false for `len(grid[track.Row()])`. Go runs the operand of len if it has a call or a
+// receive, but go/types overlooks any that it couldn't check.
 func (p *Package) IsConstant(e ast.Expr) bool {
 	isConstant := p.Info.Types[e].Value != nil
 	ast.Inspect(e, func(node ast.Node) bool {
-		if call, ok := node.(*ast.CallExpr); ok {
-			callee := p.Info.Types[call.Fun]
-			isConstant = isConstant && (callee.IsType() || callee.IsBuiltin())
+		switch node := node.(type) {
+		case *ast.CallExpr:
+			isConstant = isConstant && (p.Info.Types[node.Fun].IsType() || p.Info.Types[node].Value != nil)
+		case *ast.UnaryExpr:
+			isConstant = isConstant && node.Op != token.ARROW
 		}
 		return isConstant
 	})
