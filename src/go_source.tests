@@ -204,6 +204,15 @@ test "nothing is worked out from a constant that isn't loaded, even if it's give
   expect is_refused_without_error("import \"track\"\nfunc f() \{\n{constants}\n_ = {use} }")
 }
 
+test "a constant isn't guessed where a later line repeats its expression" {
+  source = `
+    import "track"
+    const limit = track.Limit
+    func f() bool { const (limit int = max(1, limit); next); return limit > 3 }
+    `
+  expect is_refused_without_error(source)
+}
+
 test "the length of an array isn't guessed from a key that isn't loaded" {
   declarations = `
     import "track"
