@@ -88,6 +88,7 @@ class Writer:
         self.names = {"number": [], "truth": [], "text": [], "array": []}
         self.foreign_share = rng.choice([0, 0.1, 0.3])
         self.may_be_refused = False
+        self.outer_names = []
 
     def leaf(self, sort, own, foreign):
         if rng.random() < self.foreign_share:
@@ -123,6 +124,8 @@ class Writer:
 
     def declaration(self, is_local):
         name = f"n{next(counter)}"
+        if is_local and self.outer_names and rng.random() < 0.3:
+            return self.hiding_declaration(*self.outer_names.pop(), name)
         typed = lambda kind: rng.choice(["", kind, kind])
         sort, template, use = rng.choice([
             ("number", f"const {name} {typed('int')} = {{}}", name),
@@ -135,7 +138,15 @@ class Writer:
         ])
         value = self.number() if template.startswith("type") else getattr(self, sort)()
         self.names[sort].append(Code(use, value.is_foreign))
+        if not is_local and sort in ("number", "truth"):
+            self.outer_names.append((sort, self.names[sort][-1]))
         return template.format(value.text)
+
+    def hiding_declaration(self, sort, outer, name):
+        """Hides a constant with one that's made from it, by an expression that the next line repeats."""
+        value = {"number": ["int = {0}", "int = max(1, {0})"], "truth": ["bool = !{0}", "bool = {0} == {0}"]}[sort]
+        self.names[sort] += [Code(name, outer.is_foreign), outer]
+        return ("const ({0} " + rng.choice(value) + "; {1})").format(outer.text, name)
 
     def statement(self, templates):
         return put(rng.choice(AROUND), put(rng.choice(templates), put(rng.choice(["x @+ 1", "@-x", "int@(int8@(x))"]))))
