@@ -83,13 +83,22 @@ func (p *Package) hideItemTypes(literal *ast.CompositeLit) (undo []func()) {
 	return undo
 }
 
+// areKnown looks at the names in each expression too. One that later lines of a group repeat has just
+// the last line's value, and that may be a guess from an earlier line's constant.
 func (p *Package) areKnown(constants ...ast.Expr) bool {
+	areKnown := true
 	for _, e := range constants {
-		if value := p.Info.Types[e].Value; value == nil || value.Kind() == constant.Unknown {
-			return false
-		}
+		value := p.Info.Types[e].Value
+		areKnown = areKnown && value != nil && value.Kind() != constant.Unknown
+		ast.Inspect(e, func(node ast.Node) bool {
+			name, _ := node.(*ast.Ident)
+			if named, ok := p.Info.Uses[name].(*types.Const); ok && named.Val().Kind() == constant.Unknown {
+				areKnown = false
+			}
+			return areKnown
+		})
 	}
-	return true
+	return areKnown
 }
 
 // IsConstant is false for `len(grid[track.Row()])`. Go runs the operand of len if it has a call or a
