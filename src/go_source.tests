@@ -233,6 +233,31 @@ test "the length of an array isn't guessed from a key that isn't loaded" {
   expect is_refused_without_error("{declarations}\nfunc f() int \{ return {use} }")
 }
 
+test "a field isn't guessed if an embedded type that isn't loaded may hide it" {
+  declarations = `
+    import "track"
+    type Defaults struct{ Limit int8; Speeds [2]int }
+    type Local struct{ Defaults }
+    type Line struct{ track.Base; Local }
+    var line Line
+    var limit = line.Limit
+    `
+  use = each("int16(limit)", "len(line.Speeds)", "len(given.Speeds)")
+  expect is_refused_without_error("{declarations}\nfunc f(given Line) \{ _ = {use} }")
+}
+
+test "a type argument isn't guessed from a constant if a type that isn't loaded may decide it" {
+  signature =
+    each("[T any](list track.List[T], first T)", "[S track.Slice[T], T any](list S, first T)")
+  source = """
+    import "track"
+    func sum{signature} T \{ return first }
+    var total = sum([]uint64\{1 << 63}, 0)
+    func f() int64 \{ return int64(total) }
+    """
+  expect is_refused_without_error(source)
+}
+
 test "what doesn't depend on a constant that isn't loaded is still followed" {
   source = `
     import "track"
