@@ -1,0 +1,108 @@
+#!/usr/bin/env python3
+"""Gives $PROGRAM random package variables whose types Go works out from packages that it doesn't load.
+
+Go builds them with those packages, and says what type each one has. A function that reads one has to
+be refused, or else show exactly that type. It's only refused if the variable depends on another
+package. An argument chooses another seed.
+"""
+import os
+import random
+import subprocess
+import sys
+
+from checker import review, write_file
+
+VARIABLES = 600
+TRACK = """package track
+type Near struct{ Limit uint64; Speeds [7]int }
+func (Near) Get() uint64 { return 0 }
+type Far struct{ Near }
+type List[T any] []T
+type Slice[T any] interface{ ~[]T }
+type Getter[T any] interface{ Get() T }
+"""
+SHARED = """package main
+import "example/track"
+var _ track.Near
+type Own struct{ Limit int8; Speeds [2]int }
+func (Own) Get() int8 { return 0 }
+type List[T any] []T
+type Slice[T any] interface{ ~[]T }
+type Getter[T any] interface{ Get() T }
+"""
+
+rng = random.Random(int(sys.argv[1]) if len(sys.argv) > 1 else 1)
+counter = iter(range(1, 1 << 30))
+
+
+class Writer:
+    """Writes one variable, with the declarations that it needs."""
+
+    def __init__(self, name):
+        self.lines = []
+        self.is_foreign = rng.random() < 0.7
+        value = rng.choice([self.promoted, self.inferred])()
+        for _ in range(rng.randrange(3)):
+            value = self.declare(rng.choice(["var NAME = #", "var _, NAME = 1, #"]), value)
+        self.lines += [f"var {name} = {value}", f"func read_{name}() {{ _ = {name} }}"]
+
+    def declare(self, template, inner=""):
+        name = f"N{next(counter)}"
+        self.lines.append(template.replace("NAME", name).replace("#", inner))
+        return name
+
+    def embedded(self, base, depth):
+        """Returns a type with `base` embedded that many levels down."""
+        if rng.random() < 0.3:
+            base = self.declare("type NAME = #", base)
+        return base if depth == 0 else self.embedded(self.declare("type NAME struct{ # }", base), depth - 1)
+
+    def promoted(self):
+        """Two embedded types have the same fields and methods, and the one that's less deep wins."""
+        own_depth, other_depth = rng.sample(range(4), 2)
+        fields = [self.embedded("Own", own_depth)]
+        if self.is_foreign:
+            base, depth = ("track.Far", other_depth - 1) if other_depth and rng.random() < 0.5 else ("track.Near", other_depth)
+            fields.append(self.embedded(base, depth))
+        outer = self.declare("type NAME struct{ # }", "; ".join(rng.sample(fields, len(fields))))
+        holder = rng.choice([
+            lambda: f"{outer}{{}}",
+            lambda: f"new({outer})",
+            lambda: self.declare("var NAME #", outer),
+            lambda: self.declare("var NAME [1]struct{ In # }", outer) + "[0].In",
+            lambda: self.declare("func NAME() (r #) { return }", outer) + "()",
+        ])()
+        return rng.choice(["#.Limit", "#.Speeds", "#.Get()", "[len(#.Speeds)]int{}"][: 3 if "(" in holder else 4]).replace("#", holder)
+
+    def inferred(self):
+        """The first argument decides the type of the constant that follows it."""
+        generic, argument = rng.choice([("List", "[]uint64{}"), ("Slice", "[]uint16{}"), ("Getter", "Own{}")])
+        parameter = f"track.{generic}[T]" if self.is_foreign else f"{generic}[T]"
+        if rng.random() < 0.3:
+            parameter = self.declare("type NAME[T any] #" if generic == "List" else "type NAME[T any] interface{ # }", parameter) + "[T]"
+        is_constraint = generic == "Slice" or (generic == "Getter" and rng.random() < 0.5)
+        signature = f"[S {parameter}, T any](_ S, _ T)" if is_constraint else f"[T any](_ {parameter}, _ T)"
+        function = self.declare(f"func NAME{signature} (r {rng.choice(['T', '[2]T'])}) {{ return }}")
+        return f"{function}({argument}, 1)"
+
+
+writers = {f"v{n}": Writer(f"v{n}") for n in range(VARIABLES)}
+
+# A script starts in its TMPDIR, and Go ignores a go.mod that's directly in there.
+os.makedirs("module/track", exist_ok=True)
+os.chdir("module")
+write_file("go.mod", "module example\ngo 1.23\n")
+write_file("track/track.go", TRACK)
+write_file("variables.go", SHARED + "".join(line + "\n" for writer in writers.values() for line in writer.lines))
+prints = "".join(f'fmt.Printf("%T\\n", {name})\n' for name in writers)
+write_file("main.go", f'package main\nimport "fmt"\nfunc main() {{\n{prints}}}\n')
+run = subprocess.run(["go", "run", "-gcflags=-N -l", "."], stdout=subprocess.PIPE, text=True, check=True)
+types = dict(zip(writers, run.stdout.splitlines(), strict=True))
+
+sections = {section.name: section for section in review("variables.go")}
+for name, writer in writers.items():
+    section = sections[f"read_{name}"]
+    if section.refusal:
+        assert writer.is_foreign, f"{section.refusal} in {writer.lines}"
+    else:
+        assert section.variables[0].type == types[name], f"{name} is {types[name]}, not {section.variables[0].type}"
