@@ -23,6 +23,10 @@ func (p *Package) hideGuesses() (undo []func()) {
 			case *ast.CompositeLit:
 				undo = append(undo, p.hideItemTypes(node)...)
 				undo = append(undo, p.hideLength(node)...)
+			case *ast.SelectorExpr:
+				undo = append(undo, p.hidePromotion(node)...)
+			case *ast.CallExpr:
+				undo = append(undo, p.hideInference(node)...)
 			}
 			return true
 		})
@@ -83,6 +87,46 @@ func (p *Package) hideItemTypes(literal *ast.CompositeLit) (undo []func()) {
 	return undo
 }
 
+// In a `struct{ track.Base; Local }`, go/types can't see Base's fields and methods, so it may pick a
+// deeper one of the same name. Go rejects a tie, so that one has to be at least two levels down.
+func (p *Package) hidePromotion(selector *ast.SelectorExpr) (undo []func()) {
+	found := p.Info.Selections[selector]
+	if found == nil || len(found.Index()) <= 2 || !selector.Sel.IsExported() || !p.dependsOnUnloaded(selector.X) {
+		return nil
+	}
+	return hide(&selector.X)
+}
+
+// Given `func sum[T any](track.List[T], T) T`, go/types takes `sum([]uint64{}, 0)` to be an int.
+func (p *Package) hideInference(call *ast.CallExpr) (undo []func()) {
+	function, ok := p.Info.Uses[leadingName(call.Fun)].(*types.Func)
+	if !ok || function.Signature().TypeParams().Len() == 0 || !p.dependsOnUnloaded(call) {
+		return nil
+	}
+	return hide(&call.Fun)
+}
+
+// leadingName returns the f of `f`, `(f)` or `f[int]`, or else nil.
+func leadingName(e ast.Expr) *ast.Ident {
+	switch e := ast.Unparen(e).(type) {
+	case *ast.Ident:
+		return e
+	case *ast.IndexExpr:
+		return leadingName(e.X)
+	case *ast.IndexListExpr:
+		return leadingName(e.X)
+	}
+	return nil
+}
+
+// hide passes an expression to a function that isn't known, so that what's in it is still checked.
+func hide(place *ast.Expr) (undo []func()) {
+	written := *place
+	unknown := &ast.BadExpr{From: written.Pos(), To: written.Pos()}
+	*place = &ast.CallExpr{Fun: unknown, Args: []ast.Expr{written}, Rparen: written.End() - 1}
+	return []func(){func() { *place = written }}
+}
+
 // areKnown looks at the names in each expression too. One that later lines of a group repeat has just
 // the last line's value, and that may be a guess from an earlier line's constant.
 func (p *Package) areKnown(constants ...ast.Expr) bool {
@@ -90,12 +134,10 @@ func (p *Package) areKnown(constants ...ast.Expr) bool {
 	for _, e := range constants {
 		value := p.Info.Types[e].Value
 		areKnown = areKnown && value != nil && value.Kind() != constant.Unknown
-		ast.Inspect(e, func(node ast.Node) bool {
-			name, _ := node.(*ast.Ident)
+		eachName(e, func(name *ast.Ident) {
 			if named, ok := p.Info.Uses[name].(*types.Const); ok && named.Val().Kind() == constant.Unknown {
 				areKnown = false
 			}
-			return areKnown
 		})
 	}
 	return areKnown

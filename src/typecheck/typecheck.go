@@ -30,6 +30,10 @@ type Package struct {
 	Broken map[*ast.FuncDecl]Problem
 
 	contents map[*token.File][]byte
+
+	// unloaded has the place of each name that's taken from a package that isn't loaded, and of each
+	// that's declared in terms of one.
+	unloaded map[token.Pos]bool
 }
 
 // New returns an empty package, for a machine whose int has this many bits.
@@ -75,9 +79,10 @@ func (p *Package) Check() *Problem {
 func (p *Package) checkOnce() (first *Problem) {
 	p.Broken = map[*ast.FuncDecl]Problem{}
 	p.Info = &types.Info{
-		Types: map[ast.Expr]types.TypeAndValue{},
-		Defs:  map[*ast.Ident]types.Object{},
-		Uses:  map[*ast.Ident]types.Object{},
+		Types:      map[ast.Expr]types.TypeAndValue{},
+		Defs:       map[*ast.Ident]types.Object{},
+		Uses:       map[*ast.Ident]types.Object{},
+		Selections: map[*ast.SelectorExpr]*types.Selection{},
 	}
 	config := types.Config{Importer: outlines{p.Sizes}, Sizes: p.Sizes}
 	config.Error = func(err error) {
@@ -96,6 +101,7 @@ func (p *Package) checkOnce() (first *Problem) {
 		}
 	}
 	config.Check(Path, p.Fset, p.Files, p.Info) // Every error has gone to config.Error.
+	p.findUnloaded()
 	return first
 }
 

@@ -1,0 +1,93 @@
+package typecheck
+
+import (
+	"go/ast"
+	"go/token"
+	"go/types"
+)
+
+// dependsOnUnloaded says whether a node names anything from a package that isn't loaded, either
+// itself or through the declarations of the names in it.
+func (p *Package) dependsOnUnloaded(node ast.Node) (depends bool) {
+	eachName(node, func(name *ast.Ident) { depends = depends || p.unloaded[p.origin(name)] })
+	return depends
+}
+
+// findUnloaded fills in p.unloaded, from the names that the latest check resolved.
+func (p *Package) findUnloaded() {
+	dependents := map[token.Pos][]*ast.Ident{}
+	var pending []*ast.Ident
+	for _, file := range p.Files {
+		pending = append(pending, p.importedNames(file)...)
+		eachDeclaration(file, func(definition ast.Node, names ...*ast.Ident) {
+			eachName(definition, func(used *ast.Ident) {
+				dependents[p.origin(used)] = append(dependents[p.origin(used)], names...)
+			})
+		})
+	}
+
+	p.unloaded = map[token.Pos]bool{}
+	for at := 0; at < len(pending); at++ {
+		if pos := pending[at].Pos(); !p.unloaded[pos] {
+			p.unloaded[pos] = true
+			pending = append(pending, dependents[pos]...)
+		}
+	}
+}
+
+// origin returns where this package declares a name, or else where the name itself is.
+func (p *Package) origin(name *ast.Ident) token.Pos {
+	if object := p.Info.Uses[name]; object != nil && object.Pkg() != nil && object.Pkg().Path() == Path {
+		return object.Pos()
+	}
+	return name.Pos()
+}
+
+// importedNames returns the names in a file that stand for something that isn't loaded.
+func (p *Package) importedNames(file *ast.File) (names []*ast.Ident) {
+	ast.Inspect(file, func(node ast.Node) bool {
+		if selector, ok := node.(*ast.SelectorExpr); ok && p.Info.Uses[selector.Sel] == nil {
+			prefix, _ := selector.X.(*ast.Ident)
+			if _, ok := p.Info.Uses[prefix].(*types.PkgName); ok {
+				names = append(names, selector.Sel)
+			}
+		}
+		return true
+	})
+	return names
+}
+
+// eachDeclaration visits the syntax that gives names their types or their constant values. It leaves
+// out `:=`, since a function is refused if what's on the right isn't made of known integers.
+func eachDeclaration(file *ast.File, visit func(definition ast.Node, names ...*ast.Ident)) {
+	ast.Inspect(file, func(node ast.Node) bool {
+		switch node := node.(type) {
+		case *ast.FuncDecl:
+			visit(node.Type, node.Name)
+		case *ast.Field:
+			visit(node.Type, node.Names...)
+		case *ast.TypeSpec:
+			visit(node, node.Name)
+		case *ast.GenDecl:
+			var definition *ast.ValueSpec // A constant with no value repeats the one before it.
+			for _, spec := range node.Specs {
+				if spec, ok := spec.(*ast.ValueSpec); ok {
+					if definition == nil || spec.Type != nil || spec.Values != nil {
+						definition = spec
+					}
+					visit(definition, spec.Names...)
+				}
+			}
+		}
+		return true
+	})
+}
+
+func eachName(root ast.Node, visit func(*ast.Ident)) {
+	ast.Inspect(root, func(node ast.Node) bool {
+		if name, ok := node.(*ast.Ident); ok {
+			visit(name)
+		}
+		return true
+	})
+}
