@@ -293,6 +293,28 @@ test "a call inside len is a call, even with no operation around it" {
   expect is_refused_without_error("import \"track\"; func f() \{ {body} }")
 }
 
+test "valid Go that uses a package that isn't loaded is never a mistake outside a function" {
+  declarations = each(
+    `import "track"; type M track.Metres; var limit M = 3`,
+    `import "track"; type M track.Metres; const (first = M(iota); second)`,
+    `import "track"; type Line struct{ track.Base }; var line Line; var limit = line.Limit`,
+    `import "track"; var f = func(key int) track.Table { k := key; return track.Table{k: 1} }`,
+    `import . "track"; var start = Origin()`,
+    `import "example.com/track-data"; var start = trackdata.Origin()`,
+  )
+  expect refusal("{declarations}; func f(x int) int \{ return x + 1 }") == "understood"
+}
+
+test "a missing name or a repeated one is a mistake, even beside a package that isn't loaded" {
+  mistake = each(
+    `import "track"; var start = track.Origin(Missing)`,
+    `import . "track"; var start = Origin(missing)`,
+    `import "track"; var speeds = [2]int{track.Slow}; var speeds = [4]int{track.Fast}`,
+    `import "track"; type M track.Metres; var limit M; const large int8 = 128`,
+  )
+  expect read(mistake) fails InvalidSource { .. }
+}
+
 test "an import's name leaves out its version" {
   path = each("example.com/track/v2", "gopkg.in/track.v1", "example.com/go-track/v10")
   expect read("import \"{path}\"; var start = track.Origin()").is_empty()
