@@ -1,9 +1,9 @@
 #!/usr/bin/env python3
 """Gives $PROGRAM random package variables whose types Go works out from packages that it doesn't load.
 
-Go builds them with those packages, and says what type each one has. A function that reads one has to
-be refused, or else show exactly that type. It's only refused if the variable depends on another
-package. An argument chooses another seed.
+Go builds them with those packages, and says what type each one has. There always has to be a report.
+A function that reads one has to be refused, or else show exactly that type. It's only refused if the
+variable depends on another package. An argument chooses another seed.
 """
 import os
 import random
@@ -20,16 +20,26 @@ type Far struct{ Near }
 type List[T any] []T
 type Slice[T any] interface{ ~[]T }
 type Getter[T any] interface{ Get() T }
+type (Metres int16; Table map[int]int)
+const Red = 2
 """
 SHARED = """package main
-import "example/track"
-var _ track.Near
 type Own struct{ Limit int8; Speeds [2]int }
 func (Own) Get() int8 { return 0 }
-type List[T any] []T
-type Slice[T any] interface{ ~[]T }
-type Getter[T any] interface{ Get() T }
+type OwnList[T any] []T
+type OwnSlice[T any] interface{ ~[]T }
+type OwnGetter[T any] interface{ Get() T }
+type (OwnMetres int16; OwnTable map[int]int)
+const OwnRed = 2
 """
+
+# Each way to import the package has a file, and a prefix for its names.
+IMPORTS = {
+    "plain.go": ('"example/track"', "track."),
+    "renamed.go": ('t "example/track"', "t."),
+    "dot.go": ('. "example/track"', ""),
+    "unlike_its_path.go": ('"example/track-data"', "trackdata."),
+}
 
 rng = random.Random(int(sys.argv[1]) if len(sys.argv) > 1 else 1)
 counter = iter(range(1, 1 << 30))
@@ -41,7 +51,9 @@ class Writer:
     def __init__(self, name):
         self.lines = []
         self.is_foreign = rng.random() < 0.7
-        value = rng.choice([self.promoted, self.inferred])()
+        self.file = rng.choice(list(IMPORTS))
+        self.prefix = IMPORTS[self.file][1] if self.is_foreign else "Own"
+        value = rng.choice([self.promoted, self.inferred, self.defined])()
         for _ in range(rng.randrange(3)):
             value = self.declare(rng.choice(["var NAME = #", "var _, NAME = 1, #"]), value)
         self.lines += [f"var {name} = {value}", f"func read_{name}() {{ _ = {name} }}"]
@@ -62,8 +74,8 @@ class Writer:
         own_depth, other_depth = rng.sample(range(4), 2)
         fields = [self.embedded("Own", own_depth)]
         if self.is_foreign:
-            base, depth = ("track.Far", other_depth - 1) if other_depth and rng.random() < 0.5 else ("track.Near", other_depth)
-            fields.append(self.embedded(base, depth))
+            base, depth = ("Far", other_depth - 1) if other_depth and rng.random() < 0.5 else ("Near", other_depth)
+            fields = [self.embedded(self.prefix + base, depth)] + fields * (rng.random() < 0.7)
         outer = self.declare("type NAME struct{ # }", "; ".join(rng.sample(fields, len(fields))))
         holder = rng.choice([
             lambda: f"{outer}{{}}",
@@ -77,7 +89,7 @@ class Writer:
     def inferred(self):
         """The first argument decides the type of the constant that follows it."""
         generic, argument = rng.choice([("List", "[]uint64{}"), ("Slice", "[]uint16{}"), ("Getter", "Own{}")])
-        parameter = f"track.{generic}[T]" if self.is_foreign else f"{generic}[T]"
+        parameter = f"{self.prefix}{generic}[T]"
         if rng.random() < 0.3:
             parameter = self.declare("type NAME[T any] #" if generic == "List" else "type NAME[T any] interface{ # }", parameter) + "[T]"
         is_constraint = generic == "Slice" or (generic == "Getter" and rng.random() < 0.5)
@@ -85,21 +97,43 @@ class Writer:
         function = self.declare(f"func NAME{signature} (r {rng.choice(['T', '[2]T'])}) {{ return }}")
         return f"{function}({argument}, 1)"
 
+    def defined(self):
+        """Uses types that are declared in terms of others."""
+        number, table = self.prefix + "Metres", self.prefix + "Table"
+        for _ in range(rng.randrange(3)):
+            number, table = (self.declare(rng.choice(["type NAME #", "type NAME = #"]), each) for each in (number, table))
+        value = rng.choice([
+            lambda: f"{number}(3)",
+            lambda: self.declare("var NAME # = 3", number),
+            lambda: self.declare("const (_ = #(iota); NAME)", number),
+            lambda: self.declare("func NAME(m #) # { return m }", number) + "(3)",
+            lambda: f"struct{{ m {number} }}{{3}}.m",
+        ])()
+        return rng.choice([
+            value, f"{value} > 1", f"{value} & 1", f"[2]{number}{{1, {value}}}", f"len(make({table}, 1))",
+            f"[...]int{{{self.prefix}Red: 1}}", f"func() bool {{ k := 1; return {table}{{k: 1}} == nil }}()",
+        ])
+
 
 writers = {f"v{n}": Writer(f"v{n}") for n in range(VARIABLES)}
 
 # A script starts in its TMPDIR, and Go ignores a go.mod that's directly in there.
 os.makedirs("module/track", exist_ok=True)
+os.makedirs("module/track-data", exist_ok=True)
 os.chdir("module")
 write_file("go.mod", "module example\ngo 1.23\n")
 write_file("track/track.go", TRACK)
-write_file("variables.go", SHARED + "".join(line + "\n" for writer in writers.values() for line in writer.lines))
+write_file("track-data/track.go", TRACK.replace("package track", "package trackdata"))
+write_file("shared.go", SHARED)
+for file, (imported, _) in IMPORTS.items():
+    lines = [line for writer in writers.values() if writer.file == file for line in writer.lines]
+    write_file(file, "\n".join(["package main", f"import {imported}", *lines]))
 prints = "".join(f'fmt.Printf("%T\\n", {name})\n' for name in writers)
 write_file("main.go", f'package main\nimport "fmt"\nfunc main() {{\n{prints}}}\n')
 run = subprocess.run(["go", "run", "-gcflags=-N -l", "."], stdout=subprocess.PIPE, text=True, check=True)
-types = dict(zip(writers, run.stdout.splitlines(), strict=True))
+types = dict(zip(writers, run.stdout.replace("main.", "").splitlines(), strict=True))
 
-sections = {section.name: section for section in review("variables.go")}
+sections = {section.name: section for section in review("shared.go", *IMPORTS)}
 for name, writer in writers.items():
     section = sections[f"read_{name}"]
     if section.refusal:
