@@ -298,7 +298,7 @@ test "valid Go that uses a package that isn't loaded is never a mistake outside 
     `import "track"; type M track.Metres; var limit M = 3`,
     `import "track"; type M track.Metres; const (first = M(iota); second)`,
     `import "track"; type Line struct{ track.Base }; var line Line; var limit = line.Limit`,
-    `import "track"; var f = func(key int) track.Table { k := key; return track.Table{k: 1} }`,
+    `import "track"; var g = func(key int) track.Table { k := key; return track.Table{k: 1} }`,
     `import . "track"; var start = Origin()`,
     `import "example.com/track-data"; var start = trackdata.Origin()`,
   )

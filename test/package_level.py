@@ -1,9 +1,9 @@
 #!/usr/bin/env python3
 """Gives $PROGRAM random package variables whose types Go works out from packages that it doesn't load.
 
-Go builds them with those packages, and says what type each one has. There always has to be a report.
-A function that reads one has to be refused, or else show exactly that type. It's only refused if the
-variable depends on another package. An argument chooses another seed.
+There always has to be a report. A function that reads one has to be refused, or else show a type that
+Go agrees with when it builds them with those packages. It's only refused if the variable depends on
+another package. An argument chooses another seed.
 """
 import os
 import random
@@ -124,19 +124,19 @@ os.chdir("module")
 write_file("go.mod", "module example\ngo 1.23\n")
 write_file("track/track.go", TRACK)
 write_file("track-data/track.go", TRACK.replace("package track", "package trackdata"))
-write_file("shared.go", SHARED)
+write_file("base.go", SHARED)  # Go only infers a type from a method if it has come to that method.
 for file, (imported, _) in IMPORTS.items():
     lines = [line for writer in writers.values() if writer.file == file for line in writer.lines]
     write_file(file, "\n".join(["package main", f"import {imported}", *lines]))
-prints = "".join(f'fmt.Printf("%T\\n", {name})\n' for name in writers)
-write_file("main.go", f'package main\nimport "fmt"\nfunc main() {{\n{prints}}}\n')
-run = subprocess.run(["go", "run", "-gcflags=-N -l", "."], stdout=subprocess.PIPE, text=True, check=True)
-types = dict(zip(writers, run.stdout.replace("main.", "").splitlines(), strict=True))
 
-sections = {section.name: section for section in review("shared.go", *IMPORTS)}
+sections = {section.name: section for section in review("base.go", *IMPORTS)}
+checks = ["package main", "func main() {}"]
 for name, writer in writers.items():
     section = sections[f"read_{name}"]
     if section.refusal:
         assert writer.is_foreign, f"{section.refusal} in {writer.lines}"
     else:
-        assert section.variables[0].type == types[name], f"{name} is {types[name]}, not {section.variables[0].type}"
+        checks.append(f"var _ *{section.variables[0].type} = &{name}")
+
+write_file("main.go", "\n".join(checks))
+subprocess.run(["go", "build", "-gcflags=-N -l", "-o", os.devnull, "."], check=True)

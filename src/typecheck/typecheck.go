@@ -61,7 +61,7 @@ func (p *Package) Parse(name string, contents []byte) *Problem {
 	return nil
 }
 
-// Check fills in Info and Broken, and returns the first type error that's outside every function.
+// Check fills in Info and Broken, and returns the first mistake that's outside every function.
 func (p *Package) Check() *Problem {
 	// One guess may rest on another, so hiding those that are in sight can bring more to light.
 	for {
@@ -84,38 +84,53 @@ func (p *Package) checkOnce() (first *Problem) {
 		Uses:       map[*ast.Ident]types.Object{},
 		Selections: map[*ast.SelectorExpr]*types.Selection{},
 	}
+	var problems []Problem
 	config := types.Config{Importer: outlines{p.Sizes}, Sizes: p.Sizes}
 	config.Error = func(err error) {
 		typeError := err.(types.Error)
-		problem := Problem{typeError.Pos, typeError.Msg}
+		problems = append(problems, Problem{typeError.Pos, typeError.Msg})
+	}
+	config.Check(Path, p.Fset, p.Files, p.Info) // Every error has gone to config.Error.
+	p.findUnloaded()
+
+	for _, problem := range problems {
+		isMistake := false
 		switch node := p.enclosing(problem.Pos).(type) {
 		case *ast.ImportSpec: // No import is loaded in full, so each one is reported.
 		case *ast.FuncDecl:
 			if _, isBroken := p.Broken[node]; !isBroken {
 				p.Broken[node] = problem
 			}
+		case *ast.ValueSpec:
+			isMistake = p.isMistake(problem, node.Names[0])
+		case *ast.TypeSpec:
+			isMistake = p.isMistake(problem, node.Name)
 		default:
-			if first == nil {
-				first = &problem
-			}
+			isMistake = true
+		}
+		if isMistake && first == nil {
+			first = &problem
 		}
 	}
-	config.Check(Path, p.Fset, p.Files, p.Info) // Every error has gone to config.Error.
-	p.findUnloaded()
 	return first
 }
 
-// enclosing returns the import or the function that pos is in, or nil.
+// enclosing returns the function or the top-level spec that pos is in, or nil.
 func (p *Package) enclosing(pos token.Pos) ast.Node {
+	isAround := func(node ast.Node) bool { return node.Pos() <= pos && pos < node.End() }
 	for _, file := range p.Files {
-		for _, spec := range file.Imports {
-			if spec.Pos() <= pos && pos < spec.End() {
-				return spec
-			}
-		}
 		for _, decl := range file.Decls {
-			if function, ok := decl.(*ast.FuncDecl); ok && decl.Pos() <= pos && pos < decl.End() {
-				return function
+			if !isAround(decl) {
+				continue
+			}
+			group, ok := decl.(*ast.GenDecl)
+			if !ok {
+				return decl
+			}
+			for _, spec := range group.Specs {
+				if isAround(spec) {
+					return spec
+				}
 			}
 		}
 	}

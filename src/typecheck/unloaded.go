@@ -4,6 +4,7 @@ import (
 	"go/ast"
 	"go/token"
 	"go/types"
+	"strings"
 )
 
 // dependsOnUnloaded says whether a node names anything from a package that isn't loaded, either
@@ -11,6 +12,20 @@ import (
 func (p *Package) dependsOnUnloaded(node ast.Node) (depends bool) {
 	eachName(node, func(name *ast.Ident) { depends = depends || p.unloaded[p.origin(name)] })
 	return depends
+}
+
+// isMistake says whether a type error in a name's declaration would be one with every import loaded.
+// After `type M track.Metres`, go/types objects to `var m M = 3`. What it objects to gets no type or
+// value, so no function can rely on it.
+func (p *Package) isMistake(problem Problem, declared *ast.Ident) bool {
+	if strings.HasPrefix(problem.Message, "undefined: ") {
+		return !p.unloaded[problem.Pos]
+	}
+
+	// go/types keeps the first of two declarations, which may not be the one that's built.
+	isRepeated := strings.Contains(problem.Message, " redeclared") ||
+		strings.Contains(problem.Message, "other declaration of ")
+	return isRepeated || !p.unloaded[declared.Pos()]
 }
 
 // findUnloaded fills in p.unloaded, from the names that the latest check resolved.
@@ -43,18 +58,38 @@ func (p *Package) origin(name *ast.Ident) token.Pos {
 	return name.Pos()
 }
 
-// importedNames returns the names in a file that stand for something that isn't loaded.
+// importedNames returns the names in a file that may stand for something that isn't loaded.
 func (p *Package) importedNames(file *ast.File) (names []*ast.Ident) {
+	var hasDotImport, hasGuessedName bool
+	for _, spec := range file.Imports {
+		_, isOutlined := outlineSources[strings.Trim(spec.Path.Value, "\"`")]
+		hasDotImport = hasDotImport || spec.Name != nil && spec.Name.Name == "."
+		hasGuessedName = hasGuessedName || spec.Name == nil && !isOutlined
+	}
+
 	ast.Inspect(file, func(node ast.Node) bool {
-		if selector, ok := node.(*ast.SelectorExpr); ok && p.Info.Uses[selector.Sel] == nil {
-			prefix, _ := selector.X.(*ast.Ident)
-			if _, ok := p.Info.Uses[prefix].(*types.PkgName); ok {
-				names = append(names, selector.Sel)
+		switch node := node.(type) {
+		case *ast.Ident:
+			if hasDotImport && node.IsExported() && p.Info.Uses[node] == nil && !p.isDeclared(node) {
+				names = append(names, node)
+			}
+		case *ast.SelectorExpr:
+			if prefix, ok := node.X.(*ast.Ident); ok && p.Info.Uses[node.Sel] == nil {
+				_, isImport := p.Info.Uses[prefix].(*types.PkgName)
+				if isImport || hasGuessedName && p.Info.Uses[prefix] == nil {
+					names = append(names, prefix, node.Sel)
+				}
 			}
 		}
 		return true
 	})
 	return names
+}
+
+// isDeclared is false for an embedded field, whose name is also that of its type.
+func (p *Package) isDeclared(name *ast.Ident) bool {
+	field, isVariable := p.Info.Defs[name].(*types.Var)
+	return p.Info.Defs[name] != nil && !(isVariable && field.Embedded())
 }
 
 // eachDeclaration visits the syntax that gives names their types or their constant values. It leaves
