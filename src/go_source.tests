@@ -305,6 +305,18 @@ test "valid Go that uses a package that isn't loaded is never a mistake outside 
   expect refusal("{declarations}; func f(x int) int \{ return x + 1 }") == "understood"
 }
 
+test "valid Go that uses a package that isn't loaded isn't blamed for a type error" {
+  source = each(
+    `import "track"; type M track.Metres; func f() M { return 3 }`,
+    `import "track"; type Line struct{ track.Base }; func f(line Line) int { return line.Limit }`,
+    `import . "track"; func f() int { return Limit }`,
+  )
+  expect refusal(source).starts_with("it can't be checked without its imports: ")
+}
+
+expect refusal(`import "track"; func f() int { return track.Limit + y }`)
+  == "type error: undefined: y"
+
 test "a missing name or a repeated one is a mistake, even beside a package that isn't loaded" {
   mistake = each(
     `import "track"; var start = track.Origin(Missing)`,
