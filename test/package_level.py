@@ -56,7 +56,7 @@ class Writer:
         value = rng.choice([self.promoted, self.inferred, self.defined])()
         for _ in range(rng.randrange(3)):
             value = self.declare(rng.choice(["var NAME = #", "var _, NAME = 1, #"]), value)
-        self.lines += [f"var {name} = {value}", f"func read_{name}() {{ _ = {name} }}"]
+        self.lines += [f"var {name} = {value}", f"func read_{name}() {{ _ = {name} }}", f"func repeat_{name}() {{ _ = {value} }}"]
 
     def declare(self, template, inner=""):
         name = f"N{next(counter)}"
@@ -130,6 +130,9 @@ for file, (imported, _) in IMPORTS.items():
     write_file(file, "\n".join(["package main", f"import {imported}", *lines]))
 
 sections = {section.name: section for section in review("base.go", *IMPORTS)}
+for section in sections.values():
+    assert not (section.refusal and section.refusal[1].startswith("type error")), f"it's valid Go: {section}"
+
 checks = ["package main", "func main() {}"]
 for name, writer in writers.items():
     section = sections[f"read_{name}"]
