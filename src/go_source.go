@@ -210,7 +210,11 @@ func (t *translator) block(statements []Statement) blockID {
 
 func (r reader) body(decl *ast.FuncDecl, sites []site) (body Body) {
 	if problem, isBroken := r.Broken[decl]; isBroken {
-		return BodyRefused{Refusal{r.position(problem.Pos), "type error: " + oneLine(problem.Message)}}
+		cause := "it can't be checked without its imports: "
+		if r.IsMistake(problem, decl) {
+			cause = "type error: "
+		}
+		return BodyRefused{Refusal{r.position(problem.Pos), cause + oneLine(problem.Message)}}
 	}
 	if decl.Body == nil {
 		return BodyRefused{Refusal{r.position(decl.Pos()), "it has no body"}}

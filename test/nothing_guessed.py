@@ -187,7 +187,7 @@ for name, function in functions.items():
     section = sections[name]
     if section.refusal:
         assert function.is_foreign or writers[name].may_be_refused, f"{name} is refused: {section.refusal}"
-        assert not section.refusal[1].startswith("type error"), f"{name} is valid Go: {section.refusal}"
+        assert not section.refusal[1].startswith(("type error", "it can't be checked")), f"{name} is valid Go: {section.refusal}"
     else:
         assert not function.is_foreign, f"{name} should be refused"
         assert set(section.operations) <= set(numbers), f"{name} has an operation too many"

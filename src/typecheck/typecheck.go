@@ -94,22 +94,16 @@ func (p *Package) checkOnce() (first *Problem) {
 	p.findUnloaded()
 
 	for _, problem := range problems {
-		isMistake := false
 		switch node := p.enclosing(problem.Pos).(type) {
 		case *ast.ImportSpec: // No import is loaded in full, so each one is reported.
 		case *ast.FuncDecl:
 			if _, isBroken := p.Broken[node]; !isBroken {
 				p.Broken[node] = problem
 			}
-		case *ast.ValueSpec:
-			isMistake = p.isMistake(problem, node.Names[0])
-		case *ast.TypeSpec:
-			isMistake = p.isMistake(problem, node.Name)
 		default:
-			isMistake = true
-		}
-		if isMistake && first == nil {
-			first = &problem
+			if first == nil && p.IsMistake(problem, node) {
+				first = &problem
+			}
 		}
 	}
 	return first

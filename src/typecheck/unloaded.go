@@ -14,18 +14,28 @@ func (p *Package) dependsOnUnloaded(node ast.Node) (depends bool) {
 	return depends
 }
 
-// isMistake says whether a type error in a name's declaration would be one with every import loaded.
-// After `type M track.Metres`, go/types objects to `var m M = 3`. What it objects to gets no type or
-// value, so no function can rely on it.
-func (p *Package) isMistake(problem Problem, declared *ast.Ident) bool {
+// IsMistake says whether a type error is sure to be one with every import loaded. After
+// `type M track.Metres`, go/types objects to `var m M = 3`. `around` is the function or the top-level
+// spec that it's in, or nil.
+func (p *Package) IsMistake(problem Problem, around ast.Node) bool {
 	if strings.HasPrefix(problem.Message, "undefined: ") {
 		return !p.unloaded[problem.Pos]
 	}
 
 	// go/types keeps the first of two declarations, which may not be the one that's built.
-	isRepeated := strings.Contains(problem.Message, " redeclared") ||
-		strings.Contains(problem.Message, "other declaration of ")
-	return isRepeated || !p.unloaded[declared.Pos()]
+	if strings.Contains(problem.Message, " redeclared") || strings.Contains(problem.Message, "other declaration of ") {
+		return true
+	}
+
+	switch around := around.(type) {
+	case *ast.FuncDecl:
+		return !p.dependsOnUnloaded(around)
+	case *ast.ValueSpec:
+		return !p.unloaded[around.Names[0].Pos()]
+	case *ast.TypeSpec:
+		return !p.unloaded[around.Name.Pos()]
+	}
+	return true
 }
 
 // findUnloaded fills in p.unloaded, from the names that the latest check resolved.
