@@ -327,6 +327,31 @@ test "a missing name or a repeated one is a mistake, even beside a package that 
   expect read(mistake) fails InvalidSource { .. }
 }
 
+test "an initializer is reported if it may convert or shift into a type that isn't loaded" {
+  initializer =
+    each("= track.Metres(total)", "= track.Table\{int8(total): 1}", "track.Metres = 1.0 << total")
+  functions = read("import \"track\"; var total int64; var short {initializer}")
+  expect functions.map(function => function.name) == ["var short"]
+  expect functions[0].body is :refused(_)
+}
+
+test "an initializer isn't reported for a call that can't be a conversion of a number" {
+  call = each(
+    "track.Load(name)",
+    "track.Load(3)",
+    "track.Load(n, n)",
+    "line.Load(n)",
+    "same(n)",
+    "float64(n)",
+  )
+  source = """
+    import "track"
+    var (name string; n int; line track.Line; same func(int) int)
+    var loaded = {call}
+    """
+  expect read(source).is_empty()
+}
+
 test "an import's name leaves out its version" {
   path = each("example.com/track/v2", "gopkg.in/track.v1", "example.com/go-track/v10")
   expect read("import \"{path}\"; var start = track.Origin()").is_empty()
