@@ -3,7 +3,7 @@
 
 There always has to be a report. A function that reads one has to be refused, or else show a type that
 Go agrees with when it builds them with those packages. It's only refused if the variable depends on
-another package. An argument chooses another seed.
+another package. An initializer that has an operation has to be reported. An argument chooses another seed.
 """
 import os
 import random
@@ -20,7 +20,7 @@ type Far struct{ Near }
 type List[T any] []T
 type Slice[T any] interface{ ~[]T }
 type Getter[T any] interface{ Get() T }
-type (Metres int16; Table map[int]int)
+type (Metres int16; Table map[int]int; Scaled[T any] int8)
 const Red = 2
 """
 SHARED = """package main
@@ -29,8 +29,9 @@ func (Own) Get() int8 { return 0 }
 type OwnList[T any] []T
 type OwnSlice[T any] interface{ ~[]T }
 type OwnGetter[T any] interface{ Get() T }
-type (OwnMetres int16; OwnTable map[int]int)
+type (OwnMetres int16; OwnTable map[int]int; OwnScaled[T any] int8)
 const OwnRed = 2
+var count, ratio = 3, 1.5
 """
 
 # Each way to import the package has a file, and a prefix for its names.
@@ -54,6 +55,7 @@ class Writer:
         self.file = rng.choice(list(IMPORTS))
         self.prefix = IMPORTS[self.file][1] if self.is_foreign else "Own"
         value = rng.choice([self.promoted, self.inferred, self.defined])()
+        self.lines.append(f"var operation_{name} {self.operation()}")
         for _ in range(rng.randrange(3)):
             value = self.declare(rng.choice(["var NAME = #", "var _, NAME = 1, #"]), value)
         self.lines += [f"var {name} = {value}", f"func read_{name}() {{ _ = {name} }}", f"func repeat_{name}() {{ _ = {value} }}"]
@@ -97,11 +99,27 @@ class Writer:
         function = self.declare(f"func NAME{signature} (r {rng.choice(['T', '[2]T'])}) {{ return }}")
         return f"{function}({argument}, 1)"
 
-    def defined(self):
-        """Uses types that are declared in terms of others."""
-        number, table = self.prefix + "Metres", self.prefix + "Table"
+    def type_from(self, base):
+        """Returns the type, or one that's declared in terms of it."""
+        name = self.prefix + base
         for _ in range(rng.randrange(3)):
-            number, table = (self.declare(rng.choice(["type NAME #", "type NAME = #"]), each) for each in (number, table))
+            name = self.declare(rng.choice(["type NAME #", "type NAME = #"]), name)
+        return name
+
+    def operation(self):
+        """Returns the rest of a variable's declaration, with just one operation."""
+        number, table = self.type_from(rng.choice(["Metres", "Scaled[bool]"])), self.type_from("Table")
+        operand = rng.choice(["count", "ratio", self.declare("var NAME #", self.type_from("Metres"))])
+        converted = rng.choice([f"{number}({operand})", f"({number})({operand})"])
+        plain = rng.choice([f"int({operand})", "count + 1", "-count", "[4]int{}[count]"])
+        return rng.choice([
+            f"= {converted}", f"= []any{{{converted}}}", f"= func() any {{ return {converted} }}",
+            f"= {table}{{{plain}: 1}}", f"= {table}{{1: {plain}}}", f"= []{table}{{{{{plain}: 1}}}}",
+            f"{number} = 1 << count", f"{number} = 1.0 << count",
+        ])
+
+    def defined(self):
+        number, table = self.type_from("Metres"), self.type_from("Table")
         value = rng.choice([
             lambda: f"{number}(3)",
             lambda: self.declare("var NAME # = 3", number),
@@ -135,6 +153,7 @@ for section in sections.values():
 
 checks = ["package main", "func main() {}"]
 for name, writer in writers.items():
+    assert f"var operation_{name}" in sections, f"an operation passes in silence in {writer.lines}"
     section = sections[f"read_{name}"]
     if section.refusal:
         assert writer.is_foreign, f"{section.refusal} in {writer.lines}"
