@@ -65,6 +65,10 @@ func (r reader) excerpt(node ast.Node) string {
 	return oneLine(string(source[:endSize])) + " ... " + oneLine(string(source[len(source)-endSize:]))
 }
 
+func (r reader) refuse(node ast.Node, why string) Refusal {
+	return Refusal{r.position(node.Pos()), fmt.Sprintf("`%s` %s", r.excerpt(node), why)}
+}
+
 func (r reader) function(decl *ast.FuncDecl) Function {
 	function := Function{Name: decl.Name.Name, Position: r.position(decl.Name.Pos())}
 	if decl.Recv.NumFields() > 0 {
@@ -84,14 +88,31 @@ func (r reader) initializers(decl *ast.GenDecl) (functions []Function) {
 		return nil
 	}
 	for _, spec := range decl.Specs {
-		if sites := r.sites(spec); len(sites) > 0 {
-			name := "var " + spec.(*ast.ValueSpec).Names[0].Name
-			at := r.position(spec.Pos())
-			body := BodyRefused{Refusal{at, "it's outside any declared function"}}
-			functions = append(functions, Function{name, at, r.operations(sites), body})
+		sites, at := r.sites(spec), r.position(spec.Pos())
+		refusal := Refusal{at, "it's outside any declared function"}
+		if call := r.possibleConversion(spec); call != nil {
+			refusal = r.refuse(call, "may be a conversion, outside any declared function")
+		} else if len(sites) == 0 {
+			continue
 		}
+		name := "var " + spec.(*ast.ValueSpec).Names[0].Name
+		functions = append(functions, Function{name, at, r.operations(sites), BodyRefused{refusal}})
 	}
 	return functions
+}
+
+// possibleConversion finds a call such as `track.Metres(total)`, which can't be told from the
+// conversion of a number. It returns nil if there's none.
+func (r reader) possibleConversion(root ast.Node) (found *ast.CallExpr) {
+	ast.Inspect(root, func(node ast.Node) bool {
+		if call, ok := node.(*ast.CallExpr); ok && found == nil && len(call.Args) == 1 {
+			if r.IsUnknownName(call.Fun) && !r.IsConstant(call.Args[0]) && mayBe(types.IsNumeric, r.Info.TypeOf(call.Args[0])) {
+				found = call
+			}
+		}
+		return found == nil
+	})
+	return found
 }
 
 // A site is where an operation is written.
@@ -117,7 +138,8 @@ var operationKinds = map[token.Token]OperationKind{
 func (r reader) sites(root ast.Node) []site {
 	var sites []site
 	add := func(node ast.Node, pos token.Pos, kind OperationKind, result ast.Expr) {
-		if kind != "" && mayBeInteger(r.Info.TypeOf(result)) {
+		// Only a shift can be untyped without being a constant, and it then becomes an integer.
+		if kind != "" && mayBe(types.IsInteger|types.IsUntyped, r.Info.TypeOf(result)) {
 			sites = append(sites, site{node, pos, kind})
 		}
 	}
@@ -169,9 +191,10 @@ func underlying(t types.Type) types.Type {
 	return t.Underlying()
 }
 
-func mayBeInteger(t types.Type) bool {
+// mayBe is true of a type that has any of these properties, or isn't known.
+func mayBe(properties types.BasicInfo, t types.Type) bool {
 	if basic, ok := underlying(t).(*types.Basic); ok {
-		return basic.Kind() == types.Invalid || basic.Info()&types.IsInteger != 0
+		return basic.Kind() == types.Invalid || basic.Info()&properties != 0
 	}
 	_, isParameter := types.Unalias(t).(*types.TypeParam)
 	return isParameter
@@ -256,10 +279,6 @@ func (r reader) body(decl *ast.FuncDecl, sites []site) (body Body) {
 func (t *translator) operation(node ast.Node) *Int {
 	t.translated[node] = true
 	return t.operationAt[node]
-}
-
-func (t *translator) refuse(node ast.Node, why string) Refusal {
-	return Refusal{t.position(node.Pos()), fmt.Sprintf("`%s` %s", t.excerpt(node), why)}
 }
 
 func (t *translator) code(body *ast.BlockStmt) Code {

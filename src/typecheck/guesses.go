@@ -99,24 +99,25 @@ func (p *Package) hidePromotion(selector *ast.SelectorExpr) (undo []func()) {
 
 // Given `func sum[T any](track.List[T], T) T`, go/types takes `sum([]uint64{}, 0)` to be an int.
 func (p *Package) hideInference(call *ast.CallExpr) (undo []func()) {
-	function, ok := p.Info.Uses[leadingName(call.Fun)].(*types.Func)
+	name, _ := uninstantiated(call.Fun).(*ast.Ident)
+	function, ok := p.Info.Uses[name].(*types.Func)
 	if !ok || function.Signature().TypeParams().Len() == 0 || !p.dependsOnUnloaded(call) {
 		return nil
 	}
 	return hide(&call.Fun)
 }
 
-// leadingName returns the f of `f`, `(f)` or `f[int]`, or else nil.
-func leadingName(e ast.Expr) *ast.Ident {
-	switch e := ast.Unparen(e).(type) {
-	case *ast.Ident:
-		return e
+// uninstantiated returns the f of `f`, `(f)` or `f[int]`.
+func uninstantiated(e ast.Expr) ast.Expr {
+	switch e := e.(type) {
+	case *ast.ParenExpr:
+		return uninstantiated(e.X)
 	case *ast.IndexExpr:
-		return leadingName(e.X)
+		return uninstantiated(e.X)
 	case *ast.IndexListExpr:
-		return leadingName(e.X)
+		return uninstantiated(e.X)
 	}
-	return nil
+	return e
 }
 
 // hide passes an expression to a function that isn't known, so that what's in it is still checked.

@@ -38,6 +38,20 @@ func (p *Package) IsMistake(problem Problem, around ast.Node) bool {
 	return true
 }
 
+// IsUnknownName is true of `track.Metres` or `track.Scaled[int]`, and of any name in a key of another
+// package's literal, where go/types doesn't look. Such a name may be a type's.
+func (p *Package) IsUnknownName(e ast.Expr) bool {
+	switch e := uninstantiated(e).(type) {
+	case *ast.Ident:
+		return p.Info.Uses[e] == nil
+	case *ast.SelectorExpr:
+		prefix, isName := e.X.(*ast.Ident)
+		_, isImport := p.Info.Uses[prefix].(*types.PkgName)
+		return isName && (isImport || p.Info.Uses[prefix] == nil) && p.Info.Uses[e.Sel] == nil
+	}
+	return false
+}
+
 // findUnloaded fills in p.unloaded, from the names that the latest check resolved.
 func (p *Package) findUnloaded() {
 	dependents := map[token.Pos][]*ast.Ident{}
