@@ -85,6 +85,12 @@ test "a variable's range has all that's assigned to it" {
   expect evidence_for(`func f() { x := 5; x = 9; _ = x }`, []).assigned[0] == Range(5, 9)
 }
 
+test "a return assigns to the results that have names" {
+  found = evidence_for(`func f() (a, b int) { a = 7; return 5, a }`, [])
+  expect found.assigned[0] == Range(0, 7) and found.assigned[1] == Range(0, 7)
+  expect found.returned[0] == Range(5, 5) and found.returned[1] == Range(7, 7)
+}
+
 test "a condition narrows each arm" {
   source = `func f(x int) (int, int) { if x < 10 { return x, 0 } else if x <= 20 { return 0, x }; panic(x) }`
   expect returned(source, [(3, 50)]) == "0..9, 0..20"
