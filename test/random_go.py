@@ -220,6 +220,8 @@ class Writer:
         is_bare = self.has_named_results and rng.random() < 0.5
         values = [both(name) if is_bare else self.value(kind) for name, kind in self.results]
         values = [noted(f"result{i + 1}_{self.name}", value) for i, value in enumerate(values)]
+        if self.has_named_results:
+            values = [noted(name, value) for (name, _), value in zip(self.results, values)]
         plain, traced = listed("return ", values)
         return "return" if is_bare else plain, traced
 
