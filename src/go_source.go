@@ -784,18 +784,25 @@ func (t *translator) returning(s *ast.ReturnStmt) (statements []Statement) {
 	if len(s.Results) > 0 && len(s.Results) != results.Len() {
 		panic(t.refuse(s.Results[0], "is a call, so the function isn't self-contained"))
 	}
+	var named []Assignment
 	var values []expressionID
 	for i := range results.Len() {
 		_, isInteger := t.elementType(results.At(i).Type())
+		variable, isNamed := t.numbers[results.At(i)]
 		switch {
-		case len(s.Results) == 0 && isInteger:
-			values = append(values, t.add(ExpressionVariable{t.numbers[results.At(i)]}))
-		case len(s.Results) == 0:
+		case isNamed:
+			if len(s.Results) > 0 {
+				named = append(named, Assignment{TargetVariable{variable}, t.expression(s.Results[i])})
+			}
+			values = append(values, t.add(ExpressionVariable{variable}))
 		case isInteger:
 			values = append(values, t.expression(s.Results[i]))
-		default:
+		case len(s.Results) > 0:
 			statements = append(statements, t.message(s.Results[i])...)
 		}
+	}
+	if len(named) > 0 {
+		statements = append(statements, StatementAssign{named})
 	}
 	return append(statements, StatementLeave{values})
 }
