@@ -25,6 +25,7 @@ fn with_tool(scene: fn()) {
     files: [
       ("distance.go", distance),
       ("calls.go", calls),
+      ("limits.go", "package p\nfunc Limits() (string, int8, int8) \{ return \"Nord\", 30, 90 }"),
       ("broken.go", "package p\nfunc ("),
       ("ranges", "Distance.seconds = 1..60\n"),
     ],
@@ -71,6 +72,13 @@ test "an input with no range can be anything in its type" with scenarios {
   with_tool(() => {
     expect run_command("calls.go -f double --int-bits 32").stdout
       .contains("input   x  int  -2147483648..2147483647 (none declared)\n")
+  })
+}
+
+test "a result has the number that it has in the source" with scenarios {
+  with_tool(() => {
+    expect run_command("limits.go").stdout
+      .contains("  result  2  int8  30\n  result  3  int8  90\n")
   })
 }
 
