@@ -9,6 +9,7 @@ TYPES["bool"] = (0, 1)
 rng = random.Random()
 counter = iter(range(1, 1 << 30))
 KINDS = {"+": "addition", "-": "subtraction", "*": "multiplication", "/": "division", "%": "remainder", "<<": "shift", ">>": "shift"}
+OTHER_RESULTS = {"error": "nil", "string": '"Nord"', "float64": "0.5"}
 written = {}
 
 
@@ -102,6 +103,8 @@ class Writer:
         self.slices = [each for each in self.parameters + self.package if each.is_slice]
         self.scope = [(each.name, each.kind) for each in self.parameters if not each.is_slice]
         kinds = [kind] + rng.sample(self.kinds + ["bool"] + self.arrays, rng.randrange(3))
+        for _ in range(rng.choice([0, 0, 1, 2])):
+            kinds.insert(rng.randint(0, len(kinds)), rng.choice(list(OTHER_RESULTS)))
         self.results = [(f"r{i}_{name}", kind) for i, kind in enumerate(kinds)]
         self.has_named_results = rng.random() < 0.5
         self.labels = []
@@ -218,10 +221,13 @@ class Writer:
 
     def leave(self):
         is_bare = self.has_named_results and rng.random() < 0.5
-        values = [both(name) if is_bare else self.value(kind) for name, kind in self.results]
-        values = [noted(f"result{i + 1}_{self.name}", value) for i, value in enumerate(values)]
-        if self.has_named_results:
-            values = [noted(name, value) for (name, _), value in zip(self.results, values)]
+        values = []
+        for i, (name, kind) in enumerate(self.results):
+            if kind in OTHER_RESULTS:
+                values.append(both(OTHER_RESULTS[kind]))
+                continue
+            value = noted(f"result{i + 1}_{self.name}", both(name) if is_bare else self.value(kind))
+            values.append(noted(name, value) if self.has_named_results else value)
         plain, traced = listed("return ", values)
         return "return" if is_bare else plain, traced
 
@@ -301,8 +307,9 @@ class Writer:
         self.scope.append((name, self.arrays[0]))
         zeros = ""
         if self.has_named_results:
-            self.scope += self.results
-            zeros = "".join(f'note("{each}", {each})\n' for each, _ in self.results)
+            integers = [result for result in self.results if result[1] not in OTHER_RESULTS]
+            self.scope += integers
+            zeros = "".join(f'note("{each}", {each})\n' for each, _ in integers)
         head = f"func {self.name}({parameters}) ({results})"
         code = both("{} {{\n{}{}\n{}{}\n}}\n", head, ("", zeros), array, self.block(3), self.leave())
 
