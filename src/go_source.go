@@ -293,7 +293,7 @@ func (t *translator) code(body *ast.BlockStmt) Code {
 		if _, ok := t.elementType(result.Type()); !ok {
 			continue
 		}
-		code.ResultTypes = append(code.ResultTypes, typeName(result.Type()))
+		code.Results = append(code.Results, IntegerResult{i + 1, typeName(result.Type())})
 		if result.Name() != "" {
 			t.addVariable(result, OriginLocal)
 			first = append(first, assign(TargetVariable{t.numbers[result]}, t.number(0)))

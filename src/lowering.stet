@@ -26,7 +26,7 @@ pub fn lower(code: Code, operation_count: Size) -> Program {
     free_slot: code.variables.size,
     slot_count: code.variables.size,
     sites: List.filled(operation_count, none),
-    returns: List.filled(code.result_types.size, []),
+    returns: List.filled(code.results.size, []),
   }
 
   builder.emit(:pass)

@@ -75,8 +75,8 @@ fn range_rows(code: Code, declared: [Range?], found: Evidence) -> List<List<Text
     }
   }
 
-  for at, type_name in code.result_types {
-    others.push(["result", "{at + 1}", type_name, range_or_never(found.returned[at])])
+  for at, output in code.results {
+    others.push(["result", "{output.number}", output.type_name, range_or_never(found.returned[at])])
   }
 
   inputs + others

@@ -33,12 +33,14 @@ pub type Body = understood(Code) | refused(Refusal)
 // The first thing in a function that the checker can't follow.
 pub data Refusal { position: Position, reason: Text }
 
-// `result_types` has just the results that hold integers. Expressions and blocks refer to each
-// other by their places in these lists, because a value that's nested hundreds deep can't cross
-// from Go.
+// Its number counts all of the function's results, from 1.
+pub data IntegerResult { number: Size, type_name: Text }
+
+// Expressions and blocks refer to each other by their places in these lists, because a value that's
+// nested hundreds deep can't cross from Go.
 pub data Code {
   variables: List<Variable>,
-  result_types: List<Text>,
+  results: List<IntegerResult>,
   expressions: List<Expression>,
   blocks: List<List<Statement>>,
   body: BlockId,
