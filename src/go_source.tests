@@ -137,6 +137,11 @@ test "a function may return an error, panic, and ignore parameters of other type
   expect read(source).all(function => function.body is :understood(_))
 }
 
+test "a package's variable is an input even if it's only read for a message" {
+  source = `import "fmt"; var limit int8; func f() error { return fmt.Errorf("over %d", limit) }`
+  expect read(source)[0].body is :understood(code) and code.variables.map(v => v.name) == ["limit"]
+}
+
 test "whatever could share or compare whole arrays is refused" {
   body = each(
     "s[0] = 1",
