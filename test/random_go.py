@@ -291,7 +291,7 @@ class Writer:
             n, value = new_operation(KINDS[op], kind, op), self.operand(kind, 1, op)
             return f"{place[0]} @{n}@{op}= {value[0]}", f'{{ p := &{place[1]}; *p = note("{name}", op({n}, "{op}", *p, {value[1]})) }}'
         if form <= 7:
-            jump = self.leave()
+            jump = both("panic({})", self.read_input(rng.choice(self.package))) if rng.random() < 0.2 else self.leave()
             if self.labels and rng.random() < 0.8:
                 jump = both(rng.choice(["break", "continue"]) + rng.choice(["", " " + rng.choice(self.labels)]))
             return both("if {} {{\n{}\n}}", self.condition(), jump)
