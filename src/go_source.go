@@ -390,7 +390,8 @@ func (t *translator) addVariable(v *types.Var, origin Origin) bool {
 	return true
 }
 
-func (t *translator) variable(name *ast.Ident) Int {
+// findVariable returns false if the name isn't that of a variable which holds integers.
+func (t *translator) findVariable(name *ast.Ident) (Int, bool) {
 	v, ok := t.Info.ObjectOf(name).(*types.Var)
 	if _, isKnown := t.numbers[v]; ok && !isKnown {
 		origin := OriginLocal
@@ -399,10 +400,15 @@ func (t *translator) variable(name *ast.Ident) Int {
 		}
 		ok = t.addVariable(v, origin)
 	}
+	return t.numbers[v], ok
+}
+
+func (t *translator) variable(name *ast.Ident) Int {
+	variable, ok := t.findVariable(name)
 	if !ok {
 		panic(t.refuse(name, "isn't known to be an integer"))
 	}
-	return t.numbers[v]
+	return variable
 }
 
 // Expressions
@@ -811,7 +817,11 @@ func (t *translator) returning(s *ast.ReturnStmt) (statements []Statement) {
 // matter, but any integer operation inside them does.
 func (t *translator) message(e ast.Expr) (statements []Statement) {
 	e = ast.Unparen(e)
-	if _, isName := e.(*ast.Ident); isName || t.IsConstant(e) {
+	if name, ok := e.(*ast.Ident); ok {
+		t.findVariable(name) // A package's variable that's read only here is still an input.
+		return nil
+	}
+	if t.IsConstant(e) {
 		return nil
 	}
 	if call, ok := e.(*ast.CallExpr); ok {
