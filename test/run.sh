@@ -29,3 +29,12 @@ expect_report 0 'Operations: 4 safe, 0 unproven.' \
   seq 200 | sed 's/.*/func loop&(n int32) (x int32) { for x < n { x++ }; return }/'
 } > large.go
 expect_report 0 'Operations: 30201 safe, 0 unproven.' large.go -r sum.x=-1000..1000
+
+# Code that's nested too deeply to follow mustn't take the rest of the report with it.
+repeated() { seq "$1" | sed "s/.*/$2/" | tr -d '\n'; }
+{
+  echo 'package p'
+  echo 'func half(x int) int { return x / 2 }'
+  echo "func least(x int) int { return min($(repeated 200000 'x, ')) }"
+} > deep.go
+expect_report 1 'Operations: 1 safe, 0 unproven.' deep.go
