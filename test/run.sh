@@ -36,5 +36,19 @@ repeated() { seq "$1" | sed "s/.*/$2/" | tr -d '\n'; }
   echo 'package p'
   echo 'func half(x int) int { return x / 2 }'
   echo "func least(x int) int { return min($(repeated 200000 'x, ')) }"
+  echo "func most(x int) int { return $(repeated 9 'max(') x $(repeated 9 "$(repeated 30000 ',x'))") }"
+  echo "func chains(x int) int { return $(repeated 9 '(') x $(repeated 9 "$(repeated 30000 '|x'))") }"
+  echo "func tests(x bool) bool { return $(repeated 9 '(') x $(repeated 9 "$(repeated 30000 '||x'))") }"
+  echo "func cases() { $(repeated 90000 'switch { default: ') $(repeated 90000 '}') }"
 } > deep.go
 expect_report 1 'Operations: 1 safe, 0 unproven.' deep.go
+[ "$(grep -c "isn't analyzed: .* is nested too deeply" report)" = 5 ]
+
+# Just short of that, it's followed.
+{
+  echo 'package p'
+  echo "func least(x int) int { return min($(repeated 49990 'x, ')) }"
+  echo "func tests(x bool) bool { return $(repeated 49990 '!')x }"
+  echo "func cases() { $(repeated 49990 'switch { default: ') $(repeated 49990 '}') }"
+} > deepest.go
+expect_report 0 'Operations: 0 safe, 0 unproven.' deepest.go
