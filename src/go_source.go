@@ -211,6 +211,7 @@ type translator struct {
 	numbers     map[*types.Var]Int
 	enclosing   []ast.Stmt // The loops and switches around the statement at hand, from the outermost.
 	labeled     map[string]ast.Stmt
+	nesting     int // How many statements and expressions are being translated, one inside another.
 	expressions []Expression
 	blocks      [][]Statement
 }
@@ -229,6 +230,17 @@ func (t *translator) add(e Expression) expressionID {
 func (t *translator) block(statements []Statement) blockID {
 	t.blocks = append(t.blocks, statements)
 	return len(t.blocks) - 1
+}
+
+// The lowering recurses, and its stack has room to spare at this depth.
+const maxNesting = 50_000
+
+// nest counts these levels until the function that it returns is called.
+func (t *translator) nest(node ast.Node, levels int) (leave func()) {
+	if t.nesting += levels; t.nesting > maxNesting {
+		panic(t.refuse(node, "is nested too deeply"))
+	}
+	return func() { t.nesting -= levels }
 }
 
 func (r reader) body(decl *ast.FuncDecl, sites []site) (body Body) {
@@ -436,6 +448,7 @@ var comparisons = map[token.Token]Comparison{
 func (t *translator) number(n int64) expressionID { return t.add(ExpressionConstant{big.NewInt(n)}) }
 
 func (t *translator) expression(e ast.Expr) expressionID {
+	defer t.nest(e, 1)()
 	if t.IsConstant(e) {
 		return t.constant(e, t.Info.Types[e].Value)
 	}
@@ -553,6 +566,7 @@ func (t *translator) call(e *ast.CallExpr) expressionID {
 }
 
 func (t *translator) fold(operator Operator, call *ast.CallExpr) expressionID {
+	defer t.nest(call, len(call.Args))()
 	result := t.expression(call.Args[0])
 	for _, next := range call.Args[1:] {
 		result = t.add(ExpressionArithmetic{operator, t.typeOf(call), result, t.expression(next), nil})
@@ -601,8 +615,12 @@ func (t *translator) statements(list []ast.Stmt) (statements []Statement) {
 }
 
 func (t *translator) statement(s ast.Stmt) []Statement {
+	if s == nil {
+		return nil
+	}
+	defer t.nest(s, 1)()
 	switch s := s.(type) {
-	case nil, *ast.EmptyStmt:
+	case *ast.EmptyStmt:
 		return nil
 	case *ast.BlockStmt:
 		return t.statements(s.List)
