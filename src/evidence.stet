@@ -23,6 +23,12 @@ pub spec fn Verdict.is_true_of(self, check: Check, x: Int, y: Int) -> Bool {
   }
 }
 
+// Whether an operation that's unproven has a doubt that follows from the ranges shown with it.
+pub spec fn Verdict.is_fair(self) -> Bool {
+  :unproven(check, operands, reason) = self else return true
+  doubt(check, operands.left, operands.right) == reason
+}
+
 // Whether the evidence is true of a step that a run takes, with `x` as its left operand.
 pub spec fn Evidence.is_true_of(self, program: Program, now: Snapshot, x: Int) -> Bool {
   step = program.steps.get(now.at) else return false
@@ -65,6 +71,7 @@ pub fn gather(program: Program, start: State, exact_passes: Size) -> Evidence {
   proved require loops_are_marked(program.steps)
   claim terminates
   claim result.verdicts.size == program.sites.size
+  claim every verdict in result.verdicts { verdict.is_fair() }
   claim every run: List<Snapshot> {
     if is_run(program.steps, start, run) { result.covers(program, run) }
   }
@@ -78,6 +85,7 @@ pub fn gather(program: Program, start: State, exact_passes: Size) -> Evidence {
 }
 
 fn judge(check: Check, seen: Operands?) -> Verdict {
+  claim result.is_fair()
   claim every x: i128, y: i128 {
     if seen is some(operands) and operands.left.has(x) and operands.right.has(y) {
       result.is_true_of(check, x, y)

@@ -39,6 +39,12 @@ fn review_all(options: Options) -> List<Review> {
     }
   }
 
+  // The review is for the width that was asked for, and with the very ranges that were checked.
+  claim before GoSource.read_package(_, int_bits) { int_bits == options.int_bits }
+  claim before Review.new(_, declared, exact_passes) {
+    Declarations.check(declared) returned _ and exact_passes == options.exact_passes
+  }
+
   var declarations = Declarations()
   for file in options.ranges { declarations.add_file(file.text(), io.read(file.path())) }
   for text in options.range { declarations.add(text, "--range {text}") }
@@ -71,6 +77,9 @@ fn main() -> u8 {
   claim every review_all returned reviews {
     result == 2 or result == if every review in reviews { review.passes() } { 0 } else { 1 }
   }
+
+  // Unless it stops at the command line, it exits with 0 or 1 just when it has written a report.
+  claim cli.report called or (result != 2) == (io.write_stdout returned _)
 
   options = cli.read<Options>("range-evidence") catch e { return cli.report(e) }
   reviews = review_all(options) catch e {

@@ -14,6 +14,11 @@ pub type Review { pub readonly function: Function, pub readonly outcome: Outcome
   // Every operation has a verdict.
   claim if @outcome is :analyzed(_, _, found) { found.verdicts.size == @function.operations.size }
 
+  // None is unproven without cause.
+  claim if @outcome is :analyzed(_, _, found) {
+    every verdict in found.verdicts { verdict.is_fair() }
+  }
+
 // Whether the function can be called with this value: it's an input's, and is in the range that was
 // declared for that input or, if none was, in its type.
 pub spec fn is_input(name: Text, code: Code, declarations: Declarations, cell: Cell) -> Bool {

@@ -62,7 +62,11 @@ pub data Variable {
   is_length: Bool,
 }
 
-pub fn Variable.is_input(self) -> Bool { @origin is not :local }
+pub fn Variable.is_input(self) -> Bool {
+  claim result == (@origin is :parameter | :package_level)
+
+  @origin is not :local
+}
 
 // Every value that it could hold.
 pub fn Variable.range(self) -> Range {
