@@ -41,9 +41,9 @@ An input with no range can be anything in its type. `--int-bits 32` is for code 
 ## What it follows
 - Integers, bools and arrays of them, and slices that are only read. Assignments, `if`, `switch`, `for`, `range`, `break`, `continue`, `return`, `panic`, `min`, `max` and `len`.
 - `time.Duration` and its units, the integer limits in `math`, and errors that are returned by name or made by `errors.New` or `fmt.Errorf`.
-- A function that uses anything else, such as another call, a constant from another package, a float, a struct, a pointer or `goto`, is reported as not analyzed, and all its operations are unproven.
+- A function that uses anything else, such as another call, a constant from another package, a float, a struct, a pointer, `goto` or over 50,000 levels of nesting, is reported as not analyzed, and all its operations are unproven.
 
-Each loop is followed pass by pass for its first 1,024 passes, and then widened until it settles. If a total in a longer loop is unproven, raise `--exact-passes`. Lowering it is quicker, which matters once a single loop has hundreds of variables and branches.
+Each loop is followed pass by pass for its first 1,024 passes, and then widened until it settles. If a total in a longer loop is unproven, raise `--exact-passes`. A single loop with hundreds of different constants and variables is slow however it's set, since a bound may stop at each constant: 100 such `case`s take under a second, and 400 take half a minute.
 
 Ranges don't record how two variables are related. So `a - b` after `if a > b` may be unproven, and so is `s[i]` unless `i` is below the shortest length that `s` can have. All of an array's elements share one range.
 
@@ -57,15 +57,16 @@ Each function is first translated into a graph of small steps, whose meaning is 
 - An addition, a conversion or an index is called safe whenever its operands' ranges show that it fits.
 
 **Proved** of the checker:
-- Every loop settles, so carrying ranges through a graph always comes to an end. After a loop's exact passes, any bound that still moves, of a variable that the loop changes, jumps to one of a fixed list of stops. No limit on the time is proved, and nor is it proved that the checker can't panic.
-- A range that's been read is never dropped or replaced. There's no report if it names a function or an input that doesn't exist, or doesn't fit that input's type. The inputs of a function that isn't analyzed aren't checked.
+- Every loop settles, so carrying ranges through a graph always comes to an end. After a loop's exact passes, any bound that still moves, of a variable that the loop changes, jumps to one of a fixed list of stops. That the search passes on the loop's list of those variables is only tested. No limit on the time is proved, and nor is it proved that the checker can't panic.
+- Adding a range never drops or replaces an earlier one. There's no report if one names a function or an input that doesn't exist, or doesn't fit that input's type. The inputs of a function that isn't analyzed aren't checked. Each function is reviewed with the ranges that were checked, and for the width of int that was asked for.
 - Every function that's found and asked for is reviewed, and every operation that's found in an analyzed one has a verdict.
-- A function has a point to justify if, and only if, it isn't analyzed or has an unproven operation. When a report is written, the exit code is 0 if there's no such function, and 1 if there is.
+- A function has a point to justify if, and only if, it isn't analyzed or has an unproven operation. When a report is written, the exit code is 0 if there's no such function, and 1 if there is. Once the command line is read, any other ending but a panic gives 2.
 
 **Checked on every run:** that the translation has each listed operation exactly once. A function where it would leave one out isn't analyzed. The checker stops with a panic, and no report, if it has one twice or is handed a constant or a starting range that's wider than 64 bits. No Go source is known to cause that.
 
-**Only tested:** reading Go and finding its functions, inputs and operations, the translation into steps, that the steps mean what Go does, reading the text of your ranges, the text of the report with its totals, how tight the ranges are, and how long it takes.
+**Only tested:** reading Go and finding its functions, inputs and operations, the translation into steps, that the steps mean what Go does, reading your ranges and gathering them from the files and options, the text of the report with its totals, how tight the ranges are, and how long it takes.
 - test/against_go.py has Go run 500 random functions, and compares every operand, variable and result that it meets with the printed report. It also checks each row's type or length and its verdict, the list under "Not shown safe", the totals and the exit code. test/against_go_32.sh does the same where an int has 32 bits, if the machine can run such a program.
 - test/nothing_guessed.py has Go run 1,500 random functions that use another package's constants, or code that can't be followed. Each has to be refused or have exactly Go's result, with all its operations listed.
+- test/package_level.py draws 600 package variables from another package's structs, generics and types, with each way to import it. There has to be a report, Go has to agree with every type in it, and each initializer that has an operation has to be listed.
 
-go/parser and go/types are trusted, except that go/types makes guesses about packages that aren't loaded. src/typecheck/guesses.go undoes the ones that are known.
+go/parser and go/types are trusted, except that go/types makes guesses about packages that aren't loaded. src/typecheck/guesses.go undoes the ones that are known, and there may be others.
