@@ -1,19 +1,25 @@
 # Notes
 
 ## Open questions about the spec
-- **How do reviewers give ranges?** SPEC.md doesn't say. They go on the command line or in a file of their own, since a reviewer shouldn't have to edit the source under review.
-- **What is "self-contained"?** Taken to mean that the function calls nothing of its own and changes nothing outside itself. Any other function is reported as not analyzed, and its operations are unproven.
-- **Which operations are marked?** SPEC.md names additions, conversions, divisions and indexes. Subtractions, multiplications, negations, remainders and shifts can go wrong in the same ways, so they're marked too.
-- **Should imports be loaded?** SPEC.md has go/types supply every width and constant. No import is read today, so a report needs nothing but the files given. The price is that functions which depend on an import are refused, and that each guess go/types makes about one has to be found and undone. Loading them would need the module's dependencies and a Go installation wherever a report is made.
+- **Does a call run what `fmt` calls for it?** `fmt.Errorf("%v", m)` runs m's `String` or `Error` method, through an interface. As before, that leaves the function analyzed and isn't listed. So such a method's operations are judged only in its own section, and not in the verdict of a call that formats a value.
 
 ## Rules that must always hold
-1. A range never leaves out a value that can occur for the inputs that I declared.
+1. A range never leaves out a value that can occur for the inputs that I declared, through any depth of calls, even unproven ones.
 2. Bounds are exact whole numbers. Nothing overflows or is rounded inside the checker.
 3. An operation is called safe only when its entire range fits: it can't overflow, lose a value, divide by zero or index outside its array.
 4. Nothing passes in silence. Code that the checker can't follow is reported, and so is a range of mine that it can't use.
-5. Every loop settles, so I always get a report.
+5. Every loop settles, and I always get a report, however the functions call each other.
+6. A call is safe only if its arguments keep to the helper's declared ranges and no operation that it runs, however deep, can go wrong.
 
 ## Other rules
+- A function is self-contained if it changes nothing outside itself, and calls only the package's own self-contained functions and methods, which are its *helpers*. Any other function is reported as not analyzed, and its operations are unproven.
+- Each direct call to one of the package's own functions or methods is an operation, even with constant arguments, in an initializer or in code that isn't analyzed.
+- A call's results come from its arguments' ranges, and are never cut down to the helper's declared ranges. A package's variable that a helper reads has the range declared for that helper, and isn't an input of its callers. A helper's own section comes from its declared ranges alone.
+- A call in a loop is followed at each pass. Its row, like any other, is worked out from its arguments' ranges over all the passes.
+- What follows a call that can't return is never reached, taking a statement's operands from left to right. Its row has no results. A helper's `panic` doesn't make the call unproven.
+- A bool is 0 or 1 in a call's row too. An argument for which the helper has no input row, such as a text, an error or a parameter named `_`, is left out of the row, but the operations in it are judged.
+- A function that can call itself isn't analyzed, even if the call is never reached. Nor is a caller of a function that isn't analyzed. The reason given is the first thing that can't be followed, except that a recursive function is never blamed on another helper.
+- Any comparison of an error with nil may go either way, even just after the error is made.
 - An expression whose operands are all constants isn't listed, since go/types works it out exactly and rejects one that doesn't fit. If it can't, because one comes from another package, the expression is unproven, unless it's in a constant or a type outside every function, which is left to Go's compiler. `&`, `|`, `^` and `&^` aren't listed either, since they can't overflow.
 - Wrapping around is never safe, even for an unsigned type or where it's meant. What follows an operation that may wrap is judged with any value of its type.
 - What follows a doubtful division or index is judged as if the program went on.
