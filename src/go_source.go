@@ -547,6 +547,28 @@ func (t *translator) callee(call *ast.CallExpr) string {
 	return ""
 }
 
+// named returns the function or the method that a call names, or nil if it names neither. It also
+// returns the x of `x.Method()`, which is nil in `T.Method(x)`.
+func (r reader) named(call *ast.CallExpr) (function *types.Func, receiver ast.Expr) {
+	switch name := typecheck.Uninstantiated(call.Fun).(type) {
+	case *ast.Ident:
+		function, _ = r.Info.Uses[name].(*types.Func)
+	case *ast.SelectorExpr:
+		function, _ = r.Info.Uses[name.Sel].(*types.Func)
+		if found := r.Info.Selections[name]; found != nil && found.Kind() == types.MethodVal {
+			receiver = name.X
+		}
+	}
+	return function, receiver
+}
+
+// Each of these methods divides a duration by its unit, rounding toward 0.
+var durationUnits = map[string]int64{
+	"(time.Duration).Milliseconds": 1_000_000,
+	"(time.Duration).Microseconds": 1_000,
+	"(time.Duration).Nanoseconds":  1,
+}
+
 func (t *translator) call(e *ast.CallExpr) expressionID {
 	if t.Info.Types[e.Fun].IsType() {
 		return t.add(ExpressionConversion{t.expression(e.Args[0]), t.typeOf(e.Args[0]), t.typeOf(e), t.operation(e)})
@@ -561,6 +583,15 @@ func (t *translator) call(e *ast.CallExpr) expressionID {
 		return t.fold(OperatorMinimum, e)
 	case "max":
 		return t.fold(OperatorMaximum, e)
+	}
+	if method, duration := t.named(e); method != nil {
+		operands := e.Args
+		if duration != nil {
+			operands = append([]ast.Expr{duration}, operands...)
+		}
+		if unit, ok := durationUnits[method.FullName()]; ok && len(operands) == 1 {
+			return t.add(ExpressionArithmetic{OperatorDivide, IntegerTypeInt64, t.expression(operands[0]), t.number(unit), nil})
+		}
 	}
 	panic(t.refuse(e, "is a call, so the function isn't self-contained"))
 }

@@ -372,3 +372,13 @@ test "the items of a type that isn't loaded can leave out their own types" {
 // If its type isn't loaded, nothing keeps a constant within 64 bits.
 expect refusal(`import "track"; func f() { var _ track.Ratio = 1 << 64 }`)
   == "`1 << 64` isn't known to be an integer"
+
+test "only a duration's own whole units are followed" {
+  call = each("d.Seconds()", "d.Abs()", "p.Milliseconds()", "s.Milliseconds()", "i.Milliseconds()")
+  source = """
+    import "time"
+    type (S struct\{ time.Duration }; I interface\{ Milliseconds() int64 })
+    func f(d time.Duration, p *time.Duration, s S, i I) \{ _ = {call} }
+    """
+  expect is_refused_without_error(source)
+}

@@ -271,3 +271,15 @@ test "an untyped constant that's shifted takes its width from where it's used" {
     == "outside_type outside_type"
   expect verdicts(`func f(n uint) uint16 { return 1<<n + 1 }`, [(0, 8)]) == "safe safe"
 }
+
+test "a duration's whole units are rounded toward 0, and aren't listed" {
+  source = `
+    import "time"
+    func f(d time.Duration) (a, b, c, e int64) {
+      return d.Milliseconds(), time.Duration.Microseconds(d), (d.Nanoseconds)(), time.Hour.Milliseconds()
+    }
+    `
+  expect returned(source, [(-1_999_999, 2_999_999)])
+    == "-1..2, -1999..2999, -1999999..2999999, 3600000"
+  expect verdicts(source) == ""
+}
