@@ -161,6 +161,8 @@ func (r reader) sites(root ast.Node) []site {
 		case *ast.CallExpr:
 			if r.Info.Types[node.Fun].IsType() {
 				add(node, node.Lparen, OperationKindConversion, node)
+			} else if r.Helper(node) != nil {
+				sites = append(sites, site{node, node.Lparen, OperationKindCall})
 			}
 		case *ast.IndexExpr:
 			switch underlying(r.Info.TypeOf(node.X)).(type) {
@@ -547,21 +549,6 @@ func (t *translator) callee(call *ast.CallExpr) string {
 	return ""
 }
 
-// named returns the function or the method that a call names, or nil if it names neither. It also
-// returns the x of `x.Method()`, which is nil in `T.Method(x)`.
-func (r reader) named(call *ast.CallExpr) (function *types.Func, receiver ast.Expr) {
-	switch name := typecheck.Uninstantiated(call.Fun).(type) {
-	case *ast.Ident:
-		function, _ = r.Info.Uses[name].(*types.Func)
-	case *ast.SelectorExpr:
-		function, _ = r.Info.Uses[name.Sel].(*types.Func)
-		if found := r.Info.Selections[name]; found != nil && found.Kind() == types.MethodVal {
-			receiver = name.X
-		}
-	}
-	return function, receiver
-}
-
 // Each of these methods divides a duration by its unit, rounding toward 0.
 var durationUnits = map[string]int64{
 	"(time.Duration).Milliseconds": 1_000_000,
@@ -584,7 +571,7 @@ func (t *translator) call(e *ast.CallExpr) expressionID {
 	case "max":
 		return t.fold(OperatorMaximum, e)
 	}
-	if method, duration := t.named(e); method != nil {
+	if method, duration := t.Named(e); method != nil {
 		operands := e.Args
 		if duration != nil {
 			operands = append([]ast.Expr{duration}, operands...)

@@ -382,3 +382,43 @@ test "only a duration's own whole units are followed" {
     """
   expect is_refused_without_error(source)
 }
+
+const callable = `
+  import "track"
+  type (M int; Box[T any] struct{ M }; Getter interface{ Get() int }; Far track.Metres)
+  var (m M; box Box[int]; getter Getter; value = one; far Far)
+  func (m M) Get() int { return 1 }
+  func (m *M) Reset() int { *m = 0; return 1 }
+  func (b Box[T]) Size() int { return 1 }
+  func (f Far) Get() int { return 1 }
+  func one() int { return 1 }
+  func generic[T any](x T) int { return 1 }
+  func variadic(xs ...int) int { return 1 }
+  `
+
+test "a direct call to the package's own code is listed, wherever it is" {
+  call = each(
+    "one()",
+    "(one)()",
+    "m.Get()",
+    "M.Get(3)",
+    "m.Reset()",
+    "box.Get()",
+    "box.Size()",
+    "far.Get()",
+    "generic(1)",
+    "generic[int](1)",
+    "generic(track.Limit)",
+    "variadic(1, 2)",
+  )
+  place = each("var v = #", "func f() \{ defer # }", "func f() \{ _ = func() \{ # } }")
+  listed = operations("{callable}\n{place.replace("#", call)}")
+  expect listed.size == 1 and listed[0].ends_with(" call {call}")
+}
+
+expect operations("{callable}\nvar v = track.Table\{one(): 1}") == ["a.go:12:24 call one()"]
+
+test "no other call is listed" {
+  call = each("value()", "getter.Get()", "Getter.Get(m)", "track.One()", "one := value; one()")
+  expect operations("{callable}\nfunc f() \{ {call} }").is_empty()
+}

@@ -86,13 +86,14 @@ test "the operations of a function that isn't analyzed are unproven" with scenar
   stdout = """
     Twice (calls.go:3)
       not analyzed, because of line 3: `double(x + 1)` is a call, so the function isn't self-contained
-      unproven  3:41  addition  x + 1  not analyzed
+      unproven  3:38  call      double(x + 1)  not analyzed
+      unproven  3:41  addition  x + 1          not analyzed
 
     Not shown safe:
       calls.go:3:32: Twice isn't analyzed: `double(x + 1)` is a call, so the function isn't self-contained
 
     Functions: 0 analyzed, 1 not analyzed. An int has 64 bits.
-    Operations: 0 safe, 1 unproven.
+    Operations: 0 safe, 2 unproven.
 
     """
   with_tool(() => {

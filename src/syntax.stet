@@ -22,6 +22,7 @@ pub type OperationKind =
   | shift
   | conversion
   | index
+  | call  // A direct call to one of the package's own functions or methods.
 
 // An operation that needs a verdict. Its position is that of its operator or its opening bracket.
 pub data Operation { position: Position, kind: OperationKind, source: Text }

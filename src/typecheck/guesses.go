@@ -99,7 +99,7 @@ func (p *Package) hidePromotion(selector *ast.SelectorExpr) (undo []func()) {
 
 // Given `func sum[T any](track.List[T], T) T`, go/types takes `sum([]uint64{}, 0)` to be an int.
 func (p *Package) hideInference(call *ast.CallExpr) (undo []func()) {
-	name, _ := Uninstantiated(call.Fun).(*ast.Ident)
+	name, _ := uninstantiated(call.Fun).(*ast.Ident)
 	function, ok := p.Info.Uses[name].(*types.Func)
 	if !ok || function.Signature().TypeParams().Len() == 0 || !p.dependsOnUnloaded(call) {
 		return nil
@@ -107,15 +107,15 @@ func (p *Package) hideInference(call *ast.CallExpr) (undo []func()) {
 	return hide(&call.Fun)
 }
 
-// Uninstantiated returns the f of `f`, `(f)` or `f[int]`.
-func Uninstantiated(e ast.Expr) ast.Expr {
+// uninstantiated returns the f of `f`, `(f)` or `f[int]`.
+func uninstantiated(e ast.Expr) ast.Expr {
 	switch e := e.(type) {
 	case *ast.ParenExpr:
-		return Uninstantiated(e.X)
+		return uninstantiated(e.X)
 	case *ast.IndexExpr:
-		return Uninstantiated(e.X)
+		return uninstantiated(e.X)
 	case *ast.IndexListExpr:
-		return Uninstantiated(e.X)
+		return uninstantiated(e.X)
 	}
 	return e
 }

@@ -29,7 +29,9 @@ type Package struct {
 	// Broken has the first type error in each function that has one.
 	Broken map[*ast.FuncDecl]Problem
 
-	contents map[*token.File][]byte
+	contents     map[*token.File][]byte
+	scope        *types.Scope
+	declarations map[types.Object]*ast.FuncDecl
 
 	// unloaded has the place of each name that's taken from a package that isn't loaded, and of each
 	// that's declared in terms of one.
@@ -90,7 +92,9 @@ func (p *Package) checkOnce() (first *Problem) {
 		typeError := err.(types.Error)
 		problems = append(problems, Problem{typeError.Pos, typeError.Msg})
 	}
-	config.Check(Path, p.Fset, p.Files, p.Info) // Every error has gone to config.Error.
+	checked, _ := config.Check(Path, p.Fset, p.Files, p.Info) // Every error has gone to config.Error.
+	p.scope = checked.Scope()
+	p.findDeclarations()
 	p.findUnloaded()
 
 	for _, problem := range problems {

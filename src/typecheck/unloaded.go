@@ -41,7 +41,7 @@ func (p *Package) IsMistake(problem Problem, around ast.Node) bool {
 // IsUnknownName is true of `track.Metres` or `track.Scaled[int]`, and of any name in a key of another
 // package's literal, where go/types doesn't look. Such a name may be a type's.
 func (p *Package) IsUnknownName(e ast.Expr) bool {
-	switch e := Uninstantiated(e).(type) {
+	switch e := uninstantiated(e).(type) {
 	case *ast.Ident:
 		return p.Info.Uses[e] == nil
 	case *ast.SelectorExpr:
