@@ -15,7 +15,7 @@ import (
 )
 
 func ReadPackage(files []SourceFile, intBits Int) ([]Function, error) {
-	r := reader{typecheck.New(intBits)}
+	r := reader{Package: typecheck.New(intBits), understood: map[*ast.FuncDecl]Int{}}
 	for _, file := range files {
 		if problem := r.Parse(file.Name, file.Contents); problem != nil {
 			return nil, r.invalid(*problem)
@@ -26,20 +26,36 @@ func ReadPackage(files []SourceFile, intBits Int) ([]Function, error) {
 	}
 
 	var functions []Function
+	places := map[*ast.FuncDecl]Int{}
 	for _, file := range r.Files {
 		for _, decl := range file.Decls {
 			switch decl := decl.(type) {
 			case *ast.FuncDecl:
-				functions = append(functions, r.function(decl))
+				places[decl] = len(functions)
+				functions = append(functions, Function{})
 			case *ast.GenDecl:
 				functions = append(functions, r.initializers(decl)...)
 			}
 		}
 	}
+
+	var order []*ast.FuncDecl
+	order, r.recursive = r.HelpersFirst()
+	for _, decl := range order {
+		function := r.function(decl)
+		functions[places[decl]] = function
+		if _, ok := function.Body.(BodyUnderstood); ok {
+			r.understood[decl] = places[decl]
+		}
+	}
 	return functions, nil
 }
 
-type reader struct{ *typecheck.Package }
+type reader struct {
+	*typecheck.Package
+	recursive  map[*ast.FuncDecl]*ast.CallExpr
+	understood map[*ast.FuncDecl]Int // Those so far, with their places in the list of functions.
+}
 
 func (r reader) invalid(problem typecheck.Problem) InvalidSource {
 	return InvalidSource{r.position(problem.Pos), oneLine(problem.Message)}
@@ -69,13 +85,17 @@ func (r reader) refuse(node ast.Node, why string) Refusal {
 	return Refusal{r.position(node.Pos()), fmt.Sprintf("`%s` %s", r.excerpt(node), why)}
 }
 
-func (r reader) function(decl *ast.FuncDecl) Function {
-	function := Function{Name: decl.Name.Name, Position: r.position(decl.Name.Pos())}
-	if decl.Recv.NumFields() > 0 {
-		receiver := strings.Trim(types.ExprString(decl.Recv.List[0].Type), "(*)")
-		receiver, _, _ = strings.Cut(receiver, "[")
-		function.Name = receiver + "." + function.Name
+func functionName(decl *ast.FuncDecl) string {
+	if decl.Recv.NumFields() == 0 {
+		return decl.Name.Name
 	}
+	receiver := strings.Trim(types.ExprString(decl.Recv.List[0].Type), "(*)")
+	receiver, _, _ = strings.Cut(receiver, "[")
+	return receiver + "." + decl.Name.Name
+}
+
+func (r reader) function(decl *ast.FuncDecl) Function {
+	function := Function{Name: functionName(decl), Position: r.position(decl.Name.Pos())}
 	sites := r.sites(decl)
 	function.Operations = r.operations(sites)
 	function.Body = r.body(decl, sites)
@@ -206,6 +226,7 @@ func mayBe(properties types.BasicInfo, t types.Type) bool {
 // panics with a Refusal on anything else.
 type translator struct {
 	reader
+	decl        *ast.FuncDecl
 	signature   *types.Signature
 	operationAt map[ast.Node]*Int
 	translated  map[ast.Node]bool
@@ -268,6 +289,7 @@ func (r reader) body(decl *ast.FuncDecl, sites []site) (body Body) {
 
 	t := &translator{
 		reader:      r,
+		decl:        decl,
 		signature:   r.Info.Defs[decl.Name].Type().(*types.Signature),
 		operationAt: map[ast.Node]*Int{},
 		translated:  map[ast.Node]bool{},
@@ -580,7 +602,25 @@ func (t *translator) call(e *ast.CallExpr) expressionID {
 			return t.add(ExpressionArithmetic{OperatorDivide, IntegerTypeInt64, t.expression(operands[0]), t.number(unit), nil})
 		}
 	}
-	panic(t.refuse(e, "is a call, so the function isn't self-contained"))
+	t.helper(e)
+	panic(t.refuse(e, notFollowed))
+}
+
+const notFollowed = "is a call, so the function isn't self-contained"
+
+// helper returns the place of the function that a call runs, in the list of functions.
+func (t *translator) helper(call *ast.CallExpr) Int {
+	helper := t.Helper(call)
+	place, isUnderstood := t.understood[helper]
+	switch {
+	case isUnderstood:
+		return place
+	case helper == nil:
+		panic(t.refuse(call, notFollowed))
+	case t.recursive[t.decl] != nil:
+		panic(t.refuse(t.recursive[t.decl], "is recursive"))
+	}
+	panic(t.refuse(call, fmt.Sprintf("calls %s, which isn't analyzed", functionName(helper))))
 }
 
 func (t *translator) fold(operator Operator, call *ast.CallExpr) expressionID {

@@ -422,3 +422,59 @@ test "no other call is listed" {
   call = each("value()", "getter.Get()", "Getter.Get(m)", "track.One()", "one := value; one()")
   expect operations("{callable}\nfunc f() \{ {call} }").is_empty()
 }
+
+fn refusals(source: Str) -> List<Text> {
+  read(source).map(function => if function.body is :refused(found) { found.reason } else { "" })
+}
+
+test "a function that can call itself is refused, and so are its callers" {
+  source = `
+    type M int
+    func top(m M) bool { return caller(m) }
+    func (m M) Even() bool { return m == 0 || odd(m - 1) }
+    func odd(m M) bool { return scaled(1) > 0 && m.Even() }
+    func caller(m M) bool { return m.Even() }
+    func scaled(x float64) int { return int(x) }
+    `
+  expect refusals(source) == [
+    "`caller(m)` calls caller, which isn't analyzed",
+    "`odd(m - 1)` is recursive",
+    "`m.Even()` is recursive",
+    "`m.Even()` calls M.Even, which isn't analyzed",
+    "`x` isn't known to be an integer",
+  ]
+}
+
+test "recursion is found through code that isn't followed" {
+  expect refusals(`func f() { g() }; func g() { defer f() }`)
+    == ["`g()` is recursive", "`defer f()` isn't supported"]
+}
+
+type Member = Int where 0 <= it < 6
+
+test "a function is called recursive just when its calls lead back to it" (
+  calls: List<(Member, Member)>,
+) {
+  var bodies = List<Text>.filled(6, ""), reaches = [[false; 6]; 6]
+  for (caller, helper) in calls {
+    bodies[caller].add("f{helper}(); ")
+    reaches[caller][helper] = true
+  }
+
+  for via in 0..6 {
+    for from in 0..6 {
+      for to in 0..6 {
+        if reaches[from][via] and reaches[via][to] { reaches[from][to] = true }
+      }
+    }
+  }
+
+  source = List.filled_by(6, n => "func f{n}() \{ {bodies[n]} _ = 1.5 }").join("\n")
+  for n, reason in refusals(source) {
+    first = calls.first_where(call => call.0 == n and reaches[call.1][n])
+    expect match first {
+      some((_, helper)) => reason == "`f{helper}()` is recursive"
+      none => not reason.ends_with("is recursive")
+    }
+  }
+}

@@ -3,6 +3,7 @@ package typecheck
 import (
 	"go/ast"
 	"go/types"
+	"math"
 )
 
 // Named returns the function or the method that a call names, or nil if it names neither. It also
@@ -50,4 +51,46 @@ func (p *Package) findDeclarations() {
 	for _, function := range p.functions() {
 		p.declarations[p.Info.Defs[function.Name]] = function
 	}
+}
+
+// HelpersFirst orders the functions so that each comes after those that it calls, unless they can
+// call it back. It also returns, for each that can call itself, its first call that leads back to it.
+func (p *Package) HelpersFirst() (order []*ast.FuncDecl, recursive map[*ast.FuncDecl]*ast.CallExpr) {
+	// This is Tarjan's search for strongly connected components. A function stays pending for as long
+	// as it can reach one that's still being visited.
+	const finished = math.MaxInt
+	var pending []*ast.FuncDecl
+	earliest := map[*ast.FuncDecl]int{} // The first place in `pending` that each is known to reach.
+	recursive = map[*ast.FuncDecl]*ast.CallExpr{}
+
+	var visit func(*ast.FuncDecl)
+	visit = func(function *ast.FuncDecl) {
+		if _, isVisited := earliest[function]; isVisited {
+			return
+		}
+		place := len(pending)
+		pending, earliest[function] = append(pending, function), place
+		for node := range ast.Preorder(function) {
+			call, isCall := node.(*ast.CallExpr)
+			if !isCall || p.Helper(call) == nil {
+				continue
+			}
+			helper := p.Helper(call)
+			visit(helper)
+			earliest[function] = min(earliest[function], earliest[helper])
+			if earliest[helper] != finished && recursive[function] == nil {
+				recursive[function] = call
+			}
+		}
+		if earliest[function] == place {
+			for _, member := range pending[place:] {
+				earliest[member] = finished
+			}
+			order, pending = append(order, pending[place:]...), pending[:place]
+		}
+	}
+	for _, function := range p.functions() {
+		visit(function)
+	}
+	return order, recursive
 }
