@@ -379,6 +379,18 @@ func (t *translator) isSlice(e ast.Expr) bool {
 	return ok
 }
 
+func (t *translator) isError(e ast.Expr) bool {
+	return types.Identical(underlying(t.Info.TypeOf(e)), types.Universe.Lookup("error").Type().Underlying())
+}
+
+func (t *translator) isLocalError(e ast.Expr) bool {
+	name, _ := ast.Unparen(e).(*ast.Ident)
+	v, ok := t.Info.ObjectOf(name).(*types.Var)
+	return ok && t.isError(name) && !isPackageLevel(v)
+}
+
+func isPackageLevel(v *types.Var) bool { return v.Parent() == v.Pkg().Scope() }
+
 func (t *translator) typeOf(e ast.Expr) IntegerType {
 	integerType, ok := t.integerType(t.Info.TypeOf(e))
 	if !ok {
@@ -431,7 +443,7 @@ func (t *translator) findVariable(name *ast.Ident) (Int, bool) {
 	v, ok := t.Info.ObjectOf(name).(*types.Var)
 	if _, isKnown := t.numbers[v]; ok && !isKnown {
 		origin := OriginLocal
-		if v.Parent() == v.Pkg().Scope() {
+		if isPackageLevel(v) {
 			origin = OriginPackageLevel
 		}
 		ok = t.addVariable(v, origin)
@@ -541,6 +553,11 @@ func (t *translator) allOnes(e ast.Expr) expressionID {
 }
 
 func (t *translator) binary(e *ast.BinaryExpr) expressionID {
+	for _, pair := range [][2]ast.Expr{{e.X, e.Y}, {e.Y, e.X}} {
+		if t.isError(pair[0]) && t.Info.Types[pair[1]].IsNil() {
+			return t.add(ExpressionNilTest{t.ignored(pair[0])})
+		}
+	}
 	left, right := t.expression(e.X), t.expression(e.Y)
 	if comparison, ok := comparisons[e.Op]; ok {
 		t.typeOf(e.X) // This refuses a comparison of whole arrays.
@@ -662,8 +679,11 @@ func (t *translator) array(e *ast.CompositeLit) expressionID {
 // Statements
 
 func assign(target Target, value expressionID) Statement {
-	return StatementAssign{[]Assignment{{target, value}}}
+	return StatementAssign{[]Target{target}, []expressionID{value}}
 }
+
+// workOut takes an expression that has no value.
+func workOut(ignored expressionID) Statement { return StatementAssign{nil, []expressionID{ignored}} }
 
 func (t *translator) statements(list []ast.Stmt) (statements []Statement) {
 	for _, s := range list {
@@ -718,7 +738,7 @@ func (t *translator) statement(s ast.Stmt) []Statement {
 		return t.returning(s)
 	case *ast.ExprStmt:
 		if call, ok := ast.Unparen(s.X).(*ast.CallExpr); ok && t.callee(call) == "panic" {
-			return append(t.message(call.Args[0]), StatementLeave{})
+			return []Statement{workOut(t.ignored(call.Args[0])), StatementLeave{}}
 		}
 		return []Statement{assign(TargetBlank{}, t.expression(s.X))}
 	}
@@ -734,7 +754,7 @@ func (t *translator) declaration(decl *ast.GenDecl) (statements []Statement) {
 		var names []ast.Expr
 		for _, name := range spec.Names {
 			names = append(names, name)
-			if len(spec.Values) == 0 {
+			if len(spec.Values) == 0 && !t.isLocalError(name) {
 				statements = append(statements, assign(t.target(name), t.number(0)))
 			}
 		}
@@ -745,19 +765,31 @@ func (t *translator) declaration(decl *ast.GenDecl) (statements []Statement) {
 	return statements
 }
 
-func (t *translator) assignment(s ast.Node, targets, values []ast.Expr) []Statement {
-	var assignments []Assignment
-	for i, value := range values[:min(len(values), len(targets))] {
-		next := Assignment{Value: t.expression(value), Target: t.target(targets[i])}
-		if _, isElement := next.Target.(TargetElementOf); isElement {
-			assignments = append(assignments, Assignment{TargetBlank{}, t.expression(targets[i])})
+func isBlank(e ast.Expr) bool {
+	name, ok := ast.Unparen(e).(*ast.Ident)
+	return ok && name.Name == "_"
+}
+
+func (t *translator) assignment(s ast.Node, left, right []ast.Expr) []Statement {
+	// Go works out the indexes on the left before anything on the right.
+	var blanks, targets []Target
+	var elements, values []expressionID
+	for i, value := range right[:min(len(right), len(left))] {
+		if t.isLocalError(left[i]) || isBlank(left[i]) && t.isError(value) {
+			values = append(values, t.ignored(value))
+			continue
 		}
-		assignments = append(assignments, next)
+		values = append(values, t.expression(value))
+		target := t.target(left[i])
+		if _, isElement := target.(TargetElementOf); isElement {
+			blanks, elements = append(blanks, TargetBlank{}), append(elements, t.expression(left[i]))
+		}
+		targets = append(targets, target)
 	}
-	if len(values) != len(targets) {
+	if len(right) != len(left) {
 		panic(t.refuse(s, "isn't supported"))
 	}
-	return []Statement{StatementAssign{assignments}}
+	return []Statement{StatementAssign{append(blanks, targets...), append(elements, values...)}}
 }
 
 // update is for statements such as `x += 2` and `x++`.
@@ -769,7 +801,7 @@ func (t *translator) update(s ast.Stmt, target ast.Expr, op token.Token, value e
 func (t *translator) target(e ast.Expr) Target {
 	switch e := ast.Unparen(e).(type) {
 	case *ast.Ident:
-		if e.Name == "_" {
+		if isBlank(e) {
 			return TargetBlank{}
 		}
 		return TargetVariable{t.changed(e)}
@@ -861,37 +893,41 @@ func (t *translator) choice(s *ast.SwitchStmt) Statement {
 	return choice
 }
 
-func (t *translator) returning(s *ast.ReturnStmt) (statements []Statement) {
+func (t *translator) returning(s *ast.ReturnStmt) []Statement {
 	results := t.signature.Results()
 	if len(s.Results) > 0 && len(s.Results) != results.Len() {
 		panic(t.refuse(s.Results[0], "is a call, so the function isn't self-contained"))
 	}
-	var named []Assignment
-	var values []expressionID
+	var targets []Target
+	var named, values []expressionID
 	for i := range results.Len() {
-		_, isInteger := t.elementType(results.At(i).Type())
-		variable, isNamed := t.numbers[results.At(i)]
-		switch {
-		case isNamed:
-			if len(s.Results) > 0 {
-				named = append(named, Assignment{TargetVariable{variable}, t.expression(s.Results[i])})
-			}
-			values = append(values, t.add(ExpressionVariable{variable}))
-		case isInteger:
-			values = append(values, t.expression(s.Results[i]))
-		case len(s.Results) > 0:
-			statements = append(statements, t.message(s.Results[i])...)
+		if variable, isNamed := t.numbers[results.At(i)]; isNamed {
+			targets, named = append(targets, TargetVariable{variable}), append(named, t.add(ExpressionVariable{variable}))
 		}
 	}
-	if len(named) > 0 {
-		statements = append(statements, StatementAssign{named})
+	for i, value := range s.Results {
+		if _, isInteger := t.elementType(results.At(i).Type()); isInteger {
+			values = append(values, t.expression(value))
+		} else {
+			values = append(values, t.ignored(value))
+		}
 	}
-	return append(statements, StatementLeave{values})
+	switch {
+	case len(s.Results) == 0:
+		return []Statement{StatementLeave{named}}
+	case len(named) == 0:
+		return []Statement{StatementLeave{values}}
+	}
+	return []Statement{StatementAssign{targets, values}, StatementLeave{named}}
 }
 
-// message accepts the errors and texts with which a function returns or panics. Their values don't
-// matter, but any integer operation inside them does.
-func (t *translator) message(e ast.Expr) (statements []Statement) {
+// ignored accepts errors and texts as well as integers. Their values don't matter, but any integer
+// operation inside them does.
+func (t *translator) ignored(e ast.Expr) expressionID {
+	return t.add(ExpressionIgnored{t.partsToJudge(e)})
+}
+
+func (t *translator) partsToJudge(e ast.Expr) (parts []expressionID) {
 	e = ast.Unparen(e)
 	if name, ok := e.(*ast.Ident); ok {
 		t.findVariable(name) // A package's variable that's read only here is still an input.
@@ -904,10 +940,10 @@ func (t *translator) message(e ast.Expr) (statements []Statement) {
 		switch t.callee(call) {
 		case "errors.New", "fmt.Errorf", "fmt.Sprintf":
 			for _, argument := range call.Args {
-				statements = append(statements, t.message(argument)...)
+				parts = append(parts, t.partsToJudge(argument)...)
 			}
-			return statements
+			return parts
 		}
 	}
-	return []Statement{assign(TargetBlank{}, t.expression(e))}
+	return []expressionID{t.expression(e)}
 }

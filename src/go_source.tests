@@ -478,3 +478,8 @@ test "a function is called recursive just when its calls lead back to it" (
     }
   }
 }
+
+test "any other use of an error is refused" {
+  body = each("shared = err", "_ = err == shared", "_ = err.Error()", "_ = &err", "_ = s == nil")
+  expect is_refused_without_error("var shared error; func f(err error, s []int) \{ {body} }")
+}

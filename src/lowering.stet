@@ -2,7 +2,7 @@
 import big { Integer }
 import ./comparison { Comparison }
 import ./graph { Action, Operand, Step, loops_are_marked, only_changes }
-import ./syntax { Assignment, BlockId, Case, Code, Count, ExpressionId, Target }
+import ./syntax { BlockId, Case, Code, Count, ExpressionId, Target }
 import ./verdict { Check }
 
 // The step whose two operands decide whether an operation is safe.
@@ -145,7 +145,7 @@ fn Builder.value(edit self, expression: ExpressionId) -> Operand {
 
       :slot(slot)
     }
-    :compare(_, _, _) | :opposite(_) | :both(_, _) | :either(_, _) => {
+    :compare(_, _, _) | :opposite(_) | :both(_, _) | :either(_, _) | :nil_test(_) => {
       slot = @new_slot()
       if_false = @test(expression)
       @emit(:assign(slot), one)
@@ -154,7 +154,29 @@ fn Builder.value(edit self, expression: ExpressionId) -> Operand {
       @open.append(after_true)
       :slot(slot)
     }
+    :ignored(_) => panic("it's only found in a list of values")
   }
+}
+
+// Works out the expressions from left to right, and returns the values that they have.
+fn Builder.values(
+  edit self,
+  expressions: [ExpressionId],
+  as_copies: Bool = false,
+) -> List<Operand> {
+  var values = List<Operand>()
+  for expression in expressions {
+    match @code.expressions[expression] {
+      :ignored(parts) => for part in parts {
+        first_free = @free_slot
+        _ = @values([part])
+        @free_slot = first_free
+      }
+      else => values.push(if as_copies { @copied_value(expression) } else { @value(expression) })
+    }
+  }
+
+  values
 }
 
 // Emits the steps that test a condition. Those where it's true are left open, and those where it's
@@ -182,6 +204,11 @@ fn Builder.test(edit self, condition: ExpressionId) -> List<Size> {
       @open.append(left_true)
       both_false
     }
+    :nil_test(error) => {
+      _ = @values([error])
+      @emit(:pass)
+      copy @open
+    }
     else => {
       flag = @value(condition)
       @compare(:not_equal, flag, zero)
@@ -205,7 +232,7 @@ fn Builder.statements(edit self, block: BlockId) {
   for statement in @code.blocks[block] {
     first_free = @free_slot
     match statement {
-      :assign(assignments) => @assign(assignments)
+      :assign(targets, values) => @assign(targets, values)
       :leave(results) => @leave(results)
       :branch(condition, then, otherwise) => @branch(condition, then, otherwise)
       :choose(tag, cases) => @choose(tag, cases)
@@ -219,16 +246,10 @@ fn Builder.statements(edit self, block: BlockId) {
   }
 }
 
-fn Builder.assign(edit self, assignments: [Assignment]) {
+fn Builder.assign(edit self, targets: [Target], expressions: [ExpressionId]) {
   // In `a, b = b, a`, the second value has to be read before the first is assigned.
-  var values = List<Operand>()
-  for assignment in assignments {
-    values.push(
-      if assignments.size > 1 { @copied_value(assignment.value) } else { @value(assignment.value) }
-    )
-  }
-
-  for i, assignment in assignments { @put(assignment.target, values[i]) }
+  values = @values(expressions, as_copies: targets.size > 1)
+  for i, target in targets { @put(target, values[i]) }
 }
 
 fn Builder.put(edit self, target: Target, value: Operand) {
@@ -240,8 +261,7 @@ fn Builder.put(edit self, target: Target, value: Operand) {
 }
 
 fn Builder.leave(edit self, results: [ExpressionId]) {
-  for i, expression in results {
-    value = @value(expression)
+  for i, value in @values(results) {
     @returns[i].push(@steps.size)
     @emit(:pass, value)
   }

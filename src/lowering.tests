@@ -283,3 +283,29 @@ test "a duration's whole units are rounded toward 0, and aren't listed" {
     == "-1..2, -1999..2999, -1999999..2999999, 3600000"
   expect verdicts(source) == ""
 }
+
+test "an error is kept in a local with no row, and the operations that make it are judged" {
+  source = `
+    import "fmt"
+    func f(x int8) (n int8, err error) {
+      var first error
+      second, y := fmt.Errorf("%d", x+1), x
+      first, err = second, nil
+      _ = first
+      return y, err
+    }
+    `
+  expect verdicts(source) == "outside_type"
+  expect returned(source, [(1, 2)]) == "1..2"
+  expect evidence_for(source, [(1, 2)]).assigned[2] == Range(1, 2)
+}
+
+test "comparing an error with nil may go either way" {
+  condition = each("err == nil", "nil != err", "(given) != (nil)", "shared == nil")
+  start = "var shared error; func f(given error) (int, bool) \{ var err error; _ = err"
+  expect returned("{start}; if {condition} \{ return 1, true }; return 2, true }") == "1..2, 1"
+  expect returned("{start}; return 0, {condition} }") == "0, 0..1"
+}
+
+expect verdicts(`import "fmt"; func f(x int) bool { return fmt.Errorf("%d", -x) != nil }`)
+  == "outside_type"

@@ -93,11 +93,11 @@ pub type Expression =
   | either(left: ExpressionId, right: ExpressionId)
   | element(array: ExpressionId, index: ExpressionId, length: ExpressionId, operation: Size?)
   | array(first: ExpressionId, rest: List<ExpressionId>)  // Its elements, in any order.
+  | ignored(List<ExpressionId>)  // These are worked out, but it has no value.
+  | nil_test(error: ExpressionId)  // It may be true or false, whatever the error is.
 
 // An element's index is checked by a separate reading of that element.
 pub type Target = variable(Size) | element_of(Size) | blank
-
-pub data Assignment { target: Target, value: ExpressionId }
 
 // A case with no tests is the default.
 pub data Case { tests: List<ExpressionId>, body: BlockId, falls_through: Bool }
@@ -114,8 +114,8 @@ pub data Count {
 // A `depth` picks one of the loops and switches around a statement, counting from 0 for the
 // outermost.
 pub type Statement =
-  | assign(List<Assignment>)            // All the values are worked out before any is assigned.
-  | leave(results: List<ExpressionId>)  // A return, or with no results a panic.
+  | assign(List<Target>, List<ExpressionId>)  // All are worked out before any is assigned.
+  | leave(results: List<ExpressionId>)        // A return, or with no results a panic.
   | branch(condition: ExpressionId, then: BlockId, otherwise: BlockId)
   | choose(tag: ExpressionId?, cases: List<Case>)
   | repeat(condition: ExpressionId, body: BlockId, post: BlockId)
