@@ -2,13 +2,15 @@
 part analysis_lemmas
 
 import big { Integer }
+import ./calls { follow }
 import ./graph { Cell, Snapshot, Step, can_read, is_path, leads_to, loops_are_marked }
 import ./range { Range }
+import ./routine { Routine }
 import ./state { State }
 import ./widening { Loop, Widening, room_in }
 
-// The ranges of one step's operands, over all the times that it's taken.
-pub data Operands { left: Range, right: Range }
+// The ranges of one step's operands, over all the times that it's taken. Only a call has arguments.
+pub data Operands { left: Range, right: Range, arguments: List<Range> }
 
 // Whether `run` is a way that the function can go, from inputs that `start` allows.
 pub spec fn is_run(steps: [Step], start: State, run: [Snapshot]) -> Bool {
@@ -32,16 +34,21 @@ pub spec fn covers_all_runs(steps: [Step], start: State, seen: [Operands?]) -> B
 }
 
 // Returns the ranges of each step's operands, or none for a step that no run reaches.
-pub fn analyze(steps: [Step], start: State, exact_passes: Size) -> List<Operands?> {
+pub fn analyze(
+  routines: [Routine?],
+  steps: [Step],
+  start: State,
+  exact_passes: Size,
+) -> List<Operands?> {
   proved require loops_are_marked(steps)
   claim terminates
   claim covers_all_runs(steps, start, result)
 
   landmarks = first_landmarks(steps, start)
-  first = search(steps, start, Widening(exact_passes, landmarks))
+  first = search(routines, steps, start, Widening(exact_passes, landmarks))
   learned = learned_landmarks(steps, first.loops)
   if learned.is_empty() { return first.seen }
-  search(steps, start, Widening(exact_passes, landmarks + learned)).seen
+  search(routines, steps, start, Widening(exact_passes, landmarks + learned)).seen
 }
 
 // The bounds of the inputs and the function's constants, apart from those in its tables.
@@ -73,7 +80,7 @@ type Findings { seen: List<Operands?>, loops: List<Loop?> }
 // so both arms of a branch are done before what follows them, and so is a whole loop. The
 // step that tests for a loop's exit should come before the body, or the passes are merged before it
 // can tell them apart. The order only affects how tight the ranges are.
-fn search(steps: [Step], start: State, widening: Widening) -> Findings {
+fn search(routines: [Routine?], steps: [Step], start: State, widening: Widening) -> Findings {
   proved require loops_are_marked(steps)
   claim terminates
   claim covers_all_runs(steps, start, result.seen)
@@ -138,7 +145,7 @@ fn search(steps: [Step], start: State, widening: Widening) -> Findings {
     spec swept = if step.action is :start_loop(_) { 0 } else { at + 1 }
     spec visits = visits + [Visit { at, state }]
     record(edit seen[at], step, state)
-    if state.advance(step) {
+    if advance(routines, edit state, step, widening.exact_passes) {
       at = min(at, step.next.min() else at)
       send(edit waiting, step.next, state)
     }
@@ -155,14 +162,30 @@ fn begin_pass(edit started: Loop?, edit state: State, changed: [Size], widening:
   true
 }
 
+// Moves past a step. Returns false if no run gets past it.
+fn advance(routines: [Routine?], edit state: State, step: Step, exact_passes: Size) -> Bool {
+  :call(call) = step.action else return state.advance(step)
+  followed = follow(routines, call, argument_ranges(step, state), exact_passes)
+  results = followed.results else return false
+  state.put(call.first_result, results)
+  true
+}
+
+fn argument_ranges(step: Step, state: State) -> List<Range> {
+  :call(call) = step.action else return []
+  call.arguments.map(argument => state.range_of(argument))
+}
+
 fn record(edit seen: Operands?, step: Step, state: State) {
   left = state.range_of(step.left)
   right = state.range_of(step.right)
+  arguments = argument_ranges(step, state)
   if edit seen is some(operands) {
     operands.left.include(left)
     operands.right.include(right)
+    for i, argument in arguments { operands.arguments[i].include(argument) }
   } else {
-    seen = Operands { left, right }
+    seen = Operands { left, right, arguments }
   }
 }
 

@@ -6,7 +6,7 @@ const source = `
   type M int8
   func F(x int8, name string, s []int8) { y := limit; { x := y; _ = x } }
   func (m M) G() {}
-  func Refused(x int) { F(0, "") }
+  func Refused(x int) { Refused(x) }
   `
 
 // Returns the ranges that the file gives to variables, or what's wrong with it.

@@ -1,21 +1,40 @@
 // What's known about one function: its operations' verdicts, and the ranges of its integers.
 import ./analysis { Operands, analyze, is_run }
+import ./calls { Followed, follow }
 import ./graph { Snapshot, Step, can_read, loops_are_marked }
 import ./lowering { Program }
 import ./range { Range }
+import ./routine { Routine }
 import ./state { State }
 import ./verdict { Check, Doubt, doubt, goes_right }
 
-pub type Verdict = unreached | safe(Check, Operands) | unproven(Check, Operands, Doubt)
+pub type Verdict =
+  | unreached
+  | safe(Check, Operands)
+  | unproven(Check, Operands, Doubt)
+  | call(Followed)
+
+pub fn Verdict.is_unproven(self) -> Bool {
+  match self {
+    :unreached | :safe(_, _) => false
+    :unproven(_, _, _) => true
+    :call(followed) => followed.doubt is not none
+  }
+}
 
 // A range is none if no run gives that variable or result a value. `assigned` has a range for each
 // slot, which leaves out the value that it starts with.
-pub data Evidence { verdicts: List<Verdict>, assigned: List<Range?>, returned: List<Range?> }
+pub data Evidence {
+  verdicts: List<Verdict>,
+  assigned: List<Range?>,
+  returned: List<Range?>,
+  can_return: Bool,
+}
 
 // Whether the verdict is true of one time that the operation is worked out, on `x` and `y`.
 pub spec fn Verdict.is_true_of(self, check: Check, x: Int, y: Int) -> Bool {
   match self {
-    :unreached => false
+    :unreached | :call(_) => false
     :safe(judged, operands) =>
       judged == check and operands.left.has(x) and operands.right.has(y) and goes_right(check, x, y)
     :unproven(judged, operands, _) =>
@@ -34,8 +53,8 @@ pub spec fn Evidence.is_true_of(self, program: Program, now: Snapshot, x: Int) -
   step = program.steps.get(now.at) else return false
   has_verdicts = every i, site in program.sites {
     every y: i128 {
-      if site.step == now.at and can_read(step.right, now.memory, y) {
-        i < @verdicts.size and @verdicts[i].is_true_of(site.check, x, y)
+      if site.step == now.at and site.check is some(check) and can_read(step.right, now.memory, y) {
+        i < @verdicts.size and @verdicts[i].is_true_of(check, x, y)
       }
     }
   }
@@ -67,7 +86,12 @@ pub spec fn has_at(ranges: [Range?], at: Int, x: Int) -> Bool {
   0 <= at < ranges.size and ranges[at] is some(range) and range.has(x)
 }
 
-pub fn gather(program: Program, start: State, exact_passes: Size) -> Evidence {
+pub fn gather(
+  routines: [Routine?],
+  program: Program,
+  start: State,
+  exact_passes: Size,
+) -> Evidence {
   proved require loops_are_marked(program.steps)
   claim terminates
   claim result.verdicts.size == program.sites.size
@@ -76,11 +100,20 @@ pub fn gather(program: Program, start: State, exact_passes: Size) -> Evidence {
     if is_run(program.steps, start, run) { result.covers(program, run) }
   }
 
-  seen = analyze(program.steps, start, exact_passes)
+  seen = analyze(routines, program.steps, start, exact_passes)
+  var verdicts = List<Verdict>()
+  for site in program.sites {
+    verdicts.push(match site.check {
+      some(check) => judge(check, seen[site.step])
+      none => judge_call(routines, program.steps[site.step], seen[site.step], exact_passes)
+    })
+  }
+
   Evidence {
-    verdicts: program.sites.map(site => judge(site.check, seen[site.step])),
+    verdicts,
     assigned: assigned_ranges(program, seen),
     returned: program.returns.map(steps => left_range(steps, seen)),
+    can_return: program.exits.any(at => seen[at] is not none),
   }
 }
 
@@ -97,6 +130,14 @@ fn judge(check: Check, seen: Operands?) -> Verdict {
     none => :safe(check, operands)
     some(reason) => :unproven(check, operands, reason)
   }
+}
+
+// Like any other operation, a call is judged on its operands' ranges over all the times it's
+// reached.
+fn judge_call(routines: [Routine?], step: Step, seen: Operands?, exact_passes: Size) -> Verdict {
+  :call(call) = step.action else panic("a site with no check is a call's")
+  operands = seen else return :unreached
+  :call(follow(routines, call, operands.arguments, exact_passes))
 }
 
 spec fn has_left(range: Range?, seen: [Operands?], at: Int) -> Bool {

@@ -290,7 +290,7 @@ func (r reader) body(decl *ast.FuncDecl, sites []site) (body Body) {
 	t := &translator{
 		reader:      r,
 		decl:        decl,
-		signature:   r.Info.Defs[decl.Name].Type().(*types.Signature),
+		signature:   r.signatureOf(decl),
 		operationAt: map[ast.Node]*Int{},
 		translated:  map[ast.Node]bool{},
 		numbers:     map[*types.Var]Int{},
@@ -320,9 +320,10 @@ func (t *translator) operation(node ast.Node) *Int {
 func (t *translator) code(body *ast.BlockStmt) Code {
 	var code Code
 	var first []Statement
-	t.addParameter(t.signature.Recv())
-	for i := range t.signature.Params().Len() {
-		t.addParameter(t.signature.Params().At(i))
+	for _, parameter := range parameters(t.signature) {
+		if t.isInput(parameter) {
+			t.addVariable(parameter, OriginParameter)
+		}
 	}
 	for i := range t.signature.Results().Len() {
 		result := t.signature.Results().At(i)
@@ -408,23 +409,41 @@ func typeName(of types.Type) string {
 	})
 }
 
-// A parameter of another type does no harm unless it's used.
-func (t *translator) addParameter(v *types.Var) {
-	if v != nil && v.Name() != "" && v.Name() != "_" {
-		t.addVariable(v, OriginParameter)
+// inputType also takes a slice of what elementType does.
+func (t *translator) inputType(of types.Type) (IntegerType, bool) {
+	if slice, ok := underlying(of).(*types.Slice); ok {
+		of = slice.Elem()
 	}
+	return t.elementType(of)
+}
+
+func (r reader) signatureOf(decl *ast.FuncDecl) *types.Signature {
+	return r.Info.Defs[decl.Name].Type().(*types.Signature)
+}
+
+// parameters puts a method's receiver first.
+func parameters(signature *types.Signature) (all []*types.Var) {
+	if signature.Recv() != nil {
+		all = append(all, signature.Recv())
+	}
+	for i := range signature.Params().Len() {
+		all = append(all, signature.Params().At(i))
+	}
+	return all
+}
+
+// A parameter of another type does no harm unless it's used.
+func (t *translator) isInput(parameter *types.Var) bool {
+	_, ok := t.inputType(parameter.Type())
+	return ok && parameter.Name() != "" && parameter.Name() != "_"
 }
 
 // addVariable returns false if the variable doesn't hold integers. Slices may share their elements,
 // so they're accepted only as inputs that are never changed.
 func (t *translator) addVariable(v *types.Var, origin Origin) bool {
-	held := v.Type()
-	slice, isSlice := underlying(held).(*types.Slice)
-	if isSlice && origin != OriginLocal {
-		held = slice.Elem()
-	}
-	integerType, ok := t.elementType(held)
-	if !ok {
+	_, isSlice := underlying(v.Type()).(*types.Slice)
+	integerType, ok := t.inputType(v.Type())
+	if !ok || isSlice && origin == OriginLocal {
 		return false
 	}
 
@@ -610,17 +629,65 @@ func (t *translator) call(e *ast.CallExpr) expressionID {
 	case "max":
 		return t.fold(OperatorMaximum, e)
 	}
-	if method, duration := t.Named(e); method != nil {
-		operands := e.Args
-		if duration != nil {
-			operands = append([]ast.Expr{duration}, operands...)
-		}
-		if unit, ok := durationUnits[method.FullName()]; ok && len(operands) == 1 {
-			return t.add(ExpressionArithmetic{OperatorDivide, IntegerTypeInt64, t.expression(operands[0]), t.number(unit), nil})
+	if method, _ := t.Named(e); method != nil && len(t.operands(e)) == 1 {
+		if unit, ok := durationUnits[method.FullName()]; ok {
+			return t.add(ExpressionArithmetic{OperatorDivide, IntegerTypeInt64, t.expression(t.operands(e)[0]), t.number(unit), nil})
 		}
 	}
-	t.helper(e)
-	panic(t.refuse(e, notFollowed))
+	call := t.helperCall(e)
+	if len(call.Results) != 1 {
+		panic(t.refuse(e, "isn't known to be an integer"))
+	}
+	return t.add(ExpressionCall{call})
+}
+
+// operands returns a call's receiver, if it has one, and its arguments.
+func (t *translator) operands(call *ast.CallExpr) []ast.Expr {
+	if _, receiver := t.Named(call); receiver != nil {
+		return append([]ast.Expr{receiver}, call.Args...)
+	}
+	return call.Args
+}
+
+// asHelperCall returns nil unless e is a direct call to the package's own code.
+func (t *translator) asHelperCall(e ast.Expr) *ast.CallExpr {
+	if call, ok := ast.Unparen(e).(*ast.CallExpr); ok && t.Helper(call) != nil {
+		return call
+	}
+	return nil
+}
+
+func (t *translator) helperCall(e *ast.CallExpr) HelperCall {
+	defer t.nest(e, 1)()
+	call := HelperCall{Helper: t.helper(e), Operation: *t.operation(e)}
+	signature := t.signatureOf(t.Helper(e))
+	operands, parameters := t.operands(e), parameters(signature)
+	isGeneric := signature.TypeParams().Len()+signature.RecvTypeParams().Len() > 0
+	if isGeneric || signature.Variadic() || len(operands) != len(parameters) {
+		panic(t.refuse(e, notFollowed))
+	}
+	for i, operand := range operands {
+		_, takesSlice := underlying(parameters[i].Type()).(*types.Slice)
+		_, takesPointer := underlying(parameters[i].Type()).(*types.Pointer)
+		_, holdsIntegers := t.inputType(t.Info.TypeOf(operand))
+		switch {
+		case takesPointer && holdsIntegers && t.Mentions(t.Helper(e), parameters[i]):
+			// Go passes a receiver's address, and an error could carry that on to code that changes it.
+			panic(t.refuse(operand, "has its address taken"))
+		case !t.isInput(parameters[i]):
+			call.Arguments = append(call.Arguments, t.ignored(operand))
+		case takesSlice:
+			call.Arguments = append(call.Arguments, t.expression(operand), t.length(operand))
+		default:
+			call.Arguments = append(call.Arguments, t.expression(operand))
+		}
+	}
+	for i := range signature.Results().Len() {
+		if integerType, ok := t.elementType(signature.Results().At(i).Type()); ok {
+			call.Results = append(call.Results, integerType)
+		}
+	}
+	return call
 }
 
 const notFollowed = "is a call, so the function isn't self-contained"
@@ -738,7 +805,10 @@ func (t *translator) statement(s ast.Stmt) []Statement {
 		return t.returning(s)
 	case *ast.ExprStmt:
 		if call, ok := ast.Unparen(s.X).(*ast.CallExpr); ok && t.callee(call) == "panic" {
-			return []Statement{workOut(t.ignored(call.Args[0])), StatementLeave{}}
+			return []Statement{workOut(t.ignored(call.Args[0])), StatementAbort{}}
+		}
+		if t.asHelperCall(s.X) != nil {
+			return []Statement{workOut(t.ignored(s.X))}
 		}
 		return []Statement{assign(TargetBlank{}, t.expression(s.X))}
 	}
@@ -775,7 +845,7 @@ func (t *translator) assignment(s ast.Node, left, right []ast.Expr) []Statement 
 	var blanks, targets []Target
 	var elements, values []expressionID
 	for i, value := range right[:min(len(right), len(left))] {
-		if t.isLocalError(left[i]) || isBlank(left[i]) && t.isError(value) {
+		if t.isLocalError(left[i]) || isBlank(left[i]) && (t.isError(value) || t.asHelperCall(value) != nil) {
 			values = append(values, t.ignored(value))
 			continue
 		}
@@ -935,6 +1005,9 @@ func (t *translator) partsToJudge(e ast.Expr) (parts []expressionID) {
 	}
 	if t.IsConstant(e) {
 		return nil
+	}
+	if call := t.asHelperCall(e); call != nil {
+		return []expressionID{t.add(ExpressionCall{t.helperCall(call)})}
 	}
 	if call, ok := e.(*ast.CallExpr); ok {
 		switch t.callee(call) {

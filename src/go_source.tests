@@ -95,7 +95,7 @@ test "widths and constant values come from go/types" {
 }
 
 test "what the checker can't follow is refused, with the reason" {
-  expect refusal(`func g() int { return 1 }; func f() int { return g() + 1 }`)
+  expect refusal(`var g func() int; func f() int { return g() + 1 }`)
     == "`g()` is a call, so the function isn't self-contained"
   expect refusal(`var n int; func f() { n++ }`)
     == "`n` is changed, so the function isn't self-contained"
@@ -121,7 +121,7 @@ test "a constant from a package that isn't loaded is never guessed" {
 }
 
 test "a name that hides a built-in function is a call" {
-  expect refusal(`func min(a, b int) int { return 9 }; func f(x int) int { return min(x, 1) }`)
+  expect refusal(`var min func(a, b int) int; func f(x int) int { return min(x, 1) }`)
     == "`min(x, 1)` is a call, so the function isn't self-contained"
 }
 
@@ -482,4 +482,16 @@ test "a function is called recursive just when its calls lead back to it" (
 test "any other use of an error is refused" {
   body = each("shared = err", "_ = err == shared", "_ = err.Error()", "_ = &err", "_ = s == nil")
   expect is_refused_without_error("var shared error; func f(err error, s []int) \{ {body} }")
+}
+
+test "generic and variadic helpers, values, interfaces and other packages aren't followed" {
+  call = each("generic(1)", "box.Size()", "variadic(1)", "value()", "getter.Get()", "track.One()")
+  expect refusal("{callable}\nfunc f() \{ {call} }")
+    == "`{call}` is a call, so the function isn't self-contained"
+}
+
+test "a call is refused if its receiver, an argument or its result can't be followed" {
+  helpers = `func (m *M) Peek() any { return m }; func same(s []int) []int { return s }`
+  body = each("box.Get()", "p.Get()", "x.Peek()", "same(nil)", "same(same(s))", "_ = same(s)[0]")
+  expect is_refused_without_error("{callable}\n{helpers}; func f(x M, p *M, s []int) \{ {body} }")
 }

@@ -11,6 +11,15 @@ pub type Constant = Integer where is_go_integer(it)
 // A slot holds one variable or one intermediate result. An array's slot holds all its elements.
 pub type Operand = constant(Constant) | slot(Size)
 
+// `helper` is a place in the package's list of functions. Its results, which have these types, go
+// into the slots from `first_result` on.
+pub data Call {
+  helper: Size,
+  arguments: List<Operand>,
+  first_result: Size,
+  results: List<IntegerType>,
+}
+
 pub type Action =
   | pass                  // This changes nothing, but its operands' ranges are still recorded.
   | assign(target: Size)  // The target becomes the left operand.
@@ -18,6 +27,7 @@ pub type Action =
   | compute(target: Size, Operator, IntegerType)
   | assume(Comparison)               // A run only goes on from here if the comparison is true.
   | start_loop(changed: List<Size>)  // See `loops_are_marked`.
+  | call(Call)
 
 // A run starts at step 0, and may go on from a step to any that's in its `next`.
 pub data Step {
@@ -29,10 +39,12 @@ pub data Step {
 
 // Whether the step leaves alone every slot but these.
 pub spec fn only_changes(step: Step, slots: [Size]) -> Bool {
-  if step.action is :assign(slot) | :store(slot) | :compute(slot, _, _) {
-    slots.has(slot)
-  } else {
-    true
+  match step.action {
+    :pass | :start_loop(_) | :assume(_) => true
+    :assign(slot) | :store(slot) | :compute(slot, _, _) => slots.has(slot)
+    :call(call) => every slot: Size {
+      if 0 <= slot - call.first_result < call.results.size { slots.has(slot) }
+    }
   }
 }
 
@@ -90,6 +102,10 @@ pub spec fn can_leave(step: Step, before: [Cell], cell: Cell) -> Bool {
       }
     } else {
       before.has(cell)
+    }
+    :call(call) => match call.results.get(cell.slot - call.first_result) {
+      some(type) => type.has(cell.value)
+      none => before.has(cell)
     }
   }
 }

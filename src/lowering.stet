@@ -1,20 +1,22 @@
 // Turns a function's statements into a graph of steps.
 import big { Integer }
 import ./comparison { Comparison }
-import ./graph { Action, Operand, Step, loops_are_marked, only_changes }
-import ./syntax { BlockId, Case, Code, Count, ExpressionId, Target }
+import ./graph { Action, Call, Operand, Step, loops_are_marked, only_changes }
+import ./syntax { BlockId, Case, Code, Count, ExpressionId, HelperCall, Target }
 import ./verdict { Check }
 
-// The step whose two operands decide whether an operation is safe.
-pub data Site { step: Size, check: Check }
+// The step whose operands decide whether an operation is safe. A call has no check.
+pub data Site { step: Size, check: Check? }
 
 // The variables have the first slots, in order. `sites` has one for each operation, and `returns`
-// has, for each result, the steps whose left operand is a value that's returned.
+// has, for each result, the steps whose left operand is a value that's returned. A run has returned
+// when it comes to one of the `exits`.
 pub data Program {
   steps: List<Step>,
   slot_count: Size,
   sites: List<Site>,
   returns: List<List<Size>>,
+  exits: List<Size>,
 }
 
 pub fn lower(code: Code, operation_count: Size) -> Program {
@@ -31,11 +33,13 @@ pub fn lower(code: Code, operation_count: Size) -> Program {
 
   builder.emit(:pass)
   builder.statements(code.body)
+  if code.results.is_empty() { builder.leave([]) }  // Go lets no other function run off its end.
   Program {
     steps: builder.steps,
     slot_count: builder.slot_count,
     sites: builder.sites.map(site => site else panic("the statements have every operation")),
     returns: builder.returns,
+    exits: builder.exits,
   }
 }
 
@@ -48,6 +52,7 @@ type Builder {
   slot_count: Size,
   sites: List<Site?>,
   returns: List<List<Size>>,
+  exits: List<Size> = [],
 }
   claim loops_are_marked(@steps)
   claim every method { @sites.size == (old self).sites.size }
@@ -65,7 +70,7 @@ fn Builder.emit(edit self, take action: Action, left: Operand = zero, right: Ope
 }
 
 // Makes the step that's emitted next the evidence for an operation.
-fn Builder.mark(edit self, operation: Size?, check: Check) {
+fn Builder.mark(edit self, operation: Size?, check: Check?) {
   number = operation else return
   if @sites[number] is not none { panic("each operation is lowered once") }
   @sites[number] = Site { step: @steps.size, check }
@@ -154,6 +159,7 @@ fn Builder.value(edit self, expression: ExpressionId) -> Operand {
       @open.append(after_true)
       :slot(slot)
     }
+    :call(call) => @call(call)[0]
     :ignored(_) => panic("it's only found in a list of values")
   }
 }
@@ -172,11 +178,25 @@ fn Builder.values(
         _ = @values([part])
         @free_slot = first_free
       }
+      :call(call) => values.append(@call(call))
       else => values.push(if as_copies { @copied_value(expression) } else { @value(expression) })
     }
   }
 
   values
+}
+
+// Returns where the call's results are, which is in slots of their own.
+fn Builder.call(edit self, call: HelperCall) -> List<Operand> {
+  first_result = @free_slot
+  arguments = @values(call.arguments)
+  @mark(call.operation, none)
+  @emit(:call(Call { helper: call.helper, arguments, first_result, results: call.results }))
+
+  @free_slot = first_result
+  var results = List<Operand>()
+  for _ in call.results { results.push(:slot(@new_slot())) }
+  results
 }
 
 // Emits the steps that test a condition. Those where it's true are left open, and those where it's
@@ -234,6 +254,7 @@ fn Builder.statements(edit self, block: BlockId) {
     match statement {
       :assign(targets, values) => @assign(targets, values)
       :leave(results) => @leave(results)
+      :abort => @open = []
       :branch(condition, then, otherwise) => @branch(condition, then, otherwise)
       :choose(tag, cases) => @choose(tag, cases)
       :repeat(condition, body, post) => @repeat(condition, body, post)
@@ -266,6 +287,8 @@ fn Builder.leave(edit self, results: [ExpressionId]) {
     @emit(:pass, value)
   }
 
+  @exits.push(@steps.size)
+  @emit(:pass)
   @open = []
 }
 
@@ -364,6 +387,9 @@ fn changed_slots(steps: [Step]) -> List<Size> {
   var changed = Set<Size>()
   for step in steps {
     if step.action is :assign(slot) | :store(slot) | :compute(slot, _, _) { changed.add(slot) }
+    if step.action is :call(call) {
+      for i in 0..call.results.size { changed.add(call.first_result + i) }
+    }
   }
 
   changed.keys()

@@ -17,7 +17,7 @@ fn evidence_for(source: Str, inputs: [(Int, Int)], exact_passes: Size = 100) -> 
   var ranges = code.variables.map(variable => variable.range())
   ranges.grow_to(program.slot_count, Range(0, 0))
   for slot, (low, high) in inputs { ranges[slot] = Range(low, high) }
-  evidence.gather(program, State(ranges), exact_passes)
+  evidence.gather([], program, State(ranges), exact_passes)
 }
 
 fn returned(source: Str, inputs: [(Int, Int)] = [], exact_passes: Size = 100) -> Text {
@@ -30,6 +30,7 @@ fn verdicts(source: Str, inputs: [(Int, Int)] = [], exact_passes: Size = 100) ->
     :unreached => "unreached"
     :safe(_, _) => "safe"
     :unproven(_, _, reason) => reason.name
+    :call(_) => panic("calls are tested in calls.tests")
   })
 
   found.join(" ")

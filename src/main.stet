@@ -4,7 +4,8 @@ import system
 import ./declarations { Declarations, InvalidDeclaration }
 import ./go_source { GoSource, IntBits, InvalidSource, SourceFile }
 import ./report
-import ./review { Review }
+import ./review { Review, review_each }
+import ./syntax { Function }
 
 // Calculates the range of each integer in the functions of a Go package, and marks each operation
 // as safe or unproven. Exits with 0 if all are safe, 1 if not, and 2 if there's no report.
@@ -28,20 +29,24 @@ Options is cli.Cli {
 
 data UnknownFunction { name: Text }
 
-fn review_all(options: Options) -> List<Review> {
+// A call's row may name any of the package's functions, even one that has no review.
+data Reviewed { functions: List<Function>, reviews: List<Review> }
+
+fn review_all(options: Options) -> Reviewed {
   // There's no report if a range can't be used, and no function that's asked for is left out.
   claim if succeeds { Declarations.check returned _ }
   claim if succeeds {
     any GoSource.read_package returned found {
-      result.map(review => review.function) == found.filter(
-        function => options.function.is_empty() or options.function.has(function.name)
-      )
+      result.functions == found
+        and result.reviews.map(review => review.function) == found.filter(
+          function => options.function.is_empty() or options.function.has(function.name)
+        )
     }
   }
 
   // The review is for the width that was asked for, and with the very ranges that were checked.
   claim before GoSource.read_package(_, int_bits) { int_bits == options.int_bits }
-  claim before Review.new(_, declared, exact_passes) {
+  claim before review_each(_, _, declared, exact_passes) {
     Declarations.check(declared) returned _ and exact_passes == options.exact_passes
   }
 
@@ -54,17 +59,19 @@ fn review_all(options: Options) -> List<Review> {
     sources.push(SourceFile { name: file.text(), contents: io.read(file.path()) })
   }
 
-  var functions = GoSource.read_package(sources, options.int_bits)
+  functions = GoSource.read_package(sources, options.int_bits)
   declarations.check(functions)
   for name in options.function {
     if not functions.any(function => function.name == name) { fail UnknownFunction { name } }
   }
 
-  if not options.function.is_empty() {
-    functions.retain(function => options.function.has(function.name))
+  var places = List<Size>()
+  for at, function in functions {
+    if options.function.is_empty() or options.function.has(function.name) { places.push(at) }
   }
 
-  functions.map(function => Review(function, declarations, options.exact_passes))
+  reviews = review_each(functions, places, declarations, options.exact_passes)
+  Reviewed { functions, reviews }
 }
 
 fn give_up(message: Str) -> u8 {
@@ -74,15 +81,15 @@ fn give_up(message: Str) -> u8 {
 fn main() -> u8 {
   claim if review_all failed _ { result == 2 }
   claim if io.write_stdout failed _ { result == 2 }
-  claim every review_all returned reviews {
-    result == 2 or result == if every review in reviews { review.passes() } { 0 } else { 1 }
+  claim every review_all returned found {
+    result == 2 or result == if every review in found.reviews { review.passes() } { 0 } else { 1 }
   }
 
   // Unless it stops at the command line, it exits with 0 or 1 just when it has written a report.
   claim cli.report called or (result != 2) == (io.write_stdout returned _)
 
   options = cli.read<Options>("range-evidence") catch e { return cli.report(e) }
-  reviews = review_all(options) catch e {
+  Reviewed { functions, reviews } = review_all(options) catch e {
     return give_up(match e {
       io.Error(error) => "{error}"
       InvalidSource(error) => "{error.position}: {error.message}"
@@ -91,7 +98,7 @@ fn main() -> u8 {
     })
   }
 
-  io.write_stdout(report.report(reviews, options.int_bits)) catch e {
+  io.write_stdout(report.report(functions, reviews, options.int_bits)) catch e {
     return give_up("the report is incomplete: {e}")
   }
 

@@ -13,9 +13,10 @@ const distance = `
 const calls = `
   package p
 
-  func Twice(x int) int { return double(x + 1) }
-  func Nothing() { double(1) }
+  func Twice(x int) int { return scaled(x + 1) }
+  func Nothing() { scaled(1) }
   func double(x int) int { return x * 2 }
+  var scaled = double
   `
 
 fn with_tool(scene: fn()) {
@@ -85,15 +86,14 @@ test "a result has the number that it has in the source" with scenarios {
 test "the operations of a function that isn't analyzed are unproven" with scenarios {
   stdout = """
     Twice (calls.go:3)
-      not analyzed, because of line 3: `double(x + 1)` is a call, so the function isn't self-contained
-      unproven  3:38  call      double(x + 1)  not analyzed
-      unproven  3:41  addition  x + 1          not analyzed
+      not analyzed, because of line 3: `scaled(x + 1)` is a call, so the function isn't self-contained
+      unproven  3:41  addition  x + 1  not analyzed
 
     Not shown safe:
-      calls.go:3:32: Twice isn't analyzed: `double(x + 1)` is a call, so the function isn't self-contained
+      calls.go:3:32: Twice isn't analyzed: `scaled(x + 1)` is a call, so the function isn't self-contained
 
     Functions: 0 analyzed, 1 not analyzed. An int has 64 bits.
-    Operations: 0 safe, 2 unproven.
+    Operations: 0 safe, 1 unproven.
 
     """
   with_tool(() => {

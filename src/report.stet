@@ -3,15 +3,16 @@ import printf
 import unicode
 import ./analysis { Operands }
 import ./arithmetic { Operator, exact_range }
+import ./calls { Followed }
 import ./evidence { Evidence, Verdict }
 import ./range { IntegerType, Range, is_below_zero }
 import ./review { Review }
-import ./syntax { Code, Operation, OperationKind }
+import ./syntax { Code, Function, Operation, OperationKind }
 import ./verdict { Check, Doubt }
 
-pub fn report(reviews: [Review], int_bits: Int) -> Text {
-  var sections = reviews.map(review => function_section(review))
-  open_points = reviews.flat_map(review => open_points_of(review))
+pub fn report(functions: [Function], reviews: [Review], int_bits: Int) -> Text {
+  var sections = reviews.map(review => function_section(functions, review))
+  open_points = reviews.flat_map(review => open_points_of(functions, review))
   if not open_points.is_empty() { sections.push("Not shown safe:\n{indented(open_points)}") }
   sections.push(summary(reviews, int_bits))
   sections.join("\n")
@@ -25,7 +26,7 @@ fn table_lines(rows: [List<Text>]) -> List<Text> {
   unicode.format_table(rows, []).lines().map(line => "{line}")
 }
 
-fn function_section(review: Review) -> Text {
+fn function_section(functions: [Function], review: Review) -> Text {
   function = review.function
   var lines = List<Text>(), rows = List<List<Text>>()
   match review.outcome {
@@ -33,8 +34,8 @@ fn function_section(review: Review) -> Text {
       lines = table_lines(range_rows(code, declared, found))
       for at, operation in function.operations {
         verdict = found.verdicts[at]
-        word = if verdict is :unproven(_, _, _) { "unproven" } else { "safe" }
-        rows.push(operation_row(operation, word, explanation(operation.kind, verdict)))
+        word = if verdict.is_unproven() { "unproven" } else { "safe" }
+        rows.push(operation_row(operation, word, explanation(functions, operation.kind, verdict)))
       }
     }
     :refused(refusal) => {
@@ -89,14 +90,34 @@ fn operation_row(operation: Operation, word: Str, reason: Str) -> List<Text> {
   [word, place, operation.kind.name, operation.source, reason]
 }
 
-fn explanation(kind: OperationKind, verdict: Verdict) -> Text {
+fn explanation(functions: [Function], kind: OperationKind, verdict: Verdict) -> Text {
   match verdict {
     :unreached => "never reached with these inputs"
     :safe(check, operands) => "{calculation(kind, check, operands)} {reassurance(check, operands)}"
     :unproven(check, operands, doubt) =>
       "{calculation(kind, check, operands)} {warning(check, operands, doubt)}"
+    :call(followed) => call_explanation(functions, followed)
   }
 }
+
+fn call_explanation(functions: [Function], call: Followed) -> Text {
+  helper = functions[call.helper]
+  var text = "{helper.name}({joined(call.arguments)})"
+  if call.results is some(results) and not results.is_empty() { text += " = {joined(results)}" }
+  match call.doubt {
+    none => text
+    some(:outside(input, declared)) => {
+      :understood(code) = helper.body else panic("its call was followed")
+      "{text} but {code.variables[input].name} may be outside {declared}"
+    }
+    some(:reaches(cause)) => {
+      operation = functions[cause.function].operations[cause.operation]
+      "{text} but reaches {open_point(functions, operation, cause.verdict)}"
+    }
+  }
+}
+
+fn joined(ranges: [Range]) -> Text { ranges.map(range => "{range}").join(", ") }
 
 fn calculation(kind: OperationKind, check: Check, operands: Operands) -> Text {
   :arithmetic(operator, _) = check else return "{operands.left}"
@@ -146,7 +167,7 @@ fn room(check: Check, operands: Operands) -> Text {
   }
 }
 
-fn open_points_of(review: Review) -> List<Text> {
+fn open_points_of(functions: [Function], review: Review) -> List<Text> {
   claim result.is_empty() == review.passes()
   claim review.outcome is :refused(_) or result.size == review.unproven_count()
 
@@ -156,14 +177,18 @@ fn open_points_of(review: Review) -> List<Text> {
     :analyzed(_, _, found) => {
       var points = List<Text>()
       for at, operation in function.operations {
-        if found.verdicts[at] is not :unproven(_, _, _) { continue }
-        reason = explanation(operation.kind, found.verdicts[at])
-        points.push("{operation.position}: {operation.kind} `{operation.source}`: {reason}")
+        verdict = found.verdicts[at]
+        if verdict.is_unproven() { points.push(open_point(functions, operation, verdict)) }
       }
 
       points
     }
   }
+}
+
+fn open_point(functions: [Function], operation: Operation, verdict: Verdict) -> Text {
+  reason = explanation(functions, operation.kind, verdict)
+  "{operation.position}: {operation.kind} `{operation.source}`: {reason}"
 }
 
 fn summary(reviews: [Review], int_bits: Int) -> Text {

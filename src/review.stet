@@ -1,9 +1,11 @@
 // Reviews one Go function for the inputs that were declared.
+import ./calls { Followed }
 import ./declarations { Declarations }
 import ./evidence { Evidence }
 import ./graph { Cell, Snapshot, is_path }
 import ./lowering { lower }
 import ./range { Range }
+import ./routine { Routine }
 import ./state { State }
 import ./syntax { Code, Function, Refusal }
 
@@ -29,7 +31,47 @@ pub spec fn is_input(name: Text, code: Code, declarations: Declarations, cell: C
   }
 }
 
-pub fn Review.new(function: Function, declarations: Declarations, exact_passes: Size) -> Review {
+// Returns none for a function that was refused.
+pub fn routine_of(function: Function, declarations: Declarations) -> Routine? {
+  :understood(code) = function.body else return none
+  program = lower(code, function.operations.size)
+
+  // Every slot but an input's is assigned before it's read, so its first range doesn't matter.
+  var ranges = List.filled(program.slot_count, Range(0, 0))
+  for slot, variable in code.variables {
+    invariant every cell: Cell {
+      if cell.slot < slot and is_input(function.name, code, declarations, cell) {
+        cell.slot < ranges.size and ranges[cell.slot].has(cell.value)
+      }
+    }
+
+    if variable.is_input() {
+      ranges[slot] = declarations.range_of(function, variable) else variable.range()
+    }
+  }
+
+  // allow(slow-guard): It tests the starting ranges once for each function.
+  Routine(program, State(ranges))
+}
+
+// Reviews the functions that are at these places in the package.
+pub fn review_each(
+  functions: [Function],
+  places: [Size],
+  declarations: Declarations,
+  exact_passes: Size,
+) -> List<Review> {
+  routines = functions.map(function => routine_of(function, declarations))
+  places.map(at => Review(functions[at], routines, at, declarations, exact_passes))
+}
+
+fn Review.new(
+  function: Function,
+  routines: [Routine?],
+  at: Size,
+  declarations: Declarations,
+  exact_passes: Size,
+) -> Review {
   claim result.function == function
   claim if function.body is :refused(refusal) { result.outcome == :refused(refusal) }
 
@@ -60,29 +102,15 @@ pub fn Review.new(function: Function, declarations: Declarations, exact_passes: 
     :refused(refusal) => return Review { function, outcome: :refused(refusal) }
   }
 
-  program = lower(code, function.operations.size)
+  routine = routines[at] else panic("every function that's understood has one")
   declared = code.variables.map(variable => declarations.range_of(function, variable))
-
-  // Every slot but an input's is assigned before it's read, so its first range doesn't matter.
-  var ranges = List.filled(program.slot_count, Range(0, 0))
-  for slot, variable in code.variables {
-    invariant every cell: Cell {
-      if cell.slot < slot and is_input(function.name, code, declarations, cell) {
-        cell.slot < ranges.size and ranges[cell.slot].has(cell.value)
-      }
-    }
-
-    if variable.is_input() { ranges[slot] = declared[slot] else variable.range() }
-  }
-
-  // allow(slow-guard): It tests the starting ranges once for each function.
-  found = evidence.gather(program, State(ranges), exact_passes)
+  found = evidence.gather(routines, routine.program, routine.start, exact_passes)
   Review { function, outcome: :analyzed(code, declared, found) }
 }
 
 pub fn Review.unproven_count(self) -> Size {
   match @outcome {
-    :analyzed(_, _, found) => found.verdicts.count(verdict => verdict is :unproven(_, _, _))
+    :analyzed(_, _, found) => found.verdicts.count(verdict => verdict.is_unproven())
     :refused(_) => @function.operations.size
   }
 }
@@ -90,8 +118,9 @@ pub fn Review.unproven_count(self) -> Size {
 // A function that was refused doesn't pass, even if no operation was found in it.
 pub fn Review.passes(self) -> Bool {
   claim result
-    == (@outcome is :analyzed(_, _, found)
-      and every verdict in found.verdicts { verdict is :safe(_, _) | :unreached })
+    == (@outcome is :analyzed(_, _, found) and every verdict in found.verdicts {
+      verdict is :safe(_, _) | :unreached | :call(Followed { doubt: none, .. })
+    })
 
   @outcome is not :refused(_) and @unproven_count() == 0
 }

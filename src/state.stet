@@ -70,6 +70,13 @@ pub fn State.stretch(edit self, slot: Size, bound: Integer) {
   @ranges[slot].include(Range.only(bound))
 }
 
+// Replaces the ranges of the slots from `first` on, with a call's arguments or its results.
+pub fn State.put(edit self, first: Size, ranges: [Range]) {
+  require every range in ranges { range.has_go_bounds() }
+
+  for i, range in ranges { @ranges[first + i] = range }
+}
+
 // Moves past a step. Returns false if no run gets past it.
 pub fn State.advance(edit self, step: Step) -> Bool {
   claim every before: List<Cell>, after: List<Cell> {
@@ -80,6 +87,7 @@ pub fn State.advance(edit self, step: Step) -> Bool {
   right = @range_of(step.right)
   match step.action {
     :pass | :start_loop(_) => {}
+    :call(_) => panic("a call is followed into its helper instead")
     :assign(target) => @ranges[target] = left
     :store(target) => @ranges[target].include(left)
     :compute(target, operator, type) => @ranges[target] = result_range(operator, type, left, right)

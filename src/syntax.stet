@@ -93,8 +93,18 @@ pub type Expression =
   | either(left: ExpressionId, right: ExpressionId)
   | element(array: ExpressionId, index: ExpressionId, length: ExpressionId, operation: Size?)
   | array(first: ExpressionId, rest: List<ExpressionId>)  // Its elements, in any order.
-  | ignored(List<ExpressionId>)  // These are worked out, but it has no value.
+  | call(HelperCall)
+  | ignored(List<ExpressionId>)    // These are worked out, but it has no value.
   | nil_test(error: ExpressionId)  // It may be true or false, whatever the error is.
+
+// `helper` is a place in the package's list of functions. The arguments have a value for each of
+// its variables that's a parameter, and `results` has the types of those that hold integers.
+pub data HelperCall {
+  helper: Size,
+  arguments: List<ExpressionId>,
+  results: List<IntegerType>,
+  operation: Size,
+}
 
 // An element's index is checked by a separate reading of that element.
 pub type Target = variable(Size) | element_of(Size) | blank
@@ -115,7 +125,8 @@ pub data Count {
 // outermost.
 pub type Statement =
   | assign(List<Target>, List<ExpressionId>)  // All are worked out before any is assigned.
-  | leave(results: List<ExpressionId>)        // A return, or with no results a panic.
+  | leave(results: List<ExpressionId>)        // A return.
+  | abort                                     // A panic.
   | branch(condition: ExpressionId, then: BlockId, otherwise: BlockId)
   | choose(tag: ExpressionId?, cases: List<Case>)
   | repeat(condition: ExpressionId, body: BlockId, post: BlockId)

@@ -36,12 +36,12 @@ FOLLOWED = [
     "{ var a [2]int; a@[(#) & 1] = 1 }", "{ var a [2]int; a@[0] @+= # }", "for range # { break }",
     "for i := #; i < 0; i@++ {}", "for i := 0; i < 1; i = 1 | (#) & 1 {}", "if y := #; y > 0 {}",
     "switch # {}", "switch x { case #: }", "switch y := #; { case y > 0: }", "if x < 0 { panic(#) }",
-    'if x < 0 { return 0, fmt.Errorf("%d", #) }', 'if x < 0 { panic(fmt.Sprintf("%d %v", x, #)) }',
+    'if x < 0 { return 0, fmt.Errorf("%d", #) }', 'if x < 0 { panic(fmt.Sprintf("%d %v", x, #)) }', "_ = same@(#)",
 ]
 REFUSED = [
-    "_ = same(#)", "_ = track.Row(#)", "_ = track.Metres(#)", "_ = track.Offset & (#)", "shared = #",
-    "func() { _ = # }()", "defer same(#)", "go same(#)",
-    "_ = func() int { return # }", "{ y := #; p := &y; *p = 1 }", "_ = Point{#}.x", "_ = Point{#}.X()",
+    "_ = track.Row(#)", "_ = track.Metres(#)", "_ = track.Offset & (#)", "shared = #",
+    "func() { _ = # }()", "defer same@(#)", "go same@(#)",
+    "_ = func() int { return # }", "{ y := #; p := &y; *p = 1 }", "_ = Point{#}.x", "_ = Point{#}.X@()",
     "_ = float64(#)", "_ = map[int]int{}[#]", "_ = []int{#}", "_ = fmt.Sprint(#)", "_ = new([2]int)@[(#) & 1]",
     "s@[0] = #", "_ = s[:(#) & 1]", "_ = append(s, #)", "_ = [1]int{#} == [1]int{}", '_ = "ab"@[(#) & 1]',
     "select { case make(chan int) <- #: default: }", "switch any(#).(type) {}", 'for range "ab" { _ = # }',

@@ -33,6 +33,12 @@ func (p *Package) Helper(call *ast.CallExpr) *ast.FuncDecl {
 	return nil
 }
 
+// Mentions says whether a function names the variable anywhere but where it's declared.
+func (p *Package) Mentions(function *ast.FuncDecl, v *types.Var) (mentions bool) {
+	eachName(function, func(name *ast.Ident) { mentions = mentions || p.Info.Uses[name] == v })
+	return mentions
+}
+
 // functions returns the functions and methods in the order of the source.
 func (p *Package) functions() (functions []*ast.FuncDecl) {
 	for _, file := range p.Files {
