@@ -16,7 +16,7 @@ fn rows(source: Str, ranges: Str = "") -> List<Text> {
   text = report(functions, review_each(functions, [at], declarations, 100), 64)
   (section, _) = text.cut_text("\n\n")
   section.lines()[1..]
-    .filter(line => not line.starts_with("  input") and not line.starts_with("  local"))
+    .filter(line => not ["  input", "  assigned", "  local"].any(role => line.starts_with(role)))
     .map(line => "{(line.split_text("  ").last() else "").trim()}")
 }
 
@@ -120,3 +120,32 @@ test "a long loop is held by a helper's clamp" {
 
 // A helper may hide a built-in function.
 expect rows(`func min(a, b int) int { return 9 }; func f() { _ = min(2, 1) }`) == ["min(2, 1) = 9"]
+
+test "several results are assigned, returned or passed on" {
+  helpers = `
+    type M int
+    func three() (int, error, int, int) { return 1, nil, 2, 3 }
+    func ends(a int, err error, _, c int) (int, error, int) { return a, err, c }
+    func (m M) ends(a int, _ error, _, c int) (int, error, int) { return int(m) - a, nil, c }
+    func wider() (int, error, any, int) { return three() }
+    `
+  body = each(
+    "a, err, _, c := three(); return a, err, c",
+    "var a, _, _, c = (three()); return a, nil, c",
+    "x, err, y, y = three(); return",
+    "x, _, _, y = wider(); return",
+    "a := [1]int\{3}; x, _, _, a[0] = three(); return x, nil, a[0]",
+    "return ends(three())",
+    "return M(2).ends(three())",
+  )
+  expect rows("{helpers}\nfunc f() (x int, err error, y int) \{ {body} }")[..2] == ["1", "3"]
+}
+
+test "results that are swapped don't overwrite each other" {
+  source = `
+    func swap(a, b int) (int, int) { return b, a }
+    func f(a, b int) (int, int) { a, b = swap(swap(swap(a, b))); return a, b }
+    `
+  expect rows(source, "f.a=1 f.b=2")
+    == ["2", "1", "swap(1, 2) = 2, 1", "swap(2, 1) = 1, 2", "swap(1, 2) = 2, 1"]
+}

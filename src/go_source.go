@@ -634,11 +634,7 @@ func (t *translator) call(e *ast.CallExpr) expressionID {
 			return t.add(ExpressionArithmetic{OperatorDivide, IntegerTypeInt64, t.expression(t.operands(e)[0]), t.number(unit), nil})
 		}
 	}
-	call := t.helperCall(e)
-	if len(call.Results) != 1 {
-		panic(t.refuse(e, "isn't known to be an integer"))
-	}
-	return t.add(ExpressionCall{call})
+	return t.helperCall(e, []bool{true})
 }
 
 // operands returns a call's receiver, if it has one, and its arguments.
@@ -657,37 +653,77 @@ func (t *translator) asHelperCall(e ast.Expr) *ast.CallExpr {
 	return nil
 }
 
-func (t *translator) helperCall(e *ast.CallExpr) HelperCall {
+// spread returns the f() of `a, b = f()`, `return f()` or `g(f())`, if f is a helper with as many
+// results as there are places for them. Otherwise it returns nil.
+func (t *translator) spread(values []ast.Expr, places int) *ast.CallExpr {
+	if len(values) != 1 || places < 2 {
+		return nil
+	}
+	if call := t.asHelperCall(values[0]); call != nil && t.signatureOf(t.Helper(call)).Results().Len() == places {
+		return call
+	}
+	return nil
+}
+
+// helperCall has a value for each result that's used. With a nil isUsed, none is.
+func (t *translator) helperCall(e *ast.CallExpr, isUsed []bool) expressionID {
 	defer t.nest(e, 1)()
 	call := HelperCall{Helper: t.helper(e), Operation: *t.operation(e)}
 	signature := t.signatureOf(t.Helper(e))
-	operands, parameters := t.operands(e), parameters(signature)
-	isGeneric := signature.TypeParams().Len()+signature.RecvTypeParams().Len() > 0
-	if isGeneric || signature.Variadic() || len(operands) != len(parameters) {
+	if signature.Variadic() || signature.TypeParams().Len()+signature.RecvTypeParams().Len() > 0 {
 		panic(t.refuse(e, notFollowed))
 	}
-	for i, operand := range operands {
-		_, takesSlice := underlying(parameters[i].Type()).(*types.Slice)
-		_, takesPointer := underlying(parameters[i].Type()).(*types.Pointer)
-		_, holdsIntegers := t.inputType(t.Info.TypeOf(operand))
-		switch {
-		case takesPointer && holdsIntegers && t.Mentions(t.Helper(e), parameters[i]):
-			// Go passes a receiver's address, and an error could carry that on to code that changes it.
-			panic(t.refuse(operand, "has its address taken"))
-		case !t.isInput(parameters[i]):
-			call.Arguments = append(call.Arguments, t.ignored(operand))
-		case takesSlice:
-			call.Arguments = append(call.Arguments, t.expression(operand), t.length(operand))
-		default:
-			call.Arguments = append(call.Arguments, t.expression(operand))
-		}
+	if isUsed != nil && len(isUsed) != signature.Results().Len() {
+		panic(t.refuse(e, "isn't supported")) // go/types overlooks this if a result's type isn't loaded.
 	}
+	call.Arguments = t.arguments(e, parameters(signature))
 	for i := range signature.Results().Len() {
-		if integerType, ok := t.elementType(signature.Results().At(i).Type()); ok {
+		integerType, isInteger := t.elementType(signature.Results().At(i).Type())
+		if isUsed != nil && isUsed[i] {
+			if !isInteger {
+				panic(t.refuse(e, "returns a value that isn't known to be an integer"))
+			}
+			call.Used = append(call.Used, len(call.Results))
+		}
+		if isInteger {
 			call.Results = append(call.Results, integerType)
 		}
 	}
-	return call
+	return t.add(ExpressionCall{call})
+}
+
+// arguments has a value for each input that a helper gets from its parameters.
+func (t *translator) arguments(call *ast.CallExpr, parameters []*types.Var) (values []expressionID) {
+	operands := t.operands(call)
+	for i, parameter := range parameters[:min(len(parameters), len(operands))] {
+		if inner := t.spread(operands[i:], len(parameters[i:])); inner != nil {
+			var isUsed []bool
+			for _, receiving := range parameters[i:] {
+				isUsed = append(isUsed, t.isInput(receiving))
+			}
+			return append(values, t.helperCall(inner, isUsed))
+		}
+
+		operand := operands[i]
+		_, takesSlice := underlying(parameter.Type()).(*types.Slice)
+		_, takesPointer := underlying(parameter.Type()).(*types.Pointer)
+		_, holdsIntegers := t.inputType(t.Info.TypeOf(operand))
+		switch {
+		case takesPointer && holdsIntegers && t.Mentions(t.Helper(call), parameter):
+			// Go passes a receiver's address, and an error could carry that on to code that changes it.
+			panic(t.refuse(operand, "has its address taken"))
+		case !t.isInput(parameter):
+			values = append(values, t.ignored(operand))
+		case takesSlice:
+			values = append(values, t.expression(operand), t.length(operand))
+		default:
+			values = append(values, t.expression(operand))
+		}
+	}
+	if len(operands) != len(parameters) {
+		panic(t.refuse(call, "isn't supported"))
+	}
+	return values
 }
 
 const notFollowed = "is a call, so the function isn't self-contained"
@@ -844,20 +880,37 @@ func (t *translator) assignment(s ast.Node, left, right []ast.Expr) []Statement 
 	// Go works out the indexes on the left before anything on the right.
 	var blanks, targets []Target
 	var elements, values []expressionID
-	for i, value := range right[:min(len(right), len(left))] {
-		if t.isLocalError(left[i]) || isBlank(left[i]) && (t.isError(value) || t.asHelperCall(value) != nil) {
-			values = append(values, t.ignored(value))
-			continue
-		}
-		values = append(values, t.expression(value))
-		target := t.target(left[i])
+	addTarget := func(e ast.Expr) {
+		target := t.target(e)
 		if _, isElement := target.(TargetElementOf); isElement {
-			blanks, elements = append(blanks, TargetBlank{}), append(elements, t.expression(left[i]))
+			blanks, elements = append(blanks, TargetBlank{}), append(elements, t.expression(e))
 		}
 		targets = append(targets, target)
 	}
-	if len(right) != len(left) {
-		panic(t.refuse(s, "isn't supported"))
+
+	if call := t.spread(right, len(left)); call != nil {
+		isUsed := make([]bool, len(left))
+		for i, e := range left {
+			isUsed[i] = !t.isLocalError(e) && !isBlank(e)
+		}
+		values = append(values, t.helperCall(call, isUsed))
+		for i, e := range left {
+			if isUsed[i] {
+				addTarget(e)
+			}
+		}
+	} else {
+		for i, value := range right[:min(len(right), len(left))] {
+			if t.isLocalError(left[i]) || isBlank(left[i]) && (t.isError(value) || t.asHelperCall(value) != nil) {
+				values = append(values, t.ignored(value))
+			} else {
+				values = append(values, t.expression(value))
+				addTarget(left[i])
+			}
+		}
+		if len(right) != len(left) {
+			panic(t.refuse(s, "isn't supported"))
+		}
 	}
 	return []Statement{StatementAssign{append(blanks, targets...), append(elements, values...)}}
 }
@@ -965,27 +1018,33 @@ func (t *translator) choice(s *ast.SwitchStmt) Statement {
 
 func (t *translator) returning(s *ast.ReturnStmt) []Statement {
 	results := t.signature.Results()
-	if len(s.Results) > 0 && len(s.Results) != results.Len() {
-		panic(t.refuse(s.Results[0], "is a call, so the function isn't self-contained"))
-	}
 	var targets []Target
 	var named, values []expressionID
+	isInteger := make([]bool, results.Len())
 	for i := range results.Len() {
+		_, isInteger[i] = t.elementType(results.At(i).Type())
 		if variable, isNamed := t.numbers[results.At(i)]; isNamed {
 			targets, named = append(targets, TargetVariable{variable}), append(named, t.add(ExpressionVariable{variable}))
 		}
 	}
-	for i, value := range s.Results {
-		if _, isInteger := t.elementType(results.At(i).Type()); isInteger {
-			values = append(values, t.expression(value))
-		} else {
-			values = append(values, t.ignored(value))
-		}
-	}
-	switch {
+
+	switch call := t.spread(s.Results, results.Len()); {
 	case len(s.Results) == 0:
 		return []Statement{StatementLeave{named}}
-	case len(named) == 0:
+	case call != nil:
+		values = append(values, t.helperCall(call, isInteger))
+	case len(s.Results) != results.Len():
+		panic(t.refuse(s.Results[0], notFollowed))
+	default:
+		for i, value := range s.Results {
+			if isInteger[i] {
+				values = append(values, t.expression(value))
+			} else {
+				values = append(values, t.ignored(value))
+			}
+		}
+	}
+	if len(named) == 0 {
 		return []Statement{StatementLeave{values}}
 	}
 	return []Statement{StatementAssign{targets, values}, StatementLeave{named}}
@@ -1007,7 +1066,7 @@ func (t *translator) partsToJudge(e ast.Expr) (parts []expressionID) {
 		return nil
 	}
 	if call := t.asHelperCall(e); call != nil {
-		return []expressionID{t.add(ExpressionCall{t.helperCall(call)})}
+		return []expressionID{t.helperCall(call, nil)}
 	}
 	if call, ok := e.(*ast.CallExpr); ok {
 		switch t.callee(call) {

@@ -495,3 +495,26 @@ test "a call is refused if its receiver, an argument or its result can't be foll
   body = each("box.Get()", "p.Get()", "x.Peek()", "same(nil)", "same(same(s))", "_ = same(s)[0]")
   expect is_refused_without_error("{callable}\n{helpers}; func f(x M, p *M, s []int) \{ {body} }")
 }
+
+test "several results are refused if one that's used doesn't hold integers" {
+  helpers = `func two() (int, []int) { return 1, nil }; func both(n int, s []int) {}`
+  body = each("n, s := two(); _, _ = n, s", "both(two())")
+  expect refusal("{helpers}; func f() \{ {body} }")
+    == "`two()` returns a value that isn't known to be an integer"
+}
+
+test "a call with the wrong number of values is refused, even beside a type that isn't loaded" {
+  call = each("g(far)", "g(far, 1, 2)", "g(1, two())", "_ = 1 + two()", "_ = two() > 0")
+  source = `
+    import "track"
+    var far track.Metres
+    func g(_ any, n int) {}
+    func two() (int, track.Metres) { return 1, far }
+    `
+  expect refusal("{source}\nfunc f() \{ {call} }") != "understood"
+}
+
+test "the width of an argument isn't guessed if its parameter's type isn't loaded" {
+  source = `import "track"; func g(m track.Metres) {}; func f(n uint) { g(1 << n) }`
+  expect refusal(source) != "understood"
+}

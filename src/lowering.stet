@@ -186,7 +186,7 @@ fn Builder.values(
   values
 }
 
-// Returns where the call's results are, which is in slots of their own.
+// Each result gets a slot of its own. Returns those that are used.
 fn Builder.call(edit self, call: HelperCall) -> List<Operand> {
   first_result = @free_slot
   arguments = @values(call.arguments)
@@ -194,9 +194,8 @@ fn Builder.call(edit self, call: HelperCall) -> List<Operand> {
   @emit(:call(Call { helper: call.helper, arguments, first_result, results: call.results }))
 
   @free_slot = first_result
-  var results = List<Operand>()
-  for _ in call.results { results.push(:slot(@new_slot())) }
-  results
+  for _ in call.results { _ = @new_slot() }
+  call.used.map(at => Operand.slot(first_result + at))
 }
 
 // Emits the steps that test a condition. Those where it's true are left open, and those where it's

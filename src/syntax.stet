@@ -98,11 +98,13 @@ pub type Expression =
   | nil_test(error: ExpressionId)  // It may be true or false, whatever the error is.
 
 // `helper` is a place in the package's list of functions. The arguments have a value for each of
-// its variables that's a parameter, and `results` has the types of those that hold integers.
+// its variables that's a parameter. `results` has the types of its results that hold integers, and
+// the call's own values are those that are at the places in `used`.
 pub data HelperCall {
   helper: Size,
   arguments: List<ExpressionId>,
   results: List<IntegerType>,
+  used: List<Size>,
   operation: Size,
 }
 
