@@ -118,3 +118,302 @@ test "a mistake in the input gives no report" with scenarios {
     expect run_command("").exit_code == 2
   })
 }
+
+fn expect_report(files: [(Str, [u8])], arguments: Str, exit_code: u8, stdout: Str) {
+  scenarios.run(main, autostart: false, files: files, () => {
+    expect run_command(arguments) == CommandResult { exit_code, stdout }
+  })
+}
+
+test "a helper in another file is followed, and keeps its own section" with scenarios {
+  source = `
+    package p
+
+    func Margin(v int32) int16 {
+     return int16(toCmS(v) + toCmS(18))
+    }
+    `
+  units = `
+    package p
+
+    func toCmS(kmh int32) int32 { return kmh * 250 / 9 }
+    `
+  stdout = """
+    Margin (p.go:3)
+      input   v  int32  0..160
+      result  1  int16  500..4944
+      safe  4:14  conversion  int16(toCmS(v) + toCmS(18))  500..4944 fits int16
+      safe  4:20  call        toCmS(v)                     toCmS(0..160) = 0..4444
+      safe  4:24  addition    toCmS(v) + toCmS(18)         (0..4444) + 500 = 500..4944 fits int32
+      safe  4:31  call        toCmS(18)                    toCmS(18) = 500
+
+    toCmS (units.go:3)
+      input   kmh  int32  0..320
+      result  1    int32  0..8888
+      safe  3:42  multiplication  kmh * 250      (0..320) * 250 = 0..80000 fits int32
+      safe  3:48  division        kmh * 250 / 9  (0..80000) / 9 = 0..8888 fits int32
+
+    Functions: 2 analyzed, 0 not analyzed. An int has 64 bits.
+    Operations: 6 safe, 0 unproven.
+
+    """
+  arguments = "p.go units.go -r toCmS.kmh=0..320 -r Margin.v=0..160"
+  expect_report([("p.go", source), ("units.go", units)], arguments, 0, stdout)
+}
+
+test "an argument outside the helper's range is unproven, and its result isn't cut down"
+    with scenarios {
+  source = `
+    package p
+
+    func Margin(v int32) int16 {
+     return int16(toCmS(v) + toCmS(18))
+    }
+    `
+  units = `
+    package p
+
+    func toCmS(kmh int32) int32 { return kmh * 250 / 9 }
+    `
+  stdout = """
+    Margin (p.go:3)
+      input   v  int32  0..1200
+      result  1  int16  -32768..32767
+      unproven  4:14  conversion  int16(toCmS(v) + toCmS(18))  500..33833 may not fit int16
+      unproven  4:20  call        toCmS(v)                     toCmS(0..1200) = 0..33333 but kmh may be outside 0..320
+      safe      4:24  addition    toCmS(v) + toCmS(18)         (0..33333) + 500 = 500..33833 fits int32
+      safe      4:31  call        toCmS(18)                    toCmS(18) = 500
+
+    Not shown safe:
+      p.go:4:14: conversion `int16(toCmS(v) + toCmS(18))`: 500..33833 may not fit int16
+      p.go:4:20: call `toCmS(v)`: toCmS(0..1200) = 0..33333 but kmh may be outside 0..320
+
+    Functions: 1 analyzed, 0 not analyzed. An int has 64 bits.
+    Operations: 2 safe, 2 unproven.
+
+    """
+  arguments = "p.go units.go -f Margin -r toCmS.kmh=0..320 -r Margin.v=0..1200"
+  expect_report([("p.go", source), ("units.go", units)], arguments, 1, stdout)
+}
+
+test "a call says which operation it reaches, however deep" with scenarios {
+  source = `
+    package p
+
+    func per(a, b int32) int32 { return a / b }
+
+    func pace(metres, seconds int32) int32 { return per(seconds, metres) }
+
+    func Moving(m int32) int32 { return pace(m+1, 600) }
+
+    func Standing(m int32) int32 { return pace(m, 600) }
+    `
+  stdout = """
+    Moving (p.go:7)
+      input   m  int32  0..99
+      result  1  int32  6..600
+      safe  7:41  call      pace(m+1, 600)  pace(1..100, 600) = 6..600
+      safe  7:43  addition  m+1             (0..99) + 1 = 1..100 fits int32
+
+    Standing (p.go:9)
+      input   m  int32  0..99
+      result  1  int32  6..600
+      unproven  9:43  call  pace(m, 600)  pace(0..99, 600) = 6..600 but reaches p.go:3:39: division `a / b`: 600 / (0..99) = 6..600 but the divisor may be 0
+
+    Not shown safe:
+      p.go:9:43: call `pace(m, 600)`: pace(0..99, 600) = 6..600 but reaches p.go:3:39: division `a / b`: 600 / (0..99) = 6..600 but the divisor may be 0
+
+    Functions: 2 analyzed, 0 not analyzed. An int has 64 bits.
+    Operations: 2 safe, 1 unproven.
+
+    """
+  arguments = "p.go -f Moving -f Standing -r Moving.m=0..99 -r Standing.m=0..99"
+  expect_report([("p.go", source)], arguments, 1, stdout)
+}
+
+test "a helper's results and its error are assigned" with scenarios {
+  source = `
+    package p
+
+    import (
+     "errors"
+     "time"
+    )
+
+    func split(s int64) (int64, int64, error) {
+     if s < 0 {
+      return 0, 0, errors.New("negative")
+     }
+     return s / 60, s % 60, nil
+    }
+
+    func Clock(d time.Duration) (uint16, error) {
+     m, r, err := split(d.Milliseconds() / 1000)
+     if err != nil {
+      return 9999, err
+     }
+     return uint16(m*100 + r), nil
+    }
+    `
+  stdout = """
+    Clock (p.go:15)
+      input   d            time.Duration  -5000000001..3599999999999
+      local   m (line 16)  int64          0..59
+      local   r (line 16)  int64          0..59
+      result  1            uint16         0..9999
+      safe  16:20  call            split(d.Milliseconds() / 1000)  split(-5..3599) = 0..59, 0..59
+      safe  16:38  division        d.Milliseconds() / 1000         (-5000..3599999) / 1000 = -5..3599 fits int64
+      safe  20:15  conversion      uint16(m*100 + r)               0..5959 fits uint16
+      safe  20:17  multiplication  m*100                           (0..59) * 100 = 0..5900 fits int64
+      safe  20:22  addition        m*100 + r                       (0..5900) + (0..59) = 0..5959 fits int64
+
+    Functions: 1 analyzed, 0 not analyzed. An int has 64 bits.
+    Operations: 5 safe, 0 unproven.
+
+    """
+  arguments = "p.go -f Clock -r Clock.d=-5000000001..3599999999999"
+  expect_report([("p.go", source)], arguments, 0, stdout)
+}
+
+test "a method's row has its receiver, and a slice's elements and length" with scenarios {
+  source = `
+    package p
+
+    type Metres int32
+
+    var overlap Metres
+
+    func (m Metres) Plus(extra []Metres) Metres {
+     m += extra[0]
+     return m + overlap
+    }
+
+    func Gain(m Metres, steps []Metres) Metres { return m.Plus(steps) - m }
+    `
+  stdout = """
+    Gain (p.go:12)
+      input   m           Metres    100
+      input   steps       []Metres  1..5
+      input   len(steps)  int       1..9
+      result  1           Metres    11..25
+      unproven  12:59  call         m.Plus(steps)      Metres.Plus(100, 1..5, 1..9) = 111..125 but len(extra) may be outside 1..8
+      safe      12:67  subtraction  m.Plus(steps) - m  (111..125) - 100 = 11..25 fits int32
+
+    Not shown safe:
+      p.go:12:59: call `m.Plus(steps)`: Metres.Plus(100, 1..5, 1..9) = 111..125 but len(extra) may be outside 1..8
+
+    Functions: 1 analyzed, 0 not analyzed. An int has 64 bits.
+    Operations: 1 safe, 1 unproven.
+
+    """
+  arguments = "p.go -f Gain -r Metres.Plus.overlap=10..20 -r Metres.Plus.len(extra)=1..8 -r Gain.m=100 -r Gain.steps=1..5 -r Gain.len(steps)=1..9"
+  expect_report([("p.go", source)], arguments, 1, stdout)
+}
+
+test "recursion leaves a function and its callers not analyzed" with scenarios {
+  source = `
+    package p
+
+    var common = gcd(12, 18)
+
+    func gcd(a, b uint32) uint32 {
+     if b == 0 {
+      return a
+     }
+     return gcd(b, a%b)
+    }
+
+    func Period(n uint32) uint32 { return 60 / gcd(n, 60) }
+    `
+  stdout = """
+    var common (p.go:3)
+      not analyzed, because of line 3: it's outside any declared function
+      unproven  3:17  call  gcd(12, 18)  not analyzed
+
+    gcd (p.go:5)
+      not analyzed, because of line 9: `gcd(b, a%b)` is recursive
+      unproven  9:12  call       gcd(b, a%b)  not analyzed
+      unproven  9:17  remainder  a%b          not analyzed
+
+    Period (p.go:12)
+      not analyzed, because of line 12: `gcd(n, 60)` calls gcd, which isn't analyzed
+      unproven  12:42  division  60 / gcd(n, 60)  not analyzed
+      unproven  12:47  call      gcd(n, 60)       not analyzed
+
+    Not shown safe:
+      p.go:3:5: var common isn't analyzed: it's outside any declared function
+      p.go:9:9: gcd isn't analyzed: `gcd(b, a%b)` is recursive
+      p.go:12:44: Period isn't analyzed: `gcd(n, 60)` calls gcd, which isn't analyzed
+
+    Functions: 0 analyzed, 3 not analyzed. An int has 64 bits.
+    Operations: 0 safe, 5 unproven.
+
+    """
+  arguments = "p.go"
+  expect_report([("p.go", source)], arguments, 1, stdout)
+}
+
+test "a call in a loop is followed at each pass" with scenarios {
+  source = `
+    package p
+
+    func add(a, b uint16) uint16 { return a + b }
+
+    func Route(sections [4]uint16) (total uint16) {
+     for _, s := range sections {
+      total = add(total, s)
+     }
+     return total
+    }
+    `
+  stdout = """
+    Route (p.go:5)
+      input   sections        [4]uint16  50..2800
+      local   total (line 5)  uint16     0..11200
+      local   s (line 6)      uint16     50..2800
+      result  1               uint16     200..11200
+      safe  7:14  call  add(total, s)  add(0..8400, 50..2800) = 50..11200
+
+    Functions: 1 analyzed, 0 not analyzed. An int has 64 bits.
+    Operations: 1 safe, 0 unproven.
+
+    """
+  arguments = "p.go -f Route -r Route.sections=50..2800"
+  expect_report([("p.go", source)], arguments, 0, stdout)
+}
+
+test "what follows a call that can't return is never reached" with scenarios {
+  source = `
+    package p
+
+    func slow(v int32) bool { return 3600/v > 90 }
+
+    func mustMove(v int32) {
+     if v == 0 {
+      panic("standing")
+     }
+    }
+
+    func Headway(speed int32) int32 {
+     if speed > 0 && slow(speed) {
+      return 90
+     }
+     mustMove(speed)
+     return 3600 / speed
+    }
+    `
+  stdout = """
+    Headway (p.go:11)
+      input   speed  int32  0
+      result  1      int32  never reached
+      safe  12:22  call      slow(speed)      never reached with these inputs
+      safe  15:10  call      mustMove(speed)  mustMove(0)
+      safe  16:14  division  3600 / speed     never reached with these inputs
+
+    Functions: 1 analyzed, 0 not analyzed. An int has 64 bits.
+    Operations: 3 safe, 0 unproven.
+
+    """
+  arguments = "p.go -f Headway -r Headway.speed=0"
+  expect_report([("p.go", source)], arguments, 0, stdout)
+}
