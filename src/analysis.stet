@@ -2,7 +2,7 @@
 part analysis_lemmas
 
 import big { Integer }
-import ./calls { follow }
+import ./calls { Follower }
 import ./graph { Cell, Snapshot, Step, can_read, is_path, leads_to, loops_are_marked }
 import ./range { Range }
 import ./routine { Routine }
@@ -33,22 +33,30 @@ pub spec fn covers_all_runs(steps: [Step], start: State, seen: [Operands?]) -> B
   }
 }
 
+const unused_widening = Widening(0, [])
+
 // Returns the ranges of each step's operands, or none for a step that no run reaches.
 pub fn analyze(
   routines: [Routine?],
   steps: [Step],
   start: State,
-  exact_passes: Size,
+  edit follower: Follower,
 ) -> List<Operands?> {
   proved require loops_are_marked(steps)
   claim terminates
-  claim covers_all_runs(steps, start, result)
+  claim if succeeds { covers_all_runs(steps, start, result) }
 
+  // Sorting the stops would take most of the time that's spent on a small helper.
+  if not steps.any(step => step.action is :start_loop(_)) {
+    return search(routines, steps, start, unused_widening, edit follower).seen
+  }
+
+  exact_passes = follower.exact_passes
   landmarks = first_landmarks(steps, start)
-  first = search(routines, steps, start, Widening(exact_passes, landmarks))
+  first = search(routines, steps, start, Widening(exact_passes, landmarks), edit follower)
   learned = learned_landmarks(steps, first.loops)
   if learned.is_empty() { return first.seen }
-  search(routines, steps, start, Widening(exact_passes, landmarks + learned)).seen
+  search(routines, steps, start, Widening(exact_passes, landmarks + learned), edit follower).seen
 }
 
 // The bounds of the inputs and the function's constants, apart from those in its tables.
@@ -80,15 +88,22 @@ type Findings { seen: List<Operands?>, loops: List<Loop?> }
 // so both arms of a branch are done before what follows them, and so is a whole loop. The
 // step that tests for a loop's exit should come before the body, or the passes are merged before it
 // can tell them apart. The order only affects how tight the ranges are.
-fn search(routines: [Routine?], steps: [Step], start: State, widening: Widening) -> Findings {
+fn search(
+  routines: [Routine?],
+  steps: [Step],
+  start: State,
+  widening: Widening,
+  edit follower: Follower,
+) -> Findings {
   proved require loops_are_marked(steps)
   claim terminates
-  claim covers_all_runs(steps, start, result.seen)
+  claim if succeeds { covers_all_runs(steps, start, result.seen) }
 
   var seen = List<Operands?>.filled(steps.size, none)
   var loops = List<Loop?>.filled(steps.size, none)
   var waiting = List<State?>.filled(steps.size, none)
   waiting[0] = start
+  follower.count_steps(steps.size)  // Even those that aren't reached are looked at.
 
   var at: Size = 0
   spec var visits: [Visit] = []
@@ -145,7 +160,8 @@ fn search(routines: [Routine?], steps: [Step], start: State, widening: Widening)
     spec swept = if step.action is :start_loop(_) { 0 } else { at + 1 }
     spec visits = visits + [Visit { at, state }]
     record(edit seen[at], step, state)
-    if advance(routines, edit state, step, widening.exact_passes) {
+    follower.count_steps(1)
+    if advance(routines, edit state, step, at, edit follower) {
       at = min(at, step.next.min() else at)
       send(edit waiting, step.next, state)
     }
@@ -163,9 +179,15 @@ fn begin_pass(edit started: Loop?, edit state: State, changed: [Size], widening:
 }
 
 // Moves past a step. Returns false if no run gets past it.
-fn advance(routines: [Routine?], edit state: State, step: Step, exact_passes: Size) -> Bool {
+fn advance(
+  routines: [Routine?],
+  edit state: State,
+  step: Step,
+  at: Size,
+  edit follower: Follower,
+) -> Bool {
   :call(call) = step.action else return state.advance(step)
-  followed = follow(routines, call, argument_ranges(step, state), exact_passes)
+  followed = follower.follow(routines, call, argument_ranges(step, state), at)
   results = followed.results else return false
   state.put(call.first_result, results)
   true

@@ -4,7 +4,8 @@ fn number(value: Int) -> Operand { :constant(Integer.from_int(value)) }
 
 // Returns the range of each step's left operand.
 fn lefts(steps: [Step], start: List<Range>, exact_passes: Size) -> List<Text> {
-  seen = analyze([], steps, State(start), exact_passes)
+  var follower = Follower(exact_passes)
+  seen = analyze([], steps, State(start), edit follower)
   seen.map(operands => operands.map(both => "{both.left}") else "unreached")
 }
 

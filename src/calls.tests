@@ -149,3 +149,41 @@ test "results that are swapped don't overwrite each other" {
   expect rows(source, "f.a=1 f.b=2")
     == ["2", "1", "swap(1, 2) = 2, 1", "swap(2, 1) = 1, 2", "swap(1, 2) = 2, 1"]
 }
+
+// Helpers h1 to h{count}, of which each but the last has this body. NEXT stands for the next one.
+fn chain(count: Size, body: Str, last: Str) -> Text {
+  List
+    .filled_by(count, i => {
+      code = if i + 1 < count { body.replace("NEXT", "h{i + 2}") } else { last }
+      "func h{i + 1}(x int32) int32 \{ {code} }\n"
+    })
+    .join("")
+}
+
+const any_int32 = "-2147483648..2147483647"
+
+test "calls are followed 200 deep, and a deeper one takes its helper's own section" {
+  f = "func f() \{ h1(5) }"
+  expect rows(chain(200, "return NEXT(x)", "return x") + f) == ["h1(5) = 5"]
+
+  deeper = chain(201, "return NEXT(x)", "return x") + f
+  expect rows(deeper) == ["h1(5) = {any_int32}"]
+  expect rows(deeper, "h1.x=0..9") == ["h1(5) = 0..9"]
+}
+
+test "past the limit, nothing is cut down to a declared range or called safe unseen" {
+  source = chain(201, "return NEXT(x)", "return 90 / x") + "func f() \{ h1(0) }"
+  expect rows(source, "h1.x=1..9") == ["h1(0) = {any_int32} but x may be outside 1..9"]
+  expect rows(source, "h1.x=0..9")[0].starts_with("h1(0) = 10..90 but reaches a.go:202:")
+}
+
+test "a helper is analyzed once for the same arguments" {
+  expect rows(chain(40, "return max(NEXT(x), NEXT(x+1))", "return x") + "func f() \{ h1(0) }")
+    == ["h1(0) = 39"]
+}
+
+test "a call that costs too much doesn't spoil the next" {
+  source = chain(20, "return NEXT(NEXT(x))", "return x + 1") + "func f() \{ h1(0); h15(0) }"
+  [first, second] = rows(source) else panic("there are two calls")
+  expect first.starts_with("h1(0) = {any_int32} but reaches a.go:21:") and second == "h15(0) = 32"
+}

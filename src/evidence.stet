@@ -1,6 +1,6 @@
 // What's known about one function: its operations' verdicts, and the ranges of its integers.
 import ./analysis { Operands, analyze, is_run }
-import ./calls { Followed, follow }
+import ./calls { Followed, Follower }
 import ./graph { Snapshot, Step, can_read, loops_are_marked }
 import ./lowering { Program }
 import ./range { Range }
@@ -90,22 +90,22 @@ pub fn gather(
   routines: [Routine?],
   program: Program,
   start: State,
-  exact_passes: Size,
+  edit follower: Follower,
 ) -> Evidence {
   proved require loops_are_marked(program.steps)
   claim terminates
-  claim result.verdicts.size == program.sites.size
-  claim every verdict in result.verdicts { verdict.is_fair() }
-  claim every run: List<Snapshot> {
+  claim fails or result.verdicts.size == program.sites.size
+  claim fails or every verdict in result.verdicts { verdict.is_fair() }
+  claim fails or every run: List<Snapshot> {
     if is_run(program.steps, start, run) { result.covers(program, run) }
   }
 
-  seen = analyze(routines, program.steps, start, exact_passes)
+  seen = analyze(routines, program.steps, start, edit follower)
   var verdicts = List<Verdict>()
   for site in program.sites {
     verdicts.push(match site.check {
       some(check) => judge(check, seen[site.step])
-      none => judge_call(routines, program.steps[site.step], seen[site.step], exact_passes)
+      none => judge_call(routines, program.steps[site.step], seen[site.step], edit follower)
     })
   }
 
@@ -134,10 +134,15 @@ fn judge(check: Check, seen: Operands?) -> Verdict {
 
 // Like any other operation, a call is judged on its operands' ranges over all the times it's
 // reached.
-fn judge_call(routines: [Routine?], step: Step, seen: Operands?, exact_passes: Size) -> Verdict {
+fn judge_call(
+  routines: [Routine?],
+  step: Step,
+  seen: Operands?,
+  edit follower: Follower,
+) -> Verdict {
   :call(call) = step.action else panic("a site with no check is a call's")
   operands = seen else return :unreached
-  :call(follow(routines, call, operands.arguments, exact_passes))
+  :call(follower.follow(routines, call, operands.arguments, none))
 }
 
 spec fn has_left(range: Range?, seen: [Operands?], at: Int) -> Bool {

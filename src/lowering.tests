@@ -1,4 +1,5 @@
 // These follow Go source all the way to its ranges.
+import ./calls { Follower }
 import ./evidence { Evidence }
 import ./go_source { GoSource, SourceFile }
 import ./range { IntegerType, Range }
@@ -17,7 +18,8 @@ fn evidence_for(source: Str, inputs: [(Int, Int)], exact_passes: Size = 100) -> 
   var ranges = code.variables.map(variable => variable.range())
   ranges.grow_to(program.slot_count, Range(0, 0))
   for slot, (low, high) in inputs { ranges[slot] = Range(low, high) }
-  evidence.gather([], program, State(ranges), exact_passes)
+  var follower = Follower(exact_passes)
+  evidence.gather([], program, State(ranges), edit follower)
 }
 
 fn returned(source: Str, inputs: [(Int, Int)] = [], exact_passes: Size = 100) -> Text {

@@ -1,5 +1,6 @@
 // Reviews one Go function for the inputs that were declared.
-import ./calls { Followed }
+import graph as call_graph
+import ./calls { Followed, Follower }
 import ./declarations { Declarations }
 import ./evidence { Evidence }
 import ./graph { Cell, Snapshot, is_path }
@@ -62,16 +63,28 @@ pub fn review_each(
   exact_passes: Size,
 ) -> List<Review> {
   routines = functions.map(function => routine_of(function, declarations))
-  places.map(at => Review(functions[at], routines, at, declarations, exact_passes))
+  var follower = Follower(exact_passes), found = List<Evidence?>.filled(functions.size, none)
+  for at in helpers_first(routines, places) {
+    if routines[at] is not none { found[at] = follower.review(routines, at) }
+  }
+
+  places.map(at => Review(functions[at], declarations, found[at]))
 }
 
-fn Review.new(
-  function: Function,
-  routines: [Routine?],
-  at: Size,
-  declarations: Declarations,
-  exact_passes: Size,
-) -> Review {
+// Returns these places and those of all that they call, with each helper before its callers.
+fn helpers_first(routines: [Routine?], places: [Size]) -> List<Size> {
+  calls = call_graph.Graph.of(routines, (edit edges, routine) => {
+    caller = routine else return
+    for step in caller.program.steps {
+      if step.action is :call(call) { edges.add(call.helper) }
+    }
+  })
+
+  // allow(slow-guard): It tests the places once for the whole report.
+  calls.postorder(places).map(at => Size(at))
+}
+
+fn Review.new(function: Function, declarations: Declarations, take evidence: Evidence?) -> Review {
   claim result.function == function
   claim if function.body is :refused(refusal) { result.outcome == :refused(refusal) }
 
@@ -102,9 +115,8 @@ fn Review.new(
     :refused(refusal) => return Review { function, outcome: :refused(refusal) }
   }
 
-  routine = routines[at] else panic("every function that's understood has one")
   declared = code.variables.map(variable => declarations.range_of(function, variable))
-  found = evidence.gather(routines, routine.program, routine.start, exact_passes)
+  found = evidence else panic("every function that's understood has been analyzed")
   Review { function, outcome: :analyzed(code, declared, found) }
 }
 

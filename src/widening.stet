@@ -7,7 +7,7 @@ import ./graph { Cell }
 import ./range { Range, highest_integer, is_go_integer, lowest_integer }
 import ./state { State }
 
-pub type Widening { pub readonly exact_passes: Size, stops: List<Integer> }
+pub type Widening { exact_passes: Size, stops: List<Integer> }
   claim every stop in @stops { is_go_integer(stop) }
   claim @stops.first() == lowest_integer and @stops.last() == highest_integer
 

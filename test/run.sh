@@ -40,9 +40,10 @@ repeated() { seq "$1" | sed "s/.*/$2/" | tr -d '\n'; }
   echo "func chains(x int) int { return $(repeated 9 '(') x $(repeated 9 "$(repeated 30000 '|x'))") }"
   echo "func tests(x bool) bool { return $(repeated 9 '(') x $(repeated 9 "$(repeated 30000 '||x'))") }"
   echo "func cases() { $(repeated 90000 'switch { default: ') $(repeated 90000 '}') }"
+  echo "func calls(x int) int { return $(repeated 25010 'half(') x $(repeated 25010 ')') }"
 } > deep.go
-expect_report 1 'Operations: 1 safe, 0 unproven.' deep.go
-[ "$(grep -c "isn't analyzed: .* is nested too deeply" report)" = 5 ]
+expect_report 1 'Operations: 1 safe, 25010 unproven.' deep.go
+[ "$(grep -c "isn't analyzed: .* is nested too deeply" report)" = 6 ]
 
 # Just short of that, it's followed.
 {
@@ -52,3 +53,35 @@ expect_report 1 'Operations: 1 safe, 0 unproven.' deep.go
   echo "func cases() { $(repeated 49990 'switch { default: ') $(repeated 49990 '}') }"
 } > deepest.go
 expect_report 0 'Operations: 0 safe, 0 unproven.' deepest.go
+{
+  echo 'package p'
+  echo 'func same(x int) int { return x }; func wrap(err error) error { return err }'
+  echo "func calls(x int) int { return $(repeated 24990 'same(') x $(repeated 24990 ')') }"
+  echo "func errors() error { return $(repeated 49990 'wrap(') nil $(repeated 49990 ')') }"
+} > deepest.go
+expect_report 0 'Operations: 74980 safe, 0 unproven.' deepest.go
+
+# Takes a count of helpers, and the body with which each calls the NEXT. Every one has a range.
+write_chain() {
+  {
+    echo 'package p'
+    seq "$1" | awk -v body="$2" '{ b = body; gsub("NEXT", "h" $1 + 1, b); print "func h" $1 "(x int) (t int) { " b " }" }'
+    echo "func h$(($1 + 1))(x int) int { $3 }"
+  } > chain.go
+  seq "$1" | sed 's/.*/h&.x = 0..9/' > ranges
+}
+
+# Forty helpers that each call the next twice take under ten seconds, even if no two calls are alike.
+for body in 'return NEXT(x) + NEXT(x)' 'return NEXT(NEXT(x))' 'return NEXT(2*x) + NEXT(2*x+1)' \
+  'for i := range 5000 { t += NEXT(2*x+i) + NEXT(2*x-i) }; return'; do
+  write_chain 40 "$body" 'return x + 1'
+  timeout 10 "$PROGRAM" chain.go --ranges ranges > report || [ $? = 1 ]
+  grep -q '^Functions: 41 analyzed, 0 not analyzed' report
+done
+
+# Neither a long chain of calls nor a long cycle takes the report with it.
+write_chain 10000 'return NEXT(1)' 'return x'
+expect_report 0 'Operations: 10000 safe, 0 unproven.' chain.go --ranges ranges
+write_chain 10000 'return NEXT(1)' 'return h1(x)'
+expect_report 1 'Operations: 0 safe, 10001 unproven.' chain.go
+[ "$(grep -c "isn't analyzed: .* is recursive" report)" = 10001 ]
