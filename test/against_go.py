@@ -4,7 +4,8 @@
 Each random function is written twice: plainly, for the checker, and with every operation traced,
 for Go. Every value that Go meets has to be in the range reported for it, and an operation that
 ever goes wrong has to be unproven. Each verdict also has to follow from the ranges beside it, and
-name the right type or length. Its arguments are a seed and the width of an int.
+name the right type or length. A call goes wrong if an argument leaves its declared range, or if
+anything goes wrong inside it. Its arguments are a seed and the width of an int.
 """
 import os
 import re
@@ -12,26 +13,37 @@ import shutil
 import subprocess
 import sys
 
-from checker import remove_marks, review, span, write_file
-from random_go import TYPES, Writer, rng, set_int_bits, written
+from checker import Operation, remove_marks, review, span, write_file
+from random_go import TYPES, HelperWriter, Writer, rng, set_int_bits, written
 
-FUNCTIONS = 500
+WITHOUT_CALLS = 500
+FUNCTIONS = 800
 CALLS = 30
 SEED = int(sys.argv[1]) if len(sys.argv) > 1 else 1
 INT_BITS = int(sys.argv[2]) if len(sys.argv) > 2 else 64
 
 
+def writers():
+    """After those without calls come families of three helpers and two functions that call them."""
+    yield from (Writer(f"f{n}") for n in range(WITHOUT_CALLS))
+    for first in range(WITHOUT_CALLS, FUNCTIONS, 5):
+        helpers = ()
+        for n in range(first, first + 3):
+            helpers += (HelperWriter(f"f{n}", helpers),)
+        yield from (*helpers, Writer(f"f{first + 3}", helpers), Writer(f"f{first + 4}", helpers))
+
+
 def write_files():
     """Returns the plain file's lines, each operation's number by its line and column, and each function's inputs."""
     plain, traced, calls, ranges, inputs = "package p\n", "package main\n", "", "", {}
-    for n in range(FUNCTIONS):
-        writer = Writer(f"f{n}")
+    for writer in writers():
         code = writer.function()
         plain, traced, calls = plain + code[0], traced + code[1], calls + writer.calls(CALLS)
+        calls += writer.traced_call() if isinstance(writer, HelperWriter) else ""
         inputs[writer.name] = {}
         for name, declared, widest in [row for each in writer.parameters + writer.package for row in each.rows()]:
             inputs[writer.name][name] = declared or widest, "" if declared else "(none declared)"
-            ranges += f"f{n}.{name} = {declared[0]}..{declared[1]}\n" if declared else ""
+            ranges += f"{writer.name}.{name} = {declared[0]}..{declared[1]}\n" if declared else ""
 
     source, numbers = remove_marks(plain)
     write_file("plain.go", source)
@@ -42,10 +54,30 @@ def write_files():
 
 NUMBERS = r"\(?(-?\d+(?:\.\.-?\d+)?)\)?"
 REASON = re.compile(rf"{NUMBERS}(?: ([-+*/%<>]+) {NUMBERS})?(?: = {NUMBERS})? (fits|may not fit|but) (.+)")
+CALL = re.compile(r"(\w+)\(([-\d., ]+)\)(?: = ([-\d., ]+))?(?: but (.+))?")
 
 
 def includes(outer, inner):
     return outer[0] <= inner[0] and inner[1] <= outer[1]
+
+
+def read_call(row, helper):
+    name, arguments, results, doubt = CALL.fullmatch(row.reason).groups()
+    assert name == helper.name and (row.verdict == "safe") == (doubt is None), row
+    arguments = [span(text) for text in arguments.split(", ")]
+    results = [span(text) for text in results.split(", ")] if results else []
+
+    rows = [input_row for each in helper.parameters for input_row in each.rows()]
+    pairs = zip(rows, arguments, strict=True)
+    outside = [(name, declared) for (name, declared, widest), given in pairs if not includes(declared or widest, given)]
+    if outside:
+        name, declared = re.fullmatch(r"(\S+) may be outside (\S+)", doubt).groups()
+        assert (name, span(declared)) == outside[0], row
+    elif doubt:
+        place, kind, source, reason = re.fullmatch(r"reaches plain.go:(\S+): (\w+) `(.+?)`: (.+)", doubt).groups()
+        assert " but reaches " not in reason, row
+        read_operation(Operation("unproven", place, kind, source, reason), *written[numbers[place]])
+    return {f"{part}{i}": shown for part, spans in [("argument", arguments), ("result", results)] for i, shown in enumerate(spans)}
 
 
 def read_operation(row, kind, room, symbol):
@@ -54,6 +86,8 @@ def read_operation(row, kind, room, symbol):
     if row.reason == "never reached with these inputs":
         assert row.verdict == "safe", row
         return {}
+    if kind == "call":
+        return read_call(row, room)
     reason = re.sub("^-", "0 - ", row.reason) if kind == "negation" else row.reason
     left, shown_symbol, right, exact, verb, rest = REASON.fullmatch(reason).groups()
     assert shown_symbol == symbol and (row.verdict == "safe") == (verb == "fits"), row
@@ -122,3 +156,8 @@ for passes in ("0", "3", "1024"):
     safe = sum(verdicts[n] == "safe" for n in went_right)
     print(f"{passes} exact passes: {len(went_wrong)} went wrong, and {safe} of the other {len(went_right)} are safe")
     assert len(went_wrong) > 100 and safe > 0.6 * len(went_right)
+
+    made = {name.removesuffix(".argument0") for name in met if name.endswith(".argument0")}
+    safe = sum(verdicts[n] == "safe" for n in made)
+    print(f"  of the calls, {len(made & went_wrong)} went wrong, and {safe} of the other {len(made - went_wrong)} are safe")
+    assert len(made & went_wrong) > 20 and safe > max(20, 0.5 * len(made - went_wrong))

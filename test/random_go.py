@@ -18,7 +18,7 @@ def set_int_bits(bits):
 
 
 def new_operation(kind, room, symbol=None):
-    """Returns its number. `room` is the type that it has to fit, or the range of an array's length."""
+    """Returns its number. `room` is the type that it has to fit, the range of an array's length, or a call's helper."""
     n = next(counter)
     written[n] = kind, room, symbol
     return n
@@ -90,11 +90,11 @@ class Input:
 
 
 class Writer:
-    """Writes one random function."""
+    """Writes one random function, which may call those that its `helpers` have written."""
 
-    def __init__(self, name):
-        self.name = name
-        self.kinds = rng.sample(INTEGERS, 2)
+    def __init__(self, name, helpers=()):
+        self.name, self.helpers, self.nesting = name, helpers, 3
+        self.kinds = helpers[0].kinds if helpers else rng.sample(INTEGERS, 2)
         kind = self.kinds[0]
         self.arrays = [f"[4]{kind}", f"[2][4]{kind}"]
         slices = [f"[]{kind}", f"[][4]{kind}"]
@@ -169,7 +169,29 @@ class Writer:
             return both(f"uint({rng.randint(0, 9)})") if rng.random() < 0.6 else self.value(rng.choice(self.kinds), depth)
         return both(f"{kind}({pick_value(kind) or 1})") if rng.random() < 0.5 else self.value(kind, depth)
 
+    def call(self, helper, depth):
+        arguments = [
+            self.read_input(rng.choice([source for source in self.slices if source.kind == each.kind]))
+            if each.is_slice else self.operand(each.kind, rng.choice([0, 0, depth]), "")
+            for each in helper.parameters
+        ]
+        n, (plain, traced) = new_operation("call", helper), listed("", arguments)
+        return f"{helper.name}@{n}@({plain})", f"call_{helper.name}({n}, {traced})"
+
+    def call_statement(self):
+        """Assigns some of a call's results, and may return if its error is or isn't nil."""
+        helper, targets = rng.choice(self.helpers), []
+        for _, kind in helper.results:
+            name = "err" if kind == "error" else "_" if kind in OTHER_RESULTS else self.variable(kind)
+            targets.append("_" if name in targets or rng.random() < 0.2 else name)
+        notes = "", "".join(f'note("{name}", {name})\n' for name in targets if name not in ("_", "err"))
+        test = both("if err {} nil {{\n{}\n}}", rng.choice(["==", "!="]), self.leave()) if "err" in targets else "_ = err"
+        return both("{{ var err error; {} = {}\n{}{} }}", ", ".join(targets), self.call(helper, 1), notes, test)
+
     def value(self, kind, depth=2):
+        helpers = [helper for helper in self.helpers if [each for _, each in helper.results] == [kind]]
+        if helpers and depth > 0 and rng.random() < 0.2:
+            return self.call(rng.choice(helpers), depth - 1)
         form = rng.randrange(14) if depth > 0 else 0
         if form < 4:
             return self.reading(kind)
@@ -221,15 +243,19 @@ class Writer:
 
     def leave(self):
         is_bare = self.has_named_results and rng.random() < 0.5
-        values = []
+        values, returned = [], []
         for i, (name, kind) in enumerate(self.results):
             if kind in OTHER_RESULTS:
                 values.append(both(OTHER_RESULTS[kind]))
+                returned.append(f"t{i}")
                 continue
-            value = noted(f"result{i + 1}_{self.name}", both(name) if is_bare else self.value(kind))
-            values.append(noted(name, value) if self.has_named_results else value)
-        plain, traced = listed("return ", values)
-        return "return" if is_bare else plain, traced
+            values.append(both(name) if is_bare else self.value(kind))
+            value = f'note("result{i + 1}_{self.name}", t{i})'
+            returned.append(f'note("{name}", {value})' if self.has_named_results else value)
+
+        # Nothing is returned unless all the values are worked out.
+        first = "".join(f"var t{i} {kind} = {values[i][1]}; " for i, (_, kind) in enumerate(self.results))
+        return "return" if is_bare else listed("return ", values)[0], f"{{ {first}return {', '.join(returned)} }}"
 
     def loop(self, depth):
         kind, label, name = rng.choice(self.kinds), f"l{next(counter)}", f"v{next(counter)}"
@@ -264,6 +290,8 @@ class Writer:
         return both("switch {} {{\n{}{}{}}}", tag, *cases)
 
     def statement(self, depth):
+        if self.helpers and rng.random() < 0.2:
+            return self.call_statement()
         kind, form = rng.choice(self.kinds), rng.randrange(13 if depth > 0 else 8)
         if form in (0, 3, 4) and rng.random() < 0.4:
             kind = rng.choice(["bool", "bool"] + self.arrays)
@@ -281,8 +309,9 @@ class Writer:
                 return both(f"var {name} {kind}; _ = {{}}", noted(name, both(name)))
             return both(rng.choice([f"{name} :=", f"var {name} {kind} ="]) + f" {{}}; _ = {name}", value)
         if form == 4:
-            other = self.variable(kind)
-            return both(f"{name}, {other} = {{}}, {{}}", noted(name, both(other)), noted(other, self.value(kind, 1)))
+            other, value = self.variable(kind), self.value(kind, 1)
+            traced = f'{{ t := {value[1]}; {name}, {other} = note("{name}", {other}), note("{other}", t) }}'
+            return f"{name}, {other} = {other}, {value[0]}", traced
         if form == 5:
             name, place, kind = self.place()
             if item_of(kind) or rng.random() < 0.6:
@@ -311,7 +340,7 @@ class Writer:
             self.scope += integers
             zeros = "".join(f'note("{each}", {each})\n' for each, _ in integers)
         head = f"func {self.name}({parameters}) ({results})"
-        code = both("{} {{\n{}{}\n{}{}\n}}\n", head, ("", zeros), array, self.block(3), self.leave())
+        code = both("{} {{\n{}{}\n{}{}\n}}\n", head, ("", zeros), array, self.block(self.nesting), self.leave())
 
         # A package's variable is an input only if the function reads it.
         self.package = [each for each in self.package if each.name in code[0]]
@@ -323,3 +352,31 @@ class Writer:
         arguments = ", ".join(f"c.{each.name}" for each in self.parameters)
         loop = f"for _, c := range calls_{self.name} {{ try(func() {{ {self.name}({arguments}) }}) }}"
         return f"var calls_{self.name} = []struct{{{fields}}}{{{table}}}\nfunc init() {{ {loop} }}\n"
+
+
+class HelperWriter(Writer):
+    """Writes a short function with few declared ranges, so that some calls to it are safe."""
+
+    def __init__(self, name, helpers):
+        super().__init__(name, helpers)
+        self.nesting = rng.randrange(2)
+        for each in self.parameters:
+            each.declared, each.lengths = (each.declared, each.lengths) if rng.random() < 0.05 else (None, None)
+        if rng.random() < 0.5:
+            self.results = [(f"r0_{name}", rng.choice(self.kinds * 2 + ["bool"] + self.arrays))]
+
+    def traced_call(self):
+        """Returns the function through which traced code calls it."""
+        rows = [row for each in self.parameters for row in each.rows()]
+        integers = [name for name, kind in self.results if kind not in OTHER_RESULTS]
+        parameters = ", ".join(f"{each.name} {each.kind}" for each in self.parameters)
+        results = ", ".join(f"{name} {kind}" for name, kind in self.results)
+        call = f"{self.name}({', '.join(each.name for each in self.parameters)})"
+        return "\n".join([
+            f"func call_{self.name}(n int, {parameters}) ({results}) {{",
+            *(f'notePart(n, "argument{i}", {name})' for i, (name, _, _) in enumerate(rows)),
+            *(f'keepTo(n, {name}, "{declared[0]}", "{declared[1]}")' for name, declared, _ in rows if declared),
+            f"follow(n, func() {{ {', '.join(name for name, _ in self.results)} = {call} }})",
+            *(f'notePart(n, "result{i}", {name})' for i, name in enumerate(integers)),
+            "return }\n",
+        ])

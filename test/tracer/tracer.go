@@ -2,6 +2,7 @@
 
 // The functions that against_go.py's traced code calls. The program prints the lowest and highest
 // value met under each name. The name N.wrong appears if operation N overflowed or panicked.
+// What a call meets in its helpers isn't noted, but whatever goes wrong there counts against that call.
 package main
 
 import (
@@ -24,6 +25,7 @@ var (
 	met   = map[key]*[2]*big.Int{}
 	ticks int
 	luck  = rand.New(rand.NewSource(1))
+	calls []int // The calls that are under way, from the outermost.
 )
 
 func wide[T integer](x T) *big.Int {
@@ -36,6 +38,7 @@ func wide[T integer](x T) *big.Int {
 func meet(operation int, part string, x *big.Int) {
 	span := met[key{operation, part}]
 	switch {
+	case len(calls) > 0 && part != "wrong":
 	case span == nil:
 		met[key{operation, part}] = &[2]*big.Int{x, x}
 	case x.Cmp(span[0]) < 0:
@@ -46,31 +49,52 @@ func meet(operation int, part string, x *big.Int) {
 }
 
 func wrongIf(isWrong bool, operation int) {
+	if len(calls) > 0 {
+		operation = calls[0]
+	}
 	if isWrong {
 		meet(operation, "wrong", new(big.Int))
 	}
 }
 
 func note[T any](name string, x T) T {
-	noteValue(name, reflect.ValueOf(x))
+	notePart(0, name, x)
 	return x
 }
 
-func noteValue(name string, x reflect.Value) {
+func notePart(n int, part string, x any) {
+	eachInteger(reflect.ValueOf(x), func(value *big.Int) { meet(n, part, value) })
+}
+
+func eachInteger(x reflect.Value, visit func(*big.Int)) {
 	switch {
-	case x.Kind() == reflect.Array:
+	case x.Kind() == reflect.Array || x.Kind() == reflect.Slice:
 		for i := 0; i < x.Len(); i++ {
-			noteValue(name, x.Index(i))
+			eachInteger(x.Index(i), visit)
 		}
 	case x.CanInt():
-		meet(0, name, wide(x.Int()))
+		visit(wide(x.Int()))
 	case x.CanUint():
-		meet(0, name, wide(x.Uint()))
+		visit(wide(x.Uint()))
 	case x.Bool():
-		meet(0, name, wide(1))
+		visit(wide(1))
 	default:
-		meet(0, name, wide(0))
+		visit(wide(0))
 	}
+}
+
+// keepTo holds an argument of call n to the range that's declared for it.
+func keepTo(n int, x any, low, high string) {
+	least, _ := new(big.Int).SetString(low, 10)
+	most, _ := new(big.Int).SetString(high, 10)
+	eachInteger(reflect.ValueOf(x), func(value *big.Int) { wrongIf(value.Cmp(least) < 0 || value.Cmp(most) > 0, n) })
+}
+
+func follow(n int, call func()) {
+	tick()
+	calls = append(calls, n)
+	call()
+	calls = calls[:len(calls)-1]
 }
 
 // anyOf reads a package's variable, which other code may have changed since the last time.
@@ -128,7 +152,7 @@ func tick() {
 
 func try(call func()) {
 	defer func() { recover() }()
-	ticks = 0
+	ticks, calls = 0, nil
 	call()
 }
 
