@@ -2,10 +2,12 @@
 part analysis_lemmas
 
 import big { Integer }
-import ./calls { Follower }
-import ./graph { Cell, Snapshot, Step, can_read, is_path, leads_to, loops_are_marked }
+import ./calls { Follower, has_arguments }
+import ./graph {
+  Cell, Snapshot, Step, call_at, can_read, can_take, is_path, leads_to, loops_are_marked,
+}
 import ./range { Range }
-import ./routine { Routine }
+import ./routine { Routine, comes_back, follows_calls, runs_helper }
 import ./state { State }
 import ./widening { Loop, Widening, room_in }
 
@@ -13,21 +15,37 @@ import ./widening { Loop, Widening, room_in }
 pub data Operands { left: Range, right: Range, arguments: List<Range> }
 
 // Whether `run` is a way that the function can go, from inputs that `start` allows.
-pub spec fn is_run(steps: [Step], start: State, run: [Snapshot]) -> Bool {
-  is_path(steps, run) and start.allows(run[0].memory)
+pub spec fn is_run(routines: [Routine?], steps: [Step], start: State, run: [Snapshot]) -> Bool {
+  is_path(steps, run) and follows_calls(routines, steps, run) and start.allows(run[0].memory)
 }
 
 // Whether the snapshot's step is marked as reached, with ranges that have what it reads.
 pub spec fn is_recorded(steps: [Step], seen: [Operands?], now: Snapshot) -> Bool {
-  now.at < steps.size and now.at < seen.size and seen[now.at] is some(operands) and every x: i128 {
-    (not can_read(steps[now.at].left, now.memory, x) or operands.left.has(x))
-      and (not can_read(steps[now.at].right, now.memory, x) or operands.right.has(x))
+  now.at < steps.size
+    and now.at < seen.size
+    and has_operands(seen[now.at], steps[now.at], now.memory)
+}
+
+spec fn has_operands(seen: Operands?, step: Step, memory: [Cell]) -> Bool {
+  operands = seen else return false
+  if step.action is :call(call) and not has_arguments(operands.arguments, call, memory) {
+    return false
+  }
+
+  every x: i128 {
+    (not can_read(step.left, memory, x) or operands.left.has(x))
+      and (not can_read(step.right, memory, x) or operands.right.has(x))
   }
 }
 
-pub spec fn covers_all_runs(steps: [Step], start: State, seen: [Operands?]) -> Bool {
+pub spec fn covers_all_runs(
+  routines: [Routine?],
+  steps: [Step],
+  start: State,
+  seen: [Operands?],
+) -> Bool {
   every run: List<Snapshot> {
-    if is_run(steps, start, run) {
+    if is_run(routines, steps, start, run) {
       every now in run { is_recorded(steps, seen, now) }
     }
   }
@@ -43,8 +61,10 @@ pub fn analyze(
   edit follower: Follower,
 ) -> List<Operands?> {
   proved require loops_are_marked(steps)
+  proved require follower.is_true_of(routines)
+  claim follower.is_true_of(routines)
   claim terminates
-  claim if succeeds { covers_all_runs(steps, start, result) }
+  claim if succeeds { covers_all_runs(routines, steps, start, result) }
 
   // Sorting the stops would take most of the time that's spent on a small helper.
   if not steps.any(step => step.action is :start_loop(_)) {
@@ -96,8 +116,10 @@ fn search(
   edit follower: Follower,
 ) -> Findings {
   proved require loops_are_marked(steps)
+  proved require follower.is_true_of(routines)
+  claim follower.is_true_of(routines)
   claim terminates
-  claim if succeeds { covers_all_runs(steps, start, result.seen) }
+  claim if succeeds { covers_all_runs(routines, steps, start, result.seen) }
 
   var seen = List<Operands?>.filled(steps.size, none)
   var loops = List<Loop?>.filled(steps.size, none)
@@ -122,6 +144,8 @@ fn search(
 
     invariant every i in 0..min(at, steps.size) { waiting[i] is none }
 
+    invariant follower.is_true_of(routines)
+
     // Neither the start nor anything that follows a visit has been dropped.
     invariant every now: Snapshot {
       if now.at == 0 and start.allows(now.memory) {
@@ -130,7 +154,7 @@ fn search(
     }
 
     invariant every now: Snapshot, next: Snapshot {
-      if was_visited(visits, now) and leads_to(steps, now, next) {
+      if was_visited(visits, now) and goes_on_to(routines, steps, now, next) {
         was_visited(visits, next) or is_waiting(waiting, next)
       }
     }
@@ -167,7 +191,7 @@ fn search(
     }
   }
 
-  proof visits_cover_all_runs(steps, start, seen, visits)
+  proof visits_cover_all_runs(routines, steps, start, seen, visits)
   Findings { seen, loops }
 }
 
@@ -186,6 +210,14 @@ fn advance(
   at: Size,
   edit follower: Follower,
 ) -> Bool {
+  proved require follower.is_true_of(routines)
+  claim follower.is_true_of(routines)
+  claim fails or every now: Snapshot, after: List<Cell> {
+    if (old state).allows(now.memory) and gets_past(routines, step, now, after) {
+      result and state.allows(after)
+    }
+  }
+
   :call(call) = step.action else return state.advance(step)
   followed = follower.follow(routines, call, argument_ranges(step, state), at)
   results = followed.results else return false
@@ -194,21 +226,41 @@ fn advance(
 }
 
 fn argument_ranges(step: Step, state: State) -> List<Range> {
+  claim result.size == if step.action is :call(call) { call.arguments.size } else { 0 }
+  claim every memory: List<Cell> {
+    if step.action is :call(call) and state.allows(memory) { has_arguments(result, call, memory) }
+  }
+
   :call(call) = step.action else return []
   call.arguments.map(argument => state.range_of(argument))
 }
 
 fn record(edit seen: Operands?, step: Step, state: State) {
+  claim every memory: List<Cell> {
+    if state.allows(memory) or has_operands(old seen, step, memory) {
+      has_operands(seen, step, memory)
+    }
+  }
+
   left = state.range_of(step.left)
   right = state.range_of(step.right)
   arguments = argument_ranges(step, state)
   if edit seen is some(operands) {
     operands.left.include(left)
     operands.right.include(right)
-    for i, argument in arguments { operands.arguments[i].include(argument) }
+    include_each(edit operands.arguments, arguments)
   } else {
     seen = Operands { left, right, arguments }
   }
+}
+
+fn include_each(edit ranges: [Range], others: [Range]) {
+  require ranges.size == others.size
+  claim every i, range in ranges {
+    range.includes(others[i]) and range.includes((old ranges)[i])
+  }
+
+  for i, other in others { ranges[i].include(other) }
 }
 
 // The last target gets the state itself, so straight-line code never copies one.

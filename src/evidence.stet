@@ -1,10 +1,10 @@
 // What's known about one function: its operations' verdicts, and the ranges of its integers.
-import ./analysis { Operands, analyze, is_run }
+import ./analysis { Operands, analyze, is_recorded, is_run }
 import ./calls { Followed, Follower }
-import ./graph { Snapshot, Step, can_read, loops_are_marked }
-import ./lowering { Program }
+import ./graph { Snapshot, Step, call_at, can_read, loops_are_marked }
+import ./lowering { Program, Site }
 import ./range { Range }
-import ./routine { Routine }
+import ./routine { Routine, has_returned, runs_helper }
 import ./state { State }
 import ./verdict { Check, Doubt, doubt, goes_right }
 
@@ -44,6 +44,7 @@ pub spec fn Verdict.is_true_of(self, check: Check, x: Int, y: Int) -> Bool {
 
 // Whether an operation that's unproven has a doubt that follows from the ranges shown with it.
 pub spec fn Verdict.is_fair(self) -> Bool {
+  if self is :call(followed) { return followed.is_fair() }
   :unproven(check, operands, reason) = self else return true
   doubt(check, operands.left, operands.right) == reason
 }
@@ -82,6 +83,44 @@ pub spec fn Evidence.covers(self, program: Program, run: [Snapshot]) -> Bool {
   }
 }
 
+// Whether the evidence is true of each call that the run makes, and of whether it returns.
+pub spec fn Evidence.covers_calls(
+  self,
+  routines: [Routine?],
+  program: Program,
+  run: [Snapshot],
+) -> Bool {
+  (@can_return or not has_returned(program, run)) and every now in run {
+    every i, site in program.sites {
+      if site.step == now.at and site.check is none {
+        i < @verdicts.size and @verdicts[i].is_true_of_call(routines, program.steps, now)
+      }
+    }
+  }
+}
+
+pub spec fn Verdict.is_true_of_call(
+  self,
+  routines: [Routine?],
+  steps: [Step],
+  now: Snapshot,
+) -> Bool {
+  self is :call(followed)
+    and call_at(steps, now.at) is some(call)
+    and followed.is_true_of(routines, call, now)
+}
+
+// Whether there's a fair verdict for each operation, and all is true of every run from `start`.
+pub spec fn Evidence.is_sound(self, routines: [Routine?], program: Program, start: State) -> Bool {
+  @verdicts.size == program.sites.size
+    and every verdict in @verdicts { verdict.is_fair() }
+    and every run: List<Snapshot> {
+      if is_run(routines, program.steps, start, run) {
+        @covers(program, run) and @covers_calls(routines, program, run)
+      }
+    }
+}
+
 pub spec fn has_at(ranges: [Range?], at: Int, x: Int) -> Bool {
   0 <= at < ranges.size and ranges[at] is some(range) and range.has(x)
 }
@@ -93,28 +132,72 @@ pub fn gather(
   edit follower: Follower,
 ) -> Evidence {
   proved require loops_are_marked(program.steps)
+  proved require follower.is_true_of(routines)
+  claim follower.is_true_of(routines)
   claim terminates
-  claim fails or result.verdicts.size == program.sites.size
-  claim fails or every verdict in result.verdicts { verdict.is_fair() }
-  claim fails or every run: List<Snapshot> {
-    if is_run(program.steps, start, run) { result.covers(program, run) }
-  }
+  claim if succeeds { result.is_sound(routines, program, start) }
 
   seen = analyze(routines, program.steps, start, edit follower)
-  var verdicts = List<Verdict>()
-  for site in program.sites {
-    verdicts.push(match site.check {
-      some(check) => judge(check, seen[site.step])
-      none => judge_call(routines, program.steps[site.step], seen[site.step], edit follower)
-    })
-  }
-
+  verdicts = judge_all(routines, program, seen, edit follower)
   Evidence {
     verdicts,
     assigned: assigned_ranges(program, seen),
     returned: program.returns.map(steps => left_range(steps, seen)),
     can_return: program.exits.any(at => seen[at] is not none),
   }
+}
+
+spec fn follows_from(
+  verdict: Verdict,
+  routines: [Routine?],
+  steps: [Step],
+  site: Site,
+  seen: [Operands?],
+) -> Bool {
+  verdict.is_fair() and site.step < seen.size and match site.check {
+    some(check) => every x: i128, y: i128 {
+      if seen[site.step] is some(operands) and operands.left.has(x) and operands.right.has(y) {
+        verdict.is_true_of(check, x, y)
+      }
+    }
+    none => call_at(steps, site.step) is some(call) and every now: Snapshot {
+      if now.at == site.step
+          and is_recorded(steps, seen, now)
+          and runs_helper(routines, call, now) {
+        verdict.is_true_of_call(routines, steps, now)
+      }
+    }
+  }
+}
+
+fn judge_all(
+  routines: [Routine?],
+  program: Program,
+  seen: [Operands?],
+  edit follower: Follower,
+) -> List<Verdict> {
+  proved require follower.is_true_of(routines)
+  claim follower.is_true_of(routines)
+  claim if succeeds {
+    result.size == program.sites.size and every i, site in program.sites {
+      follows_from(result[i], routines, program.steps, site, seen)
+    }
+  }
+
+  var verdicts = List<Verdict>()
+  for done, site in program.sites {
+    invariant follower.is_true_of(routines) and verdicts.size == done
+    invariant every i in 0..done {
+      follows_from(verdicts[i], routines, program.steps, program.sites[i], seen)
+    }
+
+    verdicts.push(match site.check {
+      some(check) => judge(check, seen[site.step])
+      none => judge_call(routines, program.steps, site, seen, edit follower)
+    })
+  }
+
+  verdicts
 }
 
 fn judge(check: Check, seen: Operands?) -> Verdict {
@@ -136,12 +219,17 @@ fn judge(check: Check, seen: Operands?) -> Verdict {
 // reached.
 fn judge_call(
   routines: [Routine?],
-  step: Step,
-  seen: Operands?,
+  steps: [Step],
+  site: Site,
+  seen: [Operands?],
   edit follower: Follower,
 ) -> Verdict {
-  :call(call) = step.action else panic("a site with no check is a call's")
-  operands = seen else return :unreached
+  proved require follower.is_true_of(routines)
+  claim follower.is_true_of(routines)
+  claim if succeeds and site.check is none { follows_from(result, routines, steps, site, seen) }
+
+  :call(call) = steps[site.step].action else panic("a site with no check is a call's")
+  operands = seen[site.step] else return :unreached
   :call(follower.follow(routines, call, operands.arguments, none))
 }
 

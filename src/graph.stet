@@ -1,6 +1,7 @@
 // A function as a graph of small steps, and what it means to run one.
 //
-// The spec functions here are the whole of what the proofs assume about a program.
+// The spec functions here, with routine.stet's for calls, are the whole of what the proofs assume
+// about a program.
 import big { Integer }
 import ./arithmetic { Operator, can_give }
 import ./comparison { Comparison }
@@ -66,8 +67,13 @@ pub spec fn loops_are_marked(steps: [Step]) -> Bool {
 // A running program's memory has one cell for each integer, and one for each element of an array.
 pub data Cell { slot: Size, value: i128 }
 
-// A running program, just before it takes the step `at`.
-pub data Snapshot { at: Size, memory: List<Cell> }
+// A running program, just before it takes the step `at`. If that's a call, `inner` is the helper's
+// run.
+pub data Snapshot { at: Size, memory: List<Cell>, inner: List<Snapshot> }
+
+pub spec fn call_at(steps: [Step], at: Int) -> Call? {
+  if 0 <= at < steps.size and steps[at].action is :call(call) { call } else { none }
+}
 
 pub spec fn can_read(operand: Operand, memory: [Cell], x: Int) -> Bool {
   match operand {
@@ -103,6 +109,8 @@ pub spec fn can_leave(step: Step, before: [Cell], cell: Cell) -> Bool {
     } else {
       before.has(cell)
     }
+
+    // `comes_back`, in routine.stet, says which values these are.
     :call(call) => match call.results.get(cell.slot - call.first_result) {
       some(type) => type.has(cell.value)
       none => before.has(cell)
@@ -149,6 +157,10 @@ pub proof fn steps_can_be_taken(step: Step, x: i128, y: i128, sum: i128) {
   claim if step.action is :store(1) { can_take(step, before, before + [copied]) }
   claim if step.action is :compute(1, :add, :int8) and -128 <= x + y <= 127 {
     can_take(step, before, [before[0], added]) == (sum == x + y)
+  }
+
+  claim if step.action is :call(call) and call.first_result == 1 and call.results == [:int8] {
+    can_take(step, before, [before[0], added]) == (-128 <= sum <= 127)
   }
 
   prove is_exactly(step.left, before, x) and is_exactly(step.right, before, y)

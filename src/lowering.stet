@@ -384,10 +384,19 @@ fn changed_slots(steps: [Step]) -> List<Size> {
   claim every step in steps { only_changes(step, result) }
 
   var changed = Set<Size>()
-  for step in steps {
+  for done, step in steps {
+    invariant every earlier in steps[..done] { only_changes(earlier, changed.keys()) }
+
     if step.action is :assign(slot) | :store(slot) | :compute(slot, _, _) { changed.add(slot) }
     if step.action is :call(call) {
-      for i in 0..call.results.size { changed.add(call.first_result + i) }
+      spec before = changed
+      for slot in call.first_result..call.first_result + call.results.size {
+        invariant every other: Size {
+          if before.has(other) or call.first_result <= other < slot { changed.has(other) }
+        }
+
+        changed.add(slot)
+      }
     }
   }
 

@@ -6,7 +6,7 @@ import ./evidence { Evidence }
 import ./graph { Cell, Snapshot, is_path }
 import ./lowering { lower }
 import ./range { Range }
-import ./routine { Routine }
+import ./routine { Routine, follows_calls }
 import ./state { State }
 import ./syntax { Code, Function, Refusal }
 
@@ -34,6 +34,22 @@ pub spec fn is_input(name: Text, code: Code, declarations: Declarations, cell: C
 
 // Returns none for a function that was refused.
 pub fn routine_of(function: Function, declarations: Declarations) -> Routine? {
+  claim if function.body is :refused(_) { result is none }
+
+  // It starts with just those values that its inputs can have.
+  claim if function.body is :understood(code) {
+    result is some(routine)
+      and routine.program == lower(code, function.operations.size)
+      and every cell: Cell {
+        if cell.slot < code.variables.size and code.variables[cell.slot].origin is not :local {
+          routine.declares(cell.slot, cell.value)
+            == is_input(function.name, code, declarations, cell)
+        }
+      }
+  }
+
+  claim if result is some(routine) { routine.program.sites.size == function.operations.size }
+
   :understood(code) = function.body else return none
   program = lower(code, function.operations.size)
 
@@ -41,8 +57,9 @@ pub fn routine_of(function: Function, declarations: Declarations) -> Routine? {
   var ranges = List.filled(program.slot_count, Range(0, 0))
   for slot, variable in code.variables {
     invariant every cell: Cell {
-      if cell.slot < slot and is_input(function.name, code, declarations, cell) {
-        cell.slot < ranges.size and ranges[cell.slot].has(cell.value)
+      if cell.slot < slot and code.variables[cell.slot].origin is not :local {
+        cell.slot < ranges.size
+          and ranges[cell.slot].has(cell.value) == is_input(function.name, code, declarations, cell)
       }
     }
 
@@ -55,6 +72,24 @@ pub fn routine_of(function: Function, declarations: Declarations) -> Routine? {
   Routine(program, State(ranges))
 }
 
+pub fn routines_of(functions: [Function], declarations: Declarations) -> List<Routine?> {
+  functions.map(function => routine_of(function, declarations))
+}
+
+// Whether it's of this function, and shows each input with the range that was declared for it.
+pub spec fn Review.shows(self, function: Function, declarations: Declarations) -> Bool {
+  @function == function and match function.body {
+    :refused(refusal) => @outcome == :refused(refusal)
+    :understood(code) => @outcome is :analyzed(shown, declared, _)
+      and shown == code
+      and declared.size == code.variables.size
+      and every slot, variable in code.variables {
+        variable.origin is :local
+          or declared[slot] == declarations.given(function.name, variable.name)
+      }
+  }
+}
+
 // Reviews the functions that are at these places in the package.
 pub fn review_each(
   functions: [Function],
@@ -62,13 +97,78 @@ pub fn review_each(
   declarations: Declarations,
   exact_passes: Size,
 ) -> List<Review> {
-  routines = functions.map(function => routine_of(function, declarations))
-  var follower = Follower(exact_passes), found = List<Evidence?>.filled(functions.size, none)
+  claim result.size == places.size and every i, at in places {
+    at < functions.size and result[i].shows(functions[at], declarations)
+  }
+
+  // The evidence is true of every run from the declared inputs, through all the calls that it
+  // makes.
+  claim every i, at in places {
+    if result[i].outcome is :analyzed(code, _, found) {
+      all = routines_of(functions, declarations)
+      all[at] is some(routine) and every run: List<Snapshot> {
+        if is_path(routine.program.steps, run)
+            and follows_calls(all, routine.program.steps, run)
+            and every cell in run[0].memory {
+              is_input(functions[at].name, code, declarations, cell)
+            } {
+          found.covers(routine.program, run) and found.covers_calls(all, routine.program, run)
+        }
+      }
+    }
+  }
+
+  routines = routines_of(functions, declarations)
+  prove every at, function in functions {
+    if function.body is :understood(code) {
+      routines[at] is some(routine) and every memory: List<Cell> {
+        if every cell in memory { is_input(function.name, code, declarations, cell) } {
+          routine.start.allows(memory)
+        }
+      }
+    }
+  }
+
+  found = evidence_for(routines, places, exact_passes)
+  var reviews = List<Review>()
+  for done, at in places {
+    invariant reviews.size == done and every i, review in reviews {
+      places[i] < functions.size
+        and review.shows(functions[places[i]], declarations)
+        and if review.outcome is :analyzed(_, _, evidence) {
+          found[places[i]] == evidence
+        } else {
+          true
+        }
+    }
+
+    reviews.push(Review(functions[at], declarations, found[at]))
+  }
+
+  reviews
+}
+
+// Analyzes the functions at these places, and all that they call.
+fn evidence_for(routines: [Routine?], places: [Size], exact_passes: Size) -> List<Evidence?> {
+  claim result.size == routines.size and are_sound(result, routines)
+
+  var follower = Follower(exact_passes), found = List<Evidence?>.filled(routines.size, none)
   for at in helpers_first(routines, places) {
+    invariant follower.is_true_of(routines) and are_sound(found, routines)
+
     if routines[at] is not none { found[at] = follower.review(routines, at) }
   }
 
-  places.map(at => Review(functions[at], declarations, found[at]))
+  found
+}
+
+spec fn are_sound(found: [Evidence?], routines: [Routine?]) -> Bool {
+  every at, each in found {
+    if each is some(evidence) {
+      routines.get(at) is some(some(routine))
+        and evidence.is_sound(routines, routine.program, routine.start)
+    }
+  }
 }
 
 // Returns these places and those of all that they call, with each helper before its callers.
@@ -84,31 +184,14 @@ fn helpers_first(routines: [Routine?], places: [Size]) -> List<Size> {
   calls.postorder(places).map(at => Size(at))
 }
 
-fn Review.new(function: Function, declarations: Declarations, take evidence: Evidence?) -> Review {
-  claim result.function == function
-  claim if function.body is :refused(refusal) { result.outcome == :refused(refusal) }
-
-  // Each input is shown with the range that was declared for it.
-  claim if function.body is :understood(code) {
-    result.outcome is :analyzed(shown, declared, _)
-      and shown == code
-      and declared.size == code.variables.size
-      and every slot, variable in code.variables {
-        variable.origin is :local
-          or declared[slot] == declarations.given(function.name, variable.name)
-      }
+fn Review.new(function: Function, declarations: Declarations, evidence: Evidence?) -> Review {
+  proved require if evidence is some(found) {
+    found.verdicts.size == function.operations.size
+      and every verdict in found.verdicts { verdict.is_fair() }
   }
 
-  // The evidence is true of every run from such inputs.
-  claim if function.body is :understood(code) and result.outcome is :analyzed(_, _, found) {
-    program = lower(code, function.operations.size)
-    every run: List<Snapshot> {
-      if is_path(program.steps, run)
-          and every cell in run[0].memory { is_input(function.name, code, declarations, cell) } {
-        found.covers(program, run)
-      }
-    }
-  }
+  claim result.shows(function, declarations)
+  claim if result.outcome is :analyzed(_, _, found) { evidence == found }
 
   code = match function.body {
     :understood(code) => code

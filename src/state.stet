@@ -73,6 +73,12 @@ pub fn State.stretch(edit self, slot: Size, bound: Integer) {
 // Replaces the ranges of the slots from `first` on, with a call's arguments or its results.
 pub fn State.put(edit self, first: Size, ranges: [Range]) {
   require every range in ranges { range.has_go_bounds() }
+  claim @ranges.size == (old @ranges).size
+    and (ranges.is_empty() or first + ranges.size <= @ranges.size)
+  claim every slot, range in @ranges {
+    range
+      == if 0 <= slot - first < ranges.size { ranges[slot - first] } else { (old @ranges)[slot] }
+  }
 
   for i, range in ranges { @ranges[first + i] = range }
 }
