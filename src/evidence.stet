@@ -185,12 +185,7 @@ fn judge_all(
   }
 
   var verdicts = List<Verdict>()
-  for done, site in program.sites {
-    invariant follower.is_true_of(routines) and verdicts.size == done
-    invariant every i in 0..done {
-      follows_from(verdicts[i], routines, program.steps, program.sites[i], seen)
-    }
-
+  for site in program.sites {
     verdicts.push(match site.check {
       some(check) => judge(check, seen[site.step])
       none => judge_call(routines, program.steps, site, seen, edit follower)

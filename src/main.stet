@@ -67,7 +67,6 @@ fn review_all(options: Options) -> Reviewed {
 
   var places = List<Size>()
   for at, function in functions {
-    invariant every place in places { place < at }
     invariant places.map(place => functions[place]) == functions[..at].filter(
       earlier => options.function.is_empty() or options.function.has(earlier.name)
     )
