@@ -418,6 +418,14 @@ test "a direct call to the package's own code is listed, wherever it is" {
 
 expect operations("{callable}\nvar v = track.Table\{one(): 1}") == ["a.go:12:24 call one()"]
 
+test "a call in a key of another package's literal is listed if it's the package's own" {
+  expect operations("{callable}\nvar v = track.Table\{m.Get(): 1}") == ["a.go:12:26 call m.Get()"]
+
+  keys = "track.Table\{one(): 1, track.One(): 2, x.Get(): 3}"
+  expect operations("{callable}\nfunc f(one func() int, x M) \{ _ = {keys} }")
+    == ["a.go:12:78 call x.Get()"]
+}
+
 test "no other call is listed" {
   call = each("value()", "getter.Get()", "Getter.Get(m)", "track.One()", "one := value; one()")
   expect operations("{callable}\nfunc f() \{ {call} }").is_empty()

@@ -30,8 +30,8 @@ type Package struct {
 	Broken map[*ast.FuncDecl]Problem
 
 	contents     map[*token.File][]byte
-	scope        *types.Scope
 	declarations map[types.Object]*ast.FuncDecl
+	inKeys       map[*ast.CallExpr]*types.Info
 
 	// unloaded has the place of each name that's taken from a package that isn't loaded, and of each
 	// that's declared in terms of one.
@@ -93,8 +93,8 @@ func (p *Package) checkOnce() (first *Problem) {
 		problems = append(problems, Problem{typeError.Pos, typeError.Msg})
 	}
 	checked, _ := config.Check(Path, p.Fset, p.Files, p.Info) // Every error has gone to config.Error.
-	p.scope = checked.Scope()
 	p.findDeclarations()
+	p.findCallsInKeys(checked)
 	p.findUnloaded()
 
 	for _, problem := range problems {
