@@ -15,9 +15,10 @@
 - A function is self-contained if it changes nothing outside itself, and calls only the package's own self-contained functions and methods, which are its *helpers*. Any other function is reported as not analyzed, and its operations are unproven.
 - Each direct call to one of the package's own functions or methods is an operation, even with constant arguments, in an initializer or in code that isn't analyzed.
 - A call's results come from its arguments' ranges, and are never cut down to the helper's declared ranges. A package's variable that a helper reads has the range declared for that helper, and isn't an input of its callers. A helper's own section comes from its declared ranges alone.
-- A call in a loop is followed at each pass. Its row, like any other, is worked out from its arguments' ranges over all the passes.
+- A call in a loop is followed at each pass. Its row, like any other, is worked out from its arguments' ranges over all the passes, and README.md's limit starts again for that.
 - What follows a call that can't return is never reached, taking a statement's operands from left to right. Its row has no results. A helper's `panic` doesn't make the call unproven.
 - A bool is 0 or 1 in a call's row too. An argument for which the helper has no input row, such as a text, an error or a parameter named `_`, is left out of the row, but the operations in it are judged.
+- A method with a pointer receiver is followed only if it can't reach its caller's integers, so calling one on an integer or an array is refused if the method names its receiver at all.
 - A function that can call itself isn't analyzed, even if the call is never reached. Nor is a caller of a function that isn't analyzed. The reason given is the first thing that can't be followed, except that a recursive function is never blamed on another helper.
 - Any comparison of an error with nil may go either way, even just after the error is made.
 - An expression whose operands are all constants isn't listed, since go/types works it out exactly and rejects one that doesn't fit. If it can't, because one comes from another package, the expression is unproven, unless it's in a constant or a type outside every function, which is left to Go's compiler. `&`, `|`, `^` and `&^` aren't listed either, since they can't overflow.

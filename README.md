@@ -1,5 +1,5 @@
 # Integer Range Evidence
-Calculates the possible range of each integer in Go functions, from the ranges that you declare for their inputs. It marks each addition, subtraction, negation, multiplication, division, remainder, shift, conversion and index as safe or unproven, and shows the ranges involved. *Unproven* doesn't mean wrong, only that the ranges don't show it to be safe.
+Calculates the possible range of each integer in Go functions, from the ranges that you declare for their inputs. It marks each addition, subtraction, negation, multiplication, division, remainder, shift, conversion, index and call to one of the package's own functions as safe or unproven, and shows the ranges involved. *Unproven* doesn't mean wrong, only that the ranges don't show it to be safe.
 
 ## Running it
 Build it with `stet release`, which needs Go 1.23 or later and a C compiler. That writes out/main and the folder out/main.foreign, which have to stay together. Then give it all the files of one Go package:
@@ -24,7 +24,7 @@ The report has a section for each function, and ends with what's left to justify
 
 It exits with 0 if everything is safe, 1 if an operation is unproven or a function couldn't be analyzed, and 2 if there's no report.
 
-Ranges can also go on the command line, and `-f` picks out a function:
+Ranges can also go on the command line, and `-f` picks out a function, whose calls are still followed:
 
     out/main example/track.go -f RunningTime -r RunningTime.metres=0..50000 -r RunningTime.speed=5..320
 
@@ -40,33 +40,48 @@ An input with no range can be anything in its type. `--int-bits 32` is for code 
 
 ## What it follows
 - Integers, bools and arrays of them, and slices that are only read. Assignments, `if`, `switch`, `for`, `range`, `break`, `continue`, `return`, `panic`, `min`, `max` and `len`.
-- `time.Duration` and its units, the integer limits in `math`, and errors that are returned by name or made by `errors.New` or `fmt.Errorf`.
-- A function that uses anything else, such as another call, a constant from another package, a float, a struct, a pointer, `goto` or over 50,000 levels of nesting, is reported as not analyzed, and all its operations are unproven.
+- `time.Duration`, its units and its `Milliseconds`, `Microseconds` and `Nanoseconds`, and the integer limits in `math`.
+- Errors that are named, come from a helper or are made by `errors.New` or `fmt.Errorf`. They can be kept in a local, returned, and compared with nil by `==` or `!=`, which may go either way.
+- Direct calls to the package's own functions and methods, its *helpers*, unless they're generic or variadic.
+- A function that uses anything else, such as a call through a value or an interface, a call or a constant from another package, a float, a struct, a pointer, `goto` or over 50,000 levels of nesting, is reported as not analyzed, and all its operations are unproven. So is one that can call itself, or that calls a function which isn't analyzed.
 
 Each loop is followed pass by pass for its first 1,024 passes, and then widened until it settles. If a total in a longer loop is unproven, raise `--exact-passes`. A single loop with hundreds of different constants and variables is slow however it's set, since a bound may stop at each constant: 100 such `case`s take under a second, and 400 take half a minute.
 
 Ranges don't record how two variables are related. So `a - b` after `if a > b` may be unproven, and so is `s[i]` unless `i` is below the shortest length that `s` can have. All of an array's elements share one range.
 
+## Calls
+A helper is analyzed again for the arguments' ranges at each call. The row has those in the order of the helper's inputs, and then the results:
+
+    safe      4:31  call  toCmS(18)     toCmS(18) = 500
+    unproven  5:20  call  toCmS(v)      toCmS(0..1200) = 0..33333 but kmh may be outside 0..320
+    unproven  9:43  call  pace(m, 600)  pace(0..99, 600) = 6..600 but reaches p.go:3:39: division `a / b`: 600 / (0..99) = 6..600 but the divisor may be 0
+
+A call is safe if its arguments keep to the helper's declared ranges, and every operation in the helper is safe for them. A package's variable that the helper reads has the range declared for the helper. A helper's tests don't narrow its caller's variables.
+
+**The limit.** Each call in a reviewed function is followed 200 calls deep, and for 500,000 steps over all the passes of the loops around it. A step is roughly one operation, comparison or assignment in a helper, and counts once for each call that it's inside. A helper that's called again with the same ranges costs nothing. Past either limit, a call whose arguments keep to the helper's declared ranges takes its results and its verdict from the helper's own section, and any other may return anything in its type. So if such a call is too wide, declare ranges for its helper.
+
 ## What's proved, and what's tested
-Each function is first translated into a graph of small steps, whose meaning is written out in src/graph.stet and src/arithmetic.stet. The proofs are about that graph, and not about the Go source.
+Each function is first translated into a graph of small steps, whose meaning is written out in src/graph.stet, src/routine.stet and src/arithmetic.stet. The proofs are about that graph, and not about the Go source.
 
 **Proved** for every run of the graph, with each input anywhere in its declared range, or in its type if it has none:
-- Each operand, each value that's assigned and each value that's returned is in the range computed for it, however long the loops run and even after an overflow. An operation that's said never to be reached never is.
+- Each operand, each value that's assigned and each value that's returned is in the range computed for it, however long the loops run and even after an overflow. That includes a call's arguments and results, through any depth of calls, even unproven ones and those past the limit. An operation that's said never to be reached never is.
 - An operation's computed result includes the true whole-number result for all its operands. Bounds are integers of any size, so none overflows.
 - An operation that's called safe never overflows, loses a value, divides by zero, shifts by a negative count or indexes outside its array.
-- An addition, a conversion or an index is called safe whenever its operands' ranges show that it fits.
+- A call that's called safe keeps its arguments to the helper's declared ranges. So does each call inside it, however deep, and no listed operation that it runs goes wrong.
+- An addition, a conversion or an index is called safe whenever its operands' ranges show that it fits. An unproven call names a range that an argument's range isn't within, or an operation that's unproven. That it names the right one, and that a call is safe whenever there's none, is only tested.
 
 **Proved** of the checker:
-- Every loop settles, so carrying ranges through a graph always comes to an end. After a loop's exact passes, any bound that still moves, of a variable that the loop changes, jumps to one of a fixed list of stops. That the search passes on the loop's list of those variables is only tested. No limit on the time is proved, and nor is it proved that the checker can't panic.
+- Every loop settles, so carrying ranges through a graph and its helpers always comes to an end. After a loop's exact passes, any bound that still moves, of a variable that the loop changes, jumps to one of a fixed list of stops. That the search passes on the loop's list of those variables is only tested. No limit on the time is proved, and nor is it proved that the checker can't panic.
 - Adding a range never drops or replaces an earlier one. There's no report if one names a function or an input that doesn't exist, or doesn't fit that input's type. The inputs of a function that isn't analyzed aren't checked. Each function is reviewed with the ranges that were checked, and for the width of int that was asked for.
 - Every function that's found and asked for is reviewed, and every operation that's found in an analyzed one has a verdict.
 - A function has a point to justify if, and only if, it isn't analyzed or has an unproven operation. When a report is written, the exit code is 0 if there's no such function, and 1 if there is. Once the command line is read, any other ending but a panic gives 2.
 
-**Checked on every run:** that the translation has each listed operation exactly once. A function where it would leave one out isn't analyzed. The checker stops with a panic, and no report, if it has one twice or is handed a constant or a starting range that's wider than 64 bits. No Go source is known to cause that.
+**Checked on every run:** that the translation has each listed operation exactly once. A function where it would leave one out isn't analyzed. The checker stops with a panic, and no report, if it has one twice, comes to a call whose helper is missing or has other results, or is handed a constant or a starting range that's wider than 64 bits. No Go source is known to cause that.
 
-**Only tested:** reading Go and finding its functions, inputs and operations, the translation into steps, that the steps mean what Go does, reading your ranges and gathering them from the files and options, the text of the report with its totals, how tight the ranges are, and how long it takes.
-- test/against_go.py has Go run 500 random functions, and compares every operand, variable and result that it meets with the printed report. It also checks each row's type or length and its verdict, the list under "Not shown safe", the totals and the exit code. test/against_go_32.sh does the same where an int has 32 bits, if the machine can run such a program.
+**Only tested:** reading Go and finding its functions, inputs and operations, finding recursion and each call's helper, the translation into steps, that the steps mean what Go does, reading your ranges and gathering them from the files and options, the text of the report with its totals, how tight the ranges are, and how long it takes.
+- test/against_go.py has Go run 800 random functions, 300 of them helpers and their callers, and compares every operand, argument, variable and result that it meets with the printed report. It also checks each row's type or length and its verdict, the list under "Not shown safe", the totals and the exit code. test/against_go_32.sh does the same where an int has 32 bits, if the machine can run such a program.
 - test/nothing_guessed.py has Go run 1,500 random functions that use another package's constants, or code that can't be followed. Each has to be refused or have exactly Go's result, with all its operations listed.
+- test/run.sh holds forty helpers that each call the next twice to ten seconds, and tries a chain and a cycle of 10,000.
 - test/package_level.py draws 600 package variables from another package's structs, generics and types, with each way to import it. There has to be a report, Go has to agree with every type in it, and each initializer that has an operation has to be listed.
 
 go/parser and go/types are trusted, except that go/types makes guesses about packages that aren't loaded. src/typecheck/guesses.go undoes the ones that are known, and there may be others.
