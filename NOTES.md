@@ -1,7 +1,8 @@
 # Notes
 
 ## Open questions about the spec
-- **Does a call run what `fmt` calls for it?** `fmt.Errorf("%v", m)` runs m's `String` or `Error` method, through an interface. As before, that leaves the function analyzed and isn't listed. So such a method's operations are judged only in its own section, and not in the verdict of a call that formats a value.
+- **Should a variable that may be changed take its initializer's range?** Read to the letter, the ticket for tables says so. But after `decel[0] = 0` anywhere, that range would leave out a value that occurs, and a division by it would be called safe. Rules 1 and 3 come first, so such a variable keeps its type's range, and its row says `(none declared)`.
+- **Can an exported table be trusted?** Any package that imports it can change it, out of the checker's sight. So it counts as one that may be changed, except in package main. Declare its range, or don't export it.
 
 ## Rules that must always hold
 1. A range never leaves out a value that can occur for the inputs that I declared, through any depth of calls, even unproven ones.
@@ -10,11 +11,13 @@
 4. Nothing passes in silence. Code that the checker can't follow is reported, and so is a range of mine that it can't use.
 5. Every loop settles, and I always get a report, however the functions call each other.
 6. A call is safe only if its arguments keep to the helper's declared ranges and no operation that it runs, however deep, can go wrong.
+7. A range that I declare for a function is always the one that it's reviewed with.
+8. Each input row says truly whether its range is mine, the initializer's or the type's.
 
 ## Other rules
 - A function is self-contained if it changes nothing outside itself, and calls only the package's own self-contained functions and methods, which are its *helpers*. Any other function is reported as not analyzed, and its operations are unproven.
 - Each direct call to one of the package's own functions or methods is an operation, even with constant arguments, in an initializer or in code that isn't analyzed.
-- A call's results come from its arguments' ranges, and are never cut down to the helper's declared ranges. A package's variable that a helper reads has the range declared for that helper, and isn't an input of its callers. A helper's own section comes from its declared ranges alone.
+- A call's results come from its arguments' ranges, and are never cut down to the helper's declared ranges. A package's variable that a helper reads has the range in that helper's own input row, and isn't an input of its callers. A helper's own section doesn't depend on its callers.
 - A call in a loop is followed at each pass. Its row, like any other, is worked out from its arguments' ranges over all the passes, and README.md's limit starts again for that.
 - What follows a call that can't return is never reached, taking a statement's operands from left to right. Its row has no results. A helper's `panic` doesn't make the call unproven.
 - A bool is 0 or 1 in a call's row too. An argument for which the helper has no input row, such as a text, an error or a parameter named `_`, is left out of the row, but the operations in it are judged.
@@ -27,7 +30,10 @@
 - An operation that can't be reached with the declared inputs counts as safe, and the report says that it's never reached.
 - A variable's range covers all that's ever assigned to it, including the 0 that it may start with. A `return` assigns to the results that have names.
 - A result is numbered by its place among all the function's results, but only those that hold integers are shown.
-- A package's variable is an input of each function that reads it, whatever its initializer says. It may have a new value in its range at each reading.
+- A package's variable is an input of each function that reads it. It may have a new value in its range at each reading.
+- Where I declare no range for it, it takes one from an initializer that's a constant or a literal of constants, unless it may be changed. `[4]int{}` has four elements, all 0. A constant from another package isn't known, and nor is the length of a slice that has one as a key.
+- A variable may be changed if any given code assigns to it or to an element, even code that never runs or that assigns a value in the range. It also may if a pointer to it or a slice of it goes where the checker can't see that it's only read. A slice whose elements may be changed keeps its literal's length, unless it's exported, assigned to or has its address taken.
+- A method that's only run to format a message is judged in its own section alone, and is no part of a call's verdict.
 - An operation in a package variable's initializer is unproven, under the name `var NAME`.
 - `track.Metres(x)` can't be told from a call, so it isn't listed as an operation. The function or the initializer that has it is reported as not analyzed.
 - A type error in a function leaves that function not analyzed. A syntax error, or a type error elsewhere, gives no report. But go/types can't judge a declaration that depends on an import, so there only a missing name or a repeated one counts.
