@@ -119,7 +119,8 @@ func op[T, U integer](n int, operator string, x T, y U) T {
 	case "%":
 		result, exact = x%T(y), exact.Rem(a, b)
 	case "<<":
-		result, exact = x<<y, exact.Lsh(a, uint(min(y, 100)))
+		result = x << y // This has to panic first, or Lsh takes a negative count for a huge one.
+		exact.Lsh(a, uint(min(y, 100)))
 	case ">>":
 		result, exact = x>>y, exact.Rsh(a, uint(min(y, 100)))
 	}
