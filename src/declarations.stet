@@ -114,3 +114,20 @@ pub fn Declarations.range_of(self, function: Function, variable: Variable) -> Ra
   if not variable.is_input() { return none }
   @by_name.get((function.name, variable.name))?.range
 }
+
+pub type RangeSource = declaration | initializer | whole_type
+
+// The range that a function is reviewed with, for one of its inputs.
+pub data InputRange { range: Range, source: RangeSource }
+
+// Returns none for a local.
+pub fn Declarations.input_range(self, function: Function, variable: Variable) -> InputRange? {
+  if not variable.is_input() { return none }
+  if @range_of(function, variable) is some(range) {
+    InputRange { range, source: :declaration }
+  } else if variable.initial is some(initial) {
+    InputRange { range: Range.between(initial.least, initial.greatest), source: :initializer }
+  } else {
+    InputRange { range: variable.range(), source: :whole_type }
+  }
+}

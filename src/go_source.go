@@ -25,6 +25,8 @@ func ReadPackage(files []SourceFile, intBits Int) ([]Function, error) {
 		return nil, r.invalid(*problem)
 	}
 
+	r.initials = r.InitialValues()
+
 	var functions []Function
 	places := map[*ast.FuncDecl]Int{}
 	for _, file := range r.Files {
@@ -53,6 +55,7 @@ func ReadPackage(files []SourceFile, intBits Int) ([]Function, error) {
 
 type reader struct {
 	*typecheck.Package
+	initials   map[*types.Var]typecheck.Initial
 	recursive  map[*ast.FuncDecl]*ast.CallExpr
 	understood map[*ast.FuncDecl]Int // Those so far, with their places in the list of functions.
 }
@@ -447,14 +450,21 @@ func (t *translator) addVariable(v *types.Var, origin Origin) bool {
 		return false
 	}
 
-	line := t.position(v.Pos()).Line
+	line, initial := t.position(v.Pos()).Line, t.initials[v]
 	t.numbers[v] = len(t.variables)
-	t.variables = append(t.variables, Variable{v.Name(), line, origin, integerType, typeName(v.Type()), false})
+	t.variables = append(t.variables, Variable{v.Name(), line, origin, integerType, typeName(v.Type()), false, extremes(initial.Least, initial.Greatest)})
 	if isSlice {
 		intType, _ := t.integerType(types.Typ[types.Int])
-		t.variables = append(t.variables, Variable{"len(" + v.Name() + ")", line, origin, intType, "int", true})
+		t.variables = append(t.variables, Variable{"len(" + v.Name() + ")", line, origin, intType, "int", true, nil})
 	}
 	return true
+}
+
+func extremes(least, greatest *big.Int) *Extremes {
+	if least == nil {
+		return nil
+	}
+	return &Extremes{least, greatest}
 }
 
 // findVariable returns false if the name isn't that of a variable which holds integers.

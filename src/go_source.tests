@@ -526,3 +526,112 @@ test "the width of an argument isn't guessed if its parameter's type isn't loade
   source = `import "track"; func g(m track.Metres) {}; func f(n uint) { g(1 << n) }`
   expect refusal(source) != "understood"
 }
+
+// Returns what each of f's inputs takes from its initializer, with "-" for nothing.
+fn initial_ranges(functions: [Function]) -> Text {
+  f = functions.first_where(function => function.name == "f") else panic("there's no f")
+  :understood(code) = f.body else return "refused"
+  code.variables
+    .map(variable => variable.initial.map(found => "{found.least}..{found.greatest}") else "-")
+    .join(" ")
+}
+
+fn initial_v(source: Str) -> Text {
+  initial_ranges(read("import \"track\"\n{source}\nfunc f() \{ _ = v }"))
+}
+
+test "a constant gives its value, however it's written" {
+  expect initial_v(`var v uint64 = 1<<64 - 1`) == "18446744073709551615..18446744073709551615"
+  expect initial_v(`var v int8 = (-1e2)`) == "-100..-100"
+  expect initial_v(`var _, v = track.Limit, 'a'`) == "97..97"
+  expect initial_v(`type On bool; var v On = 1 > 2`) == "0..0"
+  expect initial_v(`var a [3]int; var v = len(a)`) == "3..3"
+}
+
+test "an array's range takes in every row, and all that's left out" {
+  expect initial_v(`var v = [2][2]int8{{5, -3}, [2]int8{7, 1}}`) == "-3..7"
+  expect initial_v(`var v = [2][2]int8{{5, 3}, {7}}`) == "0..7"
+  expect initial_v(`var v = [2][2]int8{1: {-5, -3}}`) == "-5..0"
+  expect initial_v(`var v = ([4]int8{})`) == "0..0"
+  expect initial_v(`type T [2]bool; var v T = [...]bool{true, 1 < 2}`) == "1..1"
+  expect initial_v(`var v = [2]int8{track.Red: 4, track.Green: 8}`) == "4..8"
+}
+
+test "no other initializer gives a range" {
+  source = each(
+    `var v [2]int`,
+    `var v = [0]int{}`,
+    `var v = [2][0]int{}`,
+    `var w = 1; var v = w`,
+    `var w = [1]int{1}; var v = [2][1]int{{2}, w}`,
+    `type T [1]int; var v = T([1]int{1})`,
+    `func one() int { return 1 }; var v = one()`,
+    `var v, ok = map[int]int{}[1]`,
+    `var v int = track.Limit`,
+    `const c int = track.Limit; var v = [2]int{1, max(1, c)}`,
+    `var grid [2][2]int; var v = len(grid[track.Row()])`,
+    `var v [3]int = [...]int{track.Red: 1}`,
+    `var v = [2]int8{track.Red: 300}`,
+    `var v = [2]int8{track.Red: int64(300)}`,
+  )
+  expect initial_v(source) == "-"
+}
+
+test "a parameter or a local that hides a variable takes nothing from its initializer" {
+  source = `var v, w = 1, 2; func f(v int) { _ = w; w := v; w++ }`
+  expect initial_ranges(read(source)) == "- 2..2 -"
+}
+
+const array_table = `
+  type (M int; Row [2]M)
+  func (m M) Get() M { m++; return m }
+  func (m *M) Reset() int { *m = 0; return 0 }
+  func (r Row) Copy() Row { r[0] = 0; return r }
+  func (r *Row) Clear() { *r = Row{} }
+  var v = [1]Row{{4, 8}}
+  `
+
+test "an array that may be changed takes nothing from its initializer" {
+  change = each(
+    "v = [1]Row\{}",
+    "(v)[0][1] = 0",
+    "_, (v[0]) = 1, Row\{}",
+    "v[0][0] *= 9",
+    "v[0][0]--",
+    "v[0][0], _ = track.Both()",
+    "for v[0][0] = range 3 \{}",
+    "for _, v[0] = range track.Rows \{}",
+    "select \{ case v[0] = <-make(chan Row): }",
+    "p := &v; p[0][0] = 0",
+    "track.Load(&(v[0][1]))",
+    "clear(v[0][:])",
+    "v[0].Clear()",
+    "defer v[0][0].Reset()",
+    "reset := v[0][0].Reset; reset()",
+    "_ = track.Table\{v[0][0].Reset(): 1}",
+    "_ = track.Table\{func() int \{ v[0][0] = 0; return 0 }(): 1}",
+  )
+  place = each("func g() \{ # }", "func init() \{ _ = missing; # }", "var _ = func() \{ # }")
+  expect initial_v("{array_table}\n{place.replace("#", change)}") == "-"
+}
+
+test "an array that's only read or copied keeps its initializer's range" {
+  use = each(
+    "w := v; w[0][0] = 0",
+    "var v [1]Row; v[0].Clear()",
+    "var a [9]int; a[v[0][0]]++; _ = a[v[0][0]:]",
+    "for _, row := range v \{ row.Clear() }",
+    "v[0].Copy(); v[0][0].Get()",
+    "track.Show(v, -v[0][0], track.Line.v)",
+    "var line struct\{ v int }; line.v = 1",
+    "_ = track.Table\{v[0][0]: v}",
+  )
+  expect initial_v("{array_table}\nfunc g() \{ {use} }") == "4..8"
+}
+
+test "an exported variable may be changed by an importer, unless it's in main" {
+  (name, expected) = each(("p", "-"), ("main", "3..3"))
+  contents = concat(["package {name}; var V = 3; func f() \{ _ = V }"])
+  expect initial_ranges(GoSource.read_package([SourceFile { name: "a.go", contents }], 64))
+    == expected
+}

@@ -417,3 +417,250 @@ test "what follows a call that can't return is never reached" with scenarios {
   arguments = "p.go -f Headway -r Headway.speed=0"
   expect_report([("p.go", source)], arguments, 0, stdout)
 }
+
+test "a table has the range of its initializer" with scenarios {
+  source = `
+    package p
+
+    var decel = [4]int32{70, 50, 110, 90}
+
+    func Braking(v int32, class int) int32 {
+     return v * v / (200 * decel[class])
+    }
+    `
+  stdout = """
+    Braking (p.go:5)
+      input   v      int32     0..8888
+      input   class  int       0..3
+      input   decel  [4]int32  50..110 (from its initializer)
+      result  1      int32     0..7899
+      safe  6:11  multiplication  v * v                         (0..8888) * (0..8888) = 0..78996544 fits int32
+      safe  6:15  division        v * v / (200 * decel[class])  (0..78996544) / (10000..22000) = 0..7899 fits int32
+      safe  6:22  multiplication  200 * decel[class]            200 * (50..110) = 10000..22000 fits int32
+      safe  6:29  index           decel[class]                  0..3 fits length 4
+
+    Functions: 1 analyzed, 0 not analyzed. An int has 64 bits.
+    Operations: 4 safe, 0 unproven.
+
+    """
+  arguments = "p.go -r Braking.v=0..8888 -r Braking.class=0..3"
+  expect_report([("p.go", source)], arguments, 0, stdout)
+}
+
+test "an integer or a bool has its initializer's one value, from any file" with scenarios {
+  source = `
+    package p
+
+    func Stop(m int32) int32 {
+     if strict {
+      return m + overlap + int32(dwell.Milliseconds())
+     }
+     return m / slack
+    }
+    `
+  settings = `
+    package p
+
+    import "time"
+
+    const base = 25
+
+    var (
+     overlap, slack int32 = -2 * base, 0
+     strict               = true
+     dwell                = 3 * time.Second
+    )
+    `
+  stdout = """
+    Stop (p.go:3)
+      input   m        int32          0..1000
+      input   strict   bool           1 (from its initializer)
+      input   overlap  int32          -50 (from its initializer)
+      input   dwell    time.Duration  3000000000 (from its initializer)
+      input   slack    int32          0 (from its initializer)
+      result  1        int32          2950..3950
+      safe  5:12  addition    m + overlap                                (0..1000) + (-50) = -50..950 fits int32
+      safe  5:22  addition    m + overlap + int32(dwell.Milliseconds())  (-50..950) + 3000 = 2950..3950 fits int32
+      safe  5:29  conversion  int32(dwell.Milliseconds())                3000 fits int32
+      safe  7:11  division    m / slack                                  never reached with these inputs
+
+    Functions: 1 analyzed, 0 not analyzed. An int has 64 bits.
+    Operations: 4 safe, 0 unproven.
+
+    """
+  arguments = "p.go settings.go -r Stop.m=0..1000"
+  expect_report([("p.go", source), ("settings.go", settings)], arguments, 0, stdout)
+}
+
+test "an element that a literal leaves out counts as 0" with scenarios {
+  source = `
+    package p
+
+    var keyed = [...]uint16{0: 30, 1: 60, 3: 160}
+    var short = [3]uint16{40, 80}
+    var full = [...]uint16{1: 90, 0: 45}
+
+    func Keyed(i int) uint16 { return 3600 / keyed[i] }
+    func Short(i int) uint16 { return 3600 / short[i] }
+    func Full(i int) uint16  { return 3600 / full[i] }
+    `
+  stdout = """
+    Keyed (p.go:7)
+      input   i      int        0..3
+      input   keyed  [4]uint16  0..160 (from its initializer)
+      result  1      uint16     22..3600
+      unproven  7:40  division  3600 / keyed[i]  3600 / (0..160) = 22..3600 but the divisor may be 0
+      safe      7:47  index     keyed[i]         0..3 fits length 4
+
+    Short (p.go:8)
+      input   i      int        0..2
+      input   short  [3]uint16  0..80 (from its initializer)
+      result  1      uint16     45..3600
+      unproven  8:40  division  3600 / short[i]  3600 / (0..80) = 45..3600 but the divisor may be 0
+      safe      8:47  index     short[i]         0..2 fits length 3
+
+    Full (p.go:9)
+      input   i     int        0..1
+      input   full  [2]uint16  45..90 (from its initializer)
+      result  1     uint16     40..80
+      safe  9:40  division  3600 / full[i]  3600 / (45..90) = 40..80 fits uint16
+      safe  9:46  index     full[i]         0..1 fits length 2
+
+    Not shown safe:
+      p.go:7:40: division `3600 / keyed[i]`: 3600 / (0..160) = 22..3600 but the divisor may be 0
+      p.go:8:40: division `3600 / short[i]`: 3600 / (0..80) = 45..3600 but the divisor may be 0
+
+    Functions: 3 analyzed, 0 not analyzed. An int has 64 bits.
+    Operations: 4 safe, 2 unproven.
+
+    """
+  arguments = "p.go -r Keyed.i=0..3 -r Short.i=0..2 -r Full.i=0..1"
+  expect_report([("p.go", source)], arguments, 1, stdout)
+}
+
+test "a range that's declared for a table is for that function alone" with scenarios {
+  source = `
+    package p
+
+    var rates = [2]int16{40, 120}
+
+    func rate(i int) int16 { return rates[i] }
+
+    func Worn(i int) int16 { return rate(i) - rates[i] }
+    `
+  stdout = """
+    rate (p.go:5)
+      input   i      int       0..1
+      input   rates  [2]int16  40..120 (from its initializer)
+      result  1      int16     40..120
+      safe  5:38  index  rates[i]  0..1 fits length 2
+
+    Worn (p.go:7)
+      input   i      int       0..1
+      input   rates  [2]int16  10..20
+      result  1      int16     20..110
+      safe  7:37  call         rate(i)             rate(0..1) = 40..120
+      safe  7:41  subtraction  rate(i) - rates[i]  (40..120) - (10..20) = 20..110 fits int16
+      safe  7:48  index        rates[i]            0..1 fits length 2
+
+    Functions: 2 analyzed, 0 not analyzed. An int has 64 bits.
+    Operations: 4 safe, 0 unproven.
+
+    """
+  arguments = "p.go -r rate.i=0..1 -r Worn.i=0..1 -r Worn.rates=10..20"
+  expect_report([("p.go", source)], arguments, 0, stdout)
+}
+
+test "a variable with no initializer, another kind or no elements has its type's range"
+    with scenarios {
+  source = `
+    package p
+
+    var unset uint8
+    var mixed = [2]uint8{7, unset}
+    var empty = []uint8{}
+
+    func Most() uint8 { return max(unset, mixed[0]) }
+    func Count() int  { return len(empty) }
+    `
+  stdout = """
+    Most (p.go:7)
+      input   unset  uint8     0..255 (none declared)
+      input   mixed  [2]uint8  0..255 (none declared)
+      result  1      uint8     0..255
+      safe  7:44  index  mixed[0]  0 fits length 2
+
+    Count (p.go:8)
+      input   empty       []uint8  0..255 (none declared)
+      input   len(empty)  int      0..9223372036854775807 (none declared)
+      result  1           int      0..9223372036854775807
+
+    Functions: 2 analyzed, 0 not analyzed. An int has 64 bits.
+    Operations: 1 safe, 0 unproven.
+
+    """
+  arguments = "p.go"
+  expect_report([("p.go", source)], arguments, 0, stdout)
+}
+
+test "a helper has its table's range, even if it has no section" with scenarios {
+  source = `
+    package p
+
+    func Time(m int32, i int) int32 { return m * 36 / speed(i) }
+    `
+  tables = `
+    package p
+
+    type KmH uint16
+
+    const top KmH = 320
+
+    var limits = [...]KmH{30, top / 2, top}
+
+    func speed(i int) int32 { return int32(limits[i]) }
+    `
+  stdout = """
+    Time (p.go:3)
+      input   m  int32  0..50000
+      input   i  int    0..2
+      result  1  int32  0..60000
+      safe  3:44  multiplication  m * 36             (0..50000) * 36 = 0..1800000 fits int32
+      safe  3:49  division        m * 36 / speed(i)  (0..1800000) / (30..320) = 0..60000 fits int32
+      safe  3:56  call            speed(i)           speed(0..2) = 30..320
+
+    Functions: 1 analyzed, 0 not analyzed. An int has 64 bits.
+    Operations: 3 safe, 0 unproven.
+
+    """
+  arguments = "p.go tables.go -f Time -r Time.m=0..50000 -r Time.i=0..2"
+  expect_report([("p.go", source), ("tables.go", tables)], arguments, 0, stdout)
+}
+
+test "a table that other code changes doesn't make a division safe" with scenarios {
+  source = `
+    package p
+
+    var decel = [2]uint8{50, 70}
+
+    func Time(v uint8) uint8 { return v / decel[0] }
+
+    func Release() { decel[0] = 0 }
+    `
+  stdout = """
+    Time (p.go:5)
+      input   v      uint8     0..255 (none declared)
+      input   decel  [2]uint8  0..255 (none declared)
+      result  1      uint8     0..255
+      unproven  5:37  division  v / decel[0]  (0..255) / (0..255) = 0..255 but the divisor may be 0
+      safe      5:44  index     decel[0]      0 fits length 2
+
+    Not shown safe:
+      p.go:5:37: division `v / decel[0]`: (0..255) / (0..255) = 0..255 but the divisor may be 0
+
+    Functions: 1 analyzed, 0 not analyzed. An int has 64 bits.
+    Operations: 1 safe, 1 unproven.
+
+    """
+  expect_report([("p.go", source)], "p.go -f Time", 1, stdout)
+}

@@ -4,6 +4,7 @@ import unicode
 import ./analysis { Operands }
 import ./arithmetic { Operator, exact_range }
 import ./calls { Followed }
+import ./declarations { InputRange, RangeSource }
 import ./evidence { Evidence, Verdict }
 import ./range { IntegerType, Range, is_below_zero }
 import ./review { Review }
@@ -30,8 +31,8 @@ fn function_section(functions: [Function], review: Review) -> Text {
   function = review.function
   var lines = List<Text>(), rows = List<List<Text>>()
   match review.outcome {
-    :analyzed(code, declared, found) => {
-      lines = table_lines(range_rows(code, declared, found))
+    :analyzed(code, inputs, found) => {
+      lines = table_lines(range_rows(code, inputs, found))
       for at, operation in function.operations {
         verdict = found.verdicts[at]
         word = if verdict.is_unproven() { "unproven" } else { "safe" }
@@ -51,17 +52,12 @@ fn function_section(functions: [Function], review: Review) -> Text {
   "{heading}\n{indented(lines + table_lines(rows))}"
 }
 
-fn range_rows(code: Code, declared: [Range?], found: Evidence) -> List<List<Text>> {
+fn range_rows(code: Code, input_ranges: [InputRange?], found: Evidence) -> List<List<Text>> {
   var inputs = List<List<Text>>(), others = List<List<Text>>()
   for slot, variable in code.variables {
     assigned = found.assigned[slot]
-    if variable.is_input() {
-      range = if declared[slot] is some(given) {
-        "{given}"
-      } else {
-        "{variable.range()} (none declared)"
-      }
-
+    if input_ranges[slot] is some(input) {
+      range = "{input.range}{source_note(input.source)}"
       inputs.push(["input", variable.name, variable.type_name, range])
       if assigned is some(later) {
         others.push(["assigned", variable.name, variable.type_name, "{later}"])
@@ -81,6 +77,12 @@ fn range_rows(code: Code, declared: [Range?], found: Evidence) -> List<List<Text
   }
 
   inputs + others
+}
+
+table source_note(source: RangeSource) -> Str {
+  :declaration => ""
+  :initializer => " (from its initializer)"
+  :whole_type  => " (none declared)"
 }
 
 fn range_or_never(range: Range?) -> Text { range.map(found => "{found}") else "never reached" }

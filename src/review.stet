@@ -1,7 +1,7 @@
 // Reviews one Go function for the inputs that were declared.
 import graph as call_graph
 import ./calls { Followed, Follower }
-import ./declarations { Declarations }
+import ./declarations { Declarations, InputRange }
 import ./evidence { Evidence }
 import ./graph { Cell, Snapshot, is_path }
 import ./lowering { lower }
@@ -10,8 +10,8 @@ import ./routine { Routine, follows_calls }
 import ./state { State }
 import ./syntax { Code, Function, Refusal }
 
-// `declared` has the range, if any, that was declared for each variable.
-pub type Outcome = analyzed(Code, declared: List<Range?>, Evidence) | refused(Refusal)
+// `inputs` has a place for each variable, which is none for a local.
+pub type Outcome = analyzed(Code, inputs: List<InputRange?>, Evidence) | refused(Refusal)
 
 pub type Review { pub readonly function: Function, pub readonly outcome: Outcome }
   // Every operation has a verdict.
@@ -23,12 +23,15 @@ pub type Review { pub readonly function: Function, pub readonly outcome: Outcome
   }
 
 // Whether the function can be called with this value: it's an input's, and is in the range that was
-// declared for that input or, if none was, in its type.
+// declared for that input or, if none was, in its initializer's, or else in its type.
 pub spec fn is_input(name: Text, code: Code, declarations: Declarations, cell: Cell) -> Bool {
   variable = code.variables.get(cell.slot) else return false
   variable.origin is :parameter | :package_level and match declarations.given(name, variable.name) {
     some(range) => range.has(cell.value)
-    none => variable.type.has(cell.value) and (cell.value >= 0 or not variable.is_length)
+    none => match variable.initial {
+      some(initial) => initial.has(cell.value)
+      none => variable.type.has(cell.value) and (cell.value >= 0 or not variable.is_length)
+    }
   }
 }
 
@@ -63,9 +66,7 @@ pub fn routine_of(function: Function, declarations: Declarations) -> Routine? {
       }
     }
 
-    if variable.is_input() {
-      ranges[slot] = declarations.range_of(function, variable) else variable.range()
-    }
+    if declarations.input_range(function, variable) is some(input) { ranges[slot] = input.range }
   }
 
   // allow(slow-guard): It tests the starting ranges once for each function.
@@ -76,16 +77,15 @@ pub fn routines_of(functions: [Function], declarations: Declarations) -> List<Ro
   functions.map(function => routine_of(function, declarations))
 }
 
-// Whether it's of this function, and shows each input with the range that was declared for it.
+// Whether it's of this function, and shows each input with the range that it's reviewed with.
 pub spec fn Review.shows(self, function: Function, declarations: Declarations) -> Bool {
   @function == function and match function.body {
     :refused(refusal) => @outcome == :refused(refusal)
-    :understood(code) => @outcome is :analyzed(shown, declared, _)
+    :understood(code) => @outcome is :analyzed(shown, inputs, _)
       and shown == code
-      and declared.size == code.variables.size
+      and inputs.size == code.variables.size
       and every slot, variable in code.variables {
-        variable.origin is :local
-          or declared[slot] == declarations.given(function.name, variable.name)
+        inputs[slot] == declarations.input_range(function, variable)
       }
   }
 }
@@ -198,9 +198,9 @@ fn Review.new(function: Function, declarations: Declarations, evidence: Evidence
     :refused(refusal) => return Review { function, outcome: :refused(refusal) }
   }
 
-  declared = code.variables.map(variable => declarations.range_of(function, variable))
+  inputs = code.variables.map(variable => declarations.input_range(function, variable))
   found = evidence else panic("every function that's understood has been analyzed")
-  Review { function, outcome: :analyzed(code, declared, found) }
+  Review { function, outcome: :analyzed(code, inputs, found) }
 }
 
 pub fn Review.unproven_count(self) -> Size {

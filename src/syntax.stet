@@ -53,7 +53,8 @@ pub type BlockId = Size
 pub type Origin = parameter | package_level | local
 
 // An array or a slice is one variable, whose `type` is that of its elements. A slice's length is
-// another.
+// another. `initial` is for a package's variable that's sure to keep the constants in its
+// initializer.
 pub data Variable {
   name: Text,
   line: Size,
@@ -61,6 +62,13 @@ pub data Variable {
   type: IntegerType,
   type_name: Text,
   is_length: Bool,
+  initial: Extremes?,
+}
+
+pub data Extremes { least: Integer, greatest: Integer }
+
+pub spec fn Extremes.has(self, x: Int) -> Bool {
+  min(@least.value(), @greatest.value()) <= x <= max(@least.value(), @greatest.value())
 }
 
 pub fn Variable.is_input(self) -> Bool {

@@ -41,8 +41,10 @@ def write_files():
         plain, traced, calls = plain + code[0], traced + code[1], calls + writer.calls(CALLS)
         calls += writer.traced_call() if isinstance(writer, HelperWriter) else ""
         inputs[writer.name] = {}
+        initial = {name: given for each in writer.package for name, given in each.initial.items()}
         for name, declared, widest in [row for each in writer.parameters + writer.package for row in each.rows()]:
-            inputs[writer.name][name] = declared or widest, "" if declared else "(none declared)"
+            note = "" if declared else "(from its initializer)" if name in initial else "(none declared)"
+            inputs[writer.name][name] = declared or initial.get(name) or widest, note
             ranges += f"{writer.name}.{name} = {declared[0]}..{declared[1]}\n" if declared else ""
 
     source, numbers = remove_marks(plain)

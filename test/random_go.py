@@ -60,6 +60,10 @@ def length_of(kind):
     return int(kind[1 : kind.index("]")])
 
 
+def constant(kind, value):
+    return str(bool(value)).lower() if kind == "bool" else str(value)
+
+
 class Input:
     """A parameter or a package's variable. `declared` and `lengths` are none where it's given no range."""
 
@@ -68,25 +72,45 @@ class Input:
         self.element, self.is_slice = kind.rpartition("]")[2], kind.startswith("[]")
         self.declared = tuple(sorted(pick_value(self.element) for _ in range(2))) if rng.random() < 0.9 else None
         self.lengths = tuple(sorted(rng.randint(0, 7) for _ in range(2))) if rng.random() < 0.8 else None
+        self.initial = {}  # The ranges that its initializer gives, by their rows' names.
 
     def sample(self, kind=None):
         kind = kind or self.kind
         if item_of(kind):
             length = rng.randint(*(self.lengths or (0, 7))) if kind.startswith("[]") else length_of(kind)
             return kind + "{" + ", ".join(self.sample(item_of(kind)) for _ in range(length)) + "}"
-        low, high = self.declared or TYPES[kind]
+        low, high = self.declared or self.initial.get(self.name) or TYPES[kind]
         value = rng.choice([low, high, rng.randint(low, high), max(low, min(high, pick_value(kind)))])
-        return str(bool(value)).lower() if kind == "bool" else str(value)
+        return constant(kind, value)
 
     def rows(self):
         """Returns the name, the declared range and the widest range of each row that the report has for it."""
         length = f"len({self.name})", self.lengths, (0, TYPES["int"][1])
         return [(self.name, self.declared, TYPES[self.element])] + [length] * self.is_slice
 
+    def constants(self, kind):
+        """Returns a constant or a literal of them, and the integers in that. A literal may leave out some items."""
+        if not item_of(kind):
+            value = pick_value(kind)
+            return constant(kind, value), [value]
+        length = length_of(kind)
+        keys = list(range(length)) if rng.random() < 0.6 else rng.sample(range(length), rng.randint(0, length))
+        items, values = [], [0] * (len(keys) < length)
+        for before, key in zip([-1] + keys, keys):
+            text, inner = self.constants(item_of(kind))
+            items.append(text if key == before + 1 else f"{key}: {text}")
+            values += inner
+        return kind + "{" + ", ".join(items) + "}", values
+
     def package_variable(self):
         """The traced form has a list of values, and may get any of them at each reading."""
+        initializer = ""
+        if not self.is_slice and rng.random() < 0.7:
+            text, values = self.constants(self.kind)
+            initializer, self.initial[self.name] = f" = {text}", (min(values), max(values))
+            self.declared = rng.choice([self.declared, None])
         samples = ", ".join(self.sample() for _ in range(8))
-        return f"var {self.name} {self.kind} = {self.sample()}\n", f"var {self.name} = []{self.kind}{{{samples}}}\n"
+        return f"var {self.name} {self.kind}{initializer}\n", f"var {self.name} = []{self.kind}{{{samples}}}\n"
 
 
 class Writer:

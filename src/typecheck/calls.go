@@ -61,7 +61,7 @@ func (p *Package) findDeclarations() {
 
 // findCallsInKeys fills in p.inKeys. go/types doesn't look in the keys of another package's literal,
 // so it's asked separately about the f of `track.Table{f(): 1}`.
-func (p *Package) findCallsInKeys(checked *types.Package) {
+func (p *Package) findCallsInKeys() {
 	p.inKeys = map[*ast.CallExpr]*types.Info{}
 	for _, file := range p.Files {
 		ast.Inspect(file, func(node ast.Node) bool {
@@ -73,7 +73,7 @@ func (p *Package) findCallsInKeys(checked *types.Package) {
 				if call, ok := inner.(*ast.CallExpr); ok && p.inKeys[call] == nil {
 					p.inKeys[call] = &types.Info{Uses: map[*ast.Ident]types.Object{}}
 					// An error leaves the name unresolved, like any that's from another package.
-					_ = types.CheckExpr(p.Fset, checked, call.Pos(), call.Fun, p.inKeys[call])
+					_ = types.CheckExpr(p.Fset, p.checked, call.Pos(), call.Fun, p.inKeys[call])
 				}
 			}
 			return true

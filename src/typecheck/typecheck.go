@@ -29,6 +29,7 @@ type Package struct {
 	// Broken has the first type error in each function that has one.
 	Broken map[*ast.FuncDecl]Problem
 
+	checked      *types.Package
 	contents     map[*token.File][]byte
 	declarations map[types.Object]*ast.FuncDecl
 	inKeys       map[*ast.CallExpr]*types.Info
@@ -92,9 +93,9 @@ func (p *Package) checkOnce() (first *Problem) {
 		typeError := err.(types.Error)
 		problems = append(problems, Problem{typeError.Pos, typeError.Msg})
 	}
-	checked, _ := config.Check(Path, p.Fset, p.Files, p.Info) // Every error has gone to config.Error.
+	p.checked, _ = config.Check(Path, p.Fset, p.Files, p.Info) // Every error has gone to config.Error.
 	p.findDeclarations()
-	p.findCallsInKeys(checked)
+	p.findCallsInKeys()
 	p.findUnloaded()
 
 	for _, problem := range problems {
