@@ -455,7 +455,7 @@ func (t *translator) addVariable(v *types.Var, origin Origin) bool {
 	t.variables = append(t.variables, Variable{v.Name(), line, origin, integerType, typeName(v.Type()), false, extremes(initial.Least, initial.Greatest)})
 	if isSlice {
 		intType, _ := t.integerType(types.Typ[types.Int])
-		t.variables = append(t.variables, Variable{"len(" + v.Name() + ")", line, origin, intType, "int", true, nil})
+		t.variables = append(t.variables, Variable{"len(" + v.Name() + ")", line, origin, intType, "int", true, extremes(initial.Length, initial.Length)})
 	}
 	return true
 }
@@ -601,22 +601,6 @@ func (t *translator) binary(e *ast.BinaryExpr) expressionID {
 	return t.add(ExpressionArithmetic{operators[e.Op], t.typeOf(e), left, right, t.operation(e)})
 }
 
-// callee names a built-in function, as in "min", or one from another package, as in "fmt.Errorf".
-func (t *translator) callee(call *ast.CallExpr) string {
-	switch function := ast.Unparen(call.Fun).(type) {
-	case *ast.Ident:
-		if builtin, ok := t.Info.Uses[function].(*types.Builtin); ok {
-			return builtin.Name()
-		}
-	case *ast.SelectorExpr:
-		prefix, _ := function.X.(*ast.Ident)
-		if name, ok := t.Info.Uses[prefix].(*types.PkgName); ok {
-			return name.Imported().Path() + "." + function.Sel.Name
-		}
-	}
-	return ""
-}
-
 // Each of these methods divides a duration by its unit, rounding toward 0.
 var durationUnits = map[string]int64{
 	"(time.Duration).Milliseconds": 1_000_000,
@@ -628,7 +612,7 @@ func (t *translator) call(e *ast.CallExpr) expressionID {
 	if t.Info.Types[e.Fun].IsType() {
 		return t.add(ExpressionConversion{t.expression(e.Args[0]), t.typeOf(e.Args[0]), t.typeOf(e), t.operation(e)})
 	}
-	switch t.callee(e) {
+	switch t.Callee(e) {
 	case "len":
 		if t.isSlice(e.Args[0]) {
 			return t.length(e.Args[0])
@@ -850,7 +834,7 @@ func (t *translator) statement(s ast.Stmt) []Statement {
 	case *ast.ReturnStmt:
 		return t.returning(s)
 	case *ast.ExprStmt:
-		if call, ok := ast.Unparen(s.X).(*ast.CallExpr); ok && t.callee(call) == "panic" {
+		if call, ok := ast.Unparen(s.X).(*ast.CallExpr); ok && t.Callee(call) == "panic" {
 			return []Statement{workOut(t.ignored(call.Args[0])), StatementAbort{}}
 		}
 		if t.asHelperCall(s.X) != nil {
@@ -881,11 +865,6 @@ func (t *translator) declaration(decl *ast.GenDecl) (statements []Statement) {
 	return statements
 }
 
-func isBlank(e ast.Expr) bool {
-	name, ok := ast.Unparen(e).(*ast.Ident)
-	return ok && name.Name == "_"
-}
-
 func (t *translator) assignment(s ast.Node, left, right []ast.Expr) []Statement {
 	// Go works out the indexes on the left before anything on the right.
 	var blanks, targets []Target
@@ -901,7 +880,7 @@ func (t *translator) assignment(s ast.Node, left, right []ast.Expr) []Statement 
 	if call := t.spread(right, len(left)); call != nil {
 		isUsed := make([]bool, len(left))
 		for i, e := range left {
-			isUsed[i] = !t.isLocalError(e) && !isBlank(e)
+			isUsed[i] = !t.isLocalError(e) && !typecheck.IsBlank(e)
 		}
 		values = append(values, t.helperCall(call, isUsed))
 		for i, e := range left {
@@ -911,7 +890,7 @@ func (t *translator) assignment(s ast.Node, left, right []ast.Expr) []Statement 
 		}
 	} else {
 		for i, value := range right[:min(len(right), len(left))] {
-			if t.isLocalError(left[i]) || isBlank(left[i]) && (t.isError(value) || t.asHelperCall(value) != nil) {
+			if t.isLocalError(left[i]) || typecheck.IsBlank(left[i]) && (t.isError(value) || t.asHelperCall(value) != nil) {
 				values = append(values, t.ignored(value))
 			} else {
 				values = append(values, t.expression(value))
@@ -934,7 +913,7 @@ func (t *translator) update(s ast.Stmt, target ast.Expr, op token.Token, value e
 func (t *translator) target(e ast.Expr) Target {
 	switch e := ast.Unparen(e).(type) {
 	case *ast.Ident:
-		if isBlank(e) {
+		if typecheck.IsBlank(e) {
 			return TargetBlank{}
 		}
 		return TargetVariable{t.changed(e)}
@@ -1079,7 +1058,7 @@ func (t *translator) partsToJudge(e ast.Expr) (parts []expressionID) {
 		return []expressionID{t.helperCall(call, nil)}
 	}
 	if call, ok := e.(*ast.CallExpr); ok {
-		switch t.callee(call) {
+		switch t.Callee(call) {
 		case "errors.New", "fmt.Errorf", "fmt.Sprintf":
 			for _, argument := range call.Args {
 				parts = append(parts, t.partsToJudge(argument)...)

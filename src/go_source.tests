@@ -629,9 +629,74 @@ test "an array that's only read or copied keeps its initializer's range" {
   expect initial_v("{array_table}\nfunc g() \{ {use} }") == "4..8"
 }
 
+test "a slice's length reaches its highest index, and any gap counts as 0" {
+  expect initial_v(`var v = []int8{3: 7, 9, 0: 1, 2, 3}`) == "1..9 5..5"
+  expect initial_v(`var v = []int8{3: 7, 9, 0: 1, 2}`) == "0..9 5..5"
+  expect initial_v(`var v = []int8{1e3: -7}`) == "-7..0 1001..1001"
+  expect initial_v(`var v = [][2]int8{{5, 3}, {7, 1}, {2, 2}}`) == "1..7 3..3"
+  expect initial_v(`var v = [][0]int8{{}, 2: {}}`) == "- 3..3"
+}
+
+test "a slice takes nothing unless its literal has elements, and is all known" {
+  value = each(
+    "nil",
+    "[]byte\{}",
+    "[]byte(\"ab\")",
+    "make([]byte, 2)",
+    "[]byte\{1, track.Limit}",
+    "[]byte\{1, track.Red: 2}",
+    "[]byte\{1<<63 - 1: 1}",
+  )
+  expect initial_v("var v []byte = {value}") == "- -"
+}
+
+const slice_table = `
+  type (M int; Steps []M)
+  func (m *M) Reset() { *m = 0 }
+  func (s Steps) Clear() { s[0] = 0 }
+  func (s *Steps) Drop() { *s = nil }
+  var v = Steps{4, 8}
+  `
+
+test "a slice that may be replaced takes nothing from its initializer" {
+  change =
+    each("v = nil", "(v) = v[1:]", "for _, v = range track.Rows \{}", "track.Load(&v)", "v.Drop()")
+  expect initial_v("{slice_table}\nfunc g() \{ {change} }") == "- -"
+}
+
+test "a slice whose elements may be changed keeps just its length" {
+  change = each(
+    "v[0] = 0",
+    "(v[1:])[0]++",
+    "v[0].Reset()",
+    "p := &v[0]; *p = 0",
+    "w := v; w[0] = 0",
+    "v.Clear()",
+    "clear(v)",
+    "copy(v, Steps\{0})",
+    "_ = append(v[:0], 0)",
+    "track.Load(v)",
+    "track.Shared = v",
+    "track.Updates <- v",
+    "_ = []Steps\{v}",
+    "panic(v)",
+    "len := Steps.Clear; len(v)",
+  )
+  expect initial_v("{slice_table}\nfunc g() \{ {change} }") == "- 2..2"
+}
+
+test "a slice that's only read keeps its initializer's ranges" {
+  use = each(
+    "m := v[0]; m.Reset()",
+    "for _, m := range v[1:] \{ m++ }",
+    "_ = v != nil && cap(v) > 1",
+  )
+  expect initial_v("{slice_table}\nfunc g() \{ {use} }") == "4..8 2..2"
+}
+
 test "an exported variable may be changed by an importer, unless it's in main" {
-  (name, expected) = each(("p", "-"), ("main", "3..3"))
-  contents = concat(["package {name}; var V = 3; func f() \{ _ = V }"])
+  (name, expected) = each(("p", "- - -"), ("main", "3..3 4..4 1..1"))
+  contents = concat(["package {name}; var V, S = 3, []int\{4}; func f() \{ _, _ = V, S }"])
   expect initial_ranges(GoSource.read_package([SourceFile { name: "a.go", contents }], 64))
     == expected
 }

@@ -664,3 +664,68 @@ test "a table that other code changes doesn't make a division safe" with scenari
     """
   expect_report([("p.go", source)], "p.go -f Time", 1, stdout)
 }
+
+test "a slice has its literal's elements and length" with scenarios {
+  source = `
+    package p
+
+    var steps = []uint8{30, 60, 80}
+
+    func Total() (t uint8) {
+     for i := 0; i < len(steps); i++ {
+      t += steps[i]
+     }
+     return t
+    }
+    `
+  stdout = """
+    Total (p.go:5)
+      input   steps       []uint8  30..80 (from its initializer)
+      input   len(steps)  int      3 (from its initializer)
+      local   t (line 5)  uint8    0..240
+      local   i (line 6)  int      0..3
+      result  1           uint8    90..240
+      safe  6:31  addition  i++            (0..2) + 1 = 1..3 fits int64
+      safe  7:5   addition  t += steps[i]  (0..160) + (30..80) = 30..240 fits uint8
+      safe  7:13  index     steps[i]       0..2 fits length 3
+
+    Functions: 1 analyzed, 0 not analyzed. An int has 64 bits.
+    Operations: 3 safe, 0 unproven.
+
+    """
+  arguments = "p.go"
+  expect_report([("p.go", source)], arguments, 0, stdout)
+}
+
+test "a slice's elements and its length are taken separately" with scenarios {
+  source = `
+    package p
+
+    var grades = []int8{-35, 4: 12}
+
+    func Steeper(i int) int8 { return grades[i] }
+    func Longer(i int) int8  { return grades[i] }
+    `
+  stdout = """
+    Steeper (p.go:5)
+      input   i            int     0..4
+      input   grades       []int8  -60..60
+      input   len(grades)  int     5 (from its initializer)
+      result  1            int8    -60..60
+      safe  5:41  index  grades[i]  0..4 fits length 5
+
+    Longer (p.go:6)
+      input   i            int     0..7
+      input   grades       []int8  -35..12 (from its initializer)
+      input   len(grades)  int     8..9
+      result  1            int8    -35..12
+      safe  6:41  index  grades[i]  0..7 fits length 8..9
+
+    Functions: 2 analyzed, 0 not analyzed. An int has 64 bits.
+    Operations: 2 safe, 0 unproven.
+
+    """
+  arguments =
+    "p.go -r Steeper.i=0..4 -r Steeper.grades=-60..60 -r Longer.i=0..7 -r Longer.len(grades)=8..9"
+  expect_report([("p.go", source)], arguments, 0, stdout)
+}

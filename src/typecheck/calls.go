@@ -33,6 +33,22 @@ func (p *Package) Helper(call *ast.CallExpr) *ast.FuncDecl {
 	return nil
 }
 
+// Callee names a built-in function, as in "min", or one from another package, as in "fmt.Errorf".
+func (p *Package) Callee(call *ast.CallExpr) string {
+	switch function := ast.Unparen(call.Fun).(type) {
+	case *ast.Ident:
+		if builtin, ok := p.Info.Uses[function].(*types.Builtin); ok {
+			return builtin.Name()
+		}
+	case *ast.SelectorExpr:
+		prefix, _ := function.X.(*ast.Ident)
+		if name, ok := p.Info.Uses[prefix].(*types.PkgName); ok {
+			return name.Imported().Path() + "." + function.Sel.Name
+		}
+	}
+	return ""
+}
+
 // Mentions says whether a function names the variable anywhere but where it's declared.
 func (p *Package) Mentions(function *ast.FuncDecl, v *types.Var) (mentions bool) {
 	eachName(function, func(name *ast.Ident) { mentions = mentions || p.Info.Uses[name] == v })

@@ -11,6 +11,7 @@ import (
 // Initial is what a package's variable is sure to hold, going by its initializer.
 type Initial struct {
 	Least, Greatest *big.Int // These are nil if it has no integers, or they may be changed.
+	Length          *big.Int // This is nil unless it's a slice that keeps its length.
 }
 
 // InitialValues has each variable whose initializer is a constant or a literal of constants.
@@ -19,9 +20,16 @@ func (p *Package) InitialValues() map[*types.Var]Initial {
 	for _, initializer := range p.initializers() {
 		v := initializer.variable
 		var initial Initial
-		if p.addValues(&initial, initializer.value, v.Type()) && !changes.MayChange(v) {
-			initials[v] = initial
+		if !p.addValues(&initial, initializer.value, v.Type()) {
+			continue
 		}
+		if changes.MayChange(v) {
+			initial.Least, initial.Greatest = nil, nil
+		}
+		if changes.MayBeReplaced(v) {
+			initial.Length = nil
+		}
+		initials[v] = initial
 	}
 	return initials
 }
@@ -76,22 +84,50 @@ func (p *Package) addValues(initial *Initial, e ast.Expr, of types.Type) bool {
 		return value != nil
 	}
 
-	array, isArray := of.Underlying().(*types.Array)
-	if !isArray {
+	var element types.Type
+	var length int64
+	switch of := of.Underlying().(type) {
+	case *types.Array:
+		element, length = of.Elem(), of.Len()
+	case *types.Slice:
+		if initial.Length = p.sliceLength(literal); initial.Length == nil {
+			return false
+		}
+		element, length = of.Elem(), initial.Length.Int64()
+	default:
 		return false
 	}
 	for _, item := range literal.Elts {
 		if keyed, ok := item.(*ast.KeyValueExpr); ok {
 			item = keyed.Value
 		}
-		if !p.addValues(initial, item, array.Elem()) {
+		if !p.addValues(initial, item, element) {
 			return false
 		}
 	}
-	if int64(len(literal.Elts)) < array.Len() && !isEmptyArray(array.Elem()) {
+	if int64(len(literal.Elts)) < length && !isEmptyArray(element) {
 		initial.add(new(big.Int))
 	}
 	return true
+}
+
+// sliceLength returns nil if the literal is empty, has a key that isn't known, or is too long to exist.
+func (p *Package) sliceLength(literal *ast.CompositeLit) *big.Int {
+	length, next := new(big.Int), new(big.Int)
+	for _, item := range literal.Elts {
+		if keyed, ok := item.(*ast.KeyValueExpr); ok {
+			if next = p.integer(keyed.Key); next == nil {
+				return nil
+			}
+		}
+		if next = new(big.Int).Add(next, big.NewInt(1)); next.Cmp(length) > 0 {
+			length = next
+		}
+	}
+	if length.Sign() == 0 || int64(length.BitLen()) >= 8*p.Sizes.Sizeof(types.Typ[types.Int]) {
+		return nil
+	}
+	return length
 }
 
 func isEmptyArray(t types.Type) bool {
