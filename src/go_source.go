@@ -323,7 +323,7 @@ func (t *translator) operation(node ast.Node) *Int {
 func (t *translator) code(body *ast.BlockStmt) Code {
 	var code Code
 	var first []Statement
-	for _, parameter := range parameters(t.signature) {
+	for _, parameter := range typecheck.Parameters(t.signature) {
 		if t.isInput(parameter) {
 			t.addVariable(parameter, OriginParameter)
 		}
@@ -422,17 +422,6 @@ func (t *translator) inputType(of types.Type) (IntegerType, bool) {
 
 func (r reader) signatureOf(decl *ast.FuncDecl) *types.Signature {
 	return r.Info.Defs[decl.Name].Type().(*types.Signature)
-}
-
-// parameters puts a method's receiver first.
-func parameters(signature *types.Signature) (all []*types.Var) {
-	if signature.Recv() != nil {
-		all = append(all, signature.Recv())
-	}
-	for i := range signature.Params().Len() {
-		all = append(all, signature.Params().At(i))
-	}
-	return all
 }
 
 // A parameter of another type does no harm unless it's used.
@@ -670,7 +659,7 @@ func (t *translator) helperCall(e *ast.CallExpr, isUsed []bool) expressionID {
 	if isUsed != nil && len(isUsed) != signature.Results().Len() {
 		panic(t.refuse(e, "isn't supported")) // go/types overlooks this if a result's type isn't loaded.
 	}
-	call.Arguments = t.arguments(e, parameters(signature))
+	call.Arguments = t.arguments(e, typecheck.Parameters(signature))
 	for i := range signature.Results().Len() {
 		integerType, isInteger := t.elementType(signature.Results().At(i).Type())
 		if isUsed != nil && isUsed[i] {

@@ -700,3 +700,87 @@ test "an exported variable may be changed by an importer, unless it's in main" {
   expect initial_ranges(GoSource.read_package([SourceFile { name: "a.go", contents }], 64))
     == expected
 }
+
+const sharing = """
+  import ("fmt"; "slices"; "sort")
+  type Steps []byte
+  func (s Steps) First() byte \{ return s[0] }
+  func (s Steps) Give(other []byte) \{ other[0] = s[0] }
+  func (s Steps) String() string \{ s[0] = 0; return "" }
+  func sum(s []byte) (t byte) \{ for ; len(s) > 0; s = s[1:] \{ t += s[0] }; return }
+  func again(n int, s []byte) \{ if n > 0 \{ again(n-1, s[1:]) } }
+  func move(to, from []byte) \{ to[0] = from[0] }
+  func deep(s []byte) \{ move(s, nil) }
+  func same(s []byte) []byte \{ return s }
+  func named(s []byte) (r []byte) \{ r = s; return }
+  func first[T any](s []T) T \{ return s[0] }
+  func zero[T any](s []T) \{ s[0] = *new(T) }
+  func least(s ...byte) byte \{ return s[0] }
+  func all(rows ...[]byte) \{ for _, row := range rows \{ row[0] = 0 } }
+  func assembly(s []byte)
+  func twice(s []byte) \{}; func twice(s []byte) \{ s[0] = 0 }
+  var (hook = sum; kept, Open []byte; line struct\{ s []byte })
+  var v = []byte\{4, 8}
+  """
+
+test "a slice keeps its range if it only goes where it's read" {
+  use = each(
+    "sum(v)",
+    "again(2, v[:1])",
+    "move(nil, v)",
+    "first(v)",
+    "least(v...)",
+    "Steps(v).First()",
+    "Steps.Give(v, nil)",
+    "w := v; var x = w[1:]; w = nil; sum(x)",
+    "kept = v; sum(kept)",
+    "p := &v[0]; _ = *p + 1",
+    "a := [2]byte(v); a[0] = 0; _ = string(v)",
+    "copy(kept, v); kept = append(kept, v...); kept[0] = 0",
+    "_ = fmt.Errorf(\"%v\", v); fmt.Println(v)",
+    "_ = slices.Contains(v, 4)",
+  )
+  expect initial_v("{sharing}\nfunc g() \{ {use} }") == "4..8 2..2"
+}
+
+test "a slice loses its range if it goes where it's changed, or out of sight" {
+  use = each(
+    "move(v, nil)",
+    "deep(v)",
+    "zero(v)",
+    "all(v)",
+    "same(v)",
+    "named(v)",
+    "assembly(v)",
+    "twice(v)",
+    "hook(v)",
+    "Steps.Give(nil, v)",
+    "Steps\{1}.Give(v)",
+    "fmt.Println(Steps(v))",
+    "fmt.Append(v[:0], 1)",
+    "slices.Reverse(v)",
+    "sort.Slice(v, nil)",
+    "var a, b []byte; a[0] = 0; a = b; b = v",
+    "kept = v; go func() \{ kept[0]++ }()",
+    "Open = v",
+    "line.s = v",
+    "var x any = v; _ = x",
+    "w := v; p := &w; (*p)[0] = 0",
+    "(*[2]byte)(v)[0] = 0",
+    "p := &v[0]; track.Seen[p] = true",
+    "_ = track.Table\{func() int \{ w := v; w[0] = 0; return 0 }(): 1}",
+    "w := v; _ = track.Table\{func() int \{ w[0] = 0; return 0 }(): 1}",
+  )
+  expect initial_v("{sharing}\nfunc g() \{ {use} }") == "- 2..2"
+}
+
+test "an array keeps its range if its slices and pointers are only read" {
+  helpers = `func (r *Row) First() M { return r[0].Get() }; func first(s []M) M { return s[0] }`
+  use = each(
+    "first(v[0][:])",
+    "v[0].First()",
+    "for range &v \{}",
+    "p := &v[0]; p.Copy(); p.First()",
+  )
+  expect initial_v("{array_table}\n{helpers}\nfunc g() \{ {use} }") == "4..8"
+}

@@ -77,7 +77,8 @@ class Input:
     def sample(self, kind=None):
         kind = kind or self.kind
         if item_of(kind):
-            length = rng.randint(*(self.lengths or (0, 7))) if kind.startswith("[]") else length_of(kind)
+            lengths = self.lengths or self.initial.get(f"len({self.name})") or (0, 7)
+            length = rng.randint(*lengths) if kind.startswith("[]") else length_of(kind)
             return kind + "{" + ", ".join(self.sample(item_of(kind)) for _ in range(length)) + "}"
         low, high = self.declared or self.initial.get(self.name) or TYPES[kind]
         value = rng.choice([low, high, rng.randint(low, high), max(low, min(high, pick_value(kind)))])
@@ -93,8 +94,12 @@ class Input:
         if not item_of(kind):
             value = pick_value(kind)
             return constant(kind, value), [value]
-        length = length_of(kind)
-        keys = list(range(length)) if rng.random() < 0.6 else rng.sample(range(length), rng.randint(0, length))
+        is_slice = kind.startswith("[]")
+        length = rng.randint(1, 7) if is_slice else length_of(kind)
+        keys = list(range(length)) if rng.random() < 0.6 else rng.sample(range(length), rng.randint(is_slice, length))
+        if is_slice:
+            length = max(keys) + 1
+            self.initial[f"len({self.name})"] = length, length
         items, values = [], [0] * (len(keys) < length)
         for before, key in zip([-1] + keys, keys):
             text, inner = self.constants(item_of(kind))
@@ -102,13 +107,14 @@ class Input:
             values += inner
         return kind + "{" + ", ".join(items) + "}", values
 
-    def package_variable(self):
+    def package_variable(self, code):
         """The traced form has a list of values, and may get any of them at each reading."""
         initializer = ""
-        if not self.is_slice and rng.random() < 0.7:
+        if rng.random() < 0.7:
             text, values = self.constants(self.kind)
             initializer, self.initial[self.name] = f" = {text}", (min(values), max(values))
-            self.declared = rng.choice([self.declared, None])
+            if self.is_slice and f"panic({self.name})" in code:
+                del self.initial[self.name]  # Whoever recovers the slice can change its elements.
         samples = ", ".join(self.sample() for _ in range(8))
         return f"var {self.name} {self.kind}{initializer}\n", f"var {self.name} = []{self.kind}{{{samples}}}\n"
 
@@ -124,6 +130,8 @@ class Writer:
         slices = [f"[]{kind}", f"[][4]{kind}"]
         self.parameters = [Input(f"p{i}_{name}", kind) for i, kind in enumerate(self.kinds * 2 + ["bool"] + self.arrays + slices)]
         self.package = [Input(f"g{i}_{name}", kind) for i, kind in enumerate(self.kinds + ["bool"] + self.arrays + slices[:1])]
+        for each in self.package:
+            each.declared, each.lengths = rng.choice([each.declared, None]), rng.choice([each.lengths, None])
         self.slices = [each for each in self.parameters + self.package if each.is_slice]
         self.scope = [(each.name, each.kind) for each in self.parameters if not each.is_slice]
         kinds = [kind] + rng.sample(self.kinds + ["bool"] + self.arrays, rng.randrange(3))
@@ -368,7 +376,7 @@ class Writer:
 
         # A package's variable is an input only if the function reads it.
         self.package = [each for each in self.package if each.name in code[0]]
-        return both("{}" * (len(self.package) + 1), *[each.package_variable() for each in self.package], code)
+        return both("{}" * (len(self.package) + 1), *[each.package_variable(code[0]) for each in self.package], code)
 
     def calls(self, count):
         fields = "; ".join(f"{each.name} {each.kind}" for each in self.parameters)

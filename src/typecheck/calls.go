@@ -49,6 +49,17 @@ func (p *Package) Callee(call *ast.CallExpr) string {
 	return ""
 }
 
+// Parameters puts a method's receiver first.
+func Parameters(signature *types.Signature) (all []*types.Var) {
+	if signature.Recv() != nil {
+		all = append(all, signature.Recv())
+	}
+	for i := range signature.Params().Len() {
+		all = append(all, signature.Params().At(i))
+	}
+	return all
+}
+
 // Mentions says whether a function names the variable anywhere but where it's declared.
 func (p *Package) Mentions(function *ast.FuncDecl, v *types.Var) (mentions bool) {
 	eachName(function, func(name *ast.Ident) { mentions = mentions || p.Info.Uses[name] == v })
