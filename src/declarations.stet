@@ -120,8 +120,29 @@ pub type RangeSource = declaration | initializer | whole_type
 // The range that a function is reviewed with, for one of its inputs.
 pub data InputRange { range: Range, source: RangeSource }
 
-// Returns none for a local.
+// Whether the range is just what its source gives, and no source that comes first gives any.
+pub spec fn InputRange.is_true_of(self, variable: Variable, declared: Range?) -> Bool {
+  low = @range.low.value()
+  high = @range.high.value()
+  match @source {
+    :declaration => declared == @range
+    :initializer => declared is none
+      and variable.initial is some(initial)
+      and low == min(initial.least.value(), initial.greatest.value())
+      and high == max(initial.least.value(), initial.greatest.value())
+    :whole_type => declared is none
+      and variable.initial is none
+      and low == (if variable.is_length { 0 } else { variable.type.low })
+      and high == variable.type.high
+  }
+}
+
 pub fn Declarations.input_range(self, function: Function, variable: Variable) -> InputRange? {
+  claim (result is none) == (variable.origin is :local)
+  claim if result is some(input) {
+    input.is_true_of(variable, @given(function.name, variable.name))
+  }
+
   if not variable.is_input() { return none }
   if @range_of(function, variable) is some(range) {
     InputRange { range, source: :declaration }

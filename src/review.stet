@@ -35,6 +35,15 @@ pub spec fn is_input(name: Text, code: Code, declarations: Declarations, cell: C
   }
 }
 
+// The range in an input's row has just the values that the function is reviewed for.
+pub proof fn rows_are_what_is_reviewed(review: Review, declarations: Declarations, cell: Cell) {
+  require review.shows(review.function, declarations)
+  claim if review.outcome is :analyzed(code, inputs, _) {
+    is_input(review.function.name, code, declarations, cell)
+      == (inputs.get(cell.slot) is some(some(input)) and input.range.has(cell.value))
+  }
+}
+
 // Returns none for a function that was refused.
 pub fn routine_of(function: Function, declarations: Declarations) -> Routine? {
   claim if function.body is :refused(_) { result is none }
@@ -77,7 +86,7 @@ pub fn routines_of(functions: [Function], declarations: Declarations) -> List<Ro
   functions.map(function => routine_of(function, declarations))
 }
 
-// Whether it's of this function, and shows each input with the range that it's reviewed with.
+// Whether it's of this function, and shows each input with its range and where that came from.
 pub spec fn Review.shows(self, function: Function, declarations: Declarations) -> Bool {
   @function == function and match function.body {
     :refused(refusal) => @outcome == :refused(refusal)
@@ -85,7 +94,11 @@ pub spec fn Review.shows(self, function: Function, declarations: Declarations) -
       and shown == code
       and inputs.size == code.variables.size
       and every slot, variable in code.variables {
-        inputs[slot] == declarations.input_range(function, variable)
+        match inputs[slot] {
+          some(input) => variable.origin is not :local
+            and input.is_true_of(variable, declarations.given(function.name, variable.name))
+          none => variable.origin is :local
+        }
       }
   }
 }

@@ -4,7 +4,7 @@ import ./lowering { Program }
 import ./state { State }
 import ./verdict { goes_right }
 
-// `start` has the ranges that were declared for its inputs. Its parameters have the first slots.
+// `start` has the ranges in its inputs' rows. Its parameters have the first slots.
 pub type Routine { pub readonly program: Program, pub readonly start: State }
   claim loops_are_marked(@program.steps)
 
@@ -33,7 +33,7 @@ pub spec fn runs_helper(routines: [Routine?], call: Call, now: Snapshot) -> Bool
 }
 
 // A parameter has its argument's value, whatever was declared for it. A package's variable is in
-// the range that was declared for the helper.
+// the range that it has in the helper's own section.
 pub spec fn can_start_with(helper: Routine, call: Call, memory: [Cell], cell: Cell) -> Bool {
   if cell.slot < call.arguments.size {
     can_read(call.arguments[cell.slot], memory, cell.value)
