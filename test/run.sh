@@ -85,3 +85,16 @@ expect_report 0 'Operations: 10000 safe, 0 unproven.' chain.go --ranges ranges
 write_chain 10000 'return NEXT(1)' 'return h1(x)'
 expect_report 1 'Operations: 0 safe, 10001 unproven.' chain.go
 [ "$(grep -c "isn't analyzed: .* is recursive" report)" = 10001 ]
+
+# A large table is read once, however many functions use it. A change is found at the end of a long chain.
+{
+  echo 'package p'
+  echo "var table = []int{$(seq -s , 200000)}"
+  seq 5000 | sed 's/.*/func read&(x int) int { return x \/ table[&] }/'
+  echo 'func start() { pass1(table) }'
+  seq 10000 | awk '{ print "func pass" $1 "(s []int) { pass" $1 + 1 "(s) }" }'
+} > table.go
+echo 'package p; func pass10001(s []int) { _ = s[0] }' > reads.go
+echo 'package p; func pass10001(s []int) { s[0] = 0 }' > writes.go
+expect_report 0 'Operations: 2 safe, 0 unproven.' table.go reads.go -f read5000
+expect_report 1 'Operations: 1 safe, 1 unproven.' table.go writes.go -f read5000
