@@ -32,7 +32,7 @@
 - A result is numbered by its place among all the function's results, but only those that hold integers are shown.
 - A package's variable is an input of each function that reads it. It may have a new value in its range at each reading.
 - Where I declare no range for it, it takes one from an initializer that's a constant or a literal of constants, unless it may be changed. `[4]int{}` has four elements, all 0. A constant from another package isn't known, and nor is the length of a slice that has one as a key.
-- A variable may be changed if any given code assigns to it or to an element, even code that never runs or that assigns a value in the range. It also may if a pointer to it or a slice of it goes where the checker can't see that it's only read. A slice whose elements may be changed keeps its literal's length, unless it's exported, assigned to or has its address taken.
+- A variable may be changed if any given code assigns to it or to an element, even code that never runs or that assigns a value in the range. It also may if a pointer to it or a slice of it goes where the checker can't see that it's only read, which includes a helper that has a type error or no body. A slice whose elements may be changed keeps its literal's length, unless it's exported, assigned to or has its address taken.
 - A method that's only run to format a message is judged in its own section alone, and is no part of a call's verdict.
 - An operation in a package variable's initializer is unproven, under the name `var NAME`.
 - `track.Metres(x)` can't be told from a call, so it isn't listed as an operation. The function or the initializer that has it is reported as not analyzed.

@@ -36,7 +36,22 @@ Ranges can also go on the command line, and `-f` picks out a function, whose cal
 | `F.sections = 50..2800` | every element of an array or a slice |
 | `F.len(sections) = 1..64` | a slice's length |
 
-An input with no range can be anything in its type. `--int-bits 32` is for code that runs where an int has 32 bits.
+An input with no range can be anything in its type, unless it takes one from its initializer. `--int-bits 32` is for code that runs where an int has 32 bits.
+
+## Tables
+A package's variable needs no range if its initializer is a constant or a literal of constants. After `var steps = []uint8{30, 60, 80}`, a function that reads it has these rows:
+
+    input   steps       []uint8  30..80 (from its initializer)
+    input   len(steps)  int      3 (from its initializer)
+
+An element that the literal leaves out counts as 0. A range that you declare comes first, for that function alone, and needn't agree with the initializer. You can declare a slice's elements and leave its length, or the other way round.
+
+**A variable that may be changed keeps its type's range,** and its row says `(none declared)`, since its initializer doesn't tell all that it can hold. Declare a range for it. That goes for one that:
+- is assigned to, whole or in part, anywhere in the given files, even by code that never runs.
+- is exported, unless the package is main.
+- is shared, by a slice or a pointer, with code that may change it. Those are followed through variables and direct calls to the package's own code. `len`, `cap`, the source of `copy` or `append`, `fmt`'s printing of a type with no methods, and a few searches such as `slices.Contains` are known only to read. Anything else counts as a change, such as returning the slice, putting it in a struct or passing it to another package.
+
+A slice keeps its literal's length if only its elements may be changed. The checker can't see a change that's made in a file that you leave out, in assembly or through `go:linkname`.
 
 ## What it follows
 - Integers, bools and arrays of them, and slices that are only read. Assignments, `if`, `switch`, `for`, `range`, `break`, `continue`, `return`, `panic`, `min`, `max` and `len`.
@@ -56,14 +71,16 @@ A helper is analyzed again for the arguments' ranges at each call. The row has t
     unproven  5:20  call  toCmS(v)      toCmS(0..1200) = 0..33333 but kmh may be outside 0..320
     unproven  9:43  call  pace(m, 600)  pace(0..99, 600) = 6..600 but reaches p.go:3:39: division `a / b`: 600 / (0..99) = 6..600 but the divisor may be 0
 
-A call is safe if its arguments keep to the helper's declared ranges, and every operation in the helper is safe for them. A package's variable that the helper reads has the range declared for the helper. A helper's tests don't narrow its caller's variables.
+A call is safe if its arguments keep to the helper's declared ranges, and every operation in the helper is safe for them. A package's variable that the helper reads has the range in the helper's own input row, whoever calls it. A helper's tests don't narrow its caller's variables.
+
+A method that's only run to format a message, as `fmt.Errorf("%v", m)` runs m's `String` or `Error`, is judged in its own section alone. It isn't listed as a call and is no part of any call's verdict, so a call can be safe even though that method isn't.
 
 **The limit.** Each call in a reviewed function is followed 200 calls deep, and for 500,000 steps over all the passes of the loops around it. A step is roughly one operation, comparison or assignment in a helper, and counts once for each call that it's inside. A helper that's called again with the same ranges costs nothing. Past either limit, a call whose arguments keep to the helper's declared ranges takes its results and its verdict from the helper's own section, and any other may return anything in its type. So if such a call is too wide, declare ranges for its helper.
 
 ## What's proved, and what's tested
 Each function is first translated into a graph of small steps, whose meaning is written out in src/graph.stet, src/routine.stet and src/arithmetic.stet. The proofs are about that graph, and not about the Go source.
 
-**Proved** for every run of the graph, with each input anywhere in its declared range, or in its type if it has none:
+**Proved** for every run of the graph, with each input anywhere in the range that its row shows:
 - Each operand, each value that's assigned and each value that's returned is in the range computed for it, however long the loops run and even after an overflow. That includes a call's arguments and results, through any depth of calls, even unproven ones and those past the limit. An operation that's said never to be reached never is.
 - An operation's computed result includes the true whole-number result for all its operands. Bounds are integers of any size, so none overflows.
 - An operation that's called safe never overflows, loses a value, divides by zero, shifts by a negative count or indexes outside its array.
@@ -73,15 +90,17 @@ Each function is first translated into a graph of small steps, whose meaning is 
 **Proved** of the checker:
 - Every loop settles, so carrying ranges through a graph and its helpers always comes to an end. After a loop's exact passes, any bound that still moves, of a variable that the loop changes, jumps to one of a fixed list of stops. That the search passes on the loop's list of those variables is only tested. No limit on the time is proved, and nor is it proved that the checker can't panic.
 - Adding a range never drops or replaces an earlier one. There's no report if one names a function or an input that doesn't exist, or doesn't fit that input's type. The inputs of a function that isn't analyzed aren't checked. Each function is reviewed with the ranges that were checked, and for the width of int that was asked for.
+- An input has the range that you declared for that function, if there is one. Otherwise it has the range that was found for its initializer, or else its type's. Its row is given that same range, and which of the three it is. Finding an initializer's range, finding that nothing changes the variable, and the row's words are only tested.
 - Every function that's found and asked for is reviewed, and every operation that's found in an analyzed one has a verdict.
 - A function has a point to justify if, and only if, it isn't analyzed or has an unproven operation. When a report is written, the exit code is 0 if there's no such function, and 1 if there is. Once the command line is read, any other ending but a panic gives 2.
 
 **Checked on every run:** that the translation has each listed operation exactly once. A function where it would leave one out isn't analyzed. The checker stops with a panic, and no report, if it has one twice, comes to a call whose helper is missing or has other results, or is handed a constant or a starting range that's wider than 64 bits. No Go source is known to cause that.
 
 **Only tested:** reading Go and finding its functions, inputs and operations, finding recursion and each call's helper, the translation into steps, that the steps mean what Go does, reading your ranges and gathering them from the files and options, the text of the report with its totals, how tight the ranges are, and how long it takes.
-- test/against_go.py has Go run 800 random functions, 300 of them helpers and their callers, and compares every operand, argument, variable and result that it meets with the printed report. It also checks each row's type or length and its verdict, the list under "Not shown safe", the totals and the exit code. test/against_go_32.sh does the same where an int has 32 bits, if the machine can run such a program.
+- test/against_go.py has Go run 800 random functions, 300 of them helpers and their callers, and compares every operand, argument, variable and result that it meets with the printed report. It also checks each input's range and where that came from, each row's type or length and its verdict, the list under "Not shown safe", the totals and the exit code. test/against_go_32.sh does the same where an int has 32 bits, if the machine can run such a program.
 - test/nothing_guessed.py has Go run 1,500 random functions that use another package's constants, or code that can't be followed. Each has to be refused or have exactly Go's result, with all its operations listed.
-- test/run.sh holds forty helpers that each call the next twice to ten seconds, and tries a chain and a cycle of 10,000.
+- test/changed_tables.py has Go pass 1,000 tables along random chains of variables and calls. Each that Go changes has to keep its type's range, and each that stays in sight and unchanged has to have exactly its initializer's.
+- test/run.sh holds forty helpers that each call the next twice to ten seconds, and tries a chain and a cycle of 10,000, and a table of 200,000.
 - test/package_level.py draws 600 package variables from another package's structs, generics and types, with each way to import it. There has to be a report, Go has to agree with every type in it, and each initializer that has an operation has to be listed.
 
 go/parser and go/types are trusted, except that go/types makes guesses about packages that aren't loaded. src/typecheck/guesses.go undoes the ones that are known, and there may be others.
