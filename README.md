@@ -78,21 +78,24 @@ A method that's only run to format a message, as `fmt.Errorf("%v", m)` runs m's 
 **The limit.** Each call in a reviewed function is followed 200 calls deep, and for 500,000 steps over all the passes of the loops around it. A step is roughly one operation, comparison or assignment in a helper, and counts once for each call that it's inside. A helper that's called again with the same ranges costs nothing. Past either limit, a call whose arguments keep to the helper's declared ranges takes its results and its verdict from the helper's own section, and any other may return anything in its type. So if such a call is too wide, declare ranges for its helper.
 
 ## What's proved, and what's tested
-Each function is first translated into a graph of small steps, whose meaning is written out in src/graph.stet, src/routine.stet and src/arithmetic.stet. The proofs are about that graph, and not about the Go source.
+Each function is first translated into a graph of small steps, whose meaning is written out in src/graph.stet, src/routine.stet and src/arithmetic.stet. The proofs are about that graph, and not about the Go source. So a mistake in reading or translating the Go can still make a verdict wrong, and REVIEWS.md has the ones that have been found.
 
-**Proved** for every run of the graph, with each input anywhere in the range that its row shows:
-- Each operand, each value that's assigned and each value that's returned is in the range computed for it, however long the loops run and even after an overflow. That includes a call's arguments and results, through any depth of calls, even unproven ones and those past the limit. An operation that's said never to be reached never is.
+**Proved** for every run of the graph, as long as each input stays in the range that its row shows. A package's variable that a helper reads has to stay in the range in the helper's own row, which its caller's section doesn't show.
+- Each operand, each value that's assigned and each value that's returned is in the range computed for it, however long the loops run and even after an overflow. That includes a call's arguments and results, through any depth of calls, even unproven ones and those past the limit on following calls. An operation that's said never to be reached never is.
 - An operation's computed result includes the true whole-number result for all its operands. Bounds are integers of any size, so none overflows.
 - An operation that's called safe never overflows, loses a value, divides by zero, shifts by a negative count or indexes outside its array.
-- A call that's called safe keeps its arguments to the helper's declared ranges. So does each call inside it, however deep, and no listed operation that it runs goes wrong.
-- An addition, a conversion or an index is called safe whenever its operands' ranges show that it fits. An unproven call names a range that an argument's range isn't within, or an operation that's unproven. That it names the right one, and that a call is safe whenever there's none, is only tested.
+- A call that's called safe keeps its arguments to the helper's declared ranges. So does each call inside it, however deep, and no listed operation that it runs goes wrong. That leaves out a method that's only run to format a message.
+- An addition, a conversion or an index is called safe whenever its operands' ranges show that it fits.
+- An unproven call gives a reason: a range that an argument may leave, or an operation that's unproven. That it's the right reason, and that a call is safe whenever there's none, is only tested.
 
 **Proved** of the checker:
-- Every loop settles, so carrying ranges through a graph and its helpers always comes to an end. After a loop's exact passes, any bound that still moves, of a variable that the loop changes, jumps to one of a fixed list of stops. That the search passes on the loop's list of those variables is only tested. No limit on the time is proved, and nor is it proved that the checker can't panic.
-- Adding a range never drops or replaces an earlier one. There's no report if one names a function or an input that doesn't exist, or doesn't fit that input's type. The inputs of a function that isn't analyzed aren't checked. Each function is reviewed with the ranges that were checked, and for the width of int that was asked for.
-- An input has the range that you declared for that function, if there is one. Otherwise it has the range that was found for its initializer, or else its type's. Its row is given that same range, and which of the three it is. Finding an initializer's range, finding that nothing changes the variable, and the row's words are only tested.
+- Every loop settles, so carrying ranges through a graph and its helpers always comes to an end. How soon it ends, and that the checker doesn't panic, aren't proved.
+- Widening makes a bound that's still moving jump to one of a fixed list of stops, so it can't creep up one at a time. That every variable which the loop changes is widened is only tested.
+- A range of yours never drops or replaces an earlier one. There's no report if one names a function or an input that doesn't exist, or doesn't fit that input's type. The inputs of a function that isn't analyzed aren't checked. Each function is reviewed with the ranges that were checked.
+- The width of int that you ask for is handed to the code that reads Go. That each type then gets the right width is only tested.
+- An input has the range that you declared for that function, if there is one. Otherwise it has the range that was found for its initializer, or else its type's. Its row gets that same range, and which of the three it came from. Finding an initializer's range, finding that nothing changes the variable, and the row's words are only tested.
 - Every function that's found and asked for is reviewed, and every operation that's found in an analyzed one has a verdict.
-- A function has a point to justify if, and only if, it isn't analyzed or has an unproven operation. When a report is written, the exit code is 0 if there's no such function, and 1 if there is. Once the command line is read, any other ending but a panic gives 2.
+- A reviewed function has something to justify if, and only if, it isn't analyzed or has an unproven operation. After a report, the exit code is 1 if any has, and 0 if none has. With `-f`, only the functions that you name count. If the checker refuses your files or ranges, or can't write the whole report, the code is 2.
 
 **Checked on every run:** that the translation has each listed operation exactly once. A function where it would leave one out isn't analyzed. The checker stops with a panic, and no report, if it has one twice, comes to a call whose helper is missing or has other results, or is handed a constant or a starting range that's wider than 64 bits. No Go source is known to cause that.
 
