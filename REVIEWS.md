@@ -72,3 +72,58 @@ These are documented or arguable, but could hurt.
 - **Slicing in an initializer passes in silence.** `var n = 9; var head = []int{1, 2}[:n]` gives no section and exit code 0, and Go panics as it starts. Slicing isn't a listed operation, but inside a function it's reported as not analyzed. Does rule 4 cover it?
 - **With `-f`, a formatting method isn't shown at all.** A function that returns `fmt.Errorf("%v", M(0))` exits with 0 even if M's `String` divides by its receiver. That's the settled limit, but the method's own section is then left out too.
 - **One large loop can take minutes,** as README.md warns. A loop over a switch of 800 cases, each adding to its own counter, took 3.5 minutes. With one counter, 3,000 cases took 35 s.
+
+## 2027-01-08, of 6be2d3a
+The code is the same as in the review above, so its four bugs are still open. This one looked elsewhere, and found no new way to a range that leaves out a value.
+
+**Tried:**
+- Real code: 706 packages of Go 1.26's library and commands, with their in-package tests, and the 3,339 files of Go's own test suite. Every package, and every file that's marked to compile or run, got a report. Nothing crashed, and the slowest took 6 s.
+- 321 of the library's functions, each run by Go on 25 sets of arguments and compared with the report for those arguments. The results differed only where Go's compiler replaces a function's body, as it does for `bits.Add64`.
+- Shadowed names, untyped shifts, swapped results, labels and `fallthrough`. 30 statements with a call that can't return, to see that Go keeps the order that the checker assumes. Tables that are changed through generics, method values, iterators, `select` and a type switch on an import.
+- Odd numbers and encodings in ranges, odd file names, two packages at once, a linked or incomplete program, and a full or closed output.
+- For speed: helpers with loops that are called in loops and from hundreds of places, large local tables, thousands of locals, and `--exact-passes 1000000`.
+
+### Bugs, worst first
+All three are false alarms: the exit code is 1 where it should be 0.
+
+**1. An inner loop is widened before it has made 1,024 passes.**
+
+    package p
+    func Total(a [300][3]int32) (t int32) {
+        for i := range a { for j := range a[i] { t += a[i][j] } }
+        return
+    }
+
+- Run: `main p.go -r Total.a=0..2800`
+- Right: the addition is safe, with `0..2520000`. README.md follows each loop for its first 1,024 passes, NOTES.md counts an inner loop's over all the outer ones, and that makes 900. One loop over a `[900]int32` gets that answer.
+- Seen: `unproven`, with `(-2147483648..2147483647) + (0..2800)`. It's still unproven with `--exact-passes 1198`, and safe with 1199. A total over 32 passes inside 32, or over 1 inside 1,000, is unproven too.
+
+**2. A table loses its initializer's range if an imported struct has a field of the same name.** With `module m`, track/t.go has `type Config struct{ Steps int }`. p.go is:
+
+    package main
+    import "m/track"
+    var Steps = []uint8{30, 60, 80}
+    func F(v uint8) uint8 { return v / Steps[0] }
+    func main() { c := track.Config{Steps: 3}; println(c.Steps, F(90)) }
+
+- Run: `main p.go -f F`
+- Right: `Steps  30..80 (from its initializer)` and a safe division, as the ticket says. Nothing changes or shares the table, and a slice can't be a key, so `Steps:` can only name a field. That's the report with `track.Config{3}`.
+- Seen: `Steps  0..255 (none declared)`, and `the divisor may be 0`.
+
+**3. A type argument is listed as an index.**
+
+    package main
+    import "sync/atomic"
+    var current = new(atomic.Pointer[int])
+    func main() {}
+
+- Run: `main p.go`
+- Right: no operation and exit code 0, since `int` is a type and can't be an index. `var current atomic.Pointer[int]` rightly gets no section.
+- Seen: a section `var current` that isn't analyzed, with `unproven  3:33  index  atomic.Pointer[int]`. No range can clear it.
+
+### For the owner to decide
+- **A ranges file whose lines end in CR alone is ignored in silence, if it starts with a comment.** Given `var rate = [2]int32{50, 70}` and an F that returns `v / rate[0]`, the file `# Trial␍F.rate = 0..70␍` gives `50..70 (from its initializer)`, a safe division and exit code 0. Such files are rare today, but should rules 4 and 7 have it refused?
+- **Converting a slice to an array in an initializer passes in silence,** like the slicing in the review above. `var steps = []int32{30, 60, 80}; var first = [4]int32(steps)` gives no section and exit code 0, and Go panics as it starts. SPEC.md says that every conversion is marked, but may mean only those between integers.
+- **A slice of imported constants has no known length.** After `var k = []int{track.A, track.B}`, `k[1]` is unproven, and `len(k)` is `(none declared)`. The ticket says that a slice's length is the literal's, and NOTES.md gives only an imported key as an exception.
+- **Memory grows with the square of a switch's size, if each case has a local.** With cases like `case 7: d := x*8; return d+7`, 3,000 took 0.6 GB, 6,000 took 2.3 GB and 10,000 took 6.2 GB, in 7 s. README.md doesn't warn of it, and generated track data could be that large.
+- **Many small loops in one function are slow too,** though README.md warns only of one large loop. With `for i := 0; i < x; i++ { s += K }` and a different K in each, 200 in a row took 2.4 s and 1,000 took 2.5 minutes.
