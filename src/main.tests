@@ -729,3 +729,99 @@ test "a slice's elements and its length are taken separately" with scenarios {
     "p.go -r Steeper.i=0..4 -r Steeper.grades=-60..60 -r Longer.i=0..7 -r Longer.len(grades)=8..9"
   expect_report([("p.go", source)], arguments, 0, stdout)
 }
+
+test "a call to a method that's declared for each machine isn't followed" with scenarios {
+  source = `
+    package p
+
+    type Metres int32
+
+    func Pace(m Metres) int32 { return 3600 / m.Step() }
+    `
+  arm = `
+    //go:build arm
+
+    package p
+
+    func (m Metres) Step() int32 { return 4 }
+    `
+  other = `
+    //go:build !arm
+
+    package p
+
+    func (m Metres) Step() int32 { return 0 }
+    `
+  stdout = """
+    Pace (p.go:5)
+      not analyzed, because of line 5: `m.Step()` calls Metres.Step, which isn't analyzed
+      unproven  5:41  division  3600 / m.Step()  not analyzed
+      unproven  5:49  call      m.Step()         not analyzed
+
+    Not shown safe:
+      p.go:5:43: Pace isn't analyzed: `m.Step()` calls Metres.Step, which isn't analyzed
+
+    Functions: 0 analyzed, 1 not analyzed. An int has 64 bits.
+    Operations: 0 safe, 2 unproven.
+
+    """
+  copies = each("step_arm.go step_other.go", "step_other.go step_arm.go")
+  arguments = "p.go {copies} -f Pace"
+  expect_report(
+    [("p.go", source), ("step_arm.go", arm), ("step_other.go", other)],
+    arguments,
+    1,
+    stdout,
+  )
+}
+
+test "a table may be changed by a method that's declared for each machine" with scenarios {
+  source = `
+    package p
+
+    type Rates [2]uint16
+
+    var decel = Rates{50, 70}
+
+    func init() { decel.Tune() }
+
+    func Stop(v uint16) uint16 { return v / decel[0] }
+    `
+  arm = `
+    //go:build arm
+
+    package p
+
+    func (r *Rates) Tune() {}
+    `
+  other = `
+    //go:build !arm
+
+    package p
+
+    func (r *Rates) Tune() { r[0] = 0 }
+    `
+  stdout = """
+    Stop (p.go:9)
+      input   v      uint16  0..900
+      input   decel  Rates   0..65535 (none declared)
+      result  1      uint16  0..900
+      unproven  9:39  division  v / decel[0]  (0..900) / (0..65535) = 0..900 but the divisor may be 0
+      safe      9:46  index     decel[0]      0 fits length 2
+
+    Not shown safe:
+      p.go:9:39: division `v / decel[0]`: (0..900) / (0..65535) = 0..900 but the divisor may be 0
+
+    Functions: 1 analyzed, 0 not analyzed. An int has 64 bits.
+    Operations: 1 safe, 1 unproven.
+
+    """
+  copies = each("tune_arm.go tune_other.go", "tune_other.go tune_arm.go")
+  arguments = "p.go {copies} -f Stop -r Stop.v=0..900"
+  expect_report(
+    [("p.go", source), ("tune_arm.go", arm), ("tune_other.go", other)],
+    arguments,
+    1,
+    stdout,
+  )
+}
