@@ -58,7 +58,7 @@ A slice keeps its literal's length if only its elements may be changed. The chec
 - `time.Duration`, its units and its `Milliseconds`, `Microseconds` and `Nanoseconds`, and the integer limits in `math`.
 - Errors that are named, come from a helper or are made by `errors.New` or `fmt.Errorf`. They can be kept in a local, returned, and compared with nil by `==` or `!=`, which may go either way.
 - Direct calls to the package's own functions and methods, its *helpers*, unless they're generic or variadic.
-- A function that uses anything else, such as a call through a value or an interface, a call or a constant from another package, a float, a struct, a pointer, `goto` or over 50,000 levels of nesting, is reported as not analyzed, and all its operations are unproven. So is one that can call itself, or that calls a function which isn't analyzed.
+- A function that uses anything else, such as a call through a value or an interface, a call or a constant from another package, a float, a struct, a pointer, `goto` or over 50,000 levels of nesting, is reported as not analyzed, and all its operations are unproven. So is one that can call itself, that's declared once for each machine, or that calls a function which isn't analyzed.
 
 Each loop is followed pass by pass for its first 1,024 passes, and then widened until it settles. If a total in a longer loop is unproven, raise `--exact-passes`. A single loop with hundreds of different constants and variables is slow however it's set, since a bound may stop at each constant: 100 such `case`s take under a second, and 400 take half a minute.
 
@@ -103,6 +103,7 @@ Each function is first translated into a graph of small steps, whose meaning is 
 - test/against_go.py has Go run 800 random functions, 300 of them helpers and their callers, and compares every operand, argument, variable and result that it meets with the printed report. It also checks each input's range and where that came from, each row's type or length and its verdict, the list under "Not shown safe", the totals and the exit code. test/against_go_32.sh does the same where an int has 32 bits, if the machine can run such a program.
 - test/nothing_guessed.py has Go run 1,500 random functions that use another package's constants, or code that can't be followed. Each has to be refused or have exactly Go's result, with all its operations listed.
 - test/changed_tables.py has Go pass 1,000 tables along random chains of variables and calls. Each that Go changes has to keep its type's range, and each that stays in sight and unchanged has to have exactly its initializer's.
+- test/two_machines.py has Go build 400 cases for each of two machines, with functions and methods that are declared once or twice. Whatever the files' order, each row has to include what Go sees on both, and no copy or caller may be analyzed.
 - test/run.sh holds forty helpers that each call the next twice to ten seconds, and tries a chain and a cycle of 10,000, and a table of 200,000.
 - test/package_level.py draws 600 package variables from another package's structs, generics and types, with each way to import it. There has to be a report, Go has to agree with every type in it, and each initializer that has an operation has to be listed.
 

@@ -784,3 +784,19 @@ test "an array keeps its range if its slices and pointers are only read" {
   )
   expect initial_v("{array_table}\n{helpers}\nfunc g() \{ {use} }") == "4..8"
 }
+
+test "every copy of a method has a type error, whatever its receiver" {
+  receiver = each("Far", "Box[T]", "*Box[_]")
+  source = "{callable}\n" + "func (x {receiver}) Step() \{}\n".repeat(3)
+  expect refusals(source).last_items(3).all(reason => reason.starts_with("type error: "))
+}
+
+expect refusals(
+  `type (M int; N int); func (M) _() {}; func (M) _() {}; func (M) a() {}; func (N) a() {}`
+) == ["", "", "", ""]
+
+test "a table keeps what no copy of a method can reach" {
+  source = `type T #; var v = T{4, 8}; func (t T) Tune() { t[0] = 0 }; func (T) Tune() {}; func g() { v.Tune() }`
+  expect initial_v(source.replace("#", "[2]int")) == "4..8"
+  expect initial_v(source.replace("#", "[]int")) == "- 2..2"
+}

@@ -55,7 +55,8 @@ class Case:
             self.add(file, f"func {heading} int8 {{ return {result} }}")
 
         use = rng.choice(METHOD_USES) if is_method else "tune#(&t#)"
-        self.is_in_sight = not ("fmt" in use or self.is_slice)
+        is_dereferenced = use.startswith("(*T#)") and receiver in BY_VALUE  # The checker takes that for a change.
+        self.is_in_sight = not ("fmt" in use or self.is_slice or is_dereferenced)
         length = "len(t#)" if self.is_slice else "1"
         self.add("main.go", f"type (T# {kind}; A# = T#; P# = *T#; M# int8; N# = M#); var t# T# = {value}")
         self.add("main.go", f"func use#() {{ {use} }}")

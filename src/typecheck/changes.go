@@ -249,7 +249,7 @@ func (p *Package) onlyReads(call *ast.CallExpr, argument ast.Expr) bool {
 		return slices.Index(call.Args, argument) == 1
 	case printers.MatchString(name):
 		of := p.Info.TypeOf(argument)
-		return of != nil && isReference(of) && types.NewMethodSet(of).Len() == 0 // fmt may call a method.
+		return of != nil && isReference(of) && len(p.MethodNames(of)) == 0 // fmt may call a method.
 	default:
 		return readers.MatchString(name)
 	}
@@ -262,7 +262,11 @@ func (p *Package) mayTakePointer(node ast.Node) bool {
 		return false
 	}
 	method, isKnown := p.Info.Uses[selector.Sel].(*types.Func)
-	return !isKnown || is[*types.Pointer](method.Signature().Recv().Type())
+	if !isKnown {
+		return true
+	}
+	_, takesPointer := p.receiverKinds(method)
+	return takesPointer
 }
 
 func isAssigned(e ast.Expr, parent ast.Node) bool {

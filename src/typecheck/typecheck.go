@@ -26,12 +26,13 @@ type Package struct {
 	Info  *types.Info
 	Sizes types.Sizes
 
-	// Broken has the first type error in each function that has one.
+	// Broken has the first type error in each function that has one. Being declared twice is one.
 	Broken map[*ast.FuncDecl]Problem
 
 	checked      *types.Package
 	contents     map[*token.File][]byte
 	declarations map[types.Object]*ast.FuncDecl
+	copies       map[member][]*ast.FuncDecl
 	inKeys       map[*ast.CallExpr]*types.Info
 
 	// unloaded has the place of each name that's taken from a package that isn't loaded, and of each
@@ -95,6 +96,7 @@ func (p *Package) checkOnce() (first *Problem) {
 	}
 	p.checked, _ = config.Check(Path, p.Fset, p.Files, p.Info) // Every error has gone to config.Error.
 	p.findDeclarations()
+	p.findCopies()
 	p.findCallsInKeys()
 	p.findUnloaded()
 
@@ -111,6 +113,7 @@ func (p *Package) checkOnce() (first *Problem) {
 			}
 		}
 	}
+	p.breakCopies()
 	return first
 }
 

@@ -4,6 +4,7 @@ import (
 	"go/ast"
 	"go/token"
 	"go/types"
+	"regexp"
 	"strings"
 )
 
@@ -14,6 +15,8 @@ func (p *Package) dependsOnUnloaded(node ast.Node) (depends bool) {
 	return depends
 }
 
+var repeated = regexp.MustCompile(` redeclared|other declaration of |^method .* already declared`)
+
 // IsMistake says whether a type error is sure to be one with every import loaded. After
 // `type M track.Metres`, go/types objects to `var m M = 3`. `around` is the function or the top-level
 // spec that it's in, or nil.
@@ -23,7 +26,7 @@ func (p *Package) IsMistake(problem Problem, around ast.Node) bool {
 	}
 
 	// go/types keeps the first of two declarations, which may not be the one that's built.
-	if strings.Contains(problem.Message, " redeclared") || strings.Contains(problem.Message, "other declaration of ") {
+	if repeated.MatchString(problem.Message) {
 		return true
 	}
 

@@ -1,0 +1,82 @@
+package typecheck
+
+import (
+	"go/ast"
+	"go/types"
+)
+
+// A method may be declared once for each machine. Build constraints are ignored, so any of its copies
+// may be the one that's built, though go/types takes every use to be of the first.
+
+type member struct {
+	owner *types.TypeName
+	name  string
+}
+
+// findCopies fills in p.copies, from the latest check.
+func (p *Package) findCopies() {
+	p.copies = map[member][]*ast.FuncDecl{}
+	for _, function := range p.functions() {
+		if key, ok := memberOf(p.Info.Defs[function.Name]); ok {
+			p.copies[key] = append(p.copies[key], function)
+		}
+	}
+}
+
+// memberOf returns false unless it's a method, with a name that can only be declared once.
+func memberOf(object types.Object) (member, bool) {
+	method, ok := object.(*types.Func)
+	if !ok || method.Signature().Recv() == nil || method.Name() == "_" {
+		return member{}, false
+	}
+	owner, ok := types.Unalias(pointee(method.Signature().Recv().Type())).(*types.Named)
+	if !ok {
+		return member{}, false
+	}
+	return member{owner.Obj(), method.Name()}, true
+}
+
+// breakCopies blames each copy of a method, as go/types does those of a plain function.
+func (p *Package) breakCopies() {
+	for key, copies := range p.copies {
+		for _, function := range copies {
+			if _, isBroken := p.Broken[function]; len(copies) > 1 && !isBroken {
+				p.Broken[function] = Problem{function.Name.Pos(), "other declaration of " + key.name}
+			}
+		}
+	}
+}
+
+// receiverKinds says whether any copy of a method takes a value, and whether any takes a pointer.
+func (p *Package) receiverKinds(method *types.Func) (takesValue, takesPointer bool) {
+	versions := []*types.Func{method}
+	key, _ := memberOf(method)
+	for _, function := range p.copies[key] {
+		versions = append(versions, p.Info.Defs[function.Name].(*types.Func))
+	}
+	for _, version := range versions {
+		isPointer := is[*types.Pointer](version.Signature().Recv().Type())
+		takesValue, takesPointer = takesValue || !isPointer, takesPointer || isPointer
+	}
+	return takesValue, takesPointer
+}
+
+// MethodNames returns the methods that a slice or a pointer of this type may have, on any machine.
+func (p *Package) MethodNames(of types.Type) (names []string) {
+	all := types.NewMethodSet(types.NewPointer(pointee(of)))
+	for i := range all.Len() {
+		method := all.At(i).Obj().(*types.Func)
+		if takesValue, _ := p.receiverKinds(method); takesValue || is[*types.Pointer](of) {
+			names = append(names, method.Name())
+		}
+	}
+	return names
+}
+
+// pointee returns the T of `*T`, and any other type as it is.
+func pointee(t types.Type) types.Type {
+	if pointer, ok := t.Underlying().(*types.Pointer); ok {
+		return pointer.Elem()
+	}
+	return t
+}
