@@ -800,3 +800,11 @@ test "a table keeps what no copy of a method can reach" {
   expect initial_v(source.replace("#", "[2]int")) == "4..8"
   expect initial_v(source.replace("#", "[]int")) == "- 2..2"
 }
+
+test "a result's type isn't taken from one copy of a function, if another's differs" {
+  (heading, call) = each(("step()", "step()"), ("(M) step()", "M(0).step()"))
+  source =
+    "type M int; func {heading} int8 \{ return 1 }; func {heading} # \{ return 2 }; var v = {call}"
+  expect initial_v(source.replace("#", "int64")) == "refused"
+  expect initial_v(source.replace("#", "(n int8)")) == "-"
+}
