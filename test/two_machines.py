@@ -38,33 +38,38 @@ files = {
 
 
 class Case:
-    """Has a table, some code that may change it, and a helper whose result is the number of its file."""
+    """Has a table, some code that may change it, and a helper whose result depends on its file."""
 
     def __init__(self, number):
         self.number, self.is_repeated, self.has_write = str(number), rng.random() < 0.7, False
         is_method = rng.random() < 0.7
         kind, value, element, writes = rng.choice(TABLES)
         self.is_slice = kind == "[]int8"
-        for result, file in enumerate(["first.go", "second.go"] if self.is_repeated else ["main.go"]):
+        result_types = set()
+        for file in ["first.go", "second.go"] if self.is_repeated else ["main.go"]:
             receiver = rng.choice(BY_VALUE + BY_POINTER if is_method else BY_POINTER)
             write = rng.choice(writes + [""] * 2).replace("x", "(*x)" if receiver in BY_POINTER else "x")
             self.has_write |= write != ""
             heading = f"({receiver}) String()" if is_method else f"tune#({receiver})"
             self.add(file, f'func {heading} string {{ {write}; return "" }}')
             heading = f"({rng.choice(['M#', '*M#', 'N#'])}) step#()" if is_method else "step#()"
-            self.add(file, f"func {heading} int8 {{ return {result} }}")
+            result_type, result = rng.choice([("int8", 0), ("int8", 1), ("int16", 999)])
+            result_types.add(result_type)
+            self.add(file, f"func {heading} {result_type} {{ return {result} }}")
 
         use = rng.choice(METHOD_USES) if is_method else "tune#(&t#)"
         is_dereferenced = use.startswith("(*T#)") and receiver in BY_VALUE  # The checker takes that for a change.
         self.is_in_sight = not ("fmt" in use or self.is_slice or is_dereferenced)
+        self.is_refused = {"element": False, "length": False, "outer": self.is_repeated, "kept": len(result_types) > 1}
         length = "len(t#)" if self.is_slice else "1"
         self.add("main.go", f"type (T# {kind}; A# = T#; P# = *T#; M# int8; N# = M#); var t# T# = {value}")
         self.add("main.go", f"func use#() {{ {use} }}")
         self.add("main.go", f"func element#() int8 {{ return {element.replace('x', 't#')} }}")
         self.add("main.go", f"func length#() int {{ return {length} }}")
-        self.add("main.go", f"func call#(m M#) int8 {{ return {'m.' * is_method}step#() }}")
-        self.add("main.go", "func outer#() int8 { return call#(0) }")
-        self.add("main.go", "func init() { use#(); fmt.Println(element#(), length#(), outer#()) }")
+        self.add("main.go", f"func call#(m M#) int {{ return int({'m.' * is_method}step#()) }}")
+        self.add("main.go", "func outer#() int { return call#(0) }")
+        self.add("main.go", f"var v# = {'new(M#).' * is_method}step#(); func kept#() int {{ return int(v#) }}")
+        self.add("main.go", "func init() { use#(); fmt.Println(element#(), length#(), outer#(), kept#()) }")
 
     def add(self, file, line):
         files[file].append(line.replace("#", self.number))
@@ -90,12 +95,12 @@ for order in (["main.go", "first.go", "second.go"], ["second.go", "first.go", "m
         assert section.file == "main.go" or section.refusal, f"a copy of {section.name} is analyzed"
     sections = {section.name: section for section in report}
     for case, *printed in zip(cases, *(run.stdout.splitlines() for run in runs), strict=True):
-        readers = [sections[name + case.number] for name in ("element", "length", "outer")]
-        for section, *values in zip(readers, *(line.split() for line in printed), strict=True):
-            assert bool(section.refusal) == (case.is_repeated and section.name.startswith("outer")), section
+        readers = [sections[name + case.number] for name in case.is_refused]
+        for section, is_refused, *values in zip(readers, case.is_refused.values(), *(line.split() for line in printed), strict=True):
             if not section.refusal:
                 low, high = span(section.variables[-1].range)
                 assert all(low <= int(value) <= high for value in values), f"Go gets {values} from {section}"
+            assert bool(section.refusal) == is_refused, section
         if case.is_in_sight and not case.is_repeated and not case.has_write:
             assert readers[0].variables[0].range == "5 (from its initializer)", readers[0]
 
