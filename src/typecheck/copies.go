@@ -5,11 +5,11 @@ import (
 	"go/types"
 )
 
-// A method may be declared once for each machine. Build constraints are ignored, so any of its copies
-// may be the one that's built, though go/types takes every use to be of the first.
+// A function or a method may be declared once for each machine. Build constraints are ignored, so any
+// of its copies may be the one that's built, though go/types takes every use to be of the first.
 
 type member struct {
-	owner *types.TypeName
+	owner *types.TypeName // This is nil for a plain function.
 	name  string
 }
 
@@ -17,16 +17,20 @@ type member struct {
 func (p *Package) findCopies() {
 	p.copies = map[member][]*ast.FuncDecl{}
 	for _, function := range p.functions() {
-		if key, ok := memberOf(p.Info.Defs[function.Name]); ok {
+		key, isUnique := memberOf(p.Info.Defs[function.Name])
+		if function.Recv == nil {
+			key, isUnique = member{nil, function.Name.Name}, function.Name.Name != "init"
+		}
+		if isUnique && key.name != "_" {
 			p.copies[key] = append(p.copies[key], function)
 		}
 	}
 }
 
-// memberOf returns false unless it's a method, with a name that can only be declared once.
+// memberOf returns false unless it's a method of a named type.
 func memberOf(object types.Object) (member, bool) {
 	method, ok := object.(*types.Func)
-	if !ok || method.Signature().Recv() == nil || method.Name() == "_" {
+	if !ok || method.Signature().Recv() == nil {
 		return member{}, false
 	}
 	owner, ok := types.Unalias(pointee(method.Signature().Recv().Type())).(*types.Named)

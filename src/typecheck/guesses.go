@@ -5,12 +5,16 @@ import (
 	"go/constant"
 	"go/token"
 	"go/types"
+	"slices"
 )
 
-// hideGuesses edits the syntax where go/types would guess about a package that isn't loaded, so that
-// the next check gives an invalid type there, and to all that depends on it. It returns a function
-// to undo each edit.
+// hideGuesses edits the syntax where go/types would guess about a package that isn't loaded, or about
+// which copy of a function is built, so that the next check gives an invalid type there, and to all
+// that depends on it. It returns a function to undo each edit.
 func (p *Package) hideGuesses() (undo []func()) {
+	for _, copies := range p.copies {
+		undo = append(undo, hideResults(copies)...)
+	}
 	for _, file := range p.Files {
 		ast.Inspect(file, func(node ast.Node) bool {
 			switch node := node.(type) {
@@ -105,6 +109,33 @@ func (p *Package) hideInference(call *ast.CallExpr) (undo []func()) {
 		return nil
 	}
 	return hide(&call.Fun)
+}
+
+// After `var v = step()`, go/types takes v's type from the first copy of step, whatever the others return.
+func hideResults(copies []*ast.FuncDecl) (undo []func()) {
+	differs := func(other *ast.FuncDecl) bool { return !slices.Equal(resultTypes(other), resultTypes(copies[0])) }
+	if copies[0].Type.Results == nil || !slices.ContainsFunc(copies[1:], differs) {
+		return nil
+	}
+	for _, field := range copies[0].Type.Results.List {
+		written := field.Type
+		if _, isHidden := written.(*ast.BadExpr); !isHidden {
+			field.Type = &ast.BadExpr{From: written.Pos(), To: written.End()}
+			undo = append(undo, func() { field.Type = written })
+		}
+	}
+	return undo
+}
+
+// resultTypes returns each result's type as it's written.
+func resultTypes(function *ast.FuncDecl) (all []string) {
+	if function.Type.Results == nil {
+		return nil
+	}
+	for _, field := range function.Type.Results.List {
+		all = append(all, slices.Repeat([]string{types.ExprString(field.Type)}, max(len(field.Names), 1))...)
+	}
+	return all
 }
 
 // uninstantiated returns the f of `f`, `(f)` or `f[int]`.
