@@ -825,3 +825,50 @@ test "a table may be changed by a method that's declared for each machine" with 
     stdout,
   )
 }
+
+test "a table may be changed by a method that an embedded imported struct hides" with scenarios {
+  source = `
+    package p
+
+    import "m/track"
+
+    var decel = []uint16{50, 70}
+
+    type defaults struct{}
+
+    func (defaults) Apply(s []uint16) {}
+
+    type Options struct{ defaults }
+
+    // track.Base has a method Apply, which sets s[0] to 0.
+    type Train struct {
+     track.Base
+     Options
+    }
+
+    func init() {
+     t := Train{}
+     t.Apply(decel)
+    }
+
+    func Stop(v uint16) uint16 { return v / decel[0] }
+    `
+  stdout = """
+    Stop (p.go:24)
+      input   v           uint16    0..900
+      input   decel       []uint16  0..65535 (none declared)
+      input   len(decel)  int       2 (from its initializer)
+      result  1           uint16    0..900
+      unproven  24:39  division  v / decel[0]  (0..900) / (0..65535) = 0..900 but the divisor may be 0
+      safe      24:46  index     decel[0]      0 fits length 2
+
+    Not shown safe:
+      p.go:24:39: division `v / decel[0]`: (0..900) / (0..65535) = 0..900 but the divisor may be 0
+
+    Functions: 1 analyzed, 0 not analyzed. An int has 64 bits.
+    Operations: 1 safe, 1 unproven.
+
+    """
+  arguments = "p.go -f Stop -r Stop.v=0..900"
+  expect_report([("p.go", source)], arguments, 1, stdout)
+}
