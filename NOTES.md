@@ -40,6 +40,7 @@
 - A type error in a function leaves that function not analyzed. A syntax error, or a type error elsewhere, gives no report. But go/types can't judge a declaration that depends on an import, so there only a missing name or a repeated one counts.
 - A function or a method that's declared more than once, as for different machines, has a type error in every copy. So no copy is analyzed, nor is any caller, and a table that's shared with any copy may be changed. If the copies' results are written with different types, a variable that takes its type from one isn't known to be an integer.
 - No import is read from disk, so a constant or a type from any other package leaves the function that depends on it not analyzed. That includes what's worked out from one, such as the length of `[...]int{track.Red: 80}`, the result of a generic call, or a field that an embedded imported struct may hide. Build constraints and `//line` comments are ignored.
+- Where an embedded imported type may hide a method, the call counts as one to another package, however the value was made. So it isn't listed, and a table that's shared with it may be changed.
 - An import is taken to be named after the end of its path, without a `go-` or a version such as `/v2`. Since it may not be, an undeclared `x` in `x.Y` is taken for an import's name, unless the file names all its imports. In a file with a dot import, an undeclared capitalized name is taken to come from there. An import has to be given its name in the source if the guess is a name that the package declares.
 - A range that's empty, repeated, outside its input's type, or for a function or an input that doesn't exist gives no report. The inputs of a function that isn't analyzed aren't checked.
 - An inner loop's exact passes are counted over all the passes of the loops around it.

@@ -104,6 +104,7 @@ Each function is first translated into a graph of small steps, whose meaning is 
 - test/nothing_guessed.py has Go run 1,500 random functions that use another package's constants, or code that can't be followed. Each has to be refused or have exactly Go's result, with all its operations listed.
 - test/changed_tables.py has Go pass 1,000 tables along random chains of variables and calls. Each that Go changes has to keep its type's range, and each that stays in sight and unchanged has to have exactly its initializer's.
 - test/two_machines.py has Go build 400 cases for each of two machines, with functions and methods that are declared once or twice. Whatever the files' order, each row has to include what Go sees on both, and no copy or caller may be analyzed.
+- test/hidden_methods.py has Go pass 800 tables to a method that an embedded imported type may hide. Whenever Go runs the other package's, the table has to keep its type's range, and the call mustn't be listed.
 - test/run.sh holds forty helpers that each call the next twice to ten seconds, and tries a chain and a cycle of 10,000, and a table of 200,000.
 - test/package_level.py draws 600 package variables from another package's structs, generics and types, with each way to import it. There has to be a report, Go has to agree with every type in it, and each initializer that has an operation has to be listed.
 

@@ -808,3 +808,22 @@ test "a result's type isn't taken from one copy of a function, if another's diff
   expect initial_v(source.replace("#", "int64")) == "refused"
   expect initial_v(source.replace("#", "(n int8)")) == "-"
 }
+
+test "a method is our own where no imported type is embedded above it" {
+  fields = each(
+    "Options; base track.Base",
+    "Options; Far",
+    "Options; *Train",
+    "Options; *Chain[int]",
+    "Options; Loop",
+  )
+  source = """
+    type (defaults struct\{}; Options struct\{ defaults }; Far struct\{ track.Base }; Train struct\{ {fields} })
+    type (Chain[T any] struct\{ *Chain[int] }; Loop interface\{ Next() Loop })
+    func (defaults) Apply([]int) \{}
+    func same[T any](x T) T \{ return x }
+    func g() \{ t := Train\{}; t.Apply(v); same(t).Apply(v) }
+    var v = []int\{4, 8}
+    """
+  expect initial_v(source) == "4..8 2..2"
+}

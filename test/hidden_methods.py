@@ -27,6 +27,8 @@ func (Own) Apply(s []int8) int { return int(s[0]) }
 func (Own) Next() Own { return Own{} }
 func same[T any](x T) T { return x }
 func next[T any](x interface{ Next() T }) T { return x.Next() }
+func first[S interface{ Next() T }, T any](all []S) T { return all[0].Next() }
+func list[T any](x T) []T { return []T{x} }
 """
 
 # Each of these has the type that's embedded, its value, any declaration, and how many levels down its methods are.
@@ -54,7 +56,7 @@ MAKERS = [
 CALLS = [
     "x.Apply@(TABLE)", "(x).Apply@(TABLE)", "defer x.Apply@(TABLE)", "same(x).Apply@(TABLE)", "x.Next().Apply@(TABLE)",
     "y := x.Next(); y.Apply@(TABLE)", "next(x).Apply@(TABLE)", "_ = track.Table{x.Apply@(TABLE): 1}",
-    "_ = track.Table{x.Next().Apply@(TABLE): 1}", "_ = track.Table{next(x).Apply@(TABLE): 1}",
+    "_ = track.Table{x.Next().Apply@(TABLE): 1}", "_ = track.Table{next(x).Apply@(TABLE): 1}", "first(list(x)).Apply@(TABLE)",
 ]
 
 rng = random.Random(int(sys.argv[1]) if len(sys.argv) > 1 else 1)

@@ -98,9 +98,12 @@ func (p *Package) findCallsInKeys() {
 			}
 			for inner := range ast.Preorder(keyed.Key) {
 				if call, ok := inner.(*ast.CallExpr); ok && p.inKeys[call] == nil {
-					p.inKeys[call] = &types.Info{Uses: map[*ast.Ident]types.Object{}}
+					p.inKeys[call] = newInfo()
 					// An error leaves the name unresolved, like any that's from another package.
 					_ = types.CheckExpr(p.Fset, p.checked, call.Pos(), call.Fun, p.inKeys[call])
+					if restsOnHidden(p.inKeys[call], call.Fun) {
+						p.inKeys[call] = newInfo()
+					}
 				}
 			}
 			return true

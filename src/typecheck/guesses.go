@@ -5,6 +5,7 @@ import (
 	"go/constant"
 	"go/token"
 	"go/types"
+	"math"
 	"slices"
 )
 
@@ -95,20 +96,75 @@ func (p *Package) hideItemTypes(literal *ast.CompositeLit) (undo []func()) {
 // deeper one of the same name. Go rejects a tie, so that one has to be at least two levels down.
 func (p *Package) hidePromotion(selector *ast.SelectorExpr) (undo []func()) {
 	found := p.Info.Selections[selector]
-	if found == nil || len(found.Index()) <= 2 || !selector.Sel.IsExported() || !p.dependsOnUnloaded(selector.X) {
+	if !mayBeHidden(found) && !(isDeepAndExported(found) && p.dependsOnUnloaded(selector.X)) {
 		return nil
 	}
 	return hide(&selector.X)
+}
+
+func isDeepAndExported(found *types.Selection) bool {
+	return found != nil && len(found.Index()) > 2 && found.Obj().Exported()
+}
+
+// mayBeHidden goes by the type in front of the dot, so it doesn't matter how the value was made.
+func mayBeHidden(found *types.Selection) bool {
+	return isDeepAndExported(found) && embedsUnloaded(found.Recv(), len(found.Index())-2)
 }
 
 // Given `func sum[T any](track.List[T], T) T`, go/types takes `sum([]uint64{}, 0)` to be an int.
 func (p *Package) hideInference(call *ast.CallExpr) (undo []func()) {
 	name, _ := uninstantiated(call.Fun).(*ast.Ident)
 	function, ok := p.Info.Uses[name].(*types.Func)
-	if !ok || function.Signature().TypeParams().Len() == 0 || !p.dependsOnUnloaded(call) {
+	if !ok || function.Signature().TypeParams().Len() == 0 || !p.dependsOnUnloaded(call) && !mayInferFromHidden(p.Info, call) {
 		return nil
 	}
 	return hide(&call.Fun)
+}
+
+// Given `func next[T any](interface{ Next() T }) T`, go/types takes T from a Next that may be hidden.
+// It does the same where that interface is a type parameter's constraint.
+func mayInferFromHidden(info *types.Info, call *ast.CallExpr) bool {
+	name, _ := uninstantiated(call.Fun).(*ast.Ident)
+	function, isFunction := info.Uses[name].(*types.Func)
+	instance, isGeneric := info.Instances[name]
+	if !isFunction || !isGeneric {
+		return false
+	}
+	var wanted, given []types.Type
+	for i := range instance.TypeArgs.Len() {
+		wanted, given = append(wanted, function.Signature().TypeParams().At(i)), append(given, instance.TypeArgs.At(i))
+	}
+	for _, parameter := range Parameters(function.Signature()) {
+		wanted = append(wanted, parameter.Type())
+	}
+	for _, argument := range call.Args {
+		given = append(given, info.TypeOf(argument))
+	}
+	return slices.ContainsFunc(wanted, asksForMethods) && slices.ContainsFunc(given, func(of types.Type) bool {
+		return of != nil && embedsUnloaded(of, math.MaxInt)
+	})
+}
+
+// asksForMethods looks inside a slice, since a variadic parameter is one.
+func asksForMethods(of types.Type) bool {
+	if slice, ok := of.(*types.Slice); ok {
+		of = slice.Elem()
+	}
+	methods, ok := of.Underlying().(*types.Interface)
+	return ok && methods.NumMethods() > 0
+}
+
+// restsOnHidden is for an expression that's checked on its own, where no guess has been hidden.
+func restsOnHidden(info *types.Info, e ast.Expr) (rests bool) {
+	for node := range ast.Preorder(e) {
+		switch node := node.(type) {
+		case *ast.SelectorExpr:
+			rests = rests || mayBeHidden(info.Selections[node])
+		case *ast.CallExpr:
+			rests = rests || mayInferFromHidden(info, node)
+		}
+	}
+	return rests
 }
 
 // After `var v = step()`, go/types takes v's type from the first copy of step, whatever the others return.

@@ -80,14 +80,18 @@ func (p *Package) Check() *Problem {
 	}
 }
 
-func (p *Package) checkOnce() (first *Problem) {
-	p.Broken = map[*ast.FuncDecl]Problem{}
-	p.Info = &types.Info{
+func newInfo() *types.Info {
+	return &types.Info{
 		Types:      map[ast.Expr]types.TypeAndValue{},
 		Defs:       map[*ast.Ident]types.Object{},
 		Uses:       map[*ast.Ident]types.Object{},
+		Instances:  map[*ast.Ident]types.Instance{},
 		Selections: map[*ast.SelectorExpr]*types.Selection{},
 	}
+}
+
+func (p *Package) checkOnce() (first *Problem) {
+	p.Broken, p.Info = map[*ast.FuncDecl]Problem{}, newInfo()
 	var problems []Problem
 	config := types.Config{Importer: outlines{p.Sizes}, Sizes: p.Sizes}
 	config.Error = func(err error) {

@@ -15,6 +15,49 @@ func (p *Package) dependsOnUnloaded(node ast.Node) (depends bool) {
 	return depends
 }
 
+// embedsUnloaded says whether a type that isn't loaded is embedded in this one, at most this many
+// levels down.
+func embedsUnloaded(outer types.Type, levels int) bool {
+	isSeen := map[types.Type]bool{}
+	for level := embeddedIn(outer); len(level) > 0 && levels > 0; levels-- {
+		var next []types.Type
+		for _, inner := range level {
+			if hasUnloadedMembers(pointee(inner)) {
+				return true
+			}
+			if !isSeen[inner] {
+				isSeen[inner], next = true, append(next, embeddedIn(inner)...)
+			}
+		}
+		level = next
+	}
+	return false
+}
+
+// embeddedIn takes a struct or a pointer to one, and returns nil for any other type.
+func embeddedIn(outer types.Type) (all []types.Type) {
+	if fields, ok := pointee(outer).Underlying().(*types.Struct); ok {
+		for i := range fields.NumFields() {
+			if fields.Field(i).Embedded() {
+				all = append(all, fields.Field(i).Origin().Type())
+			}
+		}
+	}
+	return all
+}
+
+// hasUnloadedMembers is true of a type that isn't loaded, and of an interface that embeds one.
+func hasUnloadedMembers(of types.Type) bool {
+	if methods, ok := of.Underlying().(*types.Interface); ok {
+		for i := range methods.NumEmbeddeds() {
+			if hasUnloadedMembers(methods.EmbeddedType(i)) {
+				return true
+			}
+		}
+	}
+	return of.Underlying() == types.Typ[types.Invalid]
+}
+
 var repeated = regexp.MustCompile(` redeclared|other declaration of |^method .* already declared`)
 
 // IsMistake says whether a type error is sure to be one with every import loaded. After
