@@ -872,3 +872,123 @@ test "a table may be changed by a method that an embedded imported struct hides"
   arguments = "p.go -f Stop -r Stop.v=0..900"
   expect_report([("p.go", source)], arguments, 1, stdout)
 }
+
+test "a function that formats a slice with a String method isn't analyzed" with scenarios {
+  source = `
+    package p
+
+    import "fmt"
+
+    type Profile []int32
+
+    func (p Profile) String() string {
+     for i := range p {
+      p[i] /= 10
+     }
+     return fmt.Sprint([]int32(p))
+    }
+
+    func Time(p Profile) (int32, error) {
+     var warning error
+     if p[0] < 10 {
+      warning = fmt.Errorf("slow profile %v", p)
+     }
+     return 3600 / p[0], warning
+    }
+    `
+  stdout = """
+    Time (p.go:14)
+      not analyzed, because of line 17: `p` may be changed by a method that formats it
+      unproven  16:6   index     p[0]         not analyzed
+      unproven  19:14  division  3600 / p[0]  not analyzed
+      unproven  19:17  index     p[0]         not analyzed
+
+    Not shown safe:
+      p.go:17:43: Time isn't analyzed: `p` may be changed by a method that formats it
+
+    Functions: 0 analyzed, 1 not analyzed. An int has 64 bits.
+    Operations: 0 safe, 3 unproven.
+
+    """
+  arguments = "p.go -f Time -r Time.p=5..320 -r Time.len(p)=1..8"
+  expect_report([("p.go", source)], arguments, 1, stdout)
+}
+
+test "a function that uses a slice as an error isn't analyzed, nor is its caller" with scenarios {
+  source = `
+    package p
+
+    import "fmt"
+
+    type Fault []int32
+
+    func (f Fault) Error() string {
+     f[0] = 0
+     return "fault"
+    }
+
+    func fault(f Fault) error { return f }
+
+    func Time(f Fault) (int32, error) {
+     warning := fmt.Errorf("slow: %w", fault(f))
+     return 3600 / f[0], warning
+    }
+    `
+  stdout = """
+    fault (p.go:12)
+      not analyzed, because of line 12: `f` may be changed by a method that formats it
+
+    Time (p.go:14)
+      not analyzed, because of line 15: `fault(f)` calls fault, which isn't analyzed
+      unproven  15:41  call      fault(f)     not analyzed
+      unproven  16:14  division  3600 / f[0]  not analyzed
+      unproven  16:17  index     f[0]         not analyzed
+
+    Not shown safe:
+      p.go:12:36: fault isn't analyzed: `f` may be changed by a method that formats it
+      p.go:15:36: Time isn't analyzed: `fault(f)` calls fault, which isn't analyzed
+
+    Functions: 0 analyzed, 2 not analyzed. An int has 64 bits.
+    Operations: 0 safe, 3 unproven.
+
+    """
+  arguments = "p.go -f fault -f Time -r Time.f=5..320 -r Time.len(f)=1..8"
+  expect_report([("p.go", source)], arguments, 1, stdout)
+}
+
+test "an integer with a String method, and a slice with none, are followed" with scenarios {
+  source = `
+    package p
+
+    import "fmt"
+
+    type Metres int32
+
+    func (m Metres) String() string { return fmt.Sprintf("%d m", int32(m)) }
+
+    type Speeds []int32
+
+    func (s Speeds) First() int32 { return s[0] }
+
+    func Time(m Metres, s Speeds) (int32, error) {
+     warning := fmt.Errorf("%v at %v", m, s)
+     return int32(m) / s[0], warning
+    }
+    `
+  stdout = """
+    Time (p.go:13)
+      input   m       Metres  0..3600
+      input   s       Speeds  5..320
+      input   len(s)  int     1..8
+      result  1       int32   0..720
+      safe  15:14  conversion  int32(m)         0..3600 fits int32
+      safe  15:18  division    int32(m) / s[0]  (0..3600) / (5..320) = 0..720 fits int32
+      safe  15:21  index       s[0]             0 fits length 1..8
+
+    Functions: 1 analyzed, 0 not analyzed. An int has 64 bits.
+    Operations: 3 safe, 0 unproven.
+
+    """
+  arguments = "p.go -f Time -r Time.m=0..3600 -r Time.s=5..320 -r Time.len(s)=1..8"
+  expect_report([("p.go", source)], arguments, 0, stdout)
+}
