@@ -75,6 +75,12 @@ A call is safe if its arguments keep to the helper's declared ranges, and every 
 
 A method that's only run to format a message, as `fmt.Errorf("%v", m)` runs m's `String` or `Error`, is judged in its own section alone. It isn't listed as a call and is no part of any call's verdict, so a call can be safe even though that method isn't.
 
+Such a method could change a slice's elements. So a function isn't analyzed if it formats a slice whose type has a `String`, `GoString`, `Error` or `Format` method, or uses one as an error, even if the method only reads. The same goes for passing one to `panic` or handing it on as an interface, and for handing on any slice of integers as another package's type. Other slices, and integers with such methods, are followed.
+
+**The checker can't see a formatting method change an input by any other way,** so a range that you declare has to allow for these:
+- The value that's formatted already shares an input's elements. It may be an error, an interface, a struct, a pointer, a map or a slice of slices that comes from the caller or is in a package's variable.
+- The method, of whatever type, changes a package's variable that the function reads, or the elements of an input slice that such a variable shares. A variable that's changed in this way never takes its initializer's range, but one that you declare is trusted.
+
 **The limit.** Each call in a reviewed function is followed 200 calls deep, and for 500,000 steps over all the passes of the loops around it. A step is roughly one operation, comparison or assignment in a helper, and counts once for each call that it's inside. A helper that's called again with the same ranges costs nothing. Past either limit, a call whose arguments keep to the helper's declared ranges takes its results and its verdict from the helper's own section, and any other may return anything in its type. So if such a call is too wide, declare ranges for its helper.
 
 ## What's proved, and what's tested
@@ -105,6 +111,7 @@ Each function is first translated into a graph of small steps, whose meaning is 
 - test/changed_tables.py has Go pass 1,000 tables along random chains of variables and calls. Each that Go changes has to keep its type's range, and each that stays in sight and unchanged has to have exactly its initializer's.
 - test/two_machines.py has Go build 400 cases for each of two machines, with functions and methods that are declared once or twice. Whatever the files' order, each row has to include what Go sees on both, and no copy or caller may be analyzed.
 - test/hidden_methods.py has Go pass 800 tables to a method that an embedded imported type may hide. Whenever Go runs the other package's, the table has to keep its type's range, and the call mustn't be listed.
+- test/formatted_slices.py has Go format 800 slices at the end of random chains of helpers, errors and interfaces. Each function has to be refused or have exactly Go's result, and has to be followed if no formatting method is involved.
 - test/run.sh holds forty helpers that each call the next twice to ten seconds, and tries a chain and a cycle of 10,000, and a table of 200,000.
 - test/package_level.py draws 600 package variables from another package's structs, generics and types, with each way to import it. There has to be a report, Go has to agree with every type in it, and each initializer that has an operation has to be listed.
 

@@ -599,6 +599,9 @@ var durationUnits = map[string]int64{
 
 func (t *translator) call(e *ast.CallExpr) expressionID {
 	if t.Info.Types[e.Fun].IsType() {
+		if types.IsInterface(t.Info.TypeOf(e.Fun)) {
+			t.format(e.Args[0])
+		}
 		return t.add(ExpressionConversion{t.expression(e.Args[0]), t.typeOf(e.Args[0]), t.typeOf(e), t.operation(e)})
 	}
 	switch t.Callee(e) {
@@ -681,7 +684,8 @@ func (t *translator) arguments(call *ast.CallExpr, parameters []*types.Var) (val
 	for i, parameter := range parameters[:min(len(parameters), len(operands))] {
 		if inner := t.spread(operands[i:], len(parameters[i:])); inner != nil {
 			var isUsed []bool
-			for _, receiving := range parameters[i:] {
+			for at, receiving := range parameters[i:] {
+				t.handOver(inner, at, receiving.Type())
 				isUsed = append(isUsed, t.isInput(receiving))
 			}
 			return append(values, t.helperCall(inner, isUsed))
@@ -696,6 +700,7 @@ func (t *translator) arguments(call *ast.CallExpr, parameters []*types.Var) (val
 			// Go passes a receiver's address, and an error could carry that on to code that changes it.
 			panic(t.refuse(operand, "has its address taken"))
 		case !t.isInput(parameter):
+			t.handOver(operand, 0, parameter.Type())
 			values = append(values, t.ignored(operand))
 		case takesSlice:
 			values = append(values, t.expression(operand), t.length(operand))
@@ -824,6 +829,7 @@ func (t *translator) statement(s ast.Stmt) []Statement {
 		return t.returning(s)
 	case *ast.ExprStmt:
 		if call, ok := ast.Unparen(s.X).(*ast.CallExpr); ok && t.Callee(call) == "panic" {
+			t.format(call.Args[0])
 			return []Statement{workOut(t.ignored(call.Args[0])), StatementAbort{}}
 		}
 		if t.asHelperCall(s.X) != nil {
@@ -869,6 +875,9 @@ func (t *translator) assignment(s ast.Node, left, right []ast.Expr) []Statement 
 	if call := t.spread(right, len(left)); call != nil {
 		isUsed := make([]bool, len(left))
 		for i, e := range left {
+			if t.isLocalError(e) {
+				t.handOver(call, i, anyType)
+			}
 			isUsed[i] = !t.isLocalError(e) && !typecheck.IsBlank(e)
 		}
 		values = append(values, t.helperCall(call, isUsed))
@@ -879,6 +888,9 @@ func (t *translator) assignment(s ast.Node, left, right []ast.Expr) []Statement 
 		}
 	} else {
 		for i, value := range right[:min(len(right), len(left))] {
+			if t.isLocalError(left[i]) {
+				t.format(value)
+			}
 			if t.isLocalError(left[i]) || typecheck.IsBlank(left[i]) && (t.isError(value) || t.asHelperCall(value) != nil) {
 				values = append(values, t.ignored(value))
 			} else {
@@ -1010,6 +1022,9 @@ func (t *translator) returning(s *ast.ReturnStmt) []Statement {
 	case len(s.Results) == 0:
 		return []Statement{StatementLeave{named}}
 	case call != nil:
+		for i := range results.Len() {
+			t.handOver(call, i, results.At(i).Type())
+		}
 		values = append(values, t.helperCall(call, isInteger))
 	case len(s.Results) != results.Len():
 		panic(t.refuse(s.Results[0], notFollowed))
@@ -1018,6 +1033,7 @@ func (t *translator) returning(s *ast.ReturnStmt) []Statement {
 			if isInteger[i] {
 				values = append(values, t.expression(value))
 			} else {
+				t.handOver(value, 0, results.At(i).Type())
 				values = append(values, t.ignored(value))
 			}
 		}
@@ -1050,10 +1066,52 @@ func (t *translator) partsToJudge(e ast.Expr) (parts []expressionID) {
 		switch t.Callee(call) {
 		case "errors.New", "fmt.Errorf", "fmt.Sprintf":
 			for _, argument := range call.Args {
+				t.format(argument)
 				parts = append(parts, t.partsToJudge(argument)...)
 			}
 			return parts
 		}
 	}
 	return []expressionID{t.expression(e)}
+}
+
+// Slices that may be changed while a message is formatted
+
+var anyType = types.Universe.Lookup("any").Type()
+
+// handOver takes the value of e that's at this place, as it's given the type `to`. It refuses a slice
+// that fmt could then change. One that's in an interface can't be traced, so it counts as formatted,
+// and a type that isn't loaded may bring methods of its own.
+func (t *translator) handOver(e ast.Expr, at int, to types.Type) {
+	from := t.Info.TypeOf(e)
+	if results := t.resultsOf(e); at < results.Len() {
+		from = results.At(at).Type()
+	}
+	if _, isSlice := underlying(from).(*types.Slice); !isSlice {
+		return
+	}
+	_, holdsIntegers := t.inputType(from)
+	isUnknown := underlying(to) == types.Typ[types.Invalid]
+	if isUnknown && holdsIntegers || (isUnknown || types.IsInterface(to)) && slices.ContainsFunc(t.MethodNames(from), isRunByFmt) {
+		panic(t.refuse(e, "may be changed by a method that formats it"))
+	}
+}
+
+// format takes all of e's values, as they go into a message or an error.
+func (t *translator) format(e ast.Expr) {
+	for at := range max(t.resultsOf(e).Len(), 1) {
+		t.handOver(e, at, anyType)
+	}
+}
+
+// resultsOf returns nil, which is an empty tuple, unless e is a call to a helper.
+func (t *translator) resultsOf(e ast.Expr) *types.Tuple {
+	if call := t.asHelperCall(e); call != nil {
+		return t.signatureOf(t.Helper(call)).Results()
+	}
+	return nil
+}
+
+func isRunByFmt(method string) bool {
+	return method == "String" || method == "GoString" || method == "Error" || method == "Format"
 }

@@ -827,3 +827,45 @@ test "a method is our own where no imported type is embedded above it" {
     """
   expect initial_v(source) == "4..8 2..2"
 }
+
+const formatting = `
+  import ("fmt"; "track")
+  type (Fault []int; Names []string; Reset []int; Twice []int; Cell int)
+  func (f Fault) Error() string { return "" }
+  func (n Names) String() string { return "" }
+  func (r *Reset) String() string { return "" }
+  func (t *Twice) String() string { return "" }
+  func (t Twice) String() string { return "" }
+  func (c Cell) String() string { return "" }
+  func same(f Fault, far track.Metres) Fault { return f }
+  func keep(_ Fault, _ any) {}
+  var table Fault
+  func f(f Fault, names Names, reset Reset, twice Twice, cells []Cell, far track.Metres) error {
+  `
+
+test "the reason points at a slice that may be changed as it's formatted" {
+  (statement, slice) = each(
+    ("return f", "f"),
+    ("return error(f)", "f"),
+    ("var _ error = f", "f"),
+    ("panic(f)", "f"),
+    ("keep(f, table)", "table"),
+    (`_ = fmt.Errorf("%v %v", far, same(f, far))`, "same(f, far)"),
+    (`_ = fmt.Errorf("%v", f[1:])`, "f[1:]"),
+    (`_ = fmt.Errorf("%v", names)`, "names"),
+    (`_ = fmt.Errorf("%v", twice)`, "twice"),
+  )
+  expect refusal("{formatting}{statement}; return nil }")
+    == "`{slice}` may be changed by a method that formats it"
+}
+
+test "a slice is followed if fmt can't run a method on it" {
+  statement = each(
+    `_ = fmt.Errorf("%d %d", f[0], len(f))`,
+    `_ = fmt.Errorf("%v %v", reset, cells)`,
+    `_ = same(f, far)`,
+    `_ = f.Error()`,
+    `keep(f, cells)`,
+  )
+  expect refusal("{formatting}{statement}; return nil }") == "understood"
+}
