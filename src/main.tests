@@ -992,3 +992,45 @@ test "an integer with a String method, and a slice with none, are followed" with
   arguments = "p.go -f Time -r Time.m=0..3600 -r Time.s=5..320 -r Time.len(s)=1..8"
   expect_report([("p.go", source)], arguments, 0, stdout)
 }
+
+test "a variable that's named by go:linkname may be changed, and so may its length" with scenarios {
+  source = `
+    package p
+
+    var rate uint8 = 5
+    var steps = []uint8{30, 60}
+    var base uint8 = 100
+
+    func Share() uint8 { return base / rate }
+    func Count() int   { return len(steps) }
+    `
+  link = `
+    package p
+
+    import _ "unsafe"
+
+    //go:linkname rate
+    //go:linkname steps
+    `
+  stdout = """
+    Share (p.go:7)
+      input   base  uint8  100 (from its initializer)
+      input   rate  uint8  0..255 (none declared)
+      result  1     uint8  0..100
+      unproven  7:34  division  base / rate  100 / (0..255) = 0..100 but the divisor may be 0
+
+    Count (p.go:8)
+      input   steps       []uint8  0..255 (none declared)
+      input   len(steps)  int      0..9223372036854775807 (none declared)
+      result  1           int      0..9223372036854775807
+
+    Not shown safe:
+      p.go:7:34: division `base / rate`: 100 / (0..255) = 0..100 but the divisor may be 0
+
+    Functions: 2 analyzed, 0 not analyzed. An int has 64 bits.
+    Operations: 0 safe, 1 unproven.
+
+    """
+  arguments = "p.go link.go"
+  expect_report([("p.go", source), ("link.go", link)], arguments, 1, stdout)
+}
