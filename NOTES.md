@@ -33,7 +33,8 @@
 - A result is numbered by its place among all the function's results, but only those that hold integers are shown.
 - A package's variable is an input of each function that reads it. It may have a new value in its range at each reading.
 - Where I declare no range for it, it takes one from an initializer that's a constant or a literal of constants, unless it may be changed. `[4]int{}` has four elements, all 0. A constant from another package isn't known, and nor is the length of a slice that has one as a key.
-- A variable may be changed if any given code assigns to it or to an element, even code that never runs or that assigns a value in the range. It also may if a pointer to it or a slice of it goes where the checker can't see that it's only read, which includes a helper that has a type error or no body. A slice whose elements may be changed keeps its literal's length, unless it's exported, assigned to or has its address taken.
+- A variable may be changed if any given code assigns to it or to an element, even code that never runs or that assigns a value in the range. It also may if a pointer to it or a slice of it goes where the checker can't see that it's only read, which includes a helper that has a type error or no body. A slice whose elements may be changed keeps its literal's length, unless it's exported, linked, assigned to or has its address taken.
+- A variable is *linked* if it's the first name in a `//go:linkname`, in any given file. It may be changed, even in package main, and so may a table that it shares.
 - A method that's only run to format a message is judged in its own section alone, and is no part of a call's verdict.
 - A function isn't analyzed if it formats a slice whose type has a `String`, `GoString`, `Error` or `Format` method, or uses one as an error, even if the method only reads. Passing it to `panic`, or passing or returning it as any interface, counts as formatting it. A method with a pointer receiver doesn't count, since fmt can't run it on the slice. Any slice of integers counts once it's passed or returned as a type from another package, which may have such a method.
 - An operation in a package variable's initializer is unproven, under the name `var NAME`.

@@ -49,9 +49,10 @@ An element that the literal leaves out counts as 0. A range that you declare com
 **A variable that may be changed keeps its type's range,** and its row says `(none declared)`, since its initializer doesn't tell all that it can hold. Declare a range for it. That goes for one that:
 - is assigned to, whole or in part, anywhere in the given files, even by code that never runs.
 - is exported, unless the package is main.
+- is named as the package's own by a `//go:linkname` in any of the given files.
 - is shared, by a slice or a pointer, with code that may change it. Those are followed through variables and direct calls to the package's own code. `len`, `cap`, the source of `copy` or `append`, `fmt`'s printing of a type with no methods, and a few searches such as `slices.Contains` are known only to read. Anything else counts as a change, such as returning the slice, putting it in a struct or passing it to another package.
 
-A slice keeps its literal's length if only its elements may be changed. The checker can't see a change that's made in a file that you leave out, in assembly or through `go:linkname`.
+A slice keeps its literal's length if only its elements may be changed. The checker can't see a change that's made in a file that you leave out or in assembly. Nor can it see a link that's made only from outside the given files, by another package's `//go:linkname`.
 
 ## What it follows
 - Integers, bools and arrays of them, and slices that are only read. Assignments, `if`, `switch`, `for`, `range`, `break`, `continue`, `return`, `panic`, `min`, `max` and `len`.
@@ -112,6 +113,7 @@ Each function is first translated into a graph of small steps, whose meaning is 
 - test/two_machines.py has Go build 400 cases for each of two machines, with functions and methods that are declared once or twice. Whatever the files' order, each row has to include what Go sees on both, and no copy or caller may be analyzed.
 - test/hidden_methods.py has Go pass 800 tables to a method that an embedded imported type may hide. Whenever Go runs the other package's, the table has to keep its type's range, and the call mustn't be listed.
 - test/formatted_slices.py has Go format 800 slices at the end of random chains of helpers, errors and interfaces. Each function has to be refused or have exactly Go's result, and has to be followed if no formatting method is involved.
+- test/linked_variables.py has Go change some of 300 variables through `//go:linkname`. Those have to keep their types' ranges, and the others their initializers'.
 - test/run.sh holds forty helpers that each call the next twice to ten seconds, and tries a chain and a cycle of 10,000, and a table of 200,000.
 - test/package_level.py draws 600 package variables from another package's structs, generics and types, with each way to import it. There has to be a report, Go has to agree with every type in it, and each initializer that has an operation has to be listed.
 

@@ -869,3 +869,8 @@ test "a slice is followed if fmt can't run a method on it" {
   )
   expect refusal("{formatting}{statement}; return nil }") == "understood"
 }
+
+test "a link is only to a package's variable, and not to a local of the same name" {
+  source = "//go:linkname w\nvar v, w = []int\{4}, 1; func g() \{ w := v; _ = w[0] }"
+  expect initial_v(source) == "4..4 1..1"
+}

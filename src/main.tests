@@ -1034,3 +1034,12 @@ test "a variable that's named by go:linkname may be changed, and so may its leng
   arguments = "p.go link.go"
   expect_report([("p.go", source), ("link.go", link)], arguments, 1, stdout)
 }
+
+test "a range that's declared for a linked variable comes first" with scenarios {
+  source =
+    "package p\n//go:linkname rate\nvar rate uint8 = 5\nfunc Share() uint8 \{ return 9 / rate }"
+  scenarios.run(main, autostart: false, files: [("p.go", source)], () => {
+    expect run_command("p.go").exit_code == 1
+    expect run_command("p.go -r Share.rate=1..9").exit_code == 0
+  })
+}

@@ -6,6 +6,7 @@ import (
 	"go/types"
 	"regexp"
 	"slices"
+	"strings"
 )
 
 // Changes says which of the package's variables may not keep their initializers' values.
@@ -13,6 +14,7 @@ type Changes struct {
 	*Package
 	replaced map[*types.Var]bool // It may be given a whole new value.
 	edited   map[*types.Var]bool // An integer that it holds or refers to may be changed.
+	linked   map[string]bool     // The names that //go:linkname lets other packages reach.
 
 	// sources has, for a slice or a pointer, the variables whose integers it may refer to.
 	sources map[*types.Var][]*types.Var
@@ -20,7 +22,7 @@ type Changes struct {
 
 // FindChanges looks at each use of a variable, in all the code, whether or not it's analyzed.
 func (p *Package) FindChanges() Changes {
-	c := Changes{p, map[*types.Var]bool{}, map[*types.Var]bool{}, map[*types.Var][]*types.Var{}}
+	c := Changes{p, map[*types.Var]bool{}, map[*types.Var]bool{}, p.linkedNames(), map[*types.Var][]*types.Var{}}
 	for _, file := range p.Files {
 		var path []ast.Node
 		ast.Inspect(file, func(node ast.Node) bool {
@@ -60,12 +62,27 @@ func (p *Package) FindChanges() Changes {
 func (c Changes) MayChange(v *types.Var) bool { return c.edited[v] || c.MayBeReplaced(v) }
 
 // MayBeReplaced says whether it may be given a whole new value, as it takes to change a slice's length.
-func (c Changes) MayBeReplaced(v *types.Var) bool { return c.replaced[v] || c.isOpenToImporters(v) }
+func (c Changes) MayBeReplaced(v *types.Var) bool { return c.replaced[v] || c.isOpenToOtherPackages(v) }
 
 func (p *Package) isPackageLevel(v *types.Var) bool { return v.Parent() == p.checked.Scope() }
 
-func (p *Package) isOpenToImporters(v *types.Var) bool {
-	return p.isPackageLevel(v) && v.Exported() && p.checked.Name() != "main"
+func (c Changes) isOpenToOtherPackages(v *types.Var) bool {
+	return c.isPackageLevel(v) && (v.Exported() && c.checked.Name() != "main" || c.linked[v.Name()])
+}
+
+// linkedNames has the first name in each //go:linkname. Go rejects one whose second is our variable too.
+func (p *Package) linkedNames() map[string]bool {
+	linked := map[string]bool{}
+	for _, file := range p.Files {
+		for _, group := range file.Comments {
+			for _, comment := range group.List {
+				if words := strings.Fields(comment.Text); len(words) > 1 && words[0] == "//go:linkname" {
+					linked[words[1]] = true
+				}
+			}
+		}
+	}
+	return linked
 }
 
 // usedVariable also finds a name where go/types hasn't looked, as in a key of another package's literal.
@@ -195,7 +212,7 @@ func (c Changes) assign(v *types.Var, target ast.Expr) {
 
 // share notes that the holder refers to v's integers. It's nil if it isn't known.
 func (c Changes) share(v, holder *types.Var) {
-	if holder == nil || !isReference(holder.Type()) || c.isOpenToImporters(holder) {
+	if holder == nil || !isReference(holder.Type()) || c.isOpenToOtherPackages(holder) {
 		c.edited[v] = true
 	} else {
 		c.sources[holder] = append(c.sources[holder], v)

@@ -53,7 +53,7 @@ func New(intBits int) *Package {
 // Parse adds a file, or returns a syntax error in it.
 func (p *Package) Parse(name string, contents []byte) *Problem {
 	base := token.Pos(p.Fset.Base())
-	file, err := parser.ParseFile(p.Fset, name, contents, parser.SkipObjectResolution)
+	file, err := parser.ParseFile(p.Fset, name, contents, parser.SkipObjectResolution|parser.ParseComments)
 	var list scanner.ErrorList
 	if errors.As(err, &list) {
 		return &Problem{base + token.Pos(list[0].Pos.Offset), list[0].Msg}
