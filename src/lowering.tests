@@ -312,3 +312,15 @@ test "comparing an error with nil may go either way" {
 
 expect verdicts(`import "fmt"; func f(x int) bool { return fmt.Errorf("%d", -x) != nil }`)
   == "outside_type"
+
+test "an inner loop is exact for as many passes as a single one, and no more" {
+  (rows, columns) = each((300, 3), (32, 32), (1000, 1))
+  source = """
+    func f(a [{rows}][{columns}]int32) (t int32) \{
+      for i := range a \{ for j := range a[i] \{ t += a[i][j] } }
+      return
+    }
+    """
+  expect returned(source, [(0, 2800)], rows * columns) == "0..{rows * columns * 2800}"
+  expect verdicts(source, [(0, 2800)], rows * columns - 1).contains("outside_type")
+}

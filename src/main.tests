@@ -1043,3 +1043,36 @@ test "a range that's declared for a linked variable comes first" with scenarios 
     expect run_command("p.go -r Share.rate=1..9").exit_code == 0
   })
 }
+
+test "an inner loop that makes 1,024 passes in all isn't widened" with scenarios {
+  source = `
+    package p
+
+    func Total(a [256][4]int32) (t int32) {
+     for i := range a {
+      for j := range a[i] {
+       t += a[i][j]
+      }
+     }
+     return t
+    }
+    `
+  stdout = """
+    Total (p.go:3)
+      input   a           [256][4]int32  0..2800
+      local   t (line 3)  int32          0..2867200
+      local   i (line 4)  int            0..255
+      local   j (line 5)  int            0..3
+      result  1           int32          0..2867200
+      safe  5:19  index     a[i]          0..255 fits length 256
+      safe  6:6   addition  t += a[i][j]  (0..2864400) + (0..2800) = 0..2867200 fits int32
+      safe  6:10  index     a[i]          0..255 fits length 256
+      safe  6:13  index     a[i][j]       0..3 fits length 4
+
+    Functions: 1 analyzed, 0 not analyzed. An int has 64 bits.
+    Operations: 4 safe, 0 unproven.
+
+    """
+  arguments = "p.go -r Total.a=0..2800"
+  expect_report([("p.go", source)], arguments, 0, stdout)
+}
