@@ -324,3 +324,41 @@ test "an inner loop is exact for as many passes as a single one, and no more" {
   expect returned(source, [(0, 2800)], rows * columns) == "0..{rows * columns * 2800}"
   expect verdicts(source, [(0, 2800)], rows * columns - 1).contains("outside_type")
 }
+
+type Repeats = Int where 0 <= it <= 4
+type LoopForm = ranging | counting | breaking | continuing
+type Nesting = open(LoopForm, Repeats) | close
+type Nest = List<Nesting> where it.size <= 7
+
+// Returns the start of a loop, up to its body, and what ends it.
+fn loop_around(form: LoopForm, repeats: Repeats, label: Size) -> (Text, Text) {
+  match form {
+    :ranging => ("for range {repeats} \{", "}")
+    :counting => ("for i := {repeats}; i > 0; i-- \{", "}")
+    :breaking => ("if i := {repeats}; i > 0 \{ for \{", "if i--; i == 0 \{ break } } }")
+    :continuing => ("l{label}: for range {repeats} \{", "for \{ continue l{label} } }")
+  }
+}
+
+test "no loop is widened if none makes more than its exact passes, however they nest" (nest: Nest) {
+  var body = "", all_passes = List<Int>()
+  var around = List<(Int, Text)>()  // Each open loop's passes in all, and what ends it.
+  for label, item in nest {
+    if item is :open(form, repeats) {
+      (start, end) = loop_around(form, repeats, label)
+      passes = repeats * (around.last().map(outer => outer.0) else 1)
+      body.add("{start} t += step\n")
+      all_passes.push(passes)
+      around.push((passes, end))
+    } else if around.pop() is some((_, end)) {
+      body.add("{end}\n")
+    }
+  }
+
+  for (_, end) in reverse around { body.add("{end}\n") }
+
+  // Nothing holds a widened total back, so only exact passes give this range.
+  total = all_passes.sum()
+  source = "func f(step int) (t int) \{\n{body}return }"
+  expect returned(source, [(3, 7)], all_passes.max() else 0) == "{Range(3 * total, 7 * total)}"
+}
