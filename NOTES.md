@@ -14,6 +14,7 @@
 7. A range that I declare for a function is always the one that it's reviewed with.
 8. Each input row says truly whether its range is mine, the initializer's or the type's.
 9. A call is followed only when it's certain which code it runs.
+10. A loop that keeps within its exact passes is never widened.
 
 ## Other rules
 - A function is self-contained if it changes nothing outside itself, and calls only the package's own self-contained functions and methods, which are its *helpers*. Any other function is reported as not analyzed, and its operations are unproven.
@@ -45,4 +46,4 @@
 - Where an embedded imported type may hide a method, the call counts as one to another package, however the value was made. So it isn't listed, and a table that's shared with it may be changed.
 - An import is taken to be named after the end of its path, without a `go-` or a version such as `/v2`. Since it may not be, an undeclared `x` in `x.Y` is taken for an import's name, unless the file names all its imports. In a file with a dot import, an undeclared capitalized name is taken to come from there. An import has to be given its name in the source if the guess is a name that the package declares.
 - A range that's empty, repeated, outside its input's type, or for a function or an input that doesn't exist gives no report. The inputs of a function that isn't analyzed aren't checked.
-- An inner loop's exact passes are counted over all the passes of the loops around it.
+- A pass is one run of a loop's body, and coming to a loop isn't one. An inner loop's passes are counted over all those of the loops around it. They're the passes that the ranges allow, which may be more than any real run makes.

@@ -61,7 +61,7 @@ A slice keeps its literal's length if only its elements may be changed. The chec
 - Direct calls to the package's own functions and methods, its *helpers*, unless they're generic or variadic.
 - A function that uses anything else, such as a call through a value or an interface, a call or a constant from another package, a float, a struct, a pointer, `goto` or over 50,000 levels of nesting, is reported as not analyzed, and all its operations are unproven. So is one that can call itself, that's declared once for each machine, or that calls a function which isn't analyzed.
 
-Each loop is followed pass by pass for its first 1,024 passes, and then widened until it settles. If a total in a longer loop is unproven, raise `--exact-passes`. A single loop with hundreds of different constants and variables is slow however it's set, since a bound may stop at each constant: 100 such `case`s take under a second, and 400 take half a minute.
+Each loop is followed pass by pass for its first 1,024 passes, and then widened until it settles. A pass is one run of its body, and an inner loop's are counted in all, so 32 inside 32 are just within that. If a total in a longer loop is unproven, raise `--exact-passes`. A single loop with hundreds of different constants and variables is slow however it's set, since a bound may stop at each constant: 100 such `case`s take under a second, and 400 take half a minute.
 
 Ranges don't record how two variables are related. So `a - b` after `if a > b` may be unproven, and so is `s[i]` unless `i` is below the shortest length that `s` can have. All of an array's elements share one range.
 

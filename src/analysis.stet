@@ -9,7 +9,7 @@ import ./graph {
 import ./range { Range }
 import ./routine { Routine, comes_back, follows_calls, runs_helper }
 import ./state { State }
-import ./widening { Loop, Widening, room_in }
+import ./widening { Loop, Widening }
 
 // The ranges of one step's operands, over all the times that it's taken. Only a call has arguments.
 pub data Operands { left: Range, right: Range, arguments: List<Range> }
@@ -128,14 +128,14 @@ fn search(
   follower.count_steps(steps.size)  // Even those that aren't reached are looked at.
 
   var at: Size = 0
+  var swept: Size = 0  // Just past the step that was taken last. Only a loop goes back before it.
   spec var visits: [Visit] = []
-  spec var swept = 0  // Before this step, states are waiting only at the starts of loops.
   while at < steps.size {
-    // Either a loop begins a pass, or the search moves forward.
+    // Either a loop is started or ends a pass, or the search moves forward.
     decreases (
       loops.count(started => started is none),
       exact_passes_left(loops, widening),
-      room_left(loops),
+      room_left(loops, widening),
       steps.size - swept,
       steps.size - at,
     )
@@ -176,12 +176,12 @@ fn search(
 
     step = steps[at]
     if step.action is :start_loop(changed)
-        and not begin_pass(edit loops[at], edit state, changed, widening) {
+        and not begin_pass(edit loops[at], edit state, at < swept, changed, widening) {
       at += 1
       continue
     }
 
-    spec swept = if step.action is :start_loop(_) { 0 } else { at + 1 }
+    swept = at + 1
     spec visits = visits + [Visit { at, state }]
     record(edit seen[at], step, state)
     follower.count_steps(1)
@@ -196,8 +196,17 @@ fn search(
 }
 
 // Returns false if the loop needs no pass for this state.
-fn begin_pass(edit started: Loop?, edit state: State, changed: [Size], widening: Widening) -> Bool {
-  if edit started is some(earlier) { return earlier.repeat(edit state, changed, widening) }
+fn begin_pass(
+  edit started: Loop?,
+  edit state: State,
+  ends_pass: Bool,
+  changed: [Size],
+  widening: Widening,
+) -> Bool {
+  if edit started is some(earlier) {
+    return earlier.repeat(edit state, ends_pass, changed, widening)
+  }
+
   started = Loop(state)
   true
 }

@@ -37,10 +37,10 @@ spec fn exact_passes_left(loops: [Loop?], widening: Widening) -> Int {
   loops.sum(started => if started is some(found) { found.exact_passes_left(widening) } else { 0 })
 }
 
-spec fn room_left(loops: [Loop?]) -> Int {
+spec fn room_left(loops: [Loop?], widening: Widening) -> Int {
   claim result >= 0
 
-  loops.sum(started => if started is some(found) { room_in(found.latest.ranges) } else { 0 })
+  loops.sum(started => if started is some(found) { found.room_left(widening) } else { 0 })
 }
 
 proof fn visits_cover_all_runs(

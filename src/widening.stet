@@ -62,13 +62,13 @@ fn Widening.widen(self, edit state: State, slot: Size, earlier: Range) {
 
 // What has happened so far at the start of one loop.
 pub type Loop {
-  pub readonly latest: State,  // The state with which the latest pass began.
-  passes: Size = 1,
-  arrivals: State? = none,  // What has come here since widening began, before it was widened.
+  pub readonly latest: State,     // The state with which the latest pass began.
+  pub readonly passes: Size = 0,  // Those that came back here, over all the times it was entered.
+  arrivals: State? = none,        // What has come here since widening began, before it was widened.
 }
 
 pub fn Loop.new(first: State) -> Loop {
-  claim result.latest == first
+  claim result.latest == first and result.passes == 0
 
   Loop { latest: first }
 }
@@ -77,29 +77,47 @@ pub spec fn Loop.exact_passes_left(self, widening: Widening) -> Int {
   max(widening.exact_passes + 1 - @passes, 0)
 }
 
+// Until it's widened, a loop's ranges may shrink as well as grow, so their room doesn't count.
+pub spec fn Loop.room_left(self, widening: Widening) -> Int {
+  claim result >= 0
+
+  if @exact_passes_left(widening) == 0 { room_in(@latest.ranges) } else { 0 }
+}
+
 // Prepares `state` for another pass. Returns false if the latest pass has covered it already.
-pub fn Loop.repeat(edit self, edit state: State, changed: [Size], widening: Widening) -> Bool {
+// `ends_pass` is false where an outer loop enters this one again, since that runs no body.
+pub fn Loop.repeat(
+  edit self,
+  edit state: State,
+  ends_pass: Bool,
+  changed: [Size],
+  widening: Widening,
+) -> Bool {
   claim if result { @latest == state } else { @latest == (old self).latest }
   claim every memory: List<Cell> {
     if (old state).allows(memory) { @latest.allows(memory) }
   }
 
+  // Only a pass is counted, and nothing is widened while the count is within the exact passes.
+  claim @passes == (old @passes) + if result and ends_pass { 1 } else { 0 }
+  claim if @passes <= widening.exact_passes { state == old state }
+
   // Every pass uses up something that can't go below 0, so there can't be endless passes.
   claim @exact_passes_left(widening) <= (old self).exact_passes_left(widening)
-  claim if result {
-    @exact_passes_left(widening) < (old self).exact_passes_left(widening)
-      or room_in(@latest.ranges) < room_in((old self).latest.ranges)
-  }
+  claim @exact_passes_left(widening) < (old self).exact_passes_left(widening)
+    or @room_left(widening) < (old self).room_left(widening)
+    or (@room_left(widening) == (old self).room_left(widening) and not (result and ends_pass))
 
   // Creeping up to 2^64 would end too, but not in anyone's lifetime.
-  claim if result and (old self).exact_passes_left(widening) == 0 {
+  claim if result and @passes > widening.exact_passes {
     @latest.has_grown_from((old self).latest) and every slot in changed {
       slot < @latest.ranges.size
         and widening.has_jumped(@latest.ranges[slot], (old self).latest.ranges[slot])
     }
   }
 
-  is_widening = @passes > widening.exact_passes
+  passes = if ends_pass { @passes + 1 } else { @passes }
+  is_widening = passes > widening.exact_passes
   if is_widening {
     if edit @arrivals is some(arrivals) { arrivals.include(state) } else { @arrivals = state }
   }
@@ -122,7 +140,7 @@ pub fn Loop.repeat(edit self, edit state: State, changed: [Size], widening: Wide
   }
 
   @latest = state
-  @passes += 1
+  @passes = passes
   true
 }
 

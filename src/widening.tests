@@ -6,7 +6,9 @@ fn passes(widening: Widening, arrivals: [(Int, Int)]) -> List<Text> {
   var shown = List<Text>()
   for (low, high) in arrivals {
     var state = one_slot(low, high)
-    shown.push(if started.repeat(edit state, [0], widening) { "{state.ranges[0]}" } else { "done" })
+    shown.push(
+      if started.repeat(edit state, true, [0], widening) { "{state.ranges[0]}" } else { "done" }
+    )
   }
 
   shown
@@ -26,11 +28,22 @@ test "a bound stops beside a landmark" {
 test "widening goes no further than the widest types" {
   var started = Loop(one_slot(0, 0))
   var state = State([Range(-(1 << 62) - 1, (1 << 63) + 1)])
-  expect started.repeat(edit state, [0], Widening(0, []))
+  expect started.repeat(edit state, true, [0], Widening(0, []))
   expect state.ranges == [Range(-(1 << 63), (1 << 64) - 1)]
 }
 
 test "a slot that the loop doesn't change isn't widened" {
   var started = Loop(one_slot(0, 0)), state = one_slot(5, 5)
-  expect started.repeat(edit state, [], Widening(0, [])) and state == one_slot(0, 5)
+  expect started.repeat(edit state, true, [], Widening(0, [])) and state == one_slot(0, 5)
+}
+
+test "entering a loop again is no pass, but is widened once the exact passes are over" {
+  var started = Loop(one_slot(0, 0)), shown = List<Text>()
+  for (value, ends_pass) in [(10, false), (20, true), (30, false), (40, true), (70, false)] {
+    var state = one_slot(value, value)
+    expect started.repeat(edit state, ends_pass, [0], Widening(1, []))
+    shown.push("{state.ranges[0]}")
+  }
+
+  expect shown == ["10", "20", "30", "30..63", "30..127"]
 }

@@ -7,7 +7,7 @@ spec fn room_around(range: Range) -> Int {
     + max(highest_integer.value() - range.high.value(), 0)
 }
 
-pub spec fn room_in(ranges: [Range]) -> Int {
+spec fn room_in(ranges: [Range]) -> Int {
   claim result >= 0
 
   ranges.sum(range => room_around(range))
