@@ -114,7 +114,7 @@ Each function is first translated into a graph of small steps, whose meaning is 
 - test/hidden_methods.py has Go pass 800 tables to a method that an embedded imported type may hide. Whenever Go runs the other package's, the table has to keep its type's range, and the call mustn't be listed.
 - test/formatted_slices.py has Go format 800 slices at the end of random chains of helpers, errors and interfaces. Each function has to be refused or have exactly Go's result, and has to be followed if no formatting method is involved.
 - test/linked_variables.py has Go change some of 300 variables through `//go:linkname`. Those have to keep their types' ranges, and the others their initializers'.
-- test/run.sh holds forty helpers that each call the next twice to ten seconds, and tries a chain and a cycle of 10,000, and a table of 200,000.
+- test/run.sh holds forty helpers that each call the next twice to ten seconds, and tries a chain and a cycle of 10,000, a table of 200,000, and loops that are nested 51 deep.
 - test/package_level.py draws 600 package variables from another package's structs, generics and types, with each way to import it. There has to be a report, Go has to agree with every type in it, and each initializer that has an operation has to be listed.
 
 go/parser and go/types are trusted, except that go/types makes guesses about packages that aren't loaded. src/typecheck/guesses.go undoes the ones that are known, and there may be others.

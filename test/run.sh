@@ -61,6 +61,16 @@ expect_report 0 'Operations: 0 safe, 0 unproven.' deepest.go
 } > deepest.go
 expect_report 0 'Operations: 74980 safe, 0 unproven.' deepest.go
 
+# Loops are exact up to the passes that are asked for, however deeply they're nested.
+{
+  echo 'package p'
+  echo 'func grid() (t int32) { for range 300 { for range 300 { t++ } }; return }'
+  echo "func nest() (t int32) { for range 1024 { $(repeated 50 'for range 1 { ') t++ $(repeated 50 '}') }; return }"
+} > loops.go
+expect_report 0 'Operations: 1 safe, 0 unproven.' loops.go -f nest
+expect_report 0 'Operations: 1 safe, 0 unproven.' loops.go -f grid --exact-passes 90000
+expect_report 1 'Operations: 0 safe, 1 unproven.' loops.go -f grid --exact-passes 89999
+
 # Takes a count of helpers, and the body with which each calls the NEXT. Every one has a range.
 write_chain() {
   {
