@@ -1092,7 +1092,7 @@ func (t *translator) handOver(e ast.Expr, at int, to types.Type) {
 	}
 	_, holdsIntegers := t.inputType(from)
 	isUnknown := underlying(to) == types.Typ[types.Invalid]
-	if isUnknown && holdsIntegers || (isUnknown || types.IsInterface(to)) && slices.ContainsFunc(t.MethodNames(from), isRunByFmt) {
+	if isUnknown && holdsIntegers || (isUnknown || types.IsInterface(to)) && t.HasValueMethod(from, isRunByFmt) {
 		panic(t.refuse(e, "may be changed by a method that formats it"))
 	}
 }

@@ -830,7 +830,7 @@ test "a method is our own where no imported type is embedded above it" {
 
 const formatting = `
   import ("fmt"; "track")
-  type (Fault []int; Names []string; Reset []int; Twice []int; Cell int)
+  type (Fault []int; Names []string; Reset []int; Twice []int; List[T any] []T; Cell int)
   func (f Fault) Error() string { return "" }
   func (n Names) String() string { return "" }
   func (r *Reset) String() string { return "" }
@@ -839,7 +839,8 @@ const formatting = `
   func (c Cell) String() string { return "" }
   func same(f Fault, far track.Metres) Fault { return f }
   func keep(_ Fault, _ any) {}
-  var table Fault
+  func (l List[T]) GoString() string { return "" }
+  var (table Fault; list List[int])
   func f(f Fault, names Names, reset Reset, twice Twice, cells []Cell, far track.Metres) error {
   `
 
@@ -854,6 +855,7 @@ test "the reason points at a slice that may be changed as it's formatted" {
     (`_ = fmt.Errorf("%v", f[1:])`, "f[1:]"),
     (`_ = fmt.Errorf("%v", names)`, "names"),
     (`_ = fmt.Errorf("%v", twice)`, "twice"),
+    (`_ = fmt.Errorf("%v", list)`, "list"),
   )
   expect refusal("{formatting}{statement}; return nil }")
     == "`{slice}` may be changed by a method that formats it"

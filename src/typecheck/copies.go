@@ -65,16 +65,18 @@ func (p *Package) receiverKinds(method *types.Func) (takesValue, takesPointer bo
 	return takesValue, takesPointer
 }
 
-// MethodNames returns the methods that a slice or a pointer of this type may have, on any machine.
-func (p *Package) MethodNames(of types.Type) (names []string) {
-	all := types.NewMethodSet(types.NewPointer(pointee(of)))
-	for i := range all.Len() {
-		method := all.At(i).Obj().(*types.Func)
-		if takesValue, _ := p.receiverKinds(method); takesValue || is[*types.Pointer](of) {
-			names = append(names, method.Name())
+// HasValueMethod says whether the type declares a method with such a name, of which any copy takes a value.
+func (p *Package) HasValueMethod(of types.Type, isWanted func(name string) bool) bool {
+	if named, ok := types.Unalias(of).(*types.Named); ok {
+		for i := range named.NumMethods() {
+			if method := named.Origin().Method(i); isWanted(method.Name()) {
+				if takesValue, _ := p.receiverKinds(method); takesValue {
+					return true
+				}
+			}
 		}
 	}
-	return names
+	return false
 }
 
 // pointee returns the T of `*T`, and any other type as it is.
