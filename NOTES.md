@@ -1,8 +1,7 @@
 # Notes
 
 ## Open questions about the spec
-- **Should a variable that may be changed take its initializer's range?** Read to the letter, the ticket for tables says so. But after `decel[0] = 0` anywhere, that range would leave out a value that occurs, and a division by it would be called safe. Rules 1 and 3 come first, so such a variable keeps its type's range, and its row says `(none declared)`.
-- **Can an exported table be trusted?** Any package that imports it can change it, out of the checker's sight. So it counts as one that may be changed, except in package main. Declare its range, or don't export it.
+- **Should a declaration that's built for only some machines be trusted?** Build constraints are ignored, so one that's declared just once is taken to be built everywhere. But where its file is left out, a method that it hid, or a built-in such as `min`, runs in its place, against rule 9. Telling would mean reading build constraints and files' names. Until then, give the files of one machine at a time if the package has such a declaration.
 
 ## Rules that must always hold
 1. A range never leaves out a value that can occur for the inputs that I declared, through any depth of calls, even unproven ones.
@@ -19,7 +18,7 @@
 ## Other rules
 - A function is self-contained if it changes nothing outside itself, and calls only the package's own self-contained functions and methods, which are its *helpers*. Any other function is reported as not analyzed, and its operations are unproven.
 - Each direct call to one of the package's own functions or methods is an operation, even with constant arguments, in an initializer or in code that isn't analyzed.
-- A call's results come from its arguments' ranges, and are never cut down to the helper's declared ranges. A package's variable that a helper reads has the range in that helper's own input row, and isn't an input of its callers. A helper's own section doesn't depend on its callers.
+- A call's results come from its arguments' ranges, and are never cut down to the helper's declared ranges. A package's variable that a helper reads has the range in that helper's own input row, even one that I declare, and isn't an input of its callers. A helper's own section doesn't depend on its callers.
 - A call in a loop is followed at each pass. Its row, like any other, is worked out from its arguments' ranges over all the passes, and README.md's limit starts again for that.
 - What follows a call that can't return is never reached, taking a statement's operands from left to right. Its row has no results. A helper's `panic` doesn't make the call unproven.
 - A bool is 0 or 1 in a call's row too. An argument for which the helper has no input row, such as a text, an error or a parameter named `_`, is left out of the row, but the operations in it are judged.
@@ -34,6 +33,7 @@
 - A result is numbered by its place among all the function's results, but only those that hold integers are shown.
 - A package's variable is an input of each function that reads it. It may have a new value in its range at each reading.
 - Where I declare no range for it, it takes one from an initializer that's a constant or a literal of constants, unless it may be changed. `[4]int{}` has four elements, all 0. A constant from another package isn't known, and nor is the length of a slice that has one as a key.
+- A variable that may be changed keeps its type's range, and its row says `(none declared)`. An exported one counts as such, except in package main.
 - A variable may be changed if any given code assigns to it or to an element, even code that never runs or that assigns a value in the range. It also may if a pointer to it or a slice of it goes where the checker can't see that it's only read, which includes a helper that has a type error or no body. A slice whose elements may be changed keeps its literal's length, unless it's exported, linked, assigned to or has its address taken.
 - A variable is *linked* if it's the first name in a `//go:linkname`, in any given file. It may be changed, even in package main, and so may a table that it shares.
 - A method that's only run to format a message is judged in its own section alone, and is no part of a call's verdict.

@@ -60,8 +60,9 @@ A slice keeps its literal's length if only its elements may be changed. The chec
 - Errors that are named, come from a helper or are made by `errors.New` or `fmt.Errorf`. They can be kept in a local, returned, and compared with nil by `==` or `!=`, which may go either way.
 - Direct calls to the package's own functions and methods, its *helpers*, unless they're generic or variadic.
 - A function that uses anything else, such as a call through a value or an interface, a call or a constant from another package, a float, a struct, a pointer, `goto` or over 50,000 levels of nesting, is reported as not analyzed, and all its operations are unproven. So is one that can call itself, that's declared once for each machine, or that calls a function which isn't analyzed.
+- Build constraints are ignored, so what's declared just once is taken to be built on every machine. If it hides an embedded type's method or a built-in function on only some of them, review each machine's files separately.
 
-Each loop is followed pass by pass for its first 1,024 passes, and then widened until it settles. A pass is one run of its body, and an inner loop's are counted in all, so 32 inside 32 are just within that. If a total in a longer loop is unproven, raise `--exact-passes`. A single loop with hundreds of different constants and variables is slow however it's set, since a bound may stop at each constant: 100 such `case`s take under a second, and 400 take half a minute.
+Each loop is followed pass by pass for its first 1,024 passes, and then widened until it settles. A pass is one run of its body, and an inner loop's are counted in all, so 32 inside 32 are just within that. They're the passes that the ranges allow, which may be more than a real run makes. If a total in a longer loop is unproven, raise `--exact-passes`. A single loop with hundreds of different constants and variables is slow however it's set, since a bound may stop at each constant: 100 such `case`s take under a second, and 400 take half a minute.
 
 Ranges don't record how two variables are related. So `a - b` after `if a > b` may be unproven, and so is `s[i]` unless `i` is below the shortest length that `s` can have. All of an array's elements share one range.
 
@@ -85,7 +86,7 @@ Such a method could change a slice's elements. So a function isn't analyzed if i
 **The limit.** Each call in a reviewed function is followed 200 calls deep, and for 500,000 steps over all the passes of the loops around it. A step is roughly one operation, comparison or assignment in a helper, and counts once for each call that it's inside. A helper that's called again with the same ranges costs nothing. Past either limit, a call whose arguments keep to the helper's declared ranges takes its results and its verdict from the helper's own section, and any other may return anything in its type. So if such a call is too wide, declare ranges for its helper.
 
 ## What's proved, and what's tested
-Each function is first translated into a graph of small steps, whose meaning is written out in src/graph.stet, src/routine.stet and src/arithmetic.stet. The proofs are about that graph, and not about the Go source. So a mistake in reading or translating the Go can still make a verdict wrong, and REVIEWS.md has the ones that have been found.
+Each function is first translated into a graph of small steps, whose meaning is written out in src/graph.stet, src/routine.stet and src/arithmetic.stet. The proofs are about that graph, and not about the Go source. So a mistake in reading or translating the Go can still make a verdict wrong, and REVIEWS.md has the ones that reviews have found.
 
 **Proved** for every run of the graph, as long as each input stays in the range that its row shows. A package's variable that a helper reads has to stay in the range in the helper's own row, which its caller's section doesn't show.
 - Each operand, each value that's assigned and each value that's returned is in the range computed for it, however long the loops run and even after an overflow. That includes a call's arguments and results, through any depth of calls, even unproven ones and those past the limit on following calls. An operation that's said never to be reached never is.
@@ -97,6 +98,7 @@ Each function is first translated into a graph of small steps, whose meaning is 
 
 **Proved** of the checker:
 - Every loop settles, so carrying ranges through a graph and its helpers always comes to an end. How soon it ends, and that the checker doesn't panic, aren't proved.
+- The step that widens a loop changes nothing while its count of passes is within the limit. That it's told rightly when a pass has ended, and is given your `--exact-passes`, is only tested, on random nests of loops and on the built program.
 - Widening makes a bound that's still moving jump to one of a fixed list of stops, so it can't creep up one at a time. That every variable which the loop changes is widened is only tested.
 - A range of yours never drops or replaces an earlier one. There's no report if one names a function or an input that doesn't exist, or doesn't fit that input's type. The inputs of a function that isn't analyzed aren't checked. Each function is reviewed with the ranges that were checked.
 - The width of int that you ask for is handed to the code that reads Go. That each type then gets the right width is only tested.
@@ -117,4 +119,4 @@ Each function is first translated into a graph of small steps, whose meaning is 
 - test/run.sh holds forty helpers that each call the next twice to ten seconds, and tries a chain and a cycle of 10,000, a table of 200,000, and loops that are nested 51 deep.
 - test/package_level.py draws 600 package variables from another package's structs, generics and types, with each way to import it. There has to be a report, Go has to agree with every type in it, and each initializer that has an operation has to be listed.
 
-go/parser and go/types are trusted, except that go/types makes guesses about packages that aren't loaded. src/typecheck/guesses.go undoes the ones that are known, and there may be others.
+go/parser and go/types are trusted, except that go/types makes guesses about packages that aren't loaded, and about which copy of a function is built. In src/typecheck, guesses.go and copies.go undo the ones that are known, and there may be others.
