@@ -19,19 +19,21 @@ const calls = `
   var scaled = double
   `
 
-fn with_tool(scene: fn()) {
-  scenarios.run(
-    main,
-    autostart: false,
-    files: [
-      ("distance.go", distance),
-      ("calls.go", calls),
-      ("limits.go", "package p\nfunc Limits() (string, int8, int8) \{ return \"Nord\", 30, 90 }"),
-      ("broken.go", "package p\nfunc ("),
-      ("ranges", "Distance.seconds = 1..60\n"),
-    ],
-    scene,
-  )
+const samples: [(Str, [u8])] = [
+  ("distance.go", distance),
+  ("calls.go", calls),
+  ("ranges", "Distance.seconds = 1..60\n"),
+]
+
+// Runs the tool once, on a machine that has just these files.
+fn run(files: [(Str, [u8])], arguments: Str) -> CommandResult {
+  var finished: CommandResult? = none
+  scenarios.run(main, autostart: false, files: files, () => { finished = run_command(arguments) })
+  finished else panic("the scene has run")
+}
+
+fn refused(message: Str) -> CommandResult {
+  CommandResult { exit_code: 2, stderr: "range-evidence: {message}\n" }
 }
 
 test "the report shows each range, and lists what's unproven" with scenarios {
@@ -54,33 +56,26 @@ test "the report shows each range, and lists what's unproven" with scenarios {
     Operations: 3 safe, 1 unproven.
 
     """
-  with_tool(() => {
-    expect run_command("distance.go --ranges ranges -r Distance.speed=0..90")
-      == CommandResult { exit_code: 1, stdout }
-  })
+  expect run(samples, "distance.go --ranges ranges -r Distance.speed=0..90")
+    == CommandResult { exit_code: 1, stdout }
 }
 
 test "it exits with 0 only if everything is safe" with scenarios {
-  with_tool(() => {
-    expect run_command("distance.go --ranges ranges -r Distance.speed=1..90").exit_code == 0
-    expect run_command("distance.go --ranges ranges -r Distance.speed=1..900").exit_code == 1
-    expect run_command("calls.go -f double -r double.x=0..9").exit_code == 0
-    expect run_command("calls.go -f Nothing").exit_code == 1
-  })
+  expect run(samples, "distance.go --ranges ranges -r Distance.speed=1..90").exit_code == 0
+  expect run(samples, "distance.go --ranges ranges -r Distance.speed=1..900").exit_code == 1
+  expect run(samples, "calls.go -f double -r double.x=0..9").exit_code == 0
+  expect run(samples, "calls.go -f Nothing").exit_code == 1
 }
 
 test "an input with no range can be anything in its type" with scenarios {
-  with_tool(() => {
-    expect run_command("calls.go -f double --int-bits 32").stdout
-      .contains("input   x  int  -2147483648..2147483647 (none declared)\n")
-  })
+  expect run(samples, "calls.go -f double --int-bits 32").stdout
+    .contains("input   x  int  -2147483648..2147483647 (none declared)\n")
 }
 
 test "a result has the number that it has in the source" with scenarios {
-  with_tool(() => {
-    expect run_command("limits.go").stdout
-      .contains("  result  2  int8  30\n  result  3  int8  90\n")
-  })
+  source = "package p\nfunc Limits() (string, int8, int8) \{ return \"Nord\", 30, 90 }"
+  expect run([("limits.go", source)], "limits.go").stdout
+    .contains("  result  2  int8  30\n  result  3  int8  90\n")
 }
 
 test "the operations of a function that isn't analyzed are unproven" with scenarios {
@@ -96,33 +91,20 @@ test "the operations of a function that isn't analyzed are unproven" with scenar
     Operations: 0 safe, 1 unproven.
 
     """
-  with_tool(() => {
-    expect run_command("calls.go -f Twice") == CommandResult { exit_code: 1, stdout }
-  })
-}
-
-fn refused(message: Str) -> CommandResult {
-  CommandResult { exit_code: 2, stderr: "range-evidence: {message}\n" }
+  expect run(samples, "calls.go -f Twice") == CommandResult { exit_code: 1, stdout }
 }
 
 test "a mistake in the input gives no report" with scenarios {
-  with_tool(() => {
-    expect run_command("missing.go") == refused(`"missing.go": no such file or folder`)
-    expect run_command("broken.go") == refused("broken.go:2:7: expected ')', found 'EOF'")
-    expect run_command("calls.go -f Thrice") == refused("there's no function Thrice")
-    expect run_command("calls.go --ranges ranges")
-      == refused("ranges:1: there's no function Distance")
-    expect run_command("calls.go -r double.y=1")
-      == refused("--range double.y=1: double has no integer input y")
-    expect run_command("calls.go --int-bits 16").exit_code == 2
-    expect run_command("").exit_code == 2
-  })
-}
-
-fn expect_report(files: [(Str, [u8])], arguments: Str, exit_code: u8, stdout: Str) {
-  scenarios.run(main, autostart: false, files: files, () => {
-    expect run_command(arguments) == CommandResult { exit_code, stdout }
-  })
+  expect run([], "missing.go") == refused(`"missing.go": no such file or folder`)
+  expect run([("broken.go", "package p\nfunc (")], "broken.go")
+    == refused("broken.go:2:7: expected ')', found 'EOF'")
+  expect run(samples, "calls.go -f Thrice") == refused("there's no function Thrice")
+  expect run(samples, "calls.go --ranges ranges")
+    == refused("ranges:1: there's no function Distance")
+  expect run(samples, "calls.go -r double.y=1")
+    == refused("--range double.y=1: double has no integer input y")
+  expect run(samples, "calls.go --int-bits 16").exit_code == 2
+  expect run([], "").exit_code == 2
 }
 
 test "a helper in another file is followed, and keeps its own section" with scenarios {
@@ -158,7 +140,8 @@ test "a helper in another file is followed, and keeps its own section" with scen
 
     """
   arguments = "p.go units.go -r toCmS.kmh=0..320 -r Margin.v=0..160"
-  expect_report([("p.go", source), ("units.go", units)], arguments, 0, stdout)
+  expect run([("p.go", source), ("units.go", units)], arguments)
+    == CommandResult { exit_code: 0, stdout }
 }
 
 test "an argument outside the helper's range is unproven, and its result isn't cut down"
@@ -193,7 +176,8 @@ test "an argument outside the helper's range is unproven, and its result isn't c
 
     """
   arguments = "p.go units.go -f Margin -r toCmS.kmh=0..320 -r Margin.v=0..1200"
-  expect_report([("p.go", source), ("units.go", units)], arguments, 1, stdout)
+  expect run([("p.go", source), ("units.go", units)], arguments)
+    == CommandResult { exit_code: 1, stdout }
 }
 
 test "a call says which operation it reaches, however deep" with scenarios {
@@ -228,7 +212,7 @@ test "a call says which operation it reaches, however deep" with scenarios {
 
     """
   arguments = "p.go -f Moving -f Standing -r Moving.m=0..99 -r Standing.m=0..99"
-  expect_report([("p.go", source)], arguments, 1, stdout)
+  expect run([("p.go", source)], arguments) == CommandResult { exit_code: 1, stdout }
 }
 
 test "a helper's results and its error are assigned" with scenarios {
@@ -272,7 +256,7 @@ test "a helper's results and its error are assigned" with scenarios {
 
     """
   arguments = "p.go -f Clock -r Clock.d=-5000000001..3599999999999"
-  expect_report([("p.go", source)], arguments, 0, stdout)
+  expect run([("p.go", source)], arguments) == CommandResult { exit_code: 0, stdout }
 }
 
 test "a method's row has its receiver, and a slice's elements and length" with scenarios {
@@ -307,7 +291,7 @@ test "a method's row has its receiver, and a slice's elements and length" with s
 
     """
   arguments = "p.go -f Gain -r Metres.Plus.overlap=10..20 -r Metres.Plus.len(extra)=1..8 -r Gain.m=100 -r Gain.steps=1..5 -r Gain.len(steps)=1..9"
-  expect_report([("p.go", source)], arguments, 1, stdout)
+  expect run([("p.go", source)], arguments) == CommandResult { exit_code: 1, stdout }
 }
 
 test "recursion leaves a function and its callers not analyzed" with scenarios {
@@ -350,7 +334,7 @@ test "recursion leaves a function and its callers not analyzed" with scenarios {
 
     """
   arguments = "p.go"
-  expect_report([("p.go", source)], arguments, 1, stdout)
+  expect run([("p.go", source)], arguments) == CommandResult { exit_code: 1, stdout }
 }
 
 test "a call in a loop is followed at each pass" with scenarios {
@@ -379,7 +363,7 @@ test "a call in a loop is followed at each pass" with scenarios {
 
     """
   arguments = "p.go -f Route -r Route.sections=50..2800"
-  expect_report([("p.go", source)], arguments, 0, stdout)
+  expect run([("p.go", source)], arguments) == CommandResult { exit_code: 0, stdout }
 }
 
 test "what follows a call that can't return is never reached" with scenarios {
@@ -415,7 +399,7 @@ test "what follows a call that can't return is never reached" with scenarios {
 
     """
   arguments = "p.go -f Headway -r Headway.speed=0"
-  expect_report([("p.go", source)], arguments, 0, stdout)
+  expect run([("p.go", source)], arguments) == CommandResult { exit_code: 0, stdout }
 }
 
 test "a table has the range of its initializer" with scenarios {
@@ -444,7 +428,7 @@ test "a table has the range of its initializer" with scenarios {
 
     """
   arguments = "p.go -r Braking.v=0..8888 -r Braking.class=0..3"
-  expect_report([("p.go", source)], arguments, 0, stdout)
+  expect run([("p.go", source)], arguments) == CommandResult { exit_code: 0, stdout }
 }
 
 test "an integer or a bool has its initializer's one value, from any file" with scenarios {
@@ -489,7 +473,8 @@ test "an integer or a bool has its initializer's one value, from any file" with 
 
     """
   arguments = "p.go settings.go -r Stop.m=0..1000"
-  expect_report([("p.go", source), ("settings.go", settings)], arguments, 0, stdout)
+  expect run([("p.go", source), ("settings.go", settings)], arguments)
+    == CommandResult { exit_code: 0, stdout }
 }
 
 test "an element that a literal leaves out counts as 0" with scenarios {
@@ -535,7 +520,7 @@ test "an element that a literal leaves out counts as 0" with scenarios {
 
     """
   arguments = "p.go -r Keyed.i=0..3 -r Short.i=0..2 -r Full.i=0..1"
-  expect_report([("p.go", source)], arguments, 1, stdout)
+  expect run([("p.go", source)], arguments) == CommandResult { exit_code: 1, stdout }
 }
 
 test "a range that's declared for a table is for that function alone" with scenarios {
@@ -568,7 +553,7 @@ test "a range that's declared for a table is for that function alone" with scena
 
     """
   arguments = "p.go -r rate.i=0..1 -r Worn.i=0..1 -r Worn.rates=10..20"
-  expect_report([("p.go", source)], arguments, 0, stdout)
+  expect run([("p.go", source)], arguments) == CommandResult { exit_code: 0, stdout }
 }
 
 test "a variable with no initializer, another kind or no elements has its type's range"
@@ -600,7 +585,7 @@ test "a variable with no initializer, another kind or no elements has its type's
 
     """
   arguments = "p.go"
-  expect_report([("p.go", source)], arguments, 0, stdout)
+  expect run([("p.go", source)], arguments) == CommandResult { exit_code: 0, stdout }
 }
 
 test "a helper has its table's range, even if it has no section" with scenarios {
@@ -634,7 +619,8 @@ test "a helper has its table's range, even if it has no section" with scenarios 
 
     """
   arguments = "p.go tables.go -f Time -r Time.m=0..50000 -r Time.i=0..2"
-  expect_report([("p.go", source), ("tables.go", tables)], arguments, 0, stdout)
+  expect run([("p.go", source), ("tables.go", tables)], arguments)
+    == CommandResult { exit_code: 0, stdout }
 }
 
 test "a table that other code changes doesn't make a division safe" with scenarios {
@@ -662,7 +648,7 @@ test "a table that other code changes doesn't make a division safe" with scenari
     Operations: 1 safe, 1 unproven.
 
     """
-  expect_report([("p.go", source)], "p.go -f Time", 1, stdout)
+  expect run([("p.go", source)], "p.go -f Time") == CommandResult { exit_code: 1, stdout }
 }
 
 test "a slice has its literal's elements and length" with scenarios {
@@ -694,7 +680,7 @@ test "a slice has its literal's elements and length" with scenarios {
 
     """
   arguments = "p.go"
-  expect_report([("p.go", source)], arguments, 0, stdout)
+  expect run([("p.go", source)], arguments) == CommandResult { exit_code: 0, stdout }
 }
 
 test "a slice's elements and its length are taken separately" with scenarios {
@@ -727,7 +713,7 @@ test "a slice's elements and its length are taken separately" with scenarios {
     """
   arguments =
     "p.go -r Steeper.i=0..4 -r Steeper.grades=-60..60 -r Longer.i=0..7 -r Longer.len(grades)=8..9"
-  expect_report([("p.go", source)], arguments, 0, stdout)
+  expect run([("p.go", source)], arguments) == CommandResult { exit_code: 0, stdout }
 }
 
 test "a call to a method that's declared for each machine isn't followed" with scenarios {
@@ -767,12 +753,8 @@ test "a call to a method that's declared for each machine isn't followed" with s
     """
   copies = each("step_arm.go step_other.go", "step_other.go step_arm.go")
   arguments = "p.go {copies} -f Pace"
-  expect_report(
-    [("p.go", source), ("step_arm.go", arm), ("step_other.go", other)],
-    arguments,
-    1,
-    stdout,
-  )
+  expect run([("p.go", source), ("step_arm.go", arm), ("step_other.go", other)], arguments)
+    == CommandResult { exit_code: 1, stdout }
 }
 
 test "a table may be changed by a method that's declared for each machine" with scenarios {
@@ -818,12 +800,8 @@ test "a table may be changed by a method that's declared for each machine" with 
     """
   copies = each("tune_arm.go tune_other.go", "tune_other.go tune_arm.go")
   arguments = "p.go {copies} -f Stop -r Stop.v=0..900"
-  expect_report(
-    [("p.go", source), ("tune_arm.go", arm), ("tune_other.go", other)],
-    arguments,
-    1,
-    stdout,
-  )
+  expect run([("p.go", source), ("tune_arm.go", arm), ("tune_other.go", other)], arguments)
+    == CommandResult { exit_code: 1, stdout }
 }
 
 test "a table may be changed by a method that an embedded imported struct hides" with scenarios {
@@ -870,7 +848,7 @@ test "a table may be changed by a method that an embedded imported struct hides"
 
     """
   arguments = "p.go -f Stop -r Stop.v=0..900"
-  expect_report([("p.go", source)], arguments, 1, stdout)
+  expect run([("p.go", source)], arguments) == CommandResult { exit_code: 1, stdout }
 }
 
 test "a function that formats a slice with a String method isn't analyzed" with scenarios {
@@ -911,7 +889,7 @@ test "a function that formats a slice with a String method isn't analyzed" with 
 
     """
   arguments = "p.go -f Time -r Time.p=5..320 -r Time.len(p)=1..8"
-  expect_report([("p.go", source)], arguments, 1, stdout)
+  expect run([("p.go", source)], arguments) == CommandResult { exit_code: 1, stdout }
 }
 
 test "a function that uses a slice as an error isn't analyzed, nor is its caller" with scenarios {
@@ -953,7 +931,7 @@ test "a function that uses a slice as an error isn't analyzed, nor is its caller
 
     """
   arguments = "p.go -f fault -f Time -r Time.f=5..320 -r Time.len(f)=1..8"
-  expect_report([("p.go", source)], arguments, 1, stdout)
+  expect run([("p.go", source)], arguments) == CommandResult { exit_code: 1, stdout }
 }
 
 test "an integer with a String method, and a slice with none, are followed" with scenarios {
@@ -990,7 +968,7 @@ test "an integer with a String method, and a slice with none, are followed" with
 
     """
   arguments = "p.go -f Time -r Time.m=0..3600 -r Time.s=5..320 -r Time.len(s)=1..8"
-  expect_report([("p.go", source)], arguments, 0, stdout)
+  expect run([("p.go", source)], arguments) == CommandResult { exit_code: 0, stdout }
 }
 
 test "a variable that's named by go:linkname may be changed, and so may its length" with scenarios {
@@ -1032,16 +1010,15 @@ test "a variable that's named by go:linkname may be changed, and so may its leng
 
     """
   arguments = "p.go link.go"
-  expect_report([("p.go", source), ("link.go", link)], arguments, 1, stdout)
+  expect run([("p.go", source), ("link.go", link)], arguments)
+    == CommandResult { exit_code: 1, stdout }
 }
 
 test "a range that's declared for a linked variable comes first" with scenarios {
   source =
     "package p\n//go:linkname rate\nvar rate uint8 = 5\nfunc Share() uint8 \{ return 9 / rate }"
-  scenarios.run(main, autostart: false, files: [("p.go", source)], () => {
-    expect run_command("p.go").exit_code == 1
-    expect run_command("p.go -r Share.rate=1..9").exit_code == 0
-  })
+  expect run([("p.go", source)], "p.go").exit_code == 1
+  expect run([("p.go", source)], "p.go -r Share.rate=1..9").exit_code == 0
 }
 
 test "an inner loop that makes 1,024 passes in all isn't widened" with scenarios {
@@ -1074,5 +1051,5 @@ test "an inner loop that makes 1,024 passes in all isn't widened" with scenarios
 
     """
   arguments = "p.go -r Total.a=0..2800"
-  expect_report([("p.go", source)], arguments, 0, stdout)
+  expect run([("p.go", source)], arguments) == CommandResult { exit_code: 0, stdout }
 }
