@@ -36,6 +36,8 @@ fn refused(message: Str) -> CommandResult {
   CommandResult { exit_code: 2, stderr: "range-evidence: {message}\n" }
 }
 
+// The report, the options and the exit code
+
 test "the report shows each range, and lists what's unproven" with scenarios {
   stdout = """
     Distance (distance.go:3)
@@ -106,6 +108,43 @@ test "a mistake in the input gives no report" with scenarios {
   expect run(samples, "calls.go --int-bits 16").exit_code == 2
   expect run([], "").exit_code == 2
 }
+
+// Operations, branches and loops
+
+test "an inner loop that makes 1,024 passes in all isn't widened" with scenarios {
+  source = `
+    package p
+
+    func Total(a [256][4]int32) (t int32) {
+     for i := range a {
+      for j := range a[i] {
+       t += a[i][j]
+      }
+     }
+     return t
+    }
+    `
+  stdout = """
+    Total (p.go:3)
+      input   a           [256][4]int32  0..2800
+      local   t (line 3)  int32          0..2867200
+      local   i (line 4)  int            0..255
+      local   j (line 5)  int            0..3
+      result  1           int32          0..2867200
+      safe  5:19  index     a[i]          0..255 fits length 256
+      safe  6:6   addition  t += a[i][j]  (0..2864400) + (0..2800) = 0..2867200 fits int32
+      safe  6:10  index     a[i]          0..255 fits length 256
+      safe  6:13  index     a[i][j]       0..3 fits length 4
+
+    Functions: 1 analyzed, 0 not analyzed. An int has 64 bits.
+    Operations: 4 safe, 0 unproven.
+
+    """
+  arguments = "p.go -r Total.a=0..2800"
+  expect run([("p.go", source)], arguments) == CommandResult { exit_code: 0, stdout }
+}
+
+// Calls
 
 test "a helper in another file is followed, and keeps its own section" with scenarios {
   source = `
@@ -294,49 +333,6 @@ test "a method's row has its receiver, and a slice's elements and length" with s
   expect run([("p.go", source)], arguments) == CommandResult { exit_code: 1, stdout }
 }
 
-test "recursion leaves a function and its callers not analyzed" with scenarios {
-  source = `
-    package p
-
-    var common = gcd(12, 18)
-
-    func gcd(a, b uint32) uint32 {
-     if b == 0 {
-      return a
-     }
-     return gcd(b, a%b)
-    }
-
-    func Period(n uint32) uint32 { return 60 / gcd(n, 60) }
-    `
-  stdout = """
-    var common (p.go:3)
-      not analyzed, because of line 3: it's outside any declared function
-      unproven  3:17  call  gcd(12, 18)  not analyzed
-
-    gcd (p.go:5)
-      not analyzed, because of line 9: `gcd(b, a%b)` is recursive
-      unproven  9:12  call       gcd(b, a%b)  not analyzed
-      unproven  9:17  remainder  a%b          not analyzed
-
-    Period (p.go:12)
-      not analyzed, because of line 12: `gcd(n, 60)` calls gcd, which isn't analyzed
-      unproven  12:42  division  60 / gcd(n, 60)  not analyzed
-      unproven  12:47  call      gcd(n, 60)       not analyzed
-
-    Not shown safe:
-      p.go:3:5: var common isn't analyzed: it's outside any declared function
-      p.go:9:9: gcd isn't analyzed: `gcd(b, a%b)` is recursive
-      p.go:12:44: Period isn't analyzed: `gcd(n, 60)` calls gcd, which isn't analyzed
-
-    Functions: 0 analyzed, 3 not analyzed. An int has 64 bits.
-    Operations: 0 safe, 5 unproven.
-
-    """
-  arguments = "p.go"
-  expect run([("p.go", source)], arguments) == CommandResult { exit_code: 1, stdout }
-}
-
 test "a call in a loop is followed at each pass" with scenarios {
   source = `
     package p
@@ -401,6 +397,92 @@ test "what follows a call that can't return is never reached" with scenarios {
   arguments = "p.go -f Headway -r Headway.speed=0"
   expect run([("p.go", source)], arguments) == CommandResult { exit_code: 0, stdout }
 }
+
+test "recursion leaves a function and its callers not analyzed" with scenarios {
+  source = `
+    package p
+
+    var common = gcd(12, 18)
+
+    func gcd(a, b uint32) uint32 {
+     if b == 0 {
+      return a
+     }
+     return gcd(b, a%b)
+    }
+
+    func Period(n uint32) uint32 { return 60 / gcd(n, 60) }
+    `
+  stdout = """
+    var common (p.go:3)
+      not analyzed, because of line 3: it's outside any declared function
+      unproven  3:17  call  gcd(12, 18)  not analyzed
+
+    gcd (p.go:5)
+      not analyzed, because of line 9: `gcd(b, a%b)` is recursive
+      unproven  9:12  call       gcd(b, a%b)  not analyzed
+      unproven  9:17  remainder  a%b          not analyzed
+
+    Period (p.go:12)
+      not analyzed, because of line 12: `gcd(n, 60)` calls gcd, which isn't analyzed
+      unproven  12:42  division  60 / gcd(n, 60)  not analyzed
+      unproven  12:47  call      gcd(n, 60)       not analyzed
+
+    Not shown safe:
+      p.go:3:5: var common isn't analyzed: it's outside any declared function
+      p.go:9:9: gcd isn't analyzed: `gcd(b, a%b)` is recursive
+      p.go:12:44: Period isn't analyzed: `gcd(n, 60)` calls gcd, which isn't analyzed
+
+    Functions: 0 analyzed, 3 not analyzed. An int has 64 bits.
+    Operations: 0 safe, 5 unproven.
+
+    """
+  arguments = "p.go"
+  expect run([("p.go", source)], arguments) == CommandResult { exit_code: 1, stdout }
+}
+
+test "a call to a method that's declared for each machine isn't followed" with scenarios {
+  source = `
+    package p
+
+    type Metres int32
+
+    func Pace(m Metres) int32 { return 3600 / m.Step() }
+    `
+  arm = `
+    //go:build arm
+
+    package p
+
+    func (m Metres) Step() int32 { return 4 }
+    `
+  other = `
+    //go:build !arm
+
+    package p
+
+    func (m Metres) Step() int32 { return 0 }
+    `
+  stdout = """
+    Pace (p.go:5)
+      not analyzed, because of line 5: `m.Step()` calls Metres.Step, which isn't analyzed
+      unproven  5:41  division  3600 / m.Step()  not analyzed
+      unproven  5:49  call      m.Step()         not analyzed
+
+    Not shown safe:
+      p.go:5:43: Pace isn't analyzed: `m.Step()` calls Metres.Step, which isn't analyzed
+
+    Functions: 0 analyzed, 1 not analyzed. An int has 64 bits.
+    Operations: 0 safe, 2 unproven.
+
+    """
+  copies = each("step_arm.go step_other.go", "step_other.go step_arm.go")
+  arguments = "p.go {copies} -f Pace"
+  expect run([("p.go", source), ("step_arm.go", arm), ("step_other.go", other)], arguments)
+    == CommandResult { exit_code: 1, stdout }
+}
+
+// Tables that take their initializers' ranges
 
 test "a table has the range of its initializer" with scenarios {
   source = `
@@ -523,36 +605,35 @@ test "an element that a literal leaves out counts as 0" with scenarios {
   expect run([("p.go", source)], arguments) == CommandResult { exit_code: 1, stdout }
 }
 
-test "a range that's declared for a table is for that function alone" with scenarios {
+test "a slice has its literal's elements and length" with scenarios {
   source = `
     package p
 
-    var rates = [2]int16{40, 120}
+    var steps = []uint8{30, 60, 80}
 
-    func rate(i int) int16 { return rates[i] }
-
-    func Worn(i int) int16 { return rate(i) - rates[i] }
+    func Total() (t uint8) {
+     for i := 0; i < len(steps); i++ {
+      t += steps[i]
+     }
+     return t
+    }
     `
   stdout = """
-    rate (p.go:5)
-      input   i      int       0..1
-      input   rates  [2]int16  40..120 (from its initializer)
-      result  1      int16     40..120
-      safe  5:38  index  rates[i]  0..1 fits length 2
+    Total (p.go:5)
+      input   steps       []uint8  30..80 (from its initializer)
+      input   len(steps)  int      3 (from its initializer)
+      local   t (line 5)  uint8    0..240
+      local   i (line 6)  int      0..3
+      result  1           uint8    90..240
+      safe  6:31  addition  i++            (0..2) + 1 = 1..3 fits int64
+      safe  7:5   addition  t += steps[i]  (0..160) + (30..80) = 30..240 fits uint8
+      safe  7:13  index     steps[i]       0..2 fits length 3
 
-    Worn (p.go:7)
-      input   i      int       0..1
-      input   rates  [2]int16  10..20
-      result  1      int16     20..110
-      safe  7:37  call         rate(i)             rate(0..1) = 40..120
-      safe  7:41  subtraction  rate(i) - rates[i]  (40..120) - (10..20) = 20..110 fits int16
-      safe  7:48  index        rates[i]            0..1 fits length 2
-
-    Functions: 2 analyzed, 0 not analyzed. An int has 64 bits.
-    Operations: 4 safe, 0 unproven.
+    Functions: 1 analyzed, 0 not analyzed. An int has 64 bits.
+    Operations: 3 safe, 0 unproven.
 
     """
-  arguments = "p.go -r rate.i=0..1 -r Worn.i=0..1 -r Worn.rates=10..20"
+  arguments = "p.go"
   expect run([("p.go", source)], arguments) == CommandResult { exit_code: 0, stdout }
 }
 
@@ -623,63 +704,36 @@ test "a helper has its table's range, even if it has no section" with scenarios 
     == CommandResult { exit_code: 0, stdout }
 }
 
-test "a table that other code changes doesn't make a division safe" with scenarios {
+test "a range that's declared for a table is for that function alone" with scenarios {
   source = `
     package p
 
-    var decel = [2]uint8{50, 70}
+    var rates = [2]int16{40, 120}
 
-    func Time(v uint8) uint8 { return v / decel[0] }
+    func rate(i int) int16 { return rates[i] }
 
-    func Release() { decel[0] = 0 }
+    func Worn(i int) int16 { return rate(i) - rates[i] }
     `
   stdout = """
-    Time (p.go:5)
-      input   v      uint8     0..255 (none declared)
-      input   decel  [2]uint8  0..255 (none declared)
-      result  1      uint8     0..255
-      unproven  5:37  division  v / decel[0]  (0..255) / (0..255) = 0..255 but the divisor may be 0
-      safe      5:44  index     decel[0]      0 fits length 2
+    rate (p.go:5)
+      input   i      int       0..1
+      input   rates  [2]int16  40..120 (from its initializer)
+      result  1      int16     40..120
+      safe  5:38  index  rates[i]  0..1 fits length 2
 
-    Not shown safe:
-      p.go:5:37: division `v / decel[0]`: (0..255) / (0..255) = 0..255 but the divisor may be 0
+    Worn (p.go:7)
+      input   i      int       0..1
+      input   rates  [2]int16  10..20
+      result  1      int16     20..110
+      safe  7:37  call         rate(i)             rate(0..1) = 40..120
+      safe  7:41  subtraction  rate(i) - rates[i]  (40..120) - (10..20) = 20..110 fits int16
+      safe  7:48  index        rates[i]            0..1 fits length 2
 
-    Functions: 1 analyzed, 0 not analyzed. An int has 64 bits.
-    Operations: 1 safe, 1 unproven.
-
-    """
-  expect run([("p.go", source)], "p.go -f Time") == CommandResult { exit_code: 1, stdout }
-}
-
-test "a slice has its literal's elements and length" with scenarios {
-  source = `
-    package p
-
-    var steps = []uint8{30, 60, 80}
-
-    func Total() (t uint8) {
-     for i := 0; i < len(steps); i++ {
-      t += steps[i]
-     }
-     return t
-    }
-    `
-  stdout = """
-    Total (p.go:5)
-      input   steps       []uint8  30..80 (from its initializer)
-      input   len(steps)  int      3 (from its initializer)
-      local   t (line 5)  uint8    0..240
-      local   i (line 6)  int      0..3
-      result  1           uint8    90..240
-      safe  6:31  addition  i++            (0..2) + 1 = 1..3 fits int64
-      safe  7:5   addition  t += steps[i]  (0..160) + (30..80) = 30..240 fits uint8
-      safe  7:13  index     steps[i]       0..2 fits length 3
-
-    Functions: 1 analyzed, 0 not analyzed. An int has 64 bits.
-    Operations: 3 safe, 0 unproven.
+    Functions: 2 analyzed, 0 not analyzed. An int has 64 bits.
+    Operations: 4 safe, 0 unproven.
 
     """
-  arguments = "p.go"
+  arguments = "p.go -r rate.i=0..1 -r Worn.i=0..1 -r Worn.rates=10..20"
   expect run([("p.go", source)], arguments) == CommandResult { exit_code: 0, stdout }
 }
 
@@ -716,45 +770,34 @@ test "a slice's elements and its length are taken separately" with scenarios {
   expect run([("p.go", source)], arguments) == CommandResult { exit_code: 0, stdout }
 }
 
-test "a call to a method that's declared for each machine isn't followed" with scenarios {
+// Tables that may be changed
+
+test "a table that other code changes doesn't make a division safe" with scenarios {
   source = `
     package p
 
-    type Metres int32
+    var decel = [2]uint8{50, 70}
 
-    func Pace(m Metres) int32 { return 3600 / m.Step() }
-    `
-  arm = `
-    //go:build arm
+    func Time(v uint8) uint8 { return v / decel[0] }
 
-    package p
-
-    func (m Metres) Step() int32 { return 4 }
-    `
-  other = `
-    //go:build !arm
-
-    package p
-
-    func (m Metres) Step() int32 { return 0 }
+    func Release() { decel[0] = 0 }
     `
   stdout = """
-    Pace (p.go:5)
-      not analyzed, because of line 5: `m.Step()` calls Metres.Step, which isn't analyzed
-      unproven  5:41  division  3600 / m.Step()  not analyzed
-      unproven  5:49  call      m.Step()         not analyzed
+    Time (p.go:5)
+      input   v      uint8     0..255 (none declared)
+      input   decel  [2]uint8  0..255 (none declared)
+      result  1      uint8     0..255
+      unproven  5:37  division  v / decel[0]  (0..255) / (0..255) = 0..255 but the divisor may be 0
+      safe      5:44  index     decel[0]      0 fits length 2
 
     Not shown safe:
-      p.go:5:43: Pace isn't analyzed: `m.Step()` calls Metres.Step, which isn't analyzed
+      p.go:5:37: division `v / decel[0]`: (0..255) / (0..255) = 0..255 but the divisor may be 0
 
-    Functions: 0 analyzed, 1 not analyzed. An int has 64 bits.
-    Operations: 0 safe, 2 unproven.
+    Functions: 1 analyzed, 0 not analyzed. An int has 64 bits.
+    Operations: 1 safe, 1 unproven.
 
     """
-  copies = each("step_arm.go step_other.go", "step_other.go step_arm.go")
-  arguments = "p.go {copies} -f Pace"
-  expect run([("p.go", source), ("step_arm.go", arm), ("step_other.go", other)], arguments)
-    == CommandResult { exit_code: 1, stdout }
+  expect run([("p.go", source)], "p.go -f Time") == CommandResult { exit_code: 1, stdout }
 }
 
 test "a table may be changed by a method that's declared for each machine" with scenarios {
@@ -850,6 +893,58 @@ test "a table may be changed by a method that an embedded imported struct hides"
   arguments = "p.go -f Stop -r Stop.v=0..900"
   expect run([("p.go", source)], arguments) == CommandResult { exit_code: 1, stdout }
 }
+
+test "a variable that's named by go:linkname may be changed, and so may its length" with scenarios {
+  source = `
+    package p
+
+    var rate uint8 = 5
+    var steps = []uint8{30, 60}
+    var base uint8 = 100
+
+    func Share() uint8 { return base / rate }
+    func Count() int   { return len(steps) }
+    `
+  link = `
+    package p
+
+    import _ "unsafe"
+
+    //go:linkname rate
+    //go:linkname steps
+    `
+  stdout = """
+    Share (p.go:7)
+      input   base  uint8  100 (from its initializer)
+      input   rate  uint8  0..255 (none declared)
+      result  1     uint8  0..100
+      unproven  7:34  division  base / rate  100 / (0..255) = 0..100 but the divisor may be 0
+
+    Count (p.go:8)
+      input   steps       []uint8  0..255 (none declared)
+      input   len(steps)  int      0..9223372036854775807 (none declared)
+      result  1           int      0..9223372036854775807
+
+    Not shown safe:
+      p.go:7:34: division `base / rate`: 100 / (0..255) = 0..100 but the divisor may be 0
+
+    Functions: 2 analyzed, 0 not analyzed. An int has 64 bits.
+    Operations: 0 safe, 1 unproven.
+
+    """
+  arguments = "p.go link.go"
+  expect run([("p.go", source), ("link.go", link)], arguments)
+    == CommandResult { exit_code: 1, stdout }
+}
+
+test "a range that's declared for a linked variable comes first" with scenarios {
+  source =
+    "package p\n//go:linkname rate\nvar rate uint8 = 5\nfunc Share() uint8 \{ return 9 / rate }"
+  expect run([("p.go", source)], "p.go").exit_code == 1
+  expect run([("p.go", source)], "p.go -r Share.rate=1..9").exit_code == 0
+}
+
+// Formatted slices
 
 test "a function that formats a slice with a String method isn't analyzed" with scenarios {
   source = `
@@ -968,88 +1063,5 @@ test "an integer with a String method, and a slice with none, are followed" with
 
     """
   arguments = "p.go -f Time -r Time.m=0..3600 -r Time.s=5..320 -r Time.len(s)=1..8"
-  expect run([("p.go", source)], arguments) == CommandResult { exit_code: 0, stdout }
-}
-
-test "a variable that's named by go:linkname may be changed, and so may its length" with scenarios {
-  source = `
-    package p
-
-    var rate uint8 = 5
-    var steps = []uint8{30, 60}
-    var base uint8 = 100
-
-    func Share() uint8 { return base / rate }
-    func Count() int   { return len(steps) }
-    `
-  link = `
-    package p
-
-    import _ "unsafe"
-
-    //go:linkname rate
-    //go:linkname steps
-    `
-  stdout = """
-    Share (p.go:7)
-      input   base  uint8  100 (from its initializer)
-      input   rate  uint8  0..255 (none declared)
-      result  1     uint8  0..100
-      unproven  7:34  division  base / rate  100 / (0..255) = 0..100 but the divisor may be 0
-
-    Count (p.go:8)
-      input   steps       []uint8  0..255 (none declared)
-      input   len(steps)  int      0..9223372036854775807 (none declared)
-      result  1           int      0..9223372036854775807
-
-    Not shown safe:
-      p.go:7:34: division `base / rate`: 100 / (0..255) = 0..100 but the divisor may be 0
-
-    Functions: 2 analyzed, 0 not analyzed. An int has 64 bits.
-    Operations: 0 safe, 1 unproven.
-
-    """
-  arguments = "p.go link.go"
-  expect run([("p.go", source), ("link.go", link)], arguments)
-    == CommandResult { exit_code: 1, stdout }
-}
-
-test "a range that's declared for a linked variable comes first" with scenarios {
-  source =
-    "package p\n//go:linkname rate\nvar rate uint8 = 5\nfunc Share() uint8 \{ return 9 / rate }"
-  expect run([("p.go", source)], "p.go").exit_code == 1
-  expect run([("p.go", source)], "p.go -r Share.rate=1..9").exit_code == 0
-}
-
-test "an inner loop that makes 1,024 passes in all isn't widened" with scenarios {
-  source = `
-    package p
-
-    func Total(a [256][4]int32) (t int32) {
-     for i := range a {
-      for j := range a[i] {
-       t += a[i][j]
-      }
-     }
-     return t
-    }
-    `
-  stdout = """
-    Total (p.go:3)
-      input   a           [256][4]int32  0..2800
-      local   t (line 3)  int32          0..2867200
-      local   i (line 4)  int            0..255
-      local   j (line 5)  int            0..3
-      result  1           int32          0..2867200
-      safe  5:19  index     a[i]          0..255 fits length 256
-      safe  6:6   addition  t += a[i][j]  (0..2864400) + (0..2800) = 0..2867200 fits int32
-      safe  6:10  index     a[i]          0..255 fits length 256
-      safe  6:13  index     a[i][j]       0..3 fits length 4
-
-    Functions: 1 analyzed, 0 not analyzed. An int has 64 bits.
-    Operations: 4 safe, 0 unproven.
-
-    """
-  arguments = "p.go -r Total.a=0..2800"
   expect run([("p.go", source)], arguments) == CommandResult { exit_code: 0, stdout }
 }
