@@ -96,6 +96,53 @@ test "the operations of a function that isn't analyzed are unproven" with scenar
   expect run(samples, "calls.go -f Twice") == CommandResult { exit_code: 1, stdout }
 }
 
+test "an import or a type error stops only the code that depends on it" with scenarios {
+  source = `
+    package p
+
+    import "m/track"
+
+    const limit int32 = track.Limit
+
+    var total int64
+    var short = track.Metres(total)
+
+    func Over(v int32) int32 { return v - limit }
+
+    func Typo(v int32) int32 { return v + margin }
+
+    func Half(v uint8) uint8 { return v / 2 }
+    `
+  stdout = """
+    var short (p.go:8)
+      not analyzed, because of line 8: `track.Metres(total)` may be a conversion, outside any declared function
+
+    Over (p.go:10)
+      not analyzed, because of line 10: `limit` isn't known to be an integer
+      unproven  10:37  subtraction  v - limit  not analyzed
+
+    Typo (p.go:12)
+      not analyzed, because of line 12: type error: undefined: margin
+      unproven  12:37  addition  v + margin  not analyzed
+
+    Half (p.go:14)
+      input   v  uint8  0..255 (none declared)
+      result  1  uint8  0..127
+      safe  14:37  division  v / 2  (0..255) / 2 = 0..127 fits uint8
+
+    Not shown safe:
+      p.go:8:13: var short isn't analyzed: `track.Metres(total)` may be a conversion, outside any declared function
+      p.go:10:39: Over isn't analyzed: `limit` isn't known to be an integer
+      p.go:12:39: Typo isn't analyzed: type error: undefined: margin
+
+    Functions: 1 analyzed, 3 not analyzed. An int has 64 bits.
+    Operations: 1 safe, 2 unproven.
+
+    """
+  arguments = "p.go"
+  expect run([("p.go", source)], arguments) == CommandResult { exit_code: 1, stdout }
+}
+
 test "a mistake in the input gives no report" with scenarios {
   expect run([], "missing.go") == refused(`"missing.go": no such file or folder`)
   expect run([("broken.go", "package p\nfunc (")], "broken.go")
@@ -109,7 +156,186 @@ test "a mistake in the input gives no report" with scenarios {
   expect run([], "").exit_code == 2
 }
 
+test "a range that doesn't fit its input's type gives no report" with scenarios {
+  source = `
+    package p
+
+    func Half(v uint8) uint8 { return v / 2 }
+    `
+  ranges = `
+    # Line speed.
+    Half.v = 0..320
+    `
+  expect run([("p.go", source), ("p.ranges", ranges)], "p.go --ranges p.ranges")
+    == refused("p.ranges:2: v can only be 0..255")
+}
+
+test "an int and a uint have the width that's asked for" with scenarios {
+  source = `
+    package p
+
+    func Millimetres(km int) int { return km * 1000000 }
+
+    func Unsigned(km uint) uint { return 1000000 * km }
+    `
+  ranges = `
+    # The longest route.
+    Millimetres.km = 0..2148
+
+    Unsigned.km = 0..2148  # The same.
+    `
+  stdout = """
+    Millimetres (p.go:3)
+      input   km  int  0..2148
+      result  1   int  -2147483648..2147483647
+      unproven  3:42  multiplication  km * 1000000  (0..2148) * 1000000 = 0..2148000000 may not fit int32
+
+    Unsigned (p.go:5)
+      input   km  uint  0..2148
+      result  1   uint  0..2148000000
+      safe  5:46  multiplication  1000000 * km  1000000 * (0..2148) = 0..2148000000 fits uint32
+
+    Not shown safe:
+      p.go:3:42: multiplication `km * 1000000`: (0..2148) * 1000000 = 0..2148000000 may not fit int32
+
+    Functions: 2 analyzed, 0 not analyzed. An int has 32 bits.
+    Operations: 1 safe, 1 unproven.
+
+    """
+  arguments = "p.go --ranges p.ranges --int-bits 32"
+  expect run([("p.go", source), ("p.ranges", ranges)], arguments)
+    == CommandResult { exit_code: 1, stdout }
+}
+
 // Operations, branches and loops
+
+test "a negation may overflow, and a shift's count may be negative" with scenarios {
+  source = `
+    package p
+
+    func Downhill(g int8) int8 { return -g }
+
+    func Mask(n uint8) uint16 { return 1 << n }
+
+    func Scale(v int32, n int8) int32 { return v >> n }
+    `
+  stdout = """
+    Downhill (p.go:3)
+      input   g  int8  -128..35
+      result  1  int8  -128..127
+      unproven  3:37  negation  -g  -(-128..35) = -35..128 may not fit int8
+
+    Mask (p.go:5)
+      input   n  uint8   0..15
+      result  1  uint16  1..32768
+      safe  5:38  shift  1 << n  1 << (0..15) = 1..32768 fits uint16
+
+    Scale (p.go:7)
+      input   v  int32  40..320
+      input   n  int8   -1..2
+      result  1  int32  10..320
+      unproven  7:46  shift  v >> n  (40..320) >> (-1..2) = 10..320 but the count may be negative
+
+    Not shown safe:
+      p.go:3:37: negation `-g`: -(-128..35) = -35..128 may not fit int8
+      p.go:7:46: shift `v >> n`: (40..320) >> (-1..2) = 10..320 but the count may be negative
+
+    Functions: 3 analyzed, 0 not analyzed. An int has 64 bits.
+    Operations: 1 safe, 2 unproven.
+
+    """
+  arguments = "p.go -r Downhill.g=-128..35 -r Mask.n=0..15 -r Scale.v=40..320 -r Scale.n=-1..2"
+  expect run([("p.go", source)], arguments) == CommandResult { exit_code: 1, stdout }
+}
+
+test "a case falls through into the default" with scenarios {
+  source = `
+    package p
+
+    func Limit(aspect uint8, v int16) int16 {
+     switch aspect {
+     case 0:
+      return 0
+     case 1:
+      v /= 2
+      fallthrough
+     default:
+      v -= 10
+     }
+     return v
+    }
+    `
+  stdout = """
+    Limit (p.go:3)
+      input     aspect  uint8  1..2
+      input     v       int16  60..320
+      assigned  v       int16  20..310
+      result    1       int16  20..310
+      safe  8:5   division     v /= 2   (60..320) / 2 = 30..160 fits int16
+      safe  11:5  subtraction  v -= 10  (30..320) - 10 = 20..310 fits int16
+
+    Functions: 1 analyzed, 0 not analyzed. An int has 64 bits.
+    Operations: 2 safe, 0 unproven.
+
+    """
+  arguments = "p.go -r Limit.aspect=1..2 -r Limit.v=60..320"
+  expect run([("p.go", source)], arguments) == CommandResult { exit_code: 0, stdout }
+}
+
+test "a loop is widened only once it's past its exact passes" with scenarios {
+  source = `
+    package p
+
+    func Nine(a int32) (s int32) {
+     for range 9 {
+      s += a
+     }
+     return s
+    }
+
+    func Ten(b int32) (t int32) {
+     for range 10 {
+      t += b
+     }
+     return t
+    }
+
+    func Reach(end int32) (x int32) {
+     for x < end {
+      x += 7
+     }
+     return x
+    }
+    `
+  stdout = """
+    Nine (p.go:3)
+      input   a           int32  0..90
+      local   s (line 3)  int32  0..810
+      result  1           int32  0..810
+      safe  5:5  addition  s += a  (0..720) + (0..90) = 0..810 fits int32
+
+    Ten (p.go:10)
+      input   b            int32  0..90
+      local   t (line 10)  int32  -2147483648..2147483647
+      result  1            int32  -2147483648..2147483647
+      unproven  12:5  addition  t += b  (-2147483648..2147483647) + (0..90) = -2147483648..2147483737 may not fit int32
+
+    Reach (p.go:17)
+      input   end          int32  1000000
+      local   x (line 17)  int32  0..1000006
+      result  1            int32  1000000..1000006
+      safe  19:5  addition  x += 7  (0..999999) + 7 = 7..1000006 fits int32
+
+    Not shown safe:
+      p.go:12:5: addition `t += b`: (-2147483648..2147483647) + (0..90) = -2147483648..2147483737 may not fit int32
+
+    Functions: 3 analyzed, 0 not analyzed. An int has 64 bits.
+    Operations: 2 safe, 1 unproven.
+
+    """
+  arguments = "p.go --exact-passes 9 -r Nine.a=0..90 -r Ten.b=0..90 -r Reach.end=1000000"
+  expect run([("p.go", source)], arguments) == CommandResult { exit_code: 1, stdout }
+}
 
 test "an inner loop that makes 1,024 passes in all isn't widened" with scenarios {
   source = `
@@ -800,6 +1026,43 @@ test "a table that other code changes doesn't make a division safe" with scenari
   expect run([("p.go", source)], "p.go -f Time") == CommandResult { exit_code: 1, stdout }
 }
 
+test "a table keeps its range if it's searched, but not if it's sorted or exported" with scenarios {
+  source = `
+    package p
+
+    import "slices"
+
+    var Open uint8 = 5
+    var searched = []uint8{30, 60}
+    var sorted = []uint8{80, 40}
+
+    func init() {
+     if slices.Contains(searched, 30) {
+      slices.Sort(sorted)
+     }
+    }
+
+    func Least() uint8 { return min(Open, searched[1], sorted[1]) }
+    `
+  stdout = """
+    Least (p.go:15)
+      input   Open           uint8    0..255 (none declared)
+      input   searched       []uint8  30..60 (from its initializer)
+      input   len(searched)  int      2 (from its initializer)
+      input   sorted         []uint8  0..255 (none declared)
+      input   len(sorted)    int      2 (from its initializer)
+      result  1              uint8    0..60
+      safe  15:47  index  searched[1]  1 fits length 2
+      safe  15:58  index  sorted[1]    1 fits length 2
+
+    Functions: 1 analyzed, 0 not analyzed. An int has 64 bits.
+    Operations: 2 safe, 0 unproven.
+
+    """
+  arguments = "p.go -f Least"
+  expect run([("p.go", source)], arguments) == CommandResult { exit_code: 0, stdout }
+}
+
 test "a table may be changed by a method that's declared for each machine" with scenarios {
   source = `
     package p
@@ -1026,6 +1289,58 @@ test "a function that uses a slice as an error isn't analyzed, nor is its caller
 
     """
   arguments = "p.go -f fault -f Time -r Time.f=5..320 -r Time.len(f)=1..8"
+  expect run([("p.go", source)], arguments) == CommandResult { exit_code: 1, stdout }
+}
+
+test "a slice counts as formatted once it's an error, a panic or an imported type" with scenarios {
+  source = `
+    package p
+
+    import "m/track"
+
+    type Fault []int32
+
+    func (f Fault) Error() string { return "fault" }
+
+    func pair(f Fault) (int32, Fault) { return 1, f }
+
+    func Kept(a Fault) (err error) {
+     _, err = pair(a)
+     return err
+    }
+
+    func Passed(b Fault) (int32, error) { return pair(b) }
+
+    func Raised(c Fault) { panic(c) }
+
+    func Plain(d []int32) track.Profile { return d }
+    `
+  stdout = """
+    Kept (p.go:11)
+      not analyzed, because of line 12: `pair(a)` may be changed by a method that formats it
+      unproven  12:15  call  pair(a)  not analyzed
+
+    Passed (p.go:16)
+      not analyzed, because of line 16: `pair(b)` may be changed by a method that formats it
+      unproven  16:50  call  pair(b)  not analyzed
+
+    Raised (p.go:18)
+      not analyzed, because of line 18: `c` may be changed by a method that formats it
+
+    Plain (p.go:20)
+      not analyzed, because of line 20: `d` may be changed by a method that formats it
+
+    Not shown safe:
+      p.go:12:11: Kept isn't analyzed: `pair(a)` may be changed by a method that formats it
+      p.go:16:46: Passed isn't analyzed: `pair(b)` may be changed by a method that formats it
+      p.go:18:30: Raised isn't analyzed: `c` may be changed by a method that formats it
+      p.go:20:46: Plain isn't analyzed: `d` may be changed by a method that formats it
+
+    Functions: 0 analyzed, 4 not analyzed. An int has 64 bits.
+    Operations: 0 safe, 2 unproven.
+
+    """
+  arguments = "p.go -f Kept -f Passed -f Raised -f Plain"
   expect run([("p.go", source)], arguments) == CommandResult { exit_code: 1, stdout }
 }
 
