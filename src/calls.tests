@@ -1,13 +1,12 @@
 // These follow Go source all the way to the report on its function f.
 import ./declarations { Declarations }
-import ./go_source { GoSource, SourceFile }
+import ./go_source
 import ./report { report }
 import ./review { review_each }
 
 // Returns the last cell of each row for a result or an operation.
 fn rows(source: Str, ranges: Str = "") -> List<Text> {
-  file = SourceFile { name: "a.go", contents: concat(["package p\n", source]) }
-  functions = GoSource.read_package([file], 64)
+  functions = go_source.read(source)
   var declarations = Declarations()
   for range in ranges.words() { declarations.add(range, "test") }
   declarations.check(functions)

@@ -1,7 +1,6 @@
-import ./go_source { GoSource, SourceFile }
+import ./go_source
 
 const source = `
-  package p
   var limit uint64
   type M int8
   func F(x int8, name string, s []int8) { y := limit; { x := y; _ = x } }
@@ -11,7 +10,7 @@ const source = `
 
 // Returns the ranges that the file gives to variables, or what's wrong with it.
 fn outcome(file: [u8]) -> Text {
-  functions = GoSource.read_package([SourceFile { name: "a.go", contents: concat([source]) }], 64)
+  functions = go_source.read(source)
   var declarations = Declarations(), found = List<Text>()
   declarations.add_file("r", file) catch e { return "{e.place}: {e.problem}" }
   declarations.check(functions) catch e { return "{e.place}: {e.problem}" }

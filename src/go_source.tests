@@ -1,8 +1,12 @@
 import big
 
-fn read(source: Str, int_bits: IntBits = 64) -> List<Function> {
-  file = SourceFile { name: "a.go", contents: concat(["package p\n", source]) }
-  GoSource.read_package([file], int_bits)
+fn source_file(name: Str, source: Str) -> SourceFile {
+  SourceFile { name, contents: concat([source]) }
+}
+
+// Reads declarations as the file a.go of a package p, where they start on line 2.
+pub fn read(source: Str, int_bits: IntBits = 64) -> List<Function> {
+  GoSource.read_package([source_file("a.go", "package p\n{source}")], int_bits)
 }
 
 fn operations(source: Str) -> List<Text> {
@@ -69,8 +73,8 @@ test "the width of int is the caller's choice" {
 
 test "the files of a package see each other" {
   files = [
-    SourceFile { name: "a.go", contents: concat(["package p; const c = d"]) },
-    SourceFile { name: "b.go", contents: concat(["package p; const d = 1; func f() \{}"]) },
+    source_file("a.go", "package p; const c = d"),
+    source_file("b.go", "package p; const d = 1; func f() \{}"),
   ]
 
   expect GoSource.read_package(files, 64).map(function => "{function.position}") == ["b.go:1:30"]
@@ -696,9 +700,8 @@ test "a slice that's only read keeps its initializer's ranges" {
 
 test "an exported variable may be changed by an importer, unless it's in main" {
   (name, expected) = each(("p", "- - -"), ("main", "3..3 4..4 1..1"))
-  contents = concat(["package {name}; var V, S = 3, []int\{4}; func f() \{ _, _ = V, S }"])
-  expect initial_ranges(GoSource.read_package([SourceFile { name: "a.go", contents }], 64))
-    == expected
+  file = source_file("a.go", "package {name}; var V, S = 3, []int\{4}; func f() \{ _, _ = V, S }")
+  expect initial_ranges(GoSource.read_package([file], 64)) == expected
 }
 
 const sharing = """

@@ -1,14 +1,13 @@
 // These follow Go source all the way to its ranges.
 import ./calls { Follower }
 import ./evidence { Evidence }
-import ./go_source { GoSource, SourceFile }
+import ./go_source
 import ./range { IntegerType, Range }
 import ./state { State }
 
 // The last function's first variables start in these ranges, and the others anywhere in their type.
 fn evidence_for(source: Str, inputs: [(Int, Int)], exact_passes: Size = 100) -> Evidence {
-  file = SourceFile { name: "a.go", contents: concat(["package p\n", source]) }
-  function = GoSource.read_package([file], 64).last() else panic("there's no function")
+  function = go_source.read(source).last() else panic("there's no function")
   code = match function.body {
     :understood(code) => code
     :refused(refusal) => panic("refused: {refusal.reason}")
