@@ -37,6 +37,71 @@ fn verdicts(source: Str, inputs: [(Int, Int)] = [], exact_passes: Size = 100) ->
   found.join(" ")
 }
 
+type Repeats = Int where 0 <= it <= 4
+type LoopForm = ranging | counting | breaking | continuing
+type Nesting = open(LoopForm, Repeats) | close
+type Nest = List<Nesting> where it.size <= 7
+
+// Returns the start of a loop, up to its body, and what ends it.
+fn loop_around(form: LoopForm, repeats: Repeats, label: Size) -> (Text, Text) {
+  match form {
+    :ranging => ("for range {repeats} \{", "}")
+    :counting => ("for i := {repeats}; i > 0; i-- \{", "}")
+    :breaking => ("if i := {repeats}; i > 0 \{ for \{", "if i--; i == 0 \{ break } } }")
+    :continuing => ("l{label}: for range {repeats} \{", "for \{ continue l{label} } }")
+  }
+}
+
+// Arithmetic and constants
+
+expect returned(`func f(x uint8) (y uint8, z int) { y = ^x; return }`, [(1, 5)]) == "250..254, 0"
+expect returned(`func f(x int8) (int8, int8) { return ^x, -x }`, [(1, 5)]) == "-6..-2, -5..-1"
+expect returned(`func f(x int) int { return max(min(x, 80, 90), 3) }`) == "3..80"
+expect returned(`func f(n uint8) int16 { return 1 << n >> 1.0 }`, [(1, 14)]) == "1..8192"
+expect verdicts(`func f(x uint) uint { return -x }`, [(0, 1)]) == "outside_type"
+
+test "a value that may have wrapped around can be anything in its type" {
+  source = `func f(x int) int { return 1000 / (int(uint8(x)) - 1) }`
+  expect verdicts(source, [(2, 255)]) == "safe safe safe safe"
+  expect verdicts(source, [(2, 257)]) == "zero_divisor safe outside_type safe"
+}
+
+test "an untyped constant that's shifted takes its width from where it's used" {
+  expect verdicts(`func f(n uint) uint8 { return 1<<n + 1 }`, [(0, 8)])
+    == "outside_type outside_type"
+  expect verdicts(`func f(n uint) uint16 { return 1<<n + 1 }`, [(0, 8)]) == "safe safe"
+}
+
+test "the time and math packages give their constants" {
+  source = `
+    import ("math"; "time")
+    func f(s int64) (time.Duration, uint64) { return time.Duration(s) * time.Hour, math.MaxUint64 }
+    `
+  expect returned(source, [(1, 2)]) == "3600000000000..7200000000000, 18446744073709551615"
+}
+
+test "each limit in the math package is the end of its type" {
+  type = each(IntegerType.all[1..])
+  name = type.name.replace("uint", "Uint").replace("int", "Int").replace("UInt", "Uint")
+  low = if type.low < 0 { "math.Min{name}" } else { "0" }
+  source = "import \"math\"; func f() (a, b {type.name}) \{ return {low}, math.Max{name} }"
+  expect returned(source) == "{type.low}, {type.high}"
+}
+
+test "a duration's whole units are rounded toward 0, and aren't listed" {
+  source = `
+    import "time"
+    func f(d time.Duration) (a, b, c, e int64) {
+      return d.Milliseconds(), time.Duration.Microseconds(d), (d.Nanoseconds)(), time.Hour.Milliseconds()
+    }
+    `
+  expect returned(source, [(-1_999_999, 2_999_999)])
+    == "-1..2, -1999..2999, -1999999..2999999, 3600000"
+  expect verdicts(source) == ""
+}
+
+// Assignments, returns and panics
+
 test "ranges pass through assignments" {
   source = `func f(v, t int32) int32 { d := v * t; d += 5; d--; var z int32; return d/2 + z }`
   expect returned(source, [(0, 90), (1, 10)]) == "2..452"
@@ -52,35 +117,8 @@ test "a swap reads both values first" {
   expect returned(`func f(a int8, b int) int { a, b = 0, int(a); return b }`, [(1, 2)]) == "1..2"
 }
 
-test "a value that may have wrapped around can be anything in its type" {
-  source = `func f(x int) int { return 1000 / (int(uint8(x)) - 1) }`
-  expect verdicts(source, [(2, 255)]) == "safe safe safe safe"
-  expect verdicts(source, [(2, 257)]) == "zero_divisor safe outside_type safe"
-}
-
 test "an inner variable is apart from the one that it hides" {
   expect returned(`func f(x int) int { { x := 7; x++ }; return x }`, [(1, 2)]) == "1..2"
-}
-
-test "operations after a return are never reached, but those after a doubtful one are judged" {
-  expect verdicts(`func f(x int) int { return 0; return x + 1 }`) == "unreached"
-  expect verdicts(`func f(x int) int { return 1/x + 1 }`, [(0, 0)]) == "zero_divisor outside_type"
-}
-
-expect returned(`func f(x uint8) (y uint8, z int) { y = ^x; return }`, [(1, 5)]) == "250..254, 0"
-expect returned(`func f(x int8) (int8, int8) { return ^x, -x }`, [(1, 5)]) == "-6..-2, -5..-1"
-expect returned(`func f(x int) int { return max(min(x, 80, 90), 3) }`) == "3..80"
-expect returned(`func f(n uint8) int16 { return 1 << n >> 1.0 }`, [(1, 14)]) == "1..8192"
-expect returned(`func f(x int) int { panic(x) }`) == "none"
-expect verdicts(`func f(x int) int8 { panic(x + 1) }`) == "outside_type"
-expect verdicts(`func f(x uint) uint { return -x }`, [(0, 1)]) == "outside_type"
-
-test "the time and math packages give their constants" {
-  source = `
-    import ("math"; "time")
-    func f(s int64) (time.Duration, uint64) { return time.Duration(s) * time.Hour, math.MaxUint64 }
-    `
-  expect returned(source, [(1, 2)]) == "3600000000000..7200000000000, 18446744073709551615"
 }
 
 test "a variable's range has all that's assigned to it" {
@@ -92,6 +130,16 @@ test "a return assigns to the results that have names" {
   expect found.assigned[0] == Range(0, 7) and found.assigned[1] == Range(0, 7)
   expect found.returned[0] == Range(5, 5) and found.returned[1] == Range(7, 7)
 }
+
+test "operations after a return are never reached, but those after a doubtful one are judged" {
+  expect verdicts(`func f(x int) int { return 0; return x + 1 }`) == "unreached"
+  expect verdicts(`func f(x int) int { return 1/x + 1 }`, [(0, 0)]) == "zero_divisor outside_type"
+}
+
+expect returned(`func f(x int) int { panic(x) }`) == "none"
+expect verdicts(`func f(x int) int8 { panic(x + 1) }`) == "outside_type"
+
+// Conditions
 
 test "a condition narrows each arm" {
   source = `func f(x int) (int, int) { if x < 10 { return x, 0 } else if x <= 20 { return 0, x }; panic(x) }`
@@ -143,6 +191,15 @@ test "a switch takes the first case that matches, or its default" {
     == "0..9"
 }
 
+test "a long sum and a long chain of else-ifs are followed" {
+  expect returned("func f(x int) int \{ return x{" + x".repeat(999)} }", [(1, 2)]) == "1000..2000"
+
+  arms = List.filled_by(600, i => "if x == {i} \{ return {i + 5} }").join(" else ")
+  expect returned("func f(x int) int \{ {arms}; return 0 }", [(0, 599)]) == "5..604"
+}
+
+// Loops
+
 test "a short loop gives an exact total" {
   source = `func f(step int32) (total int32) { for i := 0; i < 100; i++ { total += step }; return }`
   expect returned(source, [(1, 5000)]) == "100..500000"
@@ -171,12 +228,6 @@ test "a counter that can't pass its limit wraps around" {
   expect verdicts(source, [(0, 255)]) == "outside_type"
 }
 
-test "an inner loop doesn't widen the outer counter" {
-  source =
-    `func f(n, m int) (last int) { for i := range n / 3 { for range m { last = i } }; return }`
-  expect returned(source, [(0, 3000)], 0) == "0..999"
-}
-
 test "a range is worked out once, and its key can be changed" {
   expect returned(
     `func f(n int) (c int) { for i := range n { n++; i = 50; c++; _ = i }; return }`,
@@ -184,6 +235,11 @@ test "a range is worked out once, and its key can be changed" {
   ) == "3"
   expect returned(`func f() (i uint8) { i = 9; for i = range 4 {}; return }`) == "3"
   expect returned(`func f(n int) (c int) { for range n { c++ }; return }`, [(-5, 0)]) == "0"
+}
+
+test "a range over an array reads a copy of it" {
+  source = `func f(a [4]int) (sum int) { for _, v := range a { a = [4]int{}; sum += v }; return }`
+  expect returned(source, [(10, 20)]) == "40..80"
 }
 
 test "break and continue go where their labels say" {
@@ -211,10 +267,53 @@ test "break and continue go where their labels say" {
 
 expect returned(`func f() int { for {}; return 1 }`) == "none"
 
+test "an inner loop doesn't widen the outer counter" {
+  source =
+    `func f(n, m int) (last int) { for i := range n / 3 { for range m { last = i } }; return }`
+  expect returned(source, [(0, 3000)], 0) == "0..999"
+}
+
+test "an inner loop is exact for as many passes as a single one, and no more" {
+  (rows, columns) = each((300, 3), (32, 32), (1000, 1))
+  source = """
+    func f(a [{rows}][{columns}]int32) (t int32) \{
+      for i := range a \{ for j := range a[i] \{ t += a[i][j] } }
+      return
+    }
+    """
+  expect returned(source, [(0, 2800)], rows * columns) == "0..{rows * columns * 2800}"
+  expect verdicts(source, [(0, 2800)], rows * columns - 1).contains("outside_type")
+}
+
+test "no loop is widened if none makes more than its exact passes, however they nest" (nest: Nest) {
+  var body = "", all_passes = List<Int>()
+  var around = List<(Int, Text)>()  // Each open loop's passes in all, and what ends it.
+  for label, item in nest {
+    if item is :open(form, repeats) {
+      (start, end) = loop_around(form, repeats, label)
+      passes = repeats * (around.last().map(outer => outer.0) else 1)
+      body.add("{start} t += step\n")
+      all_passes.push(passes)
+      around.push((passes, end))
+    } else if around.pop() is some((_, end)) {
+      body.add("{end}\n")
+    }
+  }
+
+  for (_, end) in reverse around { body.add("{end}\n") }
+
+  // Nothing holds a widened total back, so only exact passes give this range.
+  total = all_passes.sum()
+  source = "func f(step int) (t int) \{\n{body}return }"
+  expect returned(source, [(3, 7)], all_passes.max() else 0) == "{Range(3 * total, 7 * total)}"
+}
+
 test "loops that are nested deeply settle" {
   source = "func f(n int) (c int) \{ {"for range n \{ ".repeat(12)} c++ {"}".repeat(12)}; return }"
   expect verdicts(source) == "outside_type"
 }
+
+// Arrays and slices
 
 test "an index is checked when it's read, written or updated" {
   source = `func f(i int, a [8]int8) { _ = a[i]; a[i] = 1; a[i] /= 2 }`
@@ -240,11 +339,6 @@ test "a condition on one element says nothing about another" {
     == "safe zero_divisor safe"
 }
 
-test "a range over an array reads a copy of it" {
-  source = `func f(a [4]int) (sum int) { for _, v := range a { a = [4]int{}; sum += v }; return }`
-  expect returned(source, [(10, 20)]) == "40..80"
-}
-
 test "a slice's length is an input of its own" {
   sum = `func f(s []int16) (sum int32) { for _, v := range s { sum += int32(v) }; return }`
   expect returned(sum, [(0, 5000), (1, 64)]) == "0..320000"
@@ -253,38 +347,7 @@ test "a slice's length is an input of its own" {
   expect verdicts(first, [(0, 9)]) == "safe safe outside_array"
 }
 
-test "a long sum and a long chain of else-ifs are followed" {
-  expect returned("func f(x int) int \{ return x{" + x".repeat(999)} }", [(1, 2)]) == "1000..2000"
-
-  arms = List.filled_by(600, i => "if x == {i} \{ return {i + 5} }").join(" else ")
-  expect returned("func f(x int) int \{ {arms}; return 0 }", [(0, 599)]) == "5..604"
-}
-
-test "each limit in the math package is the end of its type" {
-  type = each(IntegerType.all[1..])
-  name = type.name.replace("uint", "Uint").replace("int", "Int").replace("UInt", "Uint")
-  low = if type.low < 0 { "math.Min{name}" } else { "0" }
-  source = "import \"math\"; func f() (a, b {type.name}) \{ return {low}, math.Max{name} }"
-  expect returned(source) == "{type.low}, {type.high}"
-}
-
-test "an untyped constant that's shifted takes its width from where it's used" {
-  expect verdicts(`func f(n uint) uint8 { return 1<<n + 1 }`, [(0, 8)])
-    == "outside_type outside_type"
-  expect verdicts(`func f(n uint) uint16 { return 1<<n + 1 }`, [(0, 8)]) == "safe safe"
-}
-
-test "a duration's whole units are rounded toward 0, and aren't listed" {
-  source = `
-    import "time"
-    func f(d time.Duration) (a, b, c, e int64) {
-      return d.Milliseconds(), time.Duration.Microseconds(d), (d.Nanoseconds)(), time.Hour.Milliseconds()
-    }
-    `
-  expect returned(source, [(-1_999_999, 2_999_999)])
-    == "-1..2, -1999..2999, -1999999..2999999, 3600000"
-  expect verdicts(source) == ""
-}
+// Errors
 
 test "an error is kept in a local with no row, and the operations that make it are judged" {
   source = `
@@ -311,53 +374,3 @@ test "comparing an error with nil may go either way" {
 
 expect verdicts(`import "fmt"; func f(x int) bool { return fmt.Errorf("%d", -x) != nil }`)
   == "outside_type"
-
-test "an inner loop is exact for as many passes as a single one, and no more" {
-  (rows, columns) = each((300, 3), (32, 32), (1000, 1))
-  source = """
-    func f(a [{rows}][{columns}]int32) (t int32) \{
-      for i := range a \{ for j := range a[i] \{ t += a[i][j] } }
-      return
-    }
-    """
-  expect returned(source, [(0, 2800)], rows * columns) == "0..{rows * columns * 2800}"
-  expect verdicts(source, [(0, 2800)], rows * columns - 1).contains("outside_type")
-}
-
-type Repeats = Int where 0 <= it <= 4
-type LoopForm = ranging | counting | breaking | continuing
-type Nesting = open(LoopForm, Repeats) | close
-type Nest = List<Nesting> where it.size <= 7
-
-// Returns the start of a loop, up to its body, and what ends it.
-fn loop_around(form: LoopForm, repeats: Repeats, label: Size) -> (Text, Text) {
-  match form {
-    :ranging => ("for range {repeats} \{", "}")
-    :counting => ("for i := {repeats}; i > 0; i-- \{", "}")
-    :breaking => ("if i := {repeats}; i > 0 \{ for \{", "if i--; i == 0 \{ break } } }")
-    :continuing => ("l{label}: for range {repeats} \{", "for \{ continue l{label} } }")
-  }
-}
-
-test "no loop is widened if none makes more than its exact passes, however they nest" (nest: Nest) {
-  var body = "", all_passes = List<Int>()
-  var around = List<(Int, Text)>()  // Each open loop's passes in all, and what ends it.
-  for label, item in nest {
-    if item is :open(form, repeats) {
-      (start, end) = loop_around(form, repeats, label)
-      passes = repeats * (around.last().map(outer => outer.0) else 1)
-      body.add("{start} t += step\n")
-      all_passes.push(passes)
-      around.push((passes, end))
-    } else if around.pop() is some((_, end)) {
-      body.add("{end}\n")
-    }
-  }
-
-  for (_, end) in reverse around { body.add("{end}\n") }
-
-  // Nothing holds a widened total back, so only exact passes give this range.
-  total = all_passes.sum()
-  source = "func f(step int) (t int) \{\n{body}return }"
-  expect returned(source, [(3, 7)], all_passes.max() else 0) == "{Range(3 * total, 7 * total)}"
-}
