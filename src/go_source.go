@@ -4,7 +4,6 @@ package main
 import (
 	"fmt"
 	"go/ast"
-	"go/constant"
 	"go/token"
 	"go/types"
 	"math/big"
@@ -188,7 +187,7 @@ func (r reader) sites(root ast.Node) []site {
 				sites = append(sites, site{node, node.Lparen, OperationKindCall})
 			}
 		case *ast.IndexExpr:
-			switch underlying(r.Info.TypeOf(node.X)).(type) {
+			switch typecheck.Underlying(r.Info.TypeOf(node.X)).(type) {
 			case *types.Map, *types.Signature:
 			default:
 				sites = append(sites, site{node, node.Lbrack, OperationKindIndex})
@@ -208,17 +207,9 @@ func (r reader) operations(sites []site) []Operation {
 	return operations
 }
 
-// underlying also takes the nil that go/types has for an expression that it couldn't check.
-func underlying(t types.Type) types.Type {
-	if t == nil {
-		return types.Typ[types.Invalid]
-	}
-	return t.Underlying()
-}
-
 // mayBe is true of a type that has any of these properties, or isn't known.
 func mayBe(properties types.BasicInfo, t types.Type) bool {
-	if basic, ok := underlying(t).(*types.Basic); ok {
+	if basic, ok := typecheck.Underlying(t).(*types.Basic); ok {
 		return basic.Kind() == types.Invalid || basic.Info()&properties != 0
 	}
 	_, isParameter := types.Unalias(t).(*types.TypeParam)
@@ -356,7 +347,7 @@ var (
 )
 
 func (t *translator) integerType(of types.Type) (IntegerType, bool) {
-	basic, ok := underlying(of).(*types.Basic)
+	basic, ok := typecheck.Underlying(of).(*types.Basic)
 	switch {
 	case !ok:
 		return "", false
@@ -372,28 +363,25 @@ func (t *translator) integerType(of types.Type) (IntegerType, bool) {
 
 // elementType takes an integer type, or an array of them with any number of dimensions.
 func (t *translator) elementType(of types.Type) (IntegerType, bool) {
-	if array, ok := underlying(of).(*types.Array); ok && array.Len() >= 0 {
+	if array, ok := typecheck.Underlying(of).(*types.Array); ok && array.Len() >= 0 {
 		return t.elementType(array.Elem())
 	}
 	return t.integerType(of)
 }
 
 func (t *translator) isSlice(e ast.Expr) bool {
-	_, ok := underlying(t.Info.TypeOf(e)).(*types.Slice)
-	return ok
+	return typecheck.IsSlice(t.Info.TypeOf(e))
 }
 
 func (t *translator) isError(e ast.Expr) bool {
-	return types.Identical(underlying(t.Info.TypeOf(e)), types.Universe.Lookup("error").Type().Underlying())
+	return types.Identical(typecheck.Underlying(t.Info.TypeOf(e)), types.Universe.Lookup("error").Type().Underlying())
 }
 
 func (t *translator) isLocalError(e ast.Expr) bool {
 	name, _ := ast.Unparen(e).(*ast.Ident)
 	v, ok := t.Info.ObjectOf(name).(*types.Var)
-	return ok && t.isError(name) && !isPackageLevel(v)
+	return ok && t.isError(name) && !t.IsPackageLevel(v)
 }
-
-func isPackageLevel(v *types.Var) bool { return v.Parent() == v.Pkg().Scope() }
 
 func (t *translator) typeOf(e ast.Expr) IntegerType {
 	integerType, ok := t.integerType(t.Info.TypeOf(e))
@@ -414,7 +402,7 @@ func typeName(of types.Type) string {
 
 // inputType also takes a slice of what elementType does.
 func (t *translator) inputType(of types.Type) (IntegerType, bool) {
-	if slice, ok := underlying(of).(*types.Slice); ok {
+	if slice, ok := typecheck.Underlying(of).(*types.Slice); ok {
 		of = slice.Elem()
 	}
 	return t.elementType(of)
@@ -433,7 +421,7 @@ func (t *translator) isInput(parameter *types.Var) bool {
 // addVariable returns false if the variable doesn't hold integers. Slices may share their elements,
 // so they're accepted only as inputs that are never changed.
 func (t *translator) addVariable(v *types.Var, origin Origin) bool {
-	_, isSlice := underlying(v.Type()).(*types.Slice)
+	isSlice := typecheck.IsSlice(v.Type())
 	integerType, ok := t.inputType(v.Type())
 	if !ok || isSlice && origin == OriginLocal {
 		return false
@@ -461,7 +449,7 @@ func (t *translator) findVariable(name *ast.Ident) (Int, bool) {
 	v, ok := t.Info.ObjectOf(name).(*types.Var)
 	if _, isKnown := t.numbers[v]; ok && !isKnown {
 		origin := OriginLocal
-		if isPackageLevel(v) {
+		if t.IsPackageLevel(v) {
 			origin = OriginPackageLevel
 		}
 		ok = t.addVariable(v, origin)
@@ -504,7 +492,7 @@ func (t *translator) number(n int64) expressionID { return t.add(ExpressionConst
 func (t *translator) expression(e ast.Expr) expressionID {
 	defer t.nest(e, 1)()
 	if t.IsConstant(e) {
-		return t.constant(e, t.Info.Types[e].Value)
+		return t.constant(e)
 	}
 	switch e := e.(type) {
 	case *ast.ParenExpr:
@@ -525,26 +513,16 @@ func (t *translator) expression(e ast.Expr) expressionID {
 	panic(t.refuse(e, "isn't supported"))
 }
 
-func (t *translator) constant(e ast.Expr, value constant.Value) expressionID {
+func (t *translator) constant(e ast.Expr) expressionID {
 	// An untyped constant is left only where it's a shift's count, and may be written as a float.
 	if basic, ok := t.Info.TypeOf(e).(*types.Basic); !ok || basic.Info()&types.IsUntyped == 0 {
 		t.typeOf(e)
 	}
-	if value.Kind() == constant.Bool {
-		if constant.BoolVal(value) {
-			return t.number(1)
-		}
-		return t.number(0)
+	value := typecheck.WholeNumber(t.Info.Types[e].Value)
+	if value == nil || !value.IsUint64() && !value.IsInt64() {
+		panic(t.refuse(e, "isn't known to be an integer"))
 	}
-	switch exact := constant.Val(constant.ToInt(value)).(type) {
-	case int64:
-		return t.number(exact)
-	case *big.Int:
-		if exact.IsUint64() || exact.IsInt64() {
-			return t.add(ExpressionConstant{exact})
-		}
-	}
-	panic(t.refuse(e, "isn't known to be an integer"))
+	return t.add(ExpressionConstant{value})
 }
 
 func (t *translator) unary(e *ast.UnaryExpr) expressionID {
@@ -692,8 +670,7 @@ func (t *translator) arguments(call *ast.CallExpr, parameters []*types.Var) (val
 		}
 
 		operand := operands[i]
-		_, takesSlice := underlying(parameter.Type()).(*types.Slice)
-		_, takesPointer := underlying(parameter.Type()).(*types.Pointer)
+		_, takesPointer := typecheck.Underlying(parameter.Type()).(*types.Pointer)
 		_, holdsIntegers := t.inputType(t.Info.TypeOf(operand))
 		switch {
 		case takesPointer && holdsIntegers && t.Mentions(t.Helper(call), parameter):
@@ -702,7 +679,7 @@ func (t *translator) arguments(call *ast.CallExpr, parameters []*types.Var) (val
 		case !t.isInput(parameter):
 			t.handOver(operand, 0, parameter.Type())
 			values = append(values, t.ignored(operand))
-		case takesSlice:
+		case typecheck.IsSlice(parameter.Type()):
 			values = append(values, t.expression(operand), t.length(operand))
 		default:
 			values = append(values, t.expression(operand))
@@ -741,7 +718,7 @@ func (t *translator) fold(operator Operator, call *ast.CallExpr) expressionID {
 }
 
 func (t *translator) length(e ast.Expr) expressionID {
-	if array, ok := underlying(t.Info.TypeOf(e)).(*types.Array); ok {
+	if array, ok := typecheck.Underlying(t.Info.TypeOf(e)).(*types.Array); ok {
 		return t.number(array.Len())
 	}
 	if name, ok := ast.Unparen(e).(*ast.Ident); ok && t.isSlice(e) {
@@ -756,10 +733,7 @@ func (t *translator) array(e *ast.CompositeLit) expressionID {
 	}
 	var items []expressionID
 	for _, item := range e.Elts {
-		if keyed, ok := item.(*ast.KeyValueExpr); ok {
-			item = keyed.Value
-		}
-		items = append(items, t.expression(item))
+		items = append(items, t.expression(typecheck.ItemValue(item)))
 	}
 	if length := t.Info.TypeOf(e).Underlying().(*types.Array).Len(); length == 0 || int64(len(items)) < length {
 		items = append(items, t.number(0))
@@ -1087,11 +1061,11 @@ func (t *translator) handOver(e ast.Expr, at int, to types.Type) {
 	if results := t.resultsOf(e); at < results.Len() {
 		from = results.At(at).Type()
 	}
-	if _, isSlice := underlying(from).(*types.Slice); !isSlice {
+	if !typecheck.IsSlice(from) {
 		return
 	}
 	_, holdsIntegers := t.inputType(from)
-	isUnknown := underlying(to) == types.Typ[types.Invalid]
+	isUnknown := typecheck.IsUnknown(to)
 	if isUnknown && holdsIntegers || (isUnknown || types.IsInterface(to)) && t.HasValueMethod(from, isRunByFmt) {
 		panic(t.refuse(e, "may be changed by a method that formats it"))
 	}

@@ -31,7 +31,7 @@ func (p *Package) FindChanges() Changes {
 				return true
 			}
 			if name, ok := node.(*ast.Ident); ok {
-				if v := p.usedVariable(name, path[len(path)-1]); v != nil && (p.isPackageLevel(v) || isReference(v.Type())) {
+				if v := p.usedVariable(name, path[len(path)-1]); v != nil && (p.IsPackageLevel(v) || isReference(v.Type())) {
 					c.useVariable(v, name, path)
 				}
 			}
@@ -64,10 +64,11 @@ func (c Changes) MayChange(v *types.Var) bool { return c.edited[v] || c.MayBeRep
 // MayBeReplaced says whether it may be given a whole new value, as it takes to change a slice's length.
 func (c Changes) MayBeReplaced(v *types.Var) bool { return c.replaced[v] || c.isOpenToOtherPackages(v) }
 
-func (p *Package) isPackageLevel(v *types.Var) bool { return v.Parent() == p.checked.Scope() }
+// IsPackageLevel says whether a variable is declared outside every function.
+func (p *Package) IsPackageLevel(v *types.Var) bool { return v.Parent() == p.checked.Scope() }
 
 func (c Changes) isOpenToOtherPackages(v *types.Var) bool {
-	return c.isPackageLevel(v) && (v.Exported() && c.checked.Name() != "main" || c.linked[v.Name()])
+	return c.IsPackageLevel(v) && (v.Exported() && c.checked.Name() != "main" || c.linked[v.Name()])
 }
 
 // linkedNames has the first name in each //go:linkname. Go rejects one whose second is our variable too.
@@ -123,7 +124,7 @@ func (c Changes) useVariable(v *types.Var, e ast.Expr, path []ast.Node) {
 		c.useValue(v, e, path)
 	case isAssigned(e, parent):
 		c.replaced[v] = true
-	case isAddressOf(parent) || is[*types.Slice](v.Type()) && c.mayTakePointer(parent):
+	case isAddressOf(parent) || IsSlice(v.Type()) && c.mayTakePointer(parent):
 		c.replaced[v], c.edited[v] = true, true
 	default:
 		c.useReference(v, e, path)
@@ -302,17 +303,4 @@ func isAssigned(e ast.Expr, parent ast.Node) bool {
 func isAddressOf(node ast.Node) bool {
 	unary, ok := node.(*ast.UnaryExpr)
 	return ok && unary.Op == token.AND
-}
-
-func isReference(t types.Type) bool { return is[*types.Slice](t) || is[*types.Pointer](t) }
-
-func is[Kind types.Type](t types.Type) bool {
-	_, ok := t.Underlying().(Kind)
-	return ok
-}
-
-// IsBlank is true of `_`.
-func IsBlank(e ast.Expr) bool {
-	name, ok := ast.Unparen(e).(*ast.Ident)
-	return ok && name.Name == "_"
 }

@@ -78,11 +78,3 @@ func (p *Package) HasValueMethod(of types.Type, isWanted func(name string) bool)
 	}
 	return false
 }
-
-// pointee returns the T of `*T`, and any other type as it is.
-func pointee(t types.Type) types.Type {
-	if pointer, ok := t.Underlying().(*types.Pointer); ok {
-		return pointer.Elem()
-	}
-	return t
-}

@@ -77,14 +77,11 @@ func (p *Package) hideLength(literal *ast.CompositeLit) (undo []func()) {
 
 // In `track.Route{{1, 2}}`, go/types takes it for a mistake that the item has no type.
 func (p *Package) hideItemTypes(literal *ast.CompositeLit) (undo []func()) {
-	if t := p.Info.TypeOf(literal); t != nil && t.Underlying() != types.Typ[types.Invalid] {
+	if !IsUnknown(p.Info.TypeOf(literal)) {
 		return nil
 	}
 	for _, item := range literal.Elts {
-		if keyed, ok := item.(*ast.KeyValueExpr); ok {
-			item = keyed.Value
-		}
-		if inner, ok := item.(*ast.CompositeLit); ok && inner.Type == nil {
+		if inner, ok := ItemValue(item).(*ast.CompositeLit); ok && inner.Type == nil {
 			inner.Type = &ast.BadExpr{From: inner.Lbrace, To: inner.Lbrace}
 			undo = append(undo, func() { inner.Type = nil })
 		}
@@ -192,19 +189,6 @@ func resultTypes(function *ast.FuncDecl) (all []string) {
 		all = append(all, slices.Repeat([]string{types.ExprString(field.Type)}, max(len(field.Names), 1))...)
 	}
 	return all
-}
-
-// uninstantiated returns the f of `f`, `(f)` or `f[int]`.
-func uninstantiated(e ast.Expr) ast.Expr {
-	switch e := e.(type) {
-	case *ast.ParenExpr:
-		return uninstantiated(e.X)
-	case *ast.IndexExpr:
-		return uninstantiated(e.X)
-	case *ast.IndexListExpr:
-		return uninstantiated(e.X)
-	}
-	return e
 }
 
 // hide passes an expression to a function that isn't known, so that what's in it is still checked.

@@ -2,7 +2,6 @@ package typecheck
 
 import (
 	"go/ast"
-	"go/constant"
 	"go/token"
 	"go/types"
 	"math/big"
@@ -77,7 +76,7 @@ func (p *Package) addValues(initial *Initial, e ast.Expr, of types.Type) bool {
 	}
 	literal, isLiteral := ast.Unparen(e).(*ast.CompositeLit)
 	if !isLiteral {
-		value := p.integer(e)
+		value := p.knownNumber(e)
 		if value != nil {
 			initial.add(value)
 		}
@@ -98,10 +97,7 @@ func (p *Package) addValues(initial *Initial, e ast.Expr, of types.Type) bool {
 		return false
 	}
 	for _, item := range literal.Elts {
-		if keyed, ok := item.(*ast.KeyValueExpr); ok {
-			item = keyed.Value
-		}
-		if !p.addValues(initial, item, element) {
+		if !p.addValues(initial, ItemValue(item), element) {
 			return false
 		}
 	}
@@ -116,7 +112,7 @@ func (p *Package) sliceLength(literal *ast.CompositeLit) *big.Int {
 	length, next := new(big.Int), new(big.Int)
 	for _, item := range literal.Elts {
 		if keyed, ok := item.(*ast.KeyValueExpr); ok {
-			if next = p.integer(keyed.Key); next == nil {
+			if next = p.knownNumber(keyed.Key); next == nil {
 				return nil
 			}
 		}
@@ -135,23 +131,10 @@ func isEmptyArray(t types.Type) bool {
 	return ok && (array.Len() == 0 || isEmptyArray(array.Elem()))
 }
 
-// integer returns a constant's value, with 0 or 1 for a bool. It returns nil for anything else.
-func (p *Package) integer(e ast.Expr) *big.Int {
+// knownNumber returns nil unless e is a constant whole number or bool that doesn't rest on a guess.
+func (p *Package) knownNumber(e ast.Expr) *big.Int {
 	if !p.IsConstant(e) || !p.areKnown(e) {
 		return nil
 	}
-	value := p.Info.Types[e].Value
-	if value.Kind() == constant.Bool {
-		if constant.BoolVal(value) {
-			return big.NewInt(1)
-		}
-		return big.NewInt(0)
-	}
-	switch exact := constant.Val(constant.ToInt(value)).(type) {
-	case int64:
-		return big.NewInt(exact)
-	case *big.Int:
-		return exact
-	}
-	return nil
+	return WholeNumber(p.Info.Types[e].Value)
 }

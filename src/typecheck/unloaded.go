@@ -55,7 +55,7 @@ func hasUnloadedMembers(of types.Type) bool {
 			}
 		}
 	}
-	return of.Underlying() == types.Typ[types.Invalid]
+	return IsUnknown(of)
 }
 
 var repeated = regexp.MustCompile(` redeclared|other declaration of |^method .* already declared`)
