@@ -9,10 +9,7 @@ import (
 // Named returns the function or the method that a call names, or nil if it names neither. It also
 // returns the x of `x.Method()`, which is nil in `T.Method(x)`.
 func (p *Package) Named(call *ast.CallExpr) (function *types.Func, receiver ast.Expr) {
-	info := p.Info
-	if p.inKeys[call] != nil {
-		info = p.inKeys[call]
-	}
+	info := p.callInfo(call)
 	switch name := uninstantiated(call.Fun).(type) {
 	case *ast.Ident:
 		function, _ = info.Uses[name].(*types.Func)
@@ -83,31 +80,6 @@ func (p *Package) findDeclarations() {
 	p.declarations = map[types.Object]*ast.FuncDecl{}
 	for _, function := range p.functions() {
 		p.declarations[p.Info.Defs[function.Name]] = function
-	}
-}
-
-// findCallsInKeys fills in p.inKeys. go/types doesn't look in the keys of another package's literal,
-// so it's asked separately about the f of `track.Table{f(): 1}`.
-func (p *Package) findCallsInKeys() {
-	p.inKeys = map[*ast.CallExpr]*types.Info{}
-	for _, file := range p.Files {
-		ast.Inspect(file, func(node ast.Node) bool {
-			keyed, ok := node.(*ast.KeyValueExpr)
-			if !ok || p.Info.TypeOf(keyed.Key) != nil {
-				return true
-			}
-			for inner := range ast.Preorder(keyed.Key) {
-				if call, ok := inner.(*ast.CallExpr); ok && p.inKeys[call] == nil {
-					p.inKeys[call] = newInfo()
-					// An error leaves the name unresolved, like any that's from another package.
-					_ = types.CheckExpr(p.Fset, p.checked, call.Pos(), call.Fun, p.inKeys[call])
-					if restsOnHidden(p.inKeys[call], call.Fun) {
-						p.inKeys[call] = newInfo()
-					}
-				}
-			}
-			return true
-		})
 	}
 }
 

@@ -31,7 +31,8 @@ func (p *Package) FindChanges() Changes {
 				return true
 			}
 			if name, ok := node.(*ast.Ident); ok {
-				if v := p.usedVariable(name, path[len(path)-1]); v != nil && (p.IsPackageLevel(v) || isReference(v.Type())) {
+				v, isVariable := p.usedObject(name, path[len(path)-1]).(*types.Var)
+				if isVariable && (p.IsPackageLevel(v) || isReference(v.Type())) {
 					c.useVariable(v, name, path)
 				}
 			}
@@ -84,17 +85,6 @@ func (p *Package) linkedNames() map[string]bool {
 		}
 	}
 	return linked
-}
-
-// usedVariable also finds a name where go/types hasn't looked, as in a key of another package's literal.
-func (p *Package) usedVariable(name *ast.Ident, parent ast.Node) *types.Var {
-	object := p.Info.Uses[name]
-	selector, _ := parent.(*ast.SelectorExpr)
-	if _, isDeclaration := p.Info.Defs[name]; object == nil && !isDeclaration && (selector == nil || selector.Sel != name) {
-		_, object = p.checked.Scope().Innermost(name.Pos()).LookupParent(name.Name, name.Pos())
-	}
-	v, _ := object.(*types.Var)
-	return v
 }
 
 // returnResults notes that a named result may be returned, even by a bare return or after a panic.

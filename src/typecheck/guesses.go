@@ -151,19 +151,6 @@ func asksForMethods(of types.Type) bool {
 	return ok && methods.NumMethods() > 0
 }
 
-// restsOnHidden is for an expression that's checked on its own, where no guess has been hidden.
-func restsOnHidden(info *types.Info, e ast.Expr) (rests bool) {
-	for node := range ast.Preorder(e) {
-		switch node := node.(type) {
-		case *ast.SelectorExpr:
-			rests = rests || mayBeHidden(info.Selections[node])
-		case *ast.CallExpr:
-			rests = rests || mayInferFromHidden(info, node)
-		}
-	}
-	return rests
-}
-
 // After `var v = step()`, go/types takes v's type from the first copy of step, whatever the others return.
 func hideResults(copies []*ast.FuncDecl) (undo []func()) {
 	differs := func(other *ast.FuncDecl) bool { return !slices.Equal(resultTypes(other), resultTypes(copies[0])) }

@@ -33,7 +33,7 @@ type Package struct {
 	contents     map[*token.File][]byte
 	declarations map[types.Object]*ast.FuncDecl
 	copies       map[member][]*ast.FuncDecl
-	inKeys       map[*ast.CallExpr]*types.Info
+	callsInKeys  map[*ast.CallExpr]*types.Info
 
 	// unloaded has the place of each name that's taken from a package that isn't loaded, and of each
 	// that's declared in terms of one.
