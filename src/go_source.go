@@ -1066,7 +1066,7 @@ func (t *translator) handOver(e ast.Expr, at int, to types.Type) {
 	}
 	_, holdsIntegers := t.inputType(from)
 	isUnknown := typecheck.IsUnknown(to)
-	if isUnknown && holdsIntegers || (isUnknown || types.IsInterface(to)) && t.HasValueMethod(from, isRunByFmt) {
+	if isUnknown && holdsIntegers || (isUnknown || types.IsInterface(to)) && t.HasMethod(from, isRunByFmt) {
 		panic(t.refuse(e, "may be changed by a method that formats it"))
 	}
 }

@@ -584,6 +584,16 @@ test "a method is our own where no imported type is embedded above it" {
   expect initial_v(source) == "4..8 2..2"
 }
 
+test "a deep method isn't trusted on a variable that's declared with an import in its type" {
+  source = `
+    type (defaults struct{}; Options struct{ defaults }; Train struct{ Options; base track.Base })
+    func (defaults) Apply([]int) {}
+    func g() { var t Train; t.Apply(v) }
+    var v = []int{4, 8}
+    `
+  expect initial_v(source) == "- 2..2"
+}
+
 test "a type argument isn't guessed from a constant if a type that isn't loaded may decide it" {
   signature =
     each("[T any](list track.List[T], first T)", "[S track.Slice[T], T any](list S, first T)")

@@ -256,9 +256,8 @@ func (p *Package) onlyReads(call *ast.CallExpr, argument ast.Expr) bool {
 	case name == "copy" || name == "append" && call.Ellipsis.IsValid():
 		return slices.Index(call.Args, argument) == 1
 	case printers.MatchString(name):
-		// fmt may call a method, even one that takes a pointer in the copy that go/types has kept.
 		of, anyName := p.Info.TypeOf(argument), func(string) bool { return true }
-		return of != nil && isReference(of) && !p.HasValueMethod(of, anyName) && types.NewMethodSet(of).Len() == 0
+		return isReference(of) && !p.HasMethod(of, anyName) // fmt may call a method.
 	default:
 		return readers.MatchString(name)
 	}

@@ -65,8 +65,20 @@ func (p *Package) receiverKinds(method *types.Func) (takesValue, takesPointer bo
 	return takesValue, takesPointer
 }
 
-// HasValueMethod says whether the type declares a method with such a name, of which any copy takes a value.
-func (p *Package) HasValueMethod(of types.Type, isWanted func(name string) bool) bool {
+// HasMethod says whether a slice or a pointer of this type has a method with such a name, on any machine.
+func (p *Package) HasMethod(of types.Type, isWanted func(name string) bool) bool {
+	// A pointer has the same methods whichever copies are built.
+	if is[*types.Pointer](of) {
+		methods := types.NewMethodSet(of)
+		for i := range methods.Len() {
+			if isWanted(methods.At(i).Obj().Name()) {
+				return true
+			}
+		}
+		return false
+	}
+
+	// A slice has only those that take a value, which the copy that go/types has kept may not.
 	if named, ok := types.Unalias(of).(*types.Named); ok {
 		for i := range named.NumMethods() {
 			if method := named.Origin().Method(i); isWanted(method.Name()) {

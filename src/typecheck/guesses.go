@@ -91,21 +91,29 @@ func (p *Package) hideItemTypes(literal *ast.CompositeLit) (undo []func()) {
 
 // In a `struct{ track.Base; Local }`, go/types can't see Base's fields and methods, so it may pick a
 // deeper one of the same name. Go rejects a tie, so that one has to be at least two levels down.
+//
+// There are two tests, and neither covers the other. Only the one by type sees through `x := Train{}`,
+// since dependsOnUnloaded doesn't follow `:=`. The one by name is more cautious: it distrusts a value
+// that's declared with an import anywhere in its type, even in a field that isn't embedded.
 func (p *Package) hidePromotion(selector *ast.SelectorExpr) (undo []func()) {
-	found := p.Info.Selections[selector]
-	if !mayBeHidden(found) && !(isDeepAndExported(found) && p.dependsOnUnloaded(selector.X)) {
-		return nil
+	if mayBeHiddenByType(p.Info.Selections[selector]) || p.mayBeHiddenByName(selector) {
+		return hide(&selector.X)
 	}
-	return hide(&selector.X)
+	return nil
+}
+
+// mayBeHiddenByType says whether the type in front of the dot embeds an unloaded one above the member.
+func mayBeHiddenByType(found *types.Selection) bool {
+	return isDeepAndExported(found) && embedsUnloaded(found.Recv(), len(found.Index())-2)
+}
+
+// mayBeHiddenByName says whether a name in front of the dot is declared in terms of anything unloaded.
+func (p *Package) mayBeHiddenByName(selector *ast.SelectorExpr) bool {
+	return isDeepAndExported(p.Info.Selections[selector]) && p.dependsOnUnloaded(selector.X)
 }
 
 func isDeepAndExported(found *types.Selection) bool {
 	return found != nil && len(found.Index()) > 2 && found.Obj().Exported()
-}
-
-// mayBeHidden goes by the type in front of the dot, so it doesn't matter how the value was made.
-func mayBeHidden(found *types.Selection) bool {
-	return isDeepAndExported(found) && embedsUnloaded(found.Recv(), len(found.Index())-2)
 }
 
 // Given `func sum[T any](track.List[T], T) T`, go/types takes `sum([]uint64{}, 0)` to be an int.

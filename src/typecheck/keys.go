@@ -67,7 +67,7 @@ func restsOnHidden(info *types.Info, e ast.Expr) (rests bool) {
 	for node := range ast.Preorder(e) {
 		switch node := node.(type) {
 		case *ast.SelectorExpr:
-			rests = rests || mayBeHidden(info.Selections[node])
+			rests = rests || mayBeHiddenByType(info.Selections[node])
 		case *ast.CallExpr:
 			rests = rests || mayInferFromHidden(info, node)
 		}
