@@ -578,7 +578,7 @@ var durationUnits = map[string]int64{
 func (t *translator) call(e *ast.CallExpr) expressionID {
 	if t.Info.Types[e.Fun].IsType() {
 		if types.IsInterface(t.Info.TypeOf(e.Fun)) {
-			t.format(e.Args[0])
+			t.refuseFormattedSlice(e.Args[0], messagePlace)
 		}
 		return t.add(ExpressionConversion{t.expression(e.Args[0]), t.typeOf(e.Args[0]), t.typeOf(e), t.operation(e)})
 	}
@@ -598,7 +598,7 @@ func (t *translator) call(e *ast.CallExpr) expressionID {
 			return t.add(ExpressionArithmetic{OperatorDivide, IntegerTypeInt64, t.expression(t.operands(e)[0]), t.number(unit), nil})
 		}
 	}
-	return t.helperCall(e, []bool{true})
+	return t.helperCall(e, integerPlace)
 }
 
 // operands returns a call's receiver, if it has one, and its arguments.
@@ -617,33 +617,21 @@ func (t *translator) asHelperCall(e ast.Expr) *ast.CallExpr {
 	return nil
 }
 
-// spread returns the f() of `a, b = f()`, `return f()` or `g(f())`, if f is a helper with as many
-// results as there are places for them. Otherwise it returns nil.
-func (t *translator) spread(values []ast.Expr, places int) *ast.CallExpr {
-	if len(values) != 1 || places < 2 {
-		return nil
-	}
-	if call := t.asHelperCall(values[0]); call != nil && t.signatureOf(t.Helper(call)).Results().Len() == places {
-		return call
-	}
-	return nil
-}
-
-// helperCall has a value for each result that's used. With a nil isUsed, none is.
-func (t *translator) helperCall(e *ast.CallExpr, isUsed []bool) expressionID {
+// helperCall has a value for each result whose place is followed. With no places, it has none.
+func (t *translator) helperCall(e *ast.CallExpr, places ...place) expressionID {
 	defer t.nest(e, 1)()
 	call := HelperCall{Helper: t.helper(e), Operation: *t.operation(e)}
 	signature := t.signatureOf(t.Helper(e))
 	if signature.Variadic() || signature.TypeParams().Len()+signature.RecvTypeParams().Len() > 0 {
 		panic(t.refuse(e, notFollowed))
 	}
-	if isUsed != nil && len(isUsed) != signature.Results().Len() {
+	if len(places) > 0 && len(places) != signature.Results().Len() {
 		panic(t.refuse(e, "isn't supported")) // go/types overlooks this if a result's type isn't loaded.
 	}
 	call.Arguments = t.arguments(e, typecheck.Parameters(signature))
 	for i := range signature.Results().Len() {
 		integerType, isInteger := t.elementType(signature.Results().At(i).Type())
-		if isUsed != nil && isUsed[i] {
+		if len(places) > 0 && places[i].isFollowed() {
 			if !isInteger {
 				panic(t.refuse(e, "returns a value that isn't known to be an integer"))
 			}
@@ -658,37 +646,35 @@ func (t *translator) helperCall(e *ast.CallExpr, isUsed []bool) expressionID {
 
 // arguments has a value for each input that a helper gets from its parameters.
 func (t *translator) arguments(call *ast.CallExpr, parameters []*types.Var) (values []expressionID) {
-	operands := t.operands(call)
-	for i, parameter := range parameters[:min(len(parameters), len(operands))] {
-		if inner := t.spread(operands[i:], len(parameters[i:])); inner != nil {
-			var isUsed []bool
-			for at, receiving := range parameters[i:] {
-				t.handOver(inner, at, receiving.Type())
-				isUsed = append(isUsed, t.isInput(receiving))
-			}
-			return append(values, t.helperCall(inner, isUsed))
-		}
-
-		operand := operands[i]
-		_, takesPointer := typecheck.Underlying(parameter.Type()).(*types.Pointer)
-		_, holdsIntegers := t.inputType(t.Info.TypeOf(operand))
-		switch {
-		case takesPointer && holdsIntegers && t.Mentions(t.Helper(call), parameter):
-			// Go passes a receiver's address, and an error could carry that on to code that changes it.
-			panic(t.refuse(operand, "has its address taken"))
-		case !t.isInput(parameter):
-			t.handOver(operand, 0, parameter.Type())
-			values = append(values, t.ignored(operand))
-		case typecheck.IsSlice(parameter.Type()):
-			values = append(values, t.expression(operand), t.length(operand))
-		default:
-			values = append(values, t.expression(operand))
-		}
+	places := make([]place, len(parameters))
+	for i, parameter := range parameters {
+		places[i] = placeOfType(parameter.Type(), t.isInput(parameter))
 	}
-	if len(operands) != len(parameters) {
+
+	// The last operand is matched apart, since in `x.Method(f())` it fills all that x leaves.
+	operands := t.operands(call)
+	last := max(min(len(operands), len(places))-1, 0)
+	first, _ := t.matchUp(operands[:last], places[:last])
+	rest, isComplete := t.matchUp(operands[last:], places[last:])
+
+	for i, m := range append(first, rest...) {
+		if t.takesAddress(call, parameters[i], m.value) {
+			panic(t.refuse(m.value, "has its address taken"))
+		}
+		values = append(values, t.valuesOf(m)...)
+	}
+	if !isComplete {
 		panic(t.refuse(call, "isn't supported"))
 	}
 	return values
+}
+
+// takesAddress says whether the helper uses a pointer to the operand's integers, as it does if Go
+// passes a receiver's address. An error could carry that on to code that changes them.
+func (t *translator) takesAddress(call *ast.CallExpr, parameter *types.Var, operand ast.Expr) bool {
+	_, takesPointer := typecheck.Underlying(parameter.Type()).(*types.Pointer)
+	_, holdsIntegers := t.inputType(t.Info.TypeOf(operand))
+	return takesPointer && holdsIntegers && t.Mentions(t.Helper(call), parameter)
 }
 
 const notFollowed = "is a call, so the function isn't self-contained"
@@ -803,7 +789,7 @@ func (t *translator) statement(s ast.Stmt) []Statement {
 		return t.returning(s)
 	case *ast.ExprStmt:
 		if call, ok := ast.Unparen(s.X).(*ast.CallExpr); ok && t.Callee(call) == "panic" {
-			t.format(call.Args[0])
+			t.refuseFormattedSlice(call.Args[0], messagePlace)
 			return []Statement{workOut(t.ignored(call.Args[0])), StatementAbort{}}
 		}
 		if t.asHelperCall(s.X) != nil {
@@ -835,48 +821,44 @@ func (t *translator) declaration(decl *ast.GenDecl) (statements []Statement) {
 }
 
 func (t *translator) assignment(s ast.Node, left, right []ast.Expr) []Statement {
+	places := make([]place, len(left))
+	for i, e := range left {
+		places[i] = t.placeOfTarget(e, right[min(i, len(right)-1)])
+	}
+
 	// Go works out the indexes on the left before anything on the right.
 	var blanks, targets []Target
 	var elements, values []expressionID
-	addTarget := func(e ast.Expr) {
-		target := t.target(e)
-		if _, isElement := target.(TargetElementOf); isElement {
-			blanks, elements = append(blanks, TargetBlank{}), append(elements, t.expression(e))
+	matches, isComplete := t.matchUp(right, places)
+	for first, m := range matches {
+		values = append(values, t.valuesOf(m)...)
+		for i := first; i < first+len(m.places); i++ {
+			if !places[i].isFollowed() {
+				continue
+			}
+			target := t.target(left[i])
+			if _, isElement := target.(TargetElementOf); isElement {
+				blanks, elements = append(blanks, TargetBlank{}), append(elements, t.expression(left[i]))
+			}
+			targets = append(targets, target)
 		}
-		targets = append(targets, target)
 	}
-
-	if call := t.spread(right, len(left)); call != nil {
-		isUsed := make([]bool, len(left))
-		for i, e := range left {
-			if t.isLocalError(e) {
-				t.handOver(call, i, anyType)
-			}
-			isUsed[i] = !t.isLocalError(e) && !typecheck.IsBlank(e)
-		}
-		values = append(values, t.helperCall(call, isUsed))
-		for i, e := range left {
-			if isUsed[i] {
-				addTarget(e)
-			}
-		}
-	} else {
-		for i, value := range right[:min(len(right), len(left))] {
-			if t.isLocalError(left[i]) {
-				t.format(value)
-			}
-			if t.isLocalError(left[i]) || typecheck.IsBlank(left[i]) && (t.isError(value) || t.asHelperCall(value) != nil) {
-				values = append(values, t.ignored(value))
-			} else {
-				values = append(values, t.expression(value))
-				addTarget(left[i])
-			}
-		}
-		if len(right) != len(left) {
-			panic(t.refuse(s, "isn't supported"))
-		}
+	if !isComplete {
+		panic(t.refuse(s, "isn't supported"))
 	}
 	return []Statement{StatementAssign{append(blanks, targets...), append(elements, values...)}}
+}
+
+// placeOfTarget returns the place for something on the left of an assignment. Apart from a local
+// error, only `_` may be given what isn't an integer, and then only an error or a helper's result.
+func (t *translator) placeOfTarget(target, value ast.Expr) place {
+	switch {
+	case t.isLocalError(target):
+		return messagePlace
+	case typecheck.IsBlank(target) && (t.isError(value) || t.asHelperCall(value) != nil):
+		return otherPlace
+	}
+	return integerPlace
 }
 
 // update is for statements such as `x += 2` and `x++`.
@@ -984,38 +966,96 @@ func (t *translator) returning(s *ast.ReturnStmt) []Statement {
 	results := t.signature.Results()
 	var targets []Target
 	var named, values []expressionID
-	isInteger := make([]bool, results.Len())
-	for i := range results.Len() {
-		_, isInteger[i] = t.elementType(results.At(i).Type())
+	places := make([]place, results.Len())
+	for i := range places {
+		_, isInteger := t.elementType(results.At(i).Type())
+		places[i] = placeOfType(results.At(i).Type(), isInteger)
 		if variable, isNamed := t.numbers[results.At(i)]; isNamed {
 			targets, named = append(targets, TargetVariable{variable}), append(named, t.add(ExpressionVariable{variable}))
 		}
 	}
-
-	switch call := t.spread(s.Results, results.Len()); {
-	case len(s.Results) == 0:
+	if len(s.Results) == 0 {
 		return []Statement{StatementLeave{named}}
-	case call != nil:
-		for i := range results.Len() {
-			t.handOver(call, i, results.At(i).Type())
-		}
-		values = append(values, t.helperCall(call, isInteger))
-	case len(s.Results) != results.Len():
+	}
+
+	matches, isComplete := t.matchUp(s.Results, places)
+	if !isComplete {
 		panic(t.refuse(s.Results[0], notFollowed))
-	default:
-		for i, value := range s.Results {
-			if isInteger[i] {
-				values = append(values, t.expression(value))
-			} else {
-				t.handOver(value, 0, results.At(i).Type())
-				values = append(values, t.ignored(value))
-			}
-		}
+	}
+	for _, m := range matches {
+		values = append(values, t.valuesOf(m)...)
 	}
 	if len(named) == 0 {
 		return []Statement{StatementLeave{values}}
 	}
 	return []Statement{StatementAssign{targets, values}, StatementLeave{named}}
+}
+
+// Values and their places
+
+// A place is where a value goes: a variable, a parameter, a result or a message. This says all that
+// the translation needs to know of it.
+type place int
+
+const (
+	// The values in these are followed.
+	integerPlace place = iota // It holds an integer, or an array of them.
+	slicePlace                // It holds a slice's elements and its length.
+
+	// The values in these aren't, though the operations that make them are judged.
+	interfacePlace // It holds an interface.
+	unloadedPlace  // Its type is from a package that isn't loaded.
+	messagePlace   // It's in a message, a panic or a local error.
+	otherPlace     // It holds anything else, or nothing.
+)
+
+func (p place) isFollowed() bool { return p == integerPlace || p == slicePlace }
+
+// placeOfType returns the place for a parameter or a result.
+func placeOfType(of types.Type, isFollowed bool) place {
+	switch {
+	case isFollowed && typecheck.IsSlice(of):
+		return slicePlace
+	case isFollowed:
+		return integerPlace
+	case typecheck.IsUnknown(of):
+		return unloadedPlace
+	case types.IsInterface(of):
+		return interfacePlace
+	}
+	return otherPlace
+}
+
+// A match is an expression and the places that it fills. Only a call to a helper fills several.
+type match struct {
+	value  ast.Expr
+	places []place
+}
+
+// matchUp gives each expression one place, or gives them all to the f() of `a, b = f()`, `return f()`
+// or `g(f())`. If an expression or a place is left over, it returns the matches before that, and false.
+func (t *translator) matchUp(list []ast.Expr, places []place) (matches []match, isComplete bool) {
+	if len(list) == 1 && len(places) > 1 && t.resultsOf(list[0]).Len() == len(places) {
+		return []match{{ast.Unparen(list[0]), places}}, true
+	}
+	for i := range min(len(list), len(places)) {
+		matches = append(matches, match{list[i], places[i : i+1]})
+	}
+	return matches, len(list) == len(places)
+}
+
+// valuesOf translates a match. Only the places that are followed get values.
+func (t *translator) valuesOf(m match) []expressionID {
+	t.refuseFormattedSlice(m.value, m.places...)
+	switch {
+	case len(m.places) > 1:
+		return []expressionID{t.helperCall(t.asHelperCall(m.value), m.places...)}
+	case m.places[0] == integerPlace:
+		return []expressionID{t.expression(m.value)}
+	case m.places[0] == slicePlace:
+		return []expressionID{t.expression(m.value), t.length(m.value)}
+	}
+	return []expressionID{t.ignored(m.value)}
 }
 
 // ignored accepts errors and texts as well as integers. Their values don't matter, but any integer
@@ -1034,13 +1074,13 @@ func (t *translator) partsToJudge(e ast.Expr) (parts []expressionID) {
 		return nil
 	}
 	if call := t.asHelperCall(e); call != nil {
-		return []expressionID{t.helperCall(call, nil)}
+		return []expressionID{t.helperCall(call)}
 	}
 	if call, ok := e.(*ast.CallExpr); ok {
 		switch t.Callee(call) {
 		case "errors.New", "fmt.Errorf", "fmt.Sprintf":
 			for _, argument := range call.Args {
-				t.format(argument)
+				t.refuseFormattedSlice(argument, messagePlace)
 				parts = append(parts, t.partsToJudge(argument)...)
 			}
 			return parts
@@ -1049,41 +1089,52 @@ func (t *translator) partsToJudge(e ast.Expr) (parts []expressionID) {
 	return []expressionID{t.expression(e)}
 }
 
-// Slices that may be changed while a message is formatted
-
-var anyType = types.Universe.Lookup("any").Type()
-
-// handOver takes the value of e that's at this place, as it's given the type `to`. It refuses a slice
-// that fmt could then change. One that's in an interface can't be traced, so it counts as formatted,
-// and a type that isn't loaded may bring methods of its own.
-func (t *translator) handOver(e ast.Expr, at int, to types.Type) {
-	from := t.Info.TypeOf(e)
-	if results := t.resultsOf(e); at < results.Len() {
-		from = results.At(at).Type()
-	}
-	if !typecheck.IsSlice(from) {
-		return
-	}
-	_, holdsIntegers := t.inputType(from)
-	isUnknown := typecheck.IsUnknown(to)
-	if isUnknown && holdsIntegers || (isUnknown || types.IsInterface(to)) && t.HasMethod(from, isRunByFmt) {
-		panic(t.refuse(e, "may be changed by a method that formats it"))
-	}
-}
-
-// format takes all of e's values, as they go into a message or an error.
-func (t *translator) format(e ast.Expr) {
-	for at := range max(t.resultsOf(e).Len(), 1) {
-		t.handOver(e, at, anyType)
-	}
-}
-
 // resultsOf returns nil, which is an empty tuple, unless e is a call to a helper.
 func (t *translator) resultsOf(e ast.Expr) *types.Tuple {
 	if call := t.asHelperCall(e); call != nil {
 		return t.signatureOf(t.Helper(call)).Results()
 	}
 	return nil
+}
+
+// Slices that may be changed while a message is formatted
+
+// refuseFormattedSlice refuses the function if one of e's values is a slice that fmt could change, by
+// running a method on it once it's in its place.
+func (t *translator) refuseFormattedSlice(e ast.Expr, places ...place) {
+	from := t.valueTypes(e)
+	if len(places) == 1 && places[0] == messagePlace {
+		places = slices.Repeat(places, len(from)) // `fmt.Errorf(f())` takes all of f's results.
+	}
+	for i, to := range places {
+		if typecheck.IsSlice(from[i]) && t.mayBeChangedByFmt(from[i], to) {
+			panic(t.refuse(e, "may be changed by a method that formats it"))
+		}
+	}
+}
+
+func (t *translator) mayBeChangedByFmt(slice types.Type, in place) bool {
+	switch in {
+	case messagePlace, interfacePlace: // An interface can't be traced, so it counts as formatted.
+		return t.HasMethod(slice, isRunByFmt)
+	case unloadedPlace: // That type may be an interface, or may bring methods of its own.
+		_, holdsIntegers := t.inputType(slice)
+		return holdsIntegers || t.HasMethod(slice, isRunByFmt)
+	}
+	return false
+}
+
+// valueTypes returns e's type, or its results' if it calls a helper. Those come from the helper's
+// signature, since go/types gives a call no type if it doesn't know an argument's.
+func (t *translator) valueTypes(e ast.Expr) (all []types.Type) {
+	results := t.resultsOf(e)
+	if results.Len() == 0 {
+		return []types.Type{t.Info.TypeOf(e)}
+	}
+	for i := range results.Len() {
+		all = append(all, results.At(i).Type())
+	}
+	return all
 }
 
 func isRunByFmt(method string) bool {
