@@ -10,6 +10,7 @@ import (
 	"slices"
 	"strings"
 
+	"glue/src/translate"
 	"glue/src/typecheck"
 )
 
@@ -220,33 +221,16 @@ func mayBe(properties types.BasicInfo, t types.Type) bool {
 // panics with a Refusal on anything else.
 type translator struct {
 	reader
+	build       translate.Builder
 	decl        *ast.FuncDecl
 	signature   *types.Signature
-	operationAt map[ast.Node]*Int
+	operationAt map[ast.Node]*int
 	translated  map[ast.Node]bool
-	variables   []Variable
-	numbers     map[*types.Var]Int
+	variables   []translate.Variable
+	numbers     map[*types.Var]int
 	enclosing   []ast.Stmt // The loops and switches around the statement at hand, from the outermost.
 	labeled     map[string]ast.Stmt
 	nesting     int // How many statements and expressions are being translated, one inside another.
-	expressions []Expression
-	blocks      [][]Statement
-}
-
-// These are places in a translator's expressions and blocks.
-type (
-	expressionID = Int
-	blockID      = Int
-)
-
-func (t *translator) add(e Expression) expressionID {
-	t.expressions = append(t.expressions, e)
-	return len(t.expressions) - 1
-}
-
-func (t *translator) block(statements []Statement) blockID {
-	t.blocks = append(t.blocks, statements)
-	return len(t.blocks) - 1
 }
 
 // The lowering recurses, and its stack has room to spare at this depth.
@@ -283,17 +267,18 @@ func (r reader) body(decl *ast.FuncDecl, sites []site) (body Body) {
 
 	t := &translator{
 		reader:      r,
+		build:       &builder{},
 		decl:        decl,
 		signature:   r.signatureOf(decl),
-		operationAt: map[ast.Node]*Int{},
+		operationAt: map[ast.Node]*int{},
 		translated:  map[ast.Node]bool{},
-		numbers:     map[*types.Var]Int{},
+		numbers:     map[*types.Var]int{},
 		labeled:     map[string]ast.Stmt{},
 	}
 	for number, site := range sites {
 		t.operationAt[site.node] = &number
 	}
-	code := t.code(decl.Body)
+	t.translateBody()
 
 	// The translation passes over what has to be constant, such as a key in an array. An operation
 	// is listed there only if go/types couldn't work it out.
@@ -302,21 +287,21 @@ func (r reader) body(decl *ast.FuncDecl, sites []site) (body Body) {
 			panic(t.refuse(site.node, "isn't known to be a constant"))
 		}
 	}
-	return BodyUnderstood{code}
+	return BodyUnderstood{t.build.(*builder).code}
 }
 
 // operation returns a node's place in the list of operations, or nil if it needs no verdict.
-func (t *translator) operation(node ast.Node) *Int {
+func (t *translator) operation(node ast.Node) *int {
 	t.translated[node] = true
 	return t.operationAt[node]
 }
 
-func (t *translator) code(body *ast.BlockStmt) Code {
-	var code Code
-	var first []Statement
+func (t *translator) translateBody() {
+	var results []translate.IntegerResult
+	var first []translate.StatementID
 	for _, parameter := range typecheck.Parameters(t.signature) {
 		if t.isInput(parameter) {
-			t.addVariable(parameter, OriginParameter)
+			t.addVariable(parameter, translate.OriginParameter)
 		}
 	}
 	for i := range t.signature.Results().Len() {
@@ -324,35 +309,34 @@ func (t *translator) code(body *ast.BlockStmt) Code {
 		if _, ok := t.elementType(result.Type()); !ok {
 			continue
 		}
-		code.Results = append(code.Results, IntegerResult{i + 1, typeName(result.Type())})
+		results = append(results, translate.IntegerResult{i + 1, typeName(result.Type())})
 		if result.Name() != "" {
-			t.addVariable(result, OriginLocal)
-			first = append(first, assign(TargetVariable{t.numbers[result]}, t.number(0)))
+			t.addVariable(result, translate.OriginLocal)
+			first = append(first, t.assign(translate.Target{translate.TargetVariable, t.numbers[result]}, t.number(0)))
 		}
 	}
-	code.Body = t.block(append(first, t.statements(body.List)...))
-	code.Variables, code.Expressions, code.Blocks = t.variables, t.expressions, t.blocks
-	return code
+	body := t.build.Block(append(first, t.statements(t.decl.Body.List)...))
+	t.build.Finish(t.variables, results, body)
 }
 
 // Types and variables
 
 var (
-	signedTypes = map[int64]IntegerType{
-		1: IntegerTypeInt8, 2: IntegerTypeInt16, 4: IntegerTypeInt32, 8: IntegerTypeInt64,
+	signedTypes = map[int64]translate.IntegerType{
+		1: "int8", 2: "int16", 4: "int32", 8: "int64",
 	}
-	unsignedTypes = map[int64]IntegerType{
-		1: IntegerTypeUint8, 2: IntegerTypeUint16, 4: IntegerTypeUint32, 8: IntegerTypeUint64,
+	unsignedTypes = map[int64]translate.IntegerType{
+		1: "uint8", 2: "uint16", 4: "uint32", 8: "uint64",
 	}
 )
 
-func (t *translator) integerType(of types.Type) (IntegerType, bool) {
+func (t *translator) integerType(of types.Type) (translate.IntegerType, bool) {
 	basic, ok := typecheck.Underlying(of).(*types.Basic)
 	switch {
 	case !ok:
 		return "", false
 	case basic.Info()&types.IsBoolean != 0:
-		return IntegerTypeBool, true
+		return "bool", true
 	case basic.Info()&types.IsInteger == 0 || basic.Info()&types.IsUntyped != 0:
 		return "", false
 	case basic.Info()&types.IsUnsigned != 0:
@@ -362,7 +346,7 @@ func (t *translator) integerType(of types.Type) (IntegerType, bool) {
 }
 
 // elementType takes an integer type, or an array of them with any number of dimensions.
-func (t *translator) elementType(of types.Type) (IntegerType, bool) {
+func (t *translator) elementType(of types.Type) (translate.IntegerType, bool) {
 	if array, ok := typecheck.Underlying(of).(*types.Array); ok && array.Len() >= 0 {
 		return t.elementType(array.Elem())
 	}
@@ -383,7 +367,7 @@ func (t *translator) isLocalError(e ast.Expr) bool {
 	return ok && t.isError(name) && !t.IsPackageLevel(v)
 }
 
-func (t *translator) typeOf(e ast.Expr) IntegerType {
+func (t *translator) typeOf(e ast.Expr) translate.IntegerType {
 	integerType, ok := t.integerType(t.Info.TypeOf(e))
 	if !ok {
 		panic(t.refuse(e, "isn't known to be an integer"))
@@ -401,7 +385,7 @@ func typeName(of types.Type) string {
 }
 
 // inputType also takes a slice of what elementType does.
-func (t *translator) inputType(of types.Type) (IntegerType, bool) {
+func (t *translator) inputType(of types.Type) (translate.IntegerType, bool) {
 	if slice, ok := typecheck.Underlying(of).(*types.Slice); ok {
 		of = slice.Elem()
 	}
@@ -420,44 +404,44 @@ func (t *translator) isInput(parameter *types.Var) bool {
 
 // addVariable returns false if the variable doesn't hold integers. Slices may share their elements,
 // so they're accepted only as inputs that are never changed.
-func (t *translator) addVariable(v *types.Var, origin Origin) bool {
+func (t *translator) addVariable(v *types.Var, origin translate.Origin) bool {
 	isSlice := typecheck.IsSlice(v.Type())
 	integerType, ok := t.inputType(v.Type())
-	if !ok || isSlice && origin == OriginLocal {
+	if !ok || isSlice && origin == translate.OriginLocal {
 		return false
 	}
 
 	line, initial := t.position(v.Pos()).Line, t.initials[v]
 	t.numbers[v] = len(t.variables)
-	t.variables = append(t.variables, Variable{v.Name(), line, origin, integerType, typeName(v.Type()), false, extremes(initial.Least, initial.Greatest)})
+	t.variables = append(t.variables, translate.Variable{v.Name(), line, origin, integerType, typeName(v.Type()), false, extremes(initial.Least, initial.Greatest)})
 	if isSlice {
 		intType, _ := t.integerType(types.Typ[types.Int])
-		t.variables = append(t.variables, Variable{"len(" + v.Name() + ")", line, origin, intType, "int", true, extremes(initial.Length, initial.Length)})
+		t.variables = append(t.variables, translate.Variable{"len(" + v.Name() + ")", line, origin, intType, "int", true, extremes(initial.Length, initial.Length)})
 	}
 	return true
 }
 
-func extremes(least, greatest *big.Int) *Extremes {
+func extremes(least, greatest *big.Int) *translate.Extremes {
 	if least == nil {
 		return nil
 	}
-	return &Extremes{least, greatest}
+	return &translate.Extremes{least, greatest}
 }
 
 // findVariable returns false if the name isn't that of a variable which holds integers.
-func (t *translator) findVariable(name *ast.Ident) (Int, bool) {
+func (t *translator) findVariable(name *ast.Ident) (int, bool) {
 	v, ok := t.Info.ObjectOf(name).(*types.Var)
 	if _, isKnown := t.numbers[v]; ok && !isKnown {
-		origin := OriginLocal
+		origin := translate.OriginLocal
 		if t.IsPackageLevel(v) {
-			origin = OriginPackageLevel
+			origin = translate.OriginPackageLevel
 		}
 		ok = t.addVariable(v, origin)
 	}
 	return t.numbers[v], ok
 }
 
-func (t *translator) variable(name *ast.Ident) Int {
+func (t *translator) variable(name *ast.Ident) int {
 	variable, ok := t.findVariable(name)
 	if !ok {
 		panic(t.refuse(name, "isn't known to be an integer"))
@@ -467,29 +451,29 @@ func (t *translator) variable(name *ast.Ident) Int {
 
 // Expressions
 
-var operators = map[token.Token]Operator{
-	token.ADD: OperatorAdd, token.ADD_ASSIGN: OperatorAdd, token.INC: OperatorAdd,
-	token.SUB: OperatorSubtract, token.SUB_ASSIGN: OperatorSubtract, token.DEC: OperatorSubtract,
-	token.MUL: OperatorMultiply, token.MUL_ASSIGN: OperatorMultiply,
-	token.QUO: OperatorDivide, token.QUO_ASSIGN: OperatorDivide,
-	token.REM: OperatorRemainder, token.REM_ASSIGN: OperatorRemainder,
-	token.SHL: OperatorShiftLeft, token.SHL_ASSIGN: OperatorShiftLeft,
-	token.SHR: OperatorShiftRight, token.SHR_ASSIGN: OperatorShiftRight,
-	token.AND: OperatorBitAnd, token.AND_ASSIGN: OperatorBitAnd,
-	token.OR: OperatorBitOr, token.OR_ASSIGN: OperatorBitOr,
-	token.XOR: OperatorBitXor, token.XOR_ASSIGN: OperatorBitXor,
-	token.AND_NOT: OperatorBitClear, token.AND_NOT_ASSIGN: OperatorBitClear,
+var operators = map[token.Token]translate.Operator{
+	token.ADD: "add", token.ADD_ASSIGN: "add", token.INC: "add",
+	token.SUB: "subtract", token.SUB_ASSIGN: "subtract", token.DEC: "subtract",
+	token.MUL: "multiply", token.MUL_ASSIGN: "multiply",
+	token.QUO: "divide", token.QUO_ASSIGN: "divide",
+	token.REM: "remainder", token.REM_ASSIGN: "remainder",
+	token.SHL: "shift_left", token.SHL_ASSIGN: "shift_left",
+	token.SHR: "shift_right", token.SHR_ASSIGN: "shift_right",
+	token.AND: "bit_and", token.AND_ASSIGN: "bit_and",
+	token.OR: "bit_or", token.OR_ASSIGN: "bit_or",
+	token.XOR: "bit_xor", token.XOR_ASSIGN: "bit_xor",
+	token.AND_NOT: "bit_clear", token.AND_NOT_ASSIGN: "bit_clear",
 }
 
-var comparisons = map[token.Token]Comparison{
-	token.LSS: ComparisonLess, token.LEQ: ComparisonAtMost,
-	token.EQL: ComparisonEqual, token.NEQ: ComparisonNotEqual,
-	token.GEQ: ComparisonAtLeast, token.GTR: ComparisonGreater,
+var comparisons = map[token.Token]translate.Comparison{
+	token.LSS: "less", token.LEQ: "at_most",
+	token.EQL: "equal", token.NEQ: "not_equal",
+	token.GEQ: "at_least", token.GTR: "greater",
 }
 
-func (t *translator) number(n int64) expressionID { return t.add(ExpressionConstant{big.NewInt(n)}) }
+func (t *translator) number(n int64) translate.ExpressionID { return t.build.Constant(big.NewInt(n)) }
 
-func (t *translator) expression(e ast.Expr) expressionID {
+func (t *translator) expression(e ast.Expr) translate.ExpressionID {
 	defer t.nest(e, 1)()
 	if t.IsConstant(e) {
 		return t.constant(e)
@@ -498,7 +482,7 @@ func (t *translator) expression(e ast.Expr) expressionID {
 	case *ast.ParenExpr:
 		return t.expression(e.X)
 	case *ast.Ident:
-		return t.add(ExpressionVariable{t.variable(e)})
+		return t.build.Variable(t.variable(e))
 	case *ast.UnaryExpr:
 		return t.unary(e)
 	case *ast.BinaryExpr:
@@ -506,14 +490,14 @@ func (t *translator) expression(e ast.Expr) expressionID {
 	case *ast.CallExpr:
 		return t.call(e)
 	case *ast.IndexExpr:
-		return t.add(ExpressionElement{t.expression(e.X), t.expression(e.Index), t.length(e.X), t.operation(e)})
+		return t.build.Element(t.expression(e.X), t.expression(e.Index), t.length(e.X), t.operation(e))
 	case *ast.CompositeLit:
 		return t.array(e)
 	}
 	panic(t.refuse(e, "isn't supported"))
 }
 
-func (t *translator) constant(e ast.Expr) expressionID {
+func (t *translator) constant(e ast.Expr) translate.ExpressionID {
 	// An untyped constant is left only where it's a shift's count, and may be written as a float.
 	if basic, ok := t.Info.TypeOf(e).(*types.Basic); !ok || basic.Info()&types.IsUntyped == 0 {
 		t.typeOf(e)
@@ -522,50 +506,50 @@ func (t *translator) constant(e ast.Expr) expressionID {
 	if value == nil || !value.IsUint64() && !value.IsInt64() {
 		panic(t.refuse(e, "isn't known to be an integer"))
 	}
-	return t.add(ExpressionConstant{value})
+	return t.build.Constant(value)
 }
 
-func (t *translator) unary(e *ast.UnaryExpr) expressionID {
+func (t *translator) unary(e *ast.UnaryExpr) translate.ExpressionID {
 	switch e.Op {
 	case token.ADD:
 		return t.expression(e.X)
 	case token.SUB:
-		return t.add(ExpressionArithmetic{OperatorSubtract, t.typeOf(e), t.number(0), t.expression(e.X), t.operation(e)})
+		return t.build.Arithmetic("subtract", t.typeOf(e), t.number(0), t.expression(e.X), t.operation(e))
 	case token.NOT:
-		return t.add(ExpressionOpposite{t.expression(e.X)})
+		return t.build.Opposite(t.expression(e.X))
 	case token.XOR:
-		return t.add(ExpressionArithmetic{OperatorSubtract, t.typeOf(e), t.allOnes(e), t.expression(e.X), nil})
+		return t.build.Arithmetic("subtract", t.typeOf(e), t.allOnes(e), t.expression(e.X), nil)
 	}
 	panic(t.refuse(e, "isn't supported"))
 }
 
 // allOnes returns the number of e's type that has every bit set.
-func (t *translator) allOnes(e ast.Expr) expressionID {
+func (t *translator) allOnes(e ast.Expr) translate.ExpressionID {
 	basic := t.Info.TypeOf(e).Underlying().(*types.Basic)
 	if basic.Info()&types.IsUnsigned == 0 {
 		return t.number(-1)
 	}
-	return t.add(ExpressionConstant{new(big.Int).SetUint64(^uint64(0) >> (64 - 8*t.Sizes.Sizeof(basic)))})
+	return t.build.Constant(new(big.Int).SetUint64(^uint64(0) >> (64 - 8*t.Sizes.Sizeof(basic))))
 }
 
-func (t *translator) binary(e *ast.BinaryExpr) expressionID {
+func (t *translator) binary(e *ast.BinaryExpr) translate.ExpressionID {
 	for _, pair := range [][2]ast.Expr{{e.X, e.Y}, {e.Y, e.X}} {
 		if t.isError(pair[0]) && t.Info.Types[pair[1]].IsNil() {
-			return t.add(ExpressionNilTest{t.ignored(pair[0])})
+			return t.build.NilTest(t.ignored(pair[0]))
 		}
 	}
 	left, right := t.expression(e.X), t.expression(e.Y)
 	if comparison, ok := comparisons[e.Op]; ok {
 		t.typeOf(e.X) // This refuses a comparison of whole arrays.
-		return t.add(ExpressionCompare{comparison, left, right})
+		return t.build.Compare(comparison, left, right)
 	}
 	switch e.Op {
 	case token.LAND:
-		return t.add(ExpressionBoth{left, right})
+		return t.build.Both(left, right)
 	case token.LOR:
-		return t.add(ExpressionEither{left, right})
+		return t.build.Either(left, right)
 	}
-	return t.add(ExpressionArithmetic{operators[e.Op], t.typeOf(e), left, right, t.operation(e)})
+	return t.build.Arithmetic(operators[e.Op], t.typeOf(e), left, right, t.operation(e))
 }
 
 // Each of these methods divides a duration by its unit, rounding toward 0.
@@ -575,12 +559,12 @@ var durationUnits = map[string]int64{
 	"(time.Duration).Nanoseconds":  1,
 }
 
-func (t *translator) call(e *ast.CallExpr) expressionID {
+func (t *translator) call(e *ast.CallExpr) translate.ExpressionID {
 	if t.Info.Types[e.Fun].IsType() {
 		if types.IsInterface(t.Info.TypeOf(e.Fun)) {
 			t.refuseFormattedSlice(e.Args[0], messagePlace)
 		}
-		return t.add(ExpressionConversion{t.expression(e.Args[0]), t.typeOf(e.Args[0]), t.typeOf(e), t.operation(e)})
+		return t.build.Conversion(t.expression(e.Args[0]), t.typeOf(e.Args[0]), t.typeOf(e), t.operation(e))
 	}
 	switch t.Callee(e) {
 	case "len":
@@ -589,13 +573,13 @@ func (t *translator) call(e *ast.CallExpr) expressionID {
 		}
 		panic(t.refuse(e, "isn't supported"))
 	case "min":
-		return t.fold(OperatorMinimum, e)
+		return t.fold("minimum", e)
 	case "max":
-		return t.fold(OperatorMaximum, e)
+		return t.fold("maximum", e)
 	}
 	if method, _ := t.Named(e); method != nil && len(t.operands(e)) == 1 {
 		if unit, ok := durationUnits[method.FullName()]; ok {
-			return t.add(ExpressionArithmetic{OperatorDivide, IntegerTypeInt64, t.expression(t.operands(e)[0]), t.number(unit), nil})
+			return t.build.Arithmetic("divide", "int64", t.expression(t.operands(e)[0]), t.number(unit), nil)
 		}
 	}
 	return t.helperCall(e, integerPlace)
@@ -618,9 +602,9 @@ func (t *translator) asHelperCall(e ast.Expr) *ast.CallExpr {
 }
 
 // helperCall has a value for each result whose place is followed. With no places, it has none.
-func (t *translator) helperCall(e *ast.CallExpr, places ...place) expressionID {
+func (t *translator) helperCall(e *ast.CallExpr, places ...place) translate.ExpressionID {
 	defer t.nest(e, 1)()
-	call := HelperCall{Helper: t.helper(e), Operation: *t.operation(e)}
+	call := translate.HelperCall{Helper: t.helper(e), Operation: *t.operation(e)}
 	signature := t.signatureOf(t.Helper(e))
 	if signature.Variadic() || signature.TypeParams().Len()+signature.RecvTypeParams().Len() > 0 {
 		panic(t.refuse(e, notFollowed))
@@ -641,11 +625,11 @@ func (t *translator) helperCall(e *ast.CallExpr, places ...place) expressionID {
 			call.Results = append(call.Results, integerType)
 		}
 	}
-	return t.add(ExpressionCall{call})
+	return t.build.Call(call)
 }
 
 // arguments has a value for each input that a helper gets from its parameters.
-func (t *translator) arguments(call *ast.CallExpr, parameters []*types.Var) (values []expressionID) {
+func (t *translator) arguments(call *ast.CallExpr, parameters []*types.Var) (values []translate.ExpressionID) {
 	places := make([]place, len(parameters))
 	for i, parameter := range parameters {
 		places[i] = placeOfType(parameter.Type(), t.isInput(parameter))
@@ -680,7 +664,7 @@ func (t *translator) takesAddress(call *ast.CallExpr, parameter *types.Var, oper
 const notFollowed = "is a call, so the function isn't self-contained"
 
 // helper returns the place of the function that a call runs, in the list of functions.
-func (t *translator) helper(call *ast.CallExpr) Int {
+func (t *translator) helper(call *ast.CallExpr) int {
 	helper := t.Helper(call)
 	place, isUnderstood := t.understood[helper]
 	switch {
@@ -694,56 +678,58 @@ func (t *translator) helper(call *ast.CallExpr) Int {
 	panic(t.refuse(call, fmt.Sprintf("calls %s, which isn't analyzed", functionName(helper))))
 }
 
-func (t *translator) fold(operator Operator, call *ast.CallExpr) expressionID {
+func (t *translator) fold(operator translate.Operator, call *ast.CallExpr) translate.ExpressionID {
 	defer t.nest(call, len(call.Args))()
 	result := t.expression(call.Args[0])
 	for _, next := range call.Args[1:] {
-		result = t.add(ExpressionArithmetic{operator, t.typeOf(call), result, t.expression(next), nil})
+		result = t.build.Arithmetic(operator, t.typeOf(call), result, t.expression(next), nil)
 	}
 	return result
 }
 
-func (t *translator) length(e ast.Expr) expressionID {
+func (t *translator) length(e ast.Expr) translate.ExpressionID {
 	if array, ok := typecheck.Underlying(t.Info.TypeOf(e)).(*types.Array); ok {
 		return t.number(array.Len())
 	}
 	if name, ok := ast.Unparen(e).(*ast.Ident); ok && t.isSlice(e) {
-		return t.add(ExpressionVariable{t.variable(name) + 1})
+		return t.build.Variable(t.variable(name) + 1)
 	}
 	panic(t.refuse(e, "isn't an array, or a slice that's an input"))
 }
 
-func (t *translator) array(e *ast.CompositeLit) expressionID {
+func (t *translator) array(e *ast.CompositeLit) translate.ExpressionID {
 	if _, ok := t.elementType(t.Info.TypeOf(e)); !ok {
 		panic(t.refuse(e, "isn't an array of integers"))
 	}
-	var items []expressionID
+	var items []translate.ExpressionID
 	for _, item := range e.Elts {
 		items = append(items, t.expression(typecheck.ItemValue(item)))
 	}
 	if length := t.Info.TypeOf(e).Underlying().(*types.Array).Len(); length == 0 || int64(len(items)) < length {
 		items = append(items, t.number(0))
 	}
-	return t.add(ExpressionArray{items[0], items[1:]})
+	return t.build.Array(items[0], items[1:])
 }
 
 // Statements
 
-func assign(target Target, value expressionID) Statement {
-	return StatementAssign{[]Target{target}, []expressionID{value}}
+func (t *translator) assign(target translate.Target, value translate.ExpressionID) translate.StatementID {
+	return t.build.Assign([]translate.Target{target}, []translate.ExpressionID{value})
 }
 
 // workOut takes an expression that has no value.
-func workOut(ignored expressionID) Statement { return StatementAssign{nil, []expressionID{ignored}} }
+func (t *translator) workOut(ignored translate.ExpressionID) translate.StatementID {
+	return t.build.Assign(nil, []translate.ExpressionID{ignored})
+}
 
-func (t *translator) statements(list []ast.Stmt) (statements []Statement) {
+func (t *translator) statements(list []ast.Stmt) (statements []translate.StatementID) {
 	for _, s := range list {
 		statements = append(statements, t.statement(s)...)
 	}
 	return statements
 }
 
-func (t *translator) statement(s ast.Stmt) []Statement {
+func (t *translator) statement(s ast.Stmt) []translate.StatementID {
 	if s == nil {
 		return nil
 	}
@@ -764,7 +750,7 @@ func (t *translator) statement(s ast.Stmt) []Statement {
 		return t.update(s, s.Lhs[0], s.Tok, t.expression(s.Rhs[0]))
 	case *ast.IfStmt:
 		first := t.statement(s.Init)
-		return append(first, StatementBranch{t.expression(s.Cond), t.block(t.statement(s.Body)), t.block(t.statement(s.Else))})
+		return append(first, t.build.Branch(t.expression(s.Cond), t.build.Block(t.statement(s.Body)), t.build.Block(t.statement(s.Else))))
 	case *ast.SwitchStmt:
 		return append(t.statement(s.Init), t.choice(s))
 	case *ast.ForStmt:
@@ -772,35 +758,35 @@ func (t *translator) statement(s ast.Stmt) []Statement {
 		if s.Cond != nil {
 			condition = t.expression(s.Cond)
 		}
-		return append(first, StatementRepeat{condition, t.inside(s, s.Body.List), t.block(t.statement(s.Post))})
+		return append(first, t.build.Repeat(condition, t.inside(s, s.Body.List), t.build.Block(t.statement(s.Post))))
 	case *ast.RangeStmt:
-		return []Statement{t.count(s)}
+		return []translate.StatementID{t.count(s)}
 	case *ast.LabeledStmt:
 		t.labeled[s.Label.Name] = s.Stmt
 		return t.statement(s.Stmt)
 	case *ast.BranchStmt:
 		switch s.Tok {
 		case token.BREAK:
-			return []Statement{StatementBreakOut{t.depth(s)}}
+			return []translate.StatementID{t.build.BreakOut(t.depth(s))}
 		case token.CONTINUE:
-			return []Statement{StatementNextPass{t.depth(s)}}
+			return []translate.StatementID{t.build.NextPass(t.depth(s))}
 		}
 	case *ast.ReturnStmt:
 		return t.returning(s)
 	case *ast.ExprStmt:
 		if call, ok := ast.Unparen(s.X).(*ast.CallExpr); ok && t.Callee(call) == "panic" {
 			t.refuseFormattedSlice(call.Args[0], messagePlace)
-			return []Statement{workOut(t.ignored(call.Args[0])), StatementAbort{}}
+			return []translate.StatementID{t.workOut(t.ignored(call.Args[0])), t.build.Abort()}
 		}
 		if t.asHelperCall(s.X) != nil {
-			return []Statement{workOut(t.ignored(s.X))}
+			return []translate.StatementID{t.workOut(t.ignored(s.X))}
 		}
-		return []Statement{assign(TargetBlank{}, t.expression(s.X))}
+		return []translate.StatementID{t.assign(translate.Target{Kind: translate.TargetBlank}, t.expression(s.X))}
 	}
 	panic(t.refuse(s, "isn't supported"))
 }
 
-func (t *translator) declaration(decl *ast.GenDecl) (statements []Statement) {
+func (t *translator) declaration(decl *ast.GenDecl) (statements []translate.StatementID) {
 	if decl.Tok != token.VAR {
 		return nil
 	}
@@ -810,7 +796,7 @@ func (t *translator) declaration(decl *ast.GenDecl) (statements []Statement) {
 		for _, name := range spec.Names {
 			names = append(names, name)
 			if len(spec.Values) == 0 && !t.isLocalError(name) {
-				statements = append(statements, assign(t.target(name), t.number(0)))
+				statements = append(statements, t.assign(t.target(name), t.number(0)))
 			}
 		}
 		if len(spec.Values) > 0 {
@@ -820,15 +806,15 @@ func (t *translator) declaration(decl *ast.GenDecl) (statements []Statement) {
 	return statements
 }
 
-func (t *translator) assignment(s ast.Node, left, right []ast.Expr) []Statement {
+func (t *translator) assignment(s ast.Node, left, right []ast.Expr) []translate.StatementID {
 	places := make([]place, len(left))
 	for i, e := range left {
 		places[i] = t.placeOfTarget(e, right[min(i, len(right)-1)])
 	}
 
 	// Go works out the indexes on the left before anything on the right.
-	var blanks, targets []Target
-	var elements, values []expressionID
+	var blanks, targets []translate.Target
+	var elements, values []translate.ExpressionID
 	matches, isComplete := t.matchUp(right, places)
 	for first, m := range matches {
 		values = append(values, t.valuesOf(m)...)
@@ -837,8 +823,8 @@ func (t *translator) assignment(s ast.Node, left, right []ast.Expr) []Statement 
 				continue
 			}
 			target := t.target(left[i])
-			if _, isElement := target.(TargetElementOf); isElement {
-				blanks, elements = append(blanks, TargetBlank{}), append(elements, t.expression(left[i]))
+			if target.Kind == translate.TargetElementOf {
+				blanks, elements = append(blanks, translate.Target{Kind: translate.TargetBlank}), append(elements, t.expression(left[i]))
 			}
 			targets = append(targets, target)
 		}
@@ -846,7 +832,7 @@ func (t *translator) assignment(s ast.Node, left, right []ast.Expr) []Statement 
 	if !isComplete {
 		panic(t.refuse(s, "isn't supported"))
 	}
-	return []Statement{StatementAssign{append(blanks, targets...), append(elements, values...)}}
+	return []translate.StatementID{t.build.Assign(append(blanks, targets...), append(elements, values...))}
 }
 
 // placeOfTarget returns the place for something on the left of an assignment. Apart from a local
@@ -862,32 +848,32 @@ func (t *translator) placeOfTarget(target, value ast.Expr) place {
 }
 
 // update is for statements such as `x += 2` and `x++`.
-func (t *translator) update(s ast.Stmt, target ast.Expr, op token.Token, value expressionID) []Statement {
-	result := t.add(ExpressionArithmetic{operators[op], t.typeOf(target), t.expression(target), value, t.operation(s)})
-	return []Statement{assign(t.target(target), result)}
+func (t *translator) update(s ast.Stmt, target ast.Expr, op token.Token, value translate.ExpressionID) []translate.StatementID {
+	result := t.build.Arithmetic(operators[op], t.typeOf(target), t.expression(target), value, t.operation(s))
+	return []translate.StatementID{t.assign(t.target(target), result)}
 }
 
-func (t *translator) target(e ast.Expr) Target {
+func (t *translator) target(e ast.Expr) translate.Target {
 	switch e := ast.Unparen(e).(type) {
 	case *ast.Ident:
 		if typecheck.IsBlank(e) {
-			return TargetBlank{}
+			return translate.Target{Kind: translate.TargetBlank}
 		}
-		return TargetVariable{t.changed(e)}
+		return translate.Target{translate.TargetVariable, t.changed(e)}
 	case *ast.IndexExpr:
-		return TargetElementOf{t.changed(e)}
+		return translate.Target{translate.TargetElementOf, t.changed(e)}
 	}
 	panic(t.refuse(e, "isn't supported"))
 }
 
 // changed returns the variable that an assignment to e changes.
-func (t *translator) changed(e ast.Expr) Int {
+func (t *translator) changed(e ast.Expr) int {
 	switch e := ast.Unparen(e).(type) {
 	case *ast.IndexExpr:
 		return t.changed(e.X)
 	case *ast.Ident:
 		variable := t.variable(e)
-		if t.variables[variable].Origin == OriginPackageLevel || t.isSlice(e) {
+		if t.variables[variable].Origin == translate.OriginPackageLevel || t.isSlice(e) {
 			panic(t.refuse(e, "is changed, so the function isn't self-contained"))
 		}
 		return variable
@@ -896,15 +882,15 @@ func (t *translator) changed(e ast.Expr) Int {
 }
 
 // inside translates statements that may jump out of s.
-func (t *translator) inside(s ast.Stmt, body []ast.Stmt) blockID {
+func (t *translator) inside(s ast.Stmt, body []ast.Stmt) translate.BlockID {
 	t.enclosing = append(t.enclosing, s)
 	statements := t.statements(body)
 	t.enclosing = t.enclosing[:len(t.enclosing)-1]
-	return t.block(statements)
+	return t.build.Block(statements)
 }
 
 // depth finds the statement that a break or a continue refers to.
-func (t *translator) depth(jump *ast.BranchStmt) Int {
+func (t *translator) depth(jump *ast.BranchStmt) int {
 	if jump.Label != nil {
 		return slices.Index(t.enclosing, t.labeled[jump.Label.Name])
 	}
@@ -918,19 +904,17 @@ func (t *translator) depth(jump *ast.BranchStmt) Int {
 	return depth
 }
 
-func (t *translator) count(s *ast.RangeStmt) Statement {
-	count := Count{Limit: t.expression(s.X), Key: t.loopVariable(s.Key), Value: t.loopVariable(s.Value)}
-	if _, isInteger := t.integerType(t.Info.TypeOf(s.X)); !isInteger {
-		elements := count.Limit
-		count.Elements, count.Limit = &elements, t.length(s.X)
+func (t *translator) count(s *ast.RangeStmt) translate.StatementID {
+	over, key, value := t.expression(s.X), t.loopVariable(s.Key), t.loopVariable(s.Value)
+	if _, isInteger := t.integerType(t.Info.TypeOf(s.X)); isInteger {
+		return t.build.Count(over, nil, key, value, t.inside(s, s.Body.List))
 	}
-	count.Body = t.inside(s, s.Body.List)
-	return StatementCount{count}
+	return t.build.Count(t.length(s.X), &over, key, value, t.inside(s, s.Body.List))
 }
 
-func (t *translator) loopVariable(e ast.Expr) Target {
+func (t *translator) loopVariable(e ast.Expr) translate.Target {
 	if e == nil {
-		return TargetBlank{}
+		return translate.Target{Kind: translate.TargetBlank}
 	}
 	if _, isName := ast.Unparen(e).(*ast.Ident); !isName {
 		panic(t.refuse(e, "isn't supported as a loop's variable"))
@@ -938,15 +922,16 @@ func (t *translator) loopVariable(e ast.Expr) Target {
 	return t.target(e)
 }
 
-func (t *translator) choice(s *ast.SwitchStmt) Statement {
-	var choice StatementChoose
+func (t *translator) choice(s *ast.SwitchStmt) translate.StatementID {
+	var tag *translate.ExpressionID
 	if s.Tag != nil {
-		tag := t.expression(s.Tag)
-		choice.Tag = &tag
+		value := t.expression(s.Tag)
+		tag = &value
 		t.typeOf(s.Tag) // This refuses a comparison of whole arrays.
 	}
+	var cases []translate.Case
 	for _, clause := range s.Body.List {
-		var next Case
+		var next translate.Case
 		for _, test := range clause.(*ast.CaseClause).List {
 			next.Tests = append(next.Tests, t.expression(test))
 		}
@@ -957,25 +942,25 @@ func (t *translator) choice(s *ast.SwitchStmt) Statement {
 			}
 		}
 		next.Body = t.inside(s, body)
-		choice.Cases = append(choice.Cases, next)
+		cases = append(cases, next)
 	}
-	return choice
+	return t.build.Choose(tag, cases)
 }
 
-func (t *translator) returning(s *ast.ReturnStmt) []Statement {
+func (t *translator) returning(s *ast.ReturnStmt) []translate.StatementID {
 	results := t.signature.Results()
-	var targets []Target
-	var named, values []expressionID
+	var targets []translate.Target
+	var named, values []translate.ExpressionID
 	places := make([]place, results.Len())
 	for i := range places {
 		_, isInteger := t.elementType(results.At(i).Type())
 		places[i] = placeOfType(results.At(i).Type(), isInteger)
 		if variable, isNamed := t.numbers[results.At(i)]; isNamed {
-			targets, named = append(targets, TargetVariable{variable}), append(named, t.add(ExpressionVariable{variable}))
+			targets, named = append(targets, translate.Target{translate.TargetVariable, variable}), append(named, t.build.Variable(variable))
 		}
 	}
 	if len(s.Results) == 0 {
-		return []Statement{StatementLeave{named}}
+		return []translate.StatementID{t.build.Leave(named)}
 	}
 
 	matches, isComplete := t.matchUp(s.Results, places)
@@ -986,9 +971,9 @@ func (t *translator) returning(s *ast.ReturnStmt) []Statement {
 		values = append(values, t.valuesOf(m)...)
 	}
 	if len(named) == 0 {
-		return []Statement{StatementLeave{values}}
+		return []translate.StatementID{t.build.Leave(values)}
 	}
-	return []Statement{StatementAssign{targets, values}, StatementLeave{named}}
+	return []translate.StatementID{t.build.Assign(targets, values), t.build.Leave(named)}
 }
 
 // Values and their places
@@ -1045,26 +1030,26 @@ func (t *translator) matchUp(list []ast.Expr, places []place) (matches []match, 
 }
 
 // valuesOf translates a match. Only the places that are followed get values.
-func (t *translator) valuesOf(m match) []expressionID {
+func (t *translator) valuesOf(m match) []translate.ExpressionID {
 	t.refuseFormattedSlice(m.value, m.places...)
 	switch {
 	case len(m.places) > 1:
-		return []expressionID{t.helperCall(t.asHelperCall(m.value), m.places...)}
+		return []translate.ExpressionID{t.helperCall(t.asHelperCall(m.value), m.places...)}
 	case m.places[0] == integerPlace:
-		return []expressionID{t.expression(m.value)}
+		return []translate.ExpressionID{t.expression(m.value)}
 	case m.places[0] == slicePlace:
-		return []expressionID{t.expression(m.value), t.length(m.value)}
+		return []translate.ExpressionID{t.expression(m.value), t.length(m.value)}
 	}
-	return []expressionID{t.ignored(m.value)}
+	return []translate.ExpressionID{t.ignored(m.value)}
 }
 
 // ignored accepts errors and texts as well as integers. Their values don't matter, but any integer
 // operation inside them does.
-func (t *translator) ignored(e ast.Expr) expressionID {
-	return t.add(ExpressionIgnored{t.partsToJudge(e)})
+func (t *translator) ignored(e ast.Expr) translate.ExpressionID {
+	return t.build.Ignored(t.partsToJudge(e))
 }
 
-func (t *translator) partsToJudge(e ast.Expr) (parts []expressionID) {
+func (t *translator) partsToJudge(e ast.Expr) (parts []translate.ExpressionID) {
 	e = ast.Unparen(e)
 	if name, ok := e.(*ast.Ident); ok {
 		t.findVariable(name) // A package's variable that's read only here is still an input.
@@ -1074,7 +1059,7 @@ func (t *translator) partsToJudge(e ast.Expr) (parts []expressionID) {
 		return nil
 	}
 	if call := t.asHelperCall(e); call != nil {
-		return []expressionID{t.helperCall(call)}
+		return []translate.ExpressionID{t.helperCall(call)}
 	}
 	if call, ok := e.(*ast.CallExpr); ok {
 		switch t.Callee(call) {
@@ -1086,7 +1071,7 @@ func (t *translator) partsToJudge(e ast.Expr) (parts []expressionID) {
 			return parts
 		}
 	}
-	return []expressionID{t.expression(e)}
+	return []translate.ExpressionID{t.expression(e)}
 }
 
 // resultsOf returns nil, which is an empty tuple, unless e is a call to a helper.
@@ -1139,4 +1124,118 @@ func (t *translator) valueTypes(e ast.Expr) (all []types.Type) {
 
 func isRunByFmt(method string) bool {
 	return method == "String" || method == "GoString" || method == "Error" || method == "Format"
+}
+
+// builder implements translate.Builder.
+type builder struct {
+	code       Code
+	statements []Statement
+}
+
+func (b *builder) expression(e Expression) Int {
+	b.code.Expressions = append(b.code.Expressions, e)
+	return len(b.code.Expressions) - 1
+}
+
+func (b *builder) statement(s Statement) translate.StatementID {
+	b.statements = append(b.statements, s)
+	return translate.StatementID(len(b.statements) - 1)
+}
+
+func (b *builder) Constant(value *big.Int) Int     { return b.expression(ExpressionConstant{value}) }
+func (b *builder) Variable(variable Int) Int       { return b.expression(ExpressionVariable{variable}) }
+func (b *builder) Opposite(value Int) Int          { return b.expression(ExpressionOpposite{value}) }
+func (b *builder) Both(left, right Int) Int        { return b.expression(ExpressionBoth{left, right}) }
+func (b *builder) Either(left, right Int) Int      { return b.expression(ExpressionEither{left, right}) }
+func (b *builder) Array(first Int, rest []Int) Int { return b.expression(ExpressionArray{first, rest}) }
+func (b *builder) Ignored(parts []Int) Int         { return b.expression(ExpressionIgnored{parts}) }
+func (b *builder) NilTest(err Int) Int             { return b.expression(ExpressionNilTest{err}) }
+
+func (b *builder) Arithmetic(operator translate.Operator, of translate.IntegerType, left, right Int, operation *Int) Int {
+	return b.expression(ExpressionArithmetic{Operator(operator), IntegerType(of), left, right, operation})
+}
+
+func (b *builder) Conversion(value Int, source, target translate.IntegerType, operation *Int) Int {
+	return b.expression(ExpressionConversion{value, IntegerType(source), IntegerType(target), operation})
+}
+
+func (b *builder) Compare(comparison translate.Comparison, left, right Int) Int {
+	return b.expression(ExpressionCompare{Comparison(comparison), left, right})
+}
+
+func (b *builder) Element(array, index, length Int, operation *Int) Int {
+	return b.expression(ExpressionElement{array, index, length, operation})
+}
+
+func (b *builder) Call(call translate.HelperCall) Int {
+	results := convertEach(call.Results, func(of translate.IntegerType) IntegerType { return IntegerType(of) })
+	return b.expression(ExpressionCall{HelperCall{call.Helper, call.Arguments, results, call.Used, call.Operation}})
+}
+
+func (b *builder) Assign(targets []translate.Target, values []Int) translate.StatementID {
+	return b.statement(StatementAssign{convertEach(targets, toTarget), values})
+}
+
+func (b *builder) Leave(results []Int) translate.StatementID {
+	return b.statement(StatementLeave{results})
+}
+
+func (b *builder) Abort() translate.StatementID { return b.statement(StatementAbort{}) }
+
+func (b *builder) Branch(condition, then, otherwise Int) translate.StatementID {
+	return b.statement(StatementBranch{condition, then, otherwise})
+}
+
+func (b *builder) Choose(tag *Int, cases []translate.Case) translate.StatementID {
+	return b.statement(StatementChoose{tag, convertEach(cases, func(c translate.Case) Case { return Case(c) })})
+}
+
+func (b *builder) Repeat(condition, body, post Int) translate.StatementID {
+	return b.statement(StatementRepeat{condition, body, post})
+}
+
+func (b *builder) Count(limit Int, elements *Int, key, value translate.Target, body Int) translate.StatementID {
+	return b.statement(StatementCount{Count{limit, elements, toTarget(key), toTarget(value), body}})
+}
+
+func (b *builder) BreakOut(depth Int) translate.StatementID {
+	return b.statement(StatementBreakOut{depth})
+}
+
+func (b *builder) NextPass(depth Int) translate.StatementID {
+	return b.statement(StatementNextPass{depth})
+}
+
+func (b *builder) Block(statements []translate.StatementID) Int {
+	block := convertEach(statements, func(id translate.StatementID) Statement { return b.statements[id] })
+	b.code.Blocks = append(b.code.Blocks, block)
+	return len(b.code.Blocks) - 1
+}
+
+func (b *builder) Finish(variables []translate.Variable, results []translate.IntegerResult, body Int) {
+	b.code.Variables = convertEach(variables, toVariable)
+	b.code.Results = convertEach(results, func(r translate.IntegerResult) IntegerResult { return IntegerResult(r) })
+	b.code.Body = body
+}
+
+func toVariable(v translate.Variable) Variable {
+	return Variable{v.Name, v.Line, Origin(v.Origin), IntegerType(v.Type), v.TypeName, v.IsLength, (*Extremes)(v.Initial)}
+}
+
+func toTarget(target translate.Target) Target {
+	switch target.Kind {
+	case translate.TargetVariable:
+		return TargetVariable{target.Variable}
+	case translate.TargetElementOf:
+		return TargetElementOf{target.Variable}
+	}
+	return TargetBlank{}
+}
+
+func convertEach[From, To any](items []From, convert func(From) To) []To {
+	converted := make([]To, len(items))
+	for i, item := range items {
+		converted[i] = convert(item)
+	}
+	return converted
 }
