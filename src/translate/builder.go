@@ -45,10 +45,11 @@ type (
 
 // Each of these holds the name of a case of the Stet type that it's called after.
 type (
-	Comparison  string
-	IntegerType string
-	Operator    string
-	Origin      string
+	Comparison    string
+	IntegerType   string
+	OperationKind string
+	Operator      string
+	Origin        string
 )
 
 // These are the origins that a variable can have.

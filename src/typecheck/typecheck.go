@@ -143,6 +143,9 @@ func (p *Package) enclosing(pos token.Pos) ast.Node {
 	return nil
 }
 
+// Position ignores //line comments, so that it's always a place in the files that were given.
+func (p *Package) Position(pos token.Pos) token.Position { return p.Fset.PositionFor(pos, false) }
+
 // Source returns a node as it's written.
 func (p *Package) Source(node ast.Node) []byte {
 	start := node.Pos()
