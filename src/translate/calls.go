@@ -81,13 +81,13 @@ func (t *translator) helperCall(e *ast.CallExpr, places ...place) ExpressionID {
 	return t.build.Call(call)
 }
 
-// helper returns the place of the function that a call runs, in the list of functions.
+// helper returns the index of the function that a call runs, in the list of functions.
 func (t *translator) helper(call *ast.CallExpr) int {
 	helper := t.Helper(call)
-	place, isUnderstood := t.understood[helper]
+	index, isUnderstood := t.understood[helper]
 	switch {
 	case isUnderstood:
-		return place
+		return index
 	case helper == nil:
 		panic(t.refuse(call, notFollowed))
 	case t.recursive[t.decl] != nil:

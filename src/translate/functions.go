@@ -26,12 +26,12 @@ func Functions(p *typecheck.Package, newBuilder func() Builder) []Function {
 	r := reader{Package: p, newBuilder: newBuilder, initials: p.InitialValues(), understood: map[*ast.FuncDecl]int{}}
 
 	var functions []Function
-	places := map[*ast.FuncDecl]int{}
+	indexes := map[*ast.FuncDecl]int{}
 	for _, file := range r.Files {
 		for _, decl := range file.Decls {
 			switch decl := decl.(type) {
 			case *ast.FuncDecl:
-				places[decl] = len(functions)
+				indexes[decl] = len(functions)
 				functions = append(functions, Function{})
 			case *ast.GenDecl:
 				functions = append(functions, r.refusedInitializers(decl)...)
@@ -43,20 +43,21 @@ func Functions(p *typecheck.Package, newBuilder func() Builder) []Function {
 	order, r.recursive = r.HelpersFirst()
 	for _, decl := range order {
 		function := r.function(decl)
-		functions[places[decl]] = function
+		functions[indexes[decl]] = function
 		if function.Refusal == nil {
-			r.understood[decl] = places[decl]
+			r.understood[decl] = indexes[decl]
 		}
 	}
 	return functions
 }
 
+// A reader has what the translations of all the functions share.
 type reader struct {
 	*typecheck.Package
 	newBuilder func() Builder
 	initials   map[*types.Var]typecheck.Initial
 	recursive  map[*ast.FuncDecl]*ast.CallExpr
-	understood map[*ast.FuncDecl]int // Those so far, with their places in the list of functions.
+	understood map[*ast.FuncDecl]int // Those so far, with their indexes in the list of functions.
 }
 
 func (r reader) function(decl *ast.FuncDecl) Function {
