@@ -175,8 +175,9 @@ fn search(
     }
 
     step = steps[at]
+    ends_pass = at < swept  // The search has come back from a loop's body, and isn't entering it.
     if step.action is :start_loop(changed)
-        and not begin_pass(edit loops[at], edit state, at < swept, changed, widening) {
+        and not begin_pass(edit loops[at], edit state, ends_pass, changed, widening) {
       at += 1
       continue
     }

@@ -83,6 +83,12 @@ const work_limit = 500_000
 
 data TooMuchWork {}
 
+// What came of trying to analyze a helper for one call's arguments.
+type Attempt =
+  | analyzed(Summary)
+  | same_as_own  // They're the ranges of the helper's own section, so there was no need.
+  | past_limit   // The call goes too deep or costs too much.
+
 pub type Follower {
   pub readonly exact_passes: Size,
   // Of each function that's been reviewed, for its declared ranges.
@@ -162,52 +168,56 @@ pub fn Follower.follow(
   var start = copy helper.start
   start.put(0, arguments)
 
-  var summary: Summary? = if start == helper.start {
-    none
+  attempt: Attempt = if start == helper.start {
+    :same_as_own
   } else if @depth > 0 {
-    @analyze(routines, call.helper, start)
+    // Past the limit, this fails all the way out to the call in the function under review.
+    :analyzed(@analyze(routines, call.helper, start))
   } else {
     @analyze_within_limit(routines, call.helper, start, step)
   }
 
   outside = first_outside(arguments, helper.start.ranges)
-  if summary is none and outside is none {
-    summary = @own.get(call.helper) else panic("a helper is reviewed before its callers")
+  summary = match take attempt {
+    :analyzed(found) => found
+
+    // The helper's own section doesn't cover these arguments, so it may return anything.
+    :past_limit if outside is not none => {
+      results = call.results.map(type => type.range())
+      return Followed { helper: call.helper, arguments, results, doubt: outside }
+    }
+    :same_as_own | :past_limit =>
+      @own.get(call.helper) else panic("a helper is reviewed before its callers")
   }
 
-  if summary is some(found) and found.results is some(ranges) and ranges.size != call.results.size {
+  if summary.results is some(ranges) and ranges.size != call.results.size {
     panic("a call has as many results as its helper")
   }
 
   Followed {
     helper: call.helper,
     arguments,
-    results: if summary is some(found) {
-      found.results
-    } else {
-      call.results.map(type => type.range())
-    },
-    doubt: outside else summary?.cause.map(cause => CallDoubt.reaches(cause)),
+    results: summary.results,
+    doubt: outside else summary.cause.map(cause => CallDoubt.reaches(cause)),
   }
 }
 
-// Returns none if the call goes too deep or costs too much.
 fn Follower.analyze_within_limit(
   edit self,
   routines: [Routine?],
   function: Size,
   start: State,
   step: Size?,
-) -> Summary? {
+) -> Attempt {
   proved require @is_true_of(routines)
   claim @is_true_of(routines)
-  claim if result is some(summary) { summary.is_sound(routines, function, start) }
+  claim if result is :analyzed(summary) { summary.is_sound(routines, function, start) }
 
   @work = if step is some(at) { @work_by_step.get(at) else 0 } else { 0 }
-  summary: Summary? = @analyze(routines, function, start) catch _ { none }
+  attempt = Attempt.analyzed(@analyze(routines, function, start)) catch _ { :past_limit }
   @depth = 0
   if step is some(at) { @work_by_step[at] = @work }
-  summary
+  attempt
 }
 
 fn Follower.analyze(edit self, routines: [Routine?], function: Size, start: State) -> Summary {

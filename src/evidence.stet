@@ -54,7 +54,9 @@ pub spec fn Evidence.is_true_of(self, program: Program, now: Snapshot, x: Int) -
   step = program.steps.get(now.at) else return false
   has_verdicts = every i, site in program.sites {
     every y: i128 {
-      if site.step == now.at and site.check is some(check) and can_read(step.right, now.memory, y) {
+      if site.step == now.at
+          and site.kind is :checked(check)
+          and can_read(step.right, now.memory, y) {
         i < @verdicts.size and @verdicts[i].is_true_of(check, x, y)
       }
     }
@@ -92,7 +94,7 @@ pub spec fn Evidence.covers_calls(
 ) -> Bool {
   (@can_return or not has_returned(program, run)) and every now in run {
     every i, site in program.sites {
-      if site.step == now.at and site.check is none {
+      if site.step == now.at and site.kind is :call {
         i < @verdicts.size and @verdicts[i].is_true_of_call(routines, program.steps, now)
       }
     }
@@ -154,13 +156,13 @@ spec fn follows_from(
   site: Site,
   seen: [Operands?],
 ) -> Bool {
-  verdict.is_fair() and site.step < seen.size and match site.check {
-    some(check) => every x: i128, y: i128 {
+  verdict.is_fair() and site.step < seen.size and match site.kind {
+    :checked(check) => every x: i128, y: i128 {
       if seen[site.step] is some(operands) and operands.left.has(x) and operands.right.has(y) {
         verdict.is_true_of(check, x, y)
       }
     }
-    none => call_at(steps, site.step) is some(call) and every now: Snapshot {
+    :call => call_at(steps, site.step) is some(call) and every now: Snapshot {
       if now.at == site.step
           and is_recorded(steps, seen, now)
           and runs_helper(routines, call, now) {
@@ -186,9 +188,9 @@ fn judge_all(
 
   var verdicts = List<Verdict>()
   for site in program.sites {
-    verdicts.push(match site.check {
-      some(check) => judge(check, seen[site.step])
-      none => judge_call(routines, program.steps, site, seen, edit follower)
+    verdicts.push(match site.kind {
+      :checked(check) => judge(check, seen[site.step])
+      :call => judge_call(routines, program.steps, site, seen, edit follower)
     })
   }
 
@@ -221,9 +223,9 @@ fn judge_call(
 ) -> Verdict {
   proved require follower.is_true_of(routines)
   claim follower.is_true_of(routines)
-  claim if succeeds and site.check is none { follows_from(result, routines, steps, site, seen) }
+  claim if succeeds and site.kind is :call { follows_from(result, routines, steps, site, seen) }
 
-  :call(call) = steps[site.step].action else panic("a site with no check is a call's")
+  :call(call) = steps[site.step].action else panic("a call's site is the step that makes it")
   operands = seen[site.step] else return :unreached
   :call(follower.follow(routines, call, operands.arguments, none))
 }

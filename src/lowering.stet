@@ -5,8 +5,11 @@ import ./graph { Action, Call, Operand, Step, loops_are_marked, only_changes }
 import ./syntax { BlockId, Case, Code, Count, ExpressionId, HelperCall, Target }
 import ./verdict { Check }
 
-// The step whose operands decide whether an operation is safe. A call has no check.
-pub data Site { step: Size, check: Check? }
+// The step whose operands decide whether an operation is safe.
+pub data Site { step: Size, kind: SiteKind }
+
+// A call is judged by following its helper, and any other operation by a check of its two operands.
+pub type SiteKind = checked(Check) | call
 
 // The variables have the first slots, in order. `sites` has one for each operation, and `returns`
 // has, for each result, the steps whose left operand is a value that's returned. A run has returned
@@ -70,10 +73,10 @@ fn Builder.emit(edit self, take action: Action, left: Operand = zero, right: Ope
 }
 
 // Makes the step that's emitted next the evidence for an operation.
-fn Builder.mark(edit self, operation: Size?, check: Check?) {
+fn Builder.mark(edit self, operation: Size?, kind: SiteKind) {
   number = operation else return
   if @sites[number] is not none { panic("each operation is lowered once") }
-  @sites[number] = Site { step: @steps.size, check }
+  @sites[number] = Site { step: @steps.size, kind }
 }
 
 fn Builder.new_slot(edit self) -> Size {
@@ -109,13 +112,13 @@ fn Builder.value(edit self, expression: ExpressionId) -> Operand {
       b = @value(right)
       @free_slot = first_free
       slot = @new_slot()
-      @mark(operation, :arithmetic(operator, type))
+      @mark(operation, :checked(:arithmetic(operator, type)))
       @emit(:compute(slot, operator, type), a, b)
       :slot(slot)
     }
     :conversion(value, source, target, operation) => {
       a = @value(value)
-      @mark(operation, :arithmetic(:convert, target))
+      @mark(operation, :checked(:arithmetic(:convert, target)))
 
       // If no value can change, `int64(x) < 9` is a condition on x itself.
       if target.range().includes(source.range()) {
@@ -131,7 +134,7 @@ fn Builder.value(edit self, expression: ExpressionId) -> Operand {
       elements = @value(array)
       a = @value(index)
       b = @value(length)
-      @mark(operation, :index)
+      @mark(operation, :checked(:index))
       @emit(:pass, a, b)
 
       // A condition on this element mustn't narrow the others.
@@ -190,7 +193,7 @@ fn Builder.values(
 fn Builder.call(edit self, call: HelperCall) -> List<Operand> {
   first_result = @free_slot
   arguments = @values(call.arguments)
-  @mark(call.operation, none)
+  @mark(call.operation, :call)
   @emit(:call(Call { helper: call.helper, arguments, first_result, results: call.results }))
 
   @free_slot = first_result

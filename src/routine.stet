@@ -85,13 +85,13 @@ pub spec fn is_harmless(routines: [Routine?], call: Call, now: Snapshot) -> Bool
 pub spec fn step_goes_right(routines: [Routine?], program: Program, now: Snapshot) -> Bool {
   step = program.steps.get(now.at) else return true
   every site in program.sites {
-    site.step != now.at or match site.check {
-      some(check) => every x: i128, y: i128 {
+    site.step != now.at or match site.kind {
+      :checked(check) => every x: i128, y: i128 {
         if can_read(step.left, now.memory, x) and can_read(step.right, now.memory, y) {
           goes_right(check, x, y)
         }
       }
-      none => step.action is :call(call) and is_harmless(routines, call, now)
+      :call => step.action is :call(call) and is_harmless(routines, call, now)
     }
   }
 }
