@@ -51,7 +51,8 @@ pub spec fn covers_all_runs(
   }
 }
 
-const unused_widening = Widening(0, [])
+// A search has to be given a widening, even for steps that have no loop to widen.
+const widening_without_loops = Widening(0, [])
 
 // Returns the ranges of each step's operands, or none for a step that no run reaches.
 pub fn analyze(
@@ -68,7 +69,7 @@ pub fn analyze(
 
   // Sorting the stops would take most of the time that's spent on a small helper.
   if not steps.any(step => step.action is :start_loop(_)) {
-    return search(routines, steps, start, unused_widening, edit follower).seen
+    return search(routines, steps, start, widening_without_loops, edit follower).seen
   }
 
   exact_passes = follower.exact_passes

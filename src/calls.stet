@@ -104,10 +104,10 @@ pub type Follower {
 
 // Whether all that it remembers is true.
 pub spec fn Follower.is_true_of(self, routines: [Routine?]) -> Bool {
-  are_sound(@own, @known, routines)
+  summaries_are_sound(@own, @known, routines)
 }
 
-spec fn are_sound(
+spec fn summaries_are_sound(
   own: Map<Size, Summary>,
   known: Map<(Size, State), Summary>,
   routines: [Routine?],

@@ -106,15 +106,6 @@ pub spec fn Declarations.given(self, function: Text, input: Text) -> Range? {
   if @by_name.get((function, input)) is some(declaration) { declaration.range } else { none }
 }
 
-// A local never has one, even if it hides an input of the same name.
-pub fn Declarations.range_of(self, function: Function, variable: Variable) -> Range? {
-  claim result
-    == if variable.origin is :local { none } else { @given(function.name, variable.name) }
-
-  if not variable.is_input() { return none }
-  @by_name.get((function.name, variable.name))?.range
-}
-
 pub type RangeSource = declaration | initializer | whole_type
 
 // The range that a function is reviewed with, for one of its inputs.
@@ -137,6 +128,7 @@ pub spec fn InputRange.is_true_of(self, variable: Variable, declared: Range?) ->
   }
 }
 
+// A local never has one, even if it hides an input of the same name.
 pub fn Declarations.input_range(self, function: Function, variable: Variable) -> InputRange? {
   claim (result is none) == (variable.origin is :local)
   claim if result is some(input) {
@@ -144,8 +136,8 @@ pub fn Declarations.input_range(self, function: Function, variable: Variable) ->
   }
 
   if not variable.is_input() { return none }
-  if @range_of(function, variable) is some(range) {
-    InputRange { range, source: :declaration }
+  if @by_name.get((function.name, variable.name)) is some(declaration) {
+    InputRange { range: declaration.range, source: :declaration }
   } else if variable.initial is some(initial) {
     InputRange { range: Range.between(initial.least, initial.greatest), source: :initializer }
   } else {

@@ -17,8 +17,9 @@ fn outcome(file: [u8]) -> Text {
   for function in functions {
     :understood(code) = function.body else continue
     for variable in code.variables {
-      if declarations.range_of(function, variable) is some(range) {
-        found.push("{variable.name} {range}")
+      if declarations.input_range(function, variable) is some(input)
+          and input.source is :declaration {
+        found.push("{variable.name} {input.range}")
       }
     }
   }

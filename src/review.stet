@@ -163,11 +163,11 @@ pub fn review_each(
 
 // Analyzes the functions at these places, and all that they call.
 fn evidence_for(routines: [Routine?], places: [Size], exact_passes: Size) -> List<Evidence?> {
-  claim result.size == routines.size and are_sound(result, routines)
+  claim result.size == routines.size and all_evidence_is_sound(result, routines)
 
   var follower = Follower(exact_passes), found = List<Evidence?>.filled(routines.size, none)
   for at in helpers_first(routines, places) {
-    invariant follower.is_true_of(routines) and are_sound(found, routines)
+    invariant follower.is_true_of(routines) and all_evidence_is_sound(found, routines)
 
     if routines[at] is not none { found[at] = follower.review(routines, at) }
   }
@@ -175,7 +175,7 @@ fn evidence_for(routines: [Routine?], places: [Size], exact_passes: Size) -> Lis
   found
 }
 
-spec fn are_sound(found: [Evidence?], routines: [Routine?]) -> Bool {
+spec fn all_evidence_is_sound(found: [Evidence?], routines: [Routine?]) -> Bool {
   every at, each in found {
     if each is some(evidence) {
       routines.get(at) is some(some(routine))
