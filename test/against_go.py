@@ -7,19 +7,17 @@ ever goes wrong has to be unproven. Each verdict also has to follow from the ran
 name the right type or length. A call goes wrong if an argument leaves its declared range, or if
 anything goes wrong inside it. Its arguments are a seed and the width of an int.
 """
-import os
 import re
-import shutil
-import subprocess
 import sys
+from pathlib import Path
 
-from checker import Operation, remove_marks, review, span, write_file
-from random_go import TYPES, HelperWriter, Writer, rng, set_int_bits, written
+from checker import Operation, remove_marks, review, span
+from random_go import TYPES, HelperWriter, Writer, set_int_bits, written
+from scaffolding import enter_module, go
 
 WITHOUT_CALLS = 500
 FUNCTIONS = 800
 CALLS = 30
-SEED = int(sys.argv[1]) if len(sys.argv) > 1 else 1
 INT_BITS = int(sys.argv[2]) if len(sys.argv) > 2 else 64
 
 
@@ -48,9 +46,8 @@ def write_files():
             ranges += f"{writer.name}.{name} = {declared[0]}..{declared[1]}\n" if declared else ""
 
     source, numbers = remove_marks(plain)
-    write_file("plain.go", source)
-    write_file("traced.go", traced + calls)
-    write_file("ranges", ranges)
+    tracer = (Path(__file__).parent / "tracer" / "tracer.go").read_text()
+    enter_module({"plain.go": source, "traced.go": traced + calls, "tracer.go": tracer, "ranges": ranges})
     return source.splitlines(), numbers, inputs
 
 
@@ -132,14 +129,11 @@ def read_report(sections):
     return ranges, verdicts
 
 
-rng.seed(SEED)
 set_int_bits(INT_BITS)
 lines, numbers, inputs = write_files()
-shutil.copy(os.path.join(os.path.dirname(os.path.abspath(__file__)), "tracer", "tracer.go"), ".")
-environment = os.environ | ({"GOARCH": "386"} if INT_BITS == 32 else {})
-command = ["go", "run", "-gcflags=-N -l", "traced.go", "tracer.go"]
-trace = subprocess.run(command, env=environment, stdout=subprocess.PIPE, text=True, check=True)
-met = {name: (int(low), int(high)) for name, low, high in map(str.split, trace.stdout.splitlines())}
+machine = {"GOARCH": "386"} if INT_BITS == 32 else {}
+trace = go("run", "traced.go", "tracer.go", **machine)
+met = {name: (int(low), int(high)) for name, low, high in map(str.split, trace.splitlines())}
 went_wrong = {name.removesuffix(".wrong") for name in met if name.endswith(".wrong")}
 
 for passes in ("0", "3", "1024"):

@@ -5,11 +5,8 @@ A row has to show exactly the initializer's range if Go leaves that part of the 
 type's if Go changes it. Only a table that goes out of the checker's sight may lose its range for nothing.
 An argument chooses another seed.
 """
-import random
-import subprocess
-import sys
-
-from checker import review, write_file
+from checker import review_by_name
+from scaffolding import counter, enter_module, go, rng
 
 TABLES = 1000
 SHARED = """package main
@@ -60,8 +57,6 @@ WRITES = [
     "copy(FROM, []int8{99})", "_ = append(FROM[:0], 99)", 'fmt.Sscan("99", &FROM[0])', "(*Cell)(&FROM[0]).Set()",
 ]
 
-rng = random.Random(int(sys.argv[1]) if len(sys.argv) > 1 else 1)
-counter = iter(range(1, 1 << 30))
 declarations = ["func (c *Cell) Get() Cell { return *c }", "func (c *Cell) Set() { *c = 99 }"]
 
 
@@ -89,11 +84,10 @@ for n in range(TABLES):
     declarations += [f"var t{n} = [{size}]int8{{{', '.join(items)}}}", f"func read{n}() {{ _ = t{n} }}", f"func use{n}() {{ {use} }}"]
     runs.append(f"show(t{n}[:]); use{n}(); show(t{n}[:])")
 
-write_file("tables.go", "\n".join([SHARED, *declarations, "func main() {", *runs, "}"]))
-run = subprocess.run(["go", "run", "-gcflags=-N -l", "tables.go"], stdout=subprocess.PIPE, text=True, check=True)
-shown = [tuple(map(int, line.split())) for line in run.stdout.splitlines()]
+enter_module({"tables.go": "\n".join([SHARED, *declarations, "func main() {", *runs, "}"])})
+shown = [tuple(map(int, line.split())) for line in go("run", ".").splitlines()]
 
-sections = {section.name: section for section in review("tables.go")}
+sections = review_by_name("tables.go")
 changed = kept = 0
 for n, (before, after) in enumerate(zip(shown[::2], shown[1::2], strict=True)):
     low, high, length = before

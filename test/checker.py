@@ -10,11 +10,6 @@ Variable = namedtuple("Variable", "role name type range")
 Operation = namedtuple("Operation", "verdict place kind source reason")
 
 
-def write_file(name, text):
-    with open(name, "w") as file:
-        file.write(text)
-
-
 def remove_marks(marked):
     """@N@ stands just before operation N's operator. Returns the source, and each N by its place."""
     numbers, lines = {}, []
@@ -79,3 +74,7 @@ def review(*arguments, int_bits=64):
     ), totals
     assert run.returncode == (1 if expected else 0), f"it exits with {run.returncode}"
     return sections
+
+
+def review_by_name(*arguments):
+    return {section.name: section for section in review(*arguments)}

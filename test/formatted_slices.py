@@ -5,12 +5,8 @@ Each of the slice's methods changes it. If Go's run changes it, the function has
 method that formats it. If none of its types has such a method, the function has to be followed. An argument
 chooses another seed.
 """
-import os
-import random
-import subprocess
-import sys
-
-from checker import review, write_file
+from checker import review_by_name
+from scaffolding import counter, enter_module, go, rng
 
 CASES = 800
 METHODS = {
@@ -45,8 +41,6 @@ ENDINGS = [
     ("_ = fmt.Errorf(NAME(x))", 'func NAME(x FROM) (string, FROM, FROM) { return "%v %#v", x, x }'),
 ]
 
-rng = random.Random(int(sys.argv[1]) if len(sys.argv) > 1 else 1)
-counter = iter(range(1, 1 << 30))
 lines = ["package main", 'import ("errors"; "fmt"; "example/track")', "type Cell int8", "func main() {}"]
 
 
@@ -91,18 +85,15 @@ class Case:
 
 
 cases = [Case(number) for number in range(CASES)]
+enter_module({
+    "track/track.go": "package track\ntype Profile []int8\nfunc (s Profile) " + METHODS["String"],
+    "main.go": "\n".join(lines),
+    "ranges": "".join(f"f{number}.x = 5\n" for number in range(CASES)),
+})
+results = go("run", ".").split()
 
-# A script starts in its TMPDIR, and Go ignores a go.mod that's directly in there.
-os.makedirs("module/track", exist_ok=True)
-os.chdir("module")
-write_file("go.mod", "module example\ngo 1.23\n")
-write_file("track/track.go", "package track\ntype Profile []int8\nfunc (s Profile) " + METHODS["String"])
-write_file("main.go", "\n".join(lines))
-write_file("ranges", "".join(f"f{number}.x = 5\n" for number in range(CASES)))
-run = subprocess.run(["go", "run", "-gcflags=-N -l", "."], stdout=subprocess.PIPE, text=True, check=True)
-
-sections = {section.name: section for section in review("main.go", "--ranges", "ranges")}
-for case, returned in zip(cases, run.stdout.split(), strict=True):
+sections = review_by_name("main.go", "--ranges", "ranges")
+for case, returned in zip(cases, results, strict=True):
     section = sections[case.names[0]]
     if section.refusal:
         reasons = [sections[name].refusal[1] for name in case.names if name in sections and sections[name].refusal]
@@ -111,6 +102,6 @@ for case, returned in zip(cases, run.stdout.split(), strict=True):
     else:
         assert section.variables[-1].range == returned, f"{section.name} returns {returned}, not {section.variables[-1].range}"
 
-changed = run.stdout.split().count("99")
+changed = results.count("99")
 print(f"formatting changes {changed} of {CASES} slices")
 assert CASES / 4 < changed < CASES * 3 / 4

@@ -5,12 +5,8 @@ Our own method only reads, and the other package's changes the table. If Go runs
 keep its type's range, and the call mustn't be listed as one to our own code. If nothing is imported, it has to
 be listed and the table has to keep its initializer's range. An argument chooses another seed.
 """
-import os
-import random
-import subprocess
-import sys
-
-from checker import remove_marks, review, write_file
+from checker import remove_marks, review_by_name
+from scaffolding import counter, enter_module, go, rng
 
 CASES = 800
 OTHER_TYPES = """
@@ -59,8 +55,6 @@ CALLS = [
     "_ = track.Table{x.Next().Apply@(TABLE): 1}", "_ = track.Table{next(x).Apply@(TABLE): 1}", "first(list(x)).Apply@(TABLE)",
 ]
 
-rng = random.Random(int(sys.argv[1]) if len(sys.argv) > 1 else 1)
-counter = iter(range(1, 1 << 30))
 lines = [SHARED]
 
 
@@ -96,16 +90,10 @@ for n in range(CASES):
     lines.append(f"func init() {{ use{n}(); fmt.Println(t{n}[0]) }}")
 source, numbers = remove_marks("\n".join([*lines, "func main() {}"]))
 
-# A script starts in its TMPDIR, and Go ignores a go.mod that's directly in there.
-os.makedirs("module/track", exist_ok=True)
-os.chdir("module")
-write_file("go.mod", "module example\ngo 1.23\n")
-write_file("track/track.go", "package track\ntype Table map[int]int" + OTHER_TYPES)
-write_file("main.go", source)
-run = subprocess.run(["go", "run", "-gcflags=-N -l", "."], stdout=subprocess.PIPE, text=True, check=True)
-is_changed = [entry != "5" for entry in run.stdout.split()]
+enter_module({"track/track.go": "package track\ntype Table map[int]int" + OTHER_TYPES, "main.go": source})
+is_changed = [entry != "5" for entry in go("run", ".").split()]
 
-sections = {section.name: section for section in review("main.go")}
+sections = review_by_name("main.go")
 for n in range(CASES):
     is_listed = any(numbers.get(place) == n for place in sections[f"use{n}"].operations)
     found = (is_listed, sections[f"read{n}"].variables[0].range)

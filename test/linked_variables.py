@@ -4,12 +4,8 @@
 A row has to show the type's range if Go changes that part of the variable, and the initializer's if nothing
 links to it. An argument chooses another seed.
 """
-import os
-import random
-import subprocess
-import sys
-
-from checker import review, write_file
+from checker import review_by_name
+from scaffolding import enter_module, go, rng
 
 CASES = 300
 
@@ -39,7 +35,6 @@ LOOKALIKES = [
     ("//go:linkname x# example/track.t#\nvar x# TYPE\nfunc change#() { CHANGE }", "var t# TYPE = VALUE"),
 ]
 
-rng = random.Random(int(sys.argv[1]) if len(sys.argv) > 1 else 1)
 heading = ["package main", 'import ("fmt"; _ "unsafe"; "example/track")', "var _, _ = fmt.Sprint, track.Used"]
 files = {"a.go": [*heading, "func main() {}"], "b.go": heading}
 theirs, links = ["package track", 'import _ "unsafe"', "const Used = 0"], []
@@ -55,18 +50,12 @@ for n in range(CASES):
     files[rng.choice(list(files))].append(own)
     theirs.append(other)
 
-# A script starts in its TMPDIR, and Go ignores a go.mod that's directly in there.
-os.makedirs("module/track", exist_ok=True)
-os.chdir("module")
-write_file("go.mod", "module example\ngo 1.23\n")
-write_file("track/track.go", "\n".join(theirs))
-for name, lines in files.items():
-    write_file(name, "\n".join(lines))
-run = subprocess.run(["go", "run", "-gcflags=-N -l", "."], stdout=subprocess.PIPE, text=True, check=True)
+enter_module({name: "\n".join(lines) for name, lines in {**files, "track/track.go": theirs}.items()})
+printed = go("run", ".").splitlines()
 
-sections = {section.name: section for section in review(*files)}
+sections = review_by_name(*files)
 WIDEST = ["-128..127 (none declared)", f"0..{2**63 - 1} (none declared)"]
-for n, (link, line) in enumerate(zip(links, run.stdout.splitlines(), strict=True)):
+for n, (link, line) in enumerate(zip(links, printed, strict=True)):
     assert (line == "5 1") == (link in LOOKALIKES), f"Go gives {line} after {link}"
     for row, value, initial, widest in zip(sections[f"read{n}"].variables, line.split(), ["5", "1"], WIDEST):
         expected = f"{initial} (from its initializer)" if value == initial else widest

@@ -5,13 +5,10 @@ Go builds and runs them with that package. There always has to be a report, with
 it. A function has to be refused if it has such code or depends on the package, and otherwise its
 result has to be exactly what Go returns. An argument chooses another seed.
 """
-import os
-import random
-import subprocess
-import sys
 from collections import namedtuple
 
-from checker import remove_marks, review, write_file
+from checker import remove_marks, review_by_name
+from scaffolding import counter, enter_module, go, rng
 
 FUNCTIONS = 1500
 TRACK = """package track
@@ -62,9 +59,6 @@ AROUND = [
     "#", "#", "{ # }", "if x > 0 { # }", "if x > 0 {} else { # }", "for range 2 { # }",
     "switch { case x > 0: fallthrough; default: # }", "LABEL: for { #; break LABEL }",
 ]
-
-rng = random.Random(int(sys.argv[1]) if len(sys.argv) > 1 else 1)
-counter = iter(range(1, 1 << 30))
 
 # `is_foreign` says that its value, or for an array its length, comes from the other package.
 Code = namedtuple("Code", "text is_foreign")
@@ -169,18 +163,15 @@ functions = {name: writer.function(name) for name, writer in writers.items()}
 source, numbers = remove_marks(SHARED + "".join(function.text for function in functions.values()))
 calls = "".join(f"fmt.Println({name}(7, []int{{1}}))\n" for name in functions)
 
-# A script starts in its TMPDIR, and Go ignores a go.mod that's directly in there.
-os.makedirs("module/track/v2", exist_ok=True)
-os.chdir("module")
-write_file("go.mod", "module example\ngo 1.23\n")
-write_file("track/v2/track.go", TRACK)
-write_file("functions.go", source)
-write_file("main.go", f'package main\nimport "fmt"\nfunc main() {{\n{calls}}}\n')
-write_file("ranges", "".join(f"{name}.x = 7\n" for name in functions))
-run = subprocess.run(["go", "run", "-gcflags=-N -l", "functions.go", "main.go"], stdout=subprocess.PIPE, text=True, check=True)
-returned = dict(zip(functions, run.stdout.split()[::2], strict=True))
+enter_module({
+    "track/v2/track.go": TRACK,
+    "functions.go": source,
+    "main.go": f'package main\nimport "fmt"\nfunc main() {{\n{calls}}}\n',
+    "ranges": "".join(f"{name}.x = 7\n" for name in functions),
+})
+returned = dict(zip(functions, go("run", ".").split()[::2], strict=True))
 
-sections = {section.name: section for section in review("functions.go", "--ranges", "ranges")}
+sections = review_by_name("functions.go", "--ranges", "ranges")
 missing = set(numbers) - {place for section in sections.values() for place in section.operations}
 assert not missing, f"the operations at {sorted(missing)[:5]} aren't listed"
 for name, function in functions.items():

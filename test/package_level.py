@@ -6,11 +6,9 @@ Go agrees with when it builds them with those packages. It's only refused if the
 another package. An initializer that has an operation has to be reported. An argument chooses another seed.
 """
 import os
-import random
-import subprocess
-import sys
 
-from checker import review, write_file
+from checker import review_by_name
+from scaffolding import counter, enter_module, go, rng, write_file
 
 VARIABLES = 600
 TRACK = """package track
@@ -41,9 +39,6 @@ IMPORTS = {
     "dot.go": ('. "example/track"', ""),
     "unlike_its_path.go": ('"example/track-data"', "trackdata."),
 }
-
-rng = random.Random(int(sys.argv[1]) if len(sys.argv) > 1 else 1)
-counter = iter(range(1, 1 << 30))
 
 
 class Writer:
@@ -135,19 +130,17 @@ class Writer:
 
 writers = {f"v{n}": Writer(f"v{n}") for n in range(VARIABLES)}
 
-# A script starts in its TMPDIR, and Go ignores a go.mod that's directly in there.
-os.makedirs("module/track", exist_ok=True)
-os.makedirs("module/track-data", exist_ok=True)
-os.chdir("module")
-write_file("go.mod", "module example\ngo 1.23\n")
-write_file("track/track.go", TRACK)
-write_file("track-data/track.go", TRACK.replace("package track", "package trackdata"))
-write_file("base.go", SHARED)  # Go only infers a type from a method if it has come to that method.
+files = {
+    "track/track.go": TRACK,
+    "track-data/track.go": TRACK.replace("package track", "package trackdata"),
+    "base.go": SHARED,  # Go only infers a type from a method if it has come to that method.
+}
 for file, (imported, _) in IMPORTS.items():
     lines = [line for writer in writers.values() if writer.file == file for line in writer.lines]
-    write_file(file, "\n".join(["package main", f"import {imported}", *lines]))
+    files[file] = "\n".join(["package main", f"import {imported}", *lines])
+enter_module(files)
 
-sections = {section.name: section for section in review("base.go", *IMPORTS)}
+sections = review_by_name("base.go", *IMPORTS)
 for section in sections.values():
     assert not (section.refusal and section.refusal[1].startswith("type error")), f"it's valid Go: {section}"
 
@@ -161,4 +154,4 @@ for name, writer in writers.items():
         checks.append(f"var _ *{section.variables[0].type} = &{name}")
 
 write_file("main.go", "\n".join(checks))
-subprocess.run(["go", "build", "-gcflags=-N -l", "-o", os.devnull, "."], check=True)
+go("build", "-o", os.devnull, ".")

@@ -1,13 +1,11 @@
 """Writes random Go functions for against_go.py."""
-import random
+from scaffolding import counter, rng
 
 TYPES = {f"int{n}": (-(1 << n - 1), (1 << n - 1) - 1) for n in (8, 16, 32, 64)}
 TYPES |= {f"uint{n}": (0, (1 << n) - 1) for n in (8, 16, 32, 64)}
 INTEGERS = sorted(TYPES) + ["int", "uint", "uintptr"]
 TYPES["bool"] = (0, 1)
 
-rng = random.Random()
-counter = iter(range(1, 1 << 30))
 KINDS = {"+": "addition", "-": "subtraction", "*": "multiplication", "/": "division", "%": "remainder", "<<": "shift", ">>": "shift"}
 OTHER_RESULTS = {"error": "nil", "string": '"Nord"', "float64": "0.5"}
 written = {}

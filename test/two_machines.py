@@ -5,12 +5,8 @@ Whatever the files' order, a row has to include all that Go sees on either machi
 refused if it or its helper is declared twice, and what's declared once has to be followed. An argument
 chooses another seed.
 """
-import os
-import random
-import subprocess
-import sys
-
-from checker import review, span, write_file
+from checker import review, span
+from scaffolding import enter_module, go, rng
 
 CASES = 400
 
@@ -29,7 +25,6 @@ METHOD_USES = [
     "_ = fmt.Sprint(t#)", "_ = fmt.Sprint(&t#)",
 ]
 
-rng = random.Random(int(sys.argv[1]) if len(sys.argv) > 1 else 1)
 files = {
     "main.go": ["package main", 'import "fmt"'],
     "first.go": ["//go:build !second\n", "package main"],
@@ -78,23 +73,15 @@ class Case:
 cases = [Case(number) for number in range(CASES)]
 files["main.go"].append("func main() {}")
 
-# A script starts in its TMPDIR, and Go ignores a go.mod that's directly in there.
-os.makedirs("module", exist_ok=True)
-os.chdir("module")
-write_file("go.mod", "module example\ngo 1.23\n")
-for name, lines in files.items():
-    write_file(name, "\n".join(lines))
-runs = [
-    subprocess.run(["go", "run", "-gcflags=-N -l", "-tags", tag, "."], stdout=subprocess.PIPE, text=True, check=True)
-    for tag in ("first", "second")
-]
+enter_module({name: "\n".join(lines) for name, lines in files.items()})
+runs = [go("run", "-tags", tag, ".").splitlines() for tag in ("first", "second")]
 
 for order in (["main.go", "first.go", "second.go"], ["second.go", "first.go", "main.go"]):
     report = review(*order)
     for section in report:
         assert section.file == "main.go" or section.refusal, f"a copy of {section.name} is analyzed"
     sections = {section.name: section for section in report}
-    for case, *printed in zip(cases, *(run.stdout.splitlines() for run in runs), strict=True):
+    for case, *printed in zip(cases, *runs, strict=True):
         readers = [sections[name + case.number] for name in case.is_refused]
         for section, is_refused, *values in zip(readers, case.is_refused.values(), *(line.split() for line in printed), strict=True):
             if not section.refusal:
@@ -104,5 +91,5 @@ for order in (["main.go", "first.go", "second.go"], ["second.go", "first.go", "m
         if case.is_in_sight and not case.is_repeated and not case.has_write:
             assert readers[0].variables[0].range == "5 (from its initializer)", readers[0]
 
-differing = sum(first != second for first, second in zip(*(run.stdout.splitlines() for run in runs)))
+differing = sum(first != second for first, second in zip(*runs))
 print(f"the machines differ in {differing} of {CASES} cases")
