@@ -8,7 +8,7 @@ result has to be exactly what Go returns. An argument chooses another seed.
 from collections import namedtuple
 
 from checker import remove_marks, review_by_name
-from scaffolding import counter, enter_module, go, rng
+from scaffolding import counter, enter_module, go, pick, rng
 
 FUNCTIONS = 1500
 TRACK = """package track
@@ -91,20 +91,20 @@ class Writer:
         return rng.choice(self.names[sort][-2:] * 3 + [Code(own, False)])
 
     def number(self, depth=2):
-        form = rng.randrange(8) if depth > 0 else 0
-        if form < 3:
+        form = pick(leaf=3, length=1, unary=1, binary=3) if depth > 0 else "leaf"
+        if form == "leaf":
             return self.leaf("number", str(rng.randrange(5)), ["track.Limit", "track.Typed"])
-        if form == 3:
+        if form == "length":
             return fill("len({})", rng.choice([self.text, self.array])(depth - 1))
-        if form == 4:
+        if form == "unary":
             return fill(rng.choice(["int({})", "(-{} * -1)", "(int(1) << ({} % 3))"]), self.number(depth - 1))
         return fill(rng.choice(["({} + {})", "min({}, {})", "max({}, {})"]), self.number(depth - 1), self.number(depth - 1))
 
     def truth(self, depth=2):
-        form = rng.randrange(5) if depth > 0 else 0
-        if form == 0:
+        form = pick(leaf=1, logic=1, comparison=3) if depth > 0 else "leaf"
+        if form == "leaf":
             return self.leaf("truth", rng.choice(["true", "false"]), ["track.On"])
-        if form == 1:
+        if form == "logic":
             return fill(rng.choice(["({} == {})", "({} || !{})"]), self.truth(depth - 1), self.truth(depth - 1))
         return fill("({} " + rng.choice(["<", ">=", "==", "!="]) + " {})", self.number(depth - 1), self.number(depth - 1))
 

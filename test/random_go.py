@@ -1,5 +1,5 @@
 """Writes random Go functions for against_go.py."""
-from scaffolding import counter, rng
+from scaffolding import counter, pick, rng
 
 TYPES = {f"int{n}": (-(1 << n - 1), (1 << n - 1) - 1) for n in (8, 16, 32, 64)}
 TYPES |= {f"uint{n}": (0, (1 << n) - 1) for n in (8, 16, 32, 64)}
@@ -7,6 +7,7 @@ INTEGERS = sorted(TYPES) + ["int", "uint", "uintptr"]
 TYPES["bool"] = (0, 1)
 
 KINDS = {"+": "addition", "-": "subtraction", "*": "multiplication", "/": "division", "%": "remainder", "<<": "shift", ">>": "shift"}
+OPERATORS = "+ + + - - * / % << >> & | ^ &^".split()
 OTHER_RESULTS = {"error": "nil", "string": '"Nord"', "float64": "0.5"}
 written = {}
 
@@ -218,39 +219,53 @@ class Writer:
         test = both("if err {} nil {{\n{}\n}}", rng.choice(["==", "!="]), self.leave()) if "err" in targets else "_ = err"
         return both("{{ var err error; {} = {}\n{}{} }}", ", ".join(targets), self.call(helper, 1), notes, test)
 
+    def value_form(self, kind, depth):
+        if depth <= 0:
+            return "reading"
+        if kind == "bool":
+            return pick(reading=4, condition=10)
+        if kind == self.arrays[0]:  # It's a row of the other array.
+            return pick(reading=4, element=6, literal=4)
+        if item_of(kind):
+            return pick(reading=4, literal=10)
+        form = pick(reading=4, conversion=2, unary=1, min_or_max=1, binary=6)
+        is_in_arrays = kind == self.kinds[0]
+        return "element" if form != "reading" and is_in_arrays and rng.random() < 0.25 else form
+
     def value(self, kind, depth=2):
         helpers = [helper for helper in self.helpers if [each for _, each in helper.results] == [kind]]
         if helpers and depth > 0 and rng.random() < 0.2:
             return self.call(rng.choice(helpers), depth - 1)
-        form = rng.randrange(14) if depth > 0 else 0
-        if form < 4:
+        form = self.value_form(kind, depth)
+        if form == "reading":
             return self.reading(kind)
-        if kind == "bool":
+        if form == "condition":
             return both("bool({})", self.condition(depth - 1))
-        if item_of(kind):
-            return self.element(kind, depth - 1) if kind == self.arrays[0] and form < 10 else self.literal(kind, depth - 1)
-        if kind == self.kinds[0] and rng.random() < 0.25:
+        if form == "element":
             return self.element(kind, depth - 1)
-        if form <= 5:
+        if form == "literal":
+            return self.literal(kind, depth - 1)
+        if form == "conversion":
             n, inner = new_operation("conversion", kind), self.value(self.integer_kind(), depth - 1)
             return f"{kind}@{n}@({inner[0]})", f"convert[{kind}]({n}, {inner[1]})"
         inner = self.value(kind, depth - 1)
-        if form == 6:
+        if form == "unary":
             n = new_operation("negation", kind, "-")
             return rng.choice([(f"(@{n}@-{inner[0]})", f'op({n}, "-", {kind}(0), {inner[1]})'), both("(^{})", inner)])
-        if form == 7:
+        if form == "min_or_max":
             return both(rng.choice(["min", "max"]) + "({}, {})", inner, self.operand(kind, depth - 1, ""))
-        op = rng.choice("+ + + - - * / % << >> & | ^ &^".split())
+        op = rng.choice(OPERATORS)
         return operate(op, kind, inner, self.operand(kind, depth - 1, op))
 
     def condition(self, depth=2):
-        form = rng.randrange(10) if depth > 0 else rng.randrange(4, 10)
-        if form < 3:
-            op = ["&&", "||", rng.choice(["==", "!="])][form]
+        nested = dict(conjunction=1, disjunction=1, equality=1, opposite=1) if depth > 0 else {}
+        form = pick(**nested, reading=1, comparison=5)
+        if form in ("conjunction", "disjunction", "equality"):
+            op = dict(conjunction="&&", disjunction="||", equality=rng.choice(["==", "!="]))[form]
             return both("({} " + op + " {})", self.condition(depth - 1), self.condition(depth - 1))
-        if form == 3:
+        if form == "opposite":
             return both("!{}", self.condition(depth - 1))
-        if form == 4:
+        if form == "reading":
             return self.reading("bool")
         kind, op = self.integer_kind(), rng.choice("< <= == != >= >".split())
         return both("({} " + op + " {})", self.value(kind, rng.randrange(2)), self.operand(kind, 1, ""))
@@ -289,17 +304,17 @@ class Writer:
 
     def loop(self, depth):
         kind, label, name = rng.choice(self.kinds), f"l{next(counter)}", f"v{next(counter)}"
-        form, new = rng.randrange(5), [(name, kind)]
-        if form == 0:
+        form, new = pick(counter=1, range_integer=1, condition=1, range_slice=1, range_array=1), [(name, kind)]
+        if form == "counter":
             post = self.update(name, kind, rng.choice("++-"), both(f"{kind}({rng.randint(1, 3)})"))
             head = both(f"{name} := {kind}(0); {name} < {{}}; {{}}", self.operand(kind, 1, ""), post)
-        elif form == 1:
+        elif form == "range_integer":
             head = both(name + " := range {}", self.operand(kind, 1, ""))
-        elif form == 2:
+        elif form == "condition":
             head, new = self.condition(), []
         else:
             source, array = rng.choice(self.slices), rng.choice(self.arrays)
-            items, kind = (self.read_input(source), source.kind) if form == 3 else (self.value(array, 1), array)
+            items, kind = (self.read_input(source), source.kind) if form == "range_slice" else (self.value(array, 1), array)
             new = [(f"k{name}", "int"), (name, item_of(kind))][: rng.choice([1, 2, 2])]
             head = both(", ".join(each for each, _ in new) + " := range {}", items)
         self.labels.append(label)
@@ -322,41 +337,43 @@ class Writer:
     def statement(self, depth):
         if self.helpers and rng.random() < 0.2:
             return self.call_statement()
-        kind, form = rng.choice(self.kinds), rng.randrange(13 if depth > 0 else 8)
-        if form in (0, 3, 4) and rng.random() < 0.4:
+        kind = rng.choice(self.kinds)
+        nested = dict(if_else=2, switch=1, loop=2) if depth > 0 else {}
+        form = pick(assignment=1, update=2, declaration=1, double_assignment=1, element_change=1, jump=2, **nested)
+        if form in ("assignment", "declaration", "double_assignment") and rng.random() < 0.4:
             kind = rng.choice(["bool", "bool"] + self.arrays)
         name = self.variable(kind)
-        if form == 0:
+        if form == "assignment":
             return both(name + " = {}", noted(name, self.operand(kind, 2, "")))
-        if form <= 2:
-            op = rng.choice("+ + + - - * / % << >> & | ^ &^".split())
+        if form == "update":
+            op = rng.choice(OPERATORS)
             return self.update(name, kind, op, None if op in "+-" and rng.random() < 0.3 else self.operand(kind, 1, op))
-        if form == 3:
+        if form == "declaration":
             name = f"v{next(counter)}"
             value = noted(name, self.value(kind))
             self.scope.append((name, kind))
             if rng.random() < 0.2:
                 return both(f"var {name} {kind}; _ = {{}}", noted(name, both(name)))
             return both(rng.choice([f"{name} :=", f"var {name} {kind} ="]) + f" {{}}; _ = {name}", value)
-        if form == 4:
+        if form == "double_assignment":
             other, value = self.variable(kind), self.value(kind, 1)
             traced = f'{{ t := {value[1]}; {name}, {other} = note("{name}", {other}), note("{other}", t) }}'
             return f"{name}, {other} = {other}, {value[0]}", traced
-        if form == 5:
+        if form == "element_change":
             name, place, kind = self.place()
             if item_of(kind) or rng.random() < 0.6:
                 return both("{} = {}", place, noted(name, self.operand(kind, 1, "")))
             op = rng.choice("+-*/")
             n, value = new_operation(KINDS[op], kind, op), self.operand(kind, 1, op)
             return f"{place[0]} @{n}@{op}= {value[0]}", f'{{ p := &{place[1]}; *p = note("{name}", op({n}, "{op}", *p, {value[1]})) }}'
-        if form <= 7:
+        if form == "jump":
             jump = both("panic({})", self.read_input(rng.choice(self.package))) if rng.random() < 0.2 else self.leave()
             if self.labels and rng.random() < 0.8:
                 jump = both(rng.choice(["break", "continue"]) + rng.choice(["", " " + rng.choice(self.labels)]))
             return both("if {} {{\n{}\n}}", self.condition(), jump)
-        if form <= 9:
+        if form == "if_else":
             return both("if {} {{\n{}}} else {{\n{}}}", self.condition(), self.block(depth - 1), self.block(depth - 1))
-        return self.switch(depth) if form == 10 else self.loop(depth)
+        return self.switch(depth) if form == "switch" else self.loop(depth)
 
     def function(self):
         parameters = ", ".join(f"{each.name} {each.kind}" for each in self.parameters)

@@ -12,6 +12,11 @@ rng = random.Random(int(sys.argv[1]) if len(sys.argv) > 1 else 1)
 counter = itertools.count(1)
 
 
+def pick(**weights):
+    """Returns one of the names, each as often as its weight says."""
+    return rng.choice([name for name, weight in weights.items() for _ in range(weight)])
+
+
 def write_file(path, text):
     os.makedirs(os.path.dirname(path) or ".", exist_ok=True)
     with open(path, "w") as file:
