@@ -16,6 +16,8 @@ expect_report() {
 cp -R "$top/example" .
 expect_report 1 'Operations: 13 safe, 1 unproven.' example/track.go --ranges example/track.ranges
 grep -qxF '  example/track.go:22:34: division `metres*3600/speed`: (0..180000000) / (0..320) = 0..180000000 but the divisor may be 0' report
+expect_report 1 'Operations: 3 safe, 1 unproven.' example/track.go --ranges example/track.ranges -f RunningTime
+sed -n '/^    RunningTime (/,/^    Operations:/{s/^    //;p;}' "$top/README.md" | diff - report
 expect_report 0 'Operations: 4 safe, 0 unproven.' \
   example/track.go -f RunningTime -r RunningTime.metres=0..50000 -r RunningTime.speed=5..320
 
