@@ -47,9 +47,9 @@ func (t *translator) assignment(s ast.Node, left, right []ast.Expr) []StatementI
 	// Go works out the indexes on the left before anything on the right.
 	var blanks, targets []Target
 	var elements, values []ExpressionID
-	matches, isComplete := t.matchUp(right, places)
+	matches, isComplete := t.matchUp(right, places, 0)
 	for first, m := range matches {
-		values = append(values, t.valuesOf(m)...)
+		values = t.appendValues(values, m)
 		for i := first; i < first+len(m.places); i++ {
 			if !places[i].isFollowed() {
 				continue
@@ -129,12 +129,12 @@ func (t *translator) returning(s *ast.ReturnStmt) []StatementID {
 		return []StatementID{t.build.Leave(named)}
 	}
 
-	matches, isComplete := t.matchUp(s.Results, places)
+	matches, isComplete := t.matchUp(s.Results, places, 0)
 	if !isComplete {
 		panic(t.refuse(s.Results[0], notFollowed))
 	}
 	for _, m := range matches {
-		values = append(values, t.valuesOf(m)...)
+		values = t.appendValues(values, m)
 	}
 	if len(named) == 0 {
 		return []StatementID{t.build.Leave(values)}

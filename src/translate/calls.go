@@ -103,17 +103,14 @@ func (t *translator) arguments(call *ast.CallExpr, parameters []*types.Var) (val
 		places[i] = placeOfType(parameter.Type(), t.isInput(parameter))
 	}
 
-	// The last operand is matched apart, since in `x.Method(f())` it fills all that x leaves.
+	// In `x.Method(f())`, the call that fills several places comes after the receiver.
 	operands := t.operands(call)
-	last := max(min(len(operands), len(places))-1, 0)
-	first, _ := t.matchUp(operands[:last], places[:last])
-	rest, isComplete := t.matchUp(operands[last:], places[last:])
-
-	for i, m := range append(first, rest...) {
+	matches, isComplete := t.matchUp(operands, places, len(operands)-1)
+	for i, m := range matches {
 		if t.takesAddress(call, parameters[i], m.value) {
 			panic(t.refuse(m.value, "has its address taken"))
 		}
-		values = append(values, t.valuesOf(m)...)
+		values = t.appendValues(values, m)
 	}
 	if !isComplete {
 		panic(t.refuse(call, "isn't supported"))

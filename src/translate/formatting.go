@@ -13,12 +13,14 @@ import (
 // refuseFormattedSlice refuses the function if one of e's values is a slice that fmt could change, by
 // running a method on it once it's in its place.
 func (t *translator) refuseFormattedSlice(e ast.Expr, places ...place) {
-	from := t.valueTypes(e)
-	if len(places) == 1 && places[0] == messagePlace {
-		places = slices.Repeat(places, len(from)) // `fmt.Errorf(f())` takes all of f's results.
+	if len(places) == 1 && places[0] == messagePlace && t.resultsOf(e).Len() > 1 {
+		places = slices.Repeat(places, t.resultsOf(e).Len()) // `fmt.Errorf(f())` takes all of f's results.
 	}
 	for i, to := range places {
-		if typecheck.IsSlice(from[i]) && t.mayBeChangedByFmt(from[i], to) {
+		if to.isFollowed() {
+			continue
+		}
+		if from := t.valueType(e, i); typecheck.IsSlice(from) && t.mayBeChangedByFmt(from, to) {
 			panic(t.refuse(e, "may be changed by a method that formats it"))
 		}
 	}
@@ -35,17 +37,13 @@ func (t *translator) mayBeChangedByFmt(slice types.Type, in place) bool {
 	return false
 }
 
-// valueTypes returns e's type, or its results' if it calls a helper. Those come from the helper's
+// valueType returns e's type, or that of result i if it calls a helper. That comes from the helper's
 // signature, since go/types gives a call no type if it doesn't know an argument's.
-func (t *translator) valueTypes(e ast.Expr) (all []types.Type) {
-	results := t.resultsOf(e)
-	if results.Len() == 0 {
-		return []types.Type{t.Info.TypeOf(e)}
+func (t *translator) valueType(e ast.Expr, i int) types.Type {
+	if results := t.resultsOf(e); i < results.Len() {
+		return results.At(i).Type()
 	}
-	for i := range results.Len() {
-		all = append(all, results.At(i).Type())
-	}
-	return all
+	return t.Info.TypeOf(e)
 }
 
 func isRunByFmt(method string) bool {

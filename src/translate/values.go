@@ -48,30 +48,34 @@ type match struct {
 	places []place
 }
 
-// matchUp gives each expression one place, or gives them all to the f() of `a, b = f()`, `return f()`
-// or `g(f())`. If an expression or a place is left over, it returns the matches before that, and false.
-func (t *translator) matchUp(list []ast.Expr, places []place) (matches []match, isComplete bool) {
-	if len(list) == 1 && len(places) > 1 && t.resultsOf(list[0]).Len() == len(places) {
-		return []match{{ast.Unparen(list[0]), places}}, true
-	}
-	for i := range min(len(list), len(places)) {
-		matches = append(matches, match{list[i], places[i : i+1]})
+// matchUp gives each expression one place. But if the list ends at `spreadAt` with a helper's call, as
+// in `a, b = f()`, that gets all the other places, provided that it has a result for each. If an
+// expression or a place is left over, it returns the matches before that, and false.
+func (t *translator) matchUp(list []ast.Expr, places []place, spreadAt int) (matches []match, isComplete bool) {
+	matches = make([]match, min(len(list), len(places)))
+	for i := range matches {
+		rest := places[i:]
+		if i == spreadAt && i == len(list)-1 && len(rest) > 1 && t.resultsOf(list[i]).Len() == len(rest) {
+			matches[i] = match{ast.Unparen(list[i]), rest}
+			return matches, true
+		}
+		matches[i] = match{list[i], rest[:1]}
 	}
 	return matches, len(list) == len(places)
 }
 
-// valuesOf translates a match. Only the places that are followed get values.
-func (t *translator) valuesOf(m match) []ExpressionID {
+// appendValues translates a match. Only the places that are followed get values.
+func (t *translator) appendValues(values []ExpressionID, m match) []ExpressionID {
 	t.refuseFormattedSlice(m.value, m.places...)
 	switch {
 	case len(m.places) > 1:
-		return []ExpressionID{t.helperCall(t.asHelperCall(m.value), m.places...)}
+		return append(values, t.helperCall(t.asHelperCall(m.value), m.places...))
 	case m.places[0] == integerPlace:
-		return []ExpressionID{t.expression(m.value)}
+		return append(values, t.expression(m.value))
 	case m.places[0] == slicePlace:
-		return []ExpressionID{t.expression(m.value), t.length(m.value)}
+		return append(values, t.expression(m.value), t.length(m.value))
 	}
-	return []ExpressionID{t.ignored(m.value)}
+	return append(values, t.ignored(m.value))
 }
 
 // ignored accepts errors and texts as well as integers. Their values don't matter, but any integer
